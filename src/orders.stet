@@ -1,0 +1,72 @@
+// The plant's order specifications, and whether a pane fits them.
+import csv
+import io
+import settings
+import ./glass { Coating, Dimensions, Glass, Name, Window }
+
+// The coating that each of a window's panes has to have.
+pub data Coatings { outer: Coating, inner: Coating }
+
+pub data Orders { windows: Map<Window, Coatings> = Map() }
+
+// Why a pane can't be used for the order that it was reported for.
+pub type Misfit = unknown_order | wrong_size | wrong_coating(wanted: Coating, found: Coating)
+
+// Whether the plant has asked for a pane like this one.
+pub spec fn Orders.calls_for(self, pane: Glass) -> Bool {
+  @windows.get(pane.window) is some(coatings)
+    and (pane.side is not :outer or pane.coating == coatings.outer)
+    and (pane.side is not :inner or pane.coating == coatings.inner)
+}
+
+pub fn Orders.misfit(self, pane: Glass) -> Misfit? {
+  claim (result is none) == @calls_for(pane)
+
+  // If the coating is all that's wrong, the reason says so, and names one that would do.
+  claim (result is some(:wrong_coating(_, _)))
+    == (@windows.has(pane.window) and not @calls_for(pane))
+  claim if result is some(:wrong_coating(wanted, found)) {
+    found == pane.coating and @calls_for(Glass { ..pane, coating: wanted })
+  }
+
+  coatings = @windows.get(pane.window) else {
+    is_known = @windows.any((window, _) => window.order == pane.window.order)
+    return if is_known { :wrong_size } else { :unknown_order }
+  }
+
+  wanted = match pane.side {
+    :outer => coatings.outer
+    :inner => coatings.inner
+  }
+
+  if pane.coating == wanted { none } else { :wrong_coating(wanted, pane.coating) }
+}
+
+// ## The orders file
+
+data Row { order: Name, size: Text, outer: Coating, inner: Coating }
+Row is csv.Csv
+
+pub fn load(file: Path) -> Orders { parse(io.read_text(file)) }
+
+pub fn parse(text: Str) -> Orders fails settings.Invalid {
+  rows = csv.decode<Row>(text, ',', csv.RecordOptions { trim_cells: true }) catch e {
+    fail settings.invalid("--orders", "{e}")
+  }
+
+  var orders = Orders {}
+  for row in rows {
+    size = Dimensions.parse(row.size)
+      else fail settings.invalid("--orders", "{row.size} isn't a size such as 1200x800")
+    window = Window { order: row.order, size }
+
+    // A pane says only its order and size, so it couldn't tell two such rows apart.
+    if orders.windows.has(window) {
+      fail settings.invalid("--orders", "order {row.order} lists {row.size} twice")
+    }
+
+    orders.windows[window] = Coatings { outer: row.outer, inner: row.inner }
+  }
+
+  orders
+}

@@ -1,0 +1,35 @@
+const header = "order,size,outer,inner\n"
+
+fn pane(order: Name, size: Str, side: glass.Side, coating: Coating) -> Glass {
+  Glass {
+    window: Window { order, size: Dimensions.parse(size) else panic("a size") },
+    side,
+    coating,
+  }
+}
+
+test "each size in an order has its own coatings" {
+  orders = parse("{header}A, 900x600, gap, uncoated\r\nA,500x500,away,gap\n")
+  expect orders.misfit(pane("A", "900x600", :outer, :gap)) is none
+  expect orders.misfit(pane("A", "900x600", :inner, :uncoated)) is none
+  expect orders.misfit(pane("A", "500x500", :outer, :gap)) == :wrong_coating(:away, :gap)
+  expect orders.misfit(pane("A", "500x500", :inner, :away)) == :wrong_coating(:gap, :away)
+  expect orders.misfit(pane("A", "600x900", :outer, :gap)) == :wrong_size
+  expect orders.misfit(pane("B", "900x600", :outer, :gap)) == :unknown_order
+}
+
+expect parse(header).windows.is_empty()
+
+test "a file with any bad row is refused" {
+  row = each(
+    "A,900x600,away,gap",
+    "B,900,gap,gap",
+    "B,0x600,gap,gap",
+    "B,900x600x4,gap,gap",
+    "B,900x600,up,gap",
+    "B,900x600,gap,",
+    "B,900x600,gap",
+    "B 2,900x600,gap,gap",
+  )
+  expect parse("{header}A,900x600,gap,gap\n{row}\n") fails _
+}

@@ -1,0 +1,53 @@
+// Handles one station's connection.
+import net
+import tasks
+import server/listener
+import ./orders { Orders }
+import ./protocol
+
+const max_line_size = 512
+
+pub const options: listener.Options = listener.Options {
+  files_per_connection: 0,
+  shutdown_timeout: 4s,
+  limits: tasks.Limits { cpu: :per_slice(10s), memory: 1 << 20 },
+}
+
+pub fn handle_connection(edit connection: listener.Connection, orders: Orders) {
+  loop {
+    connection.mark_idle()
+    line = connection.read_line(max_line_size)
+    request = protocol.parse(line) catch e {
+      match e {
+        // The client may be speaking another protocol, so its later lines mustn't run as commands.
+        :unknown_command => return connection.send("BYE unknown-command\n")
+        :bad_request(usage) => connection.send("ERR bad-request {usage}\n")
+      }
+
+      continue
+    }
+
+    connection.send("{respond(request, orders)}\n")
+  }
+}
+
+fn respond(request: protocol.Request, orders: Orders) -> Text {
+  match request {
+    :washed(label, glass) => {
+      misfit = orders.misfit(glass) else return "OK {label}"
+      "ERR {protocol.misfit_text(misfit)}"
+    }
+  }
+}
+
+pub fn send_goodbye(socket: net.Conn, reason: listener.EndReason) {
+  word = match reason {
+    :full => "full"
+    :draining => "shutdown"
+    :idle => "idle"
+    :too_long => "line-too-long"
+    :stopped(_) | :closed | :aborted => return
+  }
+
+  _ = Net.write(socket, "BYE {word}\n")
+}
