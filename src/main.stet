@@ -3,25 +3,35 @@ import cli
 import net
 import tasks
 import server/listener
+import ./hub { Hub, Shared }
+import ./line { Line }
 import ./orders
 import ./talk
 
 data Options is cli.Cli {
   listen: net.Address,  // where stations connect
   orders: cli.File,     // the plant's orders, as CSV
+  dwell: Duration,      // how long washed glass stays clean, such as 10m
 }
 
 // The exit code is 2 for a bad option or bad orders, and 1 for any other failure.
 fn main() {
   options = cli.read<Options>("pane-line")
-  plant_orders = orders.load(options.orders.path())
-  address = options.listen
+  if options.dwell <= 0s {
+    fail cli.invalid("pane-line", "--dwell has to be more than 0s")
+  }
+
+  empty_line = Line(line.Settings { dwell: options.dwell }, orders.load(options.orders.path()))
+  with Shared = Hub(empty_line) { serve(options.listen) }
+}
+
+fn serve(address: net.Address) {
   has_listened = listener.serve(
     address.host,
     address.port,
     talk.options,
     port => Console.line("listening on {address.line_with_port(port)}"),
-    connection => talk.handle_connection(edit connection, plant_orders),
+    connection => talk.handle_connection(edit connection),
     talk.send_goodbye,
   )
   if not has_listened { tasks.quit(1) }

@@ -1,4 +1,5 @@
 // These tests run the real main on a simulated network and clock.
+import tasks
 import server/scenarios { checkpoint, send_sigterm, write_bytes }
 
 with scenarios
@@ -8,7 +9,7 @@ const orders_csv = "order,size,outer,inner\nA,900x600,gap,uncoated\nB,900x600,aw
 fn with_server(scenario: fn()) {
   scenarios.run(
     main,
-    settings: ["--listen", "127.0.0.1:8090", "--orders", "orders.csv"],
+    settings: ["--listen", "127.0.0.1:8090", "--orders", "orders.csv", "--dwell", "60s"],
     files: [("orders.csv", orders_csv)],
     scenario,
   )
@@ -38,7 +39,43 @@ test "a washer is told why a pane doesn't fit its order" {
       expect send("w", "WASHED p {pane}") == "ERR {reason}"
     }
 
-    expect send("w", "WASHED p A 900x600 outer gap") == "OK p"
+    expect send("w", "WASHED p A 900x600 outer gap") == "OK p waiting ms=60000"
+  })
+}
+
+// Leaves out the time that's left, for tests that aren't about it.
+fn ask(connection: Str, line: Str) -> Text { send(connection, line).cut_text(" ms=").0 }
+
+test "a pane is paired with the oldest that waits for the other side of its window" {
+  with_server(() => {
+    expect ask("w", "WASHED b1 B 900x600 outer away") == "OK b1 waiting"
+    expect ask("w", "WASHED o2 A 900x600 outer gap") == "OK o2 waiting"
+    expect ask("w", "WASHED o1 A 900x600 outer gap") == "OK o1 waiting"
+    expect ask("v", "WASHED i1 A 900x600 inner uncoated") == "OK i1 paired pair=1"
+    expect ask("w", "PANE o2") == "OK o2 paired pair=1"
+    expect ask("w", "PANE o1") == "OK o1 waiting"
+    expect ask("w", "PANE b1") == "OK b1 waiting"
+    expect ask("w", "PANE x") == "ERR unknown-pane"
+    expect ask("v", "WASHED i1 A 900x600 inner uncoated") == "ERR duplicate"
+  })
+}
+
+test "a pane with the wrong facing is no one's partner" {
+  with_server(() => {
+    expect ask("w", "WASHED o A 900x600 outer away").starts_with("ERR wrong-facing")
+    expect ask("w", "WASHED i A 900x600 inner uncoated") == "OK i waiting"
+  })
+}
+
+test "of the washers that report a partner at once, only one gets the waiting pane" {
+  with_server(() => {
+    expect ask("w", "WASHED o A 900x600 outer gap") == "OK o waiting"
+    replies = simulate(only: [], () => {
+      tasks.map_index(3, i => ask("w{i}", "WASHED i{i} A 900x600 inner uncoated"))
+    })
+
+    expect replies.count(reply => reply.ends_with(" paired pair=1")) == 1
+    expect replies.count(reply => reply.ends_with(" waiting")) == 2
   })
 }
 
@@ -55,7 +92,7 @@ test "bad arguments get the usage, and a line that isn't a command ends the conn
 
 test "a shutdown tells the stations, and doesn't wait for them" {
   with_server(() => {
-    expect send("w", "WASHED p A 900x600 outer gap") == "OK p"
+    expect send("w", "WASHED p A 900x600 outer gap") == "OK p waiting ms=60000"
     since = checkpoint()
     send_sigterm()
     expect since.exit_codes() == [0]

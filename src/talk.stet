@@ -2,7 +2,7 @@
 import net
 import tasks
 import server/listener
-import ./orders { Orders }
+import ./hub { Shared }
 import ./protocol
 
 const max_line_size = 512
@@ -13,7 +13,7 @@ pub const options: listener.Options = listener.Options {
   limits: tasks.Limits { cpu: :per_slice(10s), memory: 1 << 20 },
 }
 
-pub fn handle_connection(edit connection: listener.Connection, orders: Orders) {
+pub fn handle_connection(edit connection: listener.Connection) {
   loop {
     connection.mark_idle()
     line = connection.read_line(max_line_size)
@@ -27,16 +27,7 @@ pub fn handle_connection(edit connection: listener.Connection, orders: Orders) {
       continue
     }
 
-    connection.send("{respond(request, orders)}\n")
-  }
-}
-
-fn respond(request: protocol.Request, orders: Orders) -> Text {
-  match request {
-    :washed(label, glass) => {
-      misfit = orders.misfit(glass) else return "OK {label}"
-      "ERR {protocol.misfit_text(misfit)}"
-    }
+    connection.send("{Shared.respond(request)}\n")
   }
 }
 
