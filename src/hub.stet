@@ -3,24 +3,48 @@
 must only panic explicitly
 
 import ./line { Line, Refusal }
-import ./protocol { Request }
+import ./protocol { Request, Station }
 
-pub shared port Shared = Hub { respond }
+pub shared port Shared = Hub { join, respond }
 
 pub type Hub { line: Line }
 
 pub fn Hub.new(take line: Line) -> Hub { Hub { line } }
 
-pub fn Hub.respond(edit self, request: Request) -> Text {
-  @carry_out(request, Clock.monotonic()) catch refusal { protocol.refusal_reply(refusal) }
+pub fn Hub.join(self, station: Station) -> Text { protocol.hello_reply(@line, station) }
+
+pub fn Hub.respond(edit self, station: Station, request: Request) -> Text {
+  if not may_ask(station.role, request) { return "ERR not-allowed" }
+  @carry_out(station, request, Clock.monotonic()) catch refusal { protocol.refusal_reply(refusal) }
 }
 
-fn Hub.carry_out(edit self, request: Request, now: MonotonicTime) -> Text fails Refusal {
+fn may_ask(role: protocol.Role, request: Request) -> Bool {
+  match request {
+    :washed(_, _) => role is :washer
+    :claim_pair | :sealed(_) | :release(_) => role is :sealer
+    :pane(_) => true
+  }
+}
+
+fn Hub.carry_out(edit self, station: Station, request: Request, now: MonotonicTime) -> Text
+    fails Refusal {
   match request {
     :washed(label, glass) => {
       @line.report(label, glass, now)
       protocol.pane_reply(@line, label, now)
     }
     :pane(label) => protocol.pane_reply(@line, label, now)
+    :claim_pair => {
+      id = @line.claim_pair(station.name) else return "OK none"
+      protocol.claim_reply(@line, id, now)
+    }
+    :sealed(id) => {
+      @line.seal(id, station.name)
+      "OK sealed pair={id}"
+    }
+    :release(id) => {
+      @line.release(id, station.name)
+      "OK released pair={id}"
+    }
   }
 }

@@ -1,17 +1,22 @@
 // These tests run the real main on a simulated network and clock.
 import tasks
-import server/scenarios { checkpoint, send_sigterm, write_bytes }
+import server/scenarios { checkpoint, close, send_sigterm, write_bytes }
 
 with scenarios
 
 const orders_csv = "order,size,outer,inner\nA,900x600,gap,uncoated\nB,900x600,away,gap\n"
 
+// Starts the server, and connects washers w and v, and sealers s and t.
 fn with_server(scenario: fn()) {
   scenarios.run(
     main,
     settings: ["--listen", "127.0.0.1:8090", "--orders", "orders.csv", "--dwell", "60s"],
     files: [("orders.csv", orders_csv)],
-    scenario,
+    () => {
+      for name in ["w", "v"] { expect send(name, "HELLO washer {name}") == "OK hello" }
+      for name in ["s", "t"] { expect send(name, "HELLO sealer {name}") == "OK hello" }
+      scenario()
+    },
   )
 }
 
@@ -70,12 +75,81 @@ test "a pane with the wrong facing is no one's partner" {
 test "of the washers that report a partner at once, only one gets the waiting pane" {
   with_server(() => {
     expect ask("w", "WASHED o A 900x600 outer gap") == "OK o waiting"
+    for i in 0..3 { expect send("w{i}", "HELLO washer w{i}") == "OK hello" }
     replies = simulate(only: [], () => {
       tasks.map_index(3, i => ask("w{i}", "WASHED i{i} A 900x600 inner uncoated"))
     })
 
     expect replies.count(reply => reply.ends_with(" paired pair=1")) == 1
     expect replies.count(reply => reply.ends_with(" waiting")) == 2
+  })
+}
+
+fn wash_pair(outer: Str, inner: Str) {
+  expect ask("w", "WASHED {outer} A 900x600 outer gap") == "OK {outer} waiting"
+  expect ask("v", "WASHED {inner} A 900x600 inner uncoated").starts_with("OK {inner} paired")
+}
+
+test "a sealer claims the most urgent pair and confirms it, and may repeat either request" {
+  with_server(() => {
+    expect send("s", "CLAIM") == "OK none"
+    wash_pair("o1", "i1")
+    wash_pair("o2", "i2")
+    for _ in 0..2 {
+      expect ask("s", "CLAIM") == "OK claimed pair=1 order=A size=900x600 outer=o1 inner=i1"
+    }
+
+    for _ in 0..2 { expect send("s", "SEALED 1") == "OK sealed pair=1" }
+    expect ask("w", "PANE o1") == "OK o1 sealed pair=1"
+    expect send("s", "RELEASE 1") == "ERR not-held"
+    expect ask("s", "CLAIM").starts_with("OK claimed pair=2 ")
+  })
+}
+
+test "only the sealer that holds a pair can confirm or release it" {
+  with_server(() => {
+    wash_pair("o", "i")
+    expect send("s", "SEALED 1") == "ERR not-held"
+    expect ask("s", "CLAIM").starts_with("OK claimed pair=1 ")
+    for request in ["SEALED 1", "RELEASE 1", "SEALED 2"] {
+      expect send("t", request) == "ERR not-held"
+    }
+
+    expect send("s", "RELEASE 1") == "OK released pair=1"
+    expect send("s", "SEALED 1") == "ERR not-held"
+    expect ask("t", "CLAIM").starts_with("OK claimed pair=1 ")
+    expect send("t", "SEALED 1") == "OK sealed pair=1"
+    expect send("s", "SEALED 1") == "ERR not-held"
+  })
+}
+
+test "of the sealers that ask at once, only one gets the pair" {
+  with_server(() => {
+    wash_pair("o", "i")
+    replies = simulate(only: [], () => tasks.map(["s", "t"], sealer => ask(sealer, "CLAIM")))
+    expect replies.sorted() == ["OK claimed pair=1 order=A size=900x600 outer=o inner=i", "OK none"]
+  })
+}
+
+test "a claim outlasts its connection, since the sealer still has the glass" {
+  with_server(() => {
+    wash_pair("o", "i")
+    expect ask("s", "CLAIM").starts_with("OK claimed pair=1 ")
+    close("s")
+    expect send("t", "CLAIM") == "OK none"
+    expect send("s", "HELLO sealer s") == "OK hello pair=1"
+    expect send("s", "SEALED 1") == "OK sealed pair=1"
+  })
+}
+
+test "a station has to say what it is, and keep to that job" {
+  with_server(() => {
+    for line in ["CLAIM", "HELLO cutter c", "HELLO washer", "HELLO washer a=b"] {
+      expect send(line, line) == "BYE say-hello"
+    }
+
+    expect send("s", "WASHED p A 900x600 outer gap") == "ERR not-allowed"
+    for line in ["CLAIM", "SEALED 1", "RELEASE 1"] { expect send("w", line) == "ERR not-allowed" }
   })
 }
 

@@ -1,23 +1,41 @@
 // Reads requests from lines, and words the answers. README.md describes the protocol.
 import ./glass { Coating, Dimensions, Glass, Name, Side, Window }
-import ./line { Line, Refusal }
+import ./line { Line, PairId, Refusal }
 import ./orders { Misfit }
 
-pub type Request = washed(label: Name, glass: Glass) | pane(label: Name)
+pub type Role = washer | sealer
+
+pub data Station { role: Role, name: Name }
+
+pub type Request =
+  | washed(label: Name, glass: Glass)
+  | pane(label: Name)
+  | claim_pair
+  | sealed(PairId)
+  | release(PairId)
 
 pub type BadLine = unknown_command | bad_request(usage: Text)
 
-table Verb | usage: Str {
-  washed   | "WASHED pane order WIDTHxHEIGHT outer|inner gap|away|uncoated"
-  pane     | "PANE pane"
+table Verb   | word: Str | arguments: Str {
+  washed     | "WASHED"  | " pane order WIDTHxHEIGHT outer|inner gap|away|uncoated"
+  pane       | "PANE"    | " pane"
+  claim_pair | "CLAIM"   | ""
+  sealed     | "SEALED"  | " pair"
+  release    | "RELEASE" | " pair"
+}
+
+// Reads a connection's first line.
+pub fn parse_greeting(line: [u8]) -> Station? {
+  ["HELLO", role, name] = (try line.utf8()).words().list() else return none
+  Station { role: try Role.from_name(role), name: try Name.of(name) }
 }
 
 pub fn parse(line: [u8]) -> Request fails BadLine {
   text = line.utf8_lossy()
   words = text.words().list()
   first = words.first() else fail BadLine.unknown_command
-  verb = Verb.from_name(first.lower_ascii()) else fail BadLine.unknown_command
-  parse_arguments(verb, words[1..]) else fail BadLine.bad_request(verb.usage)
+  verb = Verb.all.first_where(each => each.word == first) else fail BadLine.unknown_command
+  parse_arguments(verb, words[1..]) else fail BadLine.bad_request("{verb.word}{verb.arguments}")
 }
 
 fn parse_arguments(verb: Verb, arguments: [Str]) -> Request? {
@@ -31,6 +49,9 @@ fn parse_arguments(verb: Verb, arguments: [Str]) -> Request? {
       })
     }
     :pane => :pane(try Name.of(try only_word(arguments)))
+    :claim_pair => if arguments.is_empty() { :claim_pair } else { none }
+    :sealed => :sealed(try only_word(arguments)?.parse_digits(10))
+    :release => :release(try only_word(arguments)?.parse_digits(10))
   }
 }
 
@@ -40,14 +61,33 @@ fn only_word(words: [Str]) -> Str? {
 
 // ## Replies
 
+// A sealer that has reconnected learns from this whether its claim still stands.
+pub fn hello_reply(line: Line, station: Station) -> Text {
+  if station.role is :sealer and line.held_by(station.name) is some(id) {
+    return "OK hello pair={id}"
+  }
+
+  "OK hello"
+}
+
 pub fn pane_reply(line: Line, label: Name, now: MonotonicTime) -> Text {
   pane = line.panes.get(label) else return "ERR unknown-pane"
   place: Text = match pane.place {
     :waiting => "waiting"
     :paired(id) => "paired pair={id}"
+    :sealed(id) => "sealed pair={id}"
   }
 
   "OK {label} {place} ms={(pane.clean_until - now).ms()}"
+}
+
+pub fn claim_reply(line: Line, id: PairId, now: MonotonicTime) -> Text {
+  require line.pairs.has(id)
+
+  pair = line.pairs[id]
+  window = line.panes[pair.outer].glass.window
+  "OK claimed pair={id} order={window.order} size={window.size.text()} "
+    + "outer={pair.outer} inner={pair.inner} ms={(line.deadline(pair) - now).ms()}"
 }
 
 pub fn refusal_reply(refusal: Refusal) -> Text {
@@ -55,6 +95,7 @@ pub fn refusal_reply(refusal: Refusal) -> Text {
     :misfit(misfit) => "ERR {misfit_text(misfit)}"
     :duplicate => "ERR duplicate"
     :full => "ERR full"
+    :not_held => "ERR not-held"
   }
 }
 

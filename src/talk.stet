@@ -14,6 +14,11 @@ pub const options: listener.Options = listener.Options {
 }
 
 pub fn handle_connection(edit connection: listener.Connection) {
+  connection.mark_idle()
+  greeting = connection.read_line(max_line_size)
+  station = protocol.parse_greeting(greeting) else return connection.send("BYE say-hello\n")
+  connection.send("{Shared.join(station)}\n")
+  connection.idle_timeout = forever  // A station may be quiet. TCP keepalive drops a dead one.
   loop {
     connection.mark_idle()
     line = connection.read_line(max_line_size)
@@ -27,7 +32,7 @@ pub fn handle_connection(edit connection: listener.Connection) {
       continue
     }
 
-    connection.send("{Shared.respond(request)}\n")
+    connection.send("{Shared.respond(station, request)}\n")
   }
 }
 
