@@ -11,32 +11,40 @@ pub type Hub { line: Line }
 
 pub fn Hub.new(take line: Line) -> Hub { Hub { line } }
 
-pub fn Hub.join(self, station: Station) -> Text { protocol.hello_reply(@line, station) }
+pub fn Hub.join(edit self, station: Station) -> Text {
+  @catch_up()
+  protocol.hello_reply(@line, station)
+}
+
+fn Hub.catch_up(edit self) { @line.advance(Clock.monotonic()) }
 
 pub fn Hub.respond(edit self, station: Station, request: Request) -> Text {
+  // No request acts on a pane whose dwell ran out before it arrived.
+  claim before Hub.carry_out(_, _, _) { Hub.catch_up returned _ }
+
+  @catch_up()
   if not may_ask(station.role, request) { return "ERR not-allowed" }
-  @carry_out(station, request, Clock.monotonic()) catch refusal { protocol.refusal_reply(refusal) }
+  @carry_out(station, request) catch refusal { protocol.refusal_reply(refusal) }
 }
 
 fn may_ask(role: protocol.Role, request: Request) -> Bool {
   match request {
-    :washed(_, _) => role is :washer
+    :washed(_, _, _) => role is :washer
     :claim_pair | :sealed(_) | :release(_) => role is :sealer
     :pane(_) => true
   }
 }
 
-fn Hub.carry_out(edit self, station: Station, request: Request, now: MonotonicTime) -> Text
-    fails Refusal {
+fn Hub.carry_out(edit self, station: Station, request: Request) -> Text fails Refusal {
   match request {
-    :washed(label, glass) => {
-      @line.report(label, glass, now)
-      protocol.pane_reply(@line, label, now)
+    :washed(label, glass, age) => {
+      @line.report(label, glass, age)
+      protocol.pane_reply(@line, label)
     }
-    :pane(label) => protocol.pane_reply(@line, label, now)
+    :pane(label) => protocol.pane_reply(@line, label)
     :claim_pair => {
       id = @line.claim_pair(station.name) else return "OK none"
-      protocol.claim_reply(@line, id, now)
+      protocol.claim_reply(@line, id)
     }
     :sealed(id) => {
       @line.seal(id, station.name)

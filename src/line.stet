@@ -4,32 +4,49 @@ import ./glass { Glass, Name }
 import ./orders { Misfit, Orders }
 
 pub data Settings {
-  dwell: Duration,  // How long washed glass stays clean.
+  dwell: Duration,           // How long washed glass stays clean.
+  seal_time: Duration = 0s,  // Glass needs more than this left to be paired or handed out.
   max_panes: Size = 20_000,
   max_endings: Size = 10_000,
 }
 
 pub type PairId = Int  // These count from 1.
 
-pub type Place = waiting | paired(PairId) | sealed(PairId)
+pub type Place =
+  | waiting
+  | paired(PairId)
+  | set_aside(pair: PairId, sealer: Name)  // Its pair was canceled, and that sealer still has it.
+  | sealed(PairId)
+
+pub type Age = Duration where it >= 0s  // How long ago a pane was washed.
 
 pub data Pane { glass: Glass, clean_until: MonotonicTime, place: Place = :waiting }
 
 // `outer` and `inner` are the panes' labels, and `sealer` is the station that has claimed the pair.
 pub data Pair { outer: Name, inner: Name, sealer: Name? = none }
 
-// A pair that was sealed. The latest ones are remembered, for a sealer that missed the news.
-data Ending { pair: PairId, sealer: Name }
+// Why a pane left the line unsealed.
+pub type Reason = expired
+
+// Why a pair was canceled: one of its panes left the line.
+pub data Cancellation { pair: PairId, pane: Name, reason: Reason }
+
+// How a claimed pair ended. The latest are remembered, for a sealer that missed the news.
+data Ending { pair: PairId, sealer: Name, outcome: Outcome }
+type Outcome = sealed | canceled(Cancellation)
 
 pub type Refusal =
   | misfit(Misfit)
   | duplicate  // A pane with that label is on the line.
+  | expired    // The dwell ran out before the pane was reported.
   | full
   | not_held  // The sealer doesn't hold that pair.
+  | canceled(Cancellation)
 
 pub type Line {
   pub readonly settings: Settings,
   pub readonly orders: Orders,
+  pub readonly now: MonotonicTime,  // Only `advance` moves this.
   pub readonly panes: Map<Name, Pane> = Map(),
   pub readonly pairs: Map<PairId, Pair> = Map(),
   last_pair_id: PairId = 0,
@@ -37,6 +54,14 @@ pub type Line {
 }
   // **Coatings.** Every unsealed pane is one that its order calls for.
   claim every _, pane in @panes { pane.place is :sealed(_) or @orders.calls_for(pane.glass) }
+
+  // **Dwell.** Every pane on the line is still clean, and none gains time while it's there.
+  claim every _, pane in @panes { @now < pane.clean_until }
+  claim every method {
+    every label, before in old @panes {
+      if @panes.get(label) is some(after) { after.clean_until <= before.clean_until }
+    }
+  }
 
   // **Pairs.** A pair is an outer and an inner pane for the same window, and both are in that pair.
   claim every id, pair in @pairs {
@@ -60,25 +85,33 @@ pub type Line {
     }
   }
 
-pub fn Line.new(settings: Settings, take orders: Orders) -> Line { Line { settings, orders } }
+pub fn Line.new(settings: Settings, take orders: Orders, now: MonotonicTime) -> Line {
+  Line { settings, orders, now }
+}
 
 fn Pair.has(self, label: Name) -> Bool { @outer == label or @inner == label }
 
+fn Line.leaves_time_to_seal(self, deadline: MonotonicTime) -> Bool {
+  deadline - @now > @settings.seal_time
+}
+
 // ## Washing and pairing
 
-// Takes in a pane that has just been washed, and pairs it if a partner is waiting.
-pub fn Line.report(edit self, label: Name, glass: Glass, now: MonotonicTime) fails Refusal {
+// Takes in a pane that has been washed, and pairs it if a partner is waiting.
+pub fn Line.report(edit self, label: Name, glass: Glass, age: Age) fails Refusal {
   if @panes.has(label) { fail Refusal.duplicate }
   if @orders.misfit(glass) is some(misfit) { fail Refusal.misfit(misfit) }
+  clean_until = @now + (@settings.dwell - age)
+  if clean_until <= @now { fail Refusal.expired }
   if @panes.size >= @settings.max_panes { fail Refusal.full }
-  @panes[label] = Pane { glass, clean_until: now + @settings.dwell }
+  @panes[label] = Pane { glass, clean_until }
   @pair_up(label)
 }
 
 // Pairs a pane if it's waiting and has a partner.
 fn Line.pair_up(edit self, label: Name) {
   pane = @panes.get(label) else return
-  if pane.place is not :waiting { return }
+  if pane.place is not :waiting or not @leaves_time_to_seal(pane.clean_until) { return }
   partner = @oldest_partner(pane.glass) else return
   pair = match pane.glass.side {
     :outer => Pair { outer: label, inner: partner }
@@ -103,7 +136,7 @@ fn Line.oldest_partner(self, glass: Glass) -> Name? {
 
   var oldest: (MonotonicTime, Name)? = none
   for label, pane in @panes {
-    if not pane.is_partner_for(glass) { continue }
+    if not pane.is_partner_for(glass) or not @leaves_time_to_seal(pane.clean_until) { continue }
     if oldest is some(best) and best < (pane.clean_until, label) { continue }
     oldest = (pane.clean_until, label)
   }
@@ -133,13 +166,14 @@ pub fn Line.held_by(self, sealer: Name) -> PairId? {
   none
 }
 
-// The unclaimed pair that's closest to its deadline. Ids break ties.
+// The unclaimed pair that's closest to its deadline, of those that there's time to seal. Ids break
+// ties.
 pub fn Line.most_urgent_pair(self) -> PairId? {
   claim if result is some(id) { @pairs.get(id) is some(pair) and pair.sealer is none }
 
   var most_urgent: (MonotonicTime, PairId)? = none
   for id, pair in @pairs {
-    if pair.sealer is not none { continue }
+    if pair.sealer is not none or not @leaves_time_to_seal(@deadline(pair)) { continue }
     rank = (@deadline(pair), id)
     if most_urgent is some(best) and best < rank { continue }
     most_urgent = rank
@@ -164,26 +198,184 @@ pub fn Line.claim_pair(edit self, sealer: Name) -> PairId? {
 
 // Records that the sealer has sealed its pair. It's safe to confirm twice.
 pub fn Line.seal(edit self, id: PairId, sealer: Name) fails Refusal {
+  // **Sealing.** Panes become sealed only as a pair that this sealer holds, while both are clean.
+  claim every label, pane in @panes {
+    if pane.place is :sealed(_) and (old @panes).get(label) != pane {
+      (old @pairs).get(id) is some(pair)
+        and pair.has(label)
+        and pair.sealer == sealer
+        and @now < (old self).deadline(pair)
+    }
+  }
+
+  // A pair that the sealer holds is always accepted.
+  claim if (old @pairs).get(id) is some(pair) and pair.sealer == sealer {
+    succeeds and @panes[pair.outer].place == :sealed(id) and @panes[pair.inner].place == :sealed(id)
+  }
+
   pair = copy @pairs.get(id) else {
-    if @endings.any(ending => ending.pair == id and ending.sealer == sealer) { return }
-    fail Refusal.not_held
+    outcome = @outcome(id, sealer) else fail Refusal.not_held
+    match outcome {
+      :sealed => return
+      :canceled(cancellation) => fail Refusal.canceled(cancellation)
+    }
   }
 
   if pair.sealer != sealer { fail Refusal.not_held }
   @pairs.swap_remove(id)
   @panes[pair.outer].place = :sealed(id)
   @panes[pair.inner].place = :sealed(id)
-  @remember(Ending { pair: id, sealer })
+  @remember(Ending { pair: id, sealer, outcome: :sealed })
 }
 
-// Takes back an unsealed pair, for any sealer to claim.
+// Takes back what the sealer has of an unsealed pair. That's the whole pair, for any sealer to
+// claim, or the clean partner from a canceled one, which waits to be paired again.
 pub fn Line.release(edit self, id: PairId, sealer: Name) fails Refusal {
-  edit pair = @pairs.get(id) else fail Refusal.not_held
-  if pair.sealer != sealer { fail Refusal.not_held }
-  pair.sealer = none
+  if edit @pairs.get(id) is some(pair) {
+    if pair.sealer != sealer { fail Refusal.not_held }
+    pair.sealer = none
+    return
+  }
+
+  label = @pane_set_aside(id, sealer) else fail Refusal.not_held
+  @panes[label].place = :waiting
+  @pair_up(label)
+}
+
+fn Line.pane_set_aside(self, id: PairId, sealer: Name) -> Name? {
+  claim if result is some(label) { @panes.get(label)?.place == :set_aside(id, sealer) }
+
+  for label, pane in @panes {
+    if pane.place == :set_aside(id, sealer) { return label }
+  }
+
+  none
+}
+
+fn Line.outcome(self, id: PairId, sealer: Name) -> Outcome? {
+  for ending in @endings {
+    if ending.pair == id and ending.sealer == sealer { return ending.outcome }
+  }
+
+  none
 }
 
 fn Line.remember(edit self, ending: Ending) {
   @endings.push_back(ending)
   if @endings.size > @settings.max_endings { _ = @endings.pop_front() }
+}
+
+// ## Leaving the line
+
+// Moves time forward, and takes off the panes whose dwell has run out. Sealed panes are remembered
+// for as long as the others, and then forgotten.
+pub fn Line.advance(edit self, now: MonotonicTime) {
+  claim @now == max(old @now, now)
+
+  // Exactly the panes that are still clean remain.
+  claim every label: Name {
+    @panes.has(label) == ((old @panes).get(label) is some(pane) and now < pane.clean_until)
+  }
+
+  // A pair is canceled if either pane has run out, claimed or not, and is otherwise untouched.
+  claim every id, pair in old @pairs {
+    if now < (old self).deadline(pair) { @pairs.get(id) == pair } else { not @pairs.has(id) }
+  }
+
+  var freed = Set<Name>()
+  expired = @oldest_first((_, pane) => pane.clean_until <= now)
+  for index, label in expired {
+    invariant @only_lost(old self, expired[..index])
+
+    if @take_off(label, :expired) is some(partner) { freed.add(partner) }
+  }
+
+  prove @only_lost(old self, expired)
+  prove every id, pair in old @pairs {
+    if now < (old self).deadline(pair) { @pairs.get(id) == pair } else { not @pairs.has(id) }
+  }
+
+  @now = max(@now, now)
+  @pair_again(freed)
+}
+
+// Returns the labels of the panes that match.
+fn Line.oldest_first(self, matches: fn(Name, Pane) -> Bool) -> List<Name> {
+  claim every label in result { @panes.get(label) is some(pane) and matches(label, pane) }
+  claim every label, pane in @panes {
+    if matches(label, pane) { result.has(label) }
+  }
+
+  var found = List<(MonotonicTime, Name)>()
+  for label, pane in @panes {
+    invariant every done, earlier in @panes {
+      _rest.has(done) or not matches(done, earlier) or found.has((earlier.clean_until, done))
+    }
+
+    if matches(label, pane) { found.push((pane.clean_until, label)) }
+  }
+
+  found.sorted().map(each => each.1)
+}
+
+// Whether this is what's left of `before` once the panes in `gone` and their pairs are taken off.
+spec fn Line.only_lost(self, before: Line, gone: [Name]) -> Bool {
+  @now == before.now
+    and (every label, pane in @panes {
+      not gone.has(label)
+        and before.panes.get(label) is some(earlier)
+        and earlier.clean_until == pane.clean_until
+        and earlier.glass == pane.glass
+    })
+    and (every label, _ in before.panes { gone.has(label) or @panes.has(label) })
+    and (every id, pair in before.pairs {
+      if gone.has(pair.outer) or gone.has(pair.inner) {
+        not @pairs.has(id)
+      } else {
+        @pairs.get(id) == pair
+      }
+    })
+    and @last_pair_id == before.last_pair_id
+}
+
+// Removes a pane and cancels its pair. Returns the partner, if that's left waiting.
+fn Line.take_off(edit self, label: Name, reason: Reason) -> Name? {
+  pane = try @panes.swap_remove(label)
+  :paired(id) = pane.place else return none
+  pair = @pairs.swap_remove(id) else panic("a paired pane has a pair")
+  partner = if pair.outer == label { pair.inner } else { pair.outer }
+  sealer = pair.sealer else {
+    @panes[partner].place = :waiting
+    return partner
+  }
+
+  // The sealer may be pressing the partner right now, so no one else can have it yet.
+  @panes[partner].place = :set_aside(id, sealer)
+  cancellation = Cancellation { pair: id, pane: label, reason }
+  @remember(Ending { pair: id, sealer, outcome: :canceled(cancellation) })
+  none
+}
+
+fn Line.pair_again(edit self, freed: Set<Name>) {
+  claim @only_paired(old self)
+
+  if freed.is_empty() { return }
+  for label in @oldest_first((label, _) => freed.has(label)) {
+    invariant @only_paired(old self)
+
+    @pair_up(label)
+  }
+}
+
+// Whether this is `before` with some of its waiting panes put in new pairs.
+spec fn Line.only_paired(self, before: Line) -> Bool {
+  @last_pair_id >= before.last_pair_id
+    and (every label, pane in @panes {
+      before.panes.get(label) is some(earlier)
+        and earlier.clean_until == pane.clean_until
+        and earlier.glass == pane.glass
+    })
+    and (every label, _ in before.panes { @panes.has(label) })
+    and (every id, pair in before.pairs { @pairs.get(id) == pair })
+    and (every id, _ in @pairs { before.pairs.has(id) or id > before.last_pair_id })
 }

@@ -9,19 +9,24 @@ import ./orders
 import ./talk
 
 data Options is cli.Cli {
-  listen: net.Address,  // where stations connect
-  orders: cli.File,     // the plant's orders, as CSV
-  dwell: Duration,      // how long washed glass stays clean, such as 10m
+  listen: net.Address,       // where stations connect
+  orders: cli.File,          // the plant's orders, as CSV
+  dwell: Duration,           // how long washed glass stays clean, such as 10m
+  seal_time: Duration = 0s,  // how long a sealer needs, so that it gets no pair with less left
 }
 
 // The exit code is 2 for a bad option or bad orders, and 1 for any other failure.
 fn main() {
   options = cli.read<Options>("pane-line")
-  if options.dwell <= 0s {
-    fail cli.invalid("pane-line", "--dwell has to be more than 0s")
+  if not (0s <= options.seal_time < options.dwell) {
+    fail cli.invalid(
+      "pane-line",
+      "--dwell has to be more than --seal-time, which can't be negative",
+    )
   }
 
-  empty_line = Line(line.Settings { dwell: options.dwell }, orders.load(options.orders.path()))
+  timing = line.Settings { dwell: options.dwell, seal_time: options.seal_time }
+  empty_line = Line(timing, orders.load(options.orders.path()), Clock.monotonic())
   with Shared = Hub(empty_line) { serve(options.listen) }
 }
 

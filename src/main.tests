@@ -1,6 +1,6 @@
 // These tests run the real main on a simulated network and clock.
 import tasks
-import server/scenarios { checkpoint, close, send_sigterm, write_bytes }
+import server/scenarios { checkpoint, close, move_clock, send_sigterm, wait, write_bytes }
 
 with scenarios
 
@@ -10,7 +10,9 @@ const orders_csv = "order,size,outer,inner\nA,900x600,gap,uncoated\nB,900x600,aw
 fn with_server(scenario: fn()) {
   scenarios.run(
     main,
-    settings: ["--listen", "127.0.0.1:8090", "--orders", "orders.csv", "--dwell", "60s"],
+    settings: [
+      "--listen", "127.0.0.1:8090", "--orders", "orders.csv", "--dwell", "60s", "--seal-time", "5s",
+    ],
     files: [("orders.csv", orders_csv)],
     () => {
       for name in ["w", "v"] { expect send(name, "HELLO washer {name}") == "OK hello" }
@@ -142,6 +144,50 @@ test "a claim outlasts its connection, since the sealer still has the glass" {
   })
 }
 
+test "a claimed pair can't be sealed after its dwell, and the partner waits to be released" {
+  with_server(() => {
+    expect ask("w", "WASHED o A 900x600 outer gap") == "OK o waiting"
+    wait(40s)
+    expect ask("v", "WASHED i A 900x600 inner uncoated") == "OK i paired pair=1"
+    expect ask("s", "CLAIM").starts_with("OK claimed pair=1 ")
+    wait(20s)
+    expect send("s", "SEALED 1") == "ERR canceled pair=1 pane=o reason=expired"
+    expect ask("v", "PANE o") == "ERR unknown-pane"
+    expect ask("v", "PANE i") == "OK i set-aside pair=1"
+
+    expect send("v", "WASHED o A 900x600 outer gap") == "OK o waiting ms=60000"
+    expect send("t", "RELEASE 1") == "ERR not-held"
+    expect send("s", "RELEASE 1") == "OK released pair=1"
+    expect ask("v", "PANE i") == "OK i paired pair=2"
+  })
+}
+
+test "a pane that's reported late has only the rest of its dwell" {
+  with_server(() => {
+    for (age, reply) in [
+      ("age=60000", "ERR expired"),
+      ("age=9223372036854775807", "ERR expired"),
+      ("age=-1", "ERR bad-request"),
+      ("age=1 age=2", "ERR bad-request"),
+      ("45000", "ERR bad-request"),
+      ("age=45000", "OK p waiting ms=15000"),
+    ] {
+      expect send("w", "WASHED p A 900x600 outer gap {age}").cut_text(" WASHED").0 == reply
+    }
+  })
+}
+
+test "setting the date back or forward doesn't change a dwell" {
+  with_server(() => {
+    wash_pair("o", "i")
+    move_clock(each(-1h, 1h))
+    wait(50s)
+    expect ask("s", "PANE o") == "OK o paired pair=1"
+    wait(10s)
+    expect ask("s", "PANE o") == "ERR unknown-pane"
+  })
+}
+
 test "a station has to say what it is, and keep to that job" {
   with_server(() => {
     for line in ["CLAIM", "HELLO cutter c", "HELLO washer", "HELLO washer a=b"] {
@@ -173,4 +219,21 @@ test "a shutdown tells the stations, and doesn't wait for them" {
     expect checkpoint().at - since.at < 1000
     expect receive("w") == "BYE shutdown"
   })
+}
+
+test "the server doesn't start with bad times or bad orders" {
+  scenarios.run(
+    main,
+    autostart: false,
+    files: [("good.csv", orders_csv), ("bad.csv", "order\nA\n")],
+    () => {
+      for flags in [
+        "good.csv --dwell 0s",
+        "good.csv --dwell 5s --seal-time 5s",
+        "bad.csv --dwell 5s",
+      ] {
+        expect scenarios.run_command("--listen 127.0.0.1:8090 --orders {flags}").exit_code == 2
+      }
+    },
+  )
 }

@@ -1,6 +1,6 @@
 // Reads requests from lines, and words the answers. README.md describes the protocol.
 import ./glass { Coating, Dimensions, Glass, Name, Side, Window }
-import ./line { Line, PairId, Refusal }
+import ./line { Age, Cancellation, Line, PairId, Refusal }
 import ./orders { Misfit }
 
 pub type Role = washer | sealer
@@ -8,7 +8,7 @@ pub type Role = washer | sealer
 pub data Station { role: Role, name: Name }
 
 pub type Request =
-  | washed(label: Name, glass: Glass)
+  | washed(label: Name, glass: Glass, age: Age)
   | pane(label: Name)
   | claim_pair
   | sealed(PairId)
@@ -17,7 +17,7 @@ pub type Request =
 pub type BadLine = unknown_command | bad_request(usage: Text)
 
 table Verb   | word: Str | arguments: Str {
-  washed     | "WASHED"  | " pane order WIDTHxHEIGHT outer|inner gap|away|uncoated"
+  washed     | "WASHED"  | " pane order WIDTHxHEIGHT outer|inner gap|away|uncoated [age=MS]"
   pane       | "PANE"    | " pane"
   claim_pair | "CLAIM"   | ""
   sealed     | "SEALED"  | " pair"
@@ -41,18 +41,26 @@ pub fn parse(line: [u8]) -> Request fails BadLine {
 fn parse_arguments(verb: Verb, arguments: [Str]) -> Request? {
   match verb {
     :washed => {
-      [label, order, size, side, coating] = arguments else return none
-      :washed(try Name.of(label), Glass {
+      [label, order, size, side, coating, ..] = arguments else return none
+      glass = Glass {
         window: Window { order: try Name.of(order), size: try Dimensions.parse(size) },
         side: try Side.from_name(side),
         coating: try Coating.from_name(coating),
-      })
+      }
+
+      :washed(try Name.of(label), glass, try parse_age(arguments[5..]))
     }
     :pane => :pane(try Name.of(try only_word(arguments)))
     :claim_pair => if arguments.is_empty() { :claim_pair } else { none }
     :sealed => :sealed(try only_word(arguments)?.parse_digits(10))
     :release => :release(try only_word(arguments)?.parse_digits(10))
   }
+}
+
+fn parse_age(words: [Str]) -> Age? {
+  if words.is_empty() { return 0s }
+  digits = try only_word(words)?.strip_prefix("age=")
+  Age.of(Duration.from_ms(try digits.parse_digits(10)))
 }
 
 fn only_word(words: [Str]) -> Str? {
@@ -70,33 +78,40 @@ pub fn hello_reply(line: Line, station: Station) -> Text {
   "OK hello"
 }
 
-pub fn pane_reply(line: Line, label: Name, now: MonotonicTime) -> Text {
+pub fn pane_reply(line: Line, label: Name) -> Text {
   pane = line.panes.get(label) else return "ERR unknown-pane"
   place: Text = match pane.place {
     :waiting => "waiting"
     :paired(id) => "paired pair={id}"
+    :set_aside(id, _) => "set-aside pair={id}"
     :sealed(id) => "sealed pair={id}"
   }
 
-  "OK {label} {place} ms={(pane.clean_until - now).ms()}"
+  "OK {label} {place} ms={(pane.clean_until - line.now).ms()}"
 }
 
-pub fn claim_reply(line: Line, id: PairId, now: MonotonicTime) -> Text {
+pub fn claim_reply(line: Line, id: PairId) -> Text {
   require line.pairs.has(id)
 
   pair = line.pairs[id]
   window = line.panes[pair.outer].glass.window
   "OK claimed pair={id} order={window.order} size={window.size.text()} "
-    + "outer={pair.outer} inner={pair.inner} ms={(line.deadline(pair) - now).ms()}"
+    + "outer={pair.outer} inner={pair.inner} ms={(line.deadline(pair) - line.now).ms()}"
 }
 
 pub fn refusal_reply(refusal: Refusal) -> Text {
   match refusal {
     :misfit(misfit) => "ERR {misfit_text(misfit)}"
     :duplicate => "ERR duplicate"
+    :expired => "ERR expired"
     :full => "ERR full"
     :not_held => "ERR not-held"
+    :canceled(cancellation) => "ERR canceled {cancellation_text(cancellation)}"
   }
+}
+
+fn cancellation_text(cancellation: Cancellation) -> Text {
+  "pair={cancellation.pair} pane={cancellation.pane} reason={cancellation.reason.name}"
 }
 
 fn misfit_text(misfit: Misfit) -> Text {

@@ -1,0 +1,70 @@
+const window = glass.Window { order: "A", size: glass.Dimensions { width: 900, height: 600 } }
+const outer = Glass { window, side: :outer, coating: :gap }
+const inner = Glass { window, side: :inner, coating: :uncoated }
+
+fn at(time: Duration) -> MonotonicTime { MonotonicTime.distant_past() + time }
+
+fn new_line(settings: Settings = Settings { dwell: 60s }) -> Line {
+  Line(settings, orders.parse("order,size,outer,inner\nA,900x600,gap,uncoated\n"), at(0s))
+}
+
+fn Line.wash_at(edit self, time: Duration, label: Name, glass: Glass) {
+  @advance(at(time))
+  @report(label, glass, 0s)
+}
+
+test "a pair can be sealed until the instant that either pane's dwell ends" {
+  (first, second) = each((outer, inner), (inner, outer))
+  var line = new_line()
+  line.wash_at(0s, "a", first)
+  line.wash_at(30s, "b", second)
+  expect line.claim_pair("s") == 1
+
+  var in_time = copy line
+  in_time.advance(at(60s - 1us))
+  in_time.seal(1, "s")
+
+  line.advance(at(60s))
+  expect line.seal(1, "s") fails :canceled(Cancellation { pair: 1, pane: "a", reason: :expired })
+}
+
+test "the partner from an unclaimed pair is paired again at once, and keeps its own deadline" {
+  var line = new_line()
+  line.wash_at(0s, "o1", outer)
+  line.wash_at(10s, "i", inner)
+  line.wash_at(20s, "o2", outer)
+  line.advance(at(60s))
+  expect line.pairs.entry_list().map(entry => entry.key) == [2]
+  expect line.pairs[2] == Pair { outer: "o2", inner: "i" }
+  expect line.deadline(line.pairs[2]) == at(70s)
+}
+
+test "glass that there's no time to seal is neither paired nor handed out" {
+  var line = new_line(Settings { dwell: 60s, seal_time: 10s })
+  line.wash_at(0s, "o1", outer)
+  line.wash_at(0s, "i1", inner)
+  line.wash_at(0s, "o2", outer)
+  line.wash_at(50s, "i2", inner)
+  expect line.panes["i2"].place is :waiting
+  expect line.claim_pair("s") is none
+}
+
+test "a full line takes panes again once some have left" {
+  var line = new_line(Settings { dwell: 60s, max_panes: 1 })
+  line.wash_at(0s, "a", outer)
+  expect line.wash_at(59s, "b", outer) fails :full
+  line.wash_at(60s, "b", outer)
+}
+
+test "a repeated confirmation is recognized after its panes are forgotten, until newer ones displace it" {
+  var line = new_line(Settings { dwell: 60s, max_endings: 2 })
+  for id in 1..=3 {
+    line.wash_at(60s * id, "o", outer)
+    line.wash_at(60s * id, "i", inner)
+    expect line.claim_pair("s") == id
+    line.seal(id, "s")
+  }
+
+  line.seal(2, "s")
+  expect line.seal(1, "s") fails :not_held
+}
