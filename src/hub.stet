@@ -2,29 +2,78 @@
 // A panic in one would end the server, so this module and those it calls are proved to have none.
 must only panic explicitly
 
-import ./line { Line, Refusal }
+import tasks
+import ./line { Line, Notice, Refusal }
 import ./protocol { Request, Station }
+import ./sessions { SessionId, Sessions }
 
-pub shared port Shared = Hub { join, respond }
+const pane_reported = tasks.Notify.new()
 
-pub type Hub { line: Line }
+pub shared port Shared = Hub { join, leave, respond, has_news, take_output, catch_up, next_expiry }
+
+pub type Hub { line: Line, sessions: Sessions = Sessions() }
 
 pub fn Hub.new(take line: Line) -> Hub { Hub { line } }
 
-pub fn Hub.join(edit self, station: Station) -> Text {
-  @catch_up()
-  protocol.hello_reply(@line, station)
+// Tells the stations as soon as a dwell runs out, until it's canceled. Safety doesn't depend on it,
+// since each request catches up by itself.
+pub fn watch_dwells() {
+  while not tasks.is_canceled() {
+    Shared.catch_up()
+    due = Shared.next_expiry()
+    _ = pane_reported.wait_until(due - Clock.monotonic(), () => Shared.next_expiry() < due)
+  }
 }
 
-fn Hub.catch_up(edit self) { @line.advance(Clock.monotonic()) }
+pub fn Hub.next_expiry(self) -> MonotonicTime { @line.next_expiry() }
 
-pub fn Hub.respond(edit self, station: Station, request: Request) -> Text {
+pub fn Hub.catch_up(edit self) {
+  var notices = List<Notice>()
+  @line.advance(Clock.monotonic(), edit notices)
+  @publish(notices)
+}
+
+// Tells the stations what a change to the line means for them.
+fn Hub.publish(edit self, notices: [Notice]) {
+  for notice in notices {
+    (station, message) = protocol.address(notice)
+    @sessions.tell(station, message)
+  }
+
+  if @sessions.anyone_wants_pair() and @line.most_urgent_pair() is not none {
+    @sessions.announce_pair()
+  }
+}
+
+// ## Connections
+
+pub fn Hub.join(edit self, station: Station) -> SessionId {
+  @catch_up()
+  id = @sessions.open(station)
+  @sessions.tell(station, protocol.hello_reply(@line, station))
+  id
+}
+
+// The station's panes and its claim stay as they are, since the glass hasn't moved.
+pub fn Hub.leave(edit self, id: SessionId) { @sessions.close(id) }
+
+pub fn Hub.has_news(self, id: SessionId) -> Bool { @sessions.has_news(id) }
+
+pub fn Hub.take_output(edit self, id: SessionId) -> Text? { @sessions.take_output(id) }
+
+// ## Requests
+
+// The reply goes in the outbox, after any notices that the request causes.
+pub fn Hub.respond(edit self, id: SessionId, request: Request) {
   // No request acts on a pane whose dwell ran out before it arrived.
   claim before Hub.carry_out(_, _, _) { Hub.catch_up returned _ }
 
+  if not @sessions.is_open(id) { return }
+  if not may_ask(id.station.role, request) { return @sessions.tell(id.station, "ERR not-allowed") }
   @catch_up()
-  if not may_ask(station.role, request) { return "ERR not-allowed" }
-  @carry_out(station, request) catch refusal { protocol.refusal_reply(refusal) }
+  reply = @carry_out(id.station, request) catch refusal { protocol.refusal_reply(refusal) }
+  @publish([])
+  @sessions.tell(id.station, reply)
 }
 
 fn may_ask(role: protocol.Role, request: Request) -> Bool {
@@ -38,13 +87,15 @@ fn may_ask(role: protocol.Role, request: Request) -> Bool {
 fn Hub.carry_out(edit self, station: Station, request: Request) -> Text fails Refusal {
   match request {
     :washed(label, glass, age) => {
-      @line.report(label, glass, age)
+      @line.report(label, glass, age, station.name)
+      pane_reported.wake_all()
       protocol.pane_reply(@line, label)
     }
     :pane(label) => protocol.pane_reply(@line, label)
     :claim_pair => {
-      id = @line.claim_pair(station.name) else return "OK none"
-      protocol.claim_reply(@line, id)
+      claimed = @line.claim_pair(station.name)
+      @sessions.set_wants_pair(station, claimed is none)
+      protocol.claim_reply(@line, claimed else return "OK none")
     }
     :sealed(id) => {
       @line.seal(id, station.name)

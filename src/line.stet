@@ -20,7 +20,7 @@ pub type Place =
 
 pub type Age = Duration where it >= 0s  // How long ago a pane was washed.
 
-pub data Pane { glass: Glass, clean_until: MonotonicTime, place: Place = :waiting }
+pub data Pane { glass: Glass, washer: Name, clean_until: MonotonicTime, place: Place = :waiting }
 
 // `outer` and `inner` are the panes' labels, and `sealer` is the station that has claimed the pair.
 pub data Pair { outer: Name, inner: Name, sealer: Name? = none }
@@ -30,6 +30,11 @@ pub type Reason = expired
 
 // Why a pair was canceled: one of its panes left the line.
 pub data Cancellation { pair: PairId, pane: Name, reason: Reason }
+
+// What a station has to hear without asking.
+pub type Notice =
+  | taken_off(washer: Name, pane: Name, reason: Reason)
+  | canceled(sealer: Name, cancellation: Cancellation)
 
 // How a claimed pair ended. The latest are remembered, for a sealer that missed the news.
 data Ending { pair: PairId, sealer: Name, outcome: Outcome }
@@ -98,13 +103,13 @@ fn Line.leaves_time_to_seal(self, deadline: MonotonicTime) -> Bool {
 // ## Washing and pairing
 
 // Takes in a pane that has been washed, and pairs it if a partner is waiting.
-pub fn Line.report(edit self, label: Name, glass: Glass, age: Age) fails Refusal {
+pub fn Line.report(edit self, label: Name, glass: Glass, age: Age, washer: Name) fails Refusal {
   if @panes.has(label) { fail Refusal.duplicate }
   if @orders.misfit(glass) is some(misfit) { fail Refusal.misfit(misfit) }
   clean_until = @now + (@settings.dwell - age)
   if clean_until <= @now { fail Refusal.expired }
   if @panes.size >= @settings.max_panes { fail Refusal.full }
-  @panes[label] = Pane { glass, clean_until }
+  @panes[label] = Pane { glass, washer, clean_until }
   @pair_up(label)
 }
 
@@ -267,9 +272,18 @@ fn Line.remember(edit self, ending: Ending) {
 
 // ## Leaving the line
 
+// When `advance` will next have something to do.
+pub fn Line.next_expiry(self) -> MonotonicTime {
+  claim every _, pane in @panes { result <= pane.clean_until }
+
+  var next = MonotonicTime.distant_future()
+  for _, pane in @panes { next = min(next, pane.clean_until) }
+  next
+}
+
 // Moves time forward, and takes off the panes whose dwell has run out. Sealed panes are remembered
 // for as long as the others, and then forgotten.
-pub fn Line.advance(edit self, now: MonotonicTime) {
+pub fn Line.advance(edit self, now: MonotonicTime, edit notices: List<Notice>) {
   claim @now == max(old @now, now)
 
   // Exactly the panes that are still clean remain.
@@ -287,7 +301,7 @@ pub fn Line.advance(edit self, now: MonotonicTime) {
   for index, label in expired {
     invariant @only_lost(old self, expired[..index])
 
-    if @take_off(label, :expired) is some(partner) { freed.add(partner) }
+    if @take_off(label, :expired, edit notices) is some(partner) { freed.add(partner) }
   }
 
   prove @only_lost(old self, expired)
@@ -339,8 +353,10 @@ spec fn Line.only_lost(self, before: Line, gone: [Name]) -> Bool {
 }
 
 // Removes a pane and cancels its pair. Returns the partner, if that's left waiting.
-fn Line.take_off(edit self, label: Name, reason: Reason) -> Name? {
+fn Line.take_off(edit self, label: Name, reason: Reason, edit notices: List<Notice>) -> Name? {
   pane = try @panes.swap_remove(label)
+  if pane.place is :sealed(_) { return none }
+  notices.push(:taken_off(pane.washer, label, reason))
   :paired(id) = pane.place else return none
   pair = @pairs.swap_remove(id) else panic("a paired pane has a pair")
   partner = if pair.outer == label { pair.inner } else { pair.outer }
@@ -353,6 +369,7 @@ fn Line.take_off(edit self, label: Name, reason: Reason) -> Name? {
   @panes[partner].place = :set_aside(id, sealer)
   cancellation = Cancellation { pair: id, pane: label, reason }
   @remember(Ending { pair: id, sealer, outcome: :canceled(cancellation) })
+  notices.push(:canceled(sealer, cancellation))
   none
 }
 

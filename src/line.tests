@@ -8,9 +8,14 @@ fn new_line(settings: Settings = Settings { dwell: 60s }) -> Line {
   Line(settings, orders.parse("order,size,outer,inner\nA,900x600,gap,uncoated\n"), at(0s))
 }
 
+fn Line.advance_to(edit self, time: Duration) {
+  var notices = List<Notice>()
+  @advance(at(time), edit notices)
+}
+
 fn Line.wash_at(edit self, time: Duration, label: Name, glass: Glass) {
-  @advance(at(time))
-  @report(label, glass, 0s)
+  @advance_to(time)
+  @report(label, glass, 0s, "w")
 }
 
 test "a pair can be sealed until the instant that either pane's dwell ends" {
@@ -21,10 +26,10 @@ test "a pair can be sealed until the instant that either pane's dwell ends" {
   expect line.claim_pair("s") == 1
 
   var in_time = copy line
-  in_time.advance(at(60s - 1us))
+  in_time.advance_to(60s - 1us)
   in_time.seal(1, "s")
 
-  line.advance(at(60s))
+  line.advance_to(60s)
   expect line.seal(1, "s") fails :canceled(Cancellation { pair: 1, pane: "a", reason: :expired })
 }
 
@@ -33,7 +38,7 @@ test "the partner from an unclaimed pair is paired again at once, and keeps its 
   line.wash_at(0s, "o1", outer)
   line.wash_at(10s, "i", inner)
   line.wash_at(20s, "o2", outer)
-  line.advance(at(60s))
+  line.advance_to(60s)
   expect line.pairs.entry_list().map(entry => entry.key) == [2]
   expect line.pairs[2] == Pair { outer: "o2", inner: "i" }
   expect line.deadline(line.pairs[2]) == at(70s)

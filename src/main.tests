@@ -96,6 +96,7 @@ test "a sealer claims the most urgent pair and confirms it, and may repeat eithe
   with_server(() => {
     expect send("s", "CLAIM") == "OK none"
     wash_pair("o1", "i1")
+    expect receive("s") == "READY"
     wash_pair("o2", "i2")
     for _ in 0..2 {
       expect ask("s", "CLAIM") == "OK claimed pair=1 order=A size=900x600 outer=o1 inner=i1"
@@ -151,6 +152,7 @@ test "a claimed pair can't be sealed after its dwell, and the partner waits to b
     expect ask("v", "WASHED i A 900x600 inner uncoated") == "OK i paired pair=1"
     expect ask("s", "CLAIM").starts_with("OK claimed pair=1 ")
     wait(20s)
+    expect receive("s") == "CANCELED pair=1 pane=o reason=expired"
     expect send("s", "SEALED 1") == "ERR canceled pair=1 pane=o reason=expired"
     expect ask("v", "PANE o") == "ERR unknown-pane"
     expect ask("v", "PANE i") == "OK i set-aside pair=1"
@@ -159,6 +161,71 @@ test "a claimed pair can't be sealed after its dwell, and the partner waits to b
     expect send("t", "RELEASE 1") == "ERR not-held"
     expect send("s", "RELEASE 1") == "OK released pair=1"
     expect ask("v", "PANE i") == "OK i paired pair=2"
+  })
+}
+
+test "stations hear the moment that a dwell runs out, without anyone asking" {
+  with_server(() => {
+    expect ask("v", "WASHED i A 900x600 inner uncoated") == "OK i waiting"
+    washed = checkpoint()
+    expect ask("w", "WASHED o A 900x600 outer gap age=50000") == "OK o paired pair=1"
+    expect ask("s", "CLAIM").starts_with("OK claimed pair=1 ")
+
+    // A long read notices bytes late, so this looks briefly on each side of the deadline.
+    wait(Duration.from_ms(washed.at + 9_980 - checkpoint().at))
+    expect write_bytes("s", "", 1ms).bytes() == ""
+    wait(Duration.from_ms(washed.at + 10_020 - checkpoint().at))
+    expect write_bytes("s", "", 1ms).bytes() == "CANCELED pair=1 pane=o reason=expired\n"
+    expect receive("w") == "REMOVED o reason=expired"
+    expect receive("v") == ""
+    wait(50s)
+    expect receive("v") == "REMOVED i reason=expired"
+  })
+}
+
+test "a sealed pane needs no washing, and a quiet station stays connected" {
+  with_server(() => {
+    wash_pair("o", "i")
+    expect ask("s", "CLAIM").starts_with("OK claimed pair=1 ")
+    expect send("s", "SEALED 1") == "OK sealed pair=1"
+    wait(5m)
+    expect send("w", "PANE o") == "ERR unknown-pane"
+    expect send("s", "SEALED 1") == "OK sealed pair=1"
+  })
+}
+
+test "a sealer that found no pair is told once when there is one" {
+  with_server(() => {
+    wash_pair("o1", "i1")
+    expect ask("s", "CLAIM").starts_with("OK claimed pair=1 ")
+    expect send("t", "CLAIM") == "OK none"
+    expect send("s", "RELEASE 1") == "OK released pair=1"
+    wash_pair("o2", "i2")
+    expect receive("t") == "READY"
+  })
+}
+
+test "a sealer that was away when its pair was canceled finds out" {
+  with_server(() => {
+    wash_pair("o", "i")
+    expect ask("s", "CLAIM").starts_with("OK claimed pair=1 ")
+    close("s")
+    wait(60s)
+    expect send("s", "HELLO sealer s") == "OK hello"
+    expect send("s", "SEALED 1") == "ERR canceled pair=1 pane=o reason=expired"
+  })
+}
+
+test "a station's new connection takes over from its old one" {
+  with_server(() => {
+    wash_pair("o", "i")
+    expect ask("s", "CLAIM").starts_with("OK claimed pair=1 ")
+    expect send("again", "HELLO sealer s") == "OK hello pair=1"
+    old_connection = write_bytes("s", "RELEASE 1\n", 1s)
+    expect old_connection.bytes() == "BYE replaced\n"
+    expect old_connection.is_closed()
+    wait(60s)
+    expect receive("again") == "CANCELED pair=1 pane=o reason=expired"
   })
 }
 

@@ -1,6 +1,6 @@
 // Reads requests from lines, and words the answers. README.md describes the protocol.
 import ./glass { Coating, Dimensions, Glass, Name, Side, Window }
-import ./line { Age, Cancellation, Line, PairId, Refusal }
+import ./line { Age, Cancellation, Line, Notice, PairId, Refusal }
 import ./orders { Misfit }
 
 pub type Role = washer | sealer
@@ -127,5 +127,19 @@ fn misfit_text(misfit: Misfit) -> Text {
 
       "{word} wanted={wanted.name} found={found.name}"
     }
+  }
+}
+
+// ## Notices
+
+pub const ready_notice = "READY"
+
+// Returns who is to be told, and what.
+pub fn address(notice: Notice) -> (Station, Text) {
+  match notice {
+    :taken_off(washer, pane, reason) =>
+      (Station { role: :washer, name: washer }, "REMOVED {pane} reason={reason.name}")
+    :canceled(sealer, cancellation) =>
+      (Station { role: :sealer, name: sealer }, "CANCELED {cancellation_text(cancellation)}")
   }
 }

@@ -4,24 +4,37 @@ import tasks
 import server/listener
 import ./hub { Shared }
 import ./protocol
+import ./sessions { SessionId }
 
 const max_line_size = 512
 
+// The memory limit has room for a notice about every pane on a full line.
 pub const options: listener.Options = listener.Options {
   files_per_connection: 0,
+  max_connections: 1_000,
+  read_timeout: 60s,
   shutdown_timeout: 4s,
-  limits: tasks.Limits { cpu: :per_slice(10s), memory: 1 << 20 },
+  limits: tasks.Limits { cpu: :per_slice(10s), memory: 16 << 20 },
 }
+
+// However the connection ends, this is dropped, and that closes its session.
+unique type Connected { id: SessionId } cleanup Shared.leave(id)
 
 pub fn handle_connection(edit connection: listener.Connection) {
   connection.mark_idle()
   greeting = connection.read_line(max_line_size)
   station = protocol.parse_greeting(greeting) else return connection.send("BYE say-hello\n")
-  connection.send("{Shared.join(station)}\n")
-  connection.idle_timeout = forever  // A station may be quiet. TCP keepalive drops a dead one.
+  session = Connected { id: Shared.join(station) }
+  connection.idle_timeout = forever  // A station may only listen. TCP keepalive drops a dead one.
   loop {
+    output = Shared.take_output(session.id) else return connection.send("BYE replaced\n")
+    connection.send(output)
     connection.mark_idle()
-    line = connection.read_line(max_line_size)
+    line = connection.read_line_or(
+      max_line_size,
+      session.id.news(),
+      () => Shared.has_news(session.id),
+    ) else continue
     request = protocol.parse(line) catch e {
       match e {
         // The client may be speaking another protocol, so its later lines mustn't run as commands.
@@ -32,7 +45,7 @@ pub fn handle_connection(edit connection: listener.Connection) {
       continue
     }
 
-    connection.send("{Shared.respond(station, request)}\n")
+    Shared.respond(session.id, request)
   }
 }
 

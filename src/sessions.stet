@@ -1,0 +1,69 @@
+// The stations that are connected, and what each has yet to be sent.
+import tasks
+import ./protocol { Station }
+
+const output_added = tasks.Notify.new()
+
+// Names one connection of a station. It stops working if the station connects again.
+pub data SessionId { station: Station, serial: Int }
+
+// An outbox needs no limit of its own. A connection's requests aren't read until it's emptied, and
+// until then it can gain only one notice for each of the station's panes and pairs, and a READY.
+data Session { serial: Int, outbox: Text = "", wants_pair: Bool = false }
+
+pub type Sessions { by_station: Map<Station, Session> = Map(), last_serial: Int = 0 }
+
+pub fn Sessions.new() -> Sessions { Sessions {} }
+
+// This is woken when the session has output, or has been replaced.
+pub fn SessionId.news(self) -> tasks.Notify { output_added.derive(@serial) }
+
+// A station's new connection replaces its old one, which may be dead without the server knowing.
+pub fn Sessions.open(edit self, station: Station) -> SessionId {
+  if @by_station.get(station) is some(earlier) { output_added.derive(earlier.serial).wake_all() }
+  @last_serial += 1
+  @by_station[station] = Session { serial: @last_serial }
+  SessionId { station, serial: @last_serial }
+}
+
+pub fn Sessions.is_open(self, id: SessionId) -> Bool {
+  @by_station.get(id.station)?.serial == id.serial
+}
+
+pub fn Sessions.close(edit self, id: SessionId) {
+  if @is_open(id) { @by_station.swap_remove(id.station) }
+}
+
+// Does nothing if the station isn't connected.
+pub fn Sessions.tell(edit self, station: Station, message: Str) {
+  if edit @by_station.get(station) is some(session) { session.tell(message) }
+}
+
+fn Session.tell(edit self, message: Str) {
+  @outbox.add("{message}\n")
+  output_added.derive(@serial).wake_all()
+}
+
+pub fn Sessions.has_news(self, id: SessionId) -> Bool {
+  not @is_open(id) or @by_station[id.station].outbox != ""
+}
+
+// Returns none if the session has been replaced.
+pub fn Sessions.take_output(edit self, id: SessionId) -> Text? {
+  if not @is_open(id) { return none }
+  replace(edit @by_station[id.station].outbox, "")
+}
+
+// ## Sealers that found no pair
+
+pub fn Sessions.set_wants_pair(edit self, station: Station, wants_pair: Bool) {
+  if edit @by_station.get(station) is some(session) { session.wants_pair = wants_pair }
+}
+
+pub fn Sessions.anyone_wants_pair(self) -> Bool { @by_station.any((_, each) => each.wants_pair) }
+
+pub fn Sessions.announce_pair(edit self) {
+  for _, edit session in @by_station {
+    if replace(edit session.wants_pair, false) { session.tell(protocol.ready_notice) }
+  }
+}
