@@ -66,13 +66,17 @@ pub fn Hub.take_output(edit self, id: SessionId) -> Text? { @sessions.take_outpu
 // The reply goes in the outbox, after any notices that the request causes.
 pub fn Hub.respond(edit self, id: SessionId, request: Request) {
   // No request acts on a pane whose dwell ran out before it arrived.
-  claim before Hub.carry_out(_, _, _) { Hub.catch_up returned _ }
+  claim before Hub.carry_out(_, _, _, _) { Hub.catch_up returned _ }
 
   if not @sessions.is_open(id) { return }
   if not may_ask(id.station.role, request) { return @sessions.tell(id.station, "ERR not-allowed") }
   @catch_up()
-  reply = @carry_out(id.station, request) catch refusal { protocol.refusal_reply(refusal) }
-  @publish([])
+  var notices = List<Notice>()
+  reply = @carry_out(id.station, request, edit notices) catch refusal {
+    protocol.refusal_reply(refusal)
+  }
+
+  @publish(notices)
   @sessions.tell(id.station, reply)
 }
 
@@ -80,18 +84,23 @@ fn may_ask(role: protocol.Role, request: Request) -> Bool {
   match request {
     :washed(_, _, _) => role is :washer
     :claim_pair | :sealed(_) | :release(_) => role is :sealer
-    :pane(_) => true
+    :pane(_) | :pull(_) => true
   }
 }
 
-fn Hub.carry_out(edit self, station: Station, request: Request) -> Text fails Refusal {
+fn Hub.carry_out(edit self, station: Station, request: Request, edit notices: List<Notice>) -> Text
+    fails Refusal {
   match request {
     :washed(label, glass, age) => {
-      @line.report(label, glass, age, station.name)
+      @line.report(label, glass, age, station.name, edit notices)
       pane_reported.wake_all()
       protocol.pane_reply(@line, label)
     }
     :pane(label) => protocol.pane_reply(@line, label)
+    :pull(label) => {
+      @line.pull(label, edit notices)
+      "OK {label} pulled"
+    }
     :claim_pair => {
       claimed = @line.claim_pair(station.name)
       @sessions.set_wants_pair(station, claimed is none)

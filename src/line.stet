@@ -26,7 +26,10 @@ pub data Pane { glass: Glass, washer: Name, clean_until: MonotonicTime, place: P
 pub data Pair { outer: Name, inner: Name, sealer: Name? = none }
 
 // Why a pane left the line unsealed.
-pub type Reason = expired
+pub type Reason =
+  | expired
+  | pulled        // A station took it off, perhaps because it broke or was touched.
+  | contradicted  // It was reported again, as a different pane.
 
 // Why a pair was canceled: one of its panes left the line.
 pub data Cancellation { pair: PairId, pane: Name, reason: Reason }
@@ -42,8 +45,9 @@ type Outcome = sealed | canceled(Cancellation)
 
 pub type Refusal =
   | misfit(Misfit)
-  | duplicate  // A pane with that label is on the line.
-  | expired    // The dwell ran out before the pane was reported.
+  | unknown_pane
+  | sealed   // The pane is part of a sealed unit.
+  | expired  // The dwell ran out before the pane was reported.
   | full
   | not_held  // The sealer doesn't hold that pair.
   | canceled(Cancellation)
@@ -103,10 +107,52 @@ fn Line.leaves_time_to_seal(self, deadline: MonotonicTime) -> Bool {
 // ## Washing and pairing
 
 // Takes in a pane that has been washed, and pairs it if a partner is waiting.
-pub fn Line.report(edit self, label: Name, glass: Glass, age: Age, washer: Name) fails Refusal {
-  if @panes.has(label) { fail Refusal.duplicate }
+//
+// A second report of a pane may be a resent one, so it can shorten the dwell but never restart it.
+// If it describes the pane differently, the first can't be trusted, even if this one is refused.
+pub fn Line.report(
+  edit self,
+  label: Name,
+  glass: Glass,
+  age: Age,
+  washer: Name,
+  edit notices: List<Notice>,
+) fails Refusal {
+  spec is_sealed = (old @panes).get(label)?.place is some(:sealed(_))
+
+  // A pane that doesn't fit its order is refused with the reason, and isn't left on the line.
+  claim if not is_sealed and @orders.misfit(glass) is some(misfit) {
+    fails Refusal.misfit(misfit) and not @panes.has(label)
+  }
+
+  // A pane that's taken in is recorded as described, with no more than the rest of its dwell.
+  claim if succeeds {
+    @panes.get(label) is some(pane)
+      and pane.glass == glass
+      and pane.clean_until <= @now + (@settings.dwell - age)
+  }
+
+  // A new pane that fits and is clean is taken in if there's room, and gets all of that time.
+  claim if not (old @panes).has(label)
+      and @orders.calls_for(glass)
+      and @now + (@settings.dwell - age) > @now
+      and (old @panes).size < @settings.max_panes {
+    succeeds and @panes[label].clean_until == @now + (@settings.dwell - age)
+  }
+
+  var clean_until = @now + (@settings.dwell - age)
+  if @panes.get(label) is some(known) {
+    if known.place is :sealed(_) { fail Refusal.sealed }
+    clean_until = min(clean_until, known.clean_until)
+    if known.glass == glass and clean_until > @now {
+      @panes[label].clean_until = clean_until
+      return
+    }
+
+    @withdraw(label, if known.glass == glass { :expired } else { :contradicted }, edit notices)
+  }
+
   if @orders.misfit(glass) is some(misfit) { fail Refusal.misfit(misfit) }
-  clean_until = @now + (@settings.dwell - age)
   if clean_until <= @now { fail Refusal.expired }
   if @panes.size >= @settings.max_panes { fail Refusal.full }
   @panes[label] = Pane { glass, washer, clean_until }
@@ -271,6 +317,20 @@ fn Line.remember(edit self, ending: Ending) {
 }
 
 // ## Leaving the line
+
+// Takes off a pane that can't be used.
+pub fn Line.pull(edit self, label: Name, edit notices: List<Notice>) fails Refusal {
+  claim succeeds == ((old @panes).get(label) is some(pane) and pane.place is not :sealed(_))
+  claim if succeeds { not @panes.has(label) }
+
+  pane = @panes.get(label) else fail Refusal.unknown_pane
+  if pane.place is :sealed(_) { fail Refusal.sealed }
+  @withdraw(label, :pulled, edit notices)
+}
+
+fn Line.withdraw(edit self, label: Name, reason: Reason, edit notices: List<Notice>) {
+  if @take_off(label, reason, edit notices) is some(partner) { @pair_up(partner) }
+}
 
 // When `advance` will next have something to do.
 pub fn Line.next_expiry(self) -> MonotonicTime {

@@ -15,7 +15,8 @@ fn Line.advance_to(edit self, time: Duration) {
 
 fn Line.wash_at(edit self, time: Duration, label: Name, glass: Glass) {
   @advance_to(time)
-  @report(label, glass, 0s, "w")
+  var notices = List<Notice>()
+  @report(label, glass, 0s, "w", edit notices)
 }
 
 test "a pair can be sealed until the instant that either pane's dwell ends" {

@@ -63,7 +63,7 @@ test "a pane is paired with the oldest that waits for the other side of its wind
     expect ask("w", "PANE o1") == "OK o1 waiting"
     expect ask("w", "PANE b1") == "OK b1 waiting"
     expect ask("w", "PANE x") == "ERR unknown-pane"
-    expect ask("v", "WASHED i1 A 900x600 inner uncoated") == "ERR duplicate"
+    expect ask("v", "WASHED i1 A 900x600 inner uncoated") == "OK i1 paired pair=1"
   })
 }
 
@@ -240,6 +240,62 @@ test "a pane that's reported late has only the rest of its dwell" {
       ("age=45000", "OK p waiting ms=15000"),
     ] {
       expect send("w", "WASHED p A 900x600 outer gap {age}").cut_text(" WASHED").0 == reply
+    }
+  })
+}
+
+test "a resent report can shorten a dwell, but not restart it or make a second pane" {
+  with_server(() => {
+    wash_pair("o", "i")
+    expect send("w", "WASHED o A 900x600 outer gap age=30000") == "OK o paired pair=1 ms=30000"
+    wait(20s)
+    expect ask("w", "WASHED o A 900x600 outer gap") == "OK o paired pair=1"
+    wait(10s)
+    expect receive("w") == "REMOVED o reason=expired"
+    expect send("v", "WASHED i A 900x600 inner uncoated age=60000")
+      == "REMOVED i reason=expired\nERR expired"
+
+    wash_pair("o", "i")
+    expect ask("s", "CLAIM").starts_with("OK claimed pair=2 ")
+    expect send("s", "SEALED 2") == "OK sealed pair=2"
+    expect send("w", "WASHED o A 900x600 outer gap") == "ERR sealed"
+    expect send("w", "PULL o") == "ERR sealed"
+  })
+}
+
+test "a paired pane that turns out to face the wrong way loses its pair" {
+  with_server(() => {
+    wash_pair("o", "i")
+    expect ask("s", "CLAIM").starts_with("OK claimed pair=1 ")
+    expect send("w", "WASHED o A 900x600 outer away")
+      == "REMOVED o reason=contradicted\nERR wrong-facing wanted=gap found=away"
+    expect receive("s") == "CANCELED pair=1 pane=o reason=contradicted"
+    expect send("s", "SEALED 1") == "ERR canceled pair=1 pane=o reason=contradicted"
+  })
+}
+
+test "a broken pane is pulled, and its partner gets another" {
+  with_server(() => {
+    wash_pair("o1", "i")
+    expect ask("w", "WASHED o2 A 900x600 outer gap") == "OK o2 waiting"
+    expect send("s", "PULL o1") == "OK o1 pulled"
+    expect receive("w") == "REMOVED o1 reason=pulled"
+    expect send("s", "PULL o1") == "ERR unknown-pane"
+    expect ask("s", "CLAIM") == "OK claimed pair=2 order=A size=900x600 outer=o2 inner=i"
+  })
+}
+
+test "if a pane is pulled as its pair is confirmed, exactly one of the two takes effect" {
+  with_server(() => {
+    wash_pair("o", "i")
+    expect ask("s", "CLAIM").starts_with("OK claimed pair=1 ")
+    (pulled, sealed) =
+      simulate(only: [], () => tasks.all(() => send("t", "PULL o"), () => send("s", "SEALED 1")))
+    if pulled == "OK o pulled" {
+      expect sealed
+        == "CANCELED pair=1 pane=o reason=pulled\nERR canceled pair=1 pane=o reason=pulled"
+    } else {
+      expect pulled == "ERR sealed" and sealed == "OK sealed pair=1"
     }
   })
 }

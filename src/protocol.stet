@@ -10,6 +10,7 @@ pub data Station { role: Role, name: Name }
 pub type Request =
   | washed(label: Name, glass: Glass, age: Age)
   | pane(label: Name)
+  | pull(label: Name)
   | claim_pair
   | sealed(PairId)
   | release(PairId)
@@ -19,6 +20,7 @@ pub type BadLine = unknown_command | bad_request(usage: Text)
 table Verb   | word: Str | arguments: Str {
   washed     | "WASHED"  | " pane order WIDTHxHEIGHT outer|inner gap|away|uncoated [age=MS]"
   pane       | "PANE"    | " pane"
+  pull       | "PULL"    | " pane"
   claim_pair | "CLAIM"   | ""
   sealed     | "SEALED"  | " pair"
   release    | "RELEASE" | " pair"
@@ -51,6 +53,7 @@ fn parse_arguments(verb: Verb, arguments: [Str]) -> Request? {
       :washed(try Name.of(label), glass, try parse_age(arguments[5..]))
     }
     :pane => :pane(try Name.of(try only_word(arguments)))
+    :pull => :pull(try Name.of(try only_word(arguments)))
     :claim_pair => if arguments.is_empty() { :claim_pair } else { none }
     :sealed => :sealed(try only_word(arguments)?.parse_digits(10))
     :release => :release(try only_word(arguments)?.parse_digits(10))
@@ -79,7 +82,7 @@ pub fn hello_reply(line: Line, station: Station) -> Text {
 }
 
 pub fn pane_reply(line: Line, label: Name) -> Text {
-  pane = line.panes.get(label) else return "ERR unknown-pane"
+  pane = line.panes.get(label) else return refusal_reply(:unknown_pane)
   place: Text = match pane.place {
     :waiting => "waiting"
     :paired(id) => "paired pair={id}"
@@ -102,7 +105,8 @@ pub fn claim_reply(line: Line, id: PairId) -> Text {
 pub fn refusal_reply(refusal: Refusal) -> Text {
   match refusal {
     :misfit(misfit) => "ERR {misfit_text(misfit)}"
-    :duplicate => "ERR duplicate"
+    :unknown_pane => "ERR unknown-pane"
+    :sealed => "ERR sealed"
     :expired => "ERR expired"
     :full => "ERR full"
     :not_held => "ERR not-held"
