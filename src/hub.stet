@@ -4,12 +4,22 @@ must only panic explicitly
 
 import tasks
 import ./line { Line, Notice, Refusal }
+import ./orders { Orders }
 import ./protocol { Request, Station }
 import ./sessions { SessionId, Sessions }
 
 const pane_reported = tasks.Notify.new()
 
-pub shared port Shared = Hub { join, leave, respond, has_news, take_output, catch_up, next_expiry }
+pub shared port Shared = Hub {
+  join,
+  leave,
+  respond,
+  has_news,
+  take_output,
+  catch_up,
+  next_expiry,
+  set_orders,
+}
 
 pub type Hub { line: Line, sessions: Sessions = Sessions() }
 
@@ -30,6 +40,13 @@ pub fn Hub.next_expiry(self) -> MonotonicTime { @line.next_expiry() }
 pub fn Hub.catch_up(edit self) {
   var notices = List<Notice>()
   @line.advance(Clock.monotonic(), edit notices)
+  @publish(notices)
+}
+
+pub fn Hub.set_orders(edit self, take orders: Orders) {
+  @catch_up()
+  var notices = List<Notice>()
+  @line.set_orders(orders, edit notices)
   @publish(notices)
 }
 

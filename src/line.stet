@@ -30,6 +30,7 @@ pub type Reason =
   | expired
   | pulled        // A station took it off, perhaps because it broke or was touched.
   | contradicted  // It was reported again, as a different pane.
+  | respecified   // The plant changed or dropped its order.
 
 // Why a pair was canceled: one of its panes left the line.
 pub data Cancellation { pair: PairId, pane: Name, reason: Reason }
@@ -373,6 +374,28 @@ pub fn Line.advance(edit self, now: MonotonicTime, edit notices: List<Notice>) {
   @pair_again(freed)
 }
 
+// Takes up the plant's new orders, and takes off the unsealed panes that no longer fit.
+pub fn Line.set_orders(edit self, take orders: Orders, edit notices: List<Notice>) {
+  claim @orders == old orders
+  claim every label, pane in old @panes {
+    if @orders.calls_for(pane.glass) { @panes.has(label) }
+  }
+
+  var freed = Set<Name>()
+  misfits = @oldest_first(
+    (_, pane) => pane.place is not :sealed(_) and orders.misfit(pane.glass) is not none
+  )
+  for index, label in misfits {
+    invariant @only_lost(old self, misfits[..index])
+
+    if @take_off(label, :respecified, edit notices) is some(partner) { freed.add(partner) }
+  }
+
+  prove @only_lost(old self, misfits)
+  @orders = orders
+  @pair_again(freed)
+}
+
 // Returns the labels of the panes that match.
 fn Line.oldest_first(self, matches: fn(Name, Pane) -> Bool) -> List<Name> {
   claim every label in result { @panes.get(label) is some(pane) and matches(label, pane) }
@@ -382,6 +405,10 @@ fn Line.oldest_first(self, matches: fn(Name, Pane) -> Bool) -> List<Name> {
 
   var found = List<(MonotonicTime, Name)>()
   for label, pane in @panes {
+    invariant every each in found {
+      @panes.get(each.1) is some(earlier) and matches(each.1, earlier)
+    }
+
     invariant every done, earlier in @panes {
       _rest.has(done) or not matches(done, earlier) or found.has((earlier.clean_until, done))
     }
@@ -392,14 +419,16 @@ fn Line.oldest_first(self, matches: fn(Name, Pane) -> Bool) -> List<Name> {
   found.sorted().map(each => each.1)
 }
 
+// Whether this is the same pane, which may have moved unless it was sealed.
+spec fn Pane.continues(self, earlier: Pane) -> Bool {
+  self == Pane { ..earlier, place: @place } and (earlier.place is not :sealed(_) or self == earlier)
+}
+
 // Whether this is what's left of `before` once the panes in `gone` and their pairs are taken off.
 spec fn Line.only_lost(self, before: Line, gone: [Name]) -> Bool {
   @now == before.now
     and (every label, pane in @panes {
-      not gone.has(label)
-        and before.panes.get(label) is some(earlier)
-        and earlier.clean_until == pane.clean_until
-        and earlier.glass == pane.glass
+      not gone.has(label) and before.panes.get(label) is some(earlier) and pane.continues(earlier)
     })
     and (every label, _ in before.panes { gone.has(label) or @panes.has(label) })
     and (every id, pair in before.pairs {
@@ -448,9 +477,7 @@ fn Line.pair_again(edit self, freed: Set<Name>) {
 spec fn Line.only_paired(self, before: Line) -> Bool {
   @last_pair_id >= before.last_pair_id
     and (every label, pane in @panes {
-      before.panes.get(label) is some(earlier)
-        and earlier.clean_until == pane.clean_until
-        and earlier.glass == pane.glass
+      before.panes.get(label) is some(earlier) and pane.continues(earlier)
     })
     and (every label, _ in before.panes { @panes.has(label) })
     and (every id, pair in before.pairs { @pairs.get(id) == pair })

@@ -1,6 +1,7 @@
 // Pairs freshly washed panes for insulated windows. README.md describes the protocol.
 import cli
 import net
+import settings
 import tasks
 import server/listener
 import ./hub { Hub, Shared }
@@ -27,10 +28,10 @@ fn main() {
 
   timing = line.Settings { dwell: options.dwell, seal_time: options.seal_time }
   empty_line = Line(timing, orders.load(options.orders.path()), Clock.monotonic())
-  with Shared = Hub(empty_line) { serve(options.listen) }
+  with Shared = Hub(empty_line) { serve(options.listen, options.orders.path()) }
 }
 
-fn serve(address: net.Address) {
+fn serve(address: net.Address, orders_file: Path) {
   has_listened = listener.serve(
     address.host,
     address.port,
@@ -38,7 +39,14 @@ fn serve(address: net.Address) {
     port => Console.line("listening on {address.line_with_port(port)}"),
     connection => talk.handle_connection(edit connection),
     talk.send_goodbye,
-    background: hub.watch_dwells,
+    background: () => {
+      _ = tasks.all(hub.watch_dwells, () => watch_orders(orders_file))
+    },
   )
   if not has_listened { tasks.quit(1) }
+}
+
+// If the file turns bad, that's logged and the last good orders stay in force.
+fn watch_orders(file: Path) {
+  settings.on_reload([file], 1s, _ => orders.load(file), latest => Shared.set_orders(latest))
 }

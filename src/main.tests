@@ -300,6 +300,36 @@ test "if a pane is pulled as its pair is confirmed, exactly one of the two takes
   })
 }
 
+test "when the plant changes an order, the panes that no longer fit come off the line" {
+  with_server(() => {
+    wash_pair("o", "i")
+    expect ask("s", "CLAIM").starts_with("OK claimed pair=1 ")
+    scenarios.reload_config([("orders.csv", "order,size,outer,inner\nA,900x600,away,uncoated\n")])
+    expect receive("s") == "CANCELED pair=1 pane=o reason=respecified"
+    expect receive("w") == "REMOVED o reason=respecified"
+    expect send("w", "WASHED b B 900x600 outer away") == "ERR unknown-order"
+    expect ask("w", "WASHED o A 900x600 outer away") == "OK o waiting"
+    expect send("s", "RELEASE 1") == "OK released pair=1"
+    expect ask("s", "CLAIM") == "OK claimed pair=2 order=A size=900x600 outer=o inner=i"
+  })
+}
+
+test "a new order is noticed without a signal, and a bad file changes nothing" {
+  with_server(() => {
+    wash_pair("o", "i")
+    since = checkpoint()
+    scenarios.reload_config([("orders.csv", "order,size,outer,inner\nA,900,gap,gap\n")])
+    wait(3s)
+    expect since.was_logged("isn't a size")
+    expect ask("w", "PANE o") == "OK o paired pair=1"
+
+    scenarios.write_file("orders.csv", "{orders_csv}C,500x500,gap,gap\n")
+    wait(3s)
+    expect ask("w", "WASHED c C 500x500 outer gap") == "OK c waiting"
+    expect ask("w", "PANE o") == "OK o paired pair=1"
+  })
+}
+
 test "setting the date back or forward doesn't change a dwell" {
   with_server(() => {
     wash_pair("o", "i")
