@@ -1,6 +1,6 @@
 // The panes and pairs on the line, and the rules for changing them. Nothing here waits or reads a
 // clock, and other modules can't write a Line's fields.
-import ./glass { Glass, Name }
+import ./glass { Glass, Name, Side, Window }
 import ./orders { Misfit, Orders }
 
 pub data Settings {
@@ -157,38 +157,33 @@ pub fn Line.report(
   if clean_until <= @now { fail Refusal.expired }
   if @panes.size >= @settings.max_panes { fail Refusal.full }
   @panes[label] = Pane { glass, washer, clean_until }
-  @pair_up(label)
+  @pair_up(glass.window)
 }
 
-// Pairs a pane if it's waiting and has a partner.
-fn Line.pair_up(edit self, label: Name) {
-  pane = @panes.get(label) else return
-  if pane.place is not :waiting or not @leaves_time_to_seal(pane.clean_until) { return }
-  partner = @oldest_partner(pane.glass) else return
-  pair = match pane.glass.side {
-    :outer => Pair { outer: label, inner: partner }
-    :inner => Pair { outer: partner, inner: label }
-  }
-
+// Makes one pair for a window, if panes are waiting for both sides. Call it whenever a pane starts
+// to wait.
+fn Line.pair_up(edit self, window: Window) {
+  outer = @oldest_waiting(window, :outer) else return
+  inner = @oldest_waiting(window, :inner) else return
   @last_pair_id += 1
-  @panes[pair.outer].place = :paired(@last_pair_id)
-  @panes[pair.inner].place = :paired(@last_pair_id)
-  @pairs[@last_pair_id] = pair
+  @panes[outer].place = :paired(@last_pair_id)
+  @panes[inner].place = :paired(@last_pair_id)
+  @pairs[@last_pair_id] = Pair { outer, inner }
 }
 
-fn Pane.is_partner_for(self, glass: Glass) -> Bool {
-  @place is :waiting and @glass.side != glass.side and @glass.window == glass.window
+fn Pane.waits_for(self, window: Window, side: Side) -> Bool {
+  @place is :waiting and @glass.side == side and @glass.window == window
 }
 
 // The oldest goes first, since it would be the first to need washing again. Labels break ties.
-fn Line.oldest_partner(self, glass: Glass) -> Name? {
+fn Line.oldest_waiting(self, window: Window, side: Side) -> Name? {
   claim if result is some(label) {
-    @panes.get(label) is some(pane) and pane.is_partner_for(glass)
+    @panes.get(label) is some(pane) and pane.waits_for(window, side)
   }
 
   var oldest: (MonotonicTime, Name)? = none
   for label, pane in @panes {
-    if not pane.is_partner_for(glass) or not @leaves_time_to_seal(pane.clean_until) { continue }
+    if not pane.waits_for(window, side) or not @leaves_time_to_seal(pane.clean_until) { continue }
     if oldest is some(best) and best < (pane.clean_until, label) { continue }
     oldest = (pane.clean_until, label)
   }
@@ -291,7 +286,7 @@ pub fn Line.release(edit self, id: PairId, sealer: Name) fails Refusal {
 
   label = @pane_set_aside(id, sealer) else fail Refusal.not_held
   @panes[label].place = :waiting
-  @pair_up(label)
+  @pair_up(@panes[label].glass.window)
 }
 
 fn Line.pane_set_aside(self, id: PairId, sealer: Name) -> Name? {
@@ -330,7 +325,7 @@ pub fn Line.pull(edit self, label: Name, edit notices: List<Notice>) fails Refus
 }
 
 fn Line.withdraw(edit self, label: Name, reason: Reason, edit notices: List<Notice>) {
-  if @take_off(label, reason, edit notices) is some(partner) { @pair_up(partner) }
+  if @take_off(label, reason, edit notices) is some(window) { @pair_up(window) }
 }
 
 // When `advance` will next have something to do.
@@ -357,12 +352,12 @@ pub fn Line.advance(edit self, now: MonotonicTime, edit notices: List<Notice>) {
     if now < (old self).deadline(pair) { @pairs.get(id) == pair } else { not @pairs.has(id) }
   }
 
-  var freed = Set<Name>()
-  expired = @oldest_first((_, pane) => pane.clean_until <= now)
+  var freed = List<Window>()
+  expired = @oldest_first(pane => pane.clean_until <= now)
   for index, label in expired {
     invariant @only_lost(old self, expired[..index])
 
-    if @take_off(label, :expired, edit notices) is some(partner) { freed.add(partner) }
+    if @take_off(label, :expired, edit notices) is some(window) { freed.push(window) }
   }
 
   prove @only_lost(old self, expired)
@@ -381,14 +376,13 @@ pub fn Line.set_orders(edit self, take orders: Orders, edit notices: List<Notice
     if @orders.calls_for(pane.glass) { @panes.has(label) }
   }
 
-  var freed = Set<Name>()
-  misfits = @oldest_first(
-    (_, pane) => pane.place is not :sealed(_) and orders.misfit(pane.glass) is not none
-  )
+  var freed = List<Window>()
+  misfits =
+    @oldest_first(pane => pane.place is not :sealed(_) and orders.misfit(pane.glass) is not none)
   for index, label in misfits {
     invariant @only_lost(old self, misfits[..index])
 
-    if @take_off(label, :respecified, edit notices) is some(partner) { freed.add(partner) }
+    if @take_off(label, :respecified, edit notices) is some(window) { freed.push(window) }
   }
 
   prove @only_lost(old self, misfits)
@@ -397,23 +391,21 @@ pub fn Line.set_orders(edit self, take orders: Orders, edit notices: List<Notice
 }
 
 // Returns the labels of the panes that match.
-fn Line.oldest_first(self, matches: fn(Name, Pane) -> Bool) -> List<Name> {
-  claim every label in result { @panes.get(label) is some(pane) and matches(label, pane) }
+fn Line.oldest_first(self, matches: fn(Pane) -> Bool) -> List<Name> {
+  claim every label in result { @panes.get(label) is some(pane) and matches(pane) }
   claim every label, pane in @panes {
-    if matches(label, pane) { result.has(label) }
+    if matches(pane) { result.has(label) }
   }
 
   var found = List<(MonotonicTime, Name)>()
   for label, pane in @panes {
-    invariant every each in found {
-      @panes.get(each.1) is some(earlier) and matches(each.1, earlier)
-    }
+    invariant every each in found { @panes.get(each.1) is some(earlier) and matches(earlier) }
 
     invariant every done, earlier in @panes {
-      _rest.has(done) or not matches(done, earlier) or found.has((earlier.clean_until, done))
+      _rest.has(done) or not matches(earlier) or found.has((earlier.clean_until, done))
     }
 
-    if matches(label, pane) { found.push((pane.clean_until, label)) }
+    if matches(pane) { found.push((pane.clean_until, label)) }
   }
 
   found.sorted().map(each => each.1)
@@ -441,8 +433,8 @@ spec fn Line.only_lost(self, before: Line, gone: [Name]) -> Bool {
     and @last_pair_id == before.last_pair_id
 }
 
-// Removes a pane and cancels its pair. Returns the partner, if that's left waiting.
-fn Line.take_off(edit self, label: Name, reason: Reason, edit notices: List<Notice>) -> Name? {
+// Removes a pane and cancels its pair. Returns the window, if a partner is left waiting for it.
+fn Line.take_off(edit self, label: Name, reason: Reason, edit notices: List<Notice>) -> Window? {
   pane = try @panes.swap_remove(label)
   if pane.place is :sealed(_) { return none }
   notices.push(:taken_off(pane.washer, label, reason))
@@ -451,7 +443,7 @@ fn Line.take_off(edit self, label: Name, reason: Reason, edit notices: List<Noti
   partner = if pair.outer == label { pair.inner } else { pair.outer }
   sealer = pair.sealer else {
     @panes[partner].place = :waiting
-    return partner
+    return pane.glass.window
   }
 
   // The sealer may be pressing the partner right now, so no one else can have it yet.
@@ -462,14 +454,13 @@ fn Line.take_off(edit self, label: Name, reason: Reason, edit notices: List<Noti
   none
 }
 
-fn Line.pair_again(edit self, freed: Set<Name>) {
+fn Line.pair_again(edit self, windows: [Window]) {
   claim @only_paired(old self)
 
-  if freed.is_empty() { return }
-  for label in @oldest_first((label, _) => freed.has(label)) {
+  for window in windows {
     invariant @only_paired(old self)
 
-    @pair_up(label)
+    @pair_up(window)
   }
 }
 

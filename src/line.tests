@@ -45,6 +45,22 @@ test "the partner from an unclaimed pair is paired again at once, and keeps its 
   expect line.deadline(line.pairs[2]) == at(70s)
 }
 
+test "when several pairs are canceled at once, the oldest panes are paired first" {
+  var line = new_line(), notices = List<Notice>()
+  for (label, glass, age) in [
+    ("o1", outer, 20s),
+    ("i1", inner, 50s),
+    ("o2", outer, 50s),
+    ("i2", inner, 0s),
+    ("oldest", outer, 30s),
+  ] {
+    line.report(label, glass, age, "w", edit notices)
+  }
+
+  line.advance_to(10s)
+  expect line.pairs.values() == [Pair { outer: "oldest", inner: "i2" }]
+}
+
 test "glass that there's no time to seal is neither paired nor handed out" {
   var line = new_line(Settings { dwell: 60s, seal_time: 10s })
   line.wash_at(0s, "o1", outer)
