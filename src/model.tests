@@ -1,0 +1,269 @@
+// Compares the Line with a slow, plain model of README.md's rules, which shares none of its code.
+import sim
+import ./glass { Coating, Dimensions, Glass, Name, Side, Window }
+import ./line { Line, Notice, Settings }
+import ./orders { Coatings, Orders }
+
+// Times here are whole seconds, and small, so that ties and exact deadlines are common.
+const dwell = 12
+const seal_time = 1
+const max_panes = 7
+const labels: List<Name> = ["a", "b", "c", "d", "e", "f", "g", "h"]
+const sealers: List<Name> = ["s", "t"]
+const order_names: List<Name> = ["A", "B"]
+
+data ModelPane {
+  label: Name,
+  order: Name,
+  side: Side,
+  coating: Coating,
+  ends: Int,
+  partner: Name? = none,
+  holder: (Name, Int)? = none,  // The sealer that has it, and the id that it was given.
+  is_sealed: Bool = false,
+}
+
+type Model {
+  now: Int = 0,
+  outer_coating_of_a: Coating = :gap,  // Every other pane has to face the gap.
+  panes: List<ModelPane> = [],
+  sealed: List<(Name, Int)> = [],
+  notices: List<Text> = [],
+}
+
+fn Model.wanted(self, order: Name, side: Side) -> Coating {
+  if order == "A" and side is :outer { @outer_coating_of_a } else { :gap }
+}
+
+fn Model.find(self, label: Name) -> ModelPane? { @panes.first_where(pane => pane.label == label) }
+
+fn Model.remove_where(edit self, is_leaving: fn(ModelPane) -> Bool) {
+  leaving = @panes.filter(is_leaving)
+  for gone in leaving {
+    if not gone.is_sealed { @notices.push("removed {gone.label}") }
+    for edit pane in @panes {
+      if pane.is_sealed or pane.partner != gone.label { continue }
+      pane.partner = none
+      if pane.holder is some((sealer, id)) { @notices.push("canceled {sealer} {id}") }
+    }
+
+    @panes.retain(pane => pane.label != gone.label)
+  }
+
+  @pair_all()
+}
+
+fn Model.pair_all(edit self) {
+  @panes.sort_by(pane => (pane.ends, pane.label))
+  for order in order_names {
+    free = @panes.filter(pane => {
+      pane.order == order
+        and pane.partner is none
+        and pane.holder is none
+        and pane.ends - @now > seal_time
+    })
+
+    outers = free.filter(pane => pane.side is :outer)
+    inners = free.filter(pane => pane.side is :inner)
+    for i in 0..min(outers.size, inners.size) {
+      for edit pane in @panes {
+        if pane.label == outers[i].label { pane.partner = inners[i].label }
+        if pane.label == inners[i].label { pane.partner = outers[i].label }
+      }
+    }
+  }
+}
+
+fn Model.report(edit self, take reported: ModelPane) -> Bool {
+  if @find(reported.label) is some(known) {
+    if known.is_sealed { return false }
+    reported.ends = min(reported.ends, known.ends)
+    is_same =
+      (known.order, known.side, known.coating) == (reported.order, reported.side, reported.coating)
+    if is_same and reported.ends > @now {
+      for edit pane in @panes {
+        if pane.label == known.label { pane.ends = reported.ends }
+      }
+
+      return true
+    }
+
+    @remove_where(pane => pane.label == known.label)
+  }
+
+  if reported.coating != @wanted(reported.order, reported.side) { return false }
+  if reported.ends <= @now or @panes.size == max_panes { return false }
+  @panes.push(reported)
+  @pair_all()
+  true
+}
+
+fn Model.pair_ends(self, pane: ModelPane) -> Int? {
+  min(pane.ends, (try @find(try pane.partner)).ends)
+}
+
+// The Line and the model, taking the same steps.
+type Both {
+  line: Line,
+  model: Model = Model {},
+  notices: List<Notice> = [],
+  claims: List<(Name, Int)> = [],
+}
+
+fn at(seconds: Int) -> MonotonicTime { MonotonicTime.distant_past() + 1s * seconds }
+
+fn window_of(order: Name) -> Window { Window { order, size: Dimensions { width: 9, height: 6 } } }
+
+fn orders_with(outer_coating_of_a: Coating) -> Orders {
+  Orders {
+    windows: Map.of_pairs([
+      (window_of("A"), Coatings { outer: outer_coating_of_a, inner: :gap }),
+      (window_of("B"), Coatings { outer: :gap, inner: :gap }),
+    ]),
+  }
+}
+
+fn pick<T: Copy>(choices: [T]) -> T { choices[Sim.below(choices.size)] }
+
+fn is_accepted(request: fn() fails line.Refusal) -> Bool {
+  request() catch _ { return false }
+  true
+}
+
+fn Both.wash(edit self) {
+  (label, side) = (pick(labels), pick(Side.all))
+  order = order_names[if Sim.below(4) == 0 { 1 } else { 0 }]
+  coating = if Sim.below(8) == 0 { pick(Coating.all) } else { @model.wanted(order, side) }
+  age = if Sim.below(3) == 0 { Sim.below(dwell + 2) } else { 0 }
+  glass = Glass { window: window_of(order), side, coating }
+  expect is_accepted(() => @line.report(label, glass, 1s * age, "w", edit @notices))
+    == @model.report(ModelPane { label, order, side, coating, ends: @model.now + dwell - age })
+}
+
+fn Both.claim_pair(edit self) {
+  sealer = pick(sealers)
+  claimed = @line.claim_pair(sealer)
+  live = @model.panes.filter(pane => pane.partner is not none and not pane.is_sealed)
+  if live.first_where(pane => pane.holder?.0 == sealer) is some(held) {
+    expect claimed == held.holder?.1
+    return
+  }
+
+  deadlines = live.filter(pane => pane.holder is none).filter_map(pane => @model.pair_ends(pane))
+  earliest = deadlines.filter(ends => ends - @model.now > seal_time).min()
+  expect (claimed is none) == (earliest is none)
+  id = claimed else return
+  pair = @line.pairs[id]
+  for label in [pair.outer, pair.inner] {
+    pane = @model.find(label) else panic("the model has no such pane")
+    expect pane.holder is none and @model.pair_ends(pane) == earliest
+  }
+
+  for edit pane in @model.panes {
+    if pane.label == pair.outer or pane.label == pair.inner { pane.holder = (sealer, id) }
+  }
+
+  @claims.push((sealer, id))
+}
+
+// A recent claim, which may have ended, and is sometimes sent by the wrong sealer.
+fn Both.pick_claim(self) -> (Name, Int) {
+  if @claims.is_empty() { return ("s", 1) }
+  (sealer, id) = pick(@claims.last_items(2))
+  (if Sim.below(5) == 0 { pick(sealers) } else { sealer }, id)
+}
+
+fn Both.seal(edit self) {
+  (sealer, id) = @pick_claim()
+  for edit pane in @model.panes {
+    if pane.holder == (sealer, id) and pane.partner is not none {
+      pane.is_sealed = true
+      @model.sealed.push((sealer, id))
+    }
+  }
+
+  expect is_accepted(() => @line.seal(id, sealer)) == @model.sealed.has((sealer, id))
+}
+
+fn Both.release(edit self) {
+  (sealer, id) = @pick_claim()
+  var has_glass = false
+  for edit pane in @model.panes {
+    if pane.holder == (sealer, id) and not pane.is_sealed {
+      pane.holder = none
+      has_glass = true
+    }
+  }
+
+  @model.pair_all()
+  expect is_accepted(() => @line.release(id, sealer)) == has_glass
+}
+
+fn Both.pull(edit self) {
+  label = pick(labels)
+  expect is_accepted(() => @line.pull(label, edit @notices))
+    == (@model.find(label)?.is_sealed == false)
+  @model.remove_where(pane => pane.label == label and not pane.is_sealed)
+}
+
+fn Both.pass_time(edit self) {
+  now = @model.now + Sim.below(5)
+  @line.advance(at(now), edit @notices)
+  @model.now = now
+  @model.remove_where(pane => pane.ends <= now)
+}
+
+fn Both.change_orders(edit self) {
+  coating = pick(Coating.all)
+  @line.set_orders(orders_with(coating), edit @notices)
+  @model.outer_coating_of_a = coating
+  @model.remove_where(pane => {
+    not pane.is_sealed and pane.order == "A" and pane.side is :outer and pane.coating != coating
+  })
+}
+
+fn Both.compare(edit self) {
+  expect @line.panes.size == @model.panes.size
+  for expected in @model.panes {
+    pane = @line.panes[expected.label]
+    expect pane.clean_until == at(expected.ends)
+    expect (pane.place is :sealed(_)) == expected.is_sealed
+    match pane.place {
+      :waiting => expect expected.partner is none and expected.holder is none
+      :set_aside(id, sealer) => expect expected.partner is none and expected.holder == (sealer, id)
+      :sealed(id) => expect expected.holder?.1 == id
+      :paired(id) => {
+        pair = @line.pairs[id]
+        expect expected.partner == if expected.side is :outer { pair.inner } else { pair.outer }
+        expect pair.sealer == expected.holder?.0
+      }
+    }
+  }
+
+  told = replace(edit @notices, []).map(notice => match notice {
+    :taken_off(_, label, _) => "removed {label}"
+    :canceled(sealer, cancellation) => "canceled {sealer} {cancellation.pair}"
+  })
+
+  expect told.sorted() == replace(edit @model.notices, []).sorted()
+}
+
+test "the line agrees with a plain model" {
+  simulate(() => {
+    settings = Settings { dwell: 1s * dwell, seal_time: 1s * seal_time, max_panes }
+    var both = Both { line: Line(settings, orders_with(:gap), at(0)) }
+    for _ in 0..200 {
+      match Sim.below(24) {
+        0..=9 => both.wash()
+        10..=13 => both.claim_pair()
+        14..=15 => both.seal()
+        16..=17 => both.release()
+        18..=21 => both.pass_time()
+        22 => both.pull()
+        else => both.change_orders()
+      }
+
+      both.compare()
+    }
+  })
+}
