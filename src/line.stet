@@ -99,6 +99,27 @@ pub fn Line.new(settings: Settings, take orders: Orders, now: MonotonicTime) -> 
   Line { settings, orders, now }
 }
 
+// The harms that the claims above are there to rule out, in the plant's terms.
+pub proof fn every_pair_makes_a_good_unit(line: Line) {
+  // No pane is in two pairs.
+  claim every id, pair in line.pairs {
+    every other_id, other in line.pairs {
+      id == other_id or not (other.has(pair.outer) or other.has(pair.inner))
+    }
+  }
+
+  // No pair has a coating the wrong way round, or glass that needs washing.
+  claim every _, pair in line.pairs {
+    line.panes.get(pair.outer) is some(outer)
+      and line.panes.get(pair.inner) is some(inner)
+      and line.orders.windows.get(outer.glass.window) is some(wanted)
+      and outer.glass.coating == wanted.outer
+      and inner.glass.coating == wanted.inner
+      and line.now < outer.clean_until
+      and line.now < inner.clean_until
+  }
+}
+
 fn Pair.has(self, label: Name) -> Bool { @outer == label or @inner == label }
 
 fn Line.leaves_time_to_seal(self, deadline: MonotonicTime) -> Bool {
@@ -217,6 +238,11 @@ pub fn Line.held_by(self, sealer: Name) -> PairId? {
 // ties.
 pub fn Line.most_urgent_pair(self) -> PairId? {
   claim if result is some(id) { @pairs.get(id) is some(pair) and pair.sealer is none }
+  claim if result is none {
+    every _, pair in @pairs {
+      pair.sealer is not none or not @leaves_time_to_seal(@deadline(pair))
+    }
+  }
 
   var most_urgent: (MonotonicTime, PairId)? = none
   for id, pair in @pairs {
@@ -233,6 +259,13 @@ pub fn Line.most_urgent_pair(self) -> PairId? {
 // twice.
 pub fn Line.claim_pair(edit self, sealer: Name) -> PairId? {
   claim if result is some(id) { @pairs.get(id) is some(pair) and pair.sealer == sealer }
+
+  // A sealer is turned away only if no unclaimed pair leaves it time to seal.
+  claim if result is none {
+    every _, pair in @pairs {
+      pair.sealer is not none or @deadline(pair) - @now <= @settings.seal_time
+    }
+  }
 
   // A pair is never taken from the sealer that holds it.
   claim every id, pair in old @pairs { pair.sealer is none or @pairs.get(id) == pair }
@@ -253,6 +286,11 @@ pub fn Line.seal(edit self, id: PairId, sealer: Name) fails Refusal {
         and pair.sealer == sealer
         and @now < (old self).deadline(pair)
     }
+  }
+
+  // Only a repeat is confirmed without that.
+  claim if succeeds {
+    (old @pairs).get(id)?.sealer == sealer or (old self).outcome(id, sealer) == :sealed
   }
 
   // A pair that the sealer holds is always accepted.

@@ -354,12 +354,25 @@ test "a station has to say what it is, and keep to that job" {
 
 test "bad arguments get the usage, and a line that isn't a command ends the connection" {
   with_server(() => {
+    expect send("s", "CLAIM 1") == "ERR bad-request CLAIM"
+    expect send("s", "") == "BYE unknown-command"
     expect send("w", "WASHED p A 900x600 outer").starts_with("ERR bad-request WASHED pane order")
 
     reply = write_bytes("w", "EHLO\nWASHED p A 900x600 outer gap\n", 1s)
     expect reply.bytes() == "BYE unknown-command\n"
     expect reply.is_closed()
     expect send("long", "x".repeat(600)) == "BYE line-too-long"
+  })
+}
+
+test "a request that's cut off by a dropped connection isn't carried out" {
+  with_server(() => {
+    _ = write_bytes("w", "WASHED p A 900x600 outer gap", 1s)
+    close("w")
+    wait(1s)
+    expect send("v", "PANE p") == "ERR unknown-pane"
+    expect send("silent", "") == "BYE say-hello"
+    expect write_bytes("mute", "", 2m).bytes() == "BYE idle\n"
   })
 }
 
