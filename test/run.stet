@@ -1,0 +1,105 @@
+// Runs the built server at its largest: a full line with the longest names, many sealers at once,
+// and then every pane leaving in one step.
+import exec
+import io
+import net
+import settings
+
+const max_panes = 20_000
+const batch_size = 200
+const sealer_count = 100
+const header = "order,size,outer,inner\n"
+
+type Client { socket: net.Conn, received: List<u8> = [] }
+
+fn Client.new(port: net.Port, station: Str) -> Client {
+  var client = Client { socket: net.connect("127.0.0.1", port) }
+  client.send("HELLO {station}")
+  _ = client.read("OK hello")
+  client
+}
+
+fn Client.send(self, line: Str) { @socket.add("{line}\n".bytes) }
+
+// Returns the rest of the next line, which has to begin with `prefix`.
+fn Client.read(edit self, prefix: Str) -> Text {
+  loop {
+    if @received.find('\n') is some(end) {
+      line = @received[..end].utf8_lossy()
+      @received.remove_range(0, end + 1)
+      return line.strip_prefix(prefix) else panic("expected {prefix}, but got {line}")
+    }
+
+    @received.extend(@socket.next() else panic("the server hung up"))
+  }
+}
+
+fn label(n: Int) -> Text { n.zero_pad(64) }
+
+fn fill_line(edit washer: Client, order: Str) {
+  for first in 0..max_panes by batch_size {
+    for n in first..first + batch_size {
+      washer.send(
+        "WASHED {label(n)} {order} 900x600 {if n < max_panes / 2 { "outer" } else { "inner" }} gap"
+      )
+    }
+
+    for n in first..first + batch_size {
+      _ = washer.read("OK {label(n)} {if n < max_panes / 2 { "waiting" } else { "paired" }}")
+    }
+  }
+
+  washer.send("WASHED extra {order} 900x600 outer gap")
+  _ = washer.read("ERR full")
+}
+
+// Returns the id of each sealer's pair, after checking that no two were given the same pane.
+fn claim_at_once(edit sealers: List<Client>, edit claimed_panes: Set<Text>) -> List<Text> {
+  var ids = List<Text>()
+  for sealer in sealers { sealer.send("CLAIM") }
+  for edit sealer in sealers {
+    reply = sealer.read("OK claimed pair=")
+    [id, _, _, outer, inner, _] = reply.words().list() else panic("a bad claim: {reply}")
+    if not (claimed_panes.add(outer) and claimed_panes.add(inner)) {
+      panic("a pane is in two pairs")
+    }
+
+    ids.push(id)
+  }
+
+  ids
+}
+
+fn main() {
+  program = Env.get("PROGRAM") else panic("PROGRAM isn't set")
+  port = settings.port("PORT") else panic("PORT isn't set")
+  order = "A".repeat(64)
+  io.save("orders.csv", "{header}{order},900x600,gap,gap\n")
+  command = exec.any_program(program, [
+    "--listen",
+    "127.0.0.1:{port}",
+    "--orders",
+    "orders.csv",
+    "--dwell",
+    "1h",
+  ])
+  :started(server) = exec.start(command, exec.Start { output: :pipe, error: :inherit })
+    else panic("the server didn't start")
+  if Exec.stream(server, :output)?.next() is none { panic("the server didn't start") }
+
+  var washer = Client(port, "washer w"), sealers = List<Client>(), claimed_panes = Set<Text>()
+  for n in 0..sealer_count { sealers.push(Client(port, "sealer s{n}")) }
+  fill_line(edit washer, order)
+
+  to_seal = claim_at_once(edit sealers, edit claimed_panes)
+  for n, sealer in sealers { sealer.send("SEALED {to_seal[n]}") }
+  for n, edit sealer in sealers { _ = sealer.read("OK sealed pair={to_seal[n]}") }
+
+  to_cancel = claim_at_once(edit sealers, edit claimed_panes)
+  io.save("orders.csv", header)
+  for n, edit sealer in sealers { _ = sealer.read("CANCELED pair={to_cancel[n]} ") }
+  for _ in 0..max_panes - 2 * sealer_count { _ = washer.read("REMOVED ") }
+
+  if exec.stop(server, :term, 10s) is not :exited(0) { panic("the server didn't stop cleanly") }
+  _ = washer.read("BYE shutdown")
+}
