@@ -20,3 +20,22 @@
 5. Only a wash gives a pane more time. Being paired again, put back or reported twice never does.
 6. Clean glass isn't wasted: a pane stays on the line until its dwell ends unless someone takes it
    off, and a pair that's confirmed in time counts as sealed.
+
+## Other rules
+- A dwell is over at the very instant that it ends. It's measured on the steady clock, so setting
+  the date doesn't affect it.
+- Sizes have to match exactly, so 800x1200 isn't 1200x800. Names and words are case-sensitive.
+- Reporting a pane that's on the line can shorten its dwell, but not restart it. To wash such a
+  pane again, `PULL` it first.
+- A report that contradicts an earlier one removes the earlier pane and cancels its pair, even if
+  the new report is itself refused. One that agrees leaves the notices going to the first washer.
+- A sealed pane's name is forgotten when its dwell ends, and can then be used again.
+- The last 10,000 claimed pairs to end are remembered. `SEALED` for an older one gets `not-held`.
+- A pair with too little time left to be handed out keeps its panes until it expires.
+- Panes of the same age go in order of name, and pairs with the same deadline in order of number.
+- Pairs are numbered from 1 at each start.
+- A second connection with the same kind and name takes over, and the first gets `BYE replaced`.
+- The other reasons for `BYE` are `say-hello`, `unknown-command` (a blank line too), `line-too-long`
+  (over 512 bytes), `idle` (a minute of silence before `HELLO`, or within a line), `full` (1,000
+  connections) and `shutdown`.
+- The exit code is 2 for a bad option or a malformed orders file, and 1 for any other failure.

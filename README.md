@@ -1,3 +1,113 @@
 # Insulated pane pairing line
 
-A TCP server that pairs freshly washed panes for insulated windows. SPEC.md describes it.
+A TCP server that pairs freshly washed panes for insulated windows. Washers report panes, and
+sealers claim pairs and confirm them. It refuses a pane whose coating faces the wrong way, and
+cancels a pair as soon as either pane has been out of the washer too long.
+
+    stet build
+    tmp/main --listen 127.0.0.1:7000 --orders orders.example.csv --dwell 10m --seal-time 30s
+
+`--dwell` is how long washed glass stays clean. `--seal-time` is how long a sealer needs (0s by
+default): glass with no more than that left is neither paired nor handed out.
+
+Here a washer and a sealer each connect, as with `nc 127.0.0.1 7000`. `>` marks what they send.
+
+    > HELLO washer w1
+    OK hello
+    > WASHED p1 A17 1200x800 outer away
+    ERR wrong-facing wanted=gap found=away
+    > WASHED p1 A17 1200x800 outer gap
+    OK p1 waiting ms=600000
+    > WASHED p2 A17 1200x800 inner uncoated
+    OK p2 paired pair=1 ms=600000
+
+    > HELLO sealer s1
+    OK hello
+    > CLAIM
+    OK claimed pair=1 order=A17 size=1200x800 outer=p1 inner=p2 ms=599998
+    > SEALED 1
+    OK sealed pair=1
+
+Nothing is saved, and there's no sign-in, so listen only on the line's own network.
+
+## Orders
+The orders file is CSV, with a row for each size in each order, as in orders.example.csv. A size is
+`WIDTHxHEIGHT` in millimeters. `outer` and `inner` say which way that pane's coating has to face:
+toward the `gap`, `away` from it, or `uncoated` if it has none.
+
+To change the orders, rename a new file over the old one. The server notices within seconds, or at
+once on SIGHUP, and removes the panes that no longer fit. A bad file is logged and ignored.
+
+## The protocol
+A message is one line of words. Names of stations, orders and panes have 1 to 64 letters, digits or
+`-_./`, and a pane's name has to be its own across all orders. `ms=` is the time that's left.
+
+| Request | From | Reply |
+|-|-|-|
+| `HELLO washer\|sealer name` | the first line | `OK hello`, with `pair=N` if the sealer holds one |
+| `WASHED pane order size outer\|inner gap\|away\|uncoated [age=MS]` | washers | as for `PANE` |
+| `PANE pane` | anyone | `OK pane waiting ms=…`, or in place of `waiting`, `paired`, `set-aside` or `sealed` with `pair=N` |
+| `PULL pane`, for one that broke or was touched | anyone | `OK pane pulled` |
+| `CLAIM` | sealers | `OK claimed pair=N order=… size=… outer=… inner=… ms=…`, or `OK none` |
+| `SEALED N` | sealers | `OK sealed pair=N` |
+| `RELEASE N`, once its glass is back on the rack unsealed | sealers | `OK released pair=N` |
+
+The oldest panes are paired first, and the pair with the least time left is handed out first. A
+sealer holds one pair at a time.
+
+| `ERR` … | Why |
+|-|-|
+| `wrong-facing wanted=… found=…` | The coating faces the wrong way for the order. |
+| `wrong-coating wanted=… found=…` | The pane is coated and shouldn't be, or the reverse. |
+| `unknown-order`, `wrong-size` | The plant doesn't list that order, or that size for it. |
+| `expired` | The pane's dwell was over when it was reported. |
+| `sealed` | The pane is already in a sealed unit. |
+| `unknown-pane` | The pane isn't on the line. Unless it was sealed, it needs washing. |
+| `canceled pair=N pane=… reason=…` | The pair was canceled first, so the unit isn't good. |
+| `not-held` | This sealer doesn't hold that pair. |
+| `full` | The line has 20,000 panes, counting sealed ones until their dwell ends. |
+| `not-allowed`, `bad-request USAGE` | The request is for the other kind of station, or is malformed. |
+
+Each request gets one `OK` or `ERR`, in order. These can arrive before or between replies:
+
+| Notice | To |
+|-|-|
+| `REMOVED pane reason=…` | the washer that reported the pane, when it leaves the line unsealed |
+| `CANCELED pair=N pane=… reason=…` | the sealer that holds the pair, when that pane leaves |
+| `READY` | each sealer whose last `CLAIM` found none, once there's a pair to ask for |
+| `BYE why` | a station whose connection is about to be closed |
+
+A reason is `expired` (wash it again), `pulled`, `contradicted` (it was reported again with another
+description) or `respecified` (its order changed).
+
+**The clean partner** from a canceled pair keeps its own deadline, and waits for another pane. If a
+sealer had claimed the pair, the partner is first set aside until that sealer sends `RELEASE`.
+
+**A dropped connection** changes nothing on the line, and a claim stays with the sealer's name.
+Notices aren't kept for a station that's away, so it should go by the reply to `HELLO`, and by
+`PANE`. If a reply was lost, send `WASHED`, `CLAIM` or `SEALED` again. A `WASHED` that's sent late
+or again has to give `age=`, the milliseconds since the wash, or the server may count from then.
+
+## What's proved
+These hold for the line's state (src/line.stet), after any sequence of changes:
+- Each pair is one outer and one inner pane of the same order and size, whose coatings face as the
+  loaded orders say. An unsealed pane that doesn't fit is refused with the reason, and isn't kept.
+- No pane is in two pairs. A claim never takes a pair from another sealer.
+- When time moves on, exactly the panes whose dwell is over leave, and exactly their pairs are
+  canceled, claimed or not. Time is moved on before each request is carried out.
+- Panes become sealed only by the sealer that holds their pair, while both are clean, and such a
+  confirmation is always accepted.
+- A pane never gains time while it's on the line.
+- A new, clean pane that fits is taken in if there's room. A sealer is turned away only if no
+  unclaimed pair leaves it time to seal.
+
+The rest is only tested: reading the orders and the requests, the wording of replies, that panes
+which can be paired are, which go first, what becomes of the partner, the notices and their timing,
+reconnecting, and that each request calls the right rule. The line is also compared with a plain
+model, and test/run.stet runs the built server with a full line.
+The server can't know more about the glass than the stations tell it.
+
+## The code
+In src/, **glass** has the vocabulary, **orders** the plant's specifications, and **line** the rules.
+**protocol** reads and words messages, **sessions** has each station's outbox, and **hub** runs
+requests against the line. **talk** handles a connection, and **main** starts the server.
