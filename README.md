@@ -95,8 +95,8 @@ These hold for the line's state (src/line.stet), after any sequence of changes:
 - No pane is in two pairs. A claim never takes a pair from another sealer.
 - When time moves on, exactly the panes whose dwell is over leave, and exactly their pairs are
   canceled, claimed or not. Time is moved on before each request is carried out.
-- Panes become sealed only by the sealer that holds their pair, while both are clean, and such a
-  confirmation is always accepted.
+- A confirmation seals panes only if it's from the sealer that holds their pair and both are clean,
+  and such a confirmation is always accepted.
 - A pane never gains time while it's on the line.
 - A new, clean pane that fits is taken in if there's room. A sealer is turned away only if no
   unclaimed pair leaves it time to seal.

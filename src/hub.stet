@@ -1,5 +1,6 @@
 // The state that all connections share. Each method is one step, which no other task interrupts.
-// A panic in one would end the server, so this module and those it calls are proved to have none.
+// A panic in one would end the server, so this module and those it calls are proved to have none,
+// short of a 64-bit counter running out.
 must only panic explicitly
 
 import tasks
@@ -38,6 +39,8 @@ pub fn watch_dwells() {
 pub fn Hub.next_expiry(self) -> MonotonicTime { @line.next_expiry() }
 
 pub fn Hub.catch_up(edit self) {
+  claim after Clock.monotonic() returned now { @line.now >= now }
+
   var notices = List<Notice>()
   @line.advance(Clock.monotonic(), edit notices)
   @publish(notices)

@@ -477,7 +477,8 @@ fn Line.take_off(edit self, label: Name, reason: Reason, edit notices: List<Noti
   if pane.place is :sealed(_) { return none }
   notices.push(:taken_off(pane.washer, label, reason))
   :paired(id) = pane.place else return none
-  pair = @pairs.swap_remove(id) else panic("a paired pane has a pair")
+  pair = copy @pairs[id]
+  @pairs.swap_remove(id)
   partner = if pair.outer == label { pair.inner } else { pair.outer }
   sealer = pair.sealer else {
     @panes[partner].place = :waiting
