@@ -6,6 +6,9 @@
 - **Is a pair sealed when the press closes, or when the sealer says so?** The server can only know
   the second, so a confirmation that arrives after the dwell is refused, however early the press
   closed.
+- **Was a pane that's reported again washed again?** The server can't tell. While the earlier dwell
+  runs it assumes not, unless the pane was pulled, which errs toward washing. After that it assumes
+  so, since washing is what an expired pane needs. An id for each wash would settle it.
 - **Must anything outlast a restart?** The spec doesn't say so. The server forgets its panes and
   pairs, which errs toward washing again, and reads the orders afresh.
 - **Must stations prove who they are?** The spec doesn't say so. Whoever can reach the port is
@@ -17,7 +20,9 @@
 2. A pair is one outer and one inner pane, of the same order and of a size that the order lists.
 3. No pane is in two pairs at once, and no pair is with two sealers at once.
 4. No pair is handed out or accepted as sealed once either pane's dwell has run out, claimed or not.
-5. Only a wash gives a pane more time. Being paired again, put back or reported twice never does.
+5. Only a wash gives a pane more time. Being paired again, put back or reported twice never does,
+   even if it was refused or removed in between. A report counts as a wash only if the pane is new,
+   was pulled or has run out its dwell, or if a restart or README.md's limit has lost that dwell.
 6. Clean glass isn't wasted: a pane stays on the line until its dwell ends unless someone takes it
    off, and a pair that's confirmed in time counts as sealed.
 
@@ -25,8 +30,8 @@
 - A dwell is over at the very instant that it ends. It's measured on the steady clock, so setting
   the date doesn't affect it.
 - Sizes have to match exactly, so 800x1200 isn't 1200x800. Names and words are case-sensitive.
-- Reporting a pane that's on the line can shorten its dwell, but not restart it. To wash such a
-  pane again, `PULL` it first.
+- A pane that's off the line gets `unknown-pane` from `PANE`, and no notice when its dwell ends,
+  even while that dwell is remembered.
 - A report that contradicts an earlier one removes the earlier pane and cancels its pair, even if
   the new report is itself refused. One that agrees leaves the notices going to the first washer.
 - A sealed pane's name is forgotten when its dwell ends, and can then be used again.

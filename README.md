@@ -11,20 +11,21 @@ cancels a pair as soon as either pane has been out of the washer too long.
 default): glass with no more than that left is neither paired nor handed out.
 
 Here a washer and a sealer each connect, as with `nc 127.0.0.1 7000`. `>` marks what they send.
+The washer corrects p1 after 20 seconds, and its dwell still counts from the first report.
 
     > HELLO washer w1
     OK hello
     > WASHED p1 A17 1200x800 outer away
     ERR wrong-facing wanted=gap found=away
     > WASHED p1 A17 1200x800 outer gap
-    OK p1 waiting ms=600000
+    OK p1 waiting ms=580000
     > WASHED p2 A17 1200x800 inner uncoated
     OK p2 paired pair=1 ms=600000
 
     > HELLO sealer s1
     OK hello
     > CLAIM
-    OK claimed pair=1 order=A17 size=1200x800 outer=p1 inner=p2 ms=599998
+    OK claimed pair=1 order=A17 size=1200x800 outer=p1 inner=p2 ms=580000
     > SEALED 1
     OK sealed pair=1
 
@@ -47,7 +48,7 @@ A message is one line of words. Names of stations, orders and panes have 1 to 64
 | `HELLO washer\|sealer name` | the first line | `OK hello`, with `pair=N` if the sealer holds one |
 | `WASHED pane order size outer\|inner gap\|away\|uncoated [age=MS]` | washers | as for `PANE` |
 | `PANE pane` | anyone | `OK pane waiting ms=…`, or in place of `waiting`, `paired`, `set-aside` or `sealed` with `pair=N` |
-| `PULL pane`, for one that broke or was touched | anyone | `OK pane pulled` |
+| `PULL pane`, for one that broke, was touched or is to be washed early | anyone | `OK pane pulled` |
 | `CLAIM` | sealers | `OK claimed pair=N order=… size=… outer=… inner=… ms=…`, or `OK none` |
 | `SEALED N` | sealers | `OK sealed pair=N` |
 | `RELEASE N`, once its glass is back on the rack unsealed | sealers | `OK released pair=N` |
@@ -85,8 +86,17 @@ sealer had claimed the pair, the partner is first set aside until that sealer se
 
 **A dropped connection** changes nothing on the line, and a claim stays with the sealer's name.
 Notices aren't kept for a station that's away, so it should go by the reply to `HELLO`, and by
-`PANE`. If a reply was lost, send `WASHED`, `CLAIM` or `SEALED` again. A `WASHED` that's sent late
-or again has to give `age=`, the milliseconds since the wash, or the server may count from then.
+`PANE`. If a reply was lost, send `WASHED`, `CLAIM` or `SEALED` again.
+
+**Reporting a pane again** can shorten its dwell but not restart it, even if the pane was refused,
+contradicted or respecified in between. To wash it again before its dwell ends, `PULL` it first,
+which works for those panes too. The server takes a report for a new wash only if it doesn't know
+the pane's dwell:
+- The pane was never reported, it was pulled, or its dwell is over.
+- The server has restarted.
+- The pane was refused or removed while the dwells of 20,000 other such panes were still running.
+
+So a `WASHED` that's sent late or again should give `age=`, the milliseconds since the wash.
 
 ## What's proved
 These hold for the line's state (src/line.stet), after any sequence of changes:
@@ -97,7 +107,8 @@ These hold for the line's state (src/line.stet), after any sequence of changes:
   canceled, claimed or not. Time is moved on before each request is carried out.
 - A confirmation seals panes only if it's from the sealer that holds their pair and both are clean,
   and such a confirmation is always accepted.
-- A pane never gains time while it's on the line.
+- A pane never gains time while the server knows its dwell, on the line or off it. The dwell is
+  forgotten only when it's over, when the pane is pulled, or at the limit of 20,000.
 - A new, clean pane that fits is taken in if there's room. A sealer is turned away only if no
   unclaimed pair leaves it time to seal.
 

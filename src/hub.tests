@@ -9,3 +9,51 @@ test "a request from a connection that has just been replaced does nothing" {
   expect hub.take_output(first) is none
   expect hub.take_output(second) == "OK hello\n"
 }
+
+// Sends a request, and returns all that the station is then sent.
+fn Hub.ask(edit self, id: SessionId, request: Str) -> Text {
+  _ = @take_output(id)
+  @respond(id, protocol.parse(request))
+  (@take_output(id) else panic("the session was replaced")).trim_end()
+}
+
+fn example_hub(settings: line.Settings) -> Hub {
+  plant_orders = orders.parse("order,size,outer,inner\nA17,1200x800,gap,uncoated\n")
+  Hub(Line(settings, plant_orders, Clock.monotonic()))
+}
+
+test "README.md's first example" {
+  var hub = example_hub(line.Settings { dwell: 10m, seal_time: 30s })
+  washer = hub.join(Station { role: :washer, name: "w1" })
+  expect hub.ask(washer, "WASHED p1 A17 1200x800 outer away")
+    == "ERR wrong-facing wanted=gap found=away"
+  _ = tasks.sleep(20s)
+  expect hub.ask(washer, "WASHED p1 A17 1200x800 outer gap") == "OK p1 waiting ms=580000"
+  expect hub.ask(washer, "WASHED p2 A17 1200x800 inner uncoated") == "OK p2 paired pair=1 ms=600000"
+
+  sealer = hub.join(Station { role: :sealer, name: "s1" })
+  expect hub.ask(sealer, "CLAIM")
+    == "OK claimed pair=1 order=A17 size=1200x800 outer=p1 inner=p2 ms=580000"
+  expect hub.ask(sealer, "SEALED 1") == "OK sealed pair=1"
+}
+
+test "a pane that's reported one way, the other way and the first way again gains no time" {
+  var hub = example_hub(line.Settings { dwell: 2s })
+  washer = hub.join(Station { role: :washer, name: "w" })
+  expect hub.ask(washer, "WASHED p A17 1200x800 outer gap") == "OK p waiting ms=2000"
+  _ = tasks.sleep(1.5s)
+  expect hub.ask(washer, "WASHED p A17 1200x800 outer away")
+    == "REMOVED p reason=contradicted\nERR wrong-facing wanted=gap found=away"
+  expect hub.ask(washer, "WASHED p A17 1200x800 outer gap") == "OK p waiting ms=500"
+}
+
+test "a pane that found the line full gains no time by trying again" {
+  var hub = example_hub(line.Settings { dwell: 60s, max_panes: 1 })
+  washer = hub.join(Station { role: :washer, name: "w" })
+  expect hub.ask(washer, "WASHED a A17 1200x800 outer gap") == "OK a waiting ms=60000"
+  _ = tasks.sleep(20s)
+  expect hub.ask(washer, "WASHED b A17 1200x800 outer gap") == "ERR full"
+  _ = tasks.sleep(40s)
+  expect hub.ask(washer, "WASHED b A17 1200x800 outer gap")
+    == "REMOVED a reason=expired\nOK b waiting ms=20000"
+}

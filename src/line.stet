@@ -7,6 +7,7 @@ pub data Settings {
   dwell: Duration,           // How long washed glass stays clean.
   seal_time: Duration = 0s,  // Glass needs more than this left to be paired or handed out.
   max_panes: Size = 20_000,
+  max_off_line: Size = 20_000,
   max_endings: Size = 10_000,
 }
 
@@ -59,6 +60,10 @@ pub type Line {
   pub readonly now: MonotonicTime,  // Only `advance` moves this.
   pub readonly panes: Map<Name, Pane> = Map(),
   pub readonly pairs: Map<PairId, Pair> = Map(),
+
+  // When the dwell ends for each pane that was refused, contradicted or respecified. Nothing says
+  // that such a pane is washed again before its next report.
+  pub readonly off_line: Map<Name, MonotonicTime> = Map(),
   last_pair_id: PairId = 0,
   endings: Deque<Ending> = Deque(),
 }
@@ -71,6 +76,14 @@ pub type Line {
     every label, before in old @panes {
       if @panes.get(label) is some(after) { after.clean_until <= before.clean_until }
     }
+  }
+
+  // Nor does one gain time by leaving and coming back. Only `report` and `pull` can change when a
+  // dwell ends, or forget that early, and they say how.
+  claim every label, clean_until in @off_line { @now < clean_until and not @panes.has(label) }
+  claim @off_line.size <= @settings.max_off_line
+  claim every pub method except [report, pull] {
+    every label: Name { @keeps_dwell(old self, label) }
   }
 
   // **Pairs.** A pair is an outer and an inner pane for the same window, and both are in that pair.
@@ -120,6 +133,30 @@ pub proof fn every_pair_makes_a_good_unit(line: Line) {
   }
 }
 
+// When a pane's dwell ends, if that's known, whether or not it's on the line.
+pub fn Line.dwell_end(self, label: Name) -> MonotonicTime? {
+  claim if @panes.get(label) is some(pane) {
+    result == pane.clean_until
+  } else {
+    result == @off_line.get(label)
+  }
+
+  @panes.get(label)?.clean_until else @off_line.get(label)
+}
+
+// Whether a dwell that isn't over is still known. It may be lost only if the pane has just left the
+// line, and there was no room to remember it.
+spec fn Line.keeps_dwell(self, before: Line, label: Name) -> Bool {
+  if before.dwell_end(label) is some(end) and @now < end {
+    @dwell_end(label) == end
+      or (before.panes.has(label) and not @panes.has(label) and @is_off_line_full())
+  } else {
+    @dwell_end(label) is none
+  }
+}
+
+spec fn Line.is_off_line_full(self) -> Bool { @off_line.size == @settings.max_off_line }
+
 fn Pair.has(self, label: Name) -> Bool { @outer == label or @inner == label }
 
 fn Line.leaves_time_to_seal(self, deadline: MonotonicTime) -> Bool {
@@ -130,8 +167,9 @@ fn Line.leaves_time_to_seal(self, deadline: MonotonicTime) -> Bool {
 
 // Takes in a pane that has been washed, and pairs it if a partner is waiting.
 //
-// A second report of a pane may be a resent one, so it can shorten the dwell but never restart it.
-// If it describes the pane differently, the first can't be trusted, even if this one is refused.
+// A second report of a pane may be a resent or a corrected one, so it can shorten the dwell but
+// never restart it, even if the first was refused. If it describes the pane differently, the first
+// can't be trusted, even if this one is refused.
 pub fn Line.report(
   edit self,
   label: Name,
@@ -141,31 +179,42 @@ pub fn Line.report(
   edit notices: List<Notice>,
 ) fails Refusal {
   spec is_sealed = (old @panes).get(label)?.place is some(:sealed(_))
+  spec reported_end = (old @now) + ((old @settings).dwell - age)
+  spec end = min(reported_end, (old self).dwell_end(label) else reported_end)
 
   // A pane that doesn't fit its order is refused with the reason, and isn't left on the line.
   claim if not is_sealed and @orders.misfit(glass) is some(misfit) {
     fails Refusal.misfit(misfit) and not @panes.has(label)
   }
 
-  // A pane that's taken in is recorded as described, with no more than the rest of its dwell.
+  // A pane that's taken in is recorded as described. Its dwell ends when this report says, or when
+  // an earlier one did, if that's sooner.
   claim if succeeds {
-    @panes.get(label) is some(pane)
-      and pane.glass == glass
-      and pane.clean_until <= @now + (@settings.dwell - age)
+    @panes.get(label) is some(pane) and pane.glass == glass and pane.clean_until == end
   }
 
-  // A new pane that fits and is clean is taken in if there's room, and gets all of that time.
+  // A pane that fits and is clean is taken in if there's room.
   claim if not (old @panes).has(label)
       and @orders.calls_for(glass)
-      and @now + (@settings.dwell - age) > @now
+      and @now < end
       and (old @panes).size < @settings.max_panes {
-    succeeds and @panes[label].clean_until == @now + (@settings.dwell - age)
+    succeeds
+  }
+
+  // A refusal doesn't lose the dwell, unless there's no room to remember one more.
+  claim if not is_sealed and @dwell_end(label) is some(known_end) { known_end == end }
+  claim if fails and not is_sealed and @now < end {
+    @off_line.get(label) == end or (not (old @off_line).has(label) and @is_off_line_full())
+  }
+
+  claim every other: Name {
+    other == label or @dwell_end(other) == (old self).dwell_end(other)
   }
 
   var clean_until = @now + (@settings.dwell - age)
+  if @dwell_end(label) is some(known_end) { clean_until = min(clean_until, known_end) }
   if @panes.get(label) is some(known) {
     if known.place is :sealed(_) { fail Refusal.sealed }
-    clean_until = min(clean_until, known.clean_until)
     if known.glass == glass and clean_until > @now {
       @panes[label].clean_until = clean_until
       return
@@ -174,11 +223,29 @@ pub fn Line.report(
     @withdraw(label, if known.glass == glass { :expired } else { :contradicted }, edit notices)
   }
 
-  if @orders.misfit(glass) is some(misfit) { fail Refusal.misfit(misfit) }
-  if clean_until <= @now { fail Refusal.expired }
-  if @panes.size >= @settings.max_panes { fail Refusal.full }
+  @off_line.swap_remove(label)
+  if @reason_to_refuse(glass, clean_until) is some(refusal) {
+    @keep_off_line(label, clean_until)
+    fail refusal
+  }
+
   @panes[label] = Pane { glass, washer, clean_until }
   @pair_up(glass.window)
+}
+
+fn Line.reason_to_refuse(self, glass: Glass, clean_until: MonotonicTime) -> Refusal? {
+  if @orders.misfit(glass) is some(misfit) { return :misfit(misfit) }
+  if clean_until <= @now { return :expired }
+  if @panes.size >= @settings.max_panes { return :full }
+  none
+}
+
+fn Line.keep_off_line(edit self, label: Name, clean_until: MonotonicTime) {
+  proved require not @panes.has(label)
+
+  if @now < clean_until and @off_line.size < @settings.max_off_line {
+    @off_line[label] = clean_until
+  }
 }
 
 // Makes one pair for a window, if panes are waiting for both sides. Call it whenever a pane starts
@@ -352,11 +419,21 @@ fn Line.remember(edit self, ending: Ending) {
 
 // ## Leaving the line
 
-// Takes off a pane that can't be used.
+// Takes off a pane that can't be used, and forgets its dwell, so that it can be washed again.
 pub fn Line.pull(edit self, label: Name, edit notices: List<Notice>) fails Refusal {
-  claim succeeds == ((old @panes).get(label) is some(pane) and pane.place is not :sealed(_))
-  claim if succeeds { not @panes.has(label) }
+  claim succeeds
+    == if (old @panes).get(label) is some(pane) {
+      pane.place is not :sealed(_)
+    } else {
+      (old @off_line).has(label)
+    }
 
+  claim if succeeds { not @panes.has(label) and not @off_line.has(label) }
+  claim every other: Name {
+    other == label or @dwell_end(other) == (old self).dwell_end(other)
+  }
+
+  if @off_line.swap_remove(label) is not none { return }
   pane = @panes.get(label) else fail Refusal.unknown_pane
   if pane.place is :sealed(_) { fail Refusal.sealed }
   @withdraw(label, :pulled, edit notices)
@@ -366,7 +443,7 @@ fn Line.withdraw(edit self, label: Name, reason: Reason, edit notices: List<Noti
   if @take_off(label, reason, edit notices) is some(window) { @pair_up(window) }
 }
 
-// When `advance` will next have something to do.
+// When `advance` will next have a pane to take off.
 pub fn Line.next_expiry(self) -> MonotonicTime {
   claim every _, pane in @panes { result <= pane.clean_until }
 
@@ -403,6 +480,7 @@ pub fn Line.advance(edit self, now: MonotonicTime, edit notices: List<Notice>) {
     if now < (old self).deadline(pair) { @pairs.get(id) == pair } else { not @pairs.has(id) }
   }
 
+  @off_line.retain((_, clean_until) => now < clean_until)
   @now = max(@now, now)
   @pair_again(freed)
 }
@@ -419,8 +497,11 @@ pub fn Line.set_orders(edit self, take orders: Orders, edit notices: List<Notice
     @oldest_first(pane => pane.place is not :sealed(_) and orders.misfit(pane.glass) is not none)
   for index, label in misfits {
     invariant @only_lost(old self, misfits[..index])
+    invariant every each: Name { @keeps_dwell(old self, each) }
 
+    clean_until = @panes.get(label)?.clean_until else continue
     if @take_off(label, :respecified, edit notices) is some(window) { freed.push(window) }
+    @keep_off_line(label, clean_until)
   }
 
   prove @only_lost(old self, misfits)

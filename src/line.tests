@@ -90,3 +90,36 @@ test "a repeated confirmation is recognized after its panes are forgotten, until
   line.seal(2, "s")
   expect line.seal(1, "s") fails :not_held
 }
+
+test "a pane that's off the line keeps its dwell, until that ends or the pane is pulled" {
+  var line = new_line(), notices = List<Notice>()
+  if each(true, false) {
+    expect line.wash_at(0s, "p", Glass { ..outer, coating: :away }) fails :misfit(_)
+  } else {
+    line.wash_at(0s, "p", outer)
+    plant_orders = copy line.orders
+    line.set_orders(Orders {}, edit notices)
+    line.set_orders(plant_orders, edit notices)
+  }
+
+  var soon = copy line
+  soon.wash_at(60s - 1us, "p", outer)
+  expect soon.panes["p"].clean_until == at(60s)
+
+  var pulled = copy line
+  pulled.pull("p", edit notices)
+  pulled.wash_at(10s, "p", outer)
+  expect pulled.panes["p"].clean_until == at(70s)
+
+  line.wash_at(60s, "p", outer)
+  expect line.panes["p"].clean_until == at(120s)
+}
+
+test "refused panes take no room on the line, and only so many are remembered" {
+  var line = new_line(Settings { dwell: 60s, max_panes: 2, max_off_line: 1 })
+  wrong_way = Glass { ..outer, coating: :away }
+  for label in ["a", "b"] { expect line.wash_at(0s, label, wrong_way) fails :misfit(_) }
+  for label in ["b", "a"] { line.wash_at(10s, label, outer) }
+  expect line.panes["a"].clean_until == at(60s)
+  expect line.panes["b"].clean_until == at(70s)
+}

@@ -46,6 +46,7 @@ test "a washer is told why a pane doesn't fit its order" {
       expect send("w", "WASHED p {pane}") == "ERR {reason}"
     }
 
+    expect send("w", "PULL p") == "OK p pulled"
     expect send("w", "WASHED p A 900x600 outer gap") == "OK p waiting ms=60000"
   })
 }

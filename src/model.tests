@@ -8,6 +8,7 @@ import ./orders { Coatings, Orders }
 const dwell = 12
 const seal_time = 1
 const max_panes = 7
+const max_off_line = 2
 const labels: List<Name> = ["a", "b", "c", "d", "e", "f", "g", "h"]
 const sealers: List<Name> = ["s", "t"]
 const order_names: List<Name> = ["A", "B"]
@@ -27,6 +28,7 @@ type Model {
   now: Int = 0,
   outer_coating_of_a: Coating = :gap,  // Every other pane has to face the gap.
   panes: List<ModelPane> = [],
+  off_line: List<(Name, Int)> = [],  // The dwells that are remembered for panes that aren't here.
   sealed: List<(Name, Int)> = [],
   notices: List<Text> = [],
 }
@@ -74,6 +76,15 @@ fn Model.pair_all(edit self) {
   }
 }
 
+fn Model.remember_dwell(edit self, pane: ModelPane) {
+  if pane.ends > @now and @off_line.size < max_off_line { @off_line.push((pane.label, pane.ends)) }
+}
+
+fn Model.forget_dwell(edit self, label: Name) -> Int? {
+  index = try @off_line.find_where(entry => entry.0 == label)
+  @off_line.remove(index).1
+}
+
 fn Model.report(edit self, take reported: ModelPane) -> Bool {
   if @find(reported.label) is some(known) {
     if known.is_sealed { return false }
@@ -91,8 +102,13 @@ fn Model.report(edit self, take reported: ModelPane) -> Bool {
     @remove_where(pane => pane.label == known.label)
   }
 
-  if reported.coating != @wanted(reported.order, reported.side) { return false }
-  if reported.ends <= @now or @panes.size == max_panes { return false }
+  if @forget_dwell(reported.label) is some(ends) { reported.ends = min(reported.ends, ends) }
+  fits = reported.coating == @wanted(reported.order, reported.side)
+  if not fits or reported.ends <= @now or @panes.size == max_panes {
+    @remember_dwell(reported)
+    return false
+  }
+
   @panes.push(reported)
   @pair_all()
   true
@@ -201,8 +217,9 @@ fn Both.release(edit self) {
 
 fn Both.pull(edit self) {
   label = pick(labels)
+  was_off_line = @model.forget_dwell(label) is not none
   expect is_accepted(() => @line.pull(label, edit @notices))
-    == (@model.find(label)?.is_sealed == false)
+    == (was_off_line or @model.find(label)?.is_sealed == false)
   @model.remove_where(pane => pane.label == label and not pane.is_sealed)
 }
 
@@ -210,6 +227,7 @@ fn Both.pass_time(edit self) {
   now = @model.now + Sim.below(5)
   @line.advance(at(now), edit @notices)
   @model.now = now
+  @model.off_line.retain(entry => entry.1 > now)
   @model.remove_where(pane => pane.ends <= now)
 }
 
@@ -217,12 +235,16 @@ fn Both.change_orders(edit self) {
   coating = pick(Coating.all)
   @line.set_orders(orders_with(coating), edit @notices)
   @model.outer_coating_of_a = coating
-  @model.remove_where(pane => {
+  misfits = @model.panes.filter(pane => {
     not pane.is_sealed and pane.order == "A" and pane.side is :outer and pane.coating != coating
   })
+
+  for pane in misfits.sorted_by(pane => (pane.ends, pane.label)) { @model.remember_dwell(pane) }
+  @model.remove_where(pane => misfits.any(misfit => misfit.label == pane.label))
 }
 
 fn Both.compare(edit self) {
+  expect @line.off_line == Map.of(@model.off_line, entry => (entry.0, at(entry.1)))
   expect @line.panes.size == @model.panes.size
   for expected in @model.panes {
     pane = @line.panes[expected.label]
@@ -250,7 +272,7 @@ fn Both.compare(edit self) {
 
 test "the line agrees with a plain model" {
   simulate(() => {
-    settings = Settings { dwell: 1s * dwell, seal_time: 1s * seal_time, max_panes }
+    settings = Settings { dwell: 1s * dwell, seal_time: 1s * seal_time, max_panes, max_off_line }
     var both = Both { line: Line(settings, orders_with(:gap), at(0)) }
     for _ in 0..200 {
       match Sim.below(24) {
