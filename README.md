@@ -106,7 +106,9 @@ These hold for the line's state (src/line.stet), after any sequence of changes:
 - When time moves on, exactly the panes whose dwell is over leave, and exactly their pairs are
   canceled, claimed or not. Time is moved on before each request is carried out.
 - A confirmation seals panes only if it's from the sealer that holds their pair and both are clean,
-  and such a confirmation is always accepted.
+  and such a confirmation is always accepted. No other is, except a repeat of one.
+- Nothing else seals a pane. A sealed pane stays sealed, and in no other pair, until its dwell ends
+  and its name is forgotten.
 - A pane never gains time while the server knows its dwell, on the line or off it. The dwell is
   forgotten only when it's over, when the pane is pulled, or at the limit of 20,000.
 - A new, clean pane that fits is taken in if there's room. A sealer is turned away only if no

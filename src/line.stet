@@ -108,6 +108,21 @@ pub type Line {
     }
   }
 
+  // **Sealing.** Only `seal` seals a pane, or records a pair as sealed.
+  claim every method except [seal] {
+    every label, pane in @panes {
+      if pane.place is :sealed(_) { (old @panes).get(label) == pane }
+    }
+  }
+  claim every pub method except [seal] { @records_no_seal(old self) }
+
+  // A sealed pane stays as it is until its dwell ends, so it's never put back or paired again.
+  claim every pub method {
+    every label, pane in old @panes {
+      if pane.place is :sealed(_) and @now < pane.clean_until { @panes.get(label) == pane }
+    }
+  }
+
 pub fn Line.new(settings: Settings, take orders: Orders, now: MonotonicTime) -> Line {
   Line { settings, orders, now }
 }
@@ -156,6 +171,12 @@ spec fn Line.keeps_dwell(self, before: Line, label: Name) -> Bool {
 }
 
 spec fn Line.is_off_line_full(self) -> Bool { @off_line.size == @settings.max_off_line }
+
+spec fn Line.records_no_seal(self, before: Line) -> Bool {
+  every ending in @endings {
+    ending.outcome is not :sealed or before.endings.items().has(ending)
+  }
+}
 
 fn Pair.has(self, label: Name) -> Bool { @outer == label or @inner == label }
 
@@ -345,7 +366,10 @@ pub fn Line.claim_pair(edit self, sealer: Name) -> PairId? {
 
 // Records that the sealer has sealed its pair. It's safe to confirm twice.
 pub fn Line.seal(edit self, id: PairId, sealer: Name) fails Refusal {
-  // **Sealing.** Panes become sealed only as a pair that this sealer holds, while both are clean.
+  spec holds_pair = (old @pairs).get(id)?.sealer == sealer
+  spec record = Ending { pair: id, sealer, outcome: :sealed }
+
+  // Panes become sealed only as a pair that this sealer holds, while both are clean.
   claim every label, pane in @panes {
     if pane.place is :sealed(_) and (old @panes).get(label) != pane {
       (old @pairs).get(id) is some(pair)
@@ -355,10 +379,14 @@ pub fn Line.seal(edit self, id: PairId, sealer: Name) fails Refusal {
     }
   }
 
-  // Only a repeat is confirmed without that.
-  claim if succeeds {
-    (old @pairs).get(id)?.sealer == sealer or (old self).outcome(id, sealer) == :sealed
+  // Only a repeat is confirmed without that, and only such a confirmation leaves a record to
+  // repeat.
+  claim if succeeds { holds_pair or (old @endings).items().has(record) }
+  claim every ending in @endings {
+    (old @endings).items().has(ending) or (holds_pair and ending == record)
   }
+
+  claim if not holds_pair { identical(self, old self) }
 
   // A pair that the sealer holds is always accepted.
   claim if (old @pairs).get(id) is some(pair) and pair.sealer == sealer {
@@ -405,6 +433,8 @@ fn Line.pane_set_aside(self, id: PairId, sealer: Name) -> Name? {
 }
 
 fn Line.outcome(self, id: PairId, sealer: Name) -> Outcome? {
+  claim if result is some(outcome) { @endings.items().has(Ending { pair: id, sealer, outcome }) }
+
   for ending in @endings {
     if ending.pair == id and ending.sealer == sealer { return ending.outcome }
   }
@@ -550,6 +580,7 @@ spec fn Line.only_lost(self, before: Line, gone: [Name]) -> Bool {
       }
     })
     and @last_pair_id == before.last_pair_id
+    and @records_no_seal(before)
 }
 
 // Removes a pane and cancels its pair. Returns the window, if a partner is left waiting for it.
