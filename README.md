@@ -102,7 +102,8 @@ So a `WASHED` that's sent late or again should give `age=`, the milliseconds sin
 These hold for the line's state (src/line.stet), after any sequence of changes:
 - Each pair is one outer and one inner pane of the same order and size, whose coatings face as the
   loaded orders say. An unsealed pane that doesn't fit is refused with the reason, and isn't kept.
-- No pane is in two pairs. A claim never takes a pair from another sealer.
+- No pane is in two pairs. A pair keeps its panes, and its number is never used again.
+- A sealer gets a pair only by claiming it, and no change moves it from there to another sealer.
 - When time moves on, exactly the panes whose dwell is over leave, and exactly their pairs are
   canceled, claimed or not. Time is moved on before each request is carried out.
 - A confirmation seals panes only if it's from the sealer that holds their pair and both are clean,

@@ -101,6 +101,37 @@ pub type Line {
   }
   claim every id, _ in @pairs { id <= @last_pair_id }
 
+  // A pair keeps its panes, and its id is never used again, so one that has ended can't come back.
+  claim every method { @last_pair_id >= old @last_pair_id }
+  claim every pub method {
+    every id, pair in @pairs {
+      if (old @pairs).get(id) is some(before) {
+        pair.outer == before.outer and pair.inner == before.inner
+      } else {
+        id > old @last_pair_id
+      }
+    }
+  }
+
+  // **Claims.** Only `claim_pair` gives a pair to a sealer, and only `release` takes one back.
+  claim every pub method except [claim_pair] {
+    every id, pair in @pairs { pair.sealer is none or (old @pairs).get(id) == pair }
+  }
+  claim every pub method except [release] {
+    every id, pair in old @pairs {
+      pair.sealer is none or not @pairs.has(id) or @pairs.get(id) == pair
+    }
+  }
+
+  // So no change moves a pair from one sealer to another.
+  claim every pub method {
+    every id, pair in @pairs {
+      if (old @pairs).get(id)?.sealer is some(holder) {
+        pair.sealer is none or pair.sealer == holder
+      }
+    }
+  }
+
   // A sealer holds one pair at a time.
   claim every id, pair in @pairs {
     every other_id, other in @pairs {
@@ -358,6 +389,10 @@ pub fn Line.claim_pair(edit self, sealer: Name) -> PairId? {
   // A pair is never taken from the sealer that holds it.
   claim every id, pair in old @pairs { pair.sealer is none or @pairs.get(id) == pair }
 
+  // No other pair changes hands, and no pane moves.
+  claim every id: PairId { result == id or @pairs.get(id) == (old @pairs).get(id) }
+  claim identical(@panes, old @panes)
+
   if @held_by(sealer) is some(held) { return held }
   id = try @most_urgent_pair()
   @pairs[id].sealer = sealer
@@ -579,6 +614,7 @@ spec fn Line.only_lost(self, before: Line, gone: [Name]) -> Bool {
         @pairs.get(id) == pair
       }
     })
+    and (every id, _ in @pairs { before.pairs.has(id) })
     and @last_pair_id == before.last_pair_id
     and @records_no_seal(before)
 }
@@ -623,5 +659,7 @@ spec fn Line.only_paired(self, before: Line) -> Bool {
     })
     and (every label, _ in before.panes { @panes.has(label) })
     and (every id, pair in before.pairs { @pairs.get(id) == pair })
-    and (every id, _ in @pairs { before.pairs.has(id) or id > before.last_pair_id })
+    and (every id, pair in @pairs {
+      before.pairs.has(id) or (id > before.last_pair_id and pair.sealer is none)
+    })
 }
