@@ -112,8 +112,9 @@ These hold for the line's state (src/line.stet), after any sequence of changes:
   and its name is forgotten.
 - A pane never gains time while the server knows its dwell, on the line or off it. The dwell is
   forgotten only when it's over, when the pane is pulled, or at the limit of 20,000.
-- A new, clean pane that fits is taken in if there's room. A sealer is turned away only if no
-  unclaimed pair leaves it time to seal.
+- A new, clean pane that fits is taken in if there's room.
+- A pair is made or newly handed out only if both panes have more than `--seal-time` left. A sealer
+  is turned away only if no unclaimed pair has.
 
 The rest is only tested: reading the orders and the requests, the wording of replies, that panes
 which can be paired are, which go first, what becomes of the partner, the notices and their timing,

@@ -103,7 +103,7 @@ pub type Line {
 
   // A pair keeps its panes, and its id is never used again, so one that has ended can't come back.
   claim every method { @last_pair_id >= old @last_pair_id }
-  claim every pub method {
+  claim every method {
     every id, pair in @pairs {
       if (old @pairs).get(id) is some(before) {
         pair.outer == before.outer and pair.inner == before.inner
@@ -113,18 +113,23 @@ pub type Line {
     }
   }
 
+  // A pair is made only of panes that there's time to seal.
+  claim every method {
+    every id, pair in @pairs { (old @pairs).has(id) or @has_time_to_seal(pair) }
+  }
+
   // **Claims.** Only `claim_pair` gives a pair to a sealer, and only `release` takes one back.
-  claim every pub method except [claim_pair] {
+  claim every method except [claim_pair] {
     every id, pair in @pairs { pair.sealer is none or (old @pairs).get(id) == pair }
   }
-  claim every pub method except [release] {
+  claim every method except [release] {
     every id, pair in old @pairs {
       pair.sealer is none or not @pairs.has(id) or @pairs.get(id) == pair
     }
   }
 
   // So no change moves a pair from one sealer to another.
-  claim every pub method {
+  claim every method {
     every id, pair in @pairs {
       if (old @pairs).get(id)?.sealer is some(holder) {
         pair.sealer is none or pair.sealer == holder
@@ -145,7 +150,7 @@ pub type Line {
       if pane.place is :sealed(_) { (old @panes).get(label) == pane }
     }
   }
-  claim every pub method except [seal] { @records_no_seal(old self) }
+  claim every method except [seal, remember] { @records_no_seal(old self) }
 
   // A sealed pane stays as it is until its dwell ends, so it's never put back or paired again.
   claim every pub method {
@@ -202,6 +207,15 @@ spec fn Line.keeps_dwell(self, before: Line, label: Name) -> Bool {
 }
 
 spec fn Line.is_off_line_full(self) -> Bool { @off_line.size == @settings.max_off_line }
+
+// Whether each of a pair's panes has more time left than a sealer needs. The code works this out
+// another way, so that a slip there can't hide in the claims.
+spec fn Line.has_time_to_seal(self, pair: Pair) -> Bool {
+  @panes.get(pair.outer) is some(outer)
+    and @panes.get(pair.inner) is some(inner)
+    and outer.clean_until - @now > @settings.seal_time
+    and inner.clean_until - @now > @settings.seal_time
+}
 
 spec fn Line.records_no_seal(self, before: Line) -> Bool {
   every ending in @endings {
@@ -318,7 +332,9 @@ fn Pane.waits_for(self, window: Window, side: Side) -> Bool {
 // The oldest goes first, since it would be the first to need washing again. Labels break ties.
 fn Line.oldest_waiting(self, window: Window, side: Side) -> Name? {
   claim if result is some(label) {
-    @panes.get(label) is some(pane) and pane.waits_for(window, side)
+    @panes.get(label) is some(pane)
+      and pane.waits_for(window, side)
+      and @leaves_time_to_seal(pane.clean_until)
   }
 
   var oldest: (MonotonicTime, Name)? = none
@@ -336,6 +352,8 @@ fn Line.oldest_waiting(self, window: Window, side: Side) -> Name? {
 // When the first of a pair's panes stops being clean.
 pub fn Line.deadline(self, pair: Pair) -> MonotonicTime {
   require @panes.has(pair.outer) and @panes.has(pair.inner)
+  claim result <= @panes[pair.outer].clean_until and result <= @panes[pair.inner].clean_until
+  claim result == @panes[pair.outer].clean_until or result == @panes[pair.inner].clean_until
 
   min(@panes[pair.outer].clean_until, @panes[pair.inner].clean_until)
 }
@@ -356,11 +374,12 @@ pub fn Line.held_by(self, sealer: Name) -> PairId? {
 // The unclaimed pair that's closest to its deadline, of those that there's time to seal. Ids break
 // ties.
 pub fn Line.most_urgent_pair(self) -> PairId? {
-  claim if result is some(id) { @pairs.get(id) is some(pair) and pair.sealer is none }
+  claim if result is some(id) {
+    @pairs.get(id) is some(pair) and pair.sealer is none and @has_time_to_seal(pair)
+  }
+
   claim if result is none {
-    every _, pair in @pairs {
-      pair.sealer is not none or not @leaves_time_to_seal(@deadline(pair))
-    }
+    every _, pair in @pairs { pair.sealer is not none or not @has_time_to_seal(pair) }
   }
 
   var most_urgent: (MonotonicTime, PairId)? = none
@@ -379,10 +398,15 @@ pub fn Line.most_urgent_pair(self) -> PairId? {
 pub fn Line.claim_pair(edit self, sealer: Name) -> PairId? {
   claim if result is some(id) { @pairs.get(id) is some(pair) and pair.sealer == sealer }
 
-  // A sealer is turned away only if no unclaimed pair leaves it time to seal.
+  // A pair that's newly handed out leaves time to seal it.
+  claim if result is some(id) {
+    (old @pairs).get(id)?.sealer == sealer or @has_time_to_seal(@pairs[id])
+  }
+
+  // A sealer is turned away only if it holds no pair, and no unclaimed one leaves that time.
   claim if result is none {
     every _, pair in @pairs {
-      pair.sealer is not none or @deadline(pair) - @now <= @settings.seal_time
+      pair.sealer != sealer and (pair.sealer is not none or not @has_time_to_seal(pair))
     }
   }
 
@@ -660,6 +684,7 @@ spec fn Line.only_paired(self, before: Line) -> Bool {
     and (every label, _ in before.panes { @panes.has(label) })
     and (every id, pair in before.pairs { @pairs.get(id) == pair })
     and (every id, pair in @pairs {
-      before.pairs.has(id) or (id > before.last_pair_id and pair.sealer is none)
+      before.pairs.has(id)
+        or (id > before.last_pair_id and pair.sealer is none and @has_time_to_seal(pair))
     })
 }

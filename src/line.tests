@@ -123,3 +123,18 @@ test "refused panes take no room on the line, and only so many are remembered" {
   expect line.panes["a"].clean_until == at(60s)
   expect line.panes["b"].clean_until == at(70s)
 }
+
+test "a pair is handed out until the instant that only the sealing time is left" {
+  var line = new_line(Settings { dwell: 60s, seal_time: 10s })
+  (first, second) = each((outer, inner), (inner, outer))
+  line.wash_at(0s, "a", first)
+  line.wash_at(30s, "b", second)
+  line.advance_to(50s - 1us)
+  expect line.claim_pair("s") == 1
+
+  // Its holder may still ask for it again, but once it's released no one gets it.
+  line.advance_to(50s)
+  expect line.claim_pair("s") == 1
+  line.release(1, "s")
+  expect line.claim_pair("s") is none
+}
