@@ -82,7 +82,8 @@ A reason is `expired` (wash it again), `pulled`, `contradicted` (it was reported
 description) or `respecified` (its order changed).
 
 **The clean partner** from a canceled pair keeps its own deadline, and waits for another pane. If a
-sealer had claimed the pair, the partner is first set aside until that sealer sends `RELEASE`.
+sealer had claimed the pair, the partner is first set aside until that sealer sends `RELEASE`. So is
+a pane that the sealer has, if it's reported with another description that fits an order.
 
 **A dropped connection** changes nothing on the line, and a claim stays with the sealer's name.
 Notices aren't kept for a station that's away, so it should go by the reply to `HELLO`, and by
@@ -104,6 +105,8 @@ These hold for the line's state (src/line.stet), after any sequence of changes:
   loaded orders say. An unsealed pane that doesn't fit is refused with the reason, and isn't kept.
 - No pane is in two pairs. A pair keeps its panes, and its number is never used again.
 - A sealer gets a pair only by claiming it, and no change moves it from there to another sealer.
+- A pane that a sealer has, in a pair or set aside, goes to no one else while it's on the line,
+  until it's released. Only that sealer can release it, it always can, and that frees no other glass.
 - When time moves on, exactly the panes whose dwell is over leave, and exactly their pairs are
   canceled, claimed or not. Time is moved on before each request is carried out.
 - A confirmation seals panes only if it's from the sealer that holds their pair and both are clean,

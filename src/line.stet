@@ -26,6 +26,9 @@ pub data Pane { glass: Glass, washer: Name, clean_until: MonotonicTime, place: P
 // `outer` and `inner` are the panes' labels, and `sealer` is the station that has claimed the pair.
 pub data Pair { outer: Name, inner: Name, sealer: Name? = none }
 
+// The sealer that has a pane, and the pair that it was given it in.
+pub data Holder { pair: PairId, sealer: Name }
+
 // Why a pane left the line unsealed.
 pub type Reason =
   | expired
@@ -100,6 +103,9 @@ pub type Line {
     if pane.place is :paired(id) { @pairs.get(id) is some(pair) and pair.has(label) }
   }
   claim every id, _ in @pairs { id <= @last_pair_id }
+  claim every _, pane in @panes {
+    if pane.place is :set_aside(id, _) { id <= @last_pair_id and not @pairs.has(id) }
+  }
 
   // A pair keeps its panes, and its id is never used again, so one that has ended can't come back.
   claim every method { @last_pair_id >= old @last_pair_id }
@@ -134,6 +140,19 @@ pub type Line {
       if (old @pairs).get(id)?.sealer is some(holder) {
         pair.sealer is none or pair.sealer == holder
       }
+    }
+  }
+
+  // The same goes for each pane, in a pair or set aside. While it's on the line, it stays with its
+  // sealer until it's released or sealed.
+  claim every method except [claim_pair, admit] {
+    every label, _ in @panes {
+      @holder(label) is none or @holder(label) == (old self).holder(label)
+    }
+  }
+  claim every method except [release, seal] {
+    every label, _ in @panes {
+      (old self).holder(label) is none or @holder(label) == (old self).holder(label)
     }
   }
 
@@ -217,6 +236,15 @@ spec fn Line.has_time_to_seal(self, pair: Pair) -> Bool {
     and inner.clean_until - @now > @settings.seal_time
 }
 
+// Whether all the other panes are still here with their deadlines, and all the other pairs stand.
+spec fn Line.keeps_others(self, before: Line, label: Name) -> Bool {
+  (every other, pane in before.panes {
+    other == label or (@panes.get(other) is some(after) and after.continues(pane))
+  })
+    and (every other, _ in @panes { other == label or before.panes.has(other) })
+    and (every id, pair in before.pairs { pair.has(label) or @pairs.get(id) == pair })
+}
+
 spec fn Line.records_no_seal(self, before: Line) -> Bool {
   every ending in @endings {
     ending.outcome is not :sealed or before.endings.items().has(ending)
@@ -235,7 +263,8 @@ fn Line.leaves_time_to_seal(self, deadline: MonotonicTime) -> Bool {
 //
 // A second report of a pane may be a resent or a corrected one, so it can shorten the dwell but
 // never restart it, even if the first was refused. If it describes the pane differently, the first
-// can't be trusted, even if this one is refused.
+// can't be trusted, even if this one is refused. But it's the same glass, so if a sealer has it,
+// it's set aside.
 pub fn Line.report(
   edit self,
   label: Name,
@@ -279,6 +308,12 @@ pub fn Line.report(
 
   var clean_until = @now + (@settings.dwell - age)
   if @dwell_end(label) is some(known_end) { clean_until = min(clean_until, known_end) }
+  place: Place = if @holder(label) is some(held) {
+    :set_aside(held.pair, held.sealer)
+  } else {
+    :waiting
+  }
+
   if @panes.get(label) is some(known) {
     if known.place is :sealed(_) { fail Refusal.sealed }
     if known.glass == glass and clean_until > @now {
@@ -289,19 +324,35 @@ pub fn Line.report(
     @withdraw(label, if known.glass == glass { :expired } else { :contradicted }, edit notices)
   }
 
-  @off_line.swap_remove(label)
-  if @reason_to_refuse(glass, clean_until) is some(refusal) {
-    @keep_off_line(label, clean_until)
-    fail refusal
-  }
-
-  @panes[label] = Pane { glass, washer, clean_until }
+  @admit(label, Pane { glass, washer, clean_until, place })
   @pair_up(glass.window)
 }
 
-fn Line.reason_to_refuse(self, glass: Glass, clean_until: MonotonicTime) -> Refusal? {
-  if @orders.misfit(glass) is some(misfit) { return :misfit(misfit) }
-  if clean_until <= @now { return :expired }
+// Puts a pane on the line, or refuses it and remembers its dwell.
+fn Line.admit(edit self, label: Name, take pane: Pane) fails Refusal {
+  proved require not @panes.has(label) and pane.place is :waiting | :set_aside(_, _)
+  proved require if pane.place is :set_aside(id, _) { id <= @last_pair_id and not @pairs.has(id) }
+  claim if succeeds { @panes.get(label) == old pane } else { not @panes.has(label) }
+  claim every other: Name {
+    other == label or @panes.get(other) == (old @panes).get(other)
+  }
+
+  claim every other: Name {
+    other == label or @off_line.get(other) == (old @off_line).get(other)
+  }
+
+  @off_line.swap_remove(label)
+  if @reason_to_refuse(pane) is some(refusal) {
+    @keep_off_line(label, pane.clean_until)
+    fail refusal
+  }
+
+  @panes[label] = pane
+}
+
+fn Line.reason_to_refuse(self, pane: Pane) -> Refusal? {
+  if @orders.misfit(pane.glass) is some(misfit) { return :misfit(misfit) }
+  if pane.clean_until <= @now { return :expired }
   if @panes.size >= @settings.max_panes { return :full }
   none
 }
@@ -317,6 +368,8 @@ fn Line.keep_off_line(edit self, label: Name, clean_until: MonotonicTime) {
 // Makes one pair for a window, if panes are waiting for both sides. Call it whenever a pane starts
 // to wait.
 fn Line.pair_up(edit self, window: Window) {
+  claim @only_paired(old self)
+
   outer = @oldest_waiting(window, :outer) else return
   inner = @oldest_waiting(window, :inner) else return
   @last_pair_id += 1
@@ -356,6 +409,25 @@ pub fn Line.deadline(self, pair: Pair) -> MonotonicTime {
   claim result == @panes[pair.outer].clean_until or result == @panes[pair.inner].clean_until
 
   min(@panes[pair.outer].clean_until, @panes[pair.inner].clean_until)
+}
+
+// Who has an unsealed pane, whether in a pair or set aside.
+pub fn Line.holder(self, label: Name) -> Holder? {
+  claim every id, pair in @pairs {
+    if pair.has(label) {
+      result?.sealer == pair.sealer and (result is none or result?.pair == id)
+    }
+  }
+
+  claim if @panes.get(label)?.place is some(:set_aside(id, sealer)) {
+    result == Holder { pair: id, sealer }
+  }
+
+  match (try @panes.get(label)).place {
+    :paired(id) => Holder { pair: id, sealer: try @pairs[id].sealer }
+    :set_aside(id, sealer) => Holder { pair: id, sealer }
+    :waiting | :sealed(_) => none
+  }
 }
 
 pub fn Line.held_by(self, sealer: Name) -> PairId? {
@@ -447,6 +519,10 @@ pub fn Line.seal(edit self, id: PairId, sealer: Name) fails Refusal {
 
   claim if not holds_pair { identical(self, old self) }
 
+  // No other pane or pair is touched.
+  claim every label, pane in old @panes { pane.place == :paired(id) or @panes.get(label) == pane }
+  claim every other: PairId { other == id or @pairs.get(other) == (old @pairs).get(other) }
+
   // A pair that the sealer holds is always accepted.
   claim if (old @pairs).get(id) is some(pair) and pair.sealer == sealer {
     succeeds and @panes[pair.outer].place == :sealed(id) and @panes[pair.inner].place == :sealed(id)
@@ -468,27 +544,49 @@ pub fn Line.seal(edit self, id: PairId, sealer: Name) fails Refusal {
 }
 
 // Takes back what the sealer has of an unsealed pair. That's the whole pair, for any sealer to
-// claim, or the clean partner from a canceled one, which waits to be paired again.
+// claim, or what's left of a canceled one, which waits to be paired again.
 pub fn Line.release(edit self, id: PairId, sealer: Name) fails Refusal {
+  spec asker = Holder { pair: id, sealer }
+
+  // Only a sealer that has glass from the pair can give it back, and it always can.
+  claim succeeds == any label, _ in old @panes { (old self).holder(label) == asker }
+  claim if fails { fails Refusal.not_held and identical(self, old self) }
+
+  // It gives back all of that glass, and no other.
+  claim every label, _ in old @panes {
+    if (old self).holder(label) == asker {
+      @holder(label) is none
+    } else {
+      @holder(label) == (old self).holder(label)
+    }
+  }
+
   if edit @pairs.get(id) is some(pair) {
     if pair.sealer != sealer { fail Refusal.not_held }
     pair.sealer = none
     return
   }
 
-  label = @pane_set_aside(id, sealer) else fail Refusal.not_held
-  @panes[label].place = :waiting
-  @pair_up(@panes[label].glass.window)
-}
+  labels = @oldest_first(pane => pane.place == :set_aside(id, sealer))
+  if labels.is_empty() { fail Refusal.not_held }
+  freed = labels.map(label => @panes[label].glass.window)
+  for index, label in labels {
+    invariant @only_freed(old self, labels[..index])
 
-fn Line.pane_set_aside(self, id: PairId, sealer: Name) -> Name? {
-  claim if result is some(label) { @panes.get(label)?.place == :set_aside(id, sealer) }
-
-  for label, pane in @panes {
-    if pane.place == :set_aside(id, sealer) { return label }
+    @panes[label].place = :waiting
   }
 
-  none
+  prove @only_freed(old self, labels)
+  @pair_again(freed)
+}
+
+// Whether this is `before` with the panes in `freed` waiting.
+spec fn Line.only_freed(self, before: Line, freed: [Name]) -> Bool {
+  identical(self, Line { ..before, panes: @panes })
+    and (every label, _ in @panes { before.panes.has(label) })
+    and (every label, pane in before.panes {
+      @panes.get(label) == if freed.has(label) { Pane { ..pane, place: :waiting } } else { pane }
+    })
 }
 
 fn Line.outcome(self, id: PairId, sealer: Name) -> Outcome? {
@@ -529,6 +627,9 @@ pub fn Line.pull(edit self, label: Name, edit notices: List<Notice>) fails Refus
 }
 
 fn Line.withdraw(edit self, label: Name, reason: Reason, edit notices: List<Notice>) {
+  claim not @panes.has(label)
+  claim @keeps_others(old self, label)
+
   if @take_off(label, reason, edit notices) is some(window) { @pair_up(window) }
 }
 
@@ -628,7 +729,10 @@ spec fn Pane.continues(self, earlier: Pane) -> Bool {
 spec fn Line.only_lost(self, before: Line, gone: [Name]) -> Bool {
   @now == before.now
     and (every label, pane in @panes {
-      not gone.has(label) and before.panes.get(label) is some(earlier) and pane.continues(earlier)
+      not gone.has(label)
+        and before.panes.get(label) is some(earlier)
+        and pane.continues(earlier)
+        and @holder(label) == before.holder(label)
     })
     and (every label, _ in before.panes { gone.has(label) or @panes.has(label) })
     and (every id, pair in before.pairs {
@@ -679,7 +783,10 @@ fn Line.pair_again(edit self, windows: [Window]) {
 spec fn Line.only_paired(self, before: Line) -> Bool {
   @last_pair_id >= before.last_pair_id
     and (every label, pane in @panes {
-      before.panes.get(label) is some(earlier) and pane.continues(earlier)
+      before.panes.get(label) is some(earlier)
+        and pane.continues(earlier)
+        and (pane == earlier or (earlier.place is :waiting and pane.place is :paired(_)))
+        and @holder(label) == before.holder(label)
     })
     and (every label, _ in before.panes { @panes.has(label) })
     and (every id, pair in before.pairs { @pairs.get(id) == pair })

@@ -138,3 +138,19 @@ test "a pair is handed out until the instant that only the sealing time is left"
   line.release(1, "s")
   expect line.claim_pair("s") is none
 }
+
+test "a partner that's set aside isn't freed by being reported as another pane" {
+  var line = new_line(), notices = List<Notice>()
+  line.set_orders(orders.parse("order,size,outer,inner\nA,900x600,gap,gap\n"), edit notices)
+  coated_inner = Glass { ..inner, coating: :gap }
+  line.wash_at(0s, "broken", outer)
+  line.wash_at(0s, "partner", coated_inner)
+  expect line.claim_pair("s") == 1
+  line.pull("broken", edit notices)
+
+  line.wash_at(1s, "other", coated_inner)
+  line.wash_at(1s, "partner", outer)
+  expect line.claim_pair("t") is none
+  line.release(1, "s")
+  expect line.claim_pair("t") == 2
+}

@@ -275,6 +275,23 @@ test "a paired pane that turns out to face the wrong way loses its pair" {
   })
 }
 
+test "a pane that a sealer has stays with it, even if it's corrected to another order" {
+  with_server(() => {
+    wash_pair("o", "i")
+    expect ask("s", "CLAIM").starts_with("OK claimed pair=1 ")
+    expect ask("w", "WASHED o B 900x600 outer away")
+      == "REMOVED o reason=contradicted\nOK o set-aside pair=1"
+    expect ask("v", "WASHED i B 900x600 inner gap")
+      == "REMOVED i reason=contradicted\nOK i set-aside pair=1"
+    expect send("t", "CLAIM") == "OK none"
+
+    expect send("s", "RELEASE 1")
+      == "CANCELED pair=1 pane=o reason=contradicted\nOK released pair=1"
+    expect ask("t", "CLAIM") == "READY\nOK claimed pair=2 order=B size=900x600 outer=o inner=i"
+    expect send("s", "RELEASE 1") == "ERR not-held"
+  })
+}
+
 test "a broken pane is pulled, and its partner gets another" {
   with_server(() => {
     wash_pair("o1", "i")

@@ -99,6 +99,7 @@ fn Model.report(edit self, take reported: ModelPane) -> Bool {
       return true
     }
 
+    reported.holder = known.holder
     @remove_where(pane => pane.label == known.label)
   }
 
