@@ -115,7 +115,10 @@ These hold for the line's state (src/line.stet), after any sequence of changes:
   and its name is forgotten.
 - A pane never gains time while the server knows its dwell, on the line or off it. The dwell is
   forgotten only when it's over, when the pane is pulled, or at the limit of 20,000.
-- A new, clean pane that fits is taken in if there's room.
+- A clean pane that fits is taken in if there's room, and a report that agrees leaves it in place.
+- A report or a pull leaves every other pane on the line with its deadline, and every other pair as
+  it was. New orders do the same for all that still fit. Claiming, sealing and releasing take no
+  pane off, and change no deadline.
 - A pair is made or newly handed out only if both panes have more than `--seal-time` left. A sealer
   is turned away only if no unclaimed pair has.
 

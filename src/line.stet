@@ -89,6 +89,26 @@ pub type Line {
     every label: Name { @keeps_dwell(old self, label) }
   }
 
+  // **No waste.** Only `report` adds a pane or changes its details. The others that are listed here
+  // say which panes and pairs they take off, and nothing else takes off any.
+  claim every pub method except [report] {
+    every label, pane in @panes {
+      (old @panes).get(label) is some(earlier) and pane.continues(earlier)
+    }
+  }
+  claim every pub method except [report, pull, advance, set_orders] {
+    every label, _ in old @panes { @panes.has(label) }
+  }
+  claim every pub method except [report, pull, advance, set_orders, seal] {
+    every id, _ in old @pairs { @pairs.has(id) }
+  }
+  claim @panes.size <= @settings.max_panes
+
+  // What the other claims are measured against doesn't shift under them.
+  claim every method { @settings == old @settings }
+  claim every method except [advance] { @now == old @now }
+  claim every method except [set_orders] { identical(@orders, old @orders) }
+
   // **Pairs.** A pair is an outer and an inner pane for the same window, and both are in that pair.
   claim every id, pair in @pairs {
     @panes.get(pair.outer) is some(outer)
@@ -242,6 +262,9 @@ spec fn Line.keeps_others(self, before: Line, label: Name) -> Bool {
     other == label or (@panes.get(other) is some(after) and after.continues(pane))
   })
     and (every other, _ in @panes { other == label or before.panes.has(other) })
+    and (every other: Name {
+      other == label or @off_line.get(other) == before.off_line.get(other)
+    })
     and (every id, pair in before.pairs { pair.has(label) or @pairs.get(id) == pair })
 }
 
@@ -288,12 +311,23 @@ pub fn Line.report(
     @panes.get(label) is some(pane) and pane.glass == glass and pane.clean_until == end
   }
 
-  // A pane that fits and is clean is taken in if there's room.
-  claim if not (old @panes).has(label)
+  // A pane that fits and is clean is taken in if there's room, or if it was here already.
+  claim if not is_sealed
       and @orders.calls_for(glass)
       and @now < end
-      and (old @panes).size < @settings.max_panes {
+      and ((old @panes).has(label) or (old @panes).size < @settings.max_panes) {
     succeeds
+  }
+
+  // A report that agrees with the last leaves the pane where it is. One that doesn't ends its pair.
+  claim if (old @panes).get(label) is some(known) {
+    if is_sealed {
+      fails Refusal.sealed and identical(self, old self)
+    } else if known.glass == glass and @now < end {
+      @panes.get(label) == Pane { ..known, clean_until: end } and identical(@pairs, old @pairs)
+    } else {
+      known.place is not :paired(id) or not @pairs.has(id)
+    }
   }
 
   // A refusal doesn't lose the dwell, unless there's no room to remember one more.
@@ -302,9 +336,7 @@ pub fn Line.report(
     @off_line.get(label) == end or (not (old @off_line).has(label) and @is_off_line_full())
   }
 
-  claim every other: Name {
-    other == label or @dwell_end(other) == (old self).dwell_end(other)
-  }
+  claim @keeps_others(old self, label)
 
   var clean_until = @now + (@settings.dwell - age)
   if @dwell_end(label) is some(known_end) { clean_until = min(clean_until, known_end) }
@@ -616,9 +648,8 @@ pub fn Line.pull(edit self, label: Name, edit notices: List<Notice>) fails Refus
     }
 
   claim if succeeds { not @panes.has(label) and not @off_line.has(label) }
-  claim every other: Name {
-    other == label or @dwell_end(other) == (old self).dwell_end(other)
-  }
+  claim if fails { identical(self, old self) }
+  claim @keeps_others(old self, label)
 
   if @off_line.swap_remove(label) is not none { return }
   pane = @panes.get(label) else fail Refusal.unknown_pane
@@ -628,6 +659,7 @@ pub fn Line.pull(edit self, label: Name, edit notices: List<Notice>) fails Refus
 
 fn Line.withdraw(edit self, label: Name, reason: Reason, edit notices: List<Notice>) {
   claim not @panes.has(label)
+  claim if (old @panes).has(label) { @panes.size < (old @panes).size }
   claim @keeps_others(old self, label)
 
   if @take_off(label, reason, edit notices) is some(window) { @pair_up(window) }
@@ -680,6 +712,10 @@ pub fn Line.set_orders(edit self, take orders: Orders, edit notices: List<Notice
   claim @orders == old orders
   claim every label, pane in old @panes {
     if @orders.calls_for(pane.glass) { @panes.has(label) }
+  }
+
+  claim every id, pair in old @pairs {
+    if @panes.has(pair.outer) and @panes.has(pair.inner) { @pairs.get(id) == pair }
   }
 
   var freed = List<Window>()
