@@ -108,7 +108,7 @@ These hold for the line's state (src/line.stet), after any sequence of changes:
 - A pane that a sealer has, in a pair or set aside, goes to no one else while it's on the line,
   until it's released. Only that sealer can release it, it always can, and that frees no other glass.
 - When time moves on, exactly the panes whose dwell is over leave, and exactly their pairs are
-  canceled, claimed or not. Time is moved on before each request is carried out.
+  canceled, claimed or not.
 - A confirmation seals panes only if it's from the sealer that holds their pair and both are clean,
   and such a confirmation is always accepted. No other is, except a repeat of one.
 - Nothing else seals a pane. A sealed pane stays sealed, and in no other pair, until its dwell ends
@@ -122,9 +122,16 @@ These hold for the line's state (src/line.stet), after any sequence of changes:
 - A pair is made or newly handed out only if both panes have more than `--seal-time` left. A sealer
   is turned away only if no unclaimed pair has.
 
+These hold for the code that runs requests (src/hub.stet):
+- Time is moved on to the clock's reading before each request is carried out.
+- A request makes only the change that it names, in the name of the station that sent it. Only
+  washers report, and only sealers claim, confirm and release. It's taken as done only if the line
+  accepted it.
+- A connection that comes or goes does none of those things.
+
 The rest is only tested: reading the orders and the requests, the wording of replies, that panes
-which can be paired are, which go first, what becomes of the partner, the notices and their timing,
-reconnecting, and that each request calls the right rule. The line is also compared with a plain
+which can be paired are, which go first, the notices and their timing,
+and reconnecting. The line is also compared with a plain
 model, and test/run.stet runs the built server with a full line.
 The server can't know more about the glass than the stations tell it.
 

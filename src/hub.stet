@@ -23,6 +23,17 @@ pub shared port Shared = Hub {
 }
 
 pub type Hub { line: Line, sessions: Sessions = Sessions() }
+  // Only a request acts for a station, so neither a new nor a dropped connection frees a claim.
+  claim every method except [respond, carry_out] {
+    Line.report never called
+      and Line.pull never called
+      and Line.claim_pair never called
+      and Line.seal never called
+      and Line.release never called
+  }
+  claim every method except [respond, carry_out, catch_up, set_orders, join] {
+    identical(@line, old @line)
+  }
 
 pub fn Hub.new(take line: Line) -> Hub { Hub { line } }
 
@@ -40,6 +51,9 @@ pub fn Hub.next_expiry(self) -> MonotonicTime { @line.next_expiry() }
 
 pub fn Hub.catch_up(edit self) {
   claim after Clock.monotonic() returned now { @line.now >= now }
+
+  // It does read the clock, and doesn't run ahead of it, which would waste clean glass.
+  claim any Clock.monotonic() returned now { @line.now == max(old @line.now, now) }
 
   var notices = List<Notice>()
   @line.advance(Clock.monotonic(), edit notices)
@@ -88,6 +102,24 @@ pub fn Hub.respond(edit self, id: SessionId, request: Request) {
   // No request acts on a pane whose dwell ran out before it arrived.
   claim before Hub.carry_out(_, _, _, _) { Hub.catch_up returned _ }
 
+  // The line is asked just what the station asked, in its own name, and only if that's its job.
+  claim before Line.report(_, label, glass, age, name, _) {
+    request == :washed(label, glass, age) and id.station == Station { role: :washer, name }
+  }
+
+  claim before Line.pull(_, label, _) { request == :pull(label) }
+  claim before Line.claim_pair(_, name) {
+    request == :claim_pair and id.station == Station { role: :sealer, name }
+  }
+
+  claim before Line.seal(_, pair, name) {
+    request == :sealed(pair) and id.station == Station { role: :sealer, name }
+  }
+
+  claim before Line.release(_, pair, name) {
+    request == :release(pair) and id.station == Station { role: :sealer, name }
+  }
+
   if not @sessions.is_open(id) { return }
   if not may_ask(id.station.role, request) { return @sessions.tell(id.station, "ERR not-allowed") }
   @catch_up()
@@ -110,6 +142,18 @@ fn may_ask(role: protocol.Role, request: Request) -> Bool {
 
 fn Hub.carry_out(edit self, station: Station, request: Request, edit notices: List<Notice>) -> Text
     fails Refusal {
+  // A request is answered as done only if the line accepted it.
+  claim if succeeds {
+    match request {
+      :washed(_, _, _) => Line.report returned _
+      :pull(_) => Line.pull returned _
+      :sealed(_) => Line.seal returned _
+      :release(_) => Line.release returned _
+      :claim_pair => Line.claim_pair returned _
+      :pane(_) => true
+    }
+  }
+
   match request {
     :washed(label, glass, age) => {
       @line.report(label, glass, age, station.name, edit notices)

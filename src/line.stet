@@ -668,6 +668,8 @@ fn Line.withdraw(edit self, label: Name, reason: Reason, edit notices: List<Noti
 // When `advance` will next have a pane to take off.
 pub fn Line.next_expiry(self) -> MonotonicTime {
   claim every _, pane in @panes { result <= pane.clean_until }
+  claim result == MonotonicTime.distant_future()
+    or any _, pane in @panes { result == pane.clean_until }
 
   var next = MonotonicTime.distant_future()
   for _, pane in @panes { next = min(next, pane.clean_until) }
