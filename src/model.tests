@@ -10,11 +10,13 @@ const seal_time = 1
 const max_panes = 7
 const max_off_line = 2
 const labels: List<Name> = ["a", "b", "c", "d", "e", "f", "g", "h"]
+const washers: List<Name> = ["w", "v"]
 const sealers: List<Name> = ["s", "t"]
 const order_names: List<Name> = ["A", "B"]
 
 data ModelPane {
   label: Name,
+  washer: Name,
   order: Name,
   side: Side,
   coating: Coating,
@@ -30,6 +32,7 @@ type Model {
   panes: List<ModelPane> = [],
   off_line: List<(Name, Int)> = [],  // The dwells that are remembered for panes that aren't here.
   sealed: List<(Name, Int)> = [],
+  canceled: Map<(Name, Int), Text> = Map(),  // Which pane ended each canceled claim, and why.
   notices: List<Text> = [],
 }
 
@@ -39,14 +42,16 @@ fn Model.wanted(self, order: Name, side: Side) -> Coating {
 
 fn Model.find(self, label: Name) -> ModelPane? { @panes.first_where(pane => pane.label == label) }
 
-fn Model.remove_where(edit self, is_leaving: fn(ModelPane) -> Bool) {
-  leaving = @panes.filter(is_leaving)
+fn Model.remove_where(edit self, reason: Str, is_leaving: fn(ModelPane) -> Bool) {
+  leaving = @panes.filter(is_leaving).sorted_by(pane => (pane.ends, pane.label))
   for gone in leaving {
-    if not gone.is_sealed { @notices.push("removed {gone.label}") }
+    if not gone.is_sealed { @notices.push("{gone.washer}: {gone.label} {reason}") }
     for edit pane in @panes {
       if pane.is_sealed or pane.partner != gone.label { continue }
       pane.partner = none
-      if pane.holder is some((sealer, id)) { @notices.push("canceled {sealer} {id}") }
+      (sealer, id) = pane.holder else continue
+      @canceled[(sealer, id)] = "canceled {id} {gone.label} {reason}"
+      @notices.push("{sealer}: {@canceled[(sealer, id)]}")
     }
 
     @panes.retain(pane => pane.label != gone.label)
@@ -85,9 +90,9 @@ fn Model.forget_dwell(edit self, label: Name) -> Int? {
   @off_line.remove(index).1
 }
 
-fn Model.report(edit self, take reported: ModelPane) -> Bool {
+fn Model.report(edit self, take reported: ModelPane) -> Text {
   if @find(reported.label) is some(known) {
-    if known.is_sealed { return false }
+    if known.is_sealed { return "sealed" }
     reported.ends = min(reported.ends, known.ends)
     is_same =
       (known.order, known.side, known.coating) == (reported.order, reported.side, reported.coating)
@@ -96,23 +101,33 @@ fn Model.report(edit self, take reported: ModelPane) -> Bool {
         if pane.label == known.label { pane.ends = reported.ends }
       }
 
-      return true
+      return "ok"
     }
 
     reported.holder = known.holder
-    @remove_where(pane => pane.label == known.label)
+    @remove_where(
+      if is_same { "expired" } else { "contradicted" },
+      pane => pane.label == known.label,
+    )
   }
 
   if @forget_dwell(reported.label) is some(ends) { reported.ends = min(reported.ends, ends) }
-  fits = reported.coating == @wanted(reported.order, reported.side)
-  if not fits or reported.ends <= @now or @panes.size == max_panes {
+  if @refusal(reported) is some(refusal) {
     @remember_dwell(reported)
-    return false
+    return refusal
   }
 
   @panes.push(reported)
   @pair_all()
-  true
+  "ok"
+}
+
+fn Model.refusal(self, pane: ModelPane) -> Text? {
+  wanted = @wanted(pane.order, pane.side)
+  if pane.coating != wanted { return "{pane.coating.name} for {wanted.name}" }
+  if pane.ends <= @now { return "expired" }
+  if @panes.size == max_panes { return "full" }
+  none
 }
 
 fn Model.pair_ends(self, pane: ModelPane) -> Int? {
@@ -142,19 +157,38 @@ fn orders_with(outer_coating_of_a: Coating) -> Orders {
 
 fn pick<T: Copy>(choices: [T]) -> T { choices[Sim.below(choices.size)] }
 
-fn is_accepted(request: fn() fails line.Refusal) -> Bool {
-  request() catch _ { return false }
-  true
+// The line's answer, in the model's words.
+fn answer(request: fn() fails line.Refusal) -> Text {
+  request() catch refusal {
+    return match refusal {
+      :misfit(:wrong_coating(wanted, found)) => "{found.name} for {wanted.name}"
+      :canceled(cancellation) => describe(cancellation)
+      else => "{refusal}"
+    }
+  }
+
+  "ok"
+}
+
+fn describe(cancellation: line.Cancellation) -> Text {
+  "canceled {cancellation.pair} {cancellation.pane} {cancellation.reason.name}"
 }
 
 fn Both.wash(edit self) {
-  (label, side) = (pick(labels), pick(Side.all))
+  (label, side, washer) = (pick(labels), pick(Side.all), pick(washers))
   order = order_names[if Sim.below(4) == 0 { 1 } else { 0 }]
   coating = if Sim.below(8) == 0 { pick(Coating.all) } else { @model.wanted(order, side) }
   age = if Sim.below(3) == 0 { Sim.below(dwell + 2) } else { 0 }
   glass = Glass { window: window_of(order), side, coating }
-  expect is_accepted(() => @line.report(label, glass, 1s * age, "w", edit @notices))
-    == @model.report(ModelPane { label, order, side, coating, ends: @model.now + dwell - age })
+  expect answer(() => @line.report(label, glass, 1s * age, washer, edit @notices))
+    == @model.report(ModelPane {
+      label,
+      washer,
+      order,
+      side,
+      coating,
+      ends: @model.now + dwell - age,
+    })
 }
 
 fn Both.claim_pair(edit self) {
@@ -199,7 +233,9 @@ fn Both.seal(edit self) {
     }
   }
 
-  expect is_accepted(() => @line.seal(id, sealer)) == @model.sealed.has((sealer, id))
+  refusal = @model.canceled.get((sealer, id)) else "not_held"
+  expect answer(() => @line.seal(id, sealer))
+    == if @model.sealed.has((sealer, id)) { "ok" } else { refusal }
 }
 
 fn Both.release(edit self) {
@@ -213,15 +249,19 @@ fn Both.release(edit self) {
   }
 
   @model.pair_all()
-  expect is_accepted(() => @line.release(id, sealer)) == has_glass
+  expect answer(() => @line.release(id, sealer)) == if has_glass { "ok" } else { "not_held" }
 }
 
 fn Both.pull(edit self) {
   label = pick(labels)
   was_off_line = @model.forget_dwell(label) is not none
-  expect is_accepted(() => @line.pull(label, edit @notices))
-    == (was_off_line or @model.find(label)?.is_sealed == false)
-  @model.remove_where(pane => pane.label == label and not pane.is_sealed)
+  expected = match @model.find(label) {
+    some(pane) => if pane.is_sealed { "sealed" } else { "ok" }
+    none => if was_off_line { "ok" } else { "unknown_pane" }
+  }
+
+  expect answer(() => @line.pull(label, edit @notices)) == expected
+  @model.remove_where("pulled", pane => pane.label == label and not pane.is_sealed)
 }
 
 fn Both.pass_time(edit self) {
@@ -229,7 +269,7 @@ fn Both.pass_time(edit self) {
   @line.advance(at(now), edit @notices)
   @model.now = now
   @model.off_line.retain(entry => entry.1 > now)
-  @model.remove_where(pane => pane.ends <= now)
+  @model.remove_where("expired", pane => pane.ends <= now)
 }
 
 fn Both.change_orders(edit self) {
@@ -241,7 +281,7 @@ fn Both.change_orders(edit self) {
   })
 
   for pane in misfits.sorted_by(pane => (pane.ends, pane.label)) { @model.remember_dwell(pane) }
-  @model.remove_where(pane => misfits.any(misfit => misfit.label == pane.label))
+  @model.remove_where("respecified", pane => misfits.any(misfit => misfit.label == pane.label))
 }
 
 fn Both.compare(edit self) {
@@ -264,11 +304,11 @@ fn Both.compare(edit self) {
   }
 
   told = replace(edit @notices, []).map(notice => match notice {
-    :taken_off(_, label, _) => "removed {label}"
-    :canceled(sealer, cancellation) => "canceled {sealer} {cancellation.pair}"
+    :taken_off(washer, label, reason) => "{washer}: {label} {reason.name}"
+    :canceled(sealer, cancellation) => "{sealer}: {describe(cancellation)}"
   })
 
-  expect told.sorted() == replace(edit @model.notices, []).sorted()
+  expect told == replace(edit @model.notices, [])
 }
 
 test "the line agrees with a plain model" {
