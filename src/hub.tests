@@ -57,3 +57,25 @@ test "a pane that found the line full gains no time by trying again" {
   expect hub.ask(washer, "WASHED b A17 1200x800 outer gap")
     == "REMOVED a reason=expired\nOK b waiting ms=20000"
 }
+
+// No watcher runs here, as if it were late.
+test "each way into the hub notices an expiry by itself" {
+  var hub = example_hub(line.Settings { dwell: 60s })
+  washer = hub.join(Station { role: :washer, name: "w" })
+  station = Station { role: :sealer, name: "s" }
+  sealer = hub.join(station)
+  _ = hub.ask(washer, "WASHED o A17 1200x800 outer gap")
+  _ = hub.ask(washer, "WASHED i A17 1200x800 inner uncoated")
+  expect hub.ask(sealer, "CLAIM").starts_with("OK claimed pair=1 ")
+  _ = tasks.sleep(60s)
+
+  var confirming = copy hub
+  expect confirming.ask(sealer, "SEALED 1")
+    == "CANCELED pair=1 pane=i reason=expired\nERR canceled pair=1 pane=i reason=expired"
+
+  var reconnecting = copy hub
+  expect reconnecting.take_output(reconnecting.join(station)) == "OK hello\n"
+
+  hub.set_orders(Orders {})
+  expect hub.take_output(sealer) == "CANCELED pair=1 pane=i reason=expired\n"
+}

@@ -318,6 +318,43 @@ test "if a pane is pulled as its pair is confirmed, exactly one of the two takes
   })
 }
 
+test "if a pane is corrected as its pair is released and claimed, no two sealers have it" {
+  with_server(() => {
+    wash_pair("o", "i")
+    expect ask("v", "WASHED b B 900x600 inner gap") == "OK b waiting"
+    expect ask("s", "CLAIM").starts_with("OK claimed pair=1 ")
+    (corrected, released, claimed) = simulate(only: [], () => {
+      tasks.all(
+        () => ask("w", "WASHED o B 900x600 outer away"),
+        () => ask("s", "RELEASE 1"),
+        () => ask("t", "CLAIM"),
+      )
+    })
+
+    // If t got the first pair before the correction, the pane is now set aside with t.
+    expect released.ends_with("OK released pair=1")
+    if claimed.starts_with("OK claimed pair=1 ") {
+      expect corrected == "REMOVED o reason=contradicted\nOK o set-aside pair=1"
+      expect send("s", "CLAIM") == "OK none"
+      expect send("s", "RELEASE 1") == "ERR not-held"
+    } else {
+      expect ask("t", "CLAIM") == "OK claimed pair=2 order=B size=900x600 outer=o inner=b"
+      expect send("s", "CLAIM") == "OK none"
+    }
+  })
+}
+
+test "a washer with a sealer's name can't use its claim, and doesn't hear its notices" {
+  with_server(() => {
+    wash_pair("o", "i")
+    expect ask("s", "CLAIM").starts_with("OK claimed pair=1 ")
+    expect send("namesake", "HELLO washer s") == "OK hello"
+    expect send("namesake", "RELEASE 1") == "ERR not-allowed"
+    expect send("namesake", "PULL o") == "OK o pulled"
+    expect receive("s") == "CANCELED pair=1 pane=o reason=pulled"
+  })
+}
+
 test "when the plant changes an order, the panes that no longer fit come off the line" {
   with_server(() => {
     wash_pair("o", "i")

@@ -18,6 +18,21 @@ test "each size in an order has its own coatings" {
   expect orders.misfit(pane("B", "900x600", :outer, :gap)) == :unknown_order
 }
 
+test "a row is read by its headings, whatever their order" (window: Window, coatings: Coatings) {
+  (outer, inner) = (coatings.outer.name, coatings.inner.name)
+  size = "{window.size.width}x{window.size.height}"
+  text = each(
+    "{header}{window.order},{size},{outer},{inner}",
+    "inner,outer,size,order\n{inner},{outer},{size},{window.order}",
+  )
+  expect parse(text).windows == Map.of_pairs([(window, coatings)])
+}
+
+// Taken as no orders, these would clear the line.
+test "a file with no headings is refused" {
+  expect parse(each("", "\n", "A,900x600,gap,gap\n", "order,size,outer\n")) fails _
+}
+
 expect parse(header).windows.is_empty()
 
 test "a file with any bad row is refused" {

@@ -1,0 +1,37 @@
+// The proofs start from a Request, so these check that it says what the station sent.
+
+test "a report is read just as it was written" (label: Name, pane: Glass, age_ms: u32?) {
+  size = pane.window.size
+  age = age_ms.map(ms => " age={ms}") else ""
+  text = "WASHED {label} {pane.window.order} {size.width}x{size.height} "
+    + "{pane.side.name} {pane.coating.name}{age}"
+  expect parse(text) == :washed(label, pane, Duration.from_ms(age_ms else 0))
+}
+
+test "the other requests are too" (label: Name, id: u32) {
+  expect parse("PANE {label}") == :pane(label)
+  expect parse("PULL {label}") == :pull(label)
+  expect parse("SEALED {id}") == :sealed(id)
+  expect parse("RELEASE {id}") == :release(id)
+}
+
+test "a request with a doubtful word is refused, and not guessed at" {
+  text = each(
+    "WASHED p A 900x600 outer Gap",
+    "WASHED p A 900x600 outer gap away",
+    "WASHED p A 900x600 gap outer",
+    "WASHED p A 900x600 outer gap age=",
+    "WASHED p A 900x600 outer gap age=1.5",
+    "WASHED p A 900x600 outer gap age=5s",
+    "WASHED p A 900x600 outer gap age=18446744073709551616",
+    "WASHED p A 900x-600 outer gap",
+    "WASHED p A 18446744073709552516x600 outer gap",
+    "WASHED {"p".repeat(65)} A 900x600 outer gap",
+    "PULL a b",
+    "SEALED",
+    "SEALED 1 2",
+    "SEALED 18446744073709551617",
+    "RELEASE -1",
+  )
+  expect parse(text) fails :bad_request(_)
+}
