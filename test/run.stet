@@ -1,11 +1,12 @@
 // Runs the built server at its largest: a full line with the longest names, many sealers at once,
-// and then every pane leaving in one step.
+// every pane leaving in one step, and then as many dwells remembered as there's room for.
 import exec
 import io
 import net
 import settings
 
 const max_panes = 20_000
+const max_off_line = 20_000
 const batch_size = 200
 const sealer_count = 100
 const header = "order,size,outer,inner\n"
@@ -70,6 +71,22 @@ fn claim_at_once(edit sealers: List<Client>, edit claimed_panes: Set<Text>) -> L
   ids
 }
 
+// Fills the rest of the room for dwells with refused panes. PULL shows which are remembered.
+fn fill_off_line(edit washer: Client, order: Str, remembered: Int) {
+  for n in remembered..=max_off_line {
+    washer.send("WASHED refused{n} {order} 900x600 outer gap")
+    _ = washer.read("ERR unknown-order")
+  }
+
+  for pane in ["extra", label(max_panes - 1), "refused{max_off_line - 1}"] {
+    washer.send("PULL {pane}")
+    _ = washer.read("OK {pane} pulled")
+  }
+
+  washer.send("PULL refused{max_off_line}")
+  _ = washer.read("ERR unknown-pane")
+}
+
 fn main() {
   program = Env.get("PROGRAM") else panic("PROGRAM isn't set")
   port = settings.port("PORT") else panic("PORT isn't set")
@@ -98,7 +115,9 @@ fn main() {
   to_cancel = claim_at_once(edit sealers, edit claimed_panes)
   io.save("orders.csv", header)
   for n, edit sealer in sealers { _ = sealer.read("CANCELED pair={to_cancel[n]} ") }
-  for _ in 0..max_panes - 2 * sealer_count { _ = washer.read("REMOVED ") }
+  unsealed = max_panes - 2 * sealer_count
+  for _ in 0..unsealed { _ = washer.read("REMOVED ") }
+  fill_off_line(edit washer, order, unsealed + 1)  // One more pane found the line full.
 
   if exec.stop(server, :term, 10s) is not :exited(0) { panic("the server didn't stop cleanly") }
   _ = washer.read("BYE shutdown")
