@@ -31,6 +31,11 @@ pub type Hub { line: Line, sessions: Sessions = Sessions() }
       and Line.seal never called
       and Line.release never called
   }
+
+  // The line's time comes only from the clock.
+  claim every method {
+    before Line.advance(_, now, _) { last Clock.monotonic returned now_read and now == now_read }
+  }
   claim every method except [respond, carry_out, catch_up, set_orders, join] {
     identical(@line, old @line)
   }

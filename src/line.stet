@@ -455,6 +455,8 @@ pub fn Line.holder(self, label: Name) -> Holder? {
     result == Holder { pair: id, sealer }
   }
 
+  claim result is none or @panes.get(label)?.place is some(:paired(_) | :set_aside(_, _))
+
   match (try @panes.get(label)).place {
     :paired(id) => Holder { pair: id, sealer: try @pairs[id].sealer }
     :set_aside(id, sealer) => Holder { pair: id, sealer }
