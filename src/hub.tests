@@ -58,6 +58,17 @@ test "a pane that found the line full gains no time by trying again" {
     == "REMOVED a reason=expired\nOK b waiting ms=20000"
 }
 
+test "a sealer is told the time that the older pane has left" {
+  var hub = example_hub(line.Settings { dwell: 60s })
+  washer = hub.join(Station { role: :washer, name: "w" })
+  (outer_age, inner_age) = each((45_000, 0), (0, 45_000))
+  _ = hub.ask(washer, "WASHED o A17 1200x800 outer gap age={outer_age}")
+  _ = hub.ask(washer, "WASHED i A17 1200x800 inner uncoated age={inner_age}")
+  sealer = hub.join(Station { role: :sealer, name: "s" })
+  expect hub.ask(sealer, "CLAIM")
+    == "OK claimed pair=1 order=A17 size=1200x800 outer=o inner=i ms=15000"
+}
+
 // No watcher runs here, as if it were late.
 test "each way into the hub notices an expiry by itself" {
   var hub = example_hub(line.Settings { dwell: 60s })

@@ -245,6 +245,15 @@ test "a pane that's reported late has only the rest of its dwell" {
   })
 }
 
+test "--seal-time is just the time that glass needs more than" {
+  with_server(() => {
+    expect ask("v", "WASHED i A 900x600 inner uncoated") == "OK i waiting"
+    expect send("w", "WASHED o1 A 900x600 outer gap age=55000") == "OK o1 waiting ms=5000"
+    expect send("w", "WASHED o2 A 900x600 outer gap age=54999") == "OK o2 paired pair=1 ms=5001"
+    expect send("s", "CLAIM") == "OK none"
+  })
+}
+
 test "a resent report can shorten a dwell, but not restart it or make a second pane" {
   with_server(() => {
     wash_pair("o", "i")
@@ -428,6 +437,15 @@ test "a request that's cut off by a dropped connection isn't carried out" {
     expect send("v", "PANE p") == "ERR unknown-pane"
     expect send("silent", "") == "BYE say-hello"
     expect write_bytes("mute", "", 2m).bytes() == "BYE idle\n"
+  })
+}
+
+test "a thousand stations can connect, and the next is told that the server is full" {
+  set_time_limit(120s)
+  with_server(() => {
+    for n in 4..1_000 { expect send("w{n}", "HELLO washer w{n}") == "OK hello" }
+    expect send("extra", "HELLO washer extra") == "BYE full"
+    expect send("s", "CLAIM") == "OK none"
   })
 }
 

@@ -104,6 +104,9 @@ fn main() {
     else panic("the server didn't start")
   if Exec.stream(server, :output)?.next() is none { panic("the server didn't start") }
 
+  :started(rival) = exec.start(command, exec.Start {}) else panic("a second server didn't start")
+  if Exec.wait(rival) is not :exited(1) { panic("a port that's in use should give exit code 1") }
+
   var washer = Client(port, "washer w"), sealers = List<Client>(), claimed_panes = Set<Text>()
   for n in 0..sealer_count { sealers.push(Client(port, "sealer s{n}")) }
   fill_line(edit washer, order)
