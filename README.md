@@ -100,40 +100,40 @@ the pane's dwell:
 So a `WASHED` that's sent late or again should give `age=`, the milliseconds since the wash.
 
 ## What's proved
-These hold for the line's state (src/line.stet), after any sequence of changes:
-- Each pair is one outer and one inner pane of the same order and size, whose coatings face as the
-  loaded orders say. An unsealed pane that doesn't fit is refused with the reason, and isn't kept.
-- No pane is in two pairs. A pair keeps its panes, and its number is never used again.
-- A sealer gets a pair only by claiming it, and no change moves it from there to another sealer.
-- A pane that a sealer has, in a pair or set aside, goes to no one else while it's on the line,
-  until it's released. Only that sealer can release it, it always can, and that frees no other glass.
-- When time moves on, exactly the panes whose dwell is over leave, and exactly their pairs are
-  canceled, claimed or not.
-- A confirmation seals panes only if it's from the sealer that holds their pair and both are clean,
-  and such a confirmation is always accepted. No other is, except a repeat of one.
-- Nothing else seals a pane. A sealed pane stays sealed, and in no other pair, until its dwell ends
-  and its name is forgotten.
-- A pane never gains time while the server knows its dwell, on the line or off it. The dwell is
-  forgotten only when it's over, when the pane is pulled, or at the limit of 20,000.
-- A clean pane that fits is taken in if there's room, and a report that agrees leaves it in place.
-- A report or a pull leaves every other pane on the line with its deadline, and every other pair as
-  it was. New orders do the same for all that still fit. Claiming, sealing and releasing take no
-  pane off, and change no deadline.
-- A pair is made or newly handed out only if both panes have more than `--seal-time` left. A sealer
-  is turned away only if no unclaimed pair has.
+These hold for the line's state (src/line.stet), after any sequence of changes. The numbers are
+those of the rules in NOTES.md.
+
+| Rule | What's proved |
+|-|-|
+| 1, 2 | Each pair is one outer and one inner pane of the same order and size, whose coatings face as the loaded orders say. An unsealed pane that doesn't fit is refused with the reason, and isn't left on the line. |
+| 3 | No pane is in two pairs. A pair keeps its panes, and its number is never used again. |
+| 3 | A sealer gets a pair only by claiming it, and no change moves it from there to another sealer. |
+| 3 | While a pane that a sealer has is on the line, in a pair or set aside, no one else gets it until it's released. Only that sealer can release it, it always can, and that frees no other glass. |
+| 3 | Only a confirmation seals a pane. It then stays sealed, and in no other pair, until its dwell ends. |
+| 4 | When time moves on, exactly the panes whose dwell is over leave, and exactly their pairs are canceled, claimed or not. |
+| 4 | A pair is made or newly handed out only if both panes have more than the sealing time left. |
+| 4, 6 | A confirmation from the sealer that holds a pair is always accepted, and both panes are then still clean. No other is accepted, except a repeat of one. |
+| 5 | A pane never gains time while the server knows its dwell, on the line or off it. The dwell is forgotten only when it's over, when the pane is pulled, or when there's no room to remember it. |
+| 6 | A clean, unsealed pane that fits is taken in if there's room, and reporting it the same way again leaves it where it is. A sealer is turned away only if no unclaimed pair leaves time to seal. |
+| 6 | A report or a pull leaves every other pane on the line with its deadline, and cancels no other pair. New orders do the same for all the panes that still fit. Claiming, sealing and releasing take no pane off, and change no deadline. |
 
 These hold for the code that runs requests (src/hub.stet):
 - Time is moved on to the clock's reading before each request is carried out.
-- A request makes only the change that it names, in the name of the station that sent it. Only
-  washers report, and only sealers claim, confirm and release. It's taken as done only if the line
-  accepted it.
-- A connection that comes or goes does none of those things.
+- A report, pull, claim, confirmation or release is made only for a request that asks for just that,
+  and in the name of the station that sent it. So a connection that comes or goes makes none.
+- Only washers report, and only sealers claim, confirm and release. A request counts as done only if
+  the line accepted it.
 
-The rest is only tested: reading the orders and the requests, the wording of replies, that panes
-which can be paired are, which go first, the notices and their timing,
-and reconnecting. The line is also compared with a plain
-model, and test/run.stet runs the built server with a full line.
-The server can't know more about the glass than the stations tell it.
+**Where the proofs stop.** They're about panes as the stations name and describe them, and about
+one run of the server. Once a pane's dwell is forgotten, as listed under "Reporting a pane again",
+a report of that name is a new pane, even if the old one was sealed. A pane that has left the line
+is no longer its sealer's, even if its dwell is remembered.
+
+**The rest is only tested:** reading the options, the orders and the requests; the values of the
+limits on panes and connections; that replies, with their reasons, are worded rightly and reach the
+station; that a repeated confirmation is accepted; that panes which can be paired are, and which go
+first; the notices and their timing; and reconnecting. The line is also compared with a plain model,
+and test/run.stet runs the built server with a full line.
 
 ## The code
 In src/, **glass** has the vocabulary, **orders** the plant's specifications, and **line** the rules.
