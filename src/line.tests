@@ -124,6 +124,23 @@ test "refused panes take no room on the line, and only so many are remembered" {
   expect line.panes["b"].clean_until == at(70s)
 }
 
+test "other panes' refusals don't let a pane that was on the line restart its dwell" {
+  var line = new_line(Settings { dwell: 60s, max_off_line: 1 }), notices = List<Notice>()
+  wrong_way = Glass { ..outer, coating: :away }
+  line.wash_at(0s, "p", outer)
+  expect line.wash_at(0s, "other", wrong_way) fails :misfit(_)
+  if each(true, false) {
+    expect line.wash_at(50s, "p", wrong_way) fails :misfit(_)
+  } else {
+    plant_orders = copy line.orders
+    line.set_orders(Orders {}, edit notices)
+    line.set_orders(plant_orders, edit notices)
+  }
+
+  line.wash_at(59s, "p", outer)
+  expect line.panes["p"].clean_until == at(60s)
+}
+
 test "a pair is handed out until the instant that only the sealing time is left" {
   var line = new_line(Settings { dwell: 60s, seal_time: 10s })
   (first, second) = each((outer, inner), (inner, outer))
