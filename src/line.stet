@@ -234,18 +234,14 @@ pub fn Line.dwell_end(self, label: Name) -> MonotonicTime? {
   @panes.get(label)?.clean_until else @off_line.get(label)
 }
 
-// Whether a dwell that isn't over is still known. It may be lost only if the pane has just left the
-// line, and there was no room to remember it.
+// Whether a dwell is still known, if it was before and isn't over.
 spec fn Line.keeps_dwell(self, before: Line, label: Name) -> Bool {
   if before.dwell_end(label) is some(end) and @now < end {
     @dwell_end(label) == end
-      or (before.panes.has(label) and not @panes.has(label) and @is_off_line_full())
   } else {
     @dwell_end(label) is none
   }
 }
-
-spec fn Line.is_off_line_full(self) -> Bool { @off_line.size == @settings.max_off_line }
 
 // Whether each of a pair's panes has more time left than a sealer needs. The code works this out
 // another way, so that a slip there can't hide in the claims.
@@ -297,6 +293,7 @@ pub fn Line.report(
   edit notices: List<Notice>,
 ) fails Refusal {
   spec is_sealed = (old @panes).get(label)?.place is some(:sealed(_))
+  spec is_new = (old self).dwell_end(label) is none
   spec reported_end = (old @now) + ((old @settings).dwell - age)
   spec end = min(reported_end, (old self).dwell_end(label) else reported_end)
 
@@ -330,10 +327,10 @@ pub fn Line.report(
     }
   }
 
-  // A refusal doesn't lose the dwell, unless there's no room to remember one more.
+  // A refusal never loses a dwell that was known. A new one is remembered if there's room.
   claim if not is_sealed and @dwell_end(label) is some(known_end) { known_end == end }
   claim if fails and not is_sealed and @now < end {
-    @off_line.get(label) == end or (not (old @off_line).has(label) and @is_off_line_full())
+    @dwell_end(label) == end or (is_new and (old @off_line).size >= @settings.max_off_line)
   }
 
   claim @keeps_others(old self, label)
