@@ -66,7 +66,7 @@ sealer holds one pair at a time.
 | `unknown-pane` | The pane isn't on the line. Unless it was sealed, it needs washing. |
 | `canceled pair=N pane=… reason=…` | The pair was canceled first, so the unit isn't good. |
 | `not-held` | This sealer doesn't hold that pair. |
-| `full` | The line has 20,000 panes, counting sealed ones until their dwell ends. |
+| `full` | The line has 20,000 panes, counting sealed ones until their dwell ends. Or the server knows 40,000 dwells, on the line and off it. |
 | `not-allowed`, `bad-request USAGE` | The request is for the other kind of station, or is malformed. |
 
 Each request gets one `OK` or `ERR`, in order. These can arrive before or between replies:
@@ -95,7 +95,7 @@ which works for those panes too. The server takes a report for a new wash only i
 the pane's dwell:
 - The pane was never reported, it was pulled, or its dwell is over.
 - The server has restarted.
-- The pane was refused or removed while the dwells of 20,000 other such panes were still running.
+- Its only reports were refused while the dwells of 20,000 panes off the line were still running.
 
 So a `WASHED` that's sent late or again should give `age=`, the milliseconds since the wash.
 
@@ -113,7 +113,7 @@ those of the rules in NOTES.md.
 | 4 | When time moves on, exactly the panes whose dwell is over leave, and exactly their pairs are canceled, claimed or not. |
 | 4 | A pair is made or newly handed out only if both panes have more than the sealing time left. |
 | 4, 6 | A confirmation from the sealer that holds a pair is always accepted, and both panes are then still clean. No other is accepted, except a repeat of one. |
-| 5 | A pane never gains time while the server knows its dwell, on the line or off it. The dwell is forgotten only when it's over, when the pane is pulled, or when there's no room to remember it. |
+| 5 | A pane never gains time while the server knows its dwell, on the line or off it. The dwell is forgotten only when it's over or the pane is pulled. A new pane that's refused is remembered if there's room. |
 | 6 | A clean, unsealed pane that fits is taken in if there's room, and reporting it the same way again leaves it where it is. A sealer is turned away only if no unclaimed pair leaves time to seal. |
 | 6 | A report or a pull leaves every other pane on the line with its deadline, and cancels no other pair. New orders do the same for all the panes that still fit. Claiming, sealing and releasing take no pane off, and change no deadline. |
 

@@ -7,7 +7,7 @@ pub data Settings {
   dwell: Duration,           // How long washed glass stays clean.
   seal_time: Duration = 0s,  // Glass needs more than this left to be paired or handed out.
   max_panes: Size = 20_000,
-  max_off_line: Size = 20_000,
+  max_off_line: Size = 20_000,  // With this many off the line, a new refusal isn't remembered.
   max_endings: Size = 10_000,
 }
 
@@ -84,7 +84,7 @@ pub type Line {
   // Nor does one gain time by leaving and coming back. Only `report` and `pull` can change when a
   // dwell ends, or forget that early, and they say how.
   claim every label, clean_until in @off_line { @now < clean_until and not @panes.has(label) }
-  claim @off_line.size <= @settings.max_off_line
+  claim @known_count() <= @settings.max_known()
   claim every pub method except [report, pull] {
     every label: Name { @keeps_dwell(old self, label) }
   }
@@ -234,6 +234,11 @@ pub fn Line.dwell_end(self, label: Name) -> MonotonicTime? {
   @panes.get(label)?.clean_until else @off_line.get(label)
 }
 
+// A pane that leaves the line takes its room with it, so there's always room for its dwell.
+fn Line.known_count(self) -> Int { @panes.size + @off_line.size }
+
+fn Settings.max_known(self) -> Int { @max_panes + @max_off_line }
+
 // Whether a dwell is still known, if it was before and isn't over.
 spec fn Line.keeps_dwell(self, before: Line, label: Name) -> Bool {
   if before.dwell_end(label) is some(end) and @now < end {
@@ -309,10 +314,12 @@ pub fn Line.report(
   }
 
   // A pane that fits and is clean is taken in if there's room, or if it was here already.
+  spec has_room = (old @panes).size < (old @settings).max_panes
+    and (not is_new or (old self).known_count() < (old @settings).max_known())
   claim if not is_sealed
       and @orders.calls_for(glass)
       and @now < end
-      and ((old @panes).has(label) or (old @panes).size < @settings.max_panes) {
+      and ((old @panes).has(label) or has_room) {
     succeeds
   }
 
@@ -336,7 +343,9 @@ pub fn Line.report(
   claim @keeps_others(old self, label)
 
   var clean_until = @now + (@settings.dwell - age)
-  if @dwell_end(label) is some(known_end) { clean_until = min(clean_until, known_end) }
+  known_end = @dwell_end(label)
+  if known_end is some(earlier) { clean_until = min(clean_until, earlier) }
+  may_remember = known_end is not none or @off_line.size < @settings.max_off_line
   place: Place = if @holder(label) is some(held) {
     :set_aside(held.pair, held.sealer)
   } else {
@@ -353,12 +362,16 @@ pub fn Line.report(
     @withdraw(label, if known.glass == glass { :expired } else { :contradicted }, edit notices)
   }
 
-  @admit(label, Pane { glass, washer, clean_until, place })
+  @admit(label, Pane { glass, washer, clean_until, place }, may_remember)
   @pair_up(glass.window)
 }
 
-// Puts a pane on the line, or refuses it and remembers its dwell.
-fn Line.admit(edit self, label: Name, take pane: Pane) fails Refusal {
+// Puts a pane on the line, or refuses it and remembers its dwell if it may.
+fn Line.admit(edit self, label: Name, take pane: Pane, may_remember: Bool) fails Refusal {
+  proved require if may_remember {
+    @off_line.has(label) or @known_count() < @settings.max_known()
+  }
+
   proved require not @panes.has(label) and pane.place is :waiting | :set_aside(_, _)
   proved require if pane.place is :set_aside(id, _) { id <= @last_pair_id and not @pairs.has(id) }
   claim if succeeds { @panes.get(label) == old pane } else { not @panes.has(label) }
@@ -372,7 +385,7 @@ fn Line.admit(edit self, label: Name, take pane: Pane) fails Refusal {
 
   @off_line.swap_remove(label)
   if @reason_to_refuse(pane) is some(refusal) {
-    @keep_off_line(label, pane.clean_until)
+    if may_remember { @keep_off_line(label, pane.clean_until) }
     fail refusal
   }
 
@@ -382,16 +395,14 @@ fn Line.admit(edit self, label: Name, take pane: Pane) fails Refusal {
 fn Line.reason_to_refuse(self, pane: Pane) -> Refusal? {
   if @orders.misfit(pane.glass) is some(misfit) { return :misfit(misfit) }
   if pane.clean_until <= @now { return :expired }
-  if @panes.size >= @settings.max_panes { return :full }
+  if @panes.size >= @settings.max_panes or @known_count() >= @settings.max_known() { return :full }
   none
 }
 
 fn Line.keep_off_line(edit self, label: Name, clean_until: MonotonicTime) {
-  proved require not @panes.has(label)
+  proved require not @panes.has(label) and @known_count() < @settings.max_known()
 
-  if @now < clean_until and @off_line.size < @settings.max_off_line {
-    @off_line[label] = clean_until
-  }
+  if @now < clean_until { @off_line[label] = clean_until }
 }
 
 // Makes one pair for a window, if panes are waiting for both sides. Call it whenever a pane starts
@@ -659,6 +670,7 @@ pub fn Line.pull(edit self, label: Name, edit notices: List<Notice>) fails Refus
 fn Line.withdraw(edit self, label: Name, reason: Reason, edit notices: List<Notice>) {
   claim not @panes.has(label)
   claim if (old @panes).has(label) { @panes.size < (old @panes).size }
+  claim identical(@off_line, old @off_line)
   claim @keeps_others(old self, label)
 
   if @take_off(label, reason, edit notices) is some(window) { @pair_up(window) }

@@ -141,6 +141,15 @@ test "other panes' refusals don't let a pane that was on the line restart its dw
   expect line.panes["p"].clean_until == at(60s)
 }
 
+test "dwells beyond the room for refused panes take room on the line, until they end" {
+  var line = new_line(Settings { dwell: 60s, max_panes: 1, max_off_line: 1 })
+  wrong_way = Glass { ..outer, coating: :away }
+  line.wash_at(0s, "a", outer)
+  for label in ["b", "a"] { expect line.wash_at(10s, label, wrong_way) fails :misfit(_) }
+  expect line.wash_at(59s, "c", outer) fails :full
+  line.wash_at(60s, "c", outer)
+}
+
 test "a pair is handed out until the instant that only the sealing time is left" {
   var line = new_line(Settings { dwell: 60s, seal_time: 10s })
   (first, second) = each((outer, inner), (inner, outer))

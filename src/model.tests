@@ -82,7 +82,7 @@ fn Model.pair_all(edit self) {
 }
 
 fn Model.remember_dwell(edit self, pane: ModelPane) {
-  if pane.ends > @now and @off_line.size < max_off_line { @off_line.push((pane.label, pane.ends)) }
+  if pane.ends > @now { @off_line.push((pane.label, pane.ends)) }
 }
 
 fn Model.forget_dwell(edit self, label: Name) -> Int? {
@@ -91,6 +91,7 @@ fn Model.forget_dwell(edit self, label: Name) -> Int? {
 }
 
 fn Model.report(edit self, take reported: ModelPane) -> Text {
+  is_new = @find(reported.label) is none and not @off_line.any(entry => entry.0 == reported.label)
   if @find(reported.label) is some(known) {
     if known.is_sealed { return "sealed" }
     reported.ends = min(reported.ends, known.ends)
@@ -113,7 +114,7 @@ fn Model.report(edit self, take reported: ModelPane) -> Text {
 
   if @forget_dwell(reported.label) is some(ends) { reported.ends = min(reported.ends, ends) }
   if @refusal(reported) is some(refusal) {
-    @remember_dwell(reported)
+    if not is_new or @off_line.size < max_off_line { @remember_dwell(reported) }
     return refusal
   }
 
@@ -126,7 +127,7 @@ fn Model.refusal(self, pane: ModelPane) -> Text? {
   wanted = @wanted(pane.order, pane.side)
   if pane.coating != wanted { return "{pane.coating.name} for {wanted.name}" }
   if pane.ends <= @now { return "expired" }
-  if @panes.size == max_panes { return "full" }
+  if @panes.size + max(@off_line.size - max_off_line, 0) >= max_panes { return "full" }
   none
 }
 
