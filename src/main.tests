@@ -301,6 +301,44 @@ test "a pane that a sealer has stays with it, even if it's corrected to another 
   })
 }
 
+test "a pane that a sealer has stays with it, even if a correction is refused in between" {
+  with_server(() => {
+    wash_pair("o", "i")
+    expect ask("s", "CLAIM").starts_with("OK claimed pair=1 ")
+    expect ask("v", "WASHED i2 A 900x600 inner uncoated") == "OK i2 waiting"
+    expect send("w", "WASHED o A 900x600 outer away")
+      == "REMOVED o reason=contradicted\nERR wrong-facing wanted=gap found=away"
+    expect ask("w", "WASHED o A 900x600 outer gap") == "OK o set-aside pair=1"
+    expect send("t", "CLAIM") == "OK none"
+
+    expect send("s", "RELEASE 1")
+      == "CANCELED pair=1 pane=o reason=contradicted\nOK released pair=1"
+    expect ask("t", "CLAIM") == "READY\nOK claimed pair=2 order=A size=900x600 outer=o inner=i"
+  })
+}
+
+test "a sealer keeps the glass of an order that's dropped and restored, unless it releases it" {
+  with_server(() => {
+    wash_pair("o", "i")
+    expect ask("s", "CLAIM").starts_with("OK claimed pair=1 ")
+    scenarios.reload_config([("orders.csv", "order,size,outer,inner\n")])
+    expect receive("s") == "CANCELED pair=1 pane=o reason=respecified"
+    expect receive("w") == "REMOVED o reason=respecified"
+    expect receive("v") == "REMOVED i reason=respecified"
+    scenarios.reload_config([("orders.csv", orders_csv)])
+    if each(true, false) {
+      expect ask("w", "WASHED o A 900x600 outer gap") == "OK o set-aside pair=1"
+      expect ask("v", "WASHED i A 900x600 inner uncoated") == "OK i set-aside pair=1"
+      expect send("s", "RELEASE 1") == "OK released pair=1"
+    } else {
+      expect send("s", "RELEASE 1") == "OK released pair=1"
+      wash_pair("o", "i")
+    }
+
+    expect ask("t", "CLAIM").starts_with("OK claimed pair=2 ")
+  })
+}
+
 test "a broken pane is pulled, and its partner gets another" {
   with_server(() => {
     wash_pair("o1", "i")
