@@ -176,6 +176,16 @@ pub type Line {
     }
   }
 
+  // Leaving the line doesn't free it either. Until its dwell is forgotten, nothing says that it has
+  // been through a washer.
+  claim every pub method except [release, seal] {
+    every label: Name {
+      if (old self).holder(label) is some(held) and @dwell_end(label) is not none {
+        @holder(label) == held
+      }
+    }
+  }
+
   // A sealer holds one pair at a time.
   claim every id, pair in @pairs {
     every other_id, other in @pairs {
