@@ -18,8 +18,8 @@
 1. A pane whose coating faces the wrong way for its order is never paired, and its washer is told
    why.
 2. A pair is one outer and one inner pane, of the same order and of a size that the order lists.
-3. No pane is in two pairs at once, and no pair is with two sealers at once. While a pane that a
-   sealer has is on the line, no one else gets it until that sealer releases it.
+3. No pane is in two pairs at once, and no pair is with two sealers at once. No one else gets a pane
+   that a sealer has until that sealer releases it, or the pane is washed again.
 4. No pair is handed out or accepted as sealed once either pane's dwell has run out, claimed or not.
 5. Only a wash gives a pane more time. Being paired again, put back or reported twice never does,
    even if it was refused or removed in between. A report counts as a wash only if the pane is new,
@@ -35,8 +35,8 @@
   even while that dwell is remembered.
 - A report that contradicts an earlier one removes the earlier pane and cancels its pair, even if
   the new report is itself refused. One that agrees leaves the notices going to the first washer.
-- A pane that's off the line belongs to no sealer. If it's reported again, it waits like any other,
-  even if the sealer that had it hasn't sent `RELEASE`.
+- A pane that has expired or been pulled belongs to no sealer. If it's reported again, it waits like
+  any other, even if the sealer that had it hasn't sent `RELEASE`.
 - A sealed pane's name is forgotten when its dwell ends, and can then be used again.
 - The last 10,000 claimed pairs to end are remembered. `SEALED` for an older one gets `not-held`.
 - A pair with too little time left to be handed out keeps its panes until it expires.

@@ -83,7 +83,7 @@ description) or `respecified` (its order changed).
 
 **The clean partner** from a canceled pair keeps its own deadline, and waits for another pane. If a
 sealer had claimed the pair, the partner is first set aside until that sealer sends `RELEASE`. So is
-a pane that the sealer has, if it's reported with another description that fits an order.
+a pane that the sealer has, if it's contradicted or respecified and a report of it is then accepted.
 
 **A dropped connection** changes nothing on the line, and a claim stays with the sealer's name.
 Notices aren't kept for a station that's away, so it should go by the reply to `HELLO`, and by
@@ -108,7 +108,7 @@ those of the rules in NOTES.md.
 | 1, 2 | Each pair is one outer and one inner pane of the same order and size, whose coatings face as the loaded orders say. An unsealed pane that doesn't fit is refused with the reason, and isn't left on the line. |
 | 3 | No pane is in two pairs. A pair keeps its panes, and its number is never used again. |
 | 3 | A sealer gets a pair only by claiming it, and no change moves it from there to another sealer. |
-| 3 | While a pane that a sealer has is on the line, in a pair or set aside, no one else gets it until it's released. Only that sealer can release it, it always can, and that frees no other glass. |
+| 3 | While the server knows the dwell of a pane that a sealer has, in a pair, set aside or off the line, no one else gets it until it's released. Only that sealer can release it, it always can, and that frees no other glass. |
 | 3 | Only a confirmation seals a pane. It then stays sealed, and in no other pair, until its dwell ends. |
 | 4 | When time moves on, exactly the panes whose dwell is over leave, and exactly their pairs are canceled, claimed or not. |
 | 4 | A pair is made or newly handed out only if both panes have more than the sealing time left. |
@@ -126,8 +126,7 @@ These hold for the code that runs requests (src/hub.stet):
 
 **Where the proofs stop.** They're about panes as the stations name and describe them, and about
 one run of the server. Once a pane's dwell is forgotten, as listed under "Reporting a pane again",
-a report of that name is a new pane, even if the old one was sealed. A pane that has left the line
-is no longer its sealer's, even if its dwell is remembered.
+a report of that name is a new pane, even if the old one was sealed or a sealer had it.
 
 **The rest is only tested:** reading the options, the orders and the requests; the values of the
 limits on panes and connections; that replies, with their reasons, are worded rightly and reach the

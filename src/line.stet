@@ -29,6 +29,10 @@ pub data Pair { outer: Name, inner: Name, sealer: Name? = none }
 // The sealer that has a pane, and the pair that it was given it in.
 pub data Holder { pair: PairId, sealer: Name }
 
+// What's remembered of a pane that was refused, contradicted or respecified. Nothing says that such
+// a pane is washed again, or taken from its sealer, before its next report.
+pub data OffLinePane { clean_until: MonotonicTime, holder: Holder? }
+
 // Why a pane left the line unsealed.
 pub type Reason =
   | expired
@@ -63,10 +67,7 @@ pub type Line {
   pub readonly now: MonotonicTime,  // Only `advance` moves this.
   pub readonly panes: Map<Name, Pane> = Map(),
   pub readonly pairs: Map<PairId, Pair> = Map(),
-
-  // When the dwell ends for each pane that was refused, contradicted or respecified. Nothing says
-  // that such a pane is washed again before its next report.
-  pub readonly off_line: Map<Name, MonotonicTime> = Map(),
+  pub readonly off_line: Map<Name, OffLinePane> = Map(),
   last_pair_id: PairId = 0,
   endings: Deque<Ending> = Deque(),
 }
@@ -83,7 +84,7 @@ pub type Line {
 
   // Nor does one gain time by leaving and coming back. Only `report` and `pull` can change when a
   // dwell ends, or forget that early, and they say how.
-  claim every label, clean_until in @off_line { @now < clean_until and not @panes.has(label) }
+  claim every label, pane in @off_line { @now < pane.clean_until and not @panes.has(label) }
   claim @known_count() <= @settings.max_known()
   claim every pub method except [report, pull] {
     every label: Name { @keeps_dwell(old self, label) }
@@ -125,6 +126,9 @@ pub type Line {
   claim every id, _ in @pairs { id <= @last_pair_id }
   claim every _, pane in @panes {
     if pane.place is :set_aside(id, _) { id <= @last_pair_id and not @pairs.has(id) }
+  }
+  claim every _, pane in @off_line {
+    if pane.holder is some(held) { held.pair <= @last_pair_id and not @pairs.has(held.pair) }
   }
 
   // A pair keeps its panes, and its id is never used again, so one that has ended can't come back.
@@ -176,8 +180,13 @@ pub type Line {
     }
   }
 
-  // Leaving the line doesn't free it either. Until its dwell is forgotten, nothing says that it has
-  // been through a washer.
+  // Leaving the line doesn't free it, or give it to anyone. Until its dwell is forgotten, nothing
+  // says that it has been through a washer.
+  claim every pub method {
+    every label, pane in @off_line {
+      pane.holder is none or pane.holder == (old self).holder(label)
+    }
+  }
   claim every pub method except [release, seal] {
     every label: Name {
       if (old self).holder(label) is some(held) and @dwell_end(label) is not none {
@@ -238,10 +247,10 @@ pub fn Line.dwell_end(self, label: Name) -> MonotonicTime? {
   claim if @panes.get(label) is some(pane) {
     result == pane.clean_until
   } else {
-    result == @off_line.get(label)
+    result == @off_line.get(label)?.clean_until
   }
 
-  @panes.get(label)?.clean_until else @off_line.get(label)
+  @panes.get(label)?.clean_until else @off_line.get(label)?.clean_until
 }
 
 // A pane that leaves the line takes its room with it, so there's always room for its dwell.
@@ -356,11 +365,7 @@ pub fn Line.report(
   known_end = @dwell_end(label)
   if known_end is some(earlier) { clean_until = min(clean_until, earlier) }
   may_remember = known_end is not none or @off_line.size < @settings.max_off_line
-  place: Place = if @holder(label) is some(held) {
-    :set_aside(held.pair, held.sealer)
-  } else {
-    :waiting
-  }
+  holder = @holder(label)
 
   if @panes.get(label) is some(known) {
     if known.place is :sealed(_) { fail Refusal.sealed }
@@ -372,19 +377,31 @@ pub fn Line.report(
     @withdraw(label, if known.glass == glass { :expired } else { :contradicted }, edit notices)
   }
 
-  @admit(label, Pane { glass, washer, clean_until, place }, may_remember)
+  @admit(label, Pane { glass, washer, clean_until }, holder, may_remember)
   @pair_up(glass.window)
 }
 
-// Puts a pane on the line, or refuses it and remembers its dwell if it may.
-fn Line.admit(edit self, label: Name, take pane: Pane, may_remember: Bool) fails Refusal {
+// Puts a pane on the line, or refuses it and remembers it if it may. Either way, it stays with its
+// holder.
+fn Line.admit(edit self, label: Name, take pane: Pane, holder: Holder?, may_remember: Bool)
+    fails Refusal {
   proved require if may_remember {
     @off_line.has(label) or @known_count() < @settings.max_known()
   }
 
-  proved require not @panes.has(label) and pane.place is :waiting | :set_aside(_, _)
-  proved require if pane.place is :set_aside(id, _) { id <= @last_pair_id and not @pairs.has(id) }
-  claim if succeeds { @panes.get(label) == old pane } else { not @panes.has(label) }
+  proved require not @panes.has(label) and pane.place is :waiting
+  proved require @holder(label) is none or @holder(label) == holder
+  proved require if holder is some(held) {
+    held.pair <= @last_pair_id and not @pairs.has(held.pair)
+  }
+
+  claim if succeeds {
+    @panes.get(label) is some(admitted) and admitted.continues(old pane)
+  } else {
+    not @panes.has(label)
+  }
+
+  claim @dwell_end(label) is none or @holder(label) == holder
   claim every other: Name {
     other == label or @panes.get(other) == (old @panes).get(other)
   }
@@ -395,10 +412,14 @@ fn Line.admit(edit self, label: Name, take pane: Pane, may_remember: Bool) fails
 
   @off_line.swap_remove(label)
   if @reason_to_refuse(pane) is some(refusal) {
-    if may_remember { @keep_off_line(label, pane.clean_until) }
+    if may_remember {
+      @keep_off_line(label, OffLinePane { clean_until: pane.clean_until, holder })
+    }
+
     fail refusal
   }
 
+  if holder is some(held) { pane.place = :set_aside(held.pair, held.sealer) }
   @panes[label] = pane
 }
 
@@ -409,10 +430,13 @@ fn Line.reason_to_refuse(self, pane: Pane) -> Refusal? {
   none
 }
 
-fn Line.keep_off_line(edit self, label: Name, clean_until: MonotonicTime) {
+fn Line.keep_off_line(edit self, label: Name, take pane: OffLinePane) {
   proved require not @panes.has(label) and @known_count() < @settings.max_known()
+  proved require if pane.holder is some(held) {
+    held.pair <= @last_pair_id and not @pairs.has(held.pair)
+  }
 
-  if @now < clean_until { @off_line[label] = clean_until }
+  if @now < pane.clean_until { @off_line[label] = pane }
 }
 
 // Makes one pair for a window, if panes are waiting for both sides. Call it whenever a pane starts
@@ -461,7 +485,7 @@ pub fn Line.deadline(self, pair: Pair) -> MonotonicTime {
   min(@panes[pair.outer].clean_until, @panes[pair.inner].clean_until)
 }
 
-// Who has an unsealed pane, whether in a pair or set aside.
+// Who has an unsealed pane, whether it's in a pair, set aside or off the line.
 pub fn Line.holder(self, label: Name) -> Holder? {
   claim every id, pair in @pairs {
     if pair.has(label) {
@@ -473,9 +497,14 @@ pub fn Line.holder(self, label: Name) -> Holder? {
     result == Holder { pair: id, sealer }
   }
 
-  claim result is none or @panes.get(label)?.place is some(:paired(_) | :set_aside(_, _))
+  claim if @panes.get(label) is some(pane) {
+    result is none or pane.place is :paired(_) | :set_aside(_, _)
+  } else {
+    result == @off_line.get(label)?.holder
+  }
 
-  match (try @panes.get(label)).place {
+  pane = @panes.get(label) else return @off_line.get(label)?.holder
+  match pane.place {
     :paired(id) => Holder { pair: id, sealer: try @pairs[id].sealer }
     :set_aside(id, sealer) => Holder { pair: id, sealer }
     :waiting | :sealed(_) => none
@@ -601,11 +630,11 @@ pub fn Line.release(edit self, id: PairId, sealer: Name) fails Refusal {
   spec asker = Holder { pair: id, sealer }
 
   // Only a sealer that has glass from the pair can give it back, and it always can.
-  claim succeeds == any label, _ in old @panes { (old self).holder(label) == asker }
+  claim succeeds == any label: Name { (old self).holder(label) == asker }
   claim if fails { fails Refusal.not_held and identical(self, old self) }
 
   // It gives back all of that glass, and no other.
-  claim every label, _ in old @panes {
+  claim every label: Name {
     if (old self).holder(label) == asker {
       @holder(label) is none
     } else {
@@ -619,8 +648,12 @@ pub fn Line.release(edit self, id: PairId, sealer: Name) fails Refusal {
     return
   }
 
+  held = Holder { pair: id, sealer }
   labels = @oldest_first(pane => pane.place == :set_aside(id, sealer))
-  if labels.is_empty() { fail Refusal.not_held }
+  if labels.is_empty() and not @off_line.any((_, pane) => pane.holder == held) {
+    fail Refusal.not_held
+  }
+
   freed = labels.map(label => @panes[label].glass.window)
   for index, label in labels {
     invariant @only_freed(old self, labels[..index])
@@ -630,6 +663,9 @@ pub fn Line.release(edit self, id: PairId, sealer: Name) fails Refusal {
 
   prove @only_freed(old self, labels)
   @pair_again(freed)
+  for _, edit pane in @off_line {
+    if pane.holder == held { pane.holder = none }
+  }
 }
 
 // Whether this is `before` with the panes in `freed` waiting.
@@ -725,7 +761,7 @@ pub fn Line.advance(edit self, now: MonotonicTime, edit notices: List<Notice>) {
     if now < (old self).deadline(pair) { @pairs.get(id) == pair } else { not @pairs.has(id) }
   }
 
-  @off_line.retain((_, clean_until) => now < clean_until)
+  @off_line.retain((_, pane) => now < pane.clean_until)
   @now = max(@now, now)
   @pair_again(freed)
 }
@@ -746,16 +782,27 @@ pub fn Line.set_orders(edit self, take orders: Orders, edit notices: List<Notice
     @oldest_first(pane => pane.place is not :sealed(_) and orders.misfit(pane.glass) is not none)
   for index, label in misfits {
     invariant @only_lost(old self, misfits[..index])
-    invariant every each: Name { @keeps_dwell(old self, each) }
+    invariant every each: Name { @dwell_end(each) == (old self).dwell_end(each) }
+    invariant every each: Name { @holder(each) == (old self).holder(each) }
 
-    clean_until = @panes.get(label)?.clean_until else continue
-    if @take_off(label, :respecified, edit notices) is some(window) { freed.push(window) }
-    @keep_off_line(label, clean_until)
+    if @move_off_line(label, edit notices) is some(window) { freed.push(window) }
   }
 
   prove @only_lost(old self, misfits)
   @orders = orders
   @pair_again(freed)
+}
+
+// Takes off a respecified pane as `take_off` does, and remembers it.
+fn Line.move_off_line(edit self, label: Name, edit notices: List<Notice>) -> Window? {
+  claim @only_lost(old self, [label])
+  claim every each: Name { @dwell_end(each) == (old self).dwell_end(each) }
+  claim every each: Name { @holder(each) == (old self).holder(each) }
+
+  pane = OffLinePane { clean_until: (try @panes.get(label)).clean_until, holder: @holder(label) }
+  freed = @take_off(label, :respecified, edit notices)
+  @keep_off_line(label, pane)
+  freed
 }
 
 // Returns the labels of the panes that match.

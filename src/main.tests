@@ -410,7 +410,7 @@ test "when the plant changes an order, the panes that no longer fit come off the
     expect receive("s") == "CANCELED pair=1 pane=o reason=respecified"
     expect receive("w") == "REMOVED o reason=respecified"
     expect send("w", "WASHED b B 900x600 outer away") == "ERR unknown-order"
-    expect ask("w", "WASHED o A 900x600 outer away") == "OK o waiting"
+    expect ask("w", "WASHED o A 900x600 outer away") == "OK o set-aside pair=1"
     expect send("s", "RELEASE 1") == "OK released pair=1"
     expect ask("s", "CLAIM") == "OK claimed pair=2 order=A size=900x600 outer=o inner=i"
   })

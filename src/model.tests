@@ -30,7 +30,7 @@ type Model {
   now: Int = 0,
   outer_coating_of_a: Coating = :gap,  // Every other pane has to face the gap.
   panes: List<ModelPane> = [],
-  off_line: List<(Name, Int)> = [],  // The dwells that are remembered for panes that aren't here.
+  off_line: List<ModelPane> = [],  // The panes that aren't here, but are remembered.
   sealed: List<(Name, Int)> = [],
   canceled: Map<(Name, Int), Text> = Map(),  // Which pane ended each canceled claim, and why.
   notices: List<Text> = [],
@@ -82,16 +82,15 @@ fn Model.pair_all(edit self) {
 }
 
 fn Model.remember_dwell(edit self, pane: ModelPane) {
-  if pane.ends > @now { @off_line.push((pane.label, pane.ends)) }
+  if pane.ends > @now { @off_line.push(pane) }
 }
 
-fn Model.forget_dwell(edit self, label: Name) -> Int? {
-  index = try @off_line.find_where(entry => entry.0 == label)
-  @off_line.remove(index).1
+fn Model.forget_dwell(edit self, label: Name) -> ModelPane? {
+  @off_line.remove(try @off_line.find_where(pane => pane.label == label))
 }
 
 fn Model.report(edit self, take reported: ModelPane) -> Text {
-  is_new = @find(reported.label) is none and not @off_line.any(entry => entry.0 == reported.label)
+  is_new = not (@panes + @off_line).any(pane => pane.label == reported.label)
   if @find(reported.label) is some(known) {
     if known.is_sealed { return "sealed" }
     reported.ends = min(reported.ends, known.ends)
@@ -112,7 +111,11 @@ fn Model.report(edit self, take reported: ModelPane) -> Text {
     )
   }
 
-  if @forget_dwell(reported.label) is some(ends) { reported.ends = min(reported.ends, ends) }
+  if @forget_dwell(reported.label) is some(known) {
+    reported.ends = min(reported.ends, known.ends)
+    reported.holder = known.holder
+  }
+
   if @refusal(reported) is some(refusal) {
     if not is_new or @off_line.size < max_off_line { @remember_dwell(reported) }
     return refusal
@@ -249,6 +252,13 @@ fn Both.release(edit self) {
     }
   }
 
+  for edit pane in @model.off_line {
+    if pane.holder == (sealer, id) {
+      pane.holder = none
+      has_glass = true
+    }
+  }
+
   @model.pair_all()
   expect answer(() => @line.release(id, sealer)) == if has_glass { "ok" } else { "not_held" }
 }
@@ -269,7 +279,7 @@ fn Both.pass_time(edit self) {
   now = @model.now + Sim.below(5)
   @line.advance(at(now), edit @notices)
   @model.now = now
-  @model.off_line.retain(entry => entry.1 > now)
+  @model.off_line.retain(pane => pane.ends > now)
   @model.remove_where("expired", pane => pane.ends <= now)
 }
 
@@ -286,7 +296,13 @@ fn Both.change_orders(edit self) {
 }
 
 fn Both.compare(edit self) {
-  expect @line.off_line == Map.of(@model.off_line, entry => (entry.0, at(entry.1)))
+  expect @line.off_line.size == @model.off_line.size
+  for expected in @model.off_line {
+    pane = @line.off_line[expected.label]
+    expect pane.clean_until == at(expected.ends)
+    expect pane.holder.map(held => (held.sealer, held.pair)) == expected.holder
+  }
+
   expect @line.panes.size == @model.panes.size
   for expected in @model.panes {
     pane = @line.panes[expected.label]
