@@ -217,6 +217,19 @@ test "a sealer that was away when its pair was canceled finds out" {
   })
 }
 
+test "a sealer that missed both its claim's reply and the cancellation learns what to release" {
+  with_server(() => {
+    wash_pair("o", "i")
+    _ = send("s", "CLAIM")
+    close("s")
+    expect send("t", "PULL o") == "OK o pulled"
+    expect ask("w", "WASHED o2 A 900x600 outer gap") == "REMOVED o reason=pulled\nOK o2 waiting"
+    expect send("s", "HELLO sealer s") == "OK hello set-aside=1"
+    expect send("s", "RELEASE 1") == "OK released pair=1"
+    expect ask("s", "CLAIM") == "OK claimed pair=2 order=A size=900x600 outer=o2 inner=i"
+  })
+}
+
 test "a station's new connection takes over from its old one" {
   with_server(() => {
     wash_pair("o", "i")
