@@ -1,3 +1,5 @@
+import sim
+
 test "a request from a connection that has just been replaced does nothing" {
   plant_orders = orders.parse("order,size,outer,inner\nA,900x600,gap,gap\n")
   var hub = Hub(Line(line.Settings { dwell: 60s }, plant_orders, Clock.monotonic()))
@@ -89,4 +91,50 @@ test "each way into the hub notices an expiry by itself" {
 
   hub.set_orders(Orders {})
   expect hub.take_output(sealer) == "CANCELED pair=1 pane=i reason=expired\n"
+}
+
+// The numbers in a line such as "OK hello pair=3 set-aside=1,2".
+fn numbers_in(line: Str) -> List<Int> {
+  line.split_in(ascii_set(" =,\n")).filter_map(word => word.to_int())
+}
+
+fn random_request() -> Text {
+  label = "p{Sim.below(6)}"
+  match Sim.below(12) {
+    0..=2 => "WASHED {label} A17 1200x800 outer gap"
+    3..=5 => "WASHED {label} A17 1200x800 inner uncoated"
+    6 => "WASHED {label} A17 1200x800 outer away"
+    7 => "PULL {label}"
+    8..=9 => "CLAIM"
+    10 => "RELEASE {Sim.below(8)}"
+    else => "SEALED {Sim.below(8)}"
+  }
+}
+
+test "whatever a sealer has missed, HELLO names just the pairs that it could release" {
+  simulate(only: [], () => {
+    var hub = example_hub(line.Settings { dwell: 60s }), last_pair = 0
+    washer = hub.join(Station { role: :washer, name: "w" })
+    sealers = [Station { role: :sealer, name: "s" }, Station { role: :sealer, name: "t" }]
+    for _ in 0..60 {
+      _ = tasks.sleep(1s * Sim.below(5))
+      request = random_request()
+      station = sealers[Sim.below(2)]
+      sender = if request.starts_with("WASHED") { copy washer } else { hub.join(station) }
+      hub.respond(sender, protocol.parse(request))
+      last_pair = max(last_pair, hub.line.pairs.keys().max() else 0)
+
+      // The sealer comes back without having read anything.
+      sealer = hub.join(station)
+      named = numbers_in(hub.take_output(sealer) else panic("the session was replaced"))
+      var trial = copy hub, released = List<Int>()
+      for id in 1..=last_pair {
+        if trial.ask(sealer, "RELEASE {id}").ends_with("OK released pair={id}") {
+          released.push(id)
+        }
+      }
+
+      expect named.sorted() == released
+    }
+  })
 }
