@@ -45,7 +45,7 @@ A message is one line of words. Names of stations, orders and panes have 1 to 64
 
 | Request | From | Reply |
 |-|-|-|
-| `HELLO washer\|sealer name` | the first line | `OK hello`, with `pair=N` if the sealer holds one |
+| `HELLO washer\|sealer name` | the first line | `OK hello`, with `pair=N` if the sealer holds one, and `set-aside=N,N…` if it has canceled pairs to release |
 | `WASHED pane order size outer\|inner gap\|away\|uncoated [age=MS]` | washers | as for `PANE` |
 | `PANE pane` | anyone | `OK pane waiting ms=…`, or in place of `waiting`, `paired`, `set-aside` or `sealed` with `pair=N` |
 | `PULL pane`, for one that broke, was touched or is to be washed early | anyone | `OK pane pulled` |
@@ -75,7 +75,7 @@ Each request gets one `OK` or `ERR`, in order. These can arrive before or betwee
 |-|-|
 | `REMOVED pane reason=…` | the washer that reported the pane, when it leaves the line unsealed |
 | `CANCELED pair=N pane=… reason=…` | the sealer that holds the pair, when that pane leaves |
-| `READY` | each sealer whose last `CLAIM` found none, once there's a pair to ask for |
+| `READY` | each sealer whose last `CLAIM` on this connection found none, once there's a pair to ask for |
 | `BYE why` | a station whose connection is about to be closed |
 
 A reason is `expired` (wash it again), `pulled`, `contradicted` (it was reported again with another
@@ -87,7 +87,9 @@ a pane that the sealer has, if it's contradicted or respecified and a report of 
 
 **A dropped connection** changes nothing on the line, and a claim stays with the sealer's name.
 Notices aren't kept for a station that's away, so it should go by the reply to `HELLO`, and by
-`PANE`. If a reply was lost, send `WASHED`, `CLAIM` or `SEALED` again.
+`PANE`. If a reply was lost, send `WASHED`, `CLAIM` or `SEALED` again. A sealer should `RELEASE` each
+pair in `set-aside=`, even one that it never heard of, and `CLAIM` again if it was waiting for
+`READY`.
 
 **Reporting a pane again** can shorten its dwell but not restart it, even if the pane was refused,
 contradicted or respecified in between. To wash it again before its dwell ends, `PULL` it first,

@@ -93,6 +93,24 @@ test "each way into the hub notices an expiry by itself" {
   expect hub.take_output(sealer) == "CANCELED pair=1 pane=i reason=expired\n"
 }
 
+test "HELLO lists a sealer's canceled pairs after the one that it holds" {
+  var hub = example_hub(line.Settings { dwell: 60s })
+  washer = hub.join(Station { role: :washer, name: "w" })
+  station = Station { role: :sealer, name: "s" }
+  sealer = hub.join(station)
+  for id in 1..=3 {
+    _ = hub.ask(washer, "WASHED o{id} A17 1200x800 outer gap")
+    _ = hub.ask(washer, "WASHED i{id} A17 1200x800 inner uncoated")
+    expect hub.ask(sealer, "CLAIM").starts_with("OK claimed pair={id} ")
+    if id < 3 {
+      expect hub.ask(washer, "PULL o{id}").ends_with("OK o{id} pulled")
+    }
+  }
+
+  expect hub.take_output(hub.join(station)) == "OK hello pair=3 set-aside=1,2\n"
+  expect hub.take_output(hub.join(Station { ..station, role: :washer })) == "OK hello\n"
+}
+
 // The numbers in a line such as "OK hello pair=3 set-aside=1,2".
 fn numbers_in(line: Str) -> List<Int> {
   line.split_in(ascii_set(" =,\n")).filter_map(word => word.to_int())

@@ -524,6 +524,40 @@ pub fn Line.held_by(self, sealer: Name) -> PairId? {
   none
 }
 
+// The canceled pairs whose glass the sealer still has to release.
+pub fn Line.set_aside_with(self, sealer: Name) -> Set<PairId> {
+  claim every label: Name {
+    if @holder(label) is some(held) and held.sealer == sealer {
+      @pairs.has(held.pair) or result.has(held.pair)
+    }
+  }
+
+  var ids = Set<PairId>()
+  for _, pane in @panes {
+    invariant every done, earlier in @panes {
+      if earlier.place is :set_aside(id, name) and name == sealer { _rest.has(done) or ids.has(id) }
+    }
+
+    if pane.place is :set_aside(id, name) and name == sealer { ids.add(id) }
+  }
+
+  for _, pane in @off_line {
+    invariant every _, on_line in @panes {
+      if on_line.place is :set_aside(id, name) and name == sealer { ids.has(id) }
+    }
+
+    invariant every done, earlier in @off_line {
+      if earlier.holder is some(held) and held.sealer == sealer {
+        _rest.has(done) or ids.has(held.pair)
+      }
+    }
+
+    if pane.holder is some(held) and held.sealer == sealer { ids.add(held.pair) }
+  }
+
+  ids
+}
+
 // The unclaimed pair that's closest to its deadline, of those that there's time to seal. Ids break
 // ties.
 pub fn Line.most_urgent_pair(self) -> PairId? {

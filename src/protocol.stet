@@ -72,13 +72,15 @@ fn only_word(words: [Str]) -> Str? {
 
 // ## Replies
 
-// A sealer that has reconnected learns from this whether its claim still stands.
+// A sealer that has reconnected learns from this whether its claim still stands, and which canceled
+// pairs it has to release. It may never have seen their numbers.
 pub fn hello_reply(line: Line, station: Station) -> Text {
-  if station.role is :sealer and line.held_by(station.name) is some(id) {
-    return "OK hello pair={id}"
-  }
-
-  "OK hello"
+  var reply = "OK hello"
+  if station.role is not :sealer { return reply }
+  if line.held_by(station.name) is some(id) { reply.add(" pair={id}") }
+  set_aside = line.set_aside_with(station.name).keys().sorted().map(id => "{id}")
+  if not set_aside.is_empty() { reply.add(" set-aside={set_aside.join(",")}") }
+  reply
 }
 
 pub fn pane_reply(line: Line, label: Name) -> Text {
