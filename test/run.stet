@@ -1,5 +1,6 @@
 // Runs the built server at its largest: a full line with the longest names, many sealers at once,
-// every pane leaving in one step, and then as many dwells remembered as there's room for.
+// every pane leaving in one step as a long orders file arrives, and then as many dwells remembered
+// as there's room for.
 import exec
 import io
 import net
@@ -9,6 +10,7 @@ const max_panes = 20_000
 const max_off_line = 20_000
 const batch_size = 200
 const sealer_count = 100
+const other_orders = 300_000
 const header = "order,size,outer,inner\n"
 
 type Client { socket: net.Conn, received: List<u8> = [] }
@@ -116,8 +118,14 @@ fn main() {
   for n, edit sealer in sealers { _ = sealer.read("OK sealed pair={to_seal[n]}") }
 
   to_cancel = claim_at_once(edit sealers, edit claimed_panes)
-  io.save("orders.csv", header)
+  io.save(
+    "orders.csv",
+    header + List.filled_by(other_orders, n => "{label(n)},9x6,gap,gap\n").join(""),
+  )
+  saved = Clock.monotonic()
   for n, edit sealer in sealers { _ = sealer.read("CANCELED pair={to_cancel[n]} ") }
+  delay = Clock.monotonic() - saved
+  if delay > 10s { panic("the sealers were told only after {delay}") }
   unsealed = max_panes - 2 * sealer_count
   for _ in 0..unsealed { _ = washer.read("REMOVED ") }
   fill_off_line(edit washer, order, unsealed + 1)  // One more pane found the line full.
