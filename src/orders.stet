@@ -1,4 +1,5 @@
 // The plant's order specifications, and whether a pane fits them.
+import cost
 import csv
 import io
 import settings
@@ -28,6 +29,10 @@ pub fn Orders.misfit(self, pane: Glass) -> Misfit? {
   claim if result is some(:wrong_coating(wanted, found)) {
     found == pane.coating and @calls_for(Glass { ..pane, coating: wanted })
   }
+
+  // A change of orders asks this of every pane while the stations wait, so its work mustn't grow
+  // with the orders.
+  claim cost.steps() <= 100
 
   coatings = @windows.get(pane.window) else {
     is_known = @windows.any((window, _) => window.order == pane.window.order)
