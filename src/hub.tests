@@ -89,7 +89,7 @@ test "each way into the hub notices an expiry by itself" {
   var reconnecting = copy hub
   expect reconnecting.take_output(reconnecting.join(station)) == "OK hello\n"
 
-  hub.set_orders(Orders {})
+  hub.set_orders(Orders())
   expect hub.take_output(sealer) == "CANCELED pair=1 pane=i reason=expired\n"
 }
 

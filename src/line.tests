@@ -98,7 +98,7 @@ test "a pane that's off the line keeps its dwell, until that ends or the pane is
   } else {
     line.wash_at(0s, "p", outer)
     plant_orders = copy line.orders
-    line.set_orders(Orders {}, edit notices)
+    line.set_orders(Orders(), edit notices)
     line.set_orders(plant_orders, edit notices)
   }
 
@@ -133,7 +133,7 @@ test "other panes' refusals don't let a pane that was on the line restart its dw
     expect line.wash_at(50s, "p", wrong_way) fails :misfit(_)
   } else {
     plant_orders = copy line.orders
-    line.set_orders(Orders {}, edit notices)
+    line.set_orders(Orders(), edit notices)
     line.set_orders(plant_orders, edit notices)
   }
 

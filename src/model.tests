@@ -151,12 +151,10 @@ fn at(seconds: Int) -> MonotonicTime { MonotonicTime.distant_past() + 1s * secon
 fn window_of(order: Name) -> Window { Window { order, size: Dimensions { width: 9, height: 6 } } }
 
 fn orders_with(outer_coating_of_a: Coating) -> Orders {
-  Orders {
-    windows: Map.of_pairs([
-      (window_of("A"), Coatings { outer: outer_coating_of_a, inner: :gap }),
-      (window_of("B"), Coatings { outer: :gap, inner: :gap }),
-    ]),
-  }
+  var orders = Orders()
+  orders.add(window_of("A"), Coatings { outer: outer_coating_of_a, inner: :gap })
+  orders.add(window_of("B"), Coatings { outer: :gap, inner: :gap })
+  orders
 }
 
 fn pick<T: Copy>(choices: [T]) -> T { choices[Sim.below(choices.size)] }

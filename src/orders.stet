@@ -8,7 +8,18 @@ import ./glass { Coating, Dimensions, Glass, Name, Window }
 // The coating that each of a window's panes has to have.
 pub data Coatings { outer: Coating, inner: Coating }
 
-pub data Orders { windows: Map<Window, Coatings> = Map() }
+pub type Orders { pub readonly windows: Map<Window, Coatings> = Map(), names: Set<Name> = Set() }
+  claim every window, _ in @windows { @names.has(window.order) }
+  claim every name in @names {
+    any window, _ in @windows { window.order == name }
+  }
+
+pub fn Orders.new() -> Orders { Orders {} }
+
+pub fn Orders.add(edit self, window: Window, coatings: Coatings) {
+  @windows[window] = coatings
+  @names.add(window.order)
+}
 
 // Why a pane can't be used for the order that it was reported for.
 pub type Misfit = unknown_order | wrong_size | wrong_coating(wanted: Coating, found: Coating)
@@ -30,13 +41,16 @@ pub fn Orders.misfit(self, pane: Glass) -> Misfit? {
     found == pane.coating and @calls_for(Glass { ..pane, coating: wanted })
   }
 
+  // An order is called unknown only if the plant lists no size for it.
+  claim (result is some(:unknown_order))
+    == every window, _ in @windows { window.order != pane.window.order }
+
   // A change of orders asks this of every pane while the stations wait, so its work mustn't grow
   // with the orders.
   claim cost.steps() <= 100
 
   coatings = @windows.get(pane.window) else {
-    is_known = @windows.any((window, _) => window.order == pane.window.order)
-    return if is_known { :wrong_size } else { :unknown_order }
+    return if @names.has(pane.window.order) { :wrong_size } else { :unknown_order }
   }
 
   wanted = match pane.side {
@@ -59,7 +73,7 @@ pub fn parse(text: Str) -> Orders fails settings.Invalid {
     fail settings.invalid("--orders", "{e}")
   }
 
-  var orders = Orders {}
+  var orders = Orders()
   for row in rows {
     size = Dimensions.parse(row.size)
       else fail settings.invalid("--orders", "{row.size} isn't a size such as 1200x800")
@@ -70,7 +84,7 @@ pub fn parse(text: Str) -> Orders fails settings.Invalid {
       fail settings.invalid("--orders", "order {row.order} lists {row.size} twice")
     }
 
-    orders.windows[window] = Coatings { outer: row.outer, inner: row.inner }
+    orders.add(window, Coatings { outer: row.outer, inner: row.inner })
   }
 
   orders
