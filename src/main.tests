@@ -527,3 +527,12 @@ test "the server doesn't start with bad times or bad orders" {
     },
   )
 }
+
+test "an orders file that isn't UTF-8 is malformed, and one that's missing isn't" {
+  scenarios.run(main, autostart: false, () => {
+    command = "--listen 127.0.0.1:8090 --orders orders.csv --dwell 5s"
+    expect scenarios.run_command(command).exit_code == 1
+    scenarios.write_file("orders.csv", concat([orders_csv, [0xc9], "1,900x600,gap,gap\n"]))
+    expect scenarios.run_command(command).exit_code == 2
+  })
+}
