@@ -66,7 +66,9 @@ pub fn Orders.misfit(self, pane: Glass) -> Misfit? {
 data Row { order: Name, size: Text, outer: Coating, inner: Coating }
 Row is csv.Csv
 
-pub fn load(file: Path) -> Orders { parse(io.read_text(file)) }
+pub fn load(file: Path) -> Orders {
+  parse(io.read(file).into_text() else fail settings.invalid("--orders", "it isn't UTF-8 text"))
+}
 
 pub fn parse(text: Str) -> Orders fails settings.Invalid {
   rows = csv.decode<Row>(text, ',', csv.RecordOptions { trim_cells: true }) catch e {
