@@ -126,6 +126,8 @@ These hold for the code that runs requests (src/hub.stet):
 - Only washers report, and only sealers claim, confirm and release. A request counts as done only if
   the line accepted it.
 
+No index or sum in src/ can crash the server, short of a 64-bit counter running out.
+
 **Where the proofs stop.** They're about panes as the stations name and describe them, and about
 one run of the server. Once a pane's dwell is forgotten, as listed under "Reporting a pane again",
 a report of that name is a new pane, even if the old one was sealed or a sealer had it.

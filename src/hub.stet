@@ -1,8 +1,4 @@
 // The state that all connections share. Each method is one step, which no other task interrupts.
-// A panic in one would end the server, so this module and those it calls are proved to have none,
-// short of a 64-bit counter running out.
-must only panic explicitly
-
 import tasks
 import ./line { Line, Notice, Refusal }
 import ./orders { Orders }

@@ -1,4 +1,8 @@
 // Pairs freshly washed panes for insulated windows. README.md describes the protocol.
+
+// A panic in the shared state would end the server. Here, this covers every module.
+must only panic explicitly
+
 import cli
 import net
 import settings
