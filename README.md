@@ -120,6 +120,7 @@ those of the rules in NOTES.md.
 | 6 | A report or a pull leaves every other pane on the line with its deadline, and cancels no other pair. New orders do the same for all the panes that still fit. Claiming, sealing and releasing take no pane off, and change no deadline. |
 
 These hold for the code that runs requests (src/hub.stet):
+- Orders that are handed to it become the line's orders.
 - Time is moved on to the clock's reading before each request is carried out.
 - A report, pull, claim, confirmation or release is made only for a request that asks for just that,
   and in the name of the station that sent it. So a connection that comes or goes makes none.

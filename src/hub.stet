@@ -62,6 +62,8 @@ pub fn Hub.catch_up(edit self) {
 }
 
 pub fn Hub.set_orders(edit self, take orders: Orders) {
+  claim @line.orders == old orders
+
   @catch_up()
   var notices = List<Notice>()
   @line.set_orders(orders, edit notices)

@@ -85,7 +85,7 @@ pub type Line {
   // Nor does one gain time by leaving and coming back. Only `report` and `pull` can change when a
   // dwell ends, or forget that early, and they say how.
   claim every label, pane in @off_line { @now < pane.clean_until and not @panes.has(label) }
-  claim @known_count() <= @settings.max_known()
+  claim @panes.size + @off_line.size <= @settings.max_panes + @settings.max_off_line
   claim every pub method except [report, pull] {
     every label: Name { @keeps_dwell(old self, label) }
   }
@@ -333,8 +333,9 @@ pub fn Line.report(
   }
 
   // A pane that fits and is clean is taken in if there's room, or if it was here already.
-  spec has_room = (old @panes).size < (old @settings).max_panes
-    and (not is_new or (old self).known_count() < (old @settings).max_known())
+  spec free_places = (old @settings).max_panes - (old @panes).size
+  spec overflow = (old @off_line).size - (old @settings).max_off_line
+  spec has_room = free_places > 0 and (not is_new or free_places > overflow)
   claim if not is_sealed
       and @orders.calls_for(glass)
       and @now < end
@@ -637,6 +638,7 @@ pub fn Line.seal(edit self, id: PairId, sealer: Name) fails Refusal {
   // No other pane or pair is touched.
   claim every label, pane in old @panes { pane.place == :paired(id) or @panes.get(label) == pane }
   claim every other: PairId { other == id or @pairs.get(other) == (old @pairs).get(other) }
+  claim identical(@off_line, old @off_line)
 
   // A pair that the sealer holds is always accepted.
   claim if (old @pairs).get(id) is some(pair) and pair.sealer == sealer {
