@@ -8,9 +8,17 @@
   closed.
 - **Was a pane that's reported again washed again?** The server can't tell. While the earlier dwell
   runs it assumes not, unless the pane was pulled, which errs toward washing. After that it assumes
-  so, since washing is what an expired pane needs. An id for each wash would settle it.
+  so, since washing is what an expired pane needs. So a washer that retries a refused pane without
+  `age=` gets it a new dwell once the first is over, and no notice has told it to wash the pane. An
+  id for each wash, or making `age=` required, would settle it.
+- **What should happen when 20,000 refused panes are already remembered?** The next new one that's
+  refused isn't, so a correction without `age=` starts its dwell late. The alternative is to refuse
+  every new pane until there's room, which would let one faulty washer stop the line.
+- **Should anyone be warned if a sealed pane is reported as facing the wrong way?** The unit may be
+  bad, but the washer only gets `ERR sealed`, and the sealer hears nothing.
 - **Must anything outlast a restart?** The spec doesn't say so. The server forgets its panes and
-  pairs, which errs toward washing again, and reads the orders afresh.
+  pairs, and reads the orders afresh. That's safe if all the glass is then washed again, but a
+  report that's resent without `age=` gets a whole dwell. The alternative is to save to disk.
 - **Must stations prove who they are?** The spec doesn't say so. Whoever can reach the port is
   trusted.
 
@@ -19,7 +27,7 @@
    why.
 2. A pair is one outer and one inner pane, of the same order and of a size that the order lists.
 3. No pane is in two pairs at once, and no pair is with two sealers at once. No one else gets a pane
-   that a sealer has until that sealer releases it, or the pane is washed again.
+   that a sealer has until that sealer releases it, or a report counts as a wash.
 4. No pair is handed out or accepted as sealed once either pane's dwell has run out, claimed or not.
 5. Only a wash gives a pane more time. Being paired again, put back or reported twice never does,
    even if it was refused or removed in between. A report counts as a wash only if the pane is new,
@@ -46,4 +54,7 @@
 - The other reasons for `BYE` are `say-hello`, `unknown-command` (a blank line too), `line-too-long`
   (over 512 bytes), `idle` (a minute of silence before `HELLO`, or within a line), `full` (1,000
   connections) and `shutdown`.
+- A first line that looks like an HTTP request is hung up on with no `BYE`, so a station can't be
+  named `HTTP/1.1`.
+- The orders file has to be UTF-8. Columns that the server doesn't know are ignored.
 - The exit code is 2 for a bad option or a malformed orders file, and 1 for any other failure.

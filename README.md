@@ -87,8 +87,8 @@ a pane that the sealer has, if it's contradicted or respecified and a report of 
 
 **A dropped connection** changes nothing on the line, and a claim stays with the sealer's name.
 Notices aren't kept for a station that's away, so it should go by the reply to `HELLO`, and by
-`PANE`. If a reply was lost, send `WASHED`, `CLAIM` or `SEALED` again. A sealer should `RELEASE` each
-pair in `set-aside=`, even one that it never heard of, and `CLAIM` again if it was waiting for
+`PANE`. If a reply was lost, send `WASHED`, `CLAIM` or `SEALED` again. A sealer should `RELEASE`
+each pair in `set-aside=`, even one that it never heard of, and `CLAIM` again if it was waiting for
 `READY`.
 
 **Reporting a pane again** can shorten its dwell but not restart it, even if the pane was refused,
@@ -136,8 +136,8 @@ a report of that name is a new pane, even if the old one was sealed or a sealer 
 **The rest is only tested:** reading the options, the orders and the requests; the values of the
 limits on panes and connections; that replies, with their reasons, are worded rightly and reach the
 station; that a repeated confirmation is accepted; that panes which can be paired are, and which go
-first; the notices and their timing; and reconnecting. The line is also compared with a plain model,
-and test/run.stet runs the built server with a full line.
+first; the notices and their timing; and reconnecting, with what `HELLO` says. The line is also
+compared with a plain model, and test/run.stet runs the built server with a full line.
 
 ## The code
 In src/, **glass** has the vocabulary, **orders** the plant's specifications, and **line** the rules.
