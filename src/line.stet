@@ -891,6 +891,10 @@ spec fn Line.only_lost(self, before: Line, gone: [Name]) -> Bool {
 
 // Removes a pane and cancels its pair. Returns the window, if a partner is left waiting for it.
 fn Line.take_off(edit self, label: Name, reason: Reason, edit notices: List<Notice>) -> Window? {
+  claim @only_lost(old self, [label])
+  claim identical(@off_line, old @off_line)
+  claim @panes.size == (old @panes).size - if (old @panes).has(label) { 1 } else { 0 }
+
   pane = try @panes.swap_remove(label)
   if pane.place is :sealed(_) { return none }
   notices.push(:taken_off(pane.washer, label, reason))
