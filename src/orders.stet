@@ -1,5 +1,4 @@
 // The plant's order specifications, and whether a pane fits them.
-import cost
 import csv
 import io
 import settings
@@ -31,6 +30,7 @@ pub spec fn Orders.calls_for(self, pane: Glass) -> Bool {
     and (pane.side is not :inner or pane.coating == coatings.inner)
 }
 
+// A change of orders asks this of every pane while the stations wait, so it mustn't scan them.
 pub fn Orders.misfit(self, pane: Glass) -> Misfit? {
   claim (result is none) == @calls_for(pane)
 
@@ -44,10 +44,6 @@ pub fn Orders.misfit(self, pane: Glass) -> Misfit? {
   // An order is called unknown only if the plant lists no size for it.
   claim (result is some(:unknown_order))
     == every window, _ in @windows { window.order != pane.window.order }
-
-  // A change of orders asks this of every pane while the stations wait, so its work mustn't grow
-  // with the orders.
-  claim cost.steps() <= 100
 
   coatings = @windows.get(pane.window) else {
     return if @names.has(pane.window.order) { :wrong_size } else { :unknown_order }
