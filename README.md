@@ -11,15 +11,15 @@ cancels a pair as soon as either pane has been out of the washer too long.
 default): glass with no more than that left is neither paired nor handed out.
 
 Here a washer and a sealer each connect, as with `nc 127.0.0.1 7000`. `>` marks what they send.
-The washer corrects p1 after 20 seconds, and its dwell still counts from the first report.
+`age=` is the milliseconds since the wash, so it's 20000 when the washer corrects p1 20 seconds on.
 
     > HELLO washer w1
     OK hello
-    > WASHED p1 A17 1200x800 outer away
+    > WASHED p1 A17 1200x800 outer away age=0
     ERR wrong-facing wanted=gap found=away
-    > WASHED p1 A17 1200x800 outer gap
+    > WASHED p1 A17 1200x800 outer gap age=20000
     OK p1 waiting ms=580000
-    > WASHED p2 A17 1200x800 inner uncoated
+    > WASHED p2 A17 1200x800 inner uncoated age=0
     OK p2 paired pair=1 ms=600000
 
     > HELLO sealer s1

@@ -5,7 +5,7 @@ test "a request from a connection that has just been replaced does nothing" {
   var hub = Hub(Line(line.Settings { dwell: 60s }, plant_orders, Clock.monotonic()))
   washer = Station { role: :washer, name: "w" }
   (first, second) = (hub.join(washer), hub.join(washer))
-  hub.respond(first, protocol.parse("WASHED p A 900x600 outer gap"))
+  hub.respond(first, protocol.parse("WASHED p A 900x600 outer gap age=0"))
   hub.leave(first)
   expect hub.line.panes.is_empty()
   expect hub.take_output(first) is none
@@ -27,11 +27,12 @@ fn example_hub(settings: line.Settings) -> Hub {
 test "README.md's first example" {
   var hub = example_hub(line.Settings { dwell: 10m, seal_time: 30s })
   washer = hub.join(Station { role: :washer, name: "w1" })
-  expect hub.ask(washer, "WASHED p1 A17 1200x800 outer away")
+  expect hub.ask(washer, "WASHED p1 A17 1200x800 outer away age=0")
     == "ERR wrong-facing wanted=gap found=away"
   _ = tasks.sleep(20s)
-  expect hub.ask(washer, "WASHED p1 A17 1200x800 outer gap") == "OK p1 waiting ms=580000"
-  expect hub.ask(washer, "WASHED p2 A17 1200x800 inner uncoated") == "OK p2 paired pair=1 ms=600000"
+  expect hub.ask(washer, "WASHED p1 A17 1200x800 outer gap age=20000") == "OK p1 waiting ms=580000"
+  expect hub.ask(washer, "WASHED p2 A17 1200x800 inner uncoated age=0")
+    == "OK p2 paired pair=1 ms=600000"
 
   sealer = hub.join(Station { role: :sealer, name: "s1" })
   expect hub.ask(sealer, "CLAIM")
@@ -42,21 +43,21 @@ test "README.md's first example" {
 test "a pane that's reported one way, the other way and the first way again gains no time" {
   var hub = example_hub(line.Settings { dwell: 2s })
   washer = hub.join(Station { role: :washer, name: "w" })
-  expect hub.ask(washer, "WASHED p A17 1200x800 outer gap") == "OK p waiting ms=2000"
+  expect hub.ask(washer, "WASHED p A17 1200x800 outer gap age=0") == "OK p waiting ms=2000"
   _ = tasks.sleep(1.5s)
-  expect hub.ask(washer, "WASHED p A17 1200x800 outer away")
+  expect hub.ask(washer, "WASHED p A17 1200x800 outer away age=0")
     == "REMOVED p reason=contradicted\nERR wrong-facing wanted=gap found=away"
-  expect hub.ask(washer, "WASHED p A17 1200x800 outer gap") == "OK p waiting ms=500"
+  expect hub.ask(washer, "WASHED p A17 1200x800 outer gap age=0") == "OK p waiting ms=500"
 }
 
 test "a pane that found the line full gains no time by trying again" {
   var hub = example_hub(line.Settings { dwell: 60s, max_panes: 1 })
   washer = hub.join(Station { role: :washer, name: "w" })
-  expect hub.ask(washer, "WASHED a A17 1200x800 outer gap") == "OK a waiting ms=60000"
+  expect hub.ask(washer, "WASHED a A17 1200x800 outer gap age=0") == "OK a waiting ms=60000"
   _ = tasks.sleep(20s)
-  expect hub.ask(washer, "WASHED b A17 1200x800 outer gap") == "ERR full"
+  expect hub.ask(washer, "WASHED b A17 1200x800 outer gap age=0") == "ERR full"
   _ = tasks.sleep(40s)
-  expect hub.ask(washer, "WASHED b A17 1200x800 outer gap")
+  expect hub.ask(washer, "WASHED b A17 1200x800 outer gap age=0")
     == "REMOVED a reason=expired\nOK b waiting ms=20000"
 }
 
@@ -77,8 +78,8 @@ test "each way into the hub notices an expiry by itself" {
   washer = hub.join(Station { role: :washer, name: "w" })
   station = Station { role: :sealer, name: "s" }
   sealer = hub.join(station)
-  _ = hub.ask(washer, "WASHED o A17 1200x800 outer gap")
-  _ = hub.ask(washer, "WASHED i A17 1200x800 inner uncoated")
+  _ = hub.ask(washer, "WASHED o A17 1200x800 outer gap age=0")
+  _ = hub.ask(washer, "WASHED i A17 1200x800 inner uncoated age=0")
   expect hub.ask(sealer, "CLAIM").starts_with("OK claimed pair=1 ")
   _ = tasks.sleep(60s)
 
@@ -99,8 +100,8 @@ test "HELLO lists a sealer's canceled pairs after the one that it holds" {
   station = Station { role: :sealer, name: "s" }
   sealer = hub.join(station)
   for id in 1..=3 {
-    _ = hub.ask(washer, "WASHED o{id} A17 1200x800 outer gap")
-    _ = hub.ask(washer, "WASHED i{id} A17 1200x800 inner uncoated")
+    _ = hub.ask(washer, "WASHED o{id} A17 1200x800 outer gap age=0")
+    _ = hub.ask(washer, "WASHED i{id} A17 1200x800 inner uncoated age=0")
     expect hub.ask(sealer, "CLAIM").starts_with("OK claimed pair={id} ")
     if id < 3 {
       expect hub.ask(washer, "PULL o{id}").ends_with("OK o{id} pulled")
@@ -119,9 +120,9 @@ fn numbers_in(line: Str) -> List<Int> {
 fn random_request() -> Text {
   label = "p{Sim.below(6)}"
   match Sim.below(12) {
-    0..=2 => "WASHED {label} A17 1200x800 outer gap"
-    3..=5 => "WASHED {label} A17 1200x800 inner uncoated"
-    6 => "WASHED {label} A17 1200x800 outer away"
+    0..=2 => "WASHED {label} A17 1200x800 outer gap age=0"
+    3..=5 => "WASHED {label} A17 1200x800 inner uncoated age=0"
+    6 => "WASHED {label} A17 1200x800 outer away age=0"
     7 => "PULL {label}"
     8..=9 => "CLAIM"
     10 => "RELEASE {Sim.below(8)}"

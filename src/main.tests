@@ -43,11 +43,11 @@ test "a washer is told why a pane doesn't fit its order" {
       ("A 600x900 outer gap", "wrong-size"),
       ("C 900x600 outer gap", "unknown-order"),
     ] {
-      expect send("w", "WASHED p {pane}") == "ERR {reason}"
+      expect send("w", "WASHED p {pane} age=0") == "ERR {reason}"
     }
 
     expect send("w", "PULL p") == "OK p pulled"
-    expect send("w", "WASHED p A 900x600 outer gap") == "OK p waiting ms=60000"
+    expect send("w", "WASHED p A 900x600 outer gap age=0") == "OK p waiting ms=60000"
   })
 }
 
@@ -56,31 +56,31 @@ fn ask(connection: Str, line: Str) -> Text { send(connection, line).cut_text(" m
 
 test "a pane is paired with the oldest that waits for the other side of its window" {
   with_server(() => {
-    expect ask("w", "WASHED b1 B 900x600 outer away") == "OK b1 waiting"
-    expect ask("w", "WASHED o2 A 900x600 outer gap") == "OK o2 waiting"
-    expect ask("w", "WASHED o1 A 900x600 outer gap") == "OK o1 waiting"
-    expect ask("v", "WASHED i1 A 900x600 inner uncoated") == "OK i1 paired pair=1"
+    expect ask("w", "WASHED b1 B 900x600 outer away age=0") == "OK b1 waiting"
+    expect ask("w", "WASHED o2 A 900x600 outer gap age=0") == "OK o2 waiting"
+    expect ask("w", "WASHED o1 A 900x600 outer gap age=0") == "OK o1 waiting"
+    expect ask("v", "WASHED i1 A 900x600 inner uncoated age=0") == "OK i1 paired pair=1"
     expect ask("w", "PANE o2") == "OK o2 paired pair=1"
     expect ask("w", "PANE o1") == "OK o1 waiting"
     expect ask("w", "PANE b1") == "OK b1 waiting"
     expect ask("w", "PANE x") == "ERR unknown-pane"
-    expect ask("v", "WASHED i1 A 900x600 inner uncoated") == "OK i1 paired pair=1"
+    expect ask("v", "WASHED i1 A 900x600 inner uncoated age=0") == "OK i1 paired pair=1"
   })
 }
 
 test "a pane with the wrong facing is no one's partner" {
   with_server(() => {
-    expect ask("w", "WASHED o A 900x600 outer away").starts_with("ERR wrong-facing")
-    expect ask("w", "WASHED i A 900x600 inner uncoated") == "OK i waiting"
+    expect ask("w", "WASHED o A 900x600 outer away age=0").starts_with("ERR wrong-facing")
+    expect ask("w", "WASHED i A 900x600 inner uncoated age=0") == "OK i waiting"
   })
 }
 
 test "of the washers that report a partner at once, only one gets the waiting pane" {
   with_server(() => {
-    expect ask("w", "WASHED o A 900x600 outer gap") == "OK o waiting"
+    expect ask("w", "WASHED o A 900x600 outer gap age=0") == "OK o waiting"
     for i in 0..3 { expect send("w{i}", "HELLO washer w{i}") == "OK hello" }
     replies = simulate(only: [], () => {
-      tasks.map_index(3, i => ask("w{i}", "WASHED i{i} A 900x600 inner uncoated"))
+      tasks.map_index(3, i => ask("w{i}", "WASHED i{i} A 900x600 inner uncoated age=0"))
     })
 
     expect replies.count(reply => reply.ends_with(" paired pair=1")) == 1
@@ -89,8 +89,8 @@ test "of the washers that report a partner at once, only one gets the waiting pa
 }
 
 fn wash_pair(outer: Str, inner: Str) {
-  expect ask("w", "WASHED {outer} A 900x600 outer gap") == "OK {outer} waiting"
-  expect ask("v", "WASHED {inner} A 900x600 inner uncoated").starts_with("OK {inner} paired")
+  expect ask("w", "WASHED {outer} A 900x600 outer gap age=0") == "OK {outer} waiting"
+  expect ask("v", "WASHED {inner} A 900x600 inner uncoated age=0").starts_with("OK {inner} paired")
 }
 
 test "a sealer claims the most urgent pair and confirms it, and may repeat either request" {
@@ -148,9 +148,9 @@ test "a claim outlasts its connection, since the sealer still has the glass" {
 
 test "a claimed pair can't be sealed after its dwell, and the partner waits to be released" {
   with_server(() => {
-    expect ask("w", "WASHED o A 900x600 outer gap") == "OK o waiting"
+    expect ask("w", "WASHED o A 900x600 outer gap age=0") == "OK o waiting"
     wait(40s)
-    expect ask("v", "WASHED i A 900x600 inner uncoated") == "OK i paired pair=1"
+    expect ask("v", "WASHED i A 900x600 inner uncoated age=0") == "OK i paired pair=1"
     expect ask("s", "CLAIM").starts_with("OK claimed pair=1 ")
     wait(20s)
     expect receive("s") == "CANCELED pair=1 pane=o reason=expired"
@@ -158,7 +158,7 @@ test "a claimed pair can't be sealed after its dwell, and the partner waits to b
     expect ask("v", "PANE o") == "ERR unknown-pane"
     expect ask("v", "PANE i") == "OK i set-aside pair=1"
 
-    expect send("v", "WASHED o A 900x600 outer gap") == "OK o waiting ms=60000"
+    expect send("v", "WASHED o A 900x600 outer gap age=0") == "OK o waiting ms=60000"
     expect send("t", "RELEASE 1") == "ERR not-held"
     expect send("s", "RELEASE 1") == "OK released pair=1"
     expect ask("v", "PANE i") == "OK i paired pair=2"
@@ -167,7 +167,7 @@ test "a claimed pair can't be sealed after its dwell, and the partner waits to b
 
 test "stations hear the moment that a dwell runs out, without anyone asking" {
   with_server(() => {
-    expect ask("v", "WASHED i A 900x600 inner uncoated") == "OK i waiting"
+    expect ask("v", "WASHED i A 900x600 inner uncoated age=0") == "OK i waiting"
     washed = checkpoint()
     expect ask("w", "WASHED o A 900x600 outer gap age=50000") == "OK o paired pair=1"
     expect ask("s", "CLAIM").starts_with("OK claimed pair=1 ")
@@ -223,7 +223,8 @@ test "a sealer that missed both its claim's reply and the cancellation learns wh
     _ = send("s", "CLAIM")
     close("s")
     expect send("t", "PULL o") == "OK o pulled"
-    expect ask("w", "WASHED o2 A 900x600 outer gap") == "REMOVED o reason=pulled\nOK o2 waiting"
+    expect ask("w", "WASHED o2 A 900x600 outer gap age=0")
+      == "REMOVED o reason=pulled\nOK o2 waiting"
     expect send("s", "HELLO sealer s") == "OK hello set-aside=1"
     expect send("s", "RELEASE 1") == "OK released pair=1"
     expect ask("s", "CLAIM") == "OK claimed pair=2 order=A size=900x600 outer=o2 inner=i"
@@ -260,7 +261,7 @@ test "a pane that's reported late has only the rest of its dwell" {
 
 test "--seal-time is just the time that glass needs more than" {
   with_server(() => {
-    expect ask("v", "WASHED i A 900x600 inner uncoated") == "OK i waiting"
+    expect ask("v", "WASHED i A 900x600 inner uncoated age=0") == "OK i waiting"
     expect send("w", "WASHED o1 A 900x600 outer gap age=55000") == "OK o1 waiting ms=5000"
     expect send("w", "WASHED o2 A 900x600 outer gap age=54999") == "OK o2 paired pair=1 ms=5001"
     expect send("s", "CLAIM") == "OK none"
@@ -272,7 +273,7 @@ test "a resent report can shorten a dwell, but not restart it or make a second p
     wash_pair("o", "i")
     expect send("w", "WASHED o A 900x600 outer gap age=30000") == "OK o paired pair=1 ms=30000"
     wait(20s)
-    expect ask("w", "WASHED o A 900x600 outer gap") == "OK o paired pair=1"
+    expect ask("w", "WASHED o A 900x600 outer gap age=0") == "OK o paired pair=1"
     wait(10s)
     expect receive("w") == "REMOVED o reason=expired"
     expect send("v", "WASHED i A 900x600 inner uncoated age=60000")
@@ -281,7 +282,7 @@ test "a resent report can shorten a dwell, but not restart it or make a second p
     wash_pair("o", "i")
     expect ask("s", "CLAIM").starts_with("OK claimed pair=2 ")
     expect send("s", "SEALED 2") == "OK sealed pair=2"
-    expect send("w", "WASHED o A 900x600 outer gap") == "ERR sealed"
+    expect send("w", "WASHED o A 900x600 outer gap age=0") == "ERR sealed"
     expect send("w", "PULL o") == "ERR sealed"
   })
 }
@@ -290,7 +291,7 @@ test "a paired pane that turns out to face the wrong way loses its pair" {
   with_server(() => {
     wash_pair("o", "i")
     expect ask("s", "CLAIM").starts_with("OK claimed pair=1 ")
-    expect send("w", "WASHED o A 900x600 outer away")
+    expect send("w", "WASHED o A 900x600 outer away age=0")
       == "REMOVED o reason=contradicted\nERR wrong-facing wanted=gap found=away"
     expect receive("s") == "CANCELED pair=1 pane=o reason=contradicted"
     expect send("s", "SEALED 1") == "ERR canceled pair=1 pane=o reason=contradicted"
@@ -301,9 +302,9 @@ test "a pane that a sealer has stays with it, even if it's corrected to another 
   with_server(() => {
     wash_pair("o", "i")
     expect ask("s", "CLAIM").starts_with("OK claimed pair=1 ")
-    expect ask("w", "WASHED o B 900x600 outer away")
+    expect ask("w", "WASHED o B 900x600 outer away age=0")
       == "REMOVED o reason=contradicted\nOK o set-aside pair=1"
-    expect ask("v", "WASHED i B 900x600 inner gap")
+    expect ask("v", "WASHED i B 900x600 inner gap age=0")
       == "REMOVED i reason=contradicted\nOK i set-aside pair=1"
     expect send("t", "CLAIM") == "OK none"
 
@@ -318,10 +319,10 @@ test "a pane that a sealer has stays with it, even if a correction is refused in
   with_server(() => {
     wash_pair("o", "i")
     expect ask("s", "CLAIM").starts_with("OK claimed pair=1 ")
-    expect ask("v", "WASHED i2 A 900x600 inner uncoated") == "OK i2 waiting"
-    expect send("w", "WASHED o A 900x600 outer away")
+    expect ask("v", "WASHED i2 A 900x600 inner uncoated age=0") == "OK i2 waiting"
+    expect send("w", "WASHED o A 900x600 outer away age=0")
       == "REMOVED o reason=contradicted\nERR wrong-facing wanted=gap found=away"
-    expect ask("w", "WASHED o A 900x600 outer gap") == "OK o set-aside pair=1"
+    expect ask("w", "WASHED o A 900x600 outer gap age=0") == "OK o set-aside pair=1"
     expect send("t", "CLAIM") == "OK none"
 
     expect send("s", "RELEASE 1")
@@ -340,8 +341,8 @@ test "a sealer keeps the glass of an order that's dropped and restored, unless i
     expect receive("v") == "REMOVED i reason=respecified"
     scenarios.reload_config([("orders.csv", orders_csv)])
     if each(true, false) {
-      expect ask("w", "WASHED o A 900x600 outer gap") == "OK o set-aside pair=1"
-      expect ask("v", "WASHED i A 900x600 inner uncoated") == "OK i set-aside pair=1"
+      expect ask("w", "WASHED o A 900x600 outer gap age=0") == "OK o set-aside pair=1"
+      expect ask("v", "WASHED i A 900x600 inner uncoated age=0") == "OK i set-aside pair=1"
       expect send("s", "RELEASE 1") == "OK released pair=1"
     } else {
       expect send("s", "RELEASE 1") == "OK released pair=1"
@@ -355,7 +356,7 @@ test "a sealer keeps the glass of an order that's dropped and restored, unless i
 test "a broken pane is pulled, and its partner gets another" {
   with_server(() => {
     wash_pair("o1", "i")
-    expect ask("w", "WASHED o2 A 900x600 outer gap") == "OK o2 waiting"
+    expect ask("w", "WASHED o2 A 900x600 outer gap age=0") == "OK o2 waiting"
     expect send("s", "PULL o1") == "OK o1 pulled"
     expect receive("w") == "REMOVED o1 reason=pulled"
     expect send("s", "PULL o1") == "ERR unknown-pane"
@@ -381,11 +382,11 @@ test "if a pane is pulled as its pair is confirmed, exactly one of the two takes
 test "if a pane is corrected as its pair is released and claimed, no two sealers have it" {
   with_server(() => {
     wash_pair("o", "i")
-    expect ask("v", "WASHED b B 900x600 inner gap") == "OK b waiting"
+    expect ask("v", "WASHED b B 900x600 inner gap age=0") == "OK b waiting"
     expect ask("s", "CLAIM").starts_with("OK claimed pair=1 ")
     (corrected, released, claimed) = simulate(only: [], () => {
       tasks.all(
-        () => ask("w", "WASHED o B 900x600 outer away"),
+        () => ask("w", "WASHED o B 900x600 outer away age=0"),
         () => ask("s", "RELEASE 1"),
         () => ask("t", "CLAIM"),
       )
@@ -422,8 +423,8 @@ test "when the plant changes an order, the panes that no longer fit come off the
     scenarios.reload_config([("orders.csv", "order,size,outer,inner\nA,900x600,away,uncoated\n")])
     expect receive("s") == "CANCELED pair=1 pane=o reason=respecified"
     expect receive("w") == "REMOVED o reason=respecified"
-    expect send("w", "WASHED b B 900x600 outer away") == "ERR unknown-order"
-    expect ask("w", "WASHED o A 900x600 outer away") == "OK o set-aside pair=1"
+    expect send("w", "WASHED b B 900x600 outer away age=0") == "ERR unknown-order"
+    expect ask("w", "WASHED o A 900x600 outer away age=0") == "OK o set-aside pair=1"
     expect send("s", "RELEASE 1") == "OK released pair=1"
     expect ask("s", "CLAIM") == "OK claimed pair=2 order=A size=900x600 outer=o inner=i"
   })
@@ -440,7 +441,7 @@ test "a new order is noticed without a signal, and a bad file changes nothing" {
 
     scenarios.write_file("orders.csv", "{orders_csv}C,500x500,gap,gap\n")
     wait(3s)
-    expect ask("w", "WASHED c C 500x500 outer gap") == "OK c waiting"
+    expect ask("w", "WASHED c C 500x500 outer gap age=0") == "OK c waiting"
     expect ask("w", "PANE o") == "OK o paired pair=1"
   })
 }
@@ -462,7 +463,7 @@ test "a station has to say what it is, and keep to that job" {
       expect send(line, line) == "BYE say-hello"
     }
 
-    expect send("s", "WASHED p A 900x600 outer gap") == "ERR not-allowed"
+    expect send("s", "WASHED p A 900x600 outer gap age=0") == "ERR not-allowed"
     for line in ["CLAIM", "SEALED 1", "RELEASE 1"] { expect send("w", line) == "ERR not-allowed" }
   })
 }
@@ -473,7 +474,7 @@ test "bad arguments get the usage, and a line that isn't a command ends the conn
     expect send("s", "") == "BYE unknown-command"
     expect send("w", "WASHED p A 900x600 outer").starts_with("ERR bad-request WASHED pane order")
 
-    reply = write_bytes("w", "EHLO\nWASHED p A 900x600 outer gap\n", 1s)
+    reply = write_bytes("w", "EHLO\nWASHED p A 900x600 outer gap age=0\n", 1s)
     expect reply.bytes() == "BYE unknown-command\n"
     expect reply.is_closed()
     expect send("long", "x".repeat(600)) == "BYE line-too-long"
@@ -482,7 +483,7 @@ test "bad arguments get the usage, and a line that isn't a command ends the conn
 
 test "a request that's cut off by a dropped connection isn't carried out" {
   with_server(() => {
-    _ = write_bytes("w", "WASHED p A 900x600 outer gap", 1s)
+    _ = write_bytes("w", "WASHED p A 900x600 outer gap age=0", 1s)
     close("w")
     wait(1s)
     expect send("v", "PANE p") == "ERR unknown-pane"
@@ -502,7 +503,7 @@ test "a thousand stations can connect, and the next is told that the server is f
 
 test "a shutdown tells the stations, and doesn't wait for them" {
   with_server(() => {
-    expect send("w", "WASHED p A 900x600 outer gap") == "OK p waiting ms=60000"
+    expect send("w", "WASHED p A 900x600 outer gap age=0") == "OK p waiting ms=60000"
     since = checkpoint()
     send_sigterm()
     expect since.exit_codes() == [0]

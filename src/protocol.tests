@@ -17,16 +17,17 @@ test "the other requests are too" (label: Name, id: u32) {
 
 test "a request with a doubtful word is refused, and not guessed at" {
   text = each(
-    "WASHED p A 900x600 outer Gap",
+    "WASHED p A 900x600 outer Gap age=0",
+    "WASHED p A 900x600 outer gap away age=0",
     "WASHED p A 900x600 outer gap away",
-    "WASHED p A 900x600 gap outer",
+    "WASHED p A 900x600 gap outer age=0",
     "WASHED p A 900x600 outer gap age=",
     "WASHED p A 900x600 outer gap age=1.5",
     "WASHED p A 900x600 outer gap age=5s",
     "WASHED p A 900x600 outer gap age=18446744073709551616",
-    "WASHED p A 900x-600 outer gap",
-    "WASHED p A 18446744073709552516x600 outer gap",
-    "WASHED {"p".repeat(65)} A 900x600 outer gap",
+    "WASHED p A 900x-600 outer gap age=0",
+    "WASHED p A 18446744073709552516x600 outer gap age=0",
+    "WASHED {"p".repeat(65)} A 900x600 outer gap age=0",
     "PULL a b",
     "SEALED",
     "SEALED 1 2",

@@ -43,7 +43,7 @@ fn fill_line(edit washer: Client, order: Str) {
   for first in 0..max_panes by batch_size {
     for n in first..first + batch_size {
       washer.send(
-        "WASHED {label(n)} {order} 900x600 {if n < max_panes / 2 { "outer" } else { "inner" }} gap"
+        "WASHED {label(n)} {order} 900x600 {if n < max_panes / 2 { "outer" } else { "inner" }} gap age=0"
       )
     }
 
@@ -52,7 +52,7 @@ fn fill_line(edit washer: Client, order: Str) {
     }
   }
 
-  washer.send("WASHED extra {order} 900x600 outer gap")
+  washer.send("WASHED extra {order} 900x600 outer gap age=0")
   _ = washer.read("ERR full")
 }
 
@@ -76,7 +76,7 @@ fn claim_at_once(edit sealers: List<Client>, edit claimed_panes: Set<Text>) -> L
 // Fills the rest of the room for dwells with refused panes. PULL shows which are remembered.
 fn fill_off_line(edit washer: Client, order: Str, remembered: Int) {
   for n in remembered..=max_off_line {
-    washer.send("WASHED refused{n} {order} 900x600 outer gap")
+    washer.send("WASHED refused{n} {order} 900x600 outer gap age=0")
     _ = washer.read("ERR unknown-order")
   }
 
