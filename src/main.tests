@@ -259,6 +259,63 @@ test "a pane that's reported late has only the rest of its dwell" {
   })
 }
 
+// Starts the server with only order A17, and connects washers w1 and w2, and sealers s1 and s2.
+fn with_order_a17(dwell: Str, scenario: fn()) {
+  scenarios.run(
+    main,
+    settings: ["--listen", "127.0.0.1:8090", "--orders", "orders.csv", "--dwell", dwell],
+    files: [("orders.csv", "order,size,outer,inner\nA17,1200x800,gap,uncoated\n")],
+    () => {
+      for name in ["w1", "w2"] { expect send(name, "HELLO washer {name}") == "OK hello" }
+      for name in ["s1", "s2"] { expect send(name, "HELLO sealer {name}") == "OK hello" }
+      scenario()
+    },
+  )
+}
+
+fn expect_no_notices() {
+  for name in ["w1", "w2", "s1", "s2"] { expect receive(name) == "" }
+}
+
+const washed_usage =
+  "ERR bad-request WASHED pane order WIDTHxHEIGHT outer|inner gap|away|uncoated age=MS"
+
+test "a refused pane that's corrected after its dwell has to be washed again" {
+  with_order_a17("2s", () => {
+    expect send("w1", "WASHED p1 A17 1200x800 outer away age=0")
+      == "ERR wrong-facing wanted=gap found=away"
+    wait(3s)
+    expect send("w1", "WASHED p1 A17 1200x800 outer gap") == washed_usage
+    expect send("w1", "WASHED p1 A17 1200x800 outer gap age=3000") == "ERR expired"
+    expect send("w1", "WASHED p1 A17 1200x800 outer gap age=0") == "OK p1 waiting ms=2000"
+  })
+}
+
+test "a report without an age doesn't put a pane on the line, or start its dwell" {
+  with_order_a17("2s", () => {
+    expect send("w1", "WASHED p1 A17 1200x800 outer gap") == washed_usage
+    expect send("w1", "PANE p1") == "ERR unknown-pane"
+    expect send("w1", "PULL p1") == "ERR unknown-pane"
+  })
+}
+
+test "a report without an age changes nothing for a pane that's paired or sealed" {
+  with_order_a17("10m", () => {
+    expect send("w1", "WASHED p1 A17 1200x800 outer gap age=240000") == "OK p1 waiting ms=360000"
+    expect send("w1", "WASHED p2 A17 1200x800 inner uncoated age=0")
+      == "OK p2 paired pair=1 ms=600000"
+    expect send("w1", "WASHED p1 A17 1200x800 outer away") == washed_usage
+    expect_no_notices()
+    expect ask("w1", "PANE p1") == "OK p1 paired pair=1"
+
+    expect ask("s1", "CLAIM").starts_with("OK claimed pair=1 ")
+    expect send("s1", "SEALED 1") == "OK sealed pair=1"
+    expect send("w1", "WASHED p1 A17 1200x800 outer away") == washed_usage
+    expect_no_notices()
+    expect ask("w1", "PANE p1") == "OK p1 sealed pair=1"
+  })
+}
+
 test "--seal-time is just the time that glass needs more than" {
   with_server(() => {
     expect ask("v", "WASHED i A 900x600 inner uncoated age=0") == "OK i waiting"
