@@ -157,3 +157,27 @@ test "whatever a sealer has missed, HELLO names just the pairs that it could rel
     }
   })
 }
+
+// The test knows when each pane was really washed. Its washer never lies, but may leave the age
+// out.
+test "however late a report is resent or corrected, no pane has more time than its wash left it" {
+  simulate(only: [], () => {
+    var hub = example_hub(line.Settings { dwell: 10s, max_panes: 3, max_off_line: 1 })
+    washer = hub.join(Station { role: :washer, name: "w" })
+    var washed_at = Map<Text, MonotonicTime>()
+    for _ in 0..100 {
+      _ = tasks.sleep(1s * Sim.below(4))
+      (label, now) = ("p{Sim.below(4)}", Clock.monotonic())
+      if Sim.below(8) == 0 { _ = hub.ask(washer, "PULL {label}") }
+      if not washed_at.has(label) or Sim.below(4) == 0 { washed_at[label] = now }
+      description = ["outer gap", "inner uncoated", "outer away"][Sim.below(3)]
+      age = if Sim.below(3) == 0 { "" } else { " age={(now - washed_at[label]).ms()}" }
+      request = protocol.parse("WASHED {label} A17 1200x800 {description}{age}") catch _ {
+        continue
+      }
+
+      hub.respond(washer, request)
+      for name, pane in hub.line.panes { expect pane.clean_until <= washed_at[name] + 10s }
+    }
+  })
+}

@@ -332,6 +332,11 @@ pub fn Line.report(
     @panes.get(label) is some(pane) and pane.glass == glass and pane.clean_until == end
   }
 
+  // So it never has more time than the washer's own figure leaves it, whatever was known before.
+  claim if not is_sealed and @panes.get(label) is some(pane) {
+    pane.clean_until - @now <= @settings.dwell - age
+  }
+
   // A pane that fits and is clean is taken in if there's room, or if it was here already.
   spec free_places = (old @settings).max_panes - (old @panes).size
   spec overflow = (old @off_line).size - (old @settings).max_off_line

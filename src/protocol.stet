@@ -33,6 +33,14 @@ pub fn parse_greeting(line: [u8]) -> Station? {
 }
 
 pub fn parse(line: [u8]) -> Request fails BadLine {
+  // Only the washer knows when a pane was washed, so a report's age is always one that it gave.
+  claim if succeeds and result is :washed(_, _, age) {
+    line.utf8_lossy().words().list().last() is some(word)
+      and word.strip_prefix("age=") is some(digits)
+      and digits.parse_digits(10) is some(ms)
+      and age == Duration.from_ms(ms)
+  }
+
   text = line.utf8_lossy()
   words = text.words().list()
   first = words.first() else fail BadLine.unknown_command

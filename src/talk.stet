@@ -21,6 +21,11 @@ pub const options: listener.Options = listener.Options {
 unique type Connected { id: SessionId } cleanup Shared.leave(id)
 
 pub fn handle_connection(edit connection: listener.Connection) {
+  // A request is carried out just as it was read, so a malformed one isn't carried out at all.
+  claim before Shared.respond(_, request) {
+    last protocol.parse returned parsed and parsed == request
+  }
+
   connection.mark_idle()
   greeting = connection.read_line(max_line_size)
   station = protocol.parse_greeting(greeting) else return connection.send("BYE say-hello\n")
