@@ -3,24 +3,11 @@
 ## Open questions about the spec
 - **Does an order have a quantity?** The spec names none, so the server pairs an order's panes for
   as long as the plant lists the order.
-- **Is a pair sealed when the press closes, or when the sealer says so?** The server can only know
-  the second, so a confirmation that arrives after the dwell is refused, however early the press
-  closed.
-- **Was a pane that's reported again washed again?** The server can't tell. While the earlier dwell
-  runs it assumes not, unless the pane was pulled, which errs toward washing. After that it assumes
-  so, since washing is what an expired pane needs. So a washer that retries a refused pane without
-  `age=` gets it a new dwell once the first is over, and no notice has told it to wash the pane. An
-  id for each wash, or making `age=` required, would settle it.
-- **What should happen when 20,000 refused panes are already remembered?** The next new one that's
-  refused isn't, so a correction without `age=` starts its dwell late. The alternative is to refuse
-  every new pane until there's room, which would let one faulty washer stop the line.
 - **Should anyone be warned if a sealed pane is reported as facing the wrong way?** The unit may be
   bad, but the washer only gets `ERR sealed`, and the sealer hears nothing.
 - **Must anything outlast a restart?** The spec doesn't say so. The server forgets its panes and
-  pairs, and reads the orders afresh. That's safe if all the glass is then washed again, but a
-  report that's resent without `age=` gets a whole dwell. The alternative is to save to disk.
-- **Must stations prove who they are?** The spec doesn't say so. Whoever can reach the port is
-  trusted.
+  pairs, and reads the orders afresh. A report's age still limits a pane's time, but the server no
+  longer knows which panes were sealed or with a sealer. The alternative is to save to disk.
 
 ## Rules that must always hold
 1. A pane whose coating faces the wrong way for its order is never paired, and its washer is told
@@ -32,12 +19,16 @@
 5. Only a wash gives a pane more time. Being paired again, put back or reported twice never does,
    even if it was refused or removed in between. A report counts as a wash only if the pane is new,
    was pulled or has run out its dwell, or if a restart or README.md's limit has lost that dwell.
+   No pane gets on the line without an age, or ever has more time than the dwell less the age in the
+   report that put it there.
 6. Clean glass isn't wasted: a pane stays on the line until its dwell ends unless someone takes it
    off, and a pair that's confirmed in time counts as sealed.
 
 ## Other rules
 - A dwell is over at the very instant that it ends. It's measured on the steady clock, so setting
   the date doesn't affect it.
+- A pair is sealed when the sealer's confirmation arrives, so one that arrives after the dwell is
+  refused, however early the press closed.
 - Sizes have to match exactly, so 800x1200 isn't 1200x800. Names and words are case-sensitive.
 - A pane that's off the line gets `unknown-pane` from `PANE`, and no notice when its dwell ends,
   even while that dwell is remembered.

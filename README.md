@@ -46,7 +46,7 @@ A message is one line of words. Names of stations, orders and panes have 1 to 64
 | Request | From | Reply |
 |-|-|-|
 | `HELLO washer\|sealer name` | the first line | `OK hello`, with `pair=N` if the sealer holds one, and `set-aside=N,N…` if it has canceled pairs to release |
-| `WASHED pane order size outer\|inner gap\|away\|uncoated [age=MS]` | washers | as for `PANE` |
+| `WASHED pane order size outer\|inner gap\|away\|uncoated age=MS` | washers | as for `PANE` |
 | `PANE pane` | anyone | `OK pane waiting ms=…`, or in place of `waiting`, `paired`, `set-aside` or `sealed` with `pair=N` |
 | `PULL pane`, for one that broke, was touched or is to be washed early | anyone | `OK pane pulled` |
 | `CLAIM` | sealers | `OK claimed pair=N order=… size=… outer=… inner=… ms=…`, or `OK none` |
@@ -69,7 +69,8 @@ sealer holds one pair at a time.
 | `full` | The line has 20,000 panes, counting sealed ones until their dwell ends. Or the server knows 40,000 dwells, on the line and off it. |
 | `not-allowed`, `bad-request USAGE` | The request is for the other kind of station, or is malformed. |
 
-Each request gets one `OK` or `ERR`, in order. These can arrive before or between replies:
+Each request gets one `OK` or `ERR`, in order, and a malformed one, such as a `WASHED` without
+`age=`, changes nothing. These can arrive before or between replies:
 
 | Notice | To |
 |-|-|
@@ -87,19 +88,20 @@ a pane that the sealer has, if it's contradicted or respecified and a report of 
 
 **A dropped connection** changes nothing on the line, and a claim stays with the sealer's name.
 Notices aren't kept for a station that's away, so it should go by the reply to `HELLO`, and by
-`PANE`. If a reply was lost, send `WASHED`, `CLAIM` or `SEALED` again. A sealer should `RELEASE`
-each pair in `set-aside=`, even one that it never heard of, and `CLAIM` again if it was waiting for
-`READY`.
+`PANE`. If a reply was lost, send `CLAIM` or `SEALED` again, or `WASHED` with the pane's age by then.
+A sealer should `RELEASE` each pair in `set-aside=`, even one that it never heard of, and `CLAIM`
+again if it was waiting for `READY`.
 
 **Reporting a pane again** can shorten its dwell but not restart it, even if the pane was refused,
 contradicted or respecified in between. To wash it again before its dwell ends, `PULL` it first,
-which works for those panes too. The server takes a report for a new wash only if it doesn't know
-the pane's dwell:
+which works for those panes too. The server believes a report's age, with nothing to check it
+against, wherever it doesn't know the pane's dwell:
 - The pane was never reported, it was pulled, or its dwell is over.
 - The server has restarted.
 - Its only reports were refused while the dwells of 20,000 panes off the line were still running.
 
-So a `WASHED` that's sent late or again should give `age=`, the milliseconds since the wash.
+So **a washer must work out the age afresh each time that it sends a report,** even a repeat or a
+correction. `age=0` is only for a pane that's just been washed.
 
 ## What's proved
 These hold for the line's state (src/line.stet), after any sequence of changes. The numbers are

@@ -18,7 +18,7 @@ pub type Request =
 pub type BadLine = unknown_command | bad_request(usage: Text)
 
 table Verb   | word: Str | arguments: Str {
-  washed     | "WASHED"  | " pane order WIDTHxHEIGHT outer|inner gap|away|uncoated [age=MS]"
+  washed     | "WASHED"  | " pane order WIDTHxHEIGHT outer|inner gap|away|uncoated age=MS"
   pane       | "PANE"    | " pane"
   pull       | "PULL"    | " pane"
   claim_pair | "CLAIM"   | ""
@@ -51,14 +51,14 @@ pub fn parse(line: [u8]) -> Request fails BadLine {
 fn parse_arguments(verb: Verb, arguments: [Str]) -> Request? {
   match verb {
     :washed => {
-      [label, order, size, side, coating, ..] = arguments else return none
+      [label, order, size, side, coating, age] = arguments else return none
       glass = Glass {
         window: Window { order: try Name.of(order), size: try Dimensions.parse(size) },
         side: try Side.from_name(side),
         coating: try Coating.from_name(coating),
       }
 
-      :washed(try Name.of(label), glass, try parse_age(arguments[5..]))
+      :washed(try Name.of(label), glass, try parse_age(age))
     }
     :pane => :pane(try Name.of(try only_word(arguments)))
     :pull => :pull(try Name.of(try only_word(arguments)))
@@ -68,9 +68,8 @@ fn parse_arguments(verb: Verb, arguments: [Str]) -> Request? {
   }
 }
 
-fn parse_age(words: [Str]) -> Age? {
-  if words.is_empty() { return 0s }
-  digits = try only_word(words)?.strip_prefix("age=")
+fn parse_age(word: Str) -> Age? {
+  digits = try word.strip_prefix("age=")
   Age.of(Duration.from_ms(try digits.parse_digits(10)))
 }
 

@@ -1,11 +1,11 @@
 // The proofs start from a Request, so these check that it says what the station sent.
 
-test "a report is read just as it was written" (label: Name, pane: Glass, age_ms: u32?) {
+test "a report is read just as it was written" (label: Name, pane: Glass, age_ms: u32) {
   size = pane.window.size
-  age = age_ms.map(ms => " age={ms}") else ""
   text = "WASHED {label} {pane.window.order} {size.width}x{size.height} "
-    + "{pane.side.name} {pane.coating.name}{age}"
-  expect parse(text) == :washed(label, pane, Duration.from_ms(age_ms else 0))
+    + "{pane.side.name} {pane.coating.name}"
+  expect parse("{text} age={age_ms}") == :washed(label, pane, Duration.from_ms(age_ms))
+  expect parse(text) fails :bad_request(_)
 }
 
 test "the other requests are too" (label: Name, id: u32) {
