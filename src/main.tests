@@ -316,6 +316,85 @@ test "a report without an age changes nothing for a pane that's paired or sealed
   })
 }
 
+// Has s1 seal p1 and p2 as pair 1.
+fn seal_unit() {
+  expect ask("w1", "WASHED p1 A17 1200x800 outer gap age=240000") == "OK p1 waiting"
+  expect ask("w1", "WASHED p2 A17 1200x800 inner uncoated age=0") == "OK p2 paired pair=1"
+  expect ask("s1", "CLAIM").starts_with("OK claimed pair=1 ")
+  expect send("s1", "SEALED 1") == "OK sealed pair=1"
+}
+
+test "each report that contradicts a sealed pane warns the washer and the unit's sealer" {
+  with_order_a17("10m", () => {
+    seal_unit()
+    expect send("w1", "WASHED p1 A17 1200x800 outer gap age=700000") == "ERR sealed"
+    expect_no_notices()
+
+    for _ in 0..2 {
+      expect send("w1", "WASHED p1 A17 1200x800 outer away age=0") == "ERR sealed suspect=1"
+      expect receive("s1") == "SUSPECT pair=1 pane=p1"
+      expect_no_notices()
+    }
+
+    expect ask("w1", "PANE p1") == "OK p1 sealed pair=1"
+    expect send("w1", "PULL p1") == "ERR sealed"
+    expect send("s1", "SEALED 1") == "OK sealed pair=1"
+
+    expect send("w2", "WASHED p2 Z9 1200x800 inner uncoated age=0") == "ERR sealed suspect=1"
+    expect receive("s1") == "SUSPECT pair=1 pane=p2"
+    expect_no_notices()
+  })
+}
+
+test "a sealed pane is compared with what it was sealed as, whatever the orders now say" {
+  with_order_a17("10m", () => {
+    seal_unit()
+    scenarios.reload_config([
+      ("orders.csv", "order,size,outer,inner\nA17,1200x800,away,uncoated\n"),
+    ])
+    expect ask("w1", "WASHED p3 A17 1200x800 outer away age=0") == "OK p3 waiting"
+    expect send("w1", "WASHED p1 A17 1200x800 outer gap age=0") == "ERR sealed"
+    expect_no_notices()
+    expect send("w1", "WASHED p1 A17 1200x800 outer away age=0") == "ERR sealed suspect=1"
+    expect receive("s1") == "SUSPECT pair=1 pane=p1"
+  })
+}
+
+test "a warning isn't kept for a sealer that's away, but it gets those that come once it's back" {
+  with_order_a17("10m", () => {
+    seal_unit()
+    close("s1")
+    expect send("w1", "WASHED p1 A17 1200x800 outer away age=0") == "ERR sealed suspect=1"
+    expect send("s1", "HELLO sealer s1") == "OK hello"
+    expect_no_notices()
+    expect send("w1", "WASHED p1 A17 1200x800 outer away age=0") == "ERR sealed suspect=1"
+    expect receive("s1") == "SUSPECT pair=1 pane=p1"
+  })
+}
+
+test "if a pane is contradicted as its pair is confirmed, the sealer hears of it either way" {
+  with_order_a17("10m", () => {
+    expect ask("w1", "WASHED p1 A17 1200x800 outer gap age=0") == "OK p1 waiting"
+    expect ask("w1", "WASHED p2 A17 1200x800 inner uncoated age=0") == "OK p2 paired pair=1"
+    expect ask("s1", "CLAIM").starts_with("OK claimed pair=1 ")
+    (reported, sealed) = simulate(only: [], () => {
+      tasks.all(
+        () => send("w2", "WASHED p1 A17 1200x800 outer away age=0"),
+        () => send("s1", "SEALED 1"),
+      )
+    })
+
+    heard = "{sealed}\n{receive("s1")}".trim_end()
+    if reported == "ERR sealed suspect=1" {
+      expect heard == "OK sealed pair=1\nSUSPECT pair=1 pane=p1"
+    } else {
+      expect reported == "ERR wrong-facing wanted=gap found=away"
+      cancellation = "pair=1 pane=p1 reason=contradicted"
+      expect heard == "CANCELED {cancellation}\nERR canceled {cancellation}"
+    }
+  })
+}
+
 test "--seal-time is just the time that glass needs more than" {
   with_server(() => {
     expect ask("v", "WASHED i A 900x600 inner uncoated age=0") == "OK i waiting"
