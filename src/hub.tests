@@ -181,3 +181,74 @@ test "however late a report is resent or corrected, no pane has more time than i
     }
   })
 }
+
+// What the stations know of a sealed pane. `words` are its order, size, side and coating.
+data SealedPane { label: Text, words: List<Text>, pair: Int, sealer: Text, ends: MonotonicTime }
+
+// A hub with washers w and v and sealers s and t, and what they've sealed.
+type Plant { hub: Hub, connected: Map<Text, SessionId> = Map(), sealed: List<SealedPane> = [] }
+
+fn Plant.connect(edit self, name: Str) {
+  role: protocol.Role = if name is "w" | "v" { :washer } else { :sealer }
+  @connected[name] = @hub.join(Station { role, name: copy name })
+}
+
+fn Plant.seal_unit(edit self, sealer: Str) {
+  @hub.set_orders(example_hub(@hub.line.settings).line.orders)
+  pair = @sealed.size / 2 + 1
+  for (side, coating) in [("outer", "gap"), ("inner", "uncoated")] {
+    (label, age) = ("{side}{pair}", 1s * Sim.below(5))
+    words: List<Text> = ["A17", "1200x800", side, coating]
+    _ = @hub.ask(@connected["w"], "WASHED {label} {words.join(" ")} age={age.ms()}")
+    ends = Clock.monotonic() + (@hub.line.settings.dwell - age)
+    @sealed.push(SealedPane { label, words, pair, sealer, ends })
+  }
+
+  @connect(sealer)
+  _ = @hub.ask(@connected[sealer], "CLAIM")
+  expect @hub.ask(@connected[sealer], "SEALED {pair}") == "OK sealed pair={pair}"
+}
+
+// Reports a sealed pane with any of its words changed, or none, and checks what everyone is sent.
+fn Plant.report_again(edit self, pane: SealedPane) {
+  var words = copy pane.words
+  for at, other in ["Z9", "800x1200", ["outer", "inner"][Sim.below(2)], "away"] {
+    if Sim.below(4) == 0 { words[at] = other }
+  }
+
+  for _, id in @connected { _ = @hub.take_output(id) }
+  washer = ["w", "v"][Sim.below(2)]
+  request = "WASHED {pane.label} {words.join(" ")} age={1000 * Sim.below(20)}"
+  agrees = words == pane.words
+  expect @hub.ask(@connected[washer], request)
+    == if agrees { "ERR sealed" } else { "ERR sealed suspect={pane.pair}" }
+  for name, id in @connected {
+    is_warned = name == pane.sealer and not agrees
+    expect @hub.take_output(id)
+      == if is_warned { "SUSPECT pair={pane.pair} pane={pane.label}\n" } else { "" }
+  }
+
+  expect @hub.ask(@connected[washer], "PANE {pane.label}")
+    == "OK {pane.label} sealed pair={pane.pair} ms={(pane.ends - Clock.monotonic()).ms()}"
+}
+
+// Only one ended pair is remembered here, so a warning can't depend on those.
+test "until its dwell ends, any contradiction of a sealed pane warns just its washer and its sealer" {
+  simulate(only: [], () => {
+    var plant = Plant { hub: example_hub(line.Settings { dwell: 10s, max_endings: 1 }) }
+    for name in ["w", "v", "s", "t"] { plant.connect(name) }
+    for _ in 0..60 {
+      sealer = ["s", "t"][Sim.below(2)]
+      match Sim.below(8) {
+        0..=1 => plant.seal_unit(sealer)
+        2 => plant.hub.set_orders(Orders())
+        3 => if plant.connected.swap_remove(sealer) is some(id) { plant.hub.leave(id) }
+        4 => plant.connect(sealer)
+        else => _ = tasks.sleep(1s)
+      }
+
+      known = plant.sealed.filter(pane => Clock.monotonic() < pane.ends)
+      if not known.is_empty() { plant.report_again(known[Sim.below(known.size)]) }
+    }
+  })
+}
