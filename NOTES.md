@@ -3,8 +3,6 @@
 ## Open questions about the spec
 - **Does an order have a quantity?** The spec names none, so the server pairs an order's panes for
   as long as the plant lists the order.
-- **Should anyone be warned if a sealed pane is reported as facing the wrong way?** The unit may be
-  bad, but the washer only gets `ERR sealed`, and the sealer hears nothing.
 - **Must anything outlast a restart?** The spec doesn't say so. The server forgets its panes and
   pairs, and reads the orders afresh. A report's age still limits a pane's time, but the server no
   longer knows which panes were sealed or with a sealer. The alternative is to save to disk.
@@ -23,6 +21,10 @@
    report that put it there.
 6. Clean glass isn't wasted: a pane stays on the line until its dwell ends unless someone takes it
    off, and a pair that's confirmed in time counts as sealed.
+7. A report that contradicts a pane known to be sealed is always answered with its unit's number,
+   and that unit's sealer is always warned if it's connected.
+8. No report unseals a unit, or frees its glass for another pair. A pane is known to be sealed until
+   its dwell ends.
 
 ## Other rules
 - A dwell is over at the very instant that it ends. It's measured on the steady clock, so setting

@@ -63,6 +63,7 @@ sealer holds one pair at a time.
 | `unknown-order`, `wrong-size` | The plant doesn't list that order, or that size for it. |
 | `expired` | The pane's dwell was over when it was reported. |
 | `sealed` | The pane is already in a sealed unit. |
+| `sealed suspect=N` | It's in sealed unit N, and this report contradicts what it was sealed as. |
 | `unknown-pane` | The pane isn't on the line. Unless it was sealed, it needs washing. |
 | `canceled pair=N pane=… reason=…` | The pair was canceled first, so the unit isn't good. |
 | `not-held` | This sealer doesn't hold that pair. |
@@ -76,6 +77,7 @@ Each request gets one `OK` or `ERR`, in order, and a malformed one, such as a `W
 |-|-|
 | `REMOVED pane reason=…` | the washer that reported the pane, when it leaves the line unsealed |
 | `CANCELED pair=N pane=… reason=…` | the sealer that holds the pair, when that pane leaves |
+| `SUSPECT pair=N pane=…` | the sealer that confirmed unit N, for each report that contradicts that pane |
 | `READY` | each sealer whose last `CLAIM` on this connection found none, once there's a pair to ask for |
 | `BYE why` | a station whose connection is about to be closed |
 
@@ -102,6 +104,13 @@ against, wherever it doesn't know the pane's dwell:
 
 So **a washer must work out the age afresh each time that it sends a report,** even a repeat or a
 correction. `age=0` is only for a pane that's just been washed.
+
+**A sealed unit is suspect** if a report of one of its panes differs from what the pane was sealed
+as, in order, size, side or coating. The age plays no part, and nor do the orders as they now stand.
+The unit stays sealed, and its panes keep their descriptions and dwells. The server knows a pane as
+sealed **only until that pane's dwell ends,** so a later report warns no one, and counts as a new
+pane. Only the reply and the notice tell of the doubt, so if the sealer is away, only the washer
+hears.
 
 ## What's proved
 These hold for the line's state (src/line.stet), after any sequence of changes. The numbers are

@@ -17,7 +17,7 @@ pub type Place =
   | waiting
   | paired(PairId)
   | set_aside(pair: PairId, sealer: Name)  // Its pair was canceled, and that sealer still has it.
-  | sealed(PairId)
+  | sealed(pair: PairId, sealer: Name)     // That sealer confirmed its unit.
 
 pub type Age = Duration where it >= 0s  // How long ago a pane was washed.
 
@@ -47,6 +47,7 @@ pub data Cancellation { pair: PairId, pane: Name, reason: Reason }
 pub type Notice =
   | taken_off(washer: Name, pane: Name, reason: Reason)
   | canceled(sealer: Name, cancellation: Cancellation)
+  | suspect(sealer: Name, pair: PairId, pane: Name)
 
 // How a claimed pair ended. The latest are remembered, for a sealer that missed the news.
 data Ending { pair: PairId, sealer: Name, outcome: Outcome }
@@ -55,8 +56,9 @@ type Outcome = sealed | canceled(Cancellation)
 pub type Refusal =
   | misfit(Misfit)
   | unknown_pane
-  | sealed   // The pane is part of a sealed unit.
-  | expired  // The dwell ran out before the pane was reported.
+  | sealed           // The pane is part of a sealed unit.
+  | suspect(PairId)  // It is, and was sealed as something other than what's now reported.
+  | expired          // The dwell ran out before the pane was reported.
   | full
   | not_held  // The sealer doesn't hold that pair.
   | canceled(Cancellation)
@@ -72,7 +74,7 @@ pub type Line {
   endings: Deque<Ending> = Deque(),
 }
   // **Coatings.** Every unsealed pane is one that its order calls for.
-  claim every _, pane in @panes { pane.place is :sealed(_) or @orders.calls_for(pane.glass) }
+  claim every _, pane in @panes { pane.place is :sealed(_, _) or @orders.calls_for(pane.glass) }
 
   // **Dwell.** Every pane on the line is still clean, and none gains time while it's there.
   claim every _, pane in @panes { @now < pane.clean_until }
@@ -205,7 +207,7 @@ pub type Line {
   // **Sealing.** Only `seal` seals a pane, or records a pair as sealed.
   claim every method except [seal] {
     every label, pane in @panes {
-      if pane.place is :sealed(_) { (old @panes).get(label) == pane }
+      if pane.place is :sealed(_, _) { (old @panes).get(label) == pane }
     }
   }
   claim every method except [seal, remember] { @records_no_seal(old self) }
@@ -213,7 +215,7 @@ pub type Line {
   // A sealed pane stays as it is until its dwell ends, so it's never put back or paired again.
   claim every pub method {
     every label, pane in old @panes {
-      if pane.place is :sealed(_) and @now < pane.clean_until { @panes.get(label) == pane }
+      if pane.place is :sealed(_, _) and @now < pane.clean_until { @panes.get(label) == pane }
     }
   }
 
@@ -307,7 +309,7 @@ fn Line.leaves_time_to_seal(self, deadline: MonotonicTime) -> Bool {
 // A second report of a pane may be a resent or a corrected one, so it can shorten the dwell but
 // never restart it, even if the first was refused. If it describes the pane differently, the first
 // can't be trusted, even if this one is refused. But it's the same glass, so if a sealer has it,
-// it's set aside.
+// it's set aside. If it's already sealed, all that can be done is to warn the unit's sealer.
 pub fn Line.report(
   edit self,
   label: Name,
@@ -316,7 +318,7 @@ pub fn Line.report(
   washer: Name,
   edit notices: List<Notice>,
 ) fails Refusal {
-  spec is_sealed = (old @panes).get(label)?.place is some(:sealed(_))
+  spec is_sealed = (old @panes).get(label)?.place is some(:sealed(_, _))
   spec is_new = (old self).dwell_end(label) is none
   spec reported_end = (old @now) + ((old @settings).dwell - age)
   spec end = min(reported_end, (old self).dwell_end(label) else reported_end)
@@ -351,11 +353,20 @@ pub fn Line.report(
   // A report that agrees with the last leaves the pane where it is. One that doesn't ends its pair.
   claim if (old @panes).get(label) is some(known) {
     if is_sealed {
-      fails Refusal.sealed and identical(self, old self)
+      fails and identical(self, old self)
     } else if known.glass == glass and @now < end {
       @panes.get(label) == Pane { ..known, clean_until: end } and identical(@pairs, old @pairs)
     } else {
       known.place is not :paired(id) or not @pairs.has(id)
+    }
+  }
+
+  // A report of a sealed pane casts doubt on its unit just if it describes the pane differently.
+  claim if (old @panes).get(label) is some(known) and known.place is :sealed(id, sealer) {
+    if known.glass == glass {
+      fails Refusal.sealed and notices == old notices
+    } else {
+      fails Refusal.suspect(id) and notices == old notices + [Notice.suspect(sealer, id, label)]
     }
   }
 
@@ -374,7 +385,12 @@ pub fn Line.report(
   holder = @holder(label)
 
   if @panes.get(label) is some(known) {
-    if known.place is :sealed(_) { fail Refusal.sealed }
+    if known.place is :sealed(id, sealer) {
+      if known.glass == glass { fail Refusal.sealed }
+      notices.push(:suspect(sealer, id, label))
+      fail Refusal.suspect(id)
+    }
+
     if known.glass == glass and clean_until > @now {
       @panes[label].clean_until = clean_until
       return
@@ -513,7 +529,7 @@ pub fn Line.holder(self, label: Name) -> Holder? {
   match pane.place {
     :paired(id) => Holder { pair: id, sealer: try @pairs[id].sealer }
     :set_aside(id, sealer) => Holder { pair: id, sealer }
-    :waiting | :sealed(_) => none
+    :waiting | :sealed(_, _) => none
   }
 }
 
@@ -623,7 +639,7 @@ pub fn Line.seal(edit self, id: PairId, sealer: Name) fails Refusal {
 
   // Panes become sealed only as a pair that this sealer holds, while both are clean.
   claim every label, pane in @panes {
-    if pane.place is :sealed(_) and (old @panes).get(label) != pane {
+    if pane.place is :sealed(_, _) and (old @panes).get(label) != pane {
       (old @pairs).get(id) is some(pair)
         and pair.has(label)
         and pair.sealer == sealer
@@ -647,7 +663,9 @@ pub fn Line.seal(edit self, id: PairId, sealer: Name) fails Refusal {
 
   // A pair that the sealer holds is always accepted.
   claim if (old @pairs).get(id) is some(pair) and pair.sealer == sealer {
-    succeeds and @panes[pair.outer].place == :sealed(id) and @panes[pair.inner].place == :sealed(id)
+    succeeds
+      and @panes[pair.outer].place == :sealed(id, sealer)
+      and @panes[pair.inner].place == :sealed(id, sealer)
   }
 
   pair = copy @pairs.get(id) else {
@@ -660,8 +678,8 @@ pub fn Line.seal(edit self, id: PairId, sealer: Name) fails Refusal {
 
   if pair.sealer != sealer { fail Refusal.not_held }
   @pairs.swap_remove(id)
-  @panes[pair.outer].place = :sealed(id)
-  @panes[pair.inner].place = :sealed(id)
+  @panes[pair.outer].place = :sealed(id, sealer)
+  @panes[pair.inner].place = :sealed(id, sealer)
   @remember(Ending { pair: id, sealer, outcome: :sealed })
 }
 
@@ -739,7 +757,7 @@ fn Line.remember(edit self, ending: Ending) {
 pub fn Line.pull(edit self, label: Name, edit notices: List<Notice>) fails Refusal {
   claim succeeds
     == if (old @panes).get(label) is some(pane) {
-      pane.place is not :sealed(_)
+      pane.place is not :sealed(_, _)
     } else {
       (old @off_line).has(label)
     }
@@ -750,7 +768,7 @@ pub fn Line.pull(edit self, label: Name, edit notices: List<Notice>) fails Refus
 
   if @off_line.swap_remove(label) is not none { return }
   pane = @panes.get(label) else fail Refusal.unknown_pane
-  if pane.place is :sealed(_) { fail Refusal.sealed }
+  if pane.place is :sealed(_, _) { fail Refusal.sealed }
   @withdraw(label, :pulled, edit notices)
 }
 
@@ -820,7 +838,7 @@ pub fn Line.set_orders(edit self, take orders: Orders, edit notices: List<Notice
 
   var freed = List<Window>()
   misfits =
-    @oldest_first(pane => pane.place is not :sealed(_) and orders.misfit(pane.glass) is not none)
+    @oldest_first(pane => pane.place is not :sealed(_, _) and orders.misfit(pane.glass) is not none)
   for index, label in misfits {
     invariant @only_lost(old self, misfits[..index])
     invariant every each: Name { @dwell_end(each) == (old self).dwell_end(each) }
@@ -869,7 +887,8 @@ fn Line.oldest_first(self, matches: fn(Pane) -> Bool) -> List<Name> {
 
 // Whether this is the same pane, which may have moved unless it was sealed.
 spec fn Pane.continues(self, earlier: Pane) -> Bool {
-  self == Pane { ..earlier, place: @place } and (earlier.place is not :sealed(_) or self == earlier)
+  self == Pane { ..earlier, place: @place }
+    and (earlier.place is not :sealed(_, _) or self == earlier)
 }
 
 // Whether this is what's left of `before` once the panes in `gone` and their pairs are taken off.
@@ -901,7 +920,7 @@ fn Line.take_off(edit self, label: Name, reason: Reason, edit notices: List<Noti
   claim @panes.size == (old @panes).size - if (old @panes).has(label) { 1 } else { 0 }
 
   pane = try @panes.swap_remove(label)
-  if pane.place is :sealed(_) { return none }
+  if pane.place is :sealed(_, _) { return none }
   notices.push(:taken_off(pane.washer, label, reason))
   :paired(id) = pane.place else return none
   pair = copy @pairs[id]

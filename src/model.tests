@@ -92,10 +92,16 @@ fn Model.forget_dwell(edit self, label: Name) -> ModelPane? {
 fn Model.report(edit self, take reported: ModelPane) -> Text {
   is_new = not (@panes + @off_line).any(pane => pane.label == reported.label)
   if @find(reported.label) is some(known) {
-    if known.is_sealed { return "sealed" }
-    reported.ends = min(reported.ends, known.ends)
     is_same =
       (known.order, known.side, known.coating) == (reported.order, reported.side, reported.coating)
+    if known.is_sealed {
+      if is_same { return "sealed" }
+      (sealer, id) = known.holder else panic("a sealed pane has no sealer")
+      @notices.push("{sealer}: suspect {id} {known.label}")
+      return "suspect {id}"
+    }
+
+    reported.ends = min(reported.ends, known.ends)
     if is_same and reported.ends > @now {
       for edit pane in @panes {
         if pane.label == known.label { pane.ends = reported.ends }
@@ -165,6 +171,7 @@ fn answer(request: fn() fails line.Refusal) -> Text {
     return match refusal {
       :misfit(:wrong_coating(wanted, found)) => "{found.name} for {wanted.name}"
       :canceled(cancellation) => describe(cancellation)
+      :suspect(id) => "suspect {id}"
       else => "{refusal}"
     }
   }
@@ -305,11 +312,11 @@ fn Both.compare(edit self) {
   for expected in @model.panes {
     pane = @line.panes[expected.label]
     expect pane.clean_until == at(expected.ends)
-    expect (pane.place is :sealed(_)) == expected.is_sealed
+    expect (pane.place is :sealed(_, _)) == expected.is_sealed
     match pane.place {
       :waiting => expect expected.partner is none and expected.holder is none
       :set_aside(id, sealer) => expect expected.partner is none and expected.holder == (sealer, id)
-      :sealed(id) => expect expected.holder?.1 == id
+      :sealed(id, sealer) => expect expected.holder == (sealer, id)
       :paired(id) => {
         pair = @line.pairs[id]
         expect expected.partner == if expected.side is :outer { pair.inner } else { pair.outer }
@@ -321,6 +328,7 @@ fn Both.compare(edit self) {
   told = replace(edit @notices, []).map(notice => match notice {
     :taken_off(washer, label, reason) => "{washer}: {label} {reason.name}"
     :canceled(sealer, cancellation) => "{sealer}: {describe(cancellation)}"
+    :suspect(sealer, id, label) => "{sealer}: suspect {id} {label}"
   })
 
   expect told == replace(edit @model.notices, [])

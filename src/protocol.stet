@@ -96,7 +96,7 @@ pub fn pane_reply(line: Line, label: Name) -> Text {
     :waiting => "waiting"
     :paired(id) => "paired pair={id}"
     :set_aside(id, _) => "set-aside pair={id}"
-    :sealed(id) => "sealed pair={id}"
+    :sealed(id, _) => "sealed pair={id}"
   }
 
   "OK {label} {place} ms={(pane.clean_until - line.now).ms()}"
@@ -116,6 +116,7 @@ pub fn refusal_reply(refusal: Refusal) -> Text {
     :misfit(misfit) => "ERR {misfit_text(misfit)}"
     :unknown_pane => "ERR unknown-pane"
     :sealed => "ERR sealed"
+    :suspect(id) => "ERR sealed suspect={id}"
     :expired => "ERR expired"
     :full => "ERR full"
     :not_held => "ERR not-held"
@@ -154,5 +155,7 @@ pub fn address(notice: Notice) -> (Station, Text) {
       (Station { role: :washer, name: washer }, "REMOVED {pane} reason={reason.name}")
     :canceled(sealer, cancellation) =>
       (Station { role: :sealer, name: sealer }, "CANCELED {cancellation_text(cancellation)}")
+    :suspect(sealer, id, pane) =>
+      (Station { role: :sealer, name: sealer }, "SUSPECT pair={id} pane={pane}")
   }
 }
