@@ -1,6 +1,6 @@
 // Runs the built server at its largest: a full line with the longest names, many sealers at once,
 // every pane leaving in one step as a long orders file arrives, and then as many dwells remembered
-// as there's room for.
+// as there's room for. Before that, it floods a sealer that isn't reading with warnings.
 import exec
 import io
 import net
@@ -11,6 +11,7 @@ const max_off_line = 20_000
 const batch_size = 200
 const sealer_count = 100
 const other_orders = 300_000
+const warning_count = 400_000  // These take twice the memory that a connection may use.
 const header = "order,size,outer,inner\n"
 
 type Client { socket: net.Conn, received: List<u8> = [] }
@@ -89,6 +90,37 @@ fn fill_off_line(edit washer: Client, order: Str, remembered: Int) {
   _ = washer.read("ERR unknown-pane")
 }
 
+// A washer keeps contradicting a sealed pane, and its sealer reads nothing until that's over.
+fn flood_stalled_sealer(port: net.Port, order: Str) {
+  var washer = Client(port, "washer w"), sealer = Client(port, "sealer s")
+  for n, side in ["outer", "inner"] {
+    washer.send("WASHED {label(n)} {order} 900x600 {side} gap age=0")
+    _ = washer.read("OK {label(n)} ")
+  }
+
+  sealer.send("CLAIM\nSEALED 1")
+  for reply in ["OK claimed pair=1 ", "OK sealed pair=1"] { _ = sealer.read(reply) }
+  for _ in 0..warning_count by batch_size {
+    washer.send(List.filled(batch_size, "WASHED {label(0)} A 9x6 outer gap age=0").join("\n"))
+    for _ in 0..batch_size { _ = washer.read("ERR sealed suspect=1") }
+  }
+
+  for _ in 0..warning_count { _ = sealer.read("SUSPECT pair=1 pane={label(0)}") }
+  sealer.send("CLAIM")
+  _ = sealer.read("OK none")
+}
+
+fn start_server(command: exec.Command) -> exec.Child {
+  :started(server) = exec.start(command, exec.Start { output: :pipe, error: :inherit })
+    else panic("the server didn't start")
+  if Exec.stream(server, :output)?.next() is none { panic("the server didn't start") }
+  server
+}
+
+fn stop_server(take server: exec.Child) {
+  if exec.stop(server, :term, 10s) is not :exited(0) { panic("the server didn't stop cleanly") }
+}
+
 fn main() {
   program = Env.get("PROGRAM") else panic("PROGRAM isn't set")
   port = settings.port("PORT") else panic("PORT isn't set")
@@ -102,10 +134,11 @@ fn main() {
     "--dwell",
     "1h",
   ])
-  :started(server) = exec.start(command, exec.Start { output: :pipe, error: :inherit })
-    else panic("the server didn't start")
-  if Exec.stream(server, :output)?.next() is none { panic("the server didn't start") }
+  first_server = start_server(command)
+  flood_stalled_sealer(port, order)
+  stop_server(first_server)
 
+  server = start_server(command)
   :started(rival) = exec.start(command, exec.Start {}) else panic("a second server didn't start")
   if Exec.wait(rival) is not :exited(1) { panic("a port that's in use should give exit code 1") }
 
@@ -130,6 +163,6 @@ fn main() {
   for _ in 0..unsealed { _ = washer.read("REMOVED ") }
   fill_off_line(edit washer, order, unsealed + 1)  // One more pane found the line full.
 
-  if exec.stop(server, :term, 10s) is not :exited(0) { panic("the server didn't stop cleanly") }
+  stop_server(server)
   _ = washer.read("BYE shutdown")
 }
