@@ -38,6 +38,8 @@
   the new report is itself refused. One that agrees leaves the notices going to the first washer.
 - A pane that has expired or been pulled belongs to no sealer. If it's reported again, it waits like
   any other, even if the sealer that had it hasn't sent `RELEASE`.
+- A sealer that has fallen behind still gets every `SUSPECT`, but repeats of one may come out of
+  order with its other messages.
 - A sealed pane's name is forgotten when its dwell ends, and can then be used again.
 - The last 10,000 claimed pairs to end are remembered. `SEALED` for an older one gets `not-held`.
 - A pair with too little time left to be handed out keeps its panes until it expires.

@@ -3,13 +3,15 @@ import tasks
 import ./protocol { Station }
 
 const output_added = tasks.Notify.new()
+const max_repeat_bytes = 64 << 10  // Repeats wait for the next batch once one is this long.
 
 // Names one connection of a station. It stops working if the station connects again.
 pub data SessionId { station: Station, serial: Int }
 
-// An outbox needs no limit of its own. A connection's requests aren't read until it's emptied, and
-// until then it can gain only one notice for each of the station's panes and pairs, and a READY.
-data Session { serial: Int, outbox: Text = "", wants_pair: Bool = false }
+// An outbox has each message once, in order, with how many times it's to be sent. So it needs no
+// limit of its own. It can hold only one reply, since the next request isn't read until that's
+// taken, one notice for each of the station's panes and pairs, and a READY. Only SUSPECT repeats.
+data Session { serial: Int, outbox: Map<Text, Int> = Map(), wants_pair: Bool = false }
 
 pub type Sessions { by_station: Map<Station, Session> = Map(), last_serial: Int = 0 }
 
@@ -40,18 +42,34 @@ pub fn Sessions.tell(edit self, station: Station, message: Str) {
 }
 
 fn Session.tell(edit self, message: Str) {
-  @outbox.add("{message}\n")
+  @outbox.increment(message)
   output_added.derive(@serial).wake_all()
 }
 
 pub fn Sessions.has_news(self, id: SessionId) -> Bool {
-  not @is_open(id) or @by_station[id.station].outbox != ""
+  not @is_open(id) or not @by_station[id.station].outbox.is_empty()
 }
 
 // Returns none if the session has been replaced.
 pub fn Sessions.take_output(edit self, id: SessionId) -> Text? {
   if not @is_open(id) { return none }
-  replace(edit @by_station[id.station].outbox, "")
+  @by_station[id.station].take_batch()
+}
+
+// A batch has every message at least once, so a flood of one warning holds up nothing else.
+fn Session.take_batch(edit self) -> Text {
+  var batch = ""
+  for message, times in replace(edit @outbox, Map()) {
+    for left in reverse 0..times {
+      batch.add("{message}\n")
+      if left > 0 and batch.size >= max_repeat_bytes {
+        @outbox[message] = left
+        break
+      }
+    }
+  }
+
+  batch
 }
 
 // ## Sealers that found no pair
