@@ -122,13 +122,15 @@ those of the rules in NOTES.md.
 | 3 | No pane is in two pairs. A pair keeps its panes, and its number is never used again. |
 | 3 | A sealer gets a pair only by claiming it, and no change moves it from there to another sealer. |
 | 3 | While the server knows the dwell of a pane that a sealer has, in a pair, set aside or off the line, no one else gets it until it's released. Only that sealer can release it, it always can, and that frees no other glass. |
-| 3 | Only a confirmation seals a pane. It then stays sealed, and in no other pair, until its dwell ends. |
+| 3, 8 | Only a confirmation seals a pane. It then stays sealed, and in no other pair, until its dwell ends. |
 | 4 | When time moves on, exactly the panes whose dwell is over leave, and exactly their pairs are canceled, claimed or not. |
 | 4 | A pair is made or newly handed out only if both panes have more than the sealing time left. |
 | 4, 6 | A confirmation from the sealer that holds a pair is always accepted, and both panes are then still clean. No other is accepted, except a repeat of one. |
 | 5 | A pane never gains time while the server knows its dwell, on the line or off it. The dwell is forgotten only when it's over or the pane is pulled. A new pane that's refused is remembered if there's room. |
+| 5 | A report leaves an unsealed pane no more time than the dwell less the age that it gives. Only a report puts a pane on the line. |
 | 6 | A clean, unsealed pane that fits is taken in if there's room, and reporting it the same way again leaves it where it is. A sealer is turned away only if no unclaimed pair leaves time to seal. |
 | 6 | A report or a pull leaves every other pane on the line with its deadline, and cancels no other pair. New orders do the same for all the panes that still fit. Claiming, sealing and releasing take no pane off, and change no deadline. |
+| 7, 8 | A report of a sealed pane is refused, and changes nothing on the line. If it differs from what was sealed, the refusal names the unit, and there's one notice, for the sealer that confirmed it. If it agrees, there's none. |
 
 These hold for the code that runs requests (src/hub.stet):
 - Orders that are handed to it become the line's orders.
@@ -137,18 +139,26 @@ These hold for the code that runs requests (src/hub.stet):
   and in the name of the station that sent it. So a connection that comes or goes makes none.
 - Only washers report, and only sealers claim, confirm and release. A request counts as done only if
   the line accepted it.
+- If a washer contradicts a sealed pane before its dwell ends, `ERR sealed suspect=N` is put in its
+  outbox, and `SUSPECT pair=N pane=P` in that of the unit's sealer, if that's connected.
+
+A `WASHED` is read only if it ends in `age=` and a number, which is then its age (src/protocol.stet).
+A request is run only as it was read (src/talk.stet).
 
 No index or sum in src/ can crash the server, short of a 64-bit counter running out.
 
-**Where the proofs stop.** They're about panes as the stations name and describe them, and about
-one run of the server. Once a pane's dwell is forgotten, as listed under "Reporting a pane again",
-a report of that name is a new pane, even if the old one was sealed or a sealer had it.
+**Where the proofs stop.** They're about panes as the stations name and describe them, with the
+ages that they give, and about one run of the server. Once a pane's dwell is forgotten, as listed
+under "Reporting a pane again", a report of that name is a new pane, even if the old one was sealed
+or a sealer had it.
 
-**The rest is only tested:** reading the options, the orders and the requests; the values of the
-limits on panes and connections; that replies, with their reasons, are worded rightly and reach the
-station; that a repeated confirmation is accepted; that panes which can be paired are, and which go
-first; the notices and their timing; and reconnecting, with what `HELLO` says. The line is also
-compared with a plain model, and test/run.stet runs the built server with a full line.
+**The rest is only tested:** reading the options, the orders and the rest of a request; the values
+of the limits on panes and connections; that the other replies, with their reasons, are worded
+rightly; that all that's in an outbox reaches the station, as often as it was put there; that a
+repeated confirmation is accepted; that panes which can be paired are, and which go first; that no
+other station gets a `SUSPECT`; the other notices and their timing; and reconnecting, with what
+`HELLO` says. The line is also compared with a plain model, and test/run.stet runs the built server
+with a full line, and with a flood of warnings for a sealer that isn't reading.
 
 ## The code
 In src/, **glass** has the vocabulary, **orders** the plant's specifications, and **line** the rules.

@@ -72,7 +72,11 @@ pub fn Hub.set_orders(edit self, take orders: Orders) {
 
 // Tells the stations what a change to the line means for them.
 fn Hub.publish(edit self, notices: [Notice]) {
-  for notice in notices {
+  claim every notice in notices { @has_published(notice) }
+
+  for at, notice in notices {
+    invariant every earlier in notices[..at] { @has_published(earlier) }
+
     (station, message) = protocol.address(notice)
     @sessions.tell(station, message)
   }
@@ -80,6 +84,11 @@ fn Hub.publish(edit self, notices: [Notice]) {
   if @sessions.anyone_wants_pair() and @line.most_urgent_pair() is not none {
     @sessions.announce_pair()
   }
+}
+
+spec fn Hub.has_published(self, notice: Notice) -> Bool {
+  (station, message) = protocol.address(notice)
+  @sessions.has_told(station, message)
 }
 
 // ## Connections
@@ -121,6 +130,18 @@ pub fn Hub.respond(edit self, id: SessionId, request: Request) {
 
   claim before Line.release(_, pair, name) {
     request == :release(pair) and id.station == Station { role: :sealer, name }
+  }
+
+  // If a washer contradicts a sealed pane, both it and the unit's sealer are told which unit.
+  claim if request is :washed(label, glass, _)
+      and id.station.role is :washer
+      and (old @sessions).is_open(id)
+      and (old @line).panes.get(label) is some(pane)
+      and pane.place is :sealed(pair, name)
+      and pane.glass != glass
+      and @line.now < pane.clean_until {
+    @sessions.has_told(id.station, "ERR sealed suspect={pair}")
+      and @sessions.has_told(Station { role: :sealer, name }, "SUSPECT pair={pair} pane={label}")
   }
 
   if not @sessions.is_open(id) { return }

@@ -36,8 +36,23 @@ pub fn Sessions.close(edit self, id: SessionId) {
   if @is_open(id) { @by_station.swap_remove(id.station) }
 }
 
+// Whether the message is in the station's outbox, or else the station isn't connected.
+pub spec fn Sessions.has_told(self, station: Station, message: Str) -> Bool {
+  @by_station.get(station) is not some(session) or session.outbox.has(message)
+}
+
+// Whether all that `before` had to send is still here.
+pub spec fn Sessions.keeps_output(self, before: Sessions) -> Bool {
+  every station, session in @by_station {
+    before.by_station.get(station) is some(earlier)
+      and every message, _ in earlier.outbox { session.outbox.has(message) }
+  }
+}
+
 // Does nothing if the station isn't connected.
 pub fn Sessions.tell(edit self, station: Station, message: Str) {
+  claim @has_told(station, message) and @keeps_output(old self)
+
   if edit @by_station.get(station) is some(session) { session.tell(message) }
 }
 
@@ -81,6 +96,8 @@ pub fn Sessions.set_wants_pair(edit self, station: Station, wants_pair: Bool) {
 pub fn Sessions.anyone_wants_pair(self) -> Bool { @by_station.any((_, each) => each.wants_pair) }
 
 pub fn Sessions.announce_pair(edit self) {
+  claim @keeps_output(old self)
+
   for _, edit session in @by_station {
     if replace(edit session.wants_pair, false) { session.tell(protocol.ready_notice) }
   }
