@@ -34,8 +34,8 @@
 - Sizes have to match exactly, so 800x1200 isn't 1200x800. Names and words are case-sensitive.
 - A pane that's off the line gets `unknown-pane` from `PANE`, and no notice when its dwell ends,
   even while that dwell is remembered.
-- A report that contradicts an earlier one removes the earlier pane and cancels its pair, even if
-  the new report is itself refused. One that agrees leaves the notices going to the first washer.
+- A report that contradicts an unsealed pane removes it and cancels its pair, even if the new report
+  is itself refused. One that agrees leaves the notices going to the first washer.
 - A pane that has expired or been pulled belongs to no sealer. If it's reported again, it waits like
   any other, even if the sealer that had it hasn't sent `RELEASE`.
 - A sealer that has fallen behind still gets every `SUSPECT`, but repeats of one may come out of
