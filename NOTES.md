@@ -1,11 +1,7 @@
 # Notes
 
 ## Open questions about the spec
-- **Does an order have a quantity?** The spec names none, so the server pairs an order's panes for
-  as long as the plant lists the order.
-- **Must anything outlast a restart?** The spec doesn't say so. The server forgets its panes and
-  pairs, and reads the orders afresh. A report's age still limits a pane's time, but the server no
-  longer knows which panes were sealed or with a sealer. The alternative is to save to disk.
+None.
 
 ## Rules that must always hold
 1. A pane whose coating faces the wrong way for its order is never paired, and its washer is told
@@ -25,6 +21,11 @@
    and that unit's sealer is always warned if it's connected.
 8. No report unseals a unit, or frees its glass for another pair. A pane is known to be sealed until
    its dwell ends.
+9. No pair is made or newly handed out that takes a row's sealed and paired counts together past its
+   quantity.
+10. Each confirmed unit counts exactly once, until it's scrapped. With `--data`, no `SEALED` or
+    `SCRAP` that got `OK` is lost, however the server stops.
+11. With `--data`, no two pairs that stations hear of ever share a number.
 
 ## Other rules
 - A dwell is over at the very instant that it ends. It's measured on the steady clock, so setting
@@ -42,9 +43,12 @@
   order with its other messages.
 - A sealed pane's name is forgotten when its dwell ends, and can then be used again.
 - The last 10,000 claimed pairs to end are remembered. `SEALED` for an older one gets `not-held`.
-- A pair with too little time left to be handed out keeps its panes until it expires.
+  Canceled pairs aren't saved, so a restart forgets those, and remembers the last 10,000 sealed.
+- A scrapped unit keeps its place among the last 100,000 sealed. After that, a repeated `SCRAP` gets
+  `not-sealed`.
+- A quantity is written in digits alone, so `+5`, `5.0` and `1,000` are malformed.
 - Panes of the same age go in order of name, and pairs with the same deadline in order of number.
-- Pairs are numbered from 1 at each start.
+- Pairs are numbered from 1 in a new `--data` folder, and at each start without one.
 - A second connection with the same kind and name takes over, and the first gets `BYE replaced`.
 - The other reasons for `BYE` are `say-hello`, `unknown-command` (a blank line too), `line-too-long`
   (over 512 bytes), `idle` (a minute of silence before `HELLO`, or within a line), `full` (1,000
