@@ -7,7 +7,15 @@ import ./glass { Coating, Dimensions, Glass, Name, Window }
 // The coating that each of a window's panes has to have.
 pub data Coatings { outer: Coating, inner: Coating }
 
-pub type Orders { pub readonly windows: Map<Window, Coatings> = Map(), names: Set<Name> = Set() }
+// How many units of a window are wanted.
+pub type Quantity = Int where 0 <= it <= 1_000_000
+
+pub type Orders {
+  pub readonly windows: Map<Window, Coatings> = Map(),
+  // Only rows with one, in the file's order.
+  pub readonly quantities: Map<Window, Quantity> = Map(),
+  names: Set<Name> = Set(),
+}
   claim every window, _ in @windows { @names.has(window.order) }
   claim every name in @names {
     any window, _ in @windows { window.order == name }
@@ -15,8 +23,9 @@ pub type Orders { pub readonly windows: Map<Window, Coatings> = Map(), names: Se
 
 pub fn Orders.new() -> Orders { Orders {} }
 
-pub fn Orders.add(edit self, window: Window, coatings: Coatings) {
+pub fn Orders.add(edit self, window: Window, coatings: Coatings, quantity: Quantity? = none) {
   @windows[window] = coatings
+  if quantity is some(wanted) { @quantities[window] = wanted }
   @names.add(window.order)
 }
 
@@ -59,7 +68,7 @@ pub fn Orders.misfit(self, pane: Glass) -> Misfit? {
 
 // ## The orders file
 
-data Row { order: Name, size: Text, outer: Coating, inner: Coating }
+data Row { order: Name, size: Text, outer: Coating, inner: Coating, quantity: Text? }
 Row is csv.Csv
 
 pub fn load(file: Path) -> Orders {
@@ -67,9 +76,8 @@ pub fn load(file: Path) -> Orders {
 }
 
 pub fn parse(text: Str) -> Orders fails settings.Invalid {
-  rows = csv.decode<Row>(text, ',', csv.RecordOptions { trim_cells: true }) catch e {
-    fail settings.invalid("--orders", "{e}")
-  }
+  options = csv.RecordOptions { allow_missing: ["quantity"], trim_cells: true }
+  rows = csv.decode<Row>(text, ',', options) catch e { fail settings.invalid("--orders", "{e}") }
 
   var orders = Orders()
   for row in rows {
@@ -82,8 +90,17 @@ pub fn parse(text: Str) -> Orders fails settings.Invalid {
       fail settings.invalid("--orders", "order {row.order} lists {row.size} twice")
     }
 
-    orders.add(window, Coatings { outer: row.outer, inner: row.inner })
+    quantity = row.quantity.map(cell => parse_quantity(cell))
+    orders.add(window, Coatings { outer: row.outer, inner: row.inner }, quantity)
   }
 
   orders
+}
+
+fn parse_quantity(cell: Str) -> Quantity fails settings.Invalid {
+  if cell.parse_digits(10) is some(number) and Quantity.of(number) is some(quantity) {
+    return quantity
+  }
+
+  fail settings.invalid("--orders", "{cell} isn't a quantity from 0 to 1000000")
 }

@@ -48,3 +48,35 @@ test "a file with any bad row is refused" {
   )
   expect parse("{header}A,900x600,gap,gap\n{row}\n") fails _
 }
+
+const counted_header = "order,size,outer,inner,quantity\n"
+
+test "a row's quantity is read as it was written" (quantity: Quantity) {
+  expect parse("{counted_header}A,9x6,gap,gap, {quantity}\n").quantities.values() == [quantity]
+}
+
+test "a quantity that's blank or absent sets no limit" {
+  orders = parse(
+    each(
+      "{header}A,9x6,gap,gap\n",
+      "{counted_header}A,9x6,gap,gap,\n",
+      "{counted_header}A,9x6,gap,gap,  \r\n",
+      "{counted_header}A,9x6,gap,gap,\"\"\n",
+    )
+  )
+  expect orders.windows.size == 1 and orders.quantities.is_empty()
+}
+
+test "quantities go from 0 to 1,000,000, and keep the file's order" {
+  orders = parse("{counted_header}B,9x6,gap,gap,1000000\nC,9x6,gap,gap,\nA,9x6,gap,gap,0\n")
+  expect orders.quantities.map((window, quantity) => "{window.order}={quantity}")
+    == ["B=1000000", "A=0"]
+}
+
+test "any other quantity makes the file malformed" {
+  cell = each("-1", "2.5", "1000001", "5.0", "+5", "1e3", "1 0", "1,000", "all", "9".repeat(20))
+  expect parse("{counted_header}A,9x6,gap,gap,{cell}\n") fails _
+}
+
+// Taken as blank, this would lift the row's limit.
+expect parse("{counted_header}A,9x6,gap,gap\n") fails _
