@@ -1,7 +1,9 @@
 // The panes and pairs on the line, and the rules for changing them. Nothing here waits or reads a
 // clock, and other modules can't write a Line's fields.
 import ./glass { Glass, Name, Side, Window }
+import ./ledger { Ledger }
 import ./orders { Misfit, Orders }
+import ./tally { Tally }
 
 pub data Settings {
   dwell: Duration,           // How long washed glass stays clean.
@@ -24,7 +26,7 @@ pub type Age = Duration where it >= 0s  // How long ago a pane was washed.
 pub data Pane { glass: Glass, washer: Name, clean_until: MonotonicTime, place: Place = :waiting }
 
 // `outer` and `inner` are the panes' labels, and `sealer` is the station that has claimed the pair.
-pub data Pair { outer: Name, inner: Name, sealer: Name? = none }
+pub data Pair { window: Window, outer: Name, inner: Name, sealer: Name? = none }
 
 // The sealer that has a pane, and the pair that it was given it in.
 pub data Holder { pair: PairId, sealer: Name }
@@ -70,6 +72,8 @@ pub type Line {
   pub readonly panes: Map<Name, Pane> = Map(),
   pub readonly pairs: Map<PairId, Pair> = Map(),
   pub readonly off_line: Map<Name, OffLinePane> = Map(),
+  pub readonly ledger: Ledger = Ledger(),
+  paired: Tally = Tally(),  // How many of `pairs` are for each window.
   last_pair_id: PairId = 0,
   endings: Deque<Ending> = Deque(),
 }
@@ -118,13 +122,15 @@ pub type Line {
       and @panes.get(pair.inner) is some(inner)
       and outer.glass.side is :outer
       and inner.glass.side is :inner
-      and outer.glass.window == inner.glass.window
+      and outer.glass.window == pair.window
+      and inner.glass.window == pair.window
       and outer.place == :paired(id)
       and inner.place == :paired(id)
   }
   claim every label, pane in @panes {
     if pane.place is :paired(id) { @pairs.get(id) is some(pair) and pair.has(label) }
   }
+  claim every window: Window { @paired.count(window) == @pair_count(window) }
   claim every id, _ in @pairs { id <= @last_pair_id }
   claim every _, pane in @panes {
     if pane.place is :set_aside(id, _) { id <= @last_pair_id and not @pairs.has(id) }
@@ -294,6 +300,10 @@ spec fn Line.records_no_seal(self, before: Line) -> Bool {
   every ending in @endings {
     ending.outcome is not :sealed or before.endings.items().has(ending)
   }
+}
+
+spec fn Line.pair_count(self, window: Window) -> Int {
+  @pairs.values().count(pair => pair.window == window)
 }
 
 fn Pair.has(self, label: Name) -> Bool { @outer == label or @inner == label }
@@ -471,7 +481,8 @@ fn Line.pair_up(edit self, window: Window) {
   @last_pair_id += 1
   @panes[outer].place = :paired(@last_pair_id)
   @panes[inner].place = :paired(@last_pair_id)
-  @pairs[@last_pair_id] = Pair { outer, inner }
+  @pairs[@last_pair_id] = Pair { window, outer, inner }
+  @paired.increment(window)
 }
 
 fn Pane.waits_for(self, window: Window, side: Side) -> Bool {
@@ -678,6 +689,8 @@ pub fn Line.seal(edit self, id: PairId, sealer: Name) fails Refusal {
 
   if pair.sealer != sealer { fail Refusal.not_held }
   @pairs.swap_remove(id)
+  @paired.decrement(pair.window)
+  @ledger.record(pair.window)
   @panes[pair.outer].place = :sealed(id, sealer)
   @panes[pair.inner].place = :sealed(id, sealer)
   @remember(Ending { pair: id, sealer, outcome: :sealed })
@@ -749,6 +762,16 @@ fn Line.outcome(self, id: PairId, sealer: Name) -> Outcome? {
 fn Line.remember(edit self, ending: Ending) {
   @endings.push_back(ending)
   if @endings.size > @settings.max_endings { _ = @endings.pop_front() }
+}
+
+// ## Quantities
+
+// How far a row of the orders has got.
+pub data Progress { window: Window, sealed: Int, paired: Int }
+
+pub fn Line.progress(self, window: Window) -> Progress fails Refusal {
+  if not @orders.windows.has(window) { fail Refusal.misfit(@orders.why_unlisted(window)) }
+  Progress { window, sealed: @ledger.sealed.count(window), paired: @paired.count(window) }
 }
 
 // ## Leaving the line
@@ -925,6 +948,7 @@ fn Line.take_off(edit self, label: Name, reason: Reason, edit notices: List<Noti
   :paired(id) = pane.place else return none
   pair = copy @pairs[id]
   @pairs.swap_remove(id)
+  @paired.decrement(pair.window)
   partner = if pair.outer == label { pair.inner } else { pair.outer }
   sealer = pair.sealer else {
     @panes[partner].place = :waiting

@@ -41,7 +41,7 @@ test "the partner from an unclaimed pair is paired again at once, and keeps its 
   line.wash_at(20s, "o2", outer)
   line.advance_to(60s)
   expect line.pairs.entry_list().map(entry => entry.key) == [2]
-  expect line.pairs[2] == Pair { outer: "o2", inner: "i" }
+  expect line.pairs[2] == Pair { window, outer: "o2", inner: "i" }
   expect line.deadline(line.pairs[2]) == at(70s)
 }
 
@@ -58,7 +58,7 @@ test "when several pairs are canceled at once, the oldest panes are paired first
   }
 
   line.advance_to(10s)
-  expect line.pairs.values() == [Pair { outer: "oldest", inner: "i2" }]
+  expect line.pairs.values() == [Pair { window, outer: "oldest", inner: "i2" }]
 }
 
 test "glass that there's no time to seal is neither paired nor handed out" {

@@ -673,3 +673,35 @@ test "an orders file that isn't UTF-8 is malformed, and one that's missing isn't
     expect scenarios.run_command(command).exit_code == 2
   })
 }
+
+// ## Quantities
+
+test "any station can ask what a row has sealed and paired" {
+  with_server(() => {
+    for n in 1..=3 { wash_pair("o{n}", "i{n}") }
+    expect ask("s", "CLAIM").starts_with("OK claimed pair=1 ")
+    expect send("w", "ORDER A 900x600") == "OK order=A size=900x600 sealed=0 paired=3"
+    for _ in 0..2 { expect send("s", "SEALED 1") == "OK sealed pair=1" }
+    expect send("s", "ORDER A 900x600") == "OK order=A size=900x600 sealed=1 paired=2"
+    expect send("s", "ORDER B 900x600") == "OK order=B size=900x600 sealed=0 paired=0"
+    expect send("s", "ORDER C 900x600") == "ERR unknown-order"
+    expect send("s", "ORDER A 600x900") == "ERR wrong-size"
+    expect send("s", "ORDER A") == "ERR bad-request ORDER order WIDTHxHEIGHT"
+  })
+}
+
+test "a sealed count outlasts its panes, and its row changing or leaving the file" {
+  with_server(() => {
+    wash_pair("o", "i")
+    expect ask("s", "CLAIM").starts_with("OK claimed pair=1 ")
+    expect send("s", "SEALED 1") == "OK sealed pair=1"
+    wait(2m)
+    scenarios.reload_config([("orders.csv", "order,size,outer,inner\n")])
+    expect send("w", "ORDER A 900x600") == "ERR unknown-order"
+    scenarios.reload_config([
+      ("orders.csv", "order,size,outer,inner\nA,900x600,away,gap\nA,500x500,gap,uncoated\n"),
+    ])
+    expect send("w", "ORDER A 900x600") == "OK order=A size=900x600 sealed=1 paired=0"
+    expect send("w", "ORDER A 500x500") == "OK order=A size=500x500 sealed=0 paired=0"
+  })
+}

@@ -26,12 +26,14 @@ data ModelPane {
   is_sealed: Bool = false,
 }
 
+data ModelUnit { id: Int, sealer: Name, order: Name }
+
 type Model {
   now: Int = 0,
   outer_coating_of_a: Coating = :gap,  // Every other pane has to face the gap.
   panes: List<ModelPane> = [],
-  off_line: List<ModelPane> = [],  // The panes that aren't here, but are remembered.
-  sealed: List<(Name, Int)> = [],
+  off_line: List<ModelPane> = [],            // The panes that aren't here, but are remembered.
+  units: List<ModelUnit> = [],               // Every unit that was ever sealed, oldest first.
   canceled: Map<(Name, Int), Text> = Map(),  // Which pane ended each canceled claim, and why.
   notices: List<Text> = [],
 }
@@ -41,6 +43,12 @@ fn Model.wanted(self, order: Name, side: Side) -> Coating {
 }
 
 fn Model.find(self, label: Name) -> ModelPane? { @panes.first_where(pane => pane.label == label) }
+
+fn Model.sealed_count(self, order: Name) -> Int { @units.count(unit => unit.order == order) }
+
+fn Model.paired_count(self, order: Name) -> Int {
+  @panes.count(pane => pane.order == order and pane.partner is not none and not pane.is_sealed) / 2
+}
 
 fn Model.remove_where(edit self, reason: Str, is_leaving: fn(ModelPane) -> Bool) {
   leaving = @panes.filter(is_leaving).sorted_by(pane => (pane.ends, pane.label))
@@ -236,15 +244,17 @@ fn Both.pick_claim(self) -> (Name, Int) {
 fn Both.seal(edit self) {
   (sealer, id) = @pick_claim()
   for edit pane in @model.panes {
-    if pane.holder == (sealer, id) and pane.partner is not none {
+    if pane.holder == (sealer, id) and pane.partner is not none and not pane.is_sealed {
       pane.is_sealed = true
-      @model.sealed.push((sealer, id))
+      if pane.side is :outer {
+        @model.units.push(ModelUnit { id, sealer, order: pane.order })
+      }
     }
   }
 
   refusal = @model.canceled.get((sealer, id)) else "not_held"
-  expect answer(() => @line.seal(id, sealer))
-    == if @model.sealed.has((sealer, id)) { "ok" } else { refusal }
+  is_confirmed = @model.units.any(unit => unit.id == id and unit.sealer == sealer)
+  expect answer(() => @line.seal(id, sealer)) == if is_confirmed { "ok" } else { refusal }
 }
 
 fn Both.release(edit self) {
@@ -323,6 +333,12 @@ fn Both.compare(edit self) {
         expect pair.sealer == expected.holder?.0
       }
     }
+  }
+
+  for order in order_names {
+    progress = @line.progress(window_of(order))
+    expect progress.sealed == @model.sealed_count(order)
+    expect progress.paired == @model.paired_count(order)
   }
 
   told = replace(edit @notices, []).map(notice => match notice {

@@ -54,16 +54,18 @@ pub fn Orders.misfit(self, pane: Glass) -> Misfit? {
   claim (result is some(:unknown_order))
     == every window, _ in @windows { window.order != pane.window.order }
 
-  coatings = @windows.get(pane.window) else {
-    return if @names.has(pane.window.order) { :wrong_size } else { :unknown_order }
-  }
-
+  coatings = @windows.get(pane.window) else return @why_unlisted(pane.window)
   wanted = match pane.side {
     :outer => coatings.outer
     :inner => coatings.inner
   }
 
   if pane.coating == wanted { none } else { :wrong_coating(wanted, pane.coating) }
+}
+
+// The reason to give for a window that has no row.
+pub fn Orders.why_unlisted(self, window: Window) -> Misfit {
+  if @names.has(window.order) { :wrong_size } else { :unknown_order }
 }
 
 // ## The orders file

@@ -1,6 +1,6 @@
 // Reads requests from lines, and words the answers. README.md describes the protocol.
 import ./glass { Coating, Dimensions, Glass, Name, Side, Window }
-import ./line { Age, Cancellation, Line, Notice, PairId, Refusal }
+import ./line { Age, Cancellation, Line, Notice, PairId, Progress, Refusal }
 import ./orders { Misfit }
 
 pub type Role = washer | sealer
@@ -14,6 +14,7 @@ pub type Request =
   | claim_pair
   | sealed(PairId)
   | release(PairId)
+  | order(Window)
 
 pub type BadLine = unknown_command | bad_request(usage: Text)
 
@@ -24,6 +25,7 @@ table Verb   | word: Str | arguments: Str {
   claim_pair | "CLAIM"   | ""
   sealed     | "SEALED"  | " pair"
   release    | "RELEASE" | " pair"
+  order      | "ORDER"   | " order WIDTHxHEIGHT"
 }
 
 // Reads a connection's first line.
@@ -53,7 +55,7 @@ fn parse_arguments(verb: Verb, arguments: [Str]) -> Request? {
     :washed => {
       [label, order, size, side, coating, age] = arguments else return none
       glass = Glass {
-        window: Window { order: try Name.of(order), size: try Dimensions.parse(size) },
+        window: try parse_window(order, size),
         side: try Side.from_name(side),
         coating: try Coating.from_name(coating),
       }
@@ -65,7 +67,12 @@ fn parse_arguments(verb: Verb, arguments: [Str]) -> Request? {
     :claim_pair => if arguments.is_empty() { :claim_pair } else { none }
     :sealed => :sealed(try only_word(arguments)?.parse_digits(10))
     :release => :release(try only_word(arguments)?.parse_digits(10))
+    :order => if arguments is [order, size] { :order(try parse_window(order, size)) } else { none }
   }
+}
+
+fn parse_window(order: Str, size: Str) -> Window? {
+  Window { order: try Name.of(order), size: try Dimensions.parse(size) }
 }
 
 fn parse_age(word: Str) -> Age? {
@@ -106,10 +113,15 @@ pub fn claim_reply(line: Line, id: PairId) -> Text {
   require line.pairs.has(id)
 
   pair = line.pairs[id]
-  window = line.panes[pair.outer].glass.window
-  "OK claimed pair={id} order={window.order} size={window.size.text()} "
+  "OK claimed pair={id} {window_text(pair.window)} "
     + "outer={pair.outer} inner={pair.inner} ms={(line.deadline(pair) - line.now).ms()}"
 }
+
+pub fn progress_reply(progress: Progress) -> Text {
+  "OK {window_text(progress.window)} sealed={progress.sealed} paired={progress.paired}"
+}
+
+fn window_text(window: Window) -> Text { "order={window.order} size={window.size.text()}" }
 
 pub fn refusal_reply(refusal: Refusal) -> Text {
   match refusal {

@@ -8,11 +8,12 @@ test "a report is read just as it was written" (label: Name, pane: Glass, age_ms
   expect parse(text) fails :bad_request(_)
 }
 
-test "the other requests are too" (label: Name, id: u32) {
+test "the other requests are too" (label: Name, id: u32, window: Window) {
   expect parse("PANE {label}") == :pane(label)
   expect parse("PULL {label}") == :pull(label)
   expect parse("SEALED {id}") == :sealed(id)
   expect parse("RELEASE {id}") == :release(id)
+  expect parse("ORDER {window.order} {window.size.width}x{window.size.height}") == :order(window)
 }
 
 test "a request with a doubtful word is refused, and not guessed at" {
@@ -33,6 +34,8 @@ test "a request with a doubtful word is refused, and not guessed at" {
     "SEALED 1 2",
     "SEALED 18446744073709551617",
     "RELEASE -1",
+    "ORDER A 900",
+    "ORDER A 900x600 outer",
   )
   expect parse(text) fails :bad_request(_)
 }
