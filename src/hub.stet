@@ -14,7 +14,7 @@ pub shared port Shared = Hub {
   has_news,
   take_output,
   catch_up,
-  next_expiry,
+  next_due,
   set_orders,
 }
 
@@ -38,17 +38,17 @@ pub type Hub { line: Line, sessions: Sessions = Sessions() }
 
 pub fn Hub.new(take line: Line) -> Hub { Hub { line } }
 
-// Tells the stations as soon as a dwell runs out, until it's canceled. Safety doesn't depend on it,
-// since each request catches up by itself.
+// Acts as soon as a dwell runs out or a pair is late, until it's canceled. Safety doesn't depend on
+// it, since each request catches up by itself.
 pub fn watch_dwells() {
   while not tasks.is_canceled() {
     Shared.catch_up()
-    due = Shared.next_expiry()
-    _ = pane_reported.wait_until(due - Clock.monotonic(), () => Shared.next_expiry() < due)
+    due = Shared.next_due()
+    _ = pane_reported.wait_until(due - Clock.monotonic(), () => Shared.next_due() < due)
   }
 }
 
-pub fn Hub.next_expiry(self) -> MonotonicTime { @line.next_expiry() }
+pub fn Hub.next_due(self) -> MonotonicTime { @line.next_due() }
 
 pub fn Hub.catch_up(edit self) {
   claim after Clock.monotonic() returned now { @line.now >= now }

@@ -403,6 +403,7 @@ pub fn Line.report(
 
     if known.glass == glass and clean_until > @now {
       @panes[label].clean_until = clean_until
+      if @undo_if_late(label) is some(window) { @pair_up(window) }
       return
     }
 
@@ -717,6 +718,7 @@ pub fn Line.release(edit self, id: PairId, sealer: Name) fails Refusal {
   if edit @pairs.get(id) is some(pair) {
     if pair.sealer != sealer { fail Refusal.not_held }
     pair.sealer = none
+    if not @leaves_time_to_seal(@deadline(@pairs[id])) { @pair_up(@undo(id)) }
     return
   }
 
@@ -764,6 +766,29 @@ fn Line.remember(edit self, ending: Ending) {
   if @endings.size > @settings.max_endings { _ = @endings.pop_front() }
 }
 
+// ## Undoing pairs
+
+// Has an unclaimed pair's panes wait again, and returns their window. No station is told.
+fn Line.undo(edit self, id: PairId) -> Window {
+  require @pairs.has(id)
+
+  pair = copy @pairs[id]
+  @pairs.swap_remove(id)
+  @paired.decrement(pair.window)
+  @panes[pair.outer].place = :waiting
+  @panes[pair.inner].place = :waiting
+  pair.window
+}
+
+// Undoes the pane's pair if it's unclaimed and there's no time left to seal this pane. Such a pair
+// would waste its other pane. Returns the window if it was undone.
+fn Line.undo_if_late(edit self, label: Name) -> Window? {
+  pane = try @panes.get(label)
+  :paired(id) = pane.place else return none
+  if @leaves_time_to_seal(pane.clean_until) or @pairs[id].sealer is not none { return none }
+  @undo(id)
+}
+
 // ## Quantities
 
 // How far a row of the orders has got.
@@ -804,19 +829,27 @@ fn Line.withdraw(edit self, label: Name, reason: Reason, edit notices: List<Noti
   if @take_off(label, reason, edit notices) is some(window) { @pair_up(window) }
 }
 
-// When `advance` will next have a pane to take off.
-pub fn Line.next_expiry(self) -> MonotonicTime {
+// When `advance` may next have a pane to take off, or a pair to undo. It allows for any waiting
+// pane being paired by then, so only a report can bring it forward.
+pub fn Line.next_due(self) -> MonotonicTime {
   claim every _, pane in @panes { result <= pane.clean_until }
-  claim result == MonotonicTime.distant_future()
-    or any _, pane in @panes { result == pane.clean_until }
+  claim result == MonotonicTime.distant_future() or any _, pane in @panes { result == @due(pane) }
 
   var next = MonotonicTime.distant_future()
-  for _, pane in @panes { next = min(next, pane.clean_until) }
+  for _, pane in @panes { next = min(next, @due(pane)) }
   next
 }
 
-// Moves time forward, and takes off the panes whose dwell has run out. Sealed panes are remembered
-// for as long as the others, and then forgotten.
+fn Line.due(self, pane: Pane) -> MonotonicTime {
+  if pane.place is :sealed(_, _) or not @leaves_time_to_seal(pane.clean_until) {
+    pane.clean_until
+  } else {
+    pane.clean_until - @settings.seal_time
+  }
+}
+
+// Moves time forward, takes off the panes whose dwell has run out, and undoes the pairs that are
+// now late. Sealed panes are remembered for as long as the others, and then forgotten.
 pub fn Line.advance(edit self, now: MonotonicTime, edit notices: List<Notice>) {
   claim @now == max(old @now, now)
 
@@ -845,6 +878,12 @@ pub fn Line.advance(edit self, now: MonotonicTime, edit notices: List<Notice>) {
 
   @off_line.retain((_, pane) => now < pane.clean_until)
   @now = max(@now, now)
+  late =
+    @oldest_first(pane => pane.place is :paired(_) and not @leaves_time_to_seal(pane.clean_until))
+  for label in late {
+    if @undo_if_late(label) is some(window) { freed.push(window) }
+  }
+
   @pair_again(freed)
 }
 

@@ -180,3 +180,33 @@ test "a partner that's set aside isn't freed by being reported as another pane" 
   line.release(1, "s")
   expect line.claim_pair("t") == 2
 }
+
+test "an unclaimed pair is undone at the instant that only the sealing time is left" {
+  var line = new_line(Settings { dwell: 60s, seal_time: 10s }), notices = List<Notice>()
+  (first, second) = each((outer, inner), (inner, outer))
+  line.wash_at(0s, "old", first)
+  line.wash_at(20s, "partner", second)
+  line.wash_at(30s, "spare", first)
+  expect line.next_due() == at(50s)
+  line.advance_to(50s - 1us)
+  expect line.pairs.keys() == [1]
+
+  line.advance(at(50s), edit notices)
+  expect notices.is_empty()
+  expect line.pairs.keys() == [2]
+  expect line.panes["old"].place is :waiting and line.panes["old"].clean_until == at(60s)
+  expect line.deadline(line.pairs[2]) == at(80s)
+  expect line.next_due() == at(60s)
+}
+
+test "a claimed pair that's late stands until it's released, and is then undone" {
+  var line = new_line(Settings { dwell: 60s, seal_time: 10s })
+  line.wash_at(0s, "old", outer)
+  line.wash_at(20s, "partner", inner)
+  line.wash_at(30s, "spare", outer)
+  expect line.claim_pair("s") == 1
+  line.advance_to(55s)
+  expect line.pairs.keys() == [1]
+  line.release(1, "s")
+  expect line.pairs.values() == [Pair { window, outer: "spare", inner: "partner" }]
+}

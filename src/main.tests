@@ -404,6 +404,27 @@ test "--seal-time is just the time that glass needs more than" {
   })
 }
 
+// Pair 2 lasts for two seconds, in which nothing is sent and nothing expires.
+test "a late pair is undone without anyone asking" {
+  with_server(() => {
+    expect ask("w", "WASHED o1 A 900x600 outer gap age=50000") == "OK o1 waiting"
+    expect ask("v", "WASHED i A 900x600 inner uncoated age=0") == "OK i paired pair=1"
+    expect ask("w", "WASHED o2 A 900x600 outer gap age=48000") == "OK o2 waiting"
+    expect ask("w", "WASHED o3 A 900x600 outer gap age=0") == "OK o3 waiting"
+    wait(8s)
+    expect ask("s", "CLAIM") == "OK claimed pair=3 order=A size=900x600 outer=o3 inner=i"
+  })
+}
+
+test "a resent report that leaves no time to seal undoes its pair" {
+  with_server(() => {
+    wash_pair("o", "i")
+    expect ask("w", "WASHED o2 A 900x600 outer gap age=0") == "OK o2 waiting"
+    expect send("w", "WASHED o A 900x600 outer gap age=55000") == "OK o waiting ms=5000"
+    expect ask("v", "PANE i") == "OK i paired pair=2"
+  })
+}
+
 test "a resent report can shorten a dwell, but not restart it or make a second pane" {
   with_server(() => {
     wash_pair("o", "i")

@@ -68,7 +68,22 @@ fn Model.remove_where(edit self, reason: Str, is_leaving: fn(ModelPane) -> Bool)
   @pair_all()
 }
 
+fn Model.undo(edit self, outer: ModelPane) {
+  for edit pane in @panes {
+    if pane.label == outer.label or pane.label == outer.partner { pane.partner = none }
+  }
+}
+
+// The outer pane of each pair that no sealer has.
+fn Model.unclaimed(self) -> List<ModelPane> {
+  @panes.filter(pane => pane.side is :outer and pane.partner is not none and pane.holder is none)
+}
+
 fn Model.pair_all(edit self) {
+  for outer in @unclaimed() {
+    if @pair_ends(outer) is some(ends) and ends - @now <= seal_time { @undo(outer) }
+  }
+
   @panes.sort_by(pane => (pane.ends, pane.label))
   for order in order_names {
     free = @panes.filter(pane => {
@@ -115,6 +130,7 @@ fn Model.report(edit self, take reported: ModelPane) -> Text {
         if pane.label == known.label { pane.ends = reported.ends }
       }
 
+      @pair_all()
       return "ok"
     }
 
