@@ -74,7 +74,7 @@ pub type Line {
   pub readonly off_line: Map<Name, OffLinePane> = Map(),
   pub readonly ledger: Ledger = Ledger(),
   paired: Tally = Tally(),  // How many of `pairs` are for each window.
-  last_pair_id: PairId = 0,
+  pub readonly last_pair_id: PairId = 0,
   endings: Deque<Ending> = Deque(),
 }
   // **Coatings.** Every unsealed pane is one that its order calls for.
@@ -472,18 +472,45 @@ fn Line.keep_off_line(edit self, label: Name, take pane: OffLinePane) {
   if @now < pane.clean_until { @off_line[label] = pane }
 }
 
-// Makes one pair for a window, if panes are waiting for both sides. Call it whenever a pane starts
-// to wait.
+// Makes one pair for a window, if there's room and panes are waiting for both sides. Call it
+// whenever a pane starts to wait, or there's room for one more pair.
 fn Line.pair_up(edit self, window: Window) {
   claim @only_paired(old self)
 
+  if not @has_room(window) { return }
   outer = @oldest_waiting(window, :outer) else return
   inner = @oldest_waiting(window, :inner) else return
+  @make_pair(window, outer, inner)
+}
+
+fn Line.make_pair(edit self, window: Window, outer: Name, inner: Name) {
+  require @panes.has(outer) and @panes.has(inner)
+
   @last_pair_id += 1
   @panes[outer].place = :paired(@last_pair_id)
   @panes[inner].place = :paired(@last_pair_id)
   @pairs[@last_pair_id] = Pair { window, outer, inner }
   @paired.increment(window)
+}
+
+// Makes every pair that there's room for, oldest first. New orders can make room for thousands,
+// which would take seconds by `pair_up`.
+fn Line.pair_all(edit self) {
+  ready = @oldest_first(pane => pane.place is :waiting and @leaves_time_to_seal(pane.clean_until))
+  var outers = List<(Window, Name)>(), inners = Map<Window, Deque<Name>>()
+  for label in ready {
+    glass = @panes[label].glass
+    match glass.side {
+      :outer => outers.push((glass.window, label))
+      :inner => inners.get_or_insert(glass.window, Deque()).push_back(label)
+    }
+  }
+
+  for (window, outer) in outers {
+    if not @has_room(window) { continue }
+    edit partners = inners.get(window) else continue
+    @make_pair(window, outer, partners.pop_front() else continue)
+  }
 }
 
 fn Pane.waits_for(self, window: Window, side: Side) -> Bool {
@@ -718,7 +745,10 @@ pub fn Line.release(edit self, id: PairId, sealer: Name) fails Refusal {
   if edit @pairs.get(id) is some(pair) {
     if pair.sealer != sealer { fail Refusal.not_held }
     pair.sealer = none
-    if not @leaves_time_to_seal(@deadline(@pairs[id])) { @pair_up(@undo(id)) }
+    if not @leaves_time_to_seal(@deadline(@pairs[id])) or @is_over(@pairs[id].window) {
+      @pair_up(@undo(id))
+    }
+
     return
   }
 
@@ -789,7 +819,29 @@ fn Line.undo_if_late(edit self, label: Name) -> Window? {
   @undo(id)
 }
 
+// Undoes unclaimed pairs, highest number first, in each row that's over its quantity.
+fn Line.undo_excess(edit self) {
+  for id in reverse @pairs.keys().sorted() {
+    if @pairs.get(id) is some(pair) and pair.sealer is none and @is_over(pair.window) {
+      _ = @undo(id)
+    }
+  }
+}
+
 // ## Quantities
+
+fn Line.sealed_and_paired(self, window: Window) -> Int {
+  @ledger.sealed.count(window) + @paired.count(window)
+}
+
+fn Line.has_room(self, window: Window) -> Bool {
+  @orders.quantities.get(window) is not some(quantity) or @sealed_and_paired(window) < quantity
+}
+
+// Only a lowered quantity can make this true.
+fn Line.is_over(self, window: Window) -> Bool {
+  @orders.quantities.get(window) is some(quantity) and @sealed_and_paired(window) > quantity
+}
 
 // How far a row of the orders has got.
 pub data Progress { window: Window, sealed: Int, paired: Int }
@@ -887,7 +939,8 @@ pub fn Line.advance(edit self, now: MonotonicTime, edit notices: List<Notice>) {
   @pair_again(freed)
 }
 
-// Takes up the plant's new orders, and takes off the unsealed panes that no longer fit.
+// Takes up the plant's new orders. It takes off the unsealed panes that no longer fit, and undoes
+// or makes pairs to suit the new quantities.
 pub fn Line.set_orders(edit self, take orders: Orders, edit notices: List<Notice>) {
   claim @orders == old orders
   claim every label, pane in old @panes {
@@ -898,7 +951,6 @@ pub fn Line.set_orders(edit self, take orders: Orders, edit notices: List<Notice
     if @panes.has(pair.outer) and @panes.has(pair.inner) { @pairs.get(id) == pair }
   }
 
-  var freed = List<Window>()
   misfits =
     @oldest_first(pane => pane.place is not :sealed(_, _) and orders.misfit(pane.glass) is not none)
   for index, label in misfits {
@@ -906,24 +958,25 @@ pub fn Line.set_orders(edit self, take orders: Orders, edit notices: List<Notice
     invariant every each: Name { @dwell_end(each) == (old self).dwell_end(each) }
     invariant every each: Name { @holder(each) == (old self).holder(each) }
 
-    if @move_off_line(label, edit notices) is some(window) { freed.push(window) }
+    @move_off_line(label, edit notices)
   }
 
   prove @only_lost(old self, misfits)
   @orders = orders
-  @pair_again(freed)
+  @undo_excess()
+  @pair_all()
 }
 
 // Takes off a respecified pane as `take_off` does, and remembers it.
-fn Line.move_off_line(edit self, label: Name, edit notices: List<Notice>) -> Window? {
+fn Line.move_off_line(edit self, label: Name, edit notices: List<Notice>) {
   claim @only_lost(old self, [label])
   claim every each: Name { @dwell_end(each) == (old self).dwell_end(each) }
   claim every each: Name { @holder(each) == (old self).holder(each) }
 
-  pane = OffLinePane { clean_until: (try @panes.get(label)).clean_until, holder: @holder(label) }
-  freed = @take_off(label, :respecified, edit notices)
+  clean_until = @panes.get(label)?.clean_until else return
+  pane = OffLinePane { clean_until, holder: @holder(label) }
+  _ = @take_off(label, :respecified, edit notices)
   @keep_off_line(label, pane)
-  freed
 }
 
 // Returns the labels of the panes that match.
@@ -975,7 +1028,7 @@ spec fn Line.only_lost(self, before: Line, gone: [Name]) -> Bool {
     and @records_no_seal(before)
 }
 
-// Removes a pane and cancels its pair. Returns the window, if a partner is left waiting for it.
+// Removes a pane and cancels its pair. Returns the window if so, since it has room for another.
 fn Line.take_off(edit self, label: Name, reason: Reason, edit notices: List<Notice>) -> Window? {
   claim @only_lost(old self, [label])
   claim identical(@off_line, old @off_line)
@@ -999,7 +1052,7 @@ fn Line.take_off(edit self, label: Name, reason: Reason, edit notices: List<Noti
   cancellation = Cancellation { pair: id, pane: label, reason }
   @remember(Ending { pair: id, sealer, outcome: :canceled(cancellation) })
   notices.push(:canceled(sealer, cancellation))
-  none
+  pane.glass.window
 }
 
 fn Line.pair_again(edit self, windows: [Window]) {

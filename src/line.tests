@@ -210,3 +210,62 @@ test "a claimed pair that's late stands until it's released, and is then undone"
   line.release(1, "s")
   expect line.pairs.values() == [Pair { window, outer: "spare", inner: "partner" }]
 }
+
+fn Line.set_quantity(edit self, quantity: Str) {
+  var notices = List<Notice>()
+  text = "order,size,outer,inner,quantity\nA,900x600,gap,uncoated,{quantity}\n"
+  @set_orders(orders.parse(text), edit notices)
+  expect notices.is_empty()
+}
+
+// Washes o1 and i1, o2 and i2 and so on, a second apart.
+fn line_with_panes(quantity: Str, count: Int) -> Line {
+  var line = new_line(Settings { dwell: 60s, seal_time: 10s })
+  line.set_quantity(quantity)
+  for n in 1..=count {
+    line.wash_at(1s * n, "o{n}", outer)
+    line.wash_at(1s * n, "i{n}", inner)
+  }
+
+  line
+}
+
+fn Line.describe_pairs(self) -> Text {
+  @pairs.map((id, pair) => "{id}={pair.outer}+{pair.inner}").sorted().join(" ")
+}
+
+test "spare panes wait until the quantity is raised, and then the oldest are paired" {
+  var line = line_with_panes("1", 4)
+  expect line.describe_pairs() == "1=o1+i1"
+  line.set_quantity("3")
+  expect line.describe_pairs() == "1=o1+i1 2=o2+i2 3=o3+i3"
+  line.set_quantity("")
+  expect line.describe_pairs() == "1=o1+i1 2=o2+i2 3=o3+i3 4=o4+i4"
+}
+
+test "a claimed pair that's canceled makes room for spare panes" {
+  var line = line_with_panes("1", 1), notices = List<Notice>()
+  expect line.claim_pair("s") == 1
+  line.wash_at(30s, "o2", outer)
+  line.wash_at(30s, "i2", inner)
+  if each(true, false) { line.pull("o1", edit notices) } else { line.advance_to(61s) }
+  expect line.describe_pairs() == "2=o2+i2"
+}
+
+test "a lowered quantity undoes the highest unclaimed pairs, and a claimed one if it's released" {
+  var line = line_with_panes("4", 4)
+  expect line.claim_pair("s") == 1 and line.claim_pair("t") == 2
+  line.release(1, "s")
+  line.set_quantity("2")
+  expect line.describe_pairs() == "1=o1+i1 2=o2+i2"
+  line.set_quantity("0")
+  expect line.describe_pairs() == "2=o2+i2"
+  expect line.claim_pair("s") is none
+
+  var released = copy line
+  released.release(2, "t")
+  expect released.pairs.is_empty() and released.panes["o2"].place is :waiting
+
+  line.seal(2, "t")
+  expect line.progress(window).sealed == 1
+}

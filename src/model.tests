@@ -2,7 +2,7 @@
 import sim
 import ./glass { Coating, Dimensions, Glass, Name, Side, Window }
 import ./line { Line, Notice, Settings }
-import ./orders { Coatings, Orders }
+import ./orders { Coatings, Orders, Quantity }
 
 // Times here are whole seconds, and small, so that ties and exact deadlines are common.
 const dwell = 12
@@ -22,6 +22,7 @@ data ModelPane {
   coating: Coating,
   ends: Int,
   partner: Name? = none,
+  rank: Int = 0,                // An outer pane's is higher if its pair was made later.
   holder: (Name, Int)? = none,  // The sealer that has it, and the id that it was given.
   is_sealed: Bool = false,
 }
@@ -31,11 +32,13 @@ data ModelUnit { id: Int, sealer: Name, order: Name }
 type Model {
   now: Int = 0,
   outer_coating_of_a: Coating = :gap,  // Every other pane has to face the gap.
+  quantities: Map<Name, Quantity> = Map(),
   panes: List<ModelPane> = [],
   off_line: List<ModelPane> = [],            // The panes that aren't here, but are remembered.
   units: List<ModelUnit> = [],               // Every unit that was ever sealed, oldest first.
   canceled: Map<(Name, Int), Text> = Map(),  // Which pane ended each canceled claim, and why.
   notices: List<Text> = [],
+  pairs_made: Int = 0,
 }
 
 fn Model.wanted(self, order: Name, side: Side) -> Coating {
@@ -48,6 +51,11 @@ fn Model.sealed_count(self, order: Name) -> Int { @units.count(unit => unit.orde
 
 fn Model.paired_count(self, order: Name) -> Int {
   @panes.count(pane => pane.order == order and pane.partner is not none and not pane.is_sealed) / 2
+}
+
+// How many more pairs an order may have, which is below 0 if it has too many.
+fn Model.room(self, order: Name) -> Int {
+  (@quantities.get(order) else return max_panes) - @sealed_count(order) - @paired_count(order)
 }
 
 fn Model.remove_where(edit self, reason: Str, is_leaving: fn(ModelPane) -> Bool) {
@@ -84,6 +92,10 @@ fn Model.pair_all(edit self) {
     if @pair_ends(outer) is some(ends) and ends - @now <= seal_time { @undo(outer) }
   }
 
+  for outer in @unclaimed().sorted_by(pane => -pane.rank) {
+    if @room(outer.order) < 0 { @undo(outer) }
+  }
+
   @panes.sort_by(pane => (pane.ends, pane.label))
   for order in order_names {
     free = @panes.filter(pane => {
@@ -96,8 +108,13 @@ fn Model.pair_all(edit self) {
     outers = free.filter(pane => pane.side is :outer)
     inners = free.filter(pane => pane.side is :inner)
     for i in 0..min(outers.size, inners.size) {
+      if @room(order) <= 0 { break }
+      @pairs_made += 1
       for edit pane in @panes {
-        if pane.label == outers[i].label { pane.partner = inners[i].label }
+        if pane.label == outers[i].label {
+          (pane.partner, pane.rank) = (inners[i].label, @pairs_made)
+        }
+
         if pane.label == inners[i].label { pane.partner = outers[i].label }
       }
     }
@@ -180,10 +197,14 @@ fn at(seconds: Int) -> MonotonicTime { MonotonicTime.distant_past() + 1s * secon
 
 fn window_of(order: Name) -> Window { Window { order, size: Dimensions { width: 9, height: 6 } } }
 
-fn orders_with(outer_coating_of_a: Coating) -> Orders {
+fn Model.orders(self) -> Orders {
   var orders = Orders()
-  orders.add(window_of("A"), Coatings { outer: outer_coating_of_a, inner: :gap })
-  orders.add(window_of("B"), Coatings { outer: :gap, inner: :gap })
+  orders.add(
+    window_of("A"),
+    Coatings { outer: @outer_coating_of_a, inner: :gap },
+    @quantities.get("A"),
+  )
+  orders.add(window_of("B"), Coatings { outer: :gap, inner: :gap }, @quantities.get("B"))
   orders
 }
 
@@ -316,14 +337,28 @@ fn Both.pass_time(edit self) {
 
 fn Both.change_orders(edit self) {
   coating = pick(Coating.all)
-  @line.set_orders(orders_with(coating), edit @notices)
   @model.outer_coating_of_a = coating
+  @line.set_orders(@model.orders(), edit @notices)
   misfits = @model.panes.filter(pane => {
     not pane.is_sealed and pane.order == "A" and pane.side is :outer and pane.coating != coating
   })
 
   for pane in misfits.sorted_by(pane => (pane.ends, pane.label)) { @model.remember_dwell(pane) }
   @model.remove_where("respecified", pane => misfits.any(misfit => misfit.label == pane.label))
+}
+
+// The new quantity is near what's been sealed, so that it matters.
+fn Both.change_quantity(edit self) {
+  order = pick(order_names)
+  if Quantity.of(@model.sealed_count(order) + 2 - Sim.below(5)) is some(quantity) {
+    @model.quantities[order] = quantity
+  } else {
+    @model.quantities.swap_remove(order)
+  }
+
+  if Sim.below(4) == 0 { @model.quantities.clear() }
+  @line.set_orders(@model.orders(), edit @notices)
+  @model.pair_all()
 }
 
 fn Both.compare(edit self) {
@@ -357,6 +392,7 @@ fn Both.compare(edit self) {
     expect progress.paired == @model.paired_count(order)
   }
 
+  expect @line.last_pair_id == @model.pairs_made
   told = replace(edit @notices, []).map(notice => match notice {
     :taken_off(washer, label, reason) => "{washer}: {label} {reason.name}"
     :canceled(sealer, cancellation) => "{sealer}: {describe(cancellation)}"
@@ -369,16 +405,17 @@ fn Both.compare(edit self) {
 test "the line agrees with a plain model" {
   simulate(() => {
     settings = Settings { dwell: 1s * dwell, seal_time: 1s * seal_time, max_panes, max_off_line }
-    var both = Both { line: Line(settings, orders_with(:gap), at(0)) }
+    var both = Both { line: Line(settings, Model {}.orders(), at(0)) }
     for _ in 0..200 {
-      match Sim.below(24) {
+      match Sim.below(27) {
         0..=9 => both.wash()
         10..=13 => both.claim_pair()
         14..=15 => both.seal()
         16..=17 => both.release()
         18..=21 => both.pass_time()
         22 => both.pull()
-        else => both.change_orders()
+        23 => both.change_orders()
+        else => both.change_quantity()
       }
 
       both.compare()
