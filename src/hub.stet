@@ -160,7 +160,7 @@ fn may_ask(role: protocol.Role, request: Request) -> Bool {
   match request {
     :washed(_, _, _) => role is :washer
     :claim_pair | :sealed(_) | :release(_) => role is :sealer
-    :pane(_) | :pull(_) | :order(_) => true
+    :pane(_) | :pull(_) | :order(_) | :next => true
   }
 }
 
@@ -174,7 +174,7 @@ fn Hub.carry_out(edit self, station: Station, request: Request, edit notices: Li
       :sealed(_) => Line.seal returned _
       :release(_) => Line.release returned _
       :claim_pair => Line.claim_pair returned _
-      :pane(_) | :order(_) => true
+      :pane(_) | :order(_) | :next => true
     }
   }
 
@@ -203,5 +203,6 @@ fn Hub.carry_out(edit self, station: Station, request: Request, edit notices: Li
       "OK released pair={id}"
     }
     :order(window) => protocol.progress_reply(@line.progress(window))
+    :next => protocol.progress_reply(@line.progress(@line.next_to_wash() else return "OK none"))
   }
 }

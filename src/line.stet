@@ -2,7 +2,7 @@
 // clock, and other modules can't write a Line's fields.
 import ./glass { Glass, Name, Side, Window }
 import ./ledger { Ledger }
-import ./orders { Misfit, Orders }
+import ./orders { Misfit, Orders, Quantity }
 import ./tally { Tally }
 
 pub data Settings {
@@ -844,11 +844,56 @@ fn Line.is_over(self, window: Window) -> Bool {
 }
 
 // How far a row of the orders has got.
-pub data Progress { window: Window, sealed: Int, paired: Int }
+pub data Progress { window: Window, sealed: Int, paired: Int, target: Target? }
+
+// A row's quantity, and how many more panes have to be washed to reach it.
+pub data Target { quantity: Quantity, wash_outer: Int, wash_inner: Int }
+
+// The panes that could yet be paired.
+data Spares { outer: Tally = Tally(), inner: Tally = Tally() }
 
 pub fn Line.progress(self, window: Window) -> Progress fails Refusal {
   if not @orders.windows.has(window) { fail Refusal.misfit(@orders.why_unlisted(window)) }
-  Progress { window, sealed: @ledger.sealed.count(window), paired: @paired.count(window) }
+  Progress {
+    window,
+    sealed: @ledger.sealed.count(window),
+    paired: @paired.count(window),
+    target: @orders.quantities.get(window).map(quantity => @target(window, quantity, @spares())),
+  }
+}
+
+// The first row in the orders file that needs a pane washed.
+pub fn Line.next_to_wash(self) -> Window? {
+  spares = @spares()
+  for window, quantity in @orders.quantities {
+    target = @target(window, quantity, spares)
+    if target.wash_outer > 0 or target.wash_inner > 0 { return window }
+  }
+
+  none
+}
+
+fn Line.target(self, window: Window, quantity: Quantity, spares: Spares) -> Target {
+  room = max(quantity - @sealed_and_paired(window), 0)
+  Target {
+    quantity,
+    wash_outer: max(room - spares.outer.count(window), 0),
+    wash_inner: max(room - spares.inner.count(window), 0),
+  }
+}
+
+fn Line.spares(self) -> Spares {
+  var spares = Spares {}
+  for _, pane in @panes {
+    if pane.place is :waiting | :set_aside(_, _) and @leaves_time_to_seal(pane.clean_until) {
+      match pane.glass.side {
+        :outer => spares.outer.increment(pane.glass.window)
+        :inner => spares.inner.increment(pane.glass.window)
+      }
+    }
+  }
+
+  spares
 }
 
 // ## Leaving the line

@@ -726,3 +726,39 @@ test "a sealed count outlasts its panes, and its row changing or leaving the fil
     expect send("w", "ORDER A 500x500") == "OK order=A size=500x500 sealed=0 paired=0"
   })
 }
+
+fn change_orders(rows: Str) {
+  scenarios.reload_config([("orders.csv", "order,size,outer,inner,quantity\n{rows}\n")])
+}
+
+test "what's left to wash allows for waiting and set-aside panes that there's time to seal" {
+  with_server(() => {
+    change_orders("A,900x600,gap,uncoated,3")
+    row = "OK order=A size=900x600 sealed=0"
+    wash_pair("o", "i")
+    expect ask("w", "WASHED late A 900x600 outer gap age=55000") == "OK late waiting"
+    expect send("s", "NEXT") == "{row} paired=1 quantity=3 wash-outer=2 wash-inner=2"
+
+    expect ask("s", "CLAIM").starts_with("OK claimed pair=1 ")
+    expect send("v", "PULL i") == "REMOVED i reason=pulled\nOK i pulled"
+    expect send("v", "ORDER A 900x600") == "{row} paired=0 quantity=3 wash-outer=2 wash-inner=3"
+
+    for n in 0..4 {
+      expect ask("v", "WASHED i{n} A 900x600 inner uncoated age=0") == "OK i{n} waiting"
+    }
+
+    expect send("v", "NEXT") == "{row} paired=0 quantity=3 wash-outer=2 wash-inner=0"
+  })
+}
+
+test "NEXT goes by the file's order, and skips rows that need nothing or have no quantity" {
+  with_server(() => {
+    expect send("w", "NEXT") == "OK none"
+    change_orders("A,1x1,gap,gap,\nA,2x2,gap,gap,0\nC,3x3,gap,gap,1\nB,4x4,gap,gap,1")
+    for _ in 0..2 { expect send("w", "NEXT").starts_with("OK order=C size=3x3 ") }
+    change_orders("A,1x1,gap,gap,\nA,2x2,gap,gap,0\nB,4x4,gap,gap,1\nC,3x3,gap,gap,1")
+    expect send("w", "NEXT").starts_with("OK order=B size=4x4 ")
+    change_orders("A,1x1,gap,gap,\nA,2x2,gap,gap,0")
+    expect send("w", "NEXT") == "OK none"
+  })
+}

@@ -58,6 +58,18 @@ fn Model.room(self, order: Name) -> Int {
   (@quantities.get(order) else return max_panes) - @sealed_count(order) - @paired_count(order)
 }
 
+fn Model.to_wash(self, order: Name, side: Side) -> Int {
+  if not @quantities.has(order) { return 0 }
+  spare = @panes.count(pane => {
+    pane.order == order
+      and pane.side == side
+      and pane.partner is none
+      and pane.ends - @now > seal_time
+  })
+
+  max(@room(order) - spare, 0)
+}
+
 fn Model.remove_where(edit self, reason: Str, is_leaving: fn(ModelPane) -> Bool) {
   leaving = @panes.filter(is_leaving).sorted_by(pane => (pane.ends, pane.label))
   for gone in leaving {
@@ -390,8 +402,15 @@ fn Both.compare(edit self) {
     progress = @line.progress(window_of(order))
     expect progress.sealed == @model.sealed_count(order)
     expect progress.paired == @model.paired_count(order)
+    expect progress.target == @model.quantities.get(order).map(quantity => line.Target {
+      quantity,
+      wash_outer: @model.to_wash(order, :outer),
+      wash_inner: @model.to_wash(order, :inner),
+    })
   }
 
+  expect @line.next_to_wash()?.order
+    == order_names.first_where(order => Side.all.any(side => @model.to_wash(order, side) > 0))
   expect @line.last_pair_id == @model.pairs_made
   told = replace(edit @notices, []).map(notice => match notice {
     :taken_off(washer, label, reason) => "{washer}: {label} {reason.name}"

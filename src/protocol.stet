@@ -15,6 +15,7 @@ pub type Request =
   | sealed(PairId)
   | release(PairId)
   | order(Window)
+  | next
 
 pub type BadLine = unknown_command | bad_request(usage: Text)
 
@@ -26,6 +27,7 @@ table Verb   | word: Str | arguments: Str {
   sealed     | "SEALED"  | " pair"
   release    | "RELEASE" | " pair"
   order      | "ORDER"   | " order WIDTHxHEIGHT"
+  next       | "NEXT"    | ""
 }
 
 // Reads a connection's first line.
@@ -68,6 +70,7 @@ fn parse_arguments(verb: Verb, arguments: [Str]) -> Request? {
     :sealed => :sealed(try only_word(arguments)?.parse_digits(10))
     :release => :release(try only_word(arguments)?.parse_digits(10))
     :order => if arguments is [order, size] { :order(try parse_window(order, size)) } else { none }
+    :next => if arguments.is_empty() { :next } else { none }
   }
 }
 
@@ -118,7 +121,10 @@ pub fn claim_reply(line: Line, id: PairId) -> Text {
 }
 
 pub fn progress_reply(progress: Progress) -> Text {
-  "OK {window_text(progress.window)} sealed={progress.sealed} paired={progress.paired}"
+  counts = "OK {window_text(progress.window)} sealed={progress.sealed} paired={progress.paired}"
+  target = progress.target else return counts
+  "{counts} quantity={target.quantity} "
+    + "wash-outer={target.wash_outer} wash-inner={target.wash_inner}"
 }
 
 fn window_text(window: Window) -> Text { "order={window.order} size={window.size.text()}" }

@@ -34,6 +34,7 @@ test "a request with a doubtful word is refused, and not guessed at" {
     "SEALED 1 2",
     "SEALED 18446744073709551617",
     "RELEASE -1",
+    "NEXT A",
     "ORDER A 900",
     "ORDER A 900x600 outer",
   )
