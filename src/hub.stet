@@ -26,6 +26,7 @@ pub type Hub { line: Line, sessions: Sessions = Sessions() }
       and Line.claim_pair never called
       and Line.seal never called
       and Line.release never called
+      and Line.scrap never called
   }
 
   // The line's time comes only from the clock.
@@ -120,6 +121,7 @@ pub fn Hub.respond(edit self, id: SessionId, request: Request) {
   }
 
   claim before Line.pull(_, label, _) { request == :pull(label) }
+  claim before Line.scrap(_, pair) { request == :scrap(pair) }
   claim before Line.claim_pair(_, name) {
     request == :claim_pair and id.station == Station { role: :sealer, name }
   }
@@ -160,7 +162,7 @@ fn may_ask(role: protocol.Role, request: Request) -> Bool {
   match request {
     :washed(_, _, _) => role is :washer
     :claim_pair | :sealed(_) | :release(_) => role is :sealer
-    :pane(_) | :pull(_) | :order(_) | :next => true
+    :pane(_) | :pull(_) | :order(_) | :next | :scrap(_) => true
   }
 }
 
@@ -173,6 +175,7 @@ fn Hub.carry_out(edit self, station: Station, request: Request, edit notices: Li
       :pull(_) => Line.pull returned _
       :sealed(_) => Line.seal returned _
       :release(_) => Line.release returned _
+      :scrap(_) => Line.scrap returned _
       :claim_pair => Line.claim_pair returned _
       :pane(_) | :order(_) | :next => true
     }
@@ -201,6 +204,10 @@ fn Hub.carry_out(edit self, station: Station, request: Request, edit notices: Li
     :release(id) => {
       @line.release(id, station.name)
       "OK released pair={id}"
+    }
+    :scrap(id) => {
+      @line.scrap(id)
+      "OK scrapped pair={id}"
     }
     :order(window) => protocol.progress_reply(@line.progress(window))
     :next => protocol.progress_reply(@line.progress(@line.next_to_wash() else return "OK none"))

@@ -62,7 +62,8 @@ pub type Refusal =
   | suspect(PairId)  // It is, and was sealed as something other than what's now reported.
   | expired          // The dwell ran out before the pane was reported.
   | full
-  | not_held  // The sealer doesn't hold that pair.
+  | not_held    // The sealer doesn't hold that pair.
+  | not_sealed  // That isn't one of the latest units.
   | canceled(Cancellation)
 
 pub type Line {
@@ -72,7 +73,7 @@ pub type Line {
   pub readonly panes: Map<Name, Pane> = Map(),
   pub readonly pairs: Map<PairId, Pair> = Map(),
   pub readonly off_line: Map<Name, OffLinePane> = Map(),
-  pub readonly ledger: Ledger = Ledger(),
+  pub readonly ledger: Ledger,
   paired: Tally = Tally(),  // How many of `pairs` are for each window.
   pub readonly last_pair_id: PairId = 0,
   endings: Deque<Ending> = Deque(),
@@ -225,8 +226,13 @@ pub type Line {
     }
   }
 
-pub fn Line.new(settings: Settings, take orders: Orders, now: MonotonicTime) -> Line {
-  Line { settings, orders, now }
+pub fn Line.new(
+  settings: Settings,
+  take orders: Orders,
+  now: MonotonicTime,
+  take ledger: Ledger = Ledger(),
+) -> Line {
+  Line { settings, orders, now, ledger }
 }
 
 // The harms that the claims above are there to rule out, in the plant's terms.
@@ -718,10 +724,17 @@ pub fn Line.seal(edit self, id: PairId, sealer: Name) fails Refusal {
   if pair.sealer != sealer { fail Refusal.not_held }
   @pairs.swap_remove(id)
   @paired.decrement(pair.window)
-  @ledger.record(pair.window)
+  @ledger.record(id, pair.window, sealer)
   @panes[pair.outer].place = :sealed(id, sealer)
   @panes[pair.inner].place = :sealed(id, sealer)
   @remember(Ending { pair: id, sealer, outcome: :sealed })
+}
+
+// Stops counting a sealed unit, which makes room for another. Its panes stay sealed. It's safe to
+// scrap a unit twice.
+pub fn Line.scrap(edit self, id: PairId) fails Refusal {
+  if not @ledger.units.has(id) { fail Refusal.not_sealed }
+  if @ledger.scrap(id) { @pair_up(@ledger.units[id].window) }
 }
 
 // Takes back what the sealer has of an unsealed pair. That's the whole pair, for any sealer to

@@ -269,3 +269,19 @@ test "a lowered quantity undoes the highest unclaimed pairs, and a claimed one i
   line.seal(2, "t")
   expect line.progress(window).sealed == 1
 }
+
+test "only the units that were sealed last can be scrapped, whatever their numbers" {
+  var line = Line(Settings { dwell: 60s }, new_line().orders, at(0s), Ledger(2))
+  for id, sealer in ["s", "t", "u"] {
+    line.wash_at(0s, Name("o{id}"), outer)
+    line.wash_at(0s, Name("i{id}"), inner)
+    expect line.claim_pair(Name(sealer)) == id + 1
+  }
+
+  line.seal(3, "u")
+  line.seal(2, "t")
+  line.seal(1, "s")
+  expect line.scrap(3) fails :not_sealed
+  for id in [1, 2, 1] { line.scrap(id) }
+  expect line.progress(window).sealed == 1
+}

@@ -762,3 +762,41 @@ test "NEXT goes by the file's order, and skips rows that need nothing or have no
     expect send("w", "NEXT") == "OK none"
   })
 }
+
+test "a scrapped unit is made again from other glass, and otherwise answers as before" {
+  with_server(() => {
+    change_orders("A,900x600,gap,uncoated,1")
+    wash_pair("o", "i")
+    expect ask("s", "CLAIM").starts_with("OK claimed pair=1 ")
+    for id in [0, 1, 2] { expect send("s", "SCRAP {id}") == "ERR not-sealed" }
+    expect send("s", "SEALED 1") == "OK sealed pair=1"
+    expect send("t", "SCRAP 1") == "OK scrapped pair=1"
+    expect send("s", "SEALED 1") == "OK sealed pair=1"
+    expect send("w", "WASHED o A 900x600 outer gap age=0") == "ERR sealed"
+    expect send("w", "WASHED o A 900x600 outer away age=0") == "ERR sealed suspect=1"
+    expect send("w", "NEXT")
+      == "OK order=A size=900x600 sealed=0 paired=0 quantity=1 wash-outer=1 wash-inner=1"
+    expect send("w", "SCRAP one") == "ERR bad-request SCRAP pair"
+  })
+}
+
+test "if several stations scrap a unit as its sealer confirms it again, just one more is made" {
+  with_server(() => {
+    change_orders("A,900x600,gap,uncoated,1")
+    wash_pair("o", "i")
+    expect ask("s", "CLAIM").starts_with("OK claimed pair=1 ")
+    expect send("s", "SEALED 1") == "OK sealed pair=1"
+    for n in 0..2 {
+      expect ask("w", "WASHED o{n} A 900x600 outer gap age=0") == "OK o{n} waiting"
+      expect ask("v", "WASHED i{n} A 900x600 inner uncoated age=0") == "OK i{n} waiting"
+    }
+
+    replies = simulate(only: [], () => {
+      tasks.all(() => send("w", "SCRAP 1"), () => send("t", "SCRAP 1"), () => send("s", "SEALED 1"))
+    })
+
+    expect replies == ("OK scrapped pair=1", "OK scrapped pair=1", "OK sealed pair=1")
+    expect send("w", "ORDER A 900x600")
+      == "OK order=A size=900x600 sealed=0 paired=1 quantity=1 wash-outer=0 wash-inner=0"
+  })
+}

@@ -1,6 +1,7 @@
 // Compares the Line with a slow, plain model of README.md's rules, which shares none of its code.
 import sim
 import ./glass { Coating, Dimensions, Glass, Name, Side, Window }
+import ./ledger { Ledger }
 import ./line { Line, Notice, Settings }
 import ./orders { Coatings, Orders, Quantity }
 
@@ -9,6 +10,7 @@ const dwell = 12
 const seal_time = 1
 const max_panes = 7
 const max_off_line = 2
+const max_units = 2
 const labels: List<Name> = ["a", "b", "c", "d", "e", "f", "g", "h"]
 const washers: List<Name> = ["w", "v"]
 const sealers: List<Name> = ["s", "t"]
@@ -27,7 +29,7 @@ data ModelPane {
   is_sealed: Bool = false,
 }
 
-data ModelUnit { id: Int, sealer: Name, order: Name }
+data ModelUnit { id: Int, sealer: Name, order: Name, is_scrapped: Bool = false }
 
 type Model {
   now: Int = 0,
@@ -47,7 +49,9 @@ fn Model.wanted(self, order: Name, side: Side) -> Coating {
 
 fn Model.find(self, label: Name) -> ModelPane? { @panes.first_where(pane => pane.label == label) }
 
-fn Model.sealed_count(self, order: Name) -> Int { @units.count(unit => unit.order == order) }
+fn Model.sealed_count(self, order: Name) -> Int {
+  @units.count(unit => unit.order == order and not unit.is_scrapped)
+}
 
 fn Model.paired_count(self, order: Name) -> Int {
   @panes.count(pane => pane.order == order and pane.partner is not none and not pane.is_sealed) / 2
@@ -306,6 +310,18 @@ fn Both.seal(edit self) {
   expect answer(() => @line.seal(id, sealer)) == if is_confirmed { "ok" } else { refusal }
 }
 
+// The number is a unit's, which may be too old, or else that of a recent claim.
+fn Both.scrap(edit self) {
+  id = pick(@model.units.last_items(max_units + 1).map(unit => unit.id) + [@pick_claim().1])
+  is_recent = @model.units.last_items(max_units).any(unit => unit.id == id)
+  expect answer(() => @line.scrap(id)) == if is_recent { "ok" } else { "not_sealed" }
+  for edit unit in @model.units {
+    if is_recent and unit.id == id { unit.is_scrapped = true }
+  }
+
+  @model.pair_all()
+}
+
 fn Both.release(edit self) {
   (sealer, id) = @pick_claim()
   var has_glass = false
@@ -424,9 +440,9 @@ fn Both.compare(edit self) {
 test "the line agrees with a plain model" {
   simulate(() => {
     settings = Settings { dwell: 1s * dwell, seal_time: 1s * seal_time, max_panes, max_off_line }
-    var both = Both { line: Line(settings, Model {}.orders(), at(0)) }
+    var both = Both { line: Line(settings, Model {}.orders(), at(0), Ledger(max_units)) }
     for _ in 0..200 {
-      match Sim.below(27) {
+      match Sim.below(29) {
         0..=9 => both.wash()
         10..=13 => both.claim_pair()
         14..=15 => both.seal()
@@ -434,7 +450,8 @@ test "the line agrees with a plain model" {
         18..=21 => both.pass_time()
         22 => both.pull()
         23 => both.change_orders()
-        else => both.change_quantity()
+        24..=26 => both.change_quantity()
+        else => both.scrap()
       }
 
       both.compare()

@@ -16,6 +16,7 @@ pub type Request =
   | release(PairId)
   | order(Window)
   | next
+  | scrap(PairId)
 
 pub type BadLine = unknown_command | bad_request(usage: Text)
 
@@ -28,6 +29,7 @@ table Verb   | word: Str | arguments: Str {
   release    | "RELEASE" | " pair"
   order      | "ORDER"   | " order WIDTHxHEIGHT"
   next       | "NEXT"    | ""
+  scrap      | "SCRAP"   | " pair"
 }
 
 // Reads a connection's first line.
@@ -71,6 +73,7 @@ fn parse_arguments(verb: Verb, arguments: [Str]) -> Request? {
     :release => :release(try only_word(arguments)?.parse_digits(10))
     :order => if arguments is [order, size] { :order(try parse_window(order, size)) } else { none }
     :next => if arguments.is_empty() { :next } else { none }
+    :scrap => :scrap(try only_word(arguments)?.parse_digits(10))
   }
 }
 
@@ -138,6 +141,7 @@ pub fn refusal_reply(refusal: Refusal) -> Text {
     :expired => "ERR expired"
     :full => "ERR full"
     :not_held => "ERR not-held"
+    :not_sealed => "ERR not-sealed"
     :canceled(cancellation) => "ERR canceled {cancellation_text(cancellation)}"
   }
 }

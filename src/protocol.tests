@@ -13,6 +13,7 @@ test "the other requests are too" (label: Name, id: u32, window: Window) {
   expect parse("PULL {label}") == :pull(label)
   expect parse("SEALED {id}") == :sealed(id)
   expect parse("RELEASE {id}") == :release(id)
+  expect parse("SCRAP {id}") == :scrap(id)
   expect parse("ORDER {window.order} {window.size.width}x{window.size.height}") == :order(window)
 }
 
@@ -34,6 +35,8 @@ test "a request with a doubtful word is refused, and not guessed at" {
     "SEALED 1 2",
     "SEALED 18446744073709551617",
     "RELEASE -1",
+    "SCRAP",
+    "SCRAP 1 2",
     "NEXT A",
     "ORDER A 900",
     "ORDER A 900x600 outer",
