@@ -1,7 +1,7 @@
 // The panes and pairs on the line, and the rules for changing them. Nothing here waits or reads a
 // clock, and other modules can't write a Line's fields.
 import ./glass { Glass, Name, Side, Window }
-import ./ledger { Ledger }
+import ./ledger { Entry, Ledger }
 import ./orders { Misfit, Orders, Quantity }
 import ./tally { Tally }
 
@@ -226,13 +226,20 @@ pub type Line {
     }
   }
 
+// A line starts with no glass. The ledger has what earlier runs made.
 pub fn Line.new(
   settings: Settings,
   take orders: Orders,
   now: MonotonicTime,
   take ledger: Ledger = Ledger(),
 ) -> Line {
-  Line { settings, orders, now, ledger }
+  var endings = Deque<Ending>()
+  for at in max(ledger.sequence.size - settings.max_endings, 0)..ledger.sequence.size {
+    id = ledger.sequence[at]
+    endings.push_back(Ending { pair: id, sealer: ledger.units[id].sealer, outcome: :sealed })
+  }
+
+  Line { settings, orders, now, last_pair_id: ledger.highest_pair, ledger, endings }
 }
 
 // The harms that the claims above are there to rule out, in the plant's terms.
@@ -677,8 +684,9 @@ pub fn Line.claim_pair(edit self, sealer: Name) -> PairId? {
   id
 }
 
-// Records that the sealer has sealed its pair. It's safe to confirm twice.
-pub fn Line.seal(edit self, id: PairId, sealer: Name) fails Refusal {
+// Records that the sealer has sealed its pair. It's safe to confirm twice. Returns what to save,
+// unless it's a repeat.
+pub fn Line.seal(edit self, id: PairId, sealer: Name) -> ignorable Entry? fails Refusal {
   spec holds_pair = (old @pairs).get(id)?.sealer == sealer
   spec record = Ending { pair: id, sealer, outcome: :sealed }
 
@@ -716,7 +724,7 @@ pub fn Line.seal(edit self, id: PairId, sealer: Name) fails Refusal {
   pair = copy @pairs.get(id) else {
     outcome = @outcome(id, sealer) else fail Refusal.not_held
     match outcome {
-      :sealed => return
+      :sealed => return none
       :canceled(cancellation) => fail Refusal.canceled(cancellation)
     }
   }
@@ -728,13 +736,16 @@ pub fn Line.seal(edit self, id: PairId, sealer: Name) fails Refusal {
   @panes[pair.outer].place = :sealed(id, sealer)
   @panes[pair.inner].place = :sealed(id, sealer)
   @remember(Ending { pair: id, sealer, outcome: :sealed })
+  :sealed(id, pair.window, sealer)
 }
 
 // Stops counting a sealed unit, which makes room for another. Its panes stay sealed. It's safe to
-// scrap a unit twice.
-pub fn Line.scrap(edit self, id: PairId) fails Refusal {
+// scrap a unit twice. Returns what to save, unless it's a repeat.
+pub fn Line.scrap(edit self, id: PairId) -> ignorable Entry? fails Refusal {
   if not @ledger.units.has(id) { fail Refusal.not_sealed }
-  if @ledger.scrap(id) { @pair_up(@ledger.units[id].window) }
+  if not @ledger.scrap(id) { return none }
+  @pair_up(@ledger.units[id].window)
+  :scrapped(id)
 }
 
 // Takes back what the sealer has of an unsealed pair. That's the whole pair, for any sealer to

@@ -285,3 +285,20 @@ test "only the units that were sealed last can be scrapped, whatever their numbe
   for id in [1, 2, 1] { line.scrap(id) }
   expect line.progress(window).sealed == 1
 }
+
+test "a line that's given a ledger goes on from it" {
+  var ledger = Ledger()
+  for id in [3, 1, 2] { expect ledger.replay(:sealed(id, window, "s")) }
+  expect ledger.replay(:numbered(7))
+  var line = Line(Settings { dwell: 60s, max_endings: 2 }, new_line().orders, at(0s), ledger)
+  expect line.seal(1, "s") is none and line.seal(2, "s") is none
+  expect line.seal(3, "s") fails :not_held
+  expect line.seal(2, "t") fails :not_held
+  expect line.scrap(3) == :scrapped(3) and line.scrap(3) is none
+  expect line.progress(window).sealed == 2
+
+  line.wash_at(0s, "o", outer)
+  line.wash_at(0s, "i", inner)
+  expect line.claim_pair("s") == 8
+  expect line.seal(8, "s") == :sealed(8, window, "s")
+}

@@ -25,3 +25,12 @@ pub fn Tally.decrement(edit self, window: Window) {
 
   if @counts[window] == 1 { @counts.swap_remove(window) } else { @counts[window] -= 1 }
 }
+
+pub fn Tally.raise_to(edit self, window: Window, count: Int) {
+  claim every each: Window {
+    @count(each)
+      == if each == window { max((old self).count(each), count) } else { (old self).count(each) }
+  }
+
+  if count > @count(window) { @counts[window] = count }
+}
