@@ -3,6 +3,7 @@ import tasks
 import ./line { Line, Notice, Refusal }
 import ./orders { Orders }
 import ./protocol { Request, Station }
+import ./saving { Saver }
 import ./sessions { SessionId, Sessions }
 
 const pane_reported = tasks.Notify.new()
@@ -18,7 +19,7 @@ pub shared port Shared = Hub {
   set_orders,
 }
 
-pub type Hub { line: Line, sessions: Sessions = Sessions() }
+pub type Hub { line: Line, saver: Saver, sessions: Sessions = Sessions() }
   // Only a request acts for a station, so neither a new nor a dropped connection frees a claim.
   claim every method except [respond, carry_out] {
     Line.report never called
@@ -37,7 +38,7 @@ pub type Hub { line: Line, sessions: Sessions = Sessions() }
     identical(@line, old @line)
   }
 
-pub fn Hub.new(take line: Line) -> Hub { Hub { line } }
+pub fn Hub.new(take line: Line, take saver: Saver = Saver()) -> Hub { Hub { line, saver } }
 
 // Acts as soon as a dwell runs out or a pair is late, until it's canceled. Safety doesn't depend on
 // it, since each request catches up by itself.
@@ -106,7 +107,11 @@ pub fn Hub.leave(edit self, id: SessionId) { @sessions.close(id) }
 
 pub fn Hub.has_news(self, id: SessionId) -> Bool { @sessions.has_news(id) }
 
-pub fn Hub.take_output(edit self, id: SessionId) -> Text? { @sessions.take_output(id) }
+// Whatever a station hears of the line comes through here.
+pub fn Hub.take_output(edit self, id: SessionId) -> Text? {
+  @saver.reserve(@line.last_pair_id, @line.ledger)
+  @sessions.take_output(id)
+}
 
 // ## Requests
 
@@ -198,7 +203,7 @@ fn Hub.carry_out(edit self, station: Station, request: Request, edit notices: Li
       protocol.claim_reply(@line, claimed else return "OK none")
     }
     :sealed(id) => {
-      @line.seal(id, station.name)
+      if @line.seal(id, station.name) is some(entry) { @saver.save(entry, @line.ledger) }
       "OK sealed pair={id}"
     }
     :release(id) => {
@@ -206,7 +211,7 @@ fn Hub.carry_out(edit self, station: Station, request: Request, edit notices: Li
       "OK released pair={id}"
     }
     :scrap(id) => {
-      @line.scrap(id)
+      if @line.scrap(id) is some(entry) { @saver.save(entry, @line.ledger) }
       "OK scrapped pair={id}"
     }
     :order(window) => protocol.progress_reply(@line.progress(window))

@@ -19,6 +19,9 @@ fn Hub.ask(edit self, id: SessionId, request: Str) -> Text {
   (@take_output(id) else panic("the session was replaced")).trim_end()
 }
 
+// A hub can't be copied, since it may hold a lock on a folder.
+fn Hub.fork(self) -> Hub { Hub { line: @line, saver: Saver(), sessions: @sessions } }
+
 fn example_hub(settings: line.Settings) -> Hub {
   plant_orders = orders.parse("order,size,outer,inner\nA17,1200x800,gap,uncoated\n")
   Hub(Line(settings, plant_orders, Clock.monotonic()))
@@ -83,11 +86,11 @@ test "each way into the hub notices an expiry by itself" {
   expect hub.ask(sealer, "CLAIM").starts_with("OK claimed pair=1 ")
   _ = tasks.sleep(60s)
 
-  var confirming = copy hub
+  var confirming = hub.fork()
   expect confirming.ask(sealer, "SEALED 1")
     == "CANCELED pair=1 pane=i reason=expired\nERR canceled pair=1 pane=i reason=expired"
 
-  var reconnecting = copy hub
+  var reconnecting = hub.fork()
   expect reconnecting.take_output(reconnecting.join(station)) == "OK hello\n"
 
   hub.set_orders(Orders())
@@ -146,7 +149,7 @@ test "whatever a sealer has missed, HELLO names just the pairs that it could rel
       // The sealer comes back without having read anything.
       sealer = hub.join(station)
       named = numbers_in(hub.take_output(sealer) else panic("the session was replaced"))
-      var trial = copy hub, released = List<Int>()
+      var trial = hub.fork(), released = List<Int>()
       for id in 1..=last_pair {
         if trial.ask(sealer, "RELEASE {id}").ends_with("OK released pair={id}") {
           released.push(id)

@@ -1,4 +1,5 @@
 // What the line has made, and the entries that bring it back after a restart.
+import bytes { Bytes }
 import ./glass { Name, Window }
 import ./line { PairId }
 import ./tally { Tally }
@@ -11,6 +12,8 @@ pub type Entry =
   | scrapped(pair: PairId)
   | numbered(up_to: PairId)             // Stations may have heard of pairs up to this one.
   | total(window: Window, sealed: Int)  // A whole count, with the units that are too old to list.
+
+pub Entry is Bytes { is_saved = true }
 
 // A count belongs to its window, and not to a row, so the orders play no part here.
 pub type Ledger {

@@ -9,8 +9,10 @@ import settings
 import tasks
 import server/listener
 import ./hub { Hub, Shared }
+import ./ledger { Ledger }
 import ./line { Line }
 import ./orders
+import ./saving { Saver }
 import ./talk
 
 data Options is cli.Cli {
@@ -18,6 +20,7 @@ data Options is cli.Cli {
   orders: cli.File,          // the plant's orders, as CSV
   dwell: Duration,           // how long washed glass stays clean, such as 10m
   seal_time: Duration = 0s,  // how long a sealer needs, so that it gets no pair with less left
+  data: cli.File?,           // a folder that keeps the counts across restarts
 }
 
 // The exit code is 2 for a bad option or bad orders, and 1 for any other failure.
@@ -31,8 +34,15 @@ fn main() {
   }
 
   timing = line.Settings { dwell: options.dwell, seal_time: options.seal_time }
-  empty_line = Line(timing, orders.load(options.orders.path()), Clock.monotonic())
-  with Shared = Hub(empty_line) { serve(options.listen, options.orders.path()) }
+  plant_orders = orders.load(options.orders.path())
+  (saver, made) = if options.data is some(folder) {
+    saving.open(folder.path())
+  } else {
+    (Saver(), Ledger())
+  }
+
+  empty_line = Line(timing, plant_orders, Clock.monotonic(), made)
+  with Shared = Hub(empty_line, saver) { serve(options.listen, options.orders.path()) }
 }
 
 fn serve(address: net.Address, orders_file: Path) {

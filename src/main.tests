@@ -1,6 +1,9 @@
 // These tests run the real main on a simulated network and clock.
 import tasks
-import server/scenarios { checkpoint, close, move_clock, send_sigterm, wait, write_bytes }
+import server/scenarios {
+  checkpoint, close, kill, move_clock, power_loss, send_sigterm, set_disk_fault, start, wait,
+  write_bytes,
+}
 
 with scenarios
 
@@ -798,5 +801,121 @@ test "if several stations scrap a unit as its sealer confirms it again, just one
     expect replies == ("OK scrapped pair=1", "OK scrapped pair=1", "OK sealed pair=1")
     expect send("w", "ORDER A 900x600")
       == "OK order=A size=900x600 sealed=0 paired=1 quantity=1 wash-outer=0 wash-inner=0"
+  })
+}
+
+// ## Saving
+
+const saving_flags = "--orders orders.csv --dwell 10m --seal-time 30s --data plant/counts"
+
+// Starts the server with a new --data folder, and connects washer w1, and sealers s1 and s2.
+fn with_saving(rows: Str, scenario: fn()) {
+  scenarios.run(
+    main,
+    settings: "--listen 127.0.0.1:8090 {saving_flags}".words().list(),
+    files: [("orders.csv", "order,size,outer,inner,quantity\n{rows}\n")],
+    () => {
+      connect_stations()
+      scenario()
+    },
+  )
+}
+
+fn connect_stations() {
+  for (role, name) in [("washer", "w1"), ("sealer", "s1"), ("sealer", "s2")] {
+    expect send(name, "HELLO {role} {name}") == "OK hello"
+  }
+}
+
+fn restart() {
+  for name in ["w1", "s1", "s2"] { close(name) }
+  start([])
+  connect_stations()
+}
+
+const unlimited_a17 = "A17,1200x800,gap,uncoated,"
+
+// Washes a pane for A17, which is an outer one if its name begins with "o". Returns where it is.
+fn wash(label: Str) -> Text {
+  description = if label.starts_with("o") { "outer gap" } else { "inner uncoated" }
+  ask("w1", "WASHED {label} A17 1200x800 {description} age=0").trim_prefix("OK {label} ")
+}
+
+// Washes two panes, has s1 claim their pair, and returns its number.
+fn claim_new_pair(name: Str) -> Int {
+  expect wash("o{name}") == "waiting"
+  id = wash("i{name}").trim_prefix("paired pair=").to_int() else panic("they weren't paired")
+  expect ask("s1", "CLAIM").starts_with("OK claimed pair={id} ")
+  id
+}
+
+fn a17() -> Text {
+  send("w1", "ORDER A17 1200x800").trim_prefix("OK order=A17 size=1200x800 ")
+}
+
+test "units outlast a stop of any kind, and panes, pairs and claims don't" {
+  with_saving(unlimited_a17, () => {
+    for id in 1..=2 {
+      expect claim_new_pair("{id}") == id
+      expect send("s1", "SEALED {id}") == "OK sealed pair={id}"
+    }
+
+    expect send("s2", "SCRAP 1") == "OK scrapped pair=1"
+    var last_told = claim_new_pair("3")
+    for _ in 0..2 {
+      match each(0..3) {
+        0 => kill()
+        1 => power_loss()
+        else => send_sigterm()
+      }
+
+      restart()
+      expect send("s1", "SEALED {last_told}") == "ERR not-held"
+      expect send("s2", "SEALED 2") == "ERR not-held"
+      for id in 1..=2 { expect send("s1", "SEALED {id}") == "OK sealed pair={id}" }
+      expect send("s2", "SCRAP 1") == "OK scrapped pair=1"
+      expect send("w1", "PANE o2") == "ERR unknown-pane"
+      expect a17() == "sealed=1 paired=0"
+      id = claim_new_pair("3")
+      expect id > last_told
+      last_told = id
+    }
+  })
+}
+
+test "without --data, a restart forgets the counts and the numbers" {
+  with_order_a17("10m", () => {
+    seal_unit()
+    restart()
+    expect a17() == "sealed=0 paired=0"
+    expect send("s1", "SCRAP 1") == "ERR not-sealed"
+    expect claim_new_pair("1") == 1
+  })
+}
+
+test "if a confirmation or a scrapping can't be saved, the server exits rather than answer" {
+  with_saving(unlimited_a17, () => {
+    expect claim_new_pair("1") == 1
+    expect send("s1", "SEALED 1") == "OK sealed pair=1"
+    expect claim_new_pair("2") == 2
+    since = checkpoint()
+    set_disk_fault(each(:full, :error))
+    expect send("s1", each("SEALED 2", "SCRAP 1")) == ""
+    expect since.exit_codes() == [1]
+    set_disk_fault(:ok)
+  })
+}
+
+test "the server doesn't listen if its folder can't be used" {
+  scenarios.run(main, autostart: false, files: [("orders.csv", orders_csv)], () => {
+    match each(0..4) {
+      0 => scenarios.write_file("plant/counts", "This is a file.")
+      1 => scenarios.write_file("plant/counts/ledger.0", "This isn't a log. ".repeat(100))
+      2 => set_disk_fault(:full)
+      else => set_disk_fault(:error)
+    }
+
+    result = scenarios.run_command("--listen 127.0.0.1:8090 {saving_flags}")
+    expect result.exit_code == 1 and result.stdout == ""
   })
 }
