@@ -919,3 +919,65 @@ test "the server doesn't listen if its folder can't be used" {
     expect result.exit_code == 1 and result.stdout == ""
   })
 }
+
+test "whatever fails as stations confirm and scrap at once, what got OK stands and counts once" {
+  with_saving(unlimited_a17, () => {
+    expect claim_new_pair("1") == 1
+    expect send("s1", "SEALED 1") == "OK sealed pair=1"
+    expect claim_new_pair("2") == 2
+    expect wash("o3") == "waiting" and wash("i3") == "paired pair=3"
+    expect ask("s2", "CLAIM").starts_with("OK claimed pair=3 ")
+    (scrapped, second, third) = simulate(() => {
+      tasks.all(
+        () => send("w1", "SCRAP 1"),
+        () => send("s1", "SEALED 2"),
+        () => send("s2", "SEALED 3"),
+      )
+    })
+
+    power_loss()
+    restart()
+    var sealed = 0
+    for (sealer, id, reply) in [("s1", 2, second), ("s2", 3, third)] {
+      repeat = send(sealer, "SEALED {id}")
+      if repeat == "OK sealed pair={id}" {
+        sealed += 1
+      } else {
+        expect repeat == "ERR not-held" and not reply.starts_with("OK")
+      }
+    }
+
+    // A request that got no answer may have been saved, so the station sends it again.
+    if not scrapped.starts_with("OK") { expect send("w1", "SCRAP 1") == "OK scrapped pair=1" }
+    expect a17() == "sealed={sealed} paired=0"
+    expect claim_new_pair("4") > 3
+  })
+}
+
+// The new quantity makes more pairs at once than have numbers saved for them.
+test "a pair's number is saved before any station hears it" {
+  with_saving("A17,1200x800,gap,uncoated,0", () => {
+    for first in 0..1_100 by 100 {
+      reports = List.filled_by(100, n => {
+        "WASHED o{(first + n).zero_pad(4)} A17 1200x800 outer gap age=0\n"
+          + "WASHED i{(first + n).zero_pad(4)} A17 1200x800 inner uncoated age=0"
+      })
+
+      expect send("w1", reports.join("\n")).count(" waiting ") == 200
+    }
+
+    change_orders(unlimited_a17)
+    if each(true, false) {
+      expect ask("w1", "PANE o1099") == "OK o1099 paired pair=1100"
+      power_loss()
+      restart()
+      expect claim_new_pair("1") > 1_100
+    } else {
+      since = checkpoint()
+      set_disk_fault(:full)
+      expect ask("w1", "PANE o1099") == ""
+      expect since.exit_codes() == [1]
+      set_disk_fault(:ok)
+    }
+  })
+}
