@@ -981,3 +981,102 @@ test "a pair's number is saved before any station hears it" {
     }
   })
 }
+
+// ## A whole shift
+
+fn shift_orders(a17_quantity: Int) -> Text {
+  "A17,1200x800,gap,uncoated,{a17_quantity}\nB22,900x600,gap,uncoated,1\nC3,500x500,gap,uncoated,"
+}
+
+fn expect_places(labels: [Str], place: Str) {
+  for label in labels { expect ask("w1", "PANE {label}") == "OK {label} {place}" }
+}
+
+test "a shift with spare, pulled, scrapped and late glass, new quantities and a crash" {
+  with_saving(shift_orders(2), () => {
+    next_a17 = "OK order=A17 size=1200x800"
+    expect send("w1", "NEXT") == "{next_a17} sealed=0 paired=0 quantity=2 wash-outer=2 wash-inner=2"
+    expect send("w1", "ORDER C3 500x500") == "OK order=C3 size=500x500 sealed=0 paired=0"
+    expect send("w1", "ORDER Z9 500x500") == "ERR unknown-order"
+    expect send("w1", "ORDER A17 500x500") == "ERR wrong-size"
+    expect send("w1", "ORDER A17") == "ERR bad-request ORDER order WIDTHxHEIGHT"
+
+    // Panes beyond the quantity wait.
+    expect ["o1", "i1", "o2", "i2", "o3", "i3"].map(label => wash(label))
+      == ["waiting", "paired pair=1", "waiting", "paired pair=2", "waiting", "waiting"]
+    expect a17() == "sealed=0 paired=2 quantity=2 wash-outer=0 wash-inner=0"
+    expect send("w1", "NEXT")
+      == "OK order=B22 size=900x600 sealed=0 paired=0 quantity=1 wash-outer=1 wash-inner=1"
+
+    // A spare takes a pulled pane's place.
+    expect ask("s1", "CLAIM").starts_with("OK claimed pair=1 ")
+    for _ in 0..2 { expect send("s1", "SEALED 1") == "OK sealed pair=1" }
+    expect send("w1", "PULL i2") == "REMOVED i2 reason=pulled\nOK i2 pulled"
+    expect_places(["o2", "i3"], "paired pair=3")
+    expect a17() == "sealed=1 paired=1 quantity=2 wash-outer=0 wash-inner=0"
+
+    // A scrapped unit is made again.
+    expect ask("s1", "CLAIM").starts_with("OK claimed pair=3 ")
+    expect wash("i4") == "waiting"
+    expect send("s2", "CLAIM") == "OK none"
+    expect send("w1", "SCRAP 3") == "ERR not-sealed"
+    expect send("w1", "SCRAP 1") == "OK scrapped pair=1"
+    expect_places(["o3", "i4"], "paired pair=4")
+    expect receive("s2") == "READY"
+    expect send("w1", "SCRAP 1") == "OK scrapped pair=1"
+    expect send("s1", "SEALED 1") == "OK sealed pair=1"
+    expect_places(["o1"], "sealed pair=1")
+    expect a17() == "sealed=0 paired=2 quantity=2 wash-outer=0 wash-inner=0"
+
+    // The quantity is lowered, and then raised.
+    change_orders(shift_orders(0))
+    for name in ["w1", "s1", "s2"] { expect receive(name) == "" }
+    expect_places(["o3"], "waiting")
+    expect send("s2", "CLAIM") == "OK none"
+    expect send("s1", "SEALED 3") == "OK sealed pair=3"
+    expect a17() == "sealed=1 paired=0 quantity=0 wash-outer=0 wash-inner=0"
+    change_orders(shift_orders(3))
+    expect_places(["o3", "i4"], "paired pair=5")
+    expect receive("s2") == "READY"
+    expect a17() == "sealed=1 paired=1 quantity=3 wash-outer=1 wash-inner=1"
+
+    // A late pair gives way to its replacement.
+    expect ask("w1", "WASHED o5 B22 900x600 outer gap age=568000") == "OK o5 waiting"
+    expect ask("w1", "WASHED i5 B22 900x600 inner uncoated age=0") == "OK i5 paired pair=6"
+    expect ask("w1", "WASHED o6 B22 900x600 outer gap age=0") == "OK o6 waiting"
+    wait(3s)
+    expect_places(["o5"], "waiting")
+    expect_places(["i5", "o6"], "paired pair=7")
+    expect send("w1", "NEXT") == "{next_a17} sealed=1 paired=1 quantity=3 wash-outer=1 wash-inner=1"
+
+    // The server is killed.
+    expect ask("s2", "CLAIM").starts_with("OK claimed pair=5 ")
+    kill()
+    restart()
+    expect send("s2", "SEALED 5") == "ERR not-held"
+    expect send("s1", "SEALED 3") == "OK sealed pair=3"
+    expect send("w1", "SCRAP 1") == "OK scrapped pair=1"
+    expect a17() == "sealed=1 paired=0 quantity=3 wash-outer=2 wash-inner=2"
+    expect send("w1", "SCRAP 3") == "OK scrapped pair=3"
+    expect a17() == "sealed=0 paired=0 quantity=3 wash-outer=3 wash-inner=3"
+    expect claim_new_pair("7") > 7
+  })
+}
+
+test "a second server can't use the folder, and one with a bad quantity doesn't start" {
+  with_saving(shift_orders(2), () => {
+    second = scenarios.run_command("--listen 127.0.0.1:8091 {saving_flags}")
+    expect second.exit_code == 1 and second.stdout == ""
+    expect claim_new_pair("1") == 1
+    expect send("s1", "SEALED 1") == "OK sealed pair=1"
+
+    for quantity in ["-1", "2.5", "1000001"] {
+      scenarios.write_file(
+        "bad.csv",
+        "order,size,outer,inner,quantity\n{unlimited_a17}{quantity}\n",
+      )
+      command = "--listen 127.0.0.1:8091 --orders bad.csv --dwell 10m --data own"
+      expect scenarios.run_command(command).exit_code == 2
+    }
+  })
+}
