@@ -984,8 +984,14 @@ pub fn Line.advance(edit self, now: MonotonicTime, edit notices: List<Notice>) {
     if now < (old self).deadline(pair) { @pairs.get(id) == pair } else { not @pairs.has(id) }
   }
 
+  // This runs for every request, so one pass finds both the expired panes and the late ones.
+  due = @oldest_first(pane => {
+    pane.clean_until <= now
+      or (pane.clean_until - now <= @settings.seal_time and pane.place is :paired(_))
+  })
+
   var freed = List<Window>()
-  expired = @oldest_first(pane => pane.clean_until <= now)
+  expired = due.filter(label => @panes[label].clean_until <= now)
   for index, label in expired {
     invariant @only_lost(old self, expired[..index])
 
@@ -999,9 +1005,7 @@ pub fn Line.advance(edit self, now: MonotonicTime, edit notices: List<Notice>) {
 
   @off_line.retain((_, pane) => now < pane.clean_until)
   @now = max(@now, now)
-  late =
-    @oldest_first(pane => pane.place is :paired(_) and not @leaves_time_to_seal(pane.clean_until))
-  for label in late {
+  for label in due {
     if @undo_if_late(label) is some(window) { freed.push(window) }
   }
 
@@ -1124,9 +1128,14 @@ fn Line.take_off(edit self, label: Name, reason: Reason, edit notices: List<Noti
   pane.glass.window
 }
 
+// For more pairs than this, sorting the waiting panes once is quicker than searching them each
+// time.
+const max_searches = 50
+
 fn Line.pair_again(edit self, windows: [Window]) {
   claim @only_paired(old self)
 
+  if windows.size > max_searches { return @pair_all() }
   for window in windows {
     invariant @only_paired(old self)
 

@@ -302,3 +302,16 @@ test "a line that's given a ledger goes on from it" {
   expect line.claim_pair("s") == 8
   expect line.seal(8, "s") == :sealed(8, window, "s")
 }
+
+test "however many pairs are late at once, each fresh partner gets the oldest spare" {
+  count = each(max_searches, max_searches + 1)
+  var line = new_line(Settings { dwell: 60s, seal_time: 10s })
+  for n in 0..count { line.wash_at(0s, Name("late{n}"), outer) }
+  for n in 0..count { line.wash_at(10s + 1ms * n, Name("i{n}"), inner) }
+  for n in 0..=count { line.wash_at(20s + 1ms * n, Name("o{n}"), outer) }
+  line.advance_to(50s)
+  expect line.pairs.size == count
+  for n in 0..count {
+    expect line.pairs[count + 1 + n] == Pair { window, outer: Name("o{n}"), inner: Name("i{n}") }
+  }
+}
