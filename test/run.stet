@@ -5,6 +5,7 @@ import exec
 import io
 import net
 import settings
+import ./stations { Client, label, start_server, stop_server }
 
 const max_panes = 20_000
 const max_off_line = 20_000
@@ -13,32 +14,6 @@ const sealer_count = 100
 const other_orders = 300_000
 const warning_count = 400_000  // These take twice the memory that a connection may use.
 const header = "order,size,outer,inner\n"
-
-type Client { socket: net.Conn, received: List<u8> = [] }
-
-fn Client.new(port: net.Port, station: Str) -> Client {
-  var client = Client { socket: net.connect("127.0.0.1", port) }
-  client.send("HELLO {station}")
-  _ = client.read("OK hello")
-  client
-}
-
-fn Client.send(self, line: Str) { @socket.add("{line}\n".bytes) }
-
-// Returns the rest of the next line, which has to begin with `prefix`.
-fn Client.read(edit self, prefix: Str) -> Text {
-  loop {
-    if @received.find('\n') is some(end) {
-      line = @received[..end].utf8_lossy()
-      @received.remove_range(0, end + 1)
-      return line.strip_prefix(prefix) else panic("expected {prefix}, but got {line}")
-    }
-
-    @received.extend(@socket.next() else panic("the server hung up"))
-  }
-}
-
-fn label(n: Int) -> Text { n.zero_pad(64) }
 
 fn fill_line(edit washer: Client, order: Str) {
   for first in 0..max_panes by batch_size {
@@ -108,17 +83,6 @@ fn flood_stalled_sealer(port: net.Port, order: Str) {
   for _ in 0..warning_count { _ = sealer.read("SUSPECT pair=1 pane={label(0)}") }
   sealer.send("CLAIM")
   _ = sealer.read("OK none")
-}
-
-fn start_server(command: exec.Command) -> exec.Child {
-  :started(server) = exec.start(command, exec.Start { output: :pipe, error: :inherit })
-    else panic("the server didn't start")
-  if Exec.stream(server, :output)?.next() is none { panic("the server didn't start") }
-  server
-}
-
-fn stop_server(take server: exec.Child) {
-  if exec.stop(server, :term, 10s) is not :exited(0) { panic("the server didn't stop cleanly") }
 }
 
 fn main() {
