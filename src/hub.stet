@@ -20,6 +20,8 @@ pub shared port Shared = Hub {
 }
 
 pub type Hub { line: Line, saver: Saver, sessions: Sessions = Sessions() }
+  claim @line.is_settled()
+
   // Only a request acts for a station, so neither a new nor a dropped connection frees a claim.
   claim every method except [respond, carry_out] {
     Line.report never called
@@ -30,6 +32,9 @@ pub type Hub { line: Line, saver: Saver, sessions: Sessions = Sessions() }
       and Line.scrap never called
   }
 
+  // Nothing leaves an outbox by a way that doesn't save the pair numbers first.
+  claim every method except [take_output] { Sessions.take_output never called }
+
   // The line's time comes only from the clock.
   claim every method {
     before Line.advance(_, now, _) { last Clock.monotonic returned now_read and now == now_read }
@@ -38,7 +43,11 @@ pub type Hub { line: Line, saver: Saver, sessions: Sessions = Sessions() }
     identical(@line, old @line)
   }
 
-pub fn Hub.new(take line: Line, take saver: Saver = Saver()) -> Hub { Hub { line, saver } }
+pub fn Hub.new(take line: Line, take saver: Saver = Saver()) -> Hub {
+  proved require line.is_settled()
+
+  Hub { line, saver }
+}
 
 // Acts as soon as a dwell runs out or a pair is late, until it's canceled. Safety doesn't depend on
 // it, since each request catches up by itself.
@@ -64,7 +73,7 @@ pub fn Hub.catch_up(edit self) {
 }
 
 pub fn Hub.set_orders(edit self, take orders: Orders) {
-  claim @line.orders == old orders
+  claim identical(@line.orders, old orders)
 
   @catch_up()
   var notices = List<Notice>()
@@ -109,6 +118,8 @@ pub fn Hub.has_news(self, id: SessionId) -> Bool { @sessions.has_news(id) }
 
 // Whatever a station hears of the line comes through here.
 pub fn Hub.take_output(edit self, id: SessionId) -> Text? {
+  claim @saver.reserved >= @line.last_pair_id
+
   @saver.reserve(@line.last_pair_id, @line.ledger)
   @sessions.take_output(id)
 }
@@ -185,6 +196,10 @@ fn Hub.carry_out(edit self, station: Station, request: Request, edit notices: Li
       :pane(_) | :order(_) | :next => true
     }
   }
+
+  // And only once what it changed in the ledger is saved.
+  claim after Line.seal(_, _, _) returned some(entry) { Saver.save(_, entry, _) returned _ }
+  claim after Line.scrap(_, _) returned some(entry) { Saver.save(_, entry, _) returned _ }
 
   match request {
     :washed(label, glass, age) => {

@@ -23,10 +23,28 @@ pub type Ledger {
   pub readonly sequence: Deque<PairId> = Deque(),  // The same units, in the order they were sealed.
   pub readonly highest_pair: PairId = 0,  // After a restart, pairs are numbered on from this.
 }
+  claim every id: PairId { @units.has(id) == @sequence.items().has(id) }
+  claim every i, id in @sequence.items() {
+    every j, other in @sequence.items() { i == j or id != other }
+  }
+  claim @sequence.size <= @max_units
+  claim every id, _ in @units { id <= @highest_pair }
+  claim every method {
+    @highest_pair >= old @highest_pair and @max_units == old @max_units
+  }
+
+  // So scrapping never takes a count below 0.
+  claim every window: Window {
+    @sealed.count(window)
+      >= @units.values().count(unit => unit.window == window and not unit.is_scrapped)
+  }
 
 pub fn Ledger.new(max_units: Size = 100_000) -> Ledger { Ledger { max_units } }
 
 pub fn Ledger.record(edit self, id: PairId, window: Window, sealer: Name) {
+  proved require not @units.has(id)
+  claim @has_recorded(old self, id, window, sealer)
+
   @sealed.increment(window)
   @units[id] = Unit { window, sealer }
   @sequence.push_back(id)
@@ -36,9 +54,31 @@ pub fn Ledger.record(edit self, id: PairId, window: Window, sealer: Name) {
   }
 }
 
+// Whether this is `before` with one more unit, which displaces only the oldest of a full list.
+pub spec fn Ledger.has_recorded(
+  self,
+  before: Ledger,
+  id: PairId,
+  window: Window,
+  sealer: Name,
+) -> Bool {
+  (every each: Window {
+    @sealed.count(each) == before.sealed.count(each) + Int(each == window)
+  })
+    and @sequence.items()
+      == (before.sequence.items() + [id])[Int(before.sequence.size == @max_units)..]
+    and (every each, unit in @units {
+      if each == id { unit == Unit { window, sealer } } else { before.units.get(each) == unit }
+    })
+    and @highest_pair == max(before.highest_pair, id)
+}
+
 // Stops counting a unit. Returns false if it was scrapped already.
 pub fn Ledger.scrap(edit self, id: PairId) -> Bool {
   require @units.has(id)
+  claim result == not (old @units)[id].is_scrapped
+  claim @has_scrapped(old self, id)
+  claim result or identical(self, old self)
 
   if @units[id].is_scrapped { return false }
   @sealed.decrement(@units[id].window)
@@ -46,10 +86,36 @@ pub fn Ledger.scrap(edit self, id: PairId) -> Bool {
   true
 }
 
+// Whether this is `before` with that unit scrapped, and one less in its count unless it was
+// already.
+pub spec fn Ledger.has_scrapped(self, before: Ledger, id: PairId) -> Bool {
+  before.units.get(id) is some(unit)
+    and @units.get(id) == Unit { ..unit, is_scrapped: true }
+    and (every each: PairId { each == id or @units.get(each) == before.units.get(each) })
+    and (every each: Window {
+      @sealed.count(each)
+        == before.sealed.count(each) - Int(each == unit.window and not unit.is_scrapped)
+    })
+    and @sequence == before.sequence
+    and @highest_pair == before.highest_pair
+}
+
 // ## Restarts
 
 // Returns false, and changes nothing, if the entry can't follow those before it.
 pub fn Ledger.replay(edit self, entry: Entry) -> Bool {
+  // An entry does again what was done when it was saved.
+  claim if entry is :sealed(id, window, sealer) and not (old @units).has(id) {
+    result and @has_recorded(old self, id, window, sealer)
+  }
+
+  claim if entry is :scrapped(id) and (old @units).has(id) {
+    result and @has_scrapped(old self, id)
+  }
+
+  claim if entry is :numbered(up_to) { result and @highest_pair >= up_to }
+  claim result or identical(self, old self)
+
   match entry {
     :sealed(id, window, sealer) if not @units.has(id) => @record(id, window, sealer)
     :scrapped(id) if @units.has(id) => _ = @scrap(id)

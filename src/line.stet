@@ -11,7 +11,7 @@ pub data Settings {
   max_panes: Size = 20_000,
   max_off_line: Size = 20_000,  // With this many off the line, a new refusal isn't remembered.
   max_endings: Size = 10_000,
-}
+} where seal_time >= 0s
 
 pub type PairId = Int  // These count from 1.
 
@@ -107,7 +107,7 @@ pub type Line {
   claim every pub method except [report, pull, advance, set_orders] {
     every label, _ in old @panes { @panes.has(label) }
   }
-  claim every pub method except [report, pull, advance, set_orders, seal] {
+  claim every pub method except [report, pull, advance, set_orders, seal, release] {
     every id, _ in old @pairs { @pairs.has(id) }
   }
   claim @panes.size <= @settings.max_panes
@@ -156,6 +156,21 @@ pub type Line {
   claim every method {
     every id, pair in @pairs { (old @pairs).has(id) or @has_time_to_seal(pair) }
   }
+
+  // **Quantities.** A pair is made only if its row is then within its quantity.
+  claim every method {
+    every id, pair in @pairs { (old @pairs).has(id) or @is_within_quantity(pair.window) }
+  }
+
+  // An unclaimed pair is undone as soon as it's late, or its row is over its quantity.
+  claim every method {
+    if (old self).is_settled() { @is_settled() }
+  }
+
+  // **Counts.** Only `seal` and `scrap` change the ledger, and a unit's number is no other pair's.
+  claim every method except [seal, scrap] { identical(@ledger, old @ledger) }
+  claim @ledger.highest_pair <= @last_pair_id
+  claim every id, _ in @pairs { not @ledger.units.has(id) }
 
   // **Claims.** Only `claim_pair` gives a pair to a sealer, and only `release` takes one back.
   claim every method except [claim_pair] {
@@ -233,6 +248,8 @@ pub fn Line.new(
   now: MonotonicTime,
   take ledger: Ledger = Ledger(),
 ) -> Line {
+  claim result.pairs.is_empty() and identical(result.ledger, old ledger)
+
   var endings = Deque<Ending>()
   for at in max(ledger.sequence.size - settings.max_endings, 0)..ledger.sequence.size {
     id = ledger.sequence[at]
@@ -260,6 +277,17 @@ pub proof fn every_pair_makes_a_good_unit(line: Line) {
       and inner.glass.coating == wanted.inner
       and line.now < outer.clean_until
       and line.now < inner.clean_until
+  }
+}
+
+// If every pair that a sealer could be given were sealed, along with those that sealers have, no
+// row would have more than was ordered.
+pub proof fn no_unclaimed_pair_is_surplus(line: Line) {
+  require line.is_settled()
+  claim every _, pair in line.pairs {
+    if pair.sealer is none and line.orders.quantities.get(pair.window) is some(quantity) {
+      line.ledger.sealed.count(pair.window) + line.pair_count(pair.window) <= quantity
+    }
   }
 }
 
@@ -319,6 +347,19 @@ spec fn Line.pair_count(self, window: Window) -> Int {
   @pairs.values().count(pair => pair.window == window)
 }
 
+spec fn Line.is_within_quantity(self, window: Window) -> Bool {
+  if @orders.quantities.get(window) is some(quantity) {
+    @ledger.sealed.count(window) + @paired.count(window) <= quantity
+  }
+}
+
+// Whether there's no pair to undo.
+pub spec fn Line.is_settled(self) -> Bool {
+  every _, pair in @pairs {
+    pair.sealer is not none or (@has_time_to_seal(pair) and @is_within_quantity(pair.window))
+  }
+}
+
 fn Pair.has(self, label: Name) -> Bool { @outer == label or @inner == label }
 
 fn Line.leaves_time_to_seal(self, deadline: MonotonicTime) -> Bool {
@@ -373,11 +414,15 @@ pub fn Line.report(
     succeeds
   }
 
-  // A report that agrees with the last leaves the pane where it is. One that doesn't ends its pair.
+  // A report that agrees with the last leaves the pane where it is, unless it makes an unclaimed
+  // pair late. One that doesn't agree ends its pair.
+  spec undoes_pair = (old @panes).get(label)?.place is some(:paired(_))
+    and (old self).holder(label) is none
+    and end - (old @now) <= (old @settings).seal_time
   claim if (old @panes).get(label) is some(known) {
     if is_sealed {
       fails and identical(self, old self)
-    } else if known.glass == glass and @now < end {
+    } else if known.glass == glass and @now < end and not undoes_pair {
       @panes.get(label) == Pane { ..known, clean_until: end } and identical(@pairs, old @pairs)
     } else {
       known.place is not :paired(id) or not @pairs.has(id)
@@ -414,17 +459,40 @@ pub fn Line.report(
       fail Refusal.suspect(id)
     }
 
-    if known.glass == glass and clean_until > @now {
-      @panes[label].clean_until = clean_until
-      if @undo_if_late(label) is some(window) { @pair_up(window) }
-      return
-    }
+    if known.glass == glass and clean_until > @now { return @shorten_dwell(label, clean_until) }
 
     @withdraw(label, if known.glass == glass { :expired } else { :contradicted }, edit notices)
   }
 
   @admit(label, Pane { glass, washer, clean_until }, holder, may_remember)
   @pair_up(glass.window)
+}
+
+fn Line.shorten_dwell(edit self, label: Name, clean_until: MonotonicTime) {
+  require @panes.has(label)
+  proved require @panes[label].place is not :sealed(_, _)
+  proved require @now < clean_until <= @panes[label].clean_until
+
+  spec known = (old @panes)[label]
+  spec shortened = Pane { ..known, clean_until }
+  claim @panes.get(label) is some(pane) and pane.continues(shortened)
+  claim @keeps_others(old self, label) and identical(@off_line, old @off_line)
+  spec undoes_pair = known.place is :paired(_)
+    and (old self).holder(label) is none
+    and not (old self).leaves_time_to_seal(clean_until)
+  claim if undoes_pair {
+    known.place is :paired(id) and not @pairs.has(id)
+  } else {
+    @panes.get(label) == shortened and identical(@pairs, old @pairs)
+  }
+
+  spec was_settled = @is_settled()
+  @panes[label].clean_until = clean_until
+  freed = @undo_if_late(label)
+  prove if was_settled { @is_settled() }
+  prove @keeps_others(old self, label)
+  prove (freed is not none) == undoes_pair
+  if freed is some(window) { @pair_up(window) }
 }
 
 // Puts a pane on the line, or refuses it and remembers it if it may. Either way, it stays with its
@@ -493,11 +561,21 @@ fn Line.pair_up(edit self, window: Window) {
   if not @has_room(window) { return }
   outer = @oldest_waiting(window, :outer) else return
   inner = @oldest_waiting(window, :inner) else return
-  @make_pair(window, outer, inner)
+  @pair_if_allowed(window, outer, inner)
 }
 
-fn Line.make_pair(edit self, window: Window, outer: Name, inner: Name) {
-  require @panes.has(outer) and @panes.has(inner)
+// Every pair is made here, so the searches for panes decide only which go first.
+fn Line.pair_if_allowed(edit self, window: Window, outer: Name, inner: Name) {
+  claim @only_paired(old self)
+
+  if not @has_room(window) { return }
+  if @panes.get(outer) is not some(outer_pane) or not @is_ready(outer_pane, window, :outer) {
+    return
+  }
+
+  if @panes.get(inner) is not some(inner_pane) or not @is_ready(inner_pane, window, :inner) {
+    return
+  }
 
   @last_pair_id += 1
   @panes[outer].place = :paired(@last_pair_id)
@@ -509,6 +587,8 @@ fn Line.make_pair(edit self, window: Window, outer: Name, inner: Name) {
 // Makes every pair that there's room for, oldest first. New orders can make room for thousands,
 // which would take seconds by `pair_up`.
 fn Line.pair_all(edit self) {
+  claim @only_paired(old self)
+
   ready = @oldest_first(pane => pane.place is :waiting and @leaves_time_to_seal(pane.clean_until))
   var outers = List<(Window, Name)>(), inners = Map<Window, Deque<Name>>()
   for label in ready {
@@ -520,27 +600,29 @@ fn Line.pair_all(edit self) {
   }
 
   for (window, outer) in outers {
-    if not @has_room(window) { continue }
+    invariant @only_paired(old self)
+
     edit partners = inners.get(window) else continue
-    @make_pair(window, outer, partners.pop_front() else continue)
+    @pair_if_allowed(window, outer, partners.pop_front() else continue)
   }
 }
 
-fn Pane.waits_for(self, window: Window, side: Side) -> Bool {
-  @place is :waiting and @glass.side == side and @glass.window == window
+fn Line.is_ready(self, pane: Pane, window: Window, side: Side) -> Bool {
+  pane.place is :waiting
+    and pane.glass.side == side
+    and pane.glass.window == window
+    and @leaves_time_to_seal(pane.clean_until)
 }
 
 // The oldest goes first, since it would be the first to need washing again. Labels break ties.
 fn Line.oldest_waiting(self, window: Window, side: Side) -> Name? {
   claim if result is some(label) {
-    @panes.get(label) is some(pane)
-      and pane.waits_for(window, side)
-      and @leaves_time_to_seal(pane.clean_until)
+    @panes.get(label) is some(pane) and @is_ready(pane, window, side)
   }
 
   var oldest: (MonotonicTime, Name)? = none
   for label, pane in @panes {
-    if not pane.waits_for(window, side) or not @leaves_time_to_seal(pane.clean_until) { continue }
+    if not @is_ready(pane, window, side) { continue }
     if oldest is some(best) and best < (pane.clean_until, label) { continue }
     oldest = (pane.clean_until, label)
   }
@@ -664,6 +746,11 @@ pub fn Line.claim_pair(edit self, sealer: Name) -> PairId? {
     (old @pairs).get(id)?.sealer == sealer or @has_time_to_seal(@pairs[id])
   }
 
+  // And its row is within its quantity.
+  claim if (old self).is_settled() and result is some(id) {
+    (old @pairs).get(id)?.sealer == sealer or @is_within_quantity(@pairs[id].window)
+  }
+
   // A sealer is turned away only if it holds no pair, and no unclaimed one leaves that time.
   claim if result is none {
     every _, pair in @pairs {
@@ -721,6 +808,16 @@ pub fn Line.seal(edit self, id: PairId, sealer: Name) -> ignorable Entry? fails 
       and @panes[pair.inner].place == :sealed(id, sealer)
   }
 
+  // It then counts once, as it's no longer a pair, and there's an entry to save that says so.
+  claim if (old @pairs).get(id) is some(pair) and pair.sealer == sealer {
+    succeeds
+      and result == Entry.sealed(id, pair.window, sealer)
+      and @ledger.has_recorded(old @ledger, id, pair.window, sealer)
+      and not @pairs.has(id)
+  }
+
+  claim if succeeds and not holds_pair { result is none }
+
   pair = copy @pairs.get(id) else {
     outcome = @outcome(id, sealer) else fail Refusal.not_held
     match outcome {
@@ -742,6 +839,18 @@ pub fn Line.seal(edit self, id: PairId, sealer: Name) -> ignorable Entry? fails 
 // Stops counting a sealed unit, which makes room for another. Its panes stay sealed. It's safe to
 // scrap a unit twice. Returns what to save, unless it's a repeat.
 pub fn Line.scrap(edit self, id: PairId) -> ignorable Entry? fails Refusal {
+  claim if (old @ledger).units.get(id) is some(unit) {
+    succeeds
+      and @ledger.has_scrapped(old @ledger, id)
+      and if unit.is_scrapped {
+        result is none and identical(self, old self)
+      } else {
+        result == Entry.scrapped(id)
+      }
+  } else {
+    fails Refusal.not_sealed and identical(self, old self)
+  }
+
   if not @ledger.units.has(id) { fail Refusal.not_sealed }
   if not @ledger.scrap(id) { return none }
   @pair_up(@ledger.units[id].window)
@@ -749,7 +858,7 @@ pub fn Line.scrap(edit self, id: PairId) -> ignorable Entry? fails Refusal {
 }
 
 // Takes back what the sealer has of an unsealed pair. That's the whole pair, for any sealer to
-// claim, or what's left of a canceled one, which waits to be paired again.
+// claim if it needn't be undone, or what's left of a canceled one, which waits to be paired again.
 pub fn Line.release(edit self, id: PairId, sealer: Name) fails Refusal {
   spec asker = Holder { pair: id, sealer }
 
@@ -764,6 +873,13 @@ pub fn Line.release(edit self, id: PairId, sealer: Name) fails Refusal {
     } else {
       @holder(label) == (old self).holder(label)
     }
+  }
+
+  // No other pair ends, and this one does only if it's late or its row is over its quantity.
+  claim every each, pair in old @pairs {
+    @pairs.has(each)
+      or (each == id
+        and not ((old self).has_time_to_seal(pair) and (old self).is_within_quantity(pair.window)))
   }
 
   if edit @pairs.get(id) is some(pair) {
@@ -825,6 +941,12 @@ fn Line.remember(edit self, ending: Ending) {
 // Has an unclaimed pair's panes wait again, and returns their window. No station is told.
 fn Line.undo(edit self, id: PairId) -> Window {
   require @pairs.has(id)
+  proved require @pairs[id].sealer is none
+  claim @only_undid(old self) and not @pairs.has(id)
+  claim every other: PairId { other == id or @pairs.get(other) == (old @pairs).get(other) }
+  claim every window: Window {
+    @paired.count(window) == (old @paired).count(window) - Int(window == (old @pairs)[id].window)
+  }
 
   pair = copy @pairs[id]
   @pairs.swap_remove(id)
@@ -834,37 +956,122 @@ fn Line.undo(edit self, id: PairId) -> Window {
   pair.window
 }
 
+// Whether this is `before` with some of its unclaimed pairs undone.
+spec fn Line.only_undid(self, before: Line) -> Bool {
+  identical(self, Line { ..before, panes: @panes, pairs: @pairs, paired: @paired })
+    and (every label, pane in @panes {
+      before.panes.get(label) is some(earlier)
+        and pane.continues(earlier)
+        and (pane == earlier or (earlier.place is :paired(_) and pane.place is :waiting))
+        and @holder(label) == before.holder(label)
+    })
+    and (every label, _ in before.panes { @panes.has(label) })
+    and (every id, pair in @pairs { before.pairs.get(id) == pair })
+    and (every id, pair in before.pairs { pair.sealer is none or @pairs.has(id) })
+    and (every window: Window { @paired.count(window) <= before.paired.count(window) })
+}
+
 // Undoes the pane's pair if it's unclaimed and there's no time left to seal this pane. Such a pair
 // would waste its other pane. Returns the window if it was undone.
 fn Line.undo_if_late(edit self, label: Name) -> Window? {
+  claim @only_undid(old self)
+  claim result is not none or identical(self, old self)
+  claim (result is not none)
+    == ((old @panes).get(label) is some(pane)
+      and pane.place is :paired(_)
+      and (old self).holder(label) is none
+      and not @leaves_time_to_seal(pane.clean_until))
+  claim every id, pair in old @pairs {
+    @pairs.has(id)
+      == (pair.sealer is not none
+        or not pair.has(label)
+        or @leaves_time_to_seal((old @panes)[label].clean_until))
+  }
+
   pane = try @panes.get(label)
   :paired(id) = pane.place else return none
   if @leaves_time_to_seal(pane.clean_until) or @pairs[id].sealer is not none { return none }
   @undo(id)
 }
 
+// Calls `undo_if_late` for each of these panes, and returns the windows.
+fn Line.undo_late(edit self, labels: [Name]) -> List<Window> {
+  claim @only_undid(old self)
+  claim every id, pair in old @pairs { @pairs.has(id) or not (old self).has_time_to_seal(pair) }
+  claim every _, pair in @pairs { pair.sealer is not none or @is_in_time(pair, labels) }
+
+  var freed = List<Window>()
+  for index, label in labels {
+    invariant @only_undid(old self)
+    invariant every id, pair in old @pairs {
+      @pairs.has(id) or not (old self).has_time_to_seal(pair)
+    }
+
+    invariant every _, pair in @pairs {
+      pair.sealer is not none or @is_in_time(pair, labels[..index])
+    }
+
+    if @undo_if_late(label) is some(window) { freed.push(window) }
+  }
+
+  freed
+}
+
+// Whether there's time to seal each of the pair's panes that's among `labels`.
+spec fn Line.is_in_time(self, pair: Pair, labels: [Name]) -> Bool {
+  every label in labels {
+    if pair.has(label) {
+      @panes.get(label) is some(pane) and @leaves_time_to_seal(pane.clean_until)
+    }
+  }
+}
+
 // Undoes unclaimed pairs, highest number first, in each row that's over its quantity.
 fn Line.undo_excess(edit self) {
-  for id in reverse @pairs.keys().sorted() {
+  claim @only_undid(old self)
+  claim every _, pair in @pairs { pair.sealer is not none or @is_within_quantity(pair.window) }
+  claim every id, pair in old @pairs { @pairs.has(id) or @was_surplus(id, pair.window) }
+
+  ids = @pairs.keys().sorted()
+  for at, id in reverse ids {
+    invariant @only_undid(old self)
+    invariant every each, pair in @pairs {
+      pair.sealer is not none or @is_within_quantity(pair.window) or ids[..at].has(each)
+    }
+
+    invariant every each, pair in old @pairs { @pairs.has(each) or @was_surplus(each, pair.window) }
+
     if @pairs.get(id) is some(pair) and pair.sealer is none and @is_over(pair.window) {
       _ = @undo(id)
     }
   }
 }
 
+// Whether a row has no room for this pair, and has no unclaimed pair with a higher number.
+spec fn Line.was_surplus(self, id: PairId, window: Window) -> Bool {
+  @orders.quantities.get(window) is some(quantity)
+    and @ledger.sealed.count(window) + @paired.count(window) >= quantity
+    and every other, pair in @pairs {
+      pair.window != window or pair.sealer is not none or other < id
+    }
+}
+
 // ## Quantities
 
-fn Line.sealed_and_paired(self, window: Window) -> Int {
-  @ledger.sealed.count(window) + @paired.count(window)
+// This is below 0 if more have been sealed than the quantity.
+fn Line.left_to_seal(self, window: Window, quantity: Quantity) -> Int {
+  quantity - @ledger.sealed.count(window)
 }
 
 fn Line.has_room(self, window: Window) -> Bool {
-  @orders.quantities.get(window) is not some(quantity) or @sealed_and_paired(window) < quantity
+  @orders.quantities.get(window) is not some(quantity)
+    or @paired.count(window) < @left_to_seal(window, quantity)
 }
 
 // Only a lowered quantity can make this true.
 fn Line.is_over(self, window: Window) -> Bool {
-  @orders.quantities.get(window) is some(quantity) and @sealed_and_paired(window) > quantity
+  @orders.quantities.get(window) is some(quantity)
+    and @paired.count(window) > @left_to_seal(window, quantity)
 }
 
 // How far a row of the orders has got.
@@ -877,6 +1084,19 @@ pub data Target { quantity: Quantity, wash_outer: Int, wash_inner: Int }
 data Spares { outer: Tally = Tally(), inner: Tally = Tally() }
 
 pub fn Line.progress(self, window: Window) -> Progress fails Refusal {
+  claim succeeds == @orders.windows.has(window)
+  claim if succeeds and result.target is some(target) {
+    target.wash_outer == @to_wash(window, target.quantity, :outer)
+      and target.wash_inner == @to_wash(window, target.quantity, :inner)
+  }
+
+  claim if succeeds {
+    result.window == window
+      and result.sealed == @ledger.sealed.count(window)
+      and result.paired == @pair_count(window)
+      and result.target?.quantity == @orders.quantities.get(window)
+  }
+
   if not @orders.windows.has(window) { fail Refusal.misfit(@orders.why_unlisted(window)) }
   Progress {
     window,
@@ -888,6 +1108,14 @@ pub fn Line.progress(self, window: Window) -> Progress fails Refusal {
 
 // The first row in the orders file that needs a pane washed.
 pub fn Line.next_to_wash(self) -> Window? {
+  claim if result is some(window) {
+    @orders.quantities.get(window) is some(quantity) and @needs_washing(window, quantity)
+  }
+
+  claim if result is none {
+    every window, quantity in @orders.quantities { not @needs_washing(window, quantity) }
+  }
+
   spares = @spares()
   for window, quantity in @orders.quantities {
     target = @target(window, quantity, spares)
@@ -897,8 +1125,25 @@ pub fn Line.next_to_wash(self) -> Window? {
   none
 }
 
+spec fn Line.needs_washing(self, window: Window, quantity: Int) -> Bool {
+  @to_wash(window, quantity, :outer) > 0 or @to_wash(window, quantity, :inner) > 0
+}
+
+spec fn Line.to_wash(self, window: Window, quantity: Int, side: Side) -> Int {
+  spare = @panes.values().count(pane => @is_spare(pane, window, side))
+  max(quantity - @ledger.sealed.count(window) - @pair_count(window) - spare, 0)
+}
+
+spec fn Line.is_spare(self, pane: Pane, window: Window, side: Side) -> Bool {
+  pane.glass.window == window
+    and pane.glass.side == side
+    and pane.place is :waiting | :set_aside(_, _)
+    and pane.clean_until - @now > @settings.seal_time
+}
+
 fn Line.target(self, window: Window, quantity: Quantity, spares: Spares) -> Target {
-  room = max(quantity - @sealed_and_paired(window), 0)
+  (left, paired) = (@left_to_seal(window, quantity), @paired.count(window))
+  room = if paired < left { left - paired } else { 0 }
   Target {
     quantity,
     wash_outer: max(room - spares.outer.count(window), 0),
@@ -907,8 +1152,22 @@ fn Line.target(self, window: Window, quantity: Quantity, spares: Spares) -> Targ
 }
 
 fn Line.spares(self) -> Spares {
+  claim every window: Window {
+    result.outer.count(window) == @panes.values().count(pane => @is_spare(pane, window, :outer))
+      and result.inner.count(window)
+        == @panes.values().count(pane => @is_spare(pane, window, :inner))
+  }
+
   var spares = Spares {}
-  for _, pane in @panes {
+  for at in 0..@panes.size {
+    invariant every window: Window {
+      spares.outer.count(window)
+          == @panes.values()[..at].count(each => @is_spare(each, window, :outer))
+        and spares.inner.count(window)
+          == @panes.values()[..at].count(each => @is_spare(each, window, :inner))
+    }
+
+    pane = @panes.value_at(at)
     if pane.place is :waiting | :set_aside(_, _) and @leaves_time_to_seal(pane.clean_until) {
       match pane.glass.side {
         :outer => spares.outer.increment(pane.glass.window)
@@ -979,10 +1238,14 @@ pub fn Line.advance(edit self, now: MonotonicTime, edit notices: List<Notice>) {
     @panes.has(label) == ((old @panes).get(label) is some(pane) and now < pane.clean_until)
   }
 
-  // A pair is canceled if either pane has run out, claimed or not, and is otherwise untouched.
+  // A pair is canceled if either pane has run out, claimed or not. Otherwise it's untouched, unless
+  // it's unclaimed and late.
+  claim every id, pair in old @pairs { now < (old self).deadline(pair) or not @pairs.has(id) }
   claim every id, pair in old @pairs {
-    if now < (old self).deadline(pair) { @pairs.get(id) == pair } else { not @pairs.has(id) }
+    if @may_stand(pair, (old self).deadline(pair)) { @pairs.get(id) == pair }
   }
+
+  spec was_settled = @is_settled()
 
   // This runs for every request, so one pass finds both the expired panes and the late ones.
   due = @oldest_first(pane => {
@@ -991,7 +1254,7 @@ pub fn Line.advance(edit self, now: MonotonicTime, edit notices: List<Notice>) {
   })
 
   var freed = List<Window>()
-  expired = due.filter(label => @panes[label].clean_until <= now)
+  expired = due.filter(label => @panes.get(label) is some(pane) and pane.clean_until <= now)
   for index, label in expired {
     invariant @only_lost(old self, expired[..index])
 
@@ -999,29 +1262,61 @@ pub fn Line.advance(edit self, now: MonotonicTime, edit notices: List<Notice>) {
   }
 
   prove @only_lost(old self, expired)
+  prove every label: Name {
+    @panes.has(label) == ((old @panes).get(label) is some(pane) and now < pane.clean_until)
+  }
+
   prove every id, pair in old @pairs {
     if now < (old self).deadline(pair) { @pairs.get(id) == pair } else { not @pairs.has(id) }
   }
 
   @off_line.retain((_, pane) => now < pane.clean_until)
   @now = max(@now, now)
-  for label in due {
-    if @undo_if_late(label) is some(window) { freed.push(window) }
+  prove if was_settled {
+    every _, pair in @pairs {
+      pair.sealer is not none
+        or (@is_within_quantity(pair.window)
+          and (due.has(pair.outer) or @leaves_time_to_seal(@panes[pair.outer].clean_until))
+          and (due.has(pair.inner) or @leaves_time_to_seal(@panes[pair.inner].clean_until)))
+    }
+  }
+
+  prove every id, pair in old @pairs {
+    if @may_stand(pair, (old self).deadline(pair)) {
+      @pairs.get(id) == pair and (pair.sealer is not none or @has_time_to_seal(pair))
+    }
+  }
+
+  freed.append(@undo_late(due))
+  prove every id, pair in old @pairs { now < (old self).deadline(pair) or not @pairs.has(id) }
+  prove every id, pair in old @pairs {
+    if @may_stand(pair, (old self).deadline(pair)) { @pairs.get(id) == pair }
+  }
+
+  prove if was_settled { @is_settled() }
+  prove every label: Name {
+    @panes.has(label) == ((old @panes).get(label) is some(pane) and now < pane.clean_until)
   }
 
   @pair_again(freed)
 }
 
+spec fn Line.may_stand(self, pair: Pair, deadline: MonotonicTime) -> Bool {
+  if pair.sealer is none { deadline - @now > @settings.seal_time } else { @now < deadline }
+}
+
 // Takes up the plant's new orders. It takes off the unsealed panes that no longer fit, and undoes
 // or makes pairs to suit the new quantities.
 pub fn Line.set_orders(edit self, take orders: Orders, edit notices: List<Notice>) {
-  claim @orders == old orders
+  claim identical(@orders, old orders)
   claim every label, pane in old @panes {
     if @orders.calls_for(pane.glass) { @panes.has(label) }
   }
 
   claim every id, pair in old @pairs {
-    if @panes.has(pair.outer) and @panes.has(pair.inner) { @pairs.get(id) == pair }
+    if @panes.has(pair.outer) and @panes.has(pair.inner) {
+      @pairs.get(id) == pair or (pair.sealer is none and @was_surplus(id, pair.window))
+    }
   }
 
   misfits =
@@ -1099,6 +1394,7 @@ spec fn Line.only_lost(self, before: Line, gone: [Name]) -> Bool {
     and (every id, _ in @pairs { before.pairs.has(id) })
     and @last_pair_id == before.last_pair_id
     and @records_no_seal(before)
+    and (every window: Window { @paired.count(window) <= before.paired.count(window) })
 }
 
 // Removes a pane and cancels its pair. Returns the window if so, since it has room for another.
@@ -1156,6 +1452,14 @@ spec fn Line.only_paired(self, before: Line) -> Bool {
     and (every id, pair in before.pairs { @pairs.get(id) == pair })
     and (every id, pair in @pairs {
       before.pairs.has(id)
-        or (id > before.last_pair_id and pair.sealer is none and @has_time_to_seal(pair))
+        or (id > before.last_pair_id
+          and pair.sealer is none
+          and @has_time_to_seal(pair)
+          and @is_within_quantity(pair.window)
+          and @paired.count(pair.window) > before.paired.count(pair.window))
+    })
+    and (every window: Window {
+      @paired.count(window) == before.paired.count(window)
+        or (@paired.count(window) > before.paired.count(window) and @is_within_quantity(window))
     })
 }

@@ -12,6 +12,8 @@ const block_size = 1_000
 // Each entry is synced before any other task runs, so no station can hear of a change that a crash
 // could undo. Without a log, nothing is saved.
 pub type Saver { log: wal.BlockingLog? = none, pub readonly reserved: PairId = 0 }
+  claim every method { (@log is none) == (old @log is none) }
+  claim every method except [reserve] { @reserved == old @reserved }
 
 pub fn Saver.new() -> Saver { Saver {} }
 
@@ -28,20 +30,26 @@ pub fn open(folder: Path) -> (Saver, Ledger) {
 
   // This also shows that the folder can be written, before any station relies on it.
   var saver = Saver { log }
-  saver.reserve(ledger.highest_pair + 1, ledger)
+  saver.reserve(ledger.highest_pair, ledger)
   (saver, ledger)
 }
 
-// Makes sure that no later run uses a number up to `id`.
+// Makes sure that no later run uses a number up to `id`, or the next one.
 pub fn Saver.reserve(edit self, id: PairId, ledger: Ledger) {
-  if id <= @reserved { return }
-  @reserved = id + block_size - 1
+  claim @reserved >= max(id, old @reserved)
+  claim @reserved == old @reserved or Saver.save(_, :numbered(@reserved), _) returned _
+
+  if id < @reserved { return }
+  @reserved = id.checked_add(block_size) else panic("the pair numbers have run out")
   @save(:numbered(@reserved), ledger)
 }
 
 // Returns once the entry is on the disk, or else ends the process. The ledger has to include the
 // entry already, since it may take the place of the log so far.
 pub fn Saver.save(edit self, entry: Entry, ledger: Ledger) {
+  claim @log is none or wal.BlockingLog.append returned _
+  claim before wal.BlockingLog.append(_, record) { bytes.try_decode<Entry>(record) == entry }
+
   edit log = @log else return
   log.append(bytes.encode(entry)) catch e {
     Log.line("can't save to --data: {e}")

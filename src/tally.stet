@@ -16,7 +16,7 @@ pub fn Tally.count(self, window: Window) -> Int {
 pub fn Tally.increment(edit self, window: Window) {
   claim every each: Window { @count(each) == (old self).count(each) + Int(each == window) }
 
-  @counts.increment(window)
+  @counts.get_or_insert(window, 0) += 1
 }
 
 pub fn Tally.decrement(edit self, window: Window) {
