@@ -66,6 +66,11 @@ pub fn Hub.catch_up(edit self) {
 
   // It does read the clock, and doesn't run ahead of it, which would waste clean glass.
   claim any Clock.monotonic() returned now { @line.now == max(old @line.now, now) }
+  claim every label, pane in old @line.panes {
+    if pane.place is :sealed(_, _) and @line.now < pane.clean_until {
+      @line.panes.get(label) == pane
+    }
+  }
 
   var notices = List<Notice>()
   @line.advance(Clock.monotonic(), edit notices)
@@ -200,6 +205,15 @@ fn Hub.carry_out(edit self, station: Station, request: Request, edit notices: Li
   // And only once what it changed in the ledger is saved.
   claim after Line.seal(_, _, _) returned some(entry) { Saver.save(_, entry, _) returned _ }
   claim after Line.scrap(_, _) returned some(entry) { Saver.save(_, entry, _) returned _ }
+
+  // This is what `respond` needs for its claim about suspect units.
+  claim @line.now == old @line.now
+  claim if request is :washed(label, glass, _)
+      and (old @line).panes.get(label) is some(pane)
+      and pane.place is :sealed(pair, name)
+      and pane.glass != glass {
+    fails Refusal.suspect(pair) and notices.has(Notice.suspect(name, pair, label))
+  }
 
   match request {
     :washed(label, glass, age) => {

@@ -886,7 +886,9 @@ pub fn Line.release(edit self, id: PairId, sealer: Name) fails Refusal {
     if pair.sealer != sealer { fail Refusal.not_held }
     pair.sealer = none
     if not @leaves_time_to_seal(@deadline(@pairs[id])) or @is_over(@pairs[id].window) {
-      @pair_up(@undo(id))
+      window = @undo(id)
+      prove if (old self).is_settled() { @is_settled() }
+      @pair_up(window)
     }
 
     return
@@ -1042,7 +1044,13 @@ fn Line.undo_excess(edit self) {
     invariant every each, pair in old @pairs { @pairs.has(each) or @was_surplus(each, pair.window) }
 
     if @pairs.get(id) is some(pair) and pair.sealer is none and @is_over(pair.window) {
+      prove every each, other in @pairs {
+        other.window != pair.window or other.sealer is not none or each <= id
+      }
+
+      spec window = pair.window
       _ = @undo(id)
+      prove @was_surplus(id, window)
     }
   }
 }
