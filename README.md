@@ -2,13 +2,15 @@
 
 A TCP server that pairs freshly washed panes for insulated windows. Washers report panes, and
 sealers claim pairs and confirm them. It refuses a pane whose coating faces the wrong way, and
-cancels a pair as soon as either pane has been out of the washer too long.
+cancels a pair as soon as either pane has been out of the washer too long. It makes only as many
+units as were ordered, and says what's left to wash.
 
     stet build
-    tmp/main --listen 127.0.0.1:7000 --orders orders.example.csv --dwell 10m --seal-time 30s
+    tmp/main --listen 127.0.0.1:7000 --orders orders.example.csv --dwell 10m --seal-time 30s --data data
 
 `--dwell` is how long washed glass stays clean. `--seal-time` is how long a sealer needs (0s by
-default): glass with no more than that left is neither paired nor handed out.
+default): glass with no more than that left is neither paired nor handed out. `--data` is an
+optional folder that keeps the counts across restarts.
 
 Here a washer and a sealer each connect, as with `nc 127.0.0.1 7000`. `>` marks what they send.
 `age=` is the milliseconds since the wash, so it's 20000 when the washer corrects p1 20 seconds on.
@@ -29,12 +31,17 @@ Here a washer and a sealer each connect, as with `nc 127.0.0.1 7000`. `>` marks 
     > SEALED 1
     OK sealed pair=1
 
-Nothing is saved, and there's no sign-in, so listen only on the line's own network.
+There's no sign-in, so listen only on the line's own network.
 
 ## Orders
 The orders file is CSV, with a row for each size in each order, as in orders.example.csv. A size is
 `WIDTHxHEIGHT` in millimeters. `outer` and `inner` say which way that pane's coating has to face:
-toward the `gap`, `away` from it, or `uncoated` if it has none.
+toward the `gap`, `away` from it, or `uncoated` if it has none. `quantity` is the units wanted,
+from 0 to 1,000,000. If it's blank, or there's no such column, there's no limit.
+
+**An order's name mustn't be reused.** The count of sealed units belongs to the order and size, and
+is kept when the row changes, or leaves the file and returns. A new order under an old name would
+start with the old one's count.
 
 To change the orders, rename a new file over the old one. The server notices within seconds, or at
 once on SIGHUP, and removes the panes that no longer fit. A bad file is logged and ignored.
@@ -52,6 +59,9 @@ A message is one line of words. Names of stations, orders and panes have 1 to 64
 | `CLAIM` | sealers | `OK claimed pair=N order=… size=… outer=… inner=… ms=…`, or `OK none` |
 | `SEALED N` | sealers | `OK sealed pair=N` |
 | `RELEASE N`, once its glass is back on the rack unsealed | sealers | `OK released pair=N` |
+| `ORDER order size` | anyone | `OK order=… size=… sealed=S paired=P`, with `quantity=Q wash-outer=X wash-inner=Y` if the row has a quantity |
+| `NEXT` | anyone | as for `ORDER`, for the first row in the file that needs a pane washed, or `OK none`. It reserves nothing |
+| `SCRAP N`, for a sealed unit that broke or is suspect | anyone | `OK scrapped pair=N` |
 
 The oldest panes are paired first, and the pair with the least time left is handed out first. A
 sealer holds one pair at a time.
@@ -67,6 +77,7 @@ sealer holds one pair at a time.
 | `unknown-pane` | The pane isn't on the line. Unless it was sealed, it needs washing. |
 | `canceled pair=N pane=… reason=…` | The pair was canceled first, so the unit isn't good. |
 | `not-held` | This sealer doesn't hold that pair. |
+| `not-sealed` | That isn't one of the last 100,000 units sealed. |
 | `full` | The line has 20,000 panes, counting sealed ones until their dwell ends. Or the server knows 40,000 dwells, on the line and off it. |
 | `not-allowed`, `bad-request USAGE` | The request is for the other kind of station, or is malformed. |
 
@@ -90,9 +101,9 @@ a pane that the sealer has, if it's contradicted or respecified and a report of 
 
 **A dropped connection** changes nothing on the line, and a claim stays with the sealer's name.
 Notices aren't kept for a station that's away, so it should go by the reply to `HELLO`, and by
-`PANE`. If a reply was lost, send `CLAIM` or `SEALED` again, or `WASHED` with the pane's age by then.
-A sealer should `RELEASE` each pair in `set-aside=`, even one that it never heard of, and `CLAIM`
-again if it was waiting for `READY`.
+`PANE`. If a reply was lost, send `CLAIM`, `SEALED` or `SCRAP` again, or `WASHED` with the pane's age
+by then. A sealer should `RELEASE` each pair in `set-aside=`, even one that it never heard of, and
+`CLAIM` again if it was waiting for `READY`.
 
 **Reporting a pane again** can shorten its dwell but not restart it, even if the pane was refused,
 contradicted or respecified in between. To wash it again before its dwell ends, `PULL` it first,
@@ -112,6 +123,33 @@ sealed **only until that pane's dwell ends,** so a later report warns no one, an
 pane. Only the reply and the notice tell of the doubt, so if the sealer is away, only the washer
 hears.
 
+## Quantities
+A row's `sealed` is its confirmed units that aren't scrapped, and `paired` is its present pairs,
+claimed or not. A pair is made only while their sum is below the quantity. Spare panes are accepted,
+and wait until there's room or they expire. `wash-outer` is the quantity less that sum, less the
+row's waiting or set-aside outer panes that have more than the sealing time left, and never below 0.
+`wash-inner` is likewise.
+
+**An unclaimed pair is undone** as soon as it has no more than the sealing time left, and while its
+row is over a lowered quantity, highest number first. Its panes wait again with their own deadlines,
+and there's no notice. A claimed pair isn't undone unless it's released, so it can be sealed and
+counted beyond a lowered quantity.
+
+**A scrapped unit** stops counting, so it's made again from other glass. Its panes, and a repeated
+`SEALED`, answer as before.
+
+## Saving
+With `--data DIR`, the counts and the last 100,000 units outlast a restart, a kill or a power cut.
+The folder is made if it's missing. After a restart:
+- `SCRAP` still works, and a sealer can repeat its `SEALED` for any of the last 10,000 units.
+- Pair numbers go on above any that a station was told, and may skip.
+- Panes, pairs and claims are forgotten, so `SEALED` for a pair that was only claimed gets `not-held`.
+
+Each new `SEALED` or `SCRAP` is synced to the disk before it's answered, and all the stations wait
+meanwhile, so keep the folder on a local disk. If the folder can't be used, or another server is
+using it, the server exits with 1 before listening. If saving fails later, it exits with 1 rather
+than answer. The request may still have been saved, so send it again after the restart.
+
 ## What's proved
 These hold for the line's state (src/line.stet), after any sequence of changes. The numbers are
 those of the rules in NOTES.md.
@@ -123,24 +161,32 @@ those of the rules in NOTES.md.
 | 3 | A sealer gets a pair only by claiming it, and no change moves it from there to another sealer. |
 | 3 | While the server knows the dwell of a pane that a sealer has, in a pair, set aside or off the line, no one else gets it until it's released. Only that sealer can release it, it always can, and that frees no other glass. |
 | 3, 8 | Only a confirmation seals a pane. It then stays sealed, and in no other pair, until its dwell ends. |
-| 4 | When time moves on, exactly the panes whose dwell is over leave, and exactly their pairs are canceled, claimed or not. |
+| 4 | When time moves on, exactly the panes whose dwell is over leave, and their pairs are canceled, claimed or not. The only other pairs to end are unclaimed ones with no more than the sealing time left. |
 | 4 | A pair is made or newly handed out only if both panes have more than the sealing time left. |
 | 4, 6 | A confirmation from the sealer that holds a pair is always accepted, and both panes are then still clean. No other is accepted, except a repeat of one. |
 | 5 | A pane never gains time while the server knows its dwell, on the line or off it. The dwell is forgotten only when it's over or the pane is pulled. A new pane that's refused is remembered if there's room. |
 | 5 | A report leaves an unsealed pane no more time than the dwell less the age that it gives. Only a report puts a pane on the line. |
-| 6 | A clean, unsealed pane that fits is taken in if there's room, and reporting it the same way again leaves it where it is. A sealer is turned away only if no unclaimed pair leaves time to seal. |
-| 6 | A report or a pull leaves every other pane on the line with its deadline, and cancels no other pair. New orders do the same for all the panes that still fit. Claiming, sealing and releasing take no pane off, and change no deadline. |
+| 6 | A clean, unsealed pane that fits is taken in if there's room, and reporting it the same way again leaves it where it is, unless that makes its unclaimed pair late. A sealer is turned away only if no unclaimed pair leaves time to seal. |
+| 6 | A report or a pull leaves every other pane on the line with its deadline, and cancels no other pair. New orders do the same for all the panes that still fit, but undo a row's highest unclaimed pairs if it has no room for them. Claiming, sealing, releasing and scrapping take no pane off, and change no deadline. |
 | 7, 8 | A report of a sealed pane is refused, and changes nothing on the line. If it differs from what was sealed, the refusal names the unit, and there's one notice, for the sealer that confirmed it. If it agrees, there's none. |
+| 9 | A pair is made or newly handed out only if its row's sealed and paired counts are together within its quantity. No unclaimed pair is left standing that's late, or whose row is over. |
+| 10 | A first confirmation adds one to its own row's count, and the first scrapping of that unit takes one off. Nothing else changes a count, and none goes below 0. Just the latest units can be scrapped. |
+| | A row's counts, and what's left to wash, are as "Quantities" defines them. The row found for `NEXT` needs a pane washed, and none is found only if no row does. |
 
 These hold for the code that runs requests (src/hub.stet):
 - Orders that are handed to it become the line's orders.
 - Time is moved on to the clock's reading before each request is carried out.
-- A report, pull, claim, confirmation or release is made only for a request that asks for just that,
-  and in the name of the station that sent it. So a connection that comes or goes makes none.
+- A report, pull, claim, confirmation, release or scrapping is made only for a request that asks for
+  just that, and in the name of the station that sent it. So a connection that comes or goes makes
+  none.
 - Only washers report, and only sealers claim, confirm and release. A request counts as done only if
   the line accepted it.
 - If a washer contradicts a sealed pane before its dwell ends, `ERR sealed suspect=N` is put in its
   outbox, and `SUSPECT pair=N pane=P` in that of the unit's sealer, if that's connected.
+- A new confirmation or scrapping counts as done only once its entry has been saved, and nothing
+  leaves an outbox until the pair numbers so far are reserved. If there's a log, saving an entry or
+  a reservation returns only once the log has accepted bytes that read back as it (src/saving.stet).
+  Replaying a confirmation or a scrapping changes the counts as it first did (src/ledger.stet).
 
 A `WASHED` is read only if it ends in `age=` and a number, which is then its age (src/protocol.stet).
 A request is run only as it was read (src/talk.stet).
@@ -153,14 +199,22 @@ under "Reporting a pane again", a report of that name is a new pane, even if the
 or a sealer had it.
 
 **The rest is only tested:** reading the options, the orders and the rest of a request; the values
-of the limits on panes and connections; that the other replies, with their reasons, are worded
-rightly; that all that's in an outbox reaches the station, as often as it was put there; that a
-repeated confirmation is accepted; that panes which can be paired are, and which go first; that no
-other station gets a `SUSPECT`; the other notices and their timing; and reconnecting, with what
-`HELLO` says. The line is also compared with a plain model, and test/run.stet runs the built server
-with a full line, and with a flood of warnings for a sealer that isn't reading.
+of the limits on panes, units and connections; that the other replies, with their reasons, are
+worded rightly; that all that's in an outbox reaches the station, as often as it was put there; that
+a repeated confirmation is accepted; that panes which can be paired are, and which go first; that
+`NEXT` takes the first row; that no other station gets a `SUSPECT`; the other notices and their
+timing; and reconnecting, with what `HELLO` says. So is a restart as a whole, for rules 10 and 11:
+opening and locking the folder, rewriting the log as it grows, and the counts and numbers that come
+back. Those tests kill the server, cut the power and fail the disk.
+
+The line is also compared with a plain model. The scripts in test/ run the built server with a full
+line, with a flood of warnings for a sealer that isn't reading, and with 10,000 pairs made at once
+and then a kill. One more saves 100,001 units, and takes about a minute, so run it by hand:
+
+    stet build && PROGRAM=tmp/main PORT=7001 stet run slow/units.stet
 
 ## The code
 In src/, **glass** has the vocabulary, **orders** the plant's specifications, and **line** the rules.
-**protocol** reads and words messages, **sessions** has each station's outbox, and **hub** runs
-requests against the line. **talk** handles a connection, and **main** starts the server.
+**ledger** has what's been made, **tally** counts by order and size, and **saving** keeps the ledger
+on disk. **protocol** reads and words messages, **sessions** has each station's outbox, and **hub**
+runs requests against the line. **talk** handles a connection, and **main** starts the server.
