@@ -1,7 +1,15 @@
 # Notes
 
 ## Open questions about the spec
-None.
+The ticket for `MOVE` leaves out three cases in which it would break a rule below. The rule is kept
+in each. Are these the answers that the plant wants?
+- **The new order wants another coating** (rule 1). The move gets `ERR wrong-facing` or
+  `ERR wrong-coating`, as a report would, and the pane stays in its old order.
+- **A sealer has claimed the pane's pair** (rules 3 and 6). The move gets `ERR claimed pair=N`, since
+  the glass may be in the press. It could instead cancel the pair and set both panes aside, but then
+  a good unit that's confirmed in time would be refused.
+- **The pane is set aside with a sealer** (rule 3). It moves, but stays set aside, and waits in its
+  new order only once that sealer releases it.
 
 ## Rules that must always hold
 1. A pane whose coating faces the wrong way for its order is never paired, and its washer is told
@@ -26,6 +34,8 @@ None.
 10. Each confirmed unit counts exactly once, until it's scrapped. With `--data`, no `SEALED` or
     `SCRAP` that got `OK` is lost, however the server stops.
 11. With `--data`, no two pairs that stations hear of ever share a number.
+12. A move never changes any pane's deadline, or takes a pane off the line.
+13. A refused move changes nothing.
 
 ## Other rules
 - A dwell is over at the very instant that it ends. It's measured on the steady clock, so setting
@@ -33,8 +43,8 @@ None.
 - A pair is sealed when the sealer's confirmation arrives, so one that arrives after the dwell is
   refused, however early the press closed.
 - Sizes have to match exactly, so 800x1200 isn't 1200x800. Names and words are case-sensitive.
-- A pane that's off the line gets `unknown-pane` from `PANE`, and no notice when its dwell ends,
-  even while that dwell is remembered.
+- A pane that's off the line gets `unknown-pane` from `PANE` and `MOVE`, and no notice when its
+  dwell ends, even while that dwell is remembered.
 - A report that contradicts an unsealed pane removes it and cancels its pair, even if the new report
   is itself refused. One that agrees leaves the notices going to the first washer.
 - A pane that has expired or been pulled belongs to no sealer. If it's reported again, it waits like
