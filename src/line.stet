@@ -60,6 +60,7 @@ pub type Refusal =
   | unknown_pane
   | sealed           // The pane is part of a sealed unit.
   | suspect(PairId)  // It is, and was sealed as something other than what's now reported.
+  | claimed(PairId)  // The pane is in a pair that a sealer holds.
   | expired          // The dwell ran out before the pane was reported.
   | full
   | not_held    // The sealer doesn't hold that pair.
@@ -97,9 +98,9 @@ pub type Line {
     every label: Name { @keeps_dwell(old self, label) }
   }
 
-  // **No waste.** Only `report` adds a pane or changes its details. The others that are listed here
-  // say which panes and pairs they take off, and nothing else takes off any.
-  claim every pub method except [report] {
+  // **No waste.** Only `report` adds a pane, and only it and `move` change a pane's details. Those
+  // that are listed here say which panes and pairs they take off, and nothing else takes off any.
+  claim every pub method except [report, move] {
     every label, pane in @panes {
       (old @panes).get(label) is some(earlier) and pane.continues(earlier)
     }
@@ -107,7 +108,7 @@ pub type Line {
   claim every pub method except [report, pull, advance, set_orders] {
     every label, _ in old @panes { @panes.has(label) }
   }
-  claim every pub method except [report, pull, advance, set_orders, seal, release] {
+  claim every pub method except [report, pull, advance, set_orders, seal, release, move] {
     every id, _ in old @pairs { @pairs.has(id) }
   }
   claim @panes.size <= @settings.max_panes
@@ -628,6 +629,30 @@ fn Line.oldest_waiting(self, window: Window, side: Side) -> Name? {
   }
 
   oldest.map(best => best.1)
+}
+
+// ## Moving
+
+// Gives a pane to another order, and undoes its pair. It's safe to move a pane twice.
+//
+// A sealer may be pressing the glass that it has. So a claimed pair is left to be sealed, and a
+// pane that's set aside stays so in its new order.
+pub fn Line.move(edit self, label: Name, order: Name) fails Refusal {
+  pane = copy @panes.get(label) else fail Refusal.unknown_pane
+  if pane.place is :sealed(_, _) { fail Refusal.sealed }
+  if pane.glass.window.order == order { return }
+  window = Window { ..pane.glass.window, order }
+  if @orders.misfit(Glass { ..pane.glass, window }) is some(misfit) { fail Refusal.misfit(misfit) }
+
+  var freed: Window? = none
+  if pane.place is :paired(id) {
+    if @pairs[id].sealer is not none { fail Refusal.claimed(id) }
+    freed = @undo(id)
+  }
+
+  @panes[label].glass.window = window
+  if freed is some(old_window) { @pair_up(old_window) }
+  @pair_up(window)
 }
 
 // ## Sealing

@@ -197,6 +197,22 @@ fn Model.refusal(self, pane: ModelPane) -> Text? {
   none
 }
 
+fn Model.move(edit self, label: Name, order: Name) -> Text {
+  moved = @find(label) else return "unknown_pane"
+  if moved.is_sealed { return "sealed" }
+  if moved.order == order { return "ok" }
+  wanted = @wanted(order, moved.side)
+  if moved.coating != wanted { return "{moved.coating.name} for {wanted.name}" }
+  if moved.partner is not none and moved.holder is some((_, id)) { return "claimed {id}" }
+  for edit pane in @panes {
+    if pane.label == label { pane.order = order }
+    if pane.label == label or pane.label == moved.partner { pane.partner = none }
+  }
+
+  @pair_all()
+  "ok"
+}
+
 fn Model.pair_ends(self, pane: ModelPane) -> Int? {
   min(pane.ends, (try @find(try pane.partner)).ends)
 }
@@ -233,6 +249,7 @@ fn answer(request: fn() fails line.Refusal) -> Text {
       :misfit(:wrong_coating(wanted, found)) => "{found.name} for {wanted.name}"
       :canceled(cancellation) => describe(cancellation)
       :suspect(id) => "suspect {id}"
+      :claimed(id) => "claimed {id}"
       else => "{refusal}"
     }
   }
@@ -355,6 +372,11 @@ fn Both.pull(edit self) {
   @model.remove_where("pulled", pane => pane.label == label and not pane.is_sealed)
 }
 
+fn Both.move(edit self) {
+  (label, order) = (pick(labels), pick(order_names))
+  expect answer(() => @line.move(label, order)) == @model.move(label, order)
+}
+
 fn Both.pass_time(edit self) {
   now = @model.now + Sim.below(5)
   @line.advance(at(now), edit @notices)
@@ -441,8 +463,8 @@ test "the line agrees with a plain model" {
   simulate(() => {
     settings = Settings { dwell: 1s * dwell, seal_time: 1s * seal_time, max_panes, max_off_line }
     var both = Both { line: Line(settings, Model {}.orders(), at(0), Ledger(max_units)) }
-    for _ in 0..200 {
-      match Sim.below(29) {
+    for _ in 0..240 {
+      match Sim.below(34) {
         0..=9 => both.wash()
         10..=13 => both.claim_pair()
         14..=15 => both.seal()
@@ -451,6 +473,7 @@ test "the line agrees with a plain model" {
         22 => both.pull()
         23 => both.change_orders()
         24..=26 => both.change_quantity()
+        27..=31 => both.move()
         else => both.scrap()
       }
 

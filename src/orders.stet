@@ -29,7 +29,7 @@ pub fn Orders.add(edit self, window: Window, coatings: Coatings, quantity: Quant
   @names.add(window.order)
 }
 
-// Why a pane can't be used for the order that it was reported for.
+// Why a pane can't be used for the order that it was reported for, or is to be moved to.
 pub type Misfit = unknown_order | wrong_size | wrong_coating(wanted: Coating, found: Coating)
 
 // Whether the plant has asked for a pane like this one.

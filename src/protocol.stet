@@ -138,6 +138,7 @@ pub fn refusal_reply(refusal: Refusal) -> Text {
     :unknown_pane => "ERR unknown-pane"
     :sealed => "ERR sealed"
     :suspect(id) => "ERR sealed suspect={id}"
+    :claimed(id) => "ERR claimed pair={id}"
     :expired => "ERR expired"
     :full => "ERR full"
     :not_held => "ERR not-held"
