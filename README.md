@@ -56,6 +56,7 @@ A message is one line of words. Names of stations, orders and panes have 1 to 64
 | `WASHED pane order size outer\|inner gap\|away\|uncoated age=MS` | washers | as for `PANE` |
 | `PANE pane` | anyone | `OK pane waiting ms=…`, or in place of `waiting`, `paired`, `set-aside` or `sealed` with `pair=N` |
 | `PULL pane`, for one that broke, was touched or is to be washed early | anyone | `OK pane pulled` |
+| `MOVE pane order`, to give a clean pane to another order | anyone | as for `PANE` |
 | `CLAIM` | sealers | `OK claimed pair=N order=… size=… outer=… inner=… ms=…`, or `OK none` |
 | `SEALED N` | sealers | `OK sealed pair=N` |
 | `RELEASE N`, once its glass is back on the rack unsealed | sealers | `OK released pair=N` |
@@ -74,6 +75,7 @@ sealer holds one pair at a time.
 | `expired` | The pane's dwell was over when it was reported. |
 | `sealed` | The pane is already in a sealed unit. |
 | `sealed suspect=N` | It's in sealed unit N, and this report contradicts what it was sealed as. |
+| `claimed pair=N` | The pane can't be moved while a sealer holds its pair. |
 | `unknown-pane` | The pane isn't on the line. Unless it was sealed, it needs washing. |
 | `canceled pair=N pane=… reason=…` | The pair was canceled first, so the unit isn't good. |
 | `not-held` | This sealer doesn't hold that pair. |
@@ -101,9 +103,9 @@ a pane that the sealer has, if it's contradicted or respecified and a report of 
 
 **A dropped connection** changes nothing on the line, and a claim stays with the sealer's name.
 Notices aren't kept for a station that's away, so it should go by the reply to `HELLO`, and by
-`PANE`. If a reply was lost, send `CLAIM`, `SEALED` or `SCRAP` again, or `WASHED` with the pane's age
-by then. A sealer should `RELEASE` each pair in `set-aside=`, even one that it never heard of, and
-`CLAIM` again if it was waiting for `READY`.
+`PANE`. If a reply was lost, send `CLAIM`, `SEALED`, `SCRAP` or `MOVE` again, or `WASHED` with the
+pane's age by then. A sealer should `RELEASE` each pair in `set-aside=`, even one that it never heard
+of, and `CLAIM` again if it was waiting for `READY`.
 
 **Reporting a pane again** can shorten its dwell but not restart it, even if the pane was refused,
 contradicted or respecified in between. To wash it again before its dwell ends, `PULL` it first,
@@ -137,6 +139,28 @@ counted beyond a lowered quantity.
 
 **A scrapped unit** stops counting, so it's made again from other glass. Its panes, and a repeated
 `SEALED`, answer as before.
+
+## Moving a pane
+`MOVE pane order` gives an unsealed pane to another order. It keeps its name, size, side, coating and
+deadline, its notices still go to its washer, and no one gets `REMOVED`. It waits in its new order,
+and is paired at once if there's a partner, room and time to seal. The reply says where it is then.
+
+    > MOVE p3 R5
+    OK p3 paired pair=2 ms=500000
+
+If it was in an unclaimed pair, that pair is undone, and its partner waits again in the old order
+with its own deadline. If both orders can then make a pair, the old order's is numbered first.
+
+`ORDER` and `NEXT` count the pane under its new order. **A later `WASHED` has to name that order,**
+even if it's a repeat, or it contradicts the pane. Moving an unsealed pane to the order that it's
+already in changes nothing, and is answered as for `PANE`.
+
+**A refused move changes nothing.** It gets the first of these that applies: `unknown-pane`,
+`sealed`, `unknown-order`, `wrong-size`, `wrong-facing` or `wrong-coating`, and `claimed`.
+
+**A move takes no glass from a sealer.** A pane in a claimed pair can be moved only once that pair is
+released or canceled. One that's set aside can be moved, but stays set aside until its sealer sends
+`RELEASE`.
 
 ## Saving
 With `--data DIR`, the counts and the last 100,000 units outlast a restart, a kill or a power cut.

@@ -26,6 +26,7 @@ pub type Hub { line: Line, saver: Saver, sessions: Sessions = Sessions() }
   claim every method except [respond, carry_out] {
     Line.report never called
       and Line.pull never called
+      and Line.move never called
       and Line.claim_pair never called
       and Line.seal never called
       and Line.release never called
@@ -142,6 +143,7 @@ pub fn Hub.respond(edit self, id: SessionId, request: Request) {
   }
 
   claim before Line.pull(_, label, _) { request == :pull(label) }
+  claim before Line.move(_, label, order) { request == :move(label, order) }
   claim before Line.scrap(_, pair) { request == :scrap(pair) }
   claim before Line.claim_pair(_, name) {
     request == :claim_pair and id.station == Station { role: :sealer, name }
@@ -183,7 +185,7 @@ fn may_ask(role: protocol.Role, request: Request) -> Bool {
   match request {
     :washed(_, _, _) => role is :washer
     :claim_pair | :sealed(_) | :release(_) => role is :sealer
-    :pane(_) | :pull(_) | :order(_) | :next | :scrap(_) => true
+    :pane(_) | :pull(_) | :move(_, _) | :order(_) | :next | :scrap(_) => true
   }
 }
 
@@ -194,6 +196,7 @@ fn Hub.carry_out(edit self, station: Station, request: Request, edit notices: Li
     match request {
       :washed(_, _, _) => Line.report returned _
       :pull(_) => Line.pull returned _
+      :move(_, _) => Line.move returned _
       :sealed(_) => Line.seal returned _
       :release(_) => Line.release returned _
       :scrap(_) => Line.scrap returned _
@@ -225,6 +228,10 @@ fn Hub.carry_out(edit self, station: Station, request: Request, edit notices: Li
     :pull(label) => {
       @line.pull(label, edit notices)
       "OK {label} pulled"
+    }
+    :move(label, order) => {
+      @line.move(label, order)
+      protocol.pane_reply(@line, label)
     }
     :claim_pair => {
       claimed = @line.claim_pair(station.name)

@@ -115,6 +115,93 @@ test "HELLO lists a sealer's canceled pairs after the one that it holds" {
   expect hub.take_output(hub.join(Station { ..station, role: :washer })) == "OK hello\n"
 }
 
+// No time passes between these requests, so each `ms=` is exact.
+test "a shift in which spare and paired panes are moved to a rush order and back" {
+  rows = "A17,1200x800,gap,uncoated,1\nR5,1200x800,gap,uncoated,2\nB22,900x600,gap,uncoated,1\n"
+  plant_orders = orders.parse("order,size,outer,inner,quantity\n{rows}")
+  var hub = Hub(Line(line.Settings { dwell: 10m, seal_time: 30s }, plant_orders, Clock.monotonic()))
+  w1 = hub.join(Station { role: :washer, name: "w1" })
+  s1 = hub.join(Station { role: :sealer, name: "s1" })
+  s2 = hub.join(Station { role: :sealer, name: "s2" })
+  for id in [w1, s1, s2] { expect hub.take_output(id) == "OK hello\n" }
+
+  // A spare keeps its deadline, and counts under its new order.
+  expect hub.wash(w1, "o1", "A17") == "OK o1 waiting ms=600000"
+  expect hub.wash(w1, "i1", "A17") == "OK i1 paired pair=1 ms=600000"
+  expect hub.wash(w1, "o2", "A17", age: 100s) == "OK o2 waiting ms=500000"
+  expect hub.ask(w1, "MOVE o2 R5") == "OK o2 waiting ms=500000"
+  for id in [w1, s1, s2] { expect hub.take_output(id) == "" }
+  expect hub.counts(w1, "R5") == "sealed=0 paired=0 quantity=2 wash-outer=1 wash-inner=2"
+
+  // A move that makes a pair can be sent again.
+  expect hub.ask(s1, "CLAIM").starts_with("OK claimed pair=1 ")
+  expect hub.ask(s1, "SEALED 1") == "OK sealed pair=1"
+  expect hub.ask(s2, "CLAIM") == "OK none"
+  expect hub.wash(w1, "i2", "A17") == "OK i2 waiting ms=600000"
+  expect hub.ask(s1, "MOVE i2 R5") == "OK i2 paired pair=2 ms=600000"
+  expect hub.take_output(s2) == "READY\n"
+  expect hub.ask(s1, "MOVE i2 R5") == "OK i2 paired pair=2 ms=600000"
+  expect hub.counts(w1, "R5") == "sealed=0 paired=1 quantity=2 wash-outer=1 wash-inner=1"
+
+  // Refused moves leave the pair standing.
+  expect hub.ask(w1, "MOVE zz Z9") == "ERR unknown-pane"
+  expect hub.ask(w1, "MOVE o1 R5") == "ERR sealed"
+  expect hub.ask(w1, "MOVE o2 Z9") == "ERR unknown-order"
+  expect hub.ask(w1, "MOVE o2 B22") == "ERR wrong-size"
+  expect protocol.parse("MOVE o2") fails :bad_request("MOVE pane order")
+  expect hub.ask(w1, "PANE o2") == "OK o2 paired pair=2 ms=500000"
+
+  // The partner is paired again, and the moved pane finds no room.
+  expect hub.wash(w1, "o3", "R5") == "OK o3 waiting ms=600000"
+  expect hub.wash(w1, "i3", "A17") == "OK i3 waiting ms=600000"
+  expect hub.ask(w1, "MOVE o2 A17") == "OK o2 waiting ms=500000"
+  expect hub.ask(w1, "PANE i2") == "OK i2 paired pair=3 ms=600000"
+  expect hub.ask(w1, "PANE o3") == "OK o3 paired pair=3 ms=600000"
+  expect hub.counts(w1, "A17") == "sealed=1 paired=0 quantity=1 wash-outer=0 wash-inner=0"
+
+  // Both orders make a pair, and the old order's is numbered first.
+  expect hub.ask(w1, "SCRAP 1") == "OK scrapped pair=1"
+  expect hub.ask(w1, "PANE o2") == "OK o2 paired pair=4 ms=500000"
+  expect hub.ask(w1, "PANE i3") == "OK i3 paired pair=4 ms=600000"
+  expect hub.wash(w1, "o4", "A17") == "OK o4 waiting ms=600000"
+  expect hub.wash(w1, "i4", "R5") == "OK i4 waiting ms=600000"
+  expect hub.ask(w1, "MOVE o2 R5") == "OK o2 paired pair=6 ms=500000"
+  expect hub.ask(w1, "PANE i3") == "OK i3 paired pair=5 ms=600000"
+  expect hub.ask(w1, "PANE o4") == "OK o4 paired pair=5 ms=600000"
+  expect hub.counts(w1, "R5") == "sealed=0 paired=2 quantity=2 wash-outer=0 wash-inner=0"
+
+  // A later report agrees only if it names the new order.
+  expect hub.wash(w1, "o2", "R5", age: 100s) == "OK o2 paired pair=6 ms=500000"
+  expect hub.wash(w1, "o2", "A17", age: 100s)
+    == "REMOVED o2 reason=contradicted\nOK o2 waiting ms=500000"
+  expect hub.ask(w1, "PANE i4") == "OK i4 waiting ms=600000"
+
+  // A late pane isn't paired, and its notice goes to its washer, whoever moved it.
+  expect hub.wash(w1, "o5", "A17", age: 598s) == "OK o5 waiting ms=2000"
+  expect hub.ask(s1, "MOVE o5 R5") == "OK o5 waiting ms=2000"
+  _ = tasks.sleep(2s)
+  hub.catch_up()
+  expect hub.take_output(w1) == "REMOVED o5 reason=expired\n"
+  expect hub.take_output(s1) == ""
+
+  // A moved pane's unit counts for its new order.
+  expect hub.ask(s2, "CLAIM")
+    == "OK claimed pair=3 order=R5 size=1200x800 outer=o3 inner=i2 ms=598000"
+  expect hub.ask(s2, "SEALED 3") == "OK sealed pair=3"
+  expect hub.counts(w1, "R5") == "sealed=1 paired=0 quantity=2 wash-outer=1 wash-inner=0"
+  expect hub.counts(w1, "A17") == "sealed=0 paired=1 quantity=1 wash-outer=0 wash-inner=0"
+}
+
+// Reports a pane, which is an outer one if its name begins with "o".
+fn Hub.wash(edit self, washer: SessionId, label: Str, order: Str, age: Duration = 0s) -> Text {
+  description = if label.starts_with("o") { "outer gap" } else { "inner uncoated" }
+  @ask(washer, "WASHED {label} {order} 1200x800 {description} age={age.ms()}")
+}
+
+fn Hub.counts(edit self, id: SessionId, order: Str) -> Text {
+  @ask(id, "ORDER {order} 1200x800").trim_prefix("OK order={order} size=1200x800 ")
+}
+
 // The numbers in a line such as "OK hello pair=3 set-aside=1,2".
 fn numbers_in(line: Str) -> List<Int> {
   line.split_in(ascii_set(" =,\n")).filter_map(word => word.to_int())

@@ -11,6 +11,7 @@ pub type Request =
   | washed(label: Name, glass: Glass, age: Age)
   | pane(label: Name)
   | pull(label: Name)
+  | move(label: Name, order: Name)
   | claim_pair
   | sealed(PairId)
   | release(PairId)
@@ -24,6 +25,7 @@ table Verb   | word: Str | arguments: Str {
   washed     | "WASHED"  | " pane order WIDTHxHEIGHT outer|inner gap|away|uncoated age=MS"
   pane       | "PANE"    | " pane"
   pull       | "PULL"    | " pane"
+  move       | "MOVE"    | " pane order"
   claim_pair | "CLAIM"   | ""
   sealed     | "SEALED"  | " pair"
   release    | "RELEASE" | " pair"
@@ -68,6 +70,10 @@ fn parse_arguments(verb: Verb, arguments: [Str]) -> Request? {
     }
     :pane => :pane(try Name.of(try only_word(arguments)))
     :pull => :pull(try Name.of(try only_word(arguments)))
+    :move => {
+      [label, order] = arguments else return none
+      :move(try Name.of(label), try Name.of(order))
+    }
     :claim_pair => if arguments.is_empty() { :claim_pair } else { none }
     :sealed => :sealed(try only_word(arguments)?.parse_digits(10))
     :release => :release(try only_word(arguments)?.parse_digits(10))

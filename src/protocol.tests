@@ -11,6 +11,7 @@ test "a report is read just as it was written" (label: Name, pane: Glass, age_ms
 test "the other requests are too" (label: Name, id: u32, window: Window) {
   expect parse("PANE {label}") == :pane(label)
   expect parse("PULL {label}") == :pull(label)
+  expect parse("MOVE {label} {window.order}") == :move(label, window.order)
   expect parse("SEALED {id}") == :sealed(id)
   expect parse("RELEASE {id}") == :release(id)
   expect parse("SCRAP {id}") == :scrap(id)
@@ -31,6 +32,11 @@ test "a request with a doubtful word is refused, and not guessed at" {
     "WASHED p A 18446744073709552516x600 outer gap age=0",
     "WASHED {"p".repeat(65)} A 900x600 outer gap age=0",
     "PULL a b",
+    "MOVE",
+    "MOVE p",
+    "MOVE p A 900x600",
+    "MOVE p! A",
+    "MOVE p {"A".repeat(65)}",
     "SEALED",
     "SEALED 1 2",
     "SEALED 18446744073709551617",
