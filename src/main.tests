@@ -982,6 +982,110 @@ test "a pair's number is saved before any station hears it" {
   })
 }
 
+// ## Moving
+
+// R5 wants the same glass as A17. C3 wants the same size, but other coatings.
+const rush_orders = "{unlimited_a17}\nR5,1200x800,gap,uncoated,1\nC3,1200x800,away,gap,"
+
+test "a pane isn't moved to an order that wants another coating, and its pair stands" {
+  with_saving(rush_orders, () => {
+    expect [wash("o"), wash("i")] == ["waiting", "paired pair=1"]
+    expect ask("w1", "WASHED c C3 1200x800 inner gap age=0") == "OK c waiting"
+    expect send("w1", "MOVE o C3") == "ERR wrong-facing wanted=away found=gap"
+    expect send("s1", "MOVE i C3") == "ERR wrong-coating wanted=gap found=uncoated"
+    expect send("w1", "MOVE o") == "ERR bad-request MOVE pane order"
+    expect_places(["o", "i"], "paired pair=1")
+    expect_places(["c"], "waiting")
+  })
+}
+
+test "a pane that's off the line can't be moved onto it, even to an order that it fits" {
+  with_saving(rush_orders, () => {
+    expect send("w1", "WASHED o A17 1200x800 outer away age=0").starts_with("ERR wrong-facing")
+    expect send("w1", "MOVE o C3") == "ERR unknown-pane"
+  })
+}
+
+test "a claimed pair's pane isn't moved, unless the sealer releases it" {
+  with_saving(rush_orders, () => {
+    expect claim_new_pair("1") == 1
+    for name in ["w1", "s1", "s2"] { expect send(name, "MOVE o1 R5") == "ERR claimed pair=1" }
+    expect send("w1", "MOVE o1 Z9") == "ERR unknown-order"
+    expect ask("w1", "MOVE o1 A17") == "OK o1 paired pair=1"
+    if each(true, false) {
+      expect send("s1", "SEALED 1") == "OK sealed pair=1"
+      for order in ["A17", "R5", "Z9"] { expect send("w1", "MOVE o1 {order}") == "ERR sealed" }
+      expect a17() == "sealed=1 paired=0"
+    } else {
+      expect send("s1", "RELEASE 1") == "OK released pair=1"
+      expect ask("w1", "MOVE o1 R5") == "OK o1 waiting"
+      expect a17() == "sealed=0 paired=0"
+    }
+
+    expect receive("s1") == ""
+  })
+}
+
+test "a set-aside pane that's moved stays with its sealer until it's released" {
+  with_saving(rush_orders, () => {
+    expect claim_new_pair("1") == 1
+    expect send("w1", "PULL i1") == "REMOVED i1 reason=pulled\nOK i1 pulled"
+    expect receive("s1") == "CANCELED pair=1 pane=i1 reason=pulled"
+    expect ask("w1", "WASHED i2 R5 1200x800 inner uncoated age=0") == "OK i2 waiting"
+    expect ask("w1", "MOVE o1 R5") == "OK o1 set-aside pair=1"
+    expect send("w1", "NEXT") == "OK none"
+    expect send("s2", "CLAIM") == "OK none"
+    expect send("s1", "RELEASE 1") == "OK released pair=1"
+    expect receive("s2") == "READY"
+    expect ask("s2", "CLAIM") == "OK claimed pair=2 order=R5 size=1200x800 outer=o1 inner=i2"
+  })
+}
+
+test "a moved pane expires on time, and its washer hears without asking" {
+  with_saving(rush_orders, () => {
+    expect ask("w1", "WASHED o A17 1200x800 outer gap age=598000") == "OK o waiting"
+    expect ask("s1", "MOVE o R5") == "OK o waiting"
+    wait(2s)
+    expect receive("w1") == "REMOVED o reason=expired"
+    expect receive("s1") == ""
+    expect send("s1", "MOVE o R5") == "ERR unknown-pane"
+  })
+}
+
+test "a moved pane is sealed under its new order, so a report with the old one casts doubt" {
+  with_saving(rush_orders, () => {
+    expect [wash("o"), wash("i")] == ["waiting", "paired pair=1"]
+    expect ask("w1", "MOVE o R5") == "OK o waiting"
+    expect ask("w1", "MOVE i R5") == "OK i paired pair=2"
+    expect ask("s1", "CLAIM").starts_with("OK claimed pair=2 order=R5 ")
+    expect send("s1", "SEALED 2") == "OK sealed pair=2"
+    expect send("w1", "WASHED o R5 1200x800 outer gap age=0") == "ERR sealed"
+    expect wash("o") == "ERR sealed suspect=2"
+    expect receive("s1") == "SUSPECT pair=2 pane=o"
+  })
+}
+
+test "if a pane is moved as two sealers claim, just one of them gets it, and can seal it" {
+  with_saving(rush_orders, () => {
+    expect [wash("o"), wash("i")] == ["waiting", "paired pair=1"]
+    expect ask("w1", "WASHED r R5 1200x800 inner uncoated age=0") == "OK r waiting"
+    (moved, first, second) = simulate(only: [], () => {
+      tasks.all(() => ask("w1", "MOVE o R5"), () => ask("s1", "CLAIM"), () => ask("s2", "CLAIM"))
+    })
+
+    expect (first == "OK none") != (second == "OK none")
+    (sealer, claimed) = if first == "OK none" { ("s2", second) } else { ("s1", first) }
+    if moved == "OK o paired pair=2" {
+      expect claimed == "OK claimed pair=2 order=R5 size=1200x800 outer=o inner=r"
+      expect send(sealer, "SEALED 2") == "OK sealed pair=2"
+    } else {
+      expect moved == "ERR claimed pair=1"
+      expect claimed == "OK claimed pair=1 order=A17 size=1200x800 outer=o inner=i"
+      expect send(sealer, "SEALED 1") == "OK sealed pair=1"
+    }
+  })
+}
+
 // ## A whole shift
 
 fn shift_orders(a17_quantity: Int) -> Text {
