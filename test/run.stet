@@ -1,6 +1,7 @@
-// Runs the built server at its largest: a full line with the longest names, many sealers at once,
-// every pane leaving in one step as a long orders file arrives, and then as many dwells remembered
-// as there's room for. Before that, it floods a sealer that isn't reading with warnings.
+// Runs the built server at its largest: a full line with the longest names, panes moved on it,
+// many sealers at once, every pane leaving in one step as a long orders file arrives, and then as
+// many dwells remembered as there's room for. Before that, it floods a sealer that isn't reading
+// with warnings.
 import exec
 import io
 import net
@@ -11,6 +12,7 @@ const max_panes = 20_000
 const max_off_line = 20_000
 const batch_size = 200
 const sealer_count = 100
+const moved_pairs = 500
 const other_orders = 300_000
 const warning_count = 400_000  // These take twice the memory that a connection may use.
 const header = "order,size,outer,inner\n"
@@ -30,6 +32,16 @@ fn fill_line(edit washer: Client, order: Str) {
 
   washer.send("WASHED extra {order} 900x600 outer gap age=0")
   _ = washer.read("ERR full")
+}
+
+// Moves both panes of each of the first pairs, which are then paired again in their new order.
+fn move_pairs(edit washer: Client, order: Str) {
+  pair_count = max_panes / 2
+  for n in 0..moved_pairs {
+    (outer, inner) = (label(n), label(pair_count + n))
+    _ = washer.ask("MOVE {outer} {order}", "OK {outer} waiting ")
+    _ = washer.ask("MOVE {inner} {order}", "OK {inner} paired pair={pair_count + n + 1} ")
+  }
 }
 
 // Returns the id of each sealer's pair, after checking that no two were given the same pane.
@@ -88,8 +100,8 @@ fn flood_stalled_sealer(port: net.Port, order: Str) {
 fn main() {
   program = Env.get("PROGRAM") else panic("PROGRAM isn't set")
   port = settings.port("PORT") else panic("PORT isn't set")
-  order = "A".repeat(64)
-  io.save("orders.csv", "{header}{order},900x600,gap,gap\n")
+  (order, rush_order) = ("A".repeat(64), "R".repeat(64))
+  io.save("orders.csv", "{header}{order},900x600,gap,gap\n{rush_order},900x600,gap,gap\n")
   command = exec.any_program(program, [
     "--listen",
     "127.0.0.1:{port}",
@@ -109,6 +121,7 @@ fn main() {
   var washer = Client(port, "washer w"), sealers = List<Client>(), claimed_panes = Set<Text>()
   for n in 0..sealer_count { sealers.push(Client(port, "sealer s{n}")) }
   fill_line(edit washer, order)
+  move_pairs(edit washer, rush_order)
 
   to_seal = claim_at_once(edit sealers, edit claimed_panes)
   for n, sealer in sealers { sealer.send("SEALED {to_seal[n]}") }
