@@ -32,3 +32,7 @@ pub data Window { order: Name, size: Dimensions }
 
 // A pane, as its washer describes it.
 pub data Glass { window: Window, side: Side, coating: Coating }
+
+pub spec fn Glass.with_order(self, order: Name) -> Glass {
+  Glass { window: Window { order, size: @window.size }, side: @side, coating: @coating }
+}

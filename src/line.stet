@@ -557,7 +557,7 @@ fn Line.keep_off_line(edit self, label: Name, take pane: OffLinePane) {
 // Makes one pair for a window, if there's room and panes are waiting for both sides. Call it
 // whenever a pane starts to wait, or there's room for one more pair.
 fn Line.pair_up(edit self, window: Window) {
-  claim @only_paired(old self)
+  claim @only_paired(old self) and @made_at_most_one_pair(old self, window)
 
   if not @has_room(window) { return }
   outer = @oldest_waiting(window, :outer) else return
@@ -567,7 +567,7 @@ fn Line.pair_up(edit self, window: Window) {
 
 // Every pair is made here, so the searches for panes decide only which go first.
 fn Line.pair_if_allowed(edit self, window: Window, outer: Name, inner: Name) {
-  claim @only_paired(old self)
+  claim @only_paired(old self) and @made_at_most_one_pair(old self, window)
 
   if not @has_room(window) { return }
   if @panes.get(outer) is not some(outer_pane) or not @is_ready(outer_pane, window, :outer) {
@@ -583,6 +583,12 @@ fn Line.pair_if_allowed(edit self, window: Window, outer: Name, inner: Name) {
   @panes[inner].place = :paired(@last_pair_id)
   @pairs[@last_pair_id] = Pair { window, outer, inner }
   @paired.increment(window)
+}
+
+spec fn Line.made_at_most_one_pair(self, before: Line, window: Window) -> Bool {
+  every id, pair in @pairs {
+    before.pairs.has(id) or (id == @last_pair_id and pair.window == window)
+  }
 }
 
 // Makes every pair that there's room for, oldest first. New orders can make room for thousands,
@@ -638,21 +644,106 @@ fn Line.oldest_waiting(self, window: Window, side: Side) -> Name? {
 // A sealer may be pressing the glass that it has. So a claimed pair is left to be sealed, and a
 // pane that's set aside stays so in its new order.
 pub fn Line.move(edit self, label: Name, order: Name) fails Refusal {
+  // Every pane stays on the line with its deadline, and no claimed pair ends.
+  claim every each, earlier in old @panes { @panes.get(each)?.clean_until == earlier.clean_until }
+  claim every id, pair in old @pairs { pair.sealer is none or @pairs.get(id) == pair }
+
+  // A refusal changes nothing, and nor does a repeat.
+  claim if fails or (old @panes).get(label)?.glass.window.order == order {
+    identical(self, old self)
+  }
+
+  // A move is refused for the first of these reasons that applies, and for no other.
+  claim if (old @panes).get(label) is some(known) {
+    if known.place is :sealed(_, _) {
+      fails Refusal.sealed
+    } else if known.glass.window.order == order {
+      succeeds
+    } else if @orders.misfit(known.glass.with_order(order)) is some(misfit) {
+      fails Refusal.misfit(misfit)
+    } else if known.place is :paired(id) and (old self).holder(label) is not none {
+      fails Refusal.claimed(id)
+    } else {
+      succeeds
+    }
+  } else {
+    fails Refusal.unknown_pane
+  }
+
+  // Of the pane's details, only its order changes. If that's a new one, its pair ends.
+  claim if succeeds and (old @panes).get(label) is some(known) {
+    @panes.get(label) is some(moved)
+      and moved.continues(Pane { ..known, glass: known.glass.with_order(order) })
+      and (known.glass.window.order == order
+        or known.place is not :paired(id)
+        or not @pairs.has(id))
+  }
+
+  // If it makes two pairs, the new order's is numbered last.
+  claim every id, pair in @pairs {
+    (old @pairs).has(id) or pair.window.order != order or id == @last_pair_id
+  }
+
+  claim @keeps_others(old self, label)
+
   pane = copy @panes.get(label) else fail Refusal.unknown_pane
   if pane.place is :sealed(_, _) { fail Refusal.sealed }
   if pane.glass.window.order == order { return }
   window = Window { ..pane.glass.window, order }
   if @orders.misfit(Glass { ..pane.glass, window }) is some(misfit) { fail Refusal.misfit(misfit) }
+  if pane.place is :paired(id) and @pairs[id].sealer is not none { fail Refusal.claimed(id) }
+  @transfer(label, window)
+}
 
-  var freed: Window? = none
-  if pane.place is :paired(id) {
-    if @pairs[id].sealer is not none { fail Refusal.claimed(id) }
-    freed = @undo(id)
+// Carries out a move that's allowed.
+fn Line.transfer(edit self, label: Name, window: Window) {
+  require @panes.has(label)
+  proved require @may_move(label, window)
+  claim @has_moved(old self, label, window)
+  claim every id, pair in @pairs {
+    (old @pairs).has(id) or pair.window == (old @panes)[label].glass.window or id == @last_pair_id
   }
 
-  @panes[label].glass.window = window
-  if freed is some(old_window) { @pair_up(old_window) }
+  if @change_window(label, window) is some(freed) { @pair_up(freed) }
+  prove @has_moved(old self, label, window)
+  prove every id, pair in @pairs {
+    (old @pairs).has(id) or pair.window == (old @panes)[label].glass.window
+  }
+
+  prove if (old self).is_settled() { @is_settled() }
   @pair_up(window)
+}
+
+// Gives a pane another window, and undoes its pair. Returns the old window if so, since it has room
+// for another.
+fn Line.change_window(edit self, label: Name, window: Window) -> Window? {
+  require @panes.has(label)
+  proved require @may_move(label, window)
+  claim @has_moved(old self, label, window)
+  claim every id, pair in @pairs { (old @pairs).get(id) == pair }
+  claim result is none or result == (old @panes)[label].glass.window
+
+  freed: Window? = if @panes[label].place is :paired(id) { @undo(id) } else { none }
+  @panes[label].glass.window = window
+  freed
+}
+
+spec fn Line.may_move(self, label: Name, window: Window) -> Bool {
+  @panes.get(label) is some(pane)
+    and pane.glass.window != window
+    and @orders.calls_for(Glass { ..pane.glass, window })
+    and pane.place is not :sealed(_, _)
+    and (pane.place is not :paired(id) or @pairs.get(id)?.sealer is none)
+}
+
+// Whether this is `before` with one pane in a new window, and out of any pair that it was in.
+spec fn Line.has_moved(self, before: Line, label: Name, window: Window) -> Bool {
+  before.panes.get(label) is some(known)
+    and @panes.get(label) is some(moved)
+    and moved.continues(Pane { ..known, glass: Glass { ..known.glass, window } })
+    and (known.place is not :paired(id) or not @pairs.has(id))
+    and @keeps_others(before, label)
+    and identical(@off_line, before.off_line)
 }
 
 // ## Sealing
