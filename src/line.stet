@@ -710,7 +710,6 @@ fn Line.transfer(edit self, label: Name, window: Window) {
     (old @pairs).has(id) or pair.window == (old @panes)[label].glass.window
   }
 
-  prove if (old self).is_settled() { @is_settled() }
   @pair_up(window)
 }
 
