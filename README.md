@@ -3,7 +3,7 @@
 A TCP server that pairs freshly washed panes for insulated windows. Washers report panes, and
 sealers claim pairs and confirm them. It refuses a pane whose coating faces the wrong way, and
 cancels a pair as soon as either pane has been out of the washer too long. It makes only as many
-units as were ordered, and says what's left to wash.
+units as were ordered, and says what's left to wash. A clean pane can be moved to another order.
 
     stet build
     tmp/main --listen 127.0.0.1:7000 --orders orders.example.csv --dwell 10m --seal-time 30s --data data
@@ -195,14 +195,16 @@ those of the rules in NOTES.md.
 | 7, 8 | A report of a sealed pane is refused, and changes nothing on the line. If it differs from what was sealed, the refusal names the unit, and there's one notice, for the sealer that confirmed it. If it agrees, there's none. |
 | 9 | A pair is made or newly handed out only if its row's sealed and paired counts are together within its quantity. No unclaimed pair is left standing that's late, or whose row is over. |
 | 10 | A first confirmation adds one to its own row's count, and the first scrapping of that unit takes one off. Nothing else changes a count, and none goes below 0. Just the latest units can be scrapped. |
+| 12 | A move leaves every pane on the line with its deadline. Of the panes' details, it changes only the moved one's order, to the one that was asked for. If that's a new order, the pane's pair ends. No other pair does, and never a claimed one. If it makes two pairs, the new order's is numbered last. |
+| 13 | A move is refused just for the reasons under "Moving a pane", in that order. A refused move changes nothing, and nor does one to the order that the pane is already in. |
 | | A row's counts, and what's left to wash, are as "Quantities" defines them. The row found for `NEXT` needs a pane washed, and none is found only if no row does. |
 
 These hold for the code that runs requests (src/hub.stet):
 - Orders that are handed to it become the line's orders.
 - Time is moved on to the clock's reading before each request is carried out.
-- A report, pull, claim, confirmation, release or scrapping is made only for a request that asks for
-  just that, and in the name of the station that sent it. So a connection that comes or goes makes
-  none.
+- A report, pull, move, claim, confirmation, release or scrapping is made only for a request that
+  asks for just that, and in the name of the station that sent it. So a connection that comes or
+  goes makes none.
 - Only washers report, and only sealers claim, confirm and release. A request counts as done only if
   the line accepted it.
 - If a washer contradicts a sealed pane before its dwell ends, `ERR sealed suspect=N` is put in its
@@ -225,11 +227,11 @@ or a sealer had it.
 **The rest is only tested:** reading the options, the orders and the rest of a request; the values
 of the limits on panes, units and connections; that the other replies, with their reasons, are
 worded rightly; that all that's in an outbox reaches the station, as often as it was put there; that
-a repeated confirmation is accepted; that panes which can be paired are, and which go first; that
-`NEXT` takes the first row; that no other station gets a `SUSPECT`; the other notices and their
-timing; and reconnecting, with what `HELLO` says. So is a restart as a whole, for rules 10 and 11:
-opening and locking the folder, rewriting the log as it grows, and the counts and numbers that come
-back. Those tests kill the server, cut the power and fail the disk.
+a repeated confirmation is accepted; that panes which can be paired are, after a move too, and which
+go first; that `NEXT` takes the first row; that no other station gets a `SUSPECT`; the other notices
+and their timing; and reconnecting, with what `HELLO` says. So is a restart as a whole, for rules 10
+and 11: opening and locking the folder, rewriting the log as it grows, and the counts and numbers
+that come back. Those tests kill the server, cut the power and fail the disk.
 
 The line is also compared with a plain model. The scripts in test/ run the built server with a full
 line, with a flood of warnings for a sealer that isn't reading, and with 10,000 pairs made at once
