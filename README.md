@@ -175,44 +175,47 @@ using it, the server exits with 1 before listening. If saving fails later, it ex
 than answer. The request may still have been saved, so send it again after the restart.
 
 ## What's proved
-These hold for the line's state (src/line.stet), after any sequence of changes. The numbers are
-those of the rules in NOTES.md.
+These hold for the line, which is the server's record of panes, pairs and counts (src/line.stet),
+after any sequence of changes. What stations are told of it is mostly only tested, as listed below.
+The numbers are those of the rules in NOTES.md. A pair is *late* once either pane has no more than
+the sealing time left.
 
 | Rule | What's proved |
 |-|-|
-| 1, 2 | Each pair is one outer and one inner pane of the same order and size, whose coatings face as the loaded orders say. An unsealed pane that doesn't fit is refused with the reason, and isn't left on the line. |
+| 1, 2 | Each pair is one outer and one inner pane of the same order and size, whose coatings face as the loaded orders say. If an unsealed pane is reported and doesn't fit, it's refused with the reason, and isn't left on the line. |
 | 3 | No pane is in two pairs. A pair keeps its panes, and its number is never used again. |
 | 3 | A sealer gets a pair only by claiming it, and no change moves it from there to another sealer. |
-| 3 | While the server knows the dwell of a pane that a sealer has, in a pair, set aside or off the line, no one else gets it until it's released. Only that sealer can release it, it always can, and that frees no other glass. |
+| 3 | No one else gets a pane that a sealer has, in a pair, set aside or off the line, until it's released, pulled or expired. Only that sealer can release it, it always can, and that frees no other glass. |
 | 3, 8 | Only a confirmation seals a pane. It then stays sealed, and in no other pair, until its dwell ends. |
-| 4 | When time moves on, exactly the panes whose dwell is over leave, and their pairs are canceled, claimed or not. The only other pairs to end are unclaimed ones with no more than the sealing time left. |
+| 4 | When time moves on, exactly the panes whose dwell is over leave, and their pairs are canceled, claimed or not. The only other pairs to end are unclaimed ones that are late. |
 | 4 | A pair is made or newly handed out only if both panes have more than the sealing time left. |
 | 4, 6 | A confirmation from the sealer that holds a pair is always accepted, and both panes are then still clean. No other is accepted, except a repeat of one. |
 | 5 | A pane never gains time while the server knows its dwell, on the line or off it. The dwell is forgotten only when it's over or the pane is pulled. A new pane that's refused is remembered if there's room. |
 | 5 | A report leaves an unsealed pane no more time than the dwell less the age that it gives. Only a report puts a pane on the line. |
-| 6 | A clean, unsealed pane that fits is taken in if there's room, and reporting it the same way again leaves it where it is, unless that makes its unclaimed pair late. A sealer is turned away only if no unclaimed pair leaves time to seal. |
+| 6 | A clean, unsealed pane that fits is taken in if there's room, and reporting it the same way again leaves it where it is, unless that makes its unclaimed pair late. `CLAIM` finds none only if no unclaimed pair leaves time to seal. |
 | 6 | A report or a pull leaves every other pane on the line with its deadline, and cancels no other pair. New orders do the same for all the panes that still fit, but undo a row's highest unclaimed pairs if it has no room for them. Claiming, sealing, releasing and scrapping take no pane off, and change no deadline. |
 | 7, 8 | A report of a sealed pane is refused, and changes nothing on the line. If it differs from what was sealed, the refusal names the unit, and there's one notice, for the sealer that confirmed it. If it agrees, there's none. |
-| 9 | A pair is made or newly handed out only if its row's sealed and paired counts are together within its quantity. No unclaimed pair is left standing that's late, or whose row is over. |
+| 9 | A pair is made or newly handed out only if its row's sealed and paired counts are together within its quantity. No unclaimed pair is left standing that's late, or whose row is over its quantity. |
 | 10 | A first confirmation adds one to its own row's count, and the first scrapping of that unit takes one off. Nothing else changes a count, and none goes below 0. Just the latest units can be scrapped. |
-| 12 | A move leaves every pane on the line with its deadline. Of the panes' details, it changes only the moved one's order, to the one that was asked for. If that's a new order, the pane's pair ends. No other pair does, and never a claimed one. If it makes two pairs, the new order's is numbered last. |
+| 12 | A move leaves every pane on the line with its deadline. It gives the pane the order that was asked for, and changes no other detail of any pane. If that's a different order, the pane's pair ends. No other pair does, and never a claimed one. If a move makes two pairs, the new order's is numbered last. |
 | 13 | A move is refused just for the reasons under "Moving a pane", in that order. A refused move changes nothing, and nor does one to the order that the pane is already in. |
 | | A row's counts, and what's left to wash, are as "Quantities" defines them. The row found for `NEXT` needs a pane washed, and none is found only if no row does. |
 
 These hold for the code that runs requests (src/hub.stet):
-- Orders that are handed to it become the line's orders.
-- Time is moved on to the clock's reading before each request is carried out.
+- Once new orders are read and passed to it, they become the line's orders.
+- The line is brought up to the clock's time before each request is carried out.
 - A report, pull, move, claim, confirmation, release or scrapping is made only for a request that
   asks for just that, and in the name of the station that sent it. So a connection that comes or
   goes makes none.
 - Only washers report, and only sealers claim, confirm and release. A request counts as done only if
   the line accepted it.
-- If a washer contradicts a sealed pane before its dwell ends, `ERR sealed suspect=N` is put in its
-  outbox, and `SUSPECT pair=N pane=P` in that of the unit's sealer, if that's connected.
-- A new confirmation or scrapping counts as done only once its entry has been saved, and nothing
-  leaves an outbox until the pair numbers so far are reserved. If there's a log, saving an entry or
-  a reservation returns only once the log has accepted bytes that read back as it (src/saving.stet).
-  Replaying a confirmation or a scrapping changes the counts as it first did (src/ledger.stet).
+- If a washer contradicts a sealed pane before its dwell ends, `ERR sealed suspect=N` is queued for
+  it, and `SUSPECT pair=N pane=P` for the unit's sealer, if that's connected.
+
+These hold for saving, once the `--data` folder is open (src/saving.stet and src/ledger.stet too):
+- A new confirmation or scrapping counts as done only once it's saved. What's saved reads back the
+  same, and replaying it changes the counts as it first did.
+- No queued message is sent until the pair numbers so far are saved as used.
 
 A `WASHED` is read only if it ends in `age=` and a number, which is then its age (src/protocol.stet).
 A request is run only as it was read (src/talk.stet).
@@ -224,14 +227,21 @@ ages that they give, and about one run of the server. Once a pane's dwell is for
 under "Reporting a pane again", a report of that name is a new pane, even if the old one was sealed
 or a sealer had it.
 
-**The rest is only tested:** reading the options, the orders and the rest of a request; the values
-of the limits on panes, units and connections; that the other replies, with their reasons, are
-worded rightly; that all that's in an outbox reaches the station, as often as it was put there; that
-a repeated confirmation is accepted; that panes which can be paired are, after a move too, and which
-go first; that `NEXT` takes the first row; that no other station gets a `SUSPECT`; the other notices
-and their timing; and reconnecting, with what `HELLO` says. So is a restart as a whole, for rules 10
-and 11: opening and locking the folder, rewriting the log as it grows, and the counts and numbers
-that come back. Those tests kill the server, cut the power and fail the disk.
+**The rest is only tested:**
+- **Input:** reading the options, the orders and the rest of a request, and noticing new orders.
+- **Requests:** that each one that a station may send reaches the line. So where the table says that
+  something is always accepted, or refused just for some reasons, that's proved from there on.
+- **Replies:** that each request gets one, and that it says what the line decided, with the right
+  `OK` or `ERR`, reason, panes, counts and `ms=`. Only `ERR sealed suspect=N` is proved.
+- **Notices:** all but `SUSPECT`, and their timing; that no other station gets a `SUSPECT`; and that
+  each queued message reaches its station, as often as it was queued.
+- **Pairing:** that panes which can be paired are, after a move too; which panes and pairs go first;
+  and that `NEXT` takes the first row.
+- **Reconnecting:** what `HELLO` says, and that a repeated confirmation is accepted.
+- **Limits:** the values of those on panes, units and connections.
+- **Restarts** (rules 10 and 11): that the counts and pair numbers come back, opening and locking the
+  folder, and rewriting its log as it grows. Those tests kill the server, cut the power and fail the
+  disk.
 
 The line is also compared with a plain model. The scripts in test/ run the built server with a full
 line, with a flood of warnings for a sealer that isn't reading, and with 10,000 pairs made at once
