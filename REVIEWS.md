@@ -48,3 +48,50 @@ Earlier tickets accepted these, which I saw too:
 - With 20,000 refused panes remembered, the next one's correction is believed if it says `age=0`.
 - An order that reuses a name starts with the old count.
 - There's no sign-in, so anyone who can connect can move, pull or scrap, or take a sealer's name.
+
+## 2027-01-06, at 246f5be
+**No bug found,** though the first gap below comes close. I read all the modules in src/, and tried
+what the review above didn't, on the built server:
+- **Notices in real time.** 22,525 panes with a 600 ms dwell were moved, claimed and sealed at random,
+  with and without a sealing time. Each `REMOVED` came once, to the right washer, within 8 ms, and
+  each `CANCELED` to the right sealer. Two washers contradicted one pane 200,000 times, and their
+  notices and replies stayed in order. 900 sealers all got `READY`, and just one got the pair.
+- **A long life.** The same two connections sealed 600,000 units, each for its own order, over 30
+  reloads. The server used 117 MB. After a kill it started in 0.6 s, and 5,000 sampled counts were right.
+- **The wire.** A notice during half a request, lines of 511 to 514 bytes, CRLF, bytes that aren't
+  UTF-8, a burst followed by a half-close, and two minutes of silence before `HELLO`, within a line
+  and between lines. Also dwells from 1ns to 1000000d, and ones with no unit.
+- **Orders.** Bare CRs, semicolons, UTF-16, blank rows, inch marks and a note of two lines. The file
+  was emptied, removed, replaced by a pipe or a folder, swapped by its link or its folder, and changed
+  during the start. A SIGHUP before the server listens ends it.
+- **Saving.** A log that can't grow (exit 1, and every unit that got `OK` came back), each of the two
+  log files removed, and odd names for `--data`.
+
+### For the owner to decide
+I saw each of these. They're in addition to the five above. Worst first:
+
+1. **Time that a request spends waiting for the server isn't allowed for.** A washer sent 19,000
+   reports at once, and then one for a pane with 1 s left, and its partner. That pane got `ms=1000`
+   over 4 s later, and `SEALED` got `OK` 3.3 s after the true end of its dwell. Behind 1,000 reports
+   the delay was only 10 ms. With the server paused for 3 s, panes gained 3 s, and a `SEALED` that was
+   sent in time got `ERR canceled`. So rules 4 to 6 hold only by when the server reads a request, and
+   no document says so. I don't count it as a bug, since `age=` can't show any delay on the way.
+   Should README.md tell the plant to leave a margin in `--dwell`?
+2. **A resent report overrules a finding that the coating faces the wrong way.** w1 reports o1 as
+   `gap`. w2 reports it as `away`, and gets `ERR wrong-facing`, which takes it off. w1 resends its
+   report, and o1 is paired and sealed. Neither w2 nor the sealer is told. Should a pane that's been
+   described both ways need a `PULL` first?
+3. **A mistyped age frees glass that a sealer has.** With a 10m dwell, s1 claims o1's pair. The washer
+   repeats o1 with `age=5000000` for `age=500000`, gets `ERR expired`, and corrects it. s1 gets
+   `CANCELED`, but s2 can claim o1 in a new pair before s1 sends `RELEASE`. A pane with a mistyped
+   order stays set aside. Should this one too?
+4. **Correcting an order's facing casts no doubt on its sealed units.** Seal a unit as `gap`, and change
+   its row to `away`, with a quantity of 1. No station hears, the unit still counts, and `NEXT` gets
+   `OK none`. Should someone be told which units to scrap?
+5. **An orders file that's written in place can be loaded half-written.** README.md says to rename,
+   but not why. I paused a write for 3 s just before a row's quantity. That row lost its limit of 1
+   and had 2 sealed. A later row's claimed pair was canceled, and its panes stayed off the line once
+   the file was whole. The log said `reload: done`. Should a file have to end in a line ending?
+6. **Ditto marks can hide a row.** With a lone `"` in the `note` column of two rows, the second row is
+   read as part of the first's note, as CSV requires. Its order gets `unknown-order`. Should a cell
+   of several lines be logged or refused?
