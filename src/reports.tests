@@ -1,0 +1,85 @@
+// Reports that arrive after something newer is known of their pane, as the stations see them. No
+// time passes unless a test sleeps, so each `ms=` is exact.
+import ./glass { Name }
+import ./hub { Hub }
+import ./line { Line, Settings }
+import ./orders { Orders }
+import ./protocol { Station }
+import ./sessions { SessionId }
+
+const washers: List<Name> = ["w1", "w2"]
+const sealers: List<Name> = ["s1", "s2"]
+
+const rows: List<Text> = [
+  "A17,1200x800,gap,uncoated,5", "R5,1200x800,gap,uncoated,5", "S9,1200x800,gap,uncoated,5",
+]
+
+fn orders_of(lines: [Text]) -> Orders {
+  orders.parse("order,size,outer,inner,quantity\n{lines.join("\n")}")
+}
+
+// A hub with its stations connected.
+type Floor { hub: Hub, connected: Map<Text, SessionId> = Map() }
+
+fn Floor.new(settings: Settings = Settings { dwell: 10m }) -> Floor {
+  var floor = Floor { hub: Hub(Line(settings, orders_of(rows), Clock.monotonic())) }
+  for name in washers + sealers {
+    role: protocol.Role = if washers.has(name) { :washer } else { :sealer }
+    floor.connected[name] = floor.hub.join(Station { role, name })
+    expect floor.receive(name) == "OK hello"
+  }
+
+  floor
+}
+
+// Returns all that the station has been sent since it last looked.
+fn Floor.receive(edit self, name: Str) -> Text {
+  (@hub.take_output(@connected[name]) else panic("the session was replaced")).trim_end()
+}
+
+// Returns the reply, after any notices that the request causes for its own station.
+fn Floor.ask(edit self, name: Str, request: Str) -> Text {
+  @hub.catch_up()
+  _ = @receive(name)
+  @hub.respond(@connected[name], protocol.parse(request))
+  @receive(name)
+}
+
+// Reports a pane, which is an outer one if its name begins with "o".
+fn Floor.report(
+  edit self,
+  label: Str,
+  washer: Str = "w1",
+  order: Str = "A17",
+  coating: Str? = none,
+  age: Duration = 0s,
+) -> Text {
+  (side, wanted) = if label.starts_with("o") { ("outer", "gap") } else { ("inner", "uncoated") }
+  @ask(washer, "WASHED {label} {order} 1200x800 {side} {coating else wanted} age={age.ms()}")
+}
+
+// ## Disputes
+
+const wrong_facing = "ERR wrong-facing wanted=gap found=away"
+
+test "a resent report doesn't overrule another washer's finding, but can shorten the dwell" {
+  var floor = Floor()
+  expect floor.report("o1") == "OK o1 waiting ms=600000"
+  expect floor.report("i1") == "OK i1 paired pair=1 ms=600000"
+  expect floor.report("o1", "w2", coating: "away") == wrong_facing
+  expect floor.report("o1", age: 20s) == "ERR disputed washer=w2"
+  expect floor.ask("s1", "CLAIM") == "OK none"
+  expect floor.report("o1", "w2", age: 10s) == "OK o1 paired pair=2 ms=580000"
+}
+
+test "the latest finding counts, through other refusals, until the pane is pulled" {
+  var floor = Floor()
+  for washer in ["w2", "w1"] {
+    expect floor.report("o1", washer, coating: "away") == wrong_facing
+  }
+
+  expect floor.report("o1", "w2", order: "Z9") == "ERR unknown-order"
+  expect floor.report("o1", "w2") == "ERR disputed washer=w1"
+  expect floor.ask("w1", "PULL o1") == "OK o1 pulled"
+  expect floor.report("o1", "w2") == "OK o1 waiting ms=600000"
+}
