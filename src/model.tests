@@ -27,6 +27,7 @@ data ModelPane {
   rank: Int = 0,                // An outer pane's is higher if its pair was made later.
   holder: (Name, Int)? = none,  // The sealer that has it, and the id that it was given.
   is_sealed: Bool = false,
+  finding: (Name, Coating)? = none,  // Who last found it facing the wrong way, and which way.
 }
 
 data ModelUnit { id: Int, sealer: Name, order: Name, is_scrapped: Bool = false }
@@ -177,6 +178,11 @@ fn Model.report(edit self, take reported: ModelPane) -> Text {
   if @forget_dwell(reported.label) is some(known) {
     reported.ends = min(reported.ends, known.ends)
     reported.holder = known.holder
+    reported.finding = known.finding
+  }
+
+  if (@wanted(reported.order, reported.side), reported.coating) is (:gap, :away) | (:away, :gap) {
+    reported.finding = (reported.washer, reported.coating)
   }
 
   if @refusal(reported) is some(refusal) {
@@ -184,7 +190,7 @@ fn Model.report(edit self, take reported: ModelPane) -> Text {
     return refusal
   }
 
-  @panes.push(reported)
+  @panes.push(ModelPane { ..reported, finding: none })
   @pair_all()
   "ok"
 }
@@ -194,6 +200,8 @@ fn Model.refusal(self, pane: ModelPane) -> Text? {
   if pane.coating != wanted { return "{pane.coating.name} for {wanted.name}" }
   if pane.ends <= @now { return "expired" }
   if @panes.size + max(@off_line.size - max_off_line, 0) >= max_panes { return "full" }
+  (finder, found) = try pane.finding
+  if finder != pane.washer and found != pane.coating { return "disputed {finder}" }
   none
 }
 
