@@ -1,15 +1,7 @@
 # Notes
 
 ## Open questions about the spec
-The ticket for `MOVE` leaves out three cases in which it would break a rule below. The rule is kept
-in each. Are these the answers that the plant wants?
-- **The new order wants another coating** (rule 1). The move gets `ERR wrong-facing` or
-  `ERR wrong-coating`, as a report would, and the pane stays in its old order.
-- **A sealer has claimed the pane's pair** (rules 3 and 6). The move gets `ERR claimed pair=N`, since
-  the glass may be in the press. It could instead cancel the pair and set both panes aside, but then
-  a good unit that's confirmed in time would be refused.
-- **The pane is set aside with a sealer** (rule 3). It moves, but stays set aside, and waits in its
-  new order only once that sealer releases it.
+None.
 
 ## Rules that must always hold
 1. A pane whose coating faces the wrong way for its order is never paired, and its washer is told
@@ -36,6 +28,8 @@ in each. Are these the answers that the plant wants?
 11. With `--data`, no two pairs that stations hear of ever share a number.
 12. A move never changes any pane's deadline, or takes a pane off the line.
 13. A refused move changes nothing.
+14. While a washer's finding of a wrong facing counts, no other washer's report puts that pane on
+    the line with a different coating.
 
 ## Other rules
 - A dwell is over at the very instant that it ends. It's measured on the steady clock, so setting

@@ -73,6 +73,7 @@ sealer holds one pair at a time.
 | `wrong-coating wanted=… found=…` | The pane is coated and shouldn't be, or the reverse. |
 | `unknown-order`, `wrong-size` | The plant doesn't list that order, or that size for it. |
 | `expired` | The pane's dwell was over when it was reported. |
+| `disputed washer=NAME` | That washer found the coating facing the wrong way, and only it may say otherwise. |
 | `sealed` | The pane is already in a sealed unit. |
 | `sealed suspect=N` | It's in sealed unit N, and this report contradicts what it was sealed as. |
 | `claimed pair=N` | The pane can't be moved while a sealer holds its pair. |
@@ -117,6 +118,13 @@ against, wherever it doesn't know the pane's dwell:
 
 So **a washer must work out the age afresh each time that it sends a report,** even a repeat or a
 correction. `age=0` is only for a pane that's just been washed.
+
+**A finding of a wrong facing** can be taken back only by the washer that made it. After a `WASHED`
+gets `wrong-facing`, another washer's report with a different coating gets `ERR disputed`, if it
+would otherwise be accepted. Like other refused reports, it can shorten the dwell. The latest
+`wrong-facing` report is the one that counts, and neither `wrong-coating` nor a refused `MOVE` starts
+a dispute. A finding stops counting once a report of the pane is accepted, the pane is pulled, or
+the server doesn't know its dwell, as listed above.
 
 **A sealed unit is suspect** if a report of one of its panes differs from what the pane was sealed
 as, in order, size, side or coating. The age plays no part, and nor do the orders as they now stand.

@@ -1,6 +1,6 @@
 // The panes and pairs on the line, and the rules for changing them. Nothing here waits or reads a
 // clock, and other modules can't write a Line's fields.
-import ./glass { Glass, Name, Side, Window }
+import ./glass { Coating, Glass, Name, Side, Window }
 import ./ledger { Entry, Ledger }
 import ./orders { Misfit, Orders, Quantity }
 import ./tally { Tally }
@@ -31,9 +31,12 @@ pub data Pair { window: Window, outer: Name, inner: Name, sealer: Name? = none }
 // The sealer that has a pane, and the pair that it was given it in.
 pub data Holder { pair: PairId, sealer: Name }
 
+// A washer's report that a coating faces the wrong way. Only that washer can take it back.
+pub data Finding { washer: Name, coating: Coating }
+
 // What's remembered of a pane that was refused, contradicted or respecified. Nothing says that such
 // a pane is washed again, or taken from its sealer, before its next report.
-pub data OffLinePane { clean_until: MonotonicTime, holder: Holder? }
+pub data OffLinePane { clean_until: MonotonicTime, holder: Holder?, finding: Finding? = none }
 
 // Why a pane left the line unsealed.
 pub type Reason =
@@ -63,8 +66,9 @@ pub type Refusal =
   | claimed(PairId)  // The pane is in a pair that a sealer holds.
   | expired          // The dwell ran out before the pane was reported.
   | full
-  | not_held    // The sealer doesn't hold that pair.
-  | not_sealed  // That isn't one of the latest units.
+  | disputed(washer: Name)  // That washer found the pane's coating to be different.
+  | not_held                // The sealer doesn't hold that pair.
+  | not_sealed              // That isn't one of the latest units.
   | canceled(Cancellation)
 
 pub type Line {
@@ -81,6 +85,11 @@ pub type Line {
 }
   // **Coatings.** Every unsealed pane is one that its order calls for.
   claim every _, pane in @panes { pane.place is :sealed(_, _) or @orders.calls_for(pane.glass) }
+
+  // Only `report` makes or changes a finding. Otherwise it lasts while the pane is remembered.
+  claim every pub method except [report] {
+    every label, pane in @off_line { pane.finding == (old @off_line).get(label)?.finding }
+  }
 
   // **Dwell.** Every pane on the line is still clean, and none gains time while it's there.
   claim every _, pane in @panes { @now < pane.clean_until }
@@ -404,7 +413,21 @@ pub fn Line.report(
     pane.clean_until - @now <= @settings.dwell - age
   }
 
-  // A pane that fits and is clean is taken in if there's room, or if it was here already.
+  // The latest finding of a wrong facing is kept, and no other washer can overrule it.
+  spec finding = (old @off_line).get(label)?.finding
+  spec is_disputed =
+    finding is some(found) and found.washer != washer and found.coating != glass.coating
+  claim if is_disputed { not @panes.has(label) }
+  claim if @off_line.get(label) is some(pane) {
+    if @orders.wants_turned(glass) {
+      pane.finding == Finding { washer, coating: glass.coating }
+    } else {
+      pane.finding == finding
+    }
+  }
+
+  // Short of that, a pane that fits and is clean is taken in if there's room, or if it was here
+  // already.
   spec free_places = (old @settings).max_panes - (old @panes).size
   spec overflow = (old @off_line).size - (old @settings).max_off_line
   spec has_room = free_places > 0 and (not is_new or free_places > overflow)
@@ -412,7 +435,11 @@ pub fn Line.report(
       and @orders.calls_for(glass)
       and @now < end
       and ((old @panes).has(label) or has_room) {
-    succeeds
+    if is_disputed and finding is some(found) {
+      fails Refusal.disputed(found.washer)
+    } else {
+      succeeds
+    }
   }
 
   // A report that agrees with the last leaves the pane where it is, unless it makes an unclaimed
@@ -525,10 +552,14 @@ fn Line.admit(edit self, label: Name, take pane: Pane, holder: Holder?, may_reme
     other == label or @off_line.get(other) == (old @off_line).get(other)
   }
 
-  @off_line.swap_remove(label)
-  if @reason_to_refuse(pane) is some(refusal) {
+  var finding = @off_line.swap_remove(label)?.finding
+  if @reason_to_refuse(pane, finding) is some(refusal) {
+    if refusal is :misfit(misfit) and misfit.is_wrong_facing() {
+      finding = Finding { washer: pane.washer, coating: pane.glass.coating }
+    }
+
     if may_remember {
-      @keep_off_line(label, OffLinePane { clean_until: pane.clean_until, holder })
+      @keep_off_line(label, OffLinePane { clean_until: pane.clean_until, holder, finding })
     }
 
     fail refusal
@@ -538,11 +569,13 @@ fn Line.admit(edit self, label: Name, take pane: Pane, holder: Holder?, may_reme
   @panes[label] = pane
 }
 
-fn Line.reason_to_refuse(self, pane: Pane) -> Refusal? {
+fn Line.reason_to_refuse(self, pane: Pane, finding: Finding?) -> Refusal? {
   if @orders.misfit(pane.glass) is some(misfit) { return :misfit(misfit) }
   if pane.clean_until <= @now { return :expired }
   if @panes.size >= @settings.max_panes or @known_count() >= @settings.max_known() { return :full }
-  none
+  found = try finding
+  if found.washer == pane.washer or found.coating == pane.glass.coating { return none }
+  :disputed(found.washer)
 }
 
 fn Line.keep_off_line(edit self, label: Name, take pane: OffLinePane) {

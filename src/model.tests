@@ -258,6 +258,7 @@ fn answer(request: fn() fails line.Refusal) -> Text {
       :canceled(cancellation) => describe(cancellation)
       :suspect(id) => "suspect {id}"
       :claimed(id) => "claimed {id}"
+      :disputed(washer) => "disputed {washer}"
       else => "{refusal}"
     }
   }
@@ -425,6 +426,7 @@ fn Both.compare(edit self) {
     pane = @line.off_line[expected.label]
     expect pane.clean_until == at(expected.ends)
     expect pane.holder.map(held => (held.sealer, held.pair)) == expected.holder
+    expect pane.finding.map(found => (found.washer, found.coating)) == expected.finding
   }
 
   expect @line.panes.size == @model.panes.size

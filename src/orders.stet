@@ -32,11 +32,21 @@ pub fn Orders.add(edit self, window: Window, coatings: Coatings, quantity: Quant
 // Why a pane can't be used for the order that it was reported for, or is to be moved to.
 pub type Misfit = unknown_order | wrong_size | wrong_coating(wanted: Coating, found: Coating)
 
+// Whether the pane would fit if it were turned round.
+pub fn Misfit.is_wrong_facing(self) -> Bool {
+  self is :wrong_coating(wanted, found) and wanted is not :uncoated and found is not :uncoated
+}
+
 // Whether the plant has asked for a pane like this one.
 pub spec fn Orders.calls_for(self, pane: Glass) -> Bool {
   @windows.get(pane.window) is some(coatings)
     and (pane.side is not :outer or pane.coating == coatings.outer)
     and (pane.side is not :inner or pane.coating == coatings.inner)
+}
+
+pub spec fn Orders.wants_turned(self, pane: Glass) -> Bool {
+  (pane.coating is :gap and @calls_for(Glass { ..pane, coating: :away }))
+    or (pane.coating is :away and @calls_for(Glass { ..pane, coating: :gap }))
 }
 
 // A change of orders asks this of every pane while the stations wait, so it mustn't scan them.

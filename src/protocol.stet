@@ -147,6 +147,7 @@ pub fn refusal_reply(refusal: Refusal) -> Text {
     :claimed(id) => "ERR claimed pair={id}"
     :expired => "ERR expired"
     :full => "ERR full"
+    :disputed(washer) => "ERR disputed washer={washer}"
     :not_held => "ERR not-held"
     :not_sealed => "ERR not-sealed"
     :canceled(cancellation) => "ERR canceled {cancellation_text(cancellation)}"
@@ -162,12 +163,7 @@ fn misfit_text(misfit: Misfit) -> Text {
     :unknown_order => "unknown-order"
     :wrong_size => "wrong-size"
     :wrong_coating(wanted, found) => {
-      word = if wanted is :uncoated or found is :uncoated {
-        "wrong-coating"
-      } else {
-        "wrong-facing"
-      }
-
+      word = if misfit.is_wrong_facing() { "wrong-facing" } else { "wrong-coating" }
       "{word} wanted={wanted.name} found={found.name}"
     }
   }

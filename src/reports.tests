@@ -1,5 +1,6 @@
 // Reports that arrive after something newer is known of their pane, as the stations see them. No
 // time passes unless a test sleeps, so each `ms=` is exact.
+import tasks
 import ./glass { Name }
 import ./hub { Hub }
 import ./line { Line, Settings }
@@ -82,4 +83,37 @@ test "the latest finding counts, through other refusals, until the pane is pulle
   expect floor.report("o1", "w2") == "ERR disputed washer=w1"
   expect floor.ask("w1", "PULL o1") == "OK o1 pulled"
   expect floor.report("o1", "w2") == "OK o1 waiting ms=600000"
+}
+
+test "any washer may give a pane to an order that wants it as it was found, which ends the dispute" {
+  var floor = Floor()
+  floor.hub.set_orders(orders_of(rows + ["C3,1200x800,away,uncoated,5"]))
+  expect floor.report("o1", "w2", coating: "away") == wrong_facing
+  expect floor.report("o1", order: "C3", coating: "away") == "OK o1 waiting ms=600000"
+  expect floor.report("o1") == "REMOVED o1 reason=contradicted\nOK o1 waiting ms=600000"
+}
+
+test "a finding counts until the pane's dwell ends, by the clock or by a report" {
+  var floor = Floor()
+  expect floor.report("o1", "w2", coating: "away") == wrong_facing
+  _ = tasks.sleep(10m - 1ms)
+  expect floor.report("o1") == "ERR disputed washer=w2"
+  if each(true, false) {
+    _ = tasks.sleep(1ms)
+  } else {
+    expect floor.report("o1", age: 10m) == "ERR expired"
+  }
+
+  expect floor.report("o1") == "OK o1 waiting ms=600000"
+}
+
+test "neither a wrong coating nor a refused move starts a dispute" {
+  var floor = Floor()
+  floor.hub.set_orders(orders_of(rows + ["C3,1200x800,away,uncoated,5"]))
+  expect floor.report("o1", "w2", coating: "uncoated")
+    == "ERR wrong-coating wanted=gap found=uncoated"
+  expect floor.report("o1") == "OK o1 waiting ms=600000"
+  expect floor.ask("w2", "MOVE o1 C3") == "ERR wrong-facing wanted=away found=gap"
+  expect floor.report("o1", order: "C3", coating: "away")
+    == "REMOVED o1 reason=contradicted\nOK o1 waiting ms=600000"
 }
