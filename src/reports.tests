@@ -117,3 +117,20 @@ test "neither a wrong coating nor a refused move starts a dispute" {
   expect floor.report("o1", order: "C3", coating: "away")
     == "REMOVED o1 reason=contradicted\nOK o1 waiting ms=600000"
 }
+
+// ## Glass that needs washing
+
+test "a pulled pane comes back only with a new wash" {
+  var floor = Floor()
+  expect floor.report("o1", age: 60s) == "OK o1 waiting ms=540000"
+  expect floor.report("i1") == "OK i1 paired pair=1 ms=600000"
+  expect floor.ask("s1", "CLAIM").starts_with("OK claimed pair=1 ")
+  expect floor.ask("s1", "PULL o1") == "CANCELED pair=1 pane=o1 reason=pulled\nOK o1 pulled"
+  expect floor.ask("s1", "RELEASE 1") == "OK released pair=1"
+  for coating in ["gap", "away"] {
+    expect floor.report("o1", coating: coating, age: 61s) == "ERR needs-wash"
+  }
+
+  for request in ["PANE o1", "PULL o1"] { expect floor.ask("w1", request) == "ERR unknown-pane" }
+  expect floor.report("o1") == "OK o1 paired pair=2 ms=600000"
+}
