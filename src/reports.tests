@@ -1,5 +1,6 @@
 // Reports that arrive after something newer is known of their pane, as the stations see them. No
 // time passes unless a test sleeps, so each `ms=` is exact.
+import sim
 import tasks
 import ./glass { Name }
 import ./hub { Hub }
@@ -133,4 +134,42 @@ test "a pulled pane comes back only with a new wash" {
 
   for request in ["PANE o1", "PULL o1"] { expect floor.ask("w1", request) == "ERR unknown-pane" }
   expect floor.report("o1") == "OK o1 paired pair=2 ms=600000"
+}
+
+// When a pane was really last washed, and what has happened to it since.
+data History { washed: MonotonicTime, is_pulled: Bool = false }
+
+// Stations that act at random. Washers resend reports at any time, and never say that glass is
+// fresher than it is, but may mistype the rest.
+type Shift { floor: Floor, panes: Map<Text, History> = Map() }
+
+fn pick<T: Copy>(choices: [T]) -> T { choices[Sim.below(choices.size)] }
+
+fn Shift.report(edit self, label: Str) {
+  now = Clock.monotonic()
+  if not @panes.has(label) or Sim.below(3) == 0 { @panes[label] = History { washed: now } }
+  age = (now - @panes[label].washed) * pick([1, 1, 1, 10])
+  _ = @floor.report(label, pick(washers), pick(["A17", "A17", "A17", "Z9"]), age: age)
+}
+
+fn Shift.pull(edit self, label: Str) {
+  if @floor.ask(pick(washers + sealers), "PULL {label}").ends_with("OK {label} pulled") {
+    @panes[label].is_pulled = true
+  }
+}
+
+test "whatever is resent, no pane is on the line that hasn't been washed since it was pulled" {
+  simulate(only: [], () => {
+    var shift = Shift { floor: Floor(Settings { dwell: 10s }) }
+    for _ in 0..100 {
+      _ = tasks.sleep(pick([1ms, 1s]))
+      label = pick(["o1", "o2", "i1", "i2"])
+      if Sim.below(4) == 0 { shift.pull(label) } else { shift.report(label) }
+      for name, pane in shift.panes {
+        if pane.is_pulled {
+          expect shift.floor.ask("w1", "PANE {name}") == "ERR unknown-pane"
+        }
+      }
+    }
+  })
 }
