@@ -5,7 +5,7 @@ None.
 
 ## Rules that must always hold
 1. A pane whose coating faces the wrong way for its order is never paired, and its washer is told
-   why.
+   why, unless it's told first that the pane needs washing.
 2. A pair is one outer and one inner pane, of the same order and of a size that the order lists.
 3. No pane is in two pairs at once, and no pair is with two sealers at once. No one else gets a pane
    that a sealer has until that sealer releases it, or a report counts as a wash.
@@ -30,6 +30,7 @@ None.
 13. A refused move changes nothing.
 14. While a washer's finding of a wrong facing counts, no other washer's report puts that pane on
     the line with a different coating.
+15. While a pull is remembered, only a wash since then puts that pane back on the line.
 
 ## Other rules
 - A dwell is over at the very instant that it ends. It's measured on the steady clock, so setting

@@ -69,6 +69,7 @@ sealer holds one pair at a time.
 
 | `ERR` … | Why |
 |-|-|
+| `needs-wash` | The pane was pulled after the wash that's reported. |
 | `wrong-facing wanted=… found=…` | The coating faces the wrong way for the order. |
 | `wrong-coating wanted=… found=…` | The pane is coated and shouldn't be, or the reverse. |
 | `unknown-order`, `wrong-size` | The plant doesn't list that order, or that size for it. |

@@ -1,5 +1,6 @@
 // The panes and pairs on the line, and the rules for changing them. Nothing here waits or reads a
 // clock, and other modules can't write a Line's fields.
+import ./dirty { DirtyPanes }
 import ./glass { Coating, Glass, Name, Side, Window }
 import ./ledger { Entry, Ledger }
 import ./orders { Misfit, Orders, Quantity }
@@ -10,6 +11,7 @@ pub data Settings {
   seal_time: Duration = 0s,  // Glass needs more than this left to be paired or handed out.
   max_panes: Size = 20_000,
   max_off_line: Size = 20_000,  // With this many off the line, a new refusal isn't remembered.
+  max_dirty: Size = 20_000,
   max_endings: Size = 10_000,
 } where seal_time >= 0s
 
@@ -65,6 +67,7 @@ pub type Refusal =
   | suspect(PairId)  // It is, and was sealed as something other than what's now reported.
   | claimed(PairId)  // The pane is in a pair that a sealer holds.
   | expired          // The dwell ran out before the pane was reported.
+  | needs_wash       // The pane has been dirtied since the wash that's reported.
   | full
   | disputed(washer: Name)  // That washer found the pane's coating to be different.
   | not_held                // The sealer doesn't hold that pair.
@@ -78,6 +81,7 @@ pub type Line {
   pub readonly panes: Map<Name, Pane> = Map(),
   pub readonly pairs: Map<PairId, Pair> = Map(),
   pub readonly off_line: Map<Name, OffLinePane> = Map(),
+  pub readonly dirty: DirtyPanes,  // Those that were pulled.
   pub readonly ledger: Ledger,
   paired: Tally = Tally(),  // How many of `pairs` are for each window.
   pub readonly last_pair_id: PairId = 0,
@@ -106,6 +110,12 @@ pub type Line {
   claim every pub method except [report, pull] {
     every label: Name { @keeps_dwell(old self, label) }
   }
+
+  // **Dirty glass.** It's off the line, with no dwell. Only `report` can say that it's been washed.
+  claim every label, since in @dirty.since {
+    since <= @now and not @panes.has(label) and not @off_line.has(label)
+  }
+  claim every pub method except [report] { @dirty.keeps_all(old @dirty) }
 
   // **No waste.** Only `report` adds a pane, and only it and `move` change a pane's details. Those
   // that are listed here say which panes and pairs they take off, and nothing else takes off any.
@@ -266,7 +276,8 @@ pub fn Line.new(
     endings.push_back(Ending { pair: id, sealer: ledger.units[id].sealer, outcome: :sealed })
   }
 
-  Line { settings, orders, now, last_pair_id: ledger.highest_pair, ledger, endings }
+  dirty = DirtyPanes(settings.max_dirty)
+  Line { settings, orders, now, dirty, last_pair_id: ledger.highest_pair, ledger, endings }
 }
 
 // The harms that the claims above are there to rule out, in the plant's terms.
@@ -397,8 +408,19 @@ pub fn Line.report(
   spec reported_end = (old @now) + ((old @settings).dwell - age)
   spec end = min(reported_end, (old self).dwell_end(label) else reported_end)
 
+  // For one dwell after a pane is dirtied, a report of an earlier wash is refused before all else.
+  spec is_stale = (old @dirty).since.get(label) is some(since)
+    and (old @now) - since < (old @settings).dwell
+    and (old @now) - since < age
+  claim (fails Refusal.needs_wash) == is_stale
+  claim if is_stale { identical(self, old self) and notices == old notices }
+
+  // Any other report of it counts as a wash, of that pane alone.
+  claim if not is_stale { not @dirty.since.has(label) }
+  claim every other, since in (old @dirty).since { other == label or @dirty.keeps(other, since) }
+
   // A pane that doesn't fit its order is refused with the reason, and isn't left on the line.
-  claim if not is_sealed and @orders.misfit(glass) is some(misfit) {
+  claim if not is_sealed and not is_stale and @orders.misfit(glass) is some(misfit) {
     fails Refusal.misfit(misfit) and not @panes.has(label)
   }
 
@@ -432,6 +454,7 @@ pub fn Line.report(
   spec overflow = (old @off_line).size - (old @settings).max_off_line
   spec has_room = free_places > 0 and (not is_new or free_places > overflow)
   claim if not is_sealed
+      and not is_stale
       and @orders.calls_for(glass)
       and @now < end
       and ((old @panes).has(label) or has_room) {
@@ -468,11 +491,15 @@ pub fn Line.report(
 
   // A refusal never loses a dwell that was known. A new one is remembered if there's room.
   claim if not is_sealed and @dwell_end(label) is some(known_end) { known_end == end }
-  claim if fails and not is_sealed and @now < end {
+  claim if fails and not is_sealed and not is_stale and @now < end {
     @dwell_end(label) == end or (is_new and (old @off_line).size >= @settings.max_off_line)
   }
 
   claim @keeps_others(old self, label)
+
+  if @dirty.since.get(label) is some(since) and @now - since < min(age, @settings.dwell) {
+    fail Refusal.needs_wash
+  }
 
   var clean_until = @now + (@settings.dwell - age)
   known_end = @dwell_end(label)
@@ -492,6 +519,7 @@ pub fn Line.report(
     @withdraw(label, if known.glass == glass { :expired } else { :contradicted }, edit notices)
   }
 
+  @dirty.remove(label)
   @admit(label, Pane { glass, washer, clean_until }, holder, may_remember)
   @pair_up(glass.window)
 }
@@ -1337,7 +1365,7 @@ fn Line.spares(self) -> Spares {
 
 // ## Leaving the line
 
-// Takes off a pane that can't be used, and forgets its dwell, so that it can be washed again.
+// Takes off a pane that can't be used, and forgets its dwell. It then has to be washed again.
 pub fn Line.pull(edit self, label: Name, edit notices: List<Notice>) fails Refusal {
   claim succeeds
     == if (old @panes).get(label) is some(pane) {
@@ -1347,13 +1375,17 @@ pub fn Line.pull(edit self, label: Name, edit notices: List<Notice>) fails Refus
     }
 
   claim if succeeds { not @panes.has(label) and not @off_line.has(label) }
+  claim if succeeds { @dirty.keeps(label, @now) }
   claim if fails { identical(self, old self) }
   claim @keeps_others(old self, label)
 
-  if @off_line.swap_remove(label) is not none { return }
-  pane = @panes.get(label) else fail Refusal.unknown_pane
-  if pane.place is :sealed(_, _) { fail Refusal.sealed }
-  @withdraw(label, :pulled, edit notices)
+  if @off_line.swap_remove(label) is none {
+    pane = @panes.get(label) else fail Refusal.unknown_pane
+    if pane.place is :sealed(_, _) { fail Refusal.sealed }
+    @withdraw(label, :pulled, edit notices)
+  }
+
+  @dirty.add(label, @now)
 }
 
 fn Line.withdraw(edit self, label: Name, reason: Reason, edit notices: List<Notice>) {

@@ -10,6 +10,7 @@ const dwell = 12
 const seal_time = 1
 const max_panes = 7
 const max_off_line = 2
+const max_dirty = 2
 const max_units = 2
 const labels: List<Name> = ["a", "b", "c", "d", "e", "f", "g", "h"]
 const washers: List<Name> = ["w", "v"]
@@ -40,6 +41,7 @@ type Model {
   off_line: List<ModelPane> = [],            // The panes that aren't here, but are remembered.
   units: List<ModelUnit> = [],               // Every unit that was ever sealed, oldest first.
   canceled: Map<(Name, Int), Text> = Map(),  // Which pane ended each canceled claim, and why.
+  dirty: List<(Int, Name)> = [],             // When each pane came to need a wash, oldest first.
   notices: List<Text> = [],
   pairs_made: Int = 0,
 }
@@ -146,7 +148,17 @@ fn Model.forget_dwell(edit self, label: Name) -> ModelPane? {
   @off_line.remove(try @off_line.find_where(pane => pane.label == label))
 }
 
+fn Model.make_dirty(edit self, label: Name, time: Int) {
+  @dirty = (@dirty + [(time, label)]).sorted().last_items(max_dirty)
+}
+
 fn Model.report(edit self, take reported: ModelPane) -> Text {
+  washed = reported.ends - dwell
+  if @dirty.any(((time, label)) => label == reported.label and washed < time) {
+    return "needs_wash"
+  }
+
+  @dirty.retain(((_, label)) => label != reported.label)
   is_new = not (@panes + @off_line).any(pane => pane.label == reported.label)
   if @find(reported.label) is some(known) {
     is_same =
@@ -378,6 +390,7 @@ fn Both.pull(edit self) {
   }
 
   expect answer(() => @line.pull(label, edit @notices)) == expected
+  if expected == "ok" { @model.make_dirty(label, @model.now) }
   @model.remove_where("pulled", pane => pane.label == label and not pane.is_sealed)
 }
 
@@ -390,6 +403,7 @@ fn Both.pass_time(edit self) {
   now = @model.now + Sim.below(5)
   @line.advance(at(now), edit @notices)
   @model.now = now
+  @model.dirty.retain(((time, _)) => time + dwell > now)
   @model.off_line.retain(pane => pane.ends > now)
   @model.remove_where("expired", pane => pane.ends <= now)
 }
@@ -471,7 +485,14 @@ fn Both.compare(edit self) {
 
 test "the line agrees with a plain model" {
   simulate(() => {
-    settings = Settings { dwell: 1s * dwell, seal_time: 1s * seal_time, max_panes, max_off_line }
+    settings = Settings {
+      dwell: 1s * dwell,
+      seal_time: 1s * seal_time,
+      max_panes,
+      max_off_line,
+      max_dirty,
+    }
+
     var both = Both { line: Line(settings, Model {}.orders(), at(0), Ledger(max_units)) }
     for _ in 0..240 {
       match Sim.below(34) {

@@ -146,6 +146,7 @@ pub fn refusal_reply(refusal: Refusal) -> Text {
     :suspect(id) => "ERR sealed suspect={id}"
     :claimed(id) => "ERR claimed pair={id}"
     :expired => "ERR expired"
+    :needs_wash => "ERR needs-wash"
     :full => "ERR full"
     :disputed(washer) => "ERR disputed washer={washer}"
     :not_held => "ERR not-held"

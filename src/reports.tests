@@ -136,6 +136,27 @@ test "a pulled pane comes back only with a new wash" {
   expect floor.report("o1") == "OK o1 paired pair=2 ms=600000"
 }
 
+test "a wash at the instant of a pull is a new one, and ends the matter even if it's refused" {
+  var floor = Floor()
+  _ = floor.report("o1", order: each("A17", "Z9"))
+  expect floor.ask("s1", "PULL o1") == "OK o1 pulled"
+  _ = tasks.sleep(5s)
+  expect floor.report("o1", order: "Z9", age: 5001ms) == "ERR needs-wash"
+  expect floor.report("o1", order: "Z9", age: 5s) == "ERR unknown-order"
+  expect floor.report("o1", age: 6s) == "OK o1 waiting ms=594000"
+}
+
+test "a pull is remembered for just the length of the dwell, and takes no room on the line" {
+  var floor = Floor(Settings { dwell: 10m, max_panes: 1, max_off_line: 0 })
+  expect floor.report("o1", age: 9m) == "OK o1 waiting ms=60000"
+  expect floor.ask("s1", "PULL o1") == "OK o1 pulled"
+  expect floor.report("o2") == "OK o2 waiting ms=600000"
+  _ = tasks.sleep(10m - 1ms)
+  expect floor.report("o1", age: 19m) == "ERR needs-wash"
+  _ = tasks.sleep(1ms)
+  expect floor.report("o1", age: 19m) == "ERR expired"
+}
+
 // When a pane was really last washed, and what has happened to it since.
 data History { washed: MonotonicTime, is_pulled: Bool = false }
 

@@ -1,0 +1,52 @@
+// The latest panes to need washing again, and since when.
+import sorted { SortedMap }
+import ./glass { Name }
+
+pub type DirtyPanes {
+  pub readonly max_size: Size,
+  pub readonly since: Map<Name, MonotonicTime> = Map(),
+  oldest_first: SortedMap<(MonotonicTime, Name), ()> = SortedMap.new(),
+}
+  claim @since.size <= @max_size
+  claim every method { @max_size == old @max_size }
+
+  claim @oldest_first.is_valid()
+  claim every label, time in @since { @oldest_first.has((time, label)) }
+  claim every entry in @oldest_first.entries() { @since.get(entry.key.1) == entry.key.0 }
+
+pub fn DirtyPanes.new(max_size: Size) -> DirtyPanes { DirtyPanes { max_size } }
+
+// If that makes too many, the oldest is forgotten. Labels break ties.
+pub fn DirtyPanes.add(edit self, label: Name, time: MonotonicTime) {
+  proved require not @since.has(label)
+  claim @keeps(label, time) and @keeps_all(old self)
+  claim every each, since in @since {
+    if each == label { since == time } else { (old @since).get(each) == since }
+  }
+
+  @since[label] = time
+  _ = @oldest_first.put((time, label), ())
+  if @since.size > @max_size and @oldest_first.pop_first() is some(oldest) {
+    @since.swap_remove(oldest.key.1)
+  }
+}
+
+pub fn DirtyPanes.remove(edit self, label: Name) {
+  claim not @since.has(label)
+  claim every other: Name {
+    other == label or @since.get(other) == (old @since).get(other)
+  }
+
+  time = @since.swap_remove(label) else return
+  _ = @oldest_first.remove((time, label))
+}
+
+// Whether a pane is here with this time, unless all the room is taken by panes that are no older.
+pub spec fn DirtyPanes.keeps(self, label: Name, time: MonotonicTime) -> Bool {
+  @since.get(label) == time
+    or (@since.size == @max_size and every _, other in @since { time <= other })
+}
+
+pub spec fn DirtyPanes.keeps_all(self, before: DirtyPanes) -> Bool {
+  every label, time in before.since { @keeps(label, time) }
+}
