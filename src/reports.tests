@@ -157,6 +157,30 @@ test "a pull is remembered for just the length of the dwell, and takes no room o
   expect floor.report("o1", age: 19m) == "ERR expired"
 }
 
+test "a mistyped age doesn't free a pane that a sealer has" {
+  var floor = Floor()
+  expect floor.report("o1", age: 500s) == "OK o1 waiting ms=100000"
+  expect floor.report("i1") == "OK i1 paired pair=1 ms=600000"
+  expect floor.report("i2") == "OK i2 waiting ms=600000"
+  expect floor.ask("s1", "CLAIM").starts_with("OK claimed pair=1 ")
+  expect floor.report("o1", age: 5000s) == "REMOVED o1 reason=expired\nERR expired"
+  expect floor.receive("s1") == "CANCELED pair=1 pane=o1 reason=expired"
+  expect floor.report("o1", age: 500s) == "ERR needs-wash"
+  expect floor.ask("s2", "CLAIM") == "OK none"
+  expect floor.report("o1") == "OK o1 paired pair=2 ms=600000"
+}
+
+test "a pane that expires needs a new wash only if a sealer had it" {
+  var floor = Floor()
+  expect floor.report("o1", age: 599s) == "OK o1 waiting ms=1000"
+  expect floor.report("i1") == "OK i1 paired pair=1 ms=600000"
+  expect floor.report("o2", age: 599s) == "OK o2 waiting ms=1000"
+  expect floor.ask("s1", "CLAIM").starts_with("OK claimed pair=1 ")
+  _ = tasks.sleep(2s)
+  expect floor.report("o1", age: 60s) == "ERR needs-wash"
+  expect floor.report("o2", age: 60s) == "OK o2 waiting ms=540000"
+}
+
 // When a pane was really last washed, and what has happened to it since.
 data History { washed: MonotonicTime, is_pulled: Bool = false }
 
