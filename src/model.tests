@@ -197,6 +197,7 @@ fn Model.report(edit self, take reported: ModelPane) -> Text {
     reported.finding = (reported.washer, reported.coating)
   }
 
+  if reported.holder is not none and reported.ends <= @now { @make_dirty(reported.label, @now) }
   if @refusal(reported) is some(refusal) {
     if not is_new or @off_line.size < max_off_line { @remember_dwell(reported) }
     return refusal
@@ -403,6 +404,12 @@ fn Both.pass_time(edit self) {
   now = @model.now + Sim.below(5)
   @line.advance(at(now), edit @notices)
   @model.now = now
+  for pane in @model.panes + @model.off_line {
+    if pane.ends <= now and pane.holder is not none and not pane.is_sealed {
+      @model.make_dirty(pane.label, pane.ends)
+    }
+  }
+
   @model.dirty.retain(((time, _)) => time + dwell > now)
   @model.off_line.retain(pane => pane.ends > now)
   @model.remove_where("expired", pane => pane.ends <= now)

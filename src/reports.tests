@@ -182,7 +182,7 @@ test "a pane that expires needs a new wash only if a sealer had it" {
 }
 
 // When a pane was really last washed, and what has happened to it since.
-data History { washed: MonotonicTime, is_pulled: Bool = false }
+data History { washed: MonotonicTime, is_pulled: Bool = false, given_to: Name? = none }
 
 // Stations that act at random. Washers resend reports at any time, and never say that glass is
 // fresher than it is, but may mistype the rest.
@@ -215,6 +215,26 @@ test "whatever is resent, no pane is on the line that hasn't been washed since i
           expect shift.floor.ask("w1", "PANE {name}") == "ERR unknown-pane"
         }
       }
+    }
+  })
+}
+
+// The sealer keeps its glass until it's washed again.
+fn Shift.claim_pair(edit self, sealer: Name) {
+  for word in @floor.ask(sealer, "CLAIM").words() {
+    label = (word.strip_prefix("outer=") else word.strip_prefix("inner=")) else continue
+    expect (@panes[label].given_to else sealer) == sealer
+    @panes[label].given_to = sealer
+  }
+}
+
+test "whatever is resent or mistyped, no sealer gets glass that another has had since its wash" {
+  simulate(only: [], () => {
+    var shift = Shift { floor: Floor(Settings { dwell: 10s }) }
+    for _ in 0..100 {
+      _ = tasks.sleep(pick([1ms, 1s]))
+      shift.report(pick(["o1", "o2", "i1", "i2"]))
+      shift.claim_pair(pick(sealers))
     }
   })
 }
