@@ -12,7 +12,8 @@ None.
 4. No pair is handed out or accepted as sealed once either pane's dwell has run out, claimed or not.
 5. Only a wash gives a pane more time. Being paired again, put back or reported twice never does,
    even if it was refused or removed in between. A report counts as a wash only if the pane is new,
-   was pulled or has run out its dwell, or if a restart or README.md's limit has lost that dwell.
+   was pulled or has run out its dwell, or if a restart or README.md's limit has lost that dwell,
+   and then only as rule 15 allows.
    No pane gets on the line without an age, or ever has more time than the dwell less the age in the
    report that put it there.
 6. Clean glass isn't wasted: a pane stays on the line until its dwell ends unless someone takes it
@@ -30,7 +31,8 @@ None.
 13. A refused move changes nothing.
 14. While a washer's finding of a wrong facing counts, no other washer's report puts that pane on
     the line with a different coating.
-15. While a pull is remembered, only a wash since then puts that pane back on the line.
+15. While a pull, or an expiry in a sealer's hands, is remembered, only a wash since then puts that
+    pane back on the line.
 
 ## Other rules
 - A dwell is over at the very instant that it ends. It's measured on the steady clock, so setting
@@ -42,8 +44,8 @@ None.
   dwell ends, even while that dwell is remembered.
 - A report that contradicts an unsealed pane removes it and cancels its pair, even if the new report
   is itself refused. One that agrees leaves the notices going to the first washer.
-- A pane that has expired or been pulled belongs to no sealer. If it's reported again, it waits like
-  any other, even if the sealer that had it hasn't sent `RELEASE`.
+- A pane that has expired or been pulled belongs to no sealer. Once a new wash is reported, it
+  waits like any other, even if the sealer that had it hasn't sent `RELEASE`.
 - A sealer that has fallen behind still gets every `SUSPECT`, but repeats of one may come out of
   order with its other messages.
 - A sealed pane's name is forgotten when its dwell ends, and can then be used again.

@@ -69,7 +69,7 @@ sealer holds one pair at a time.
 
 | `ERR` … | Why |
 |-|-|
-| `needs-wash` | The pane was pulled after the wash that's reported. |
+| `needs-wash` | The pane was pulled, or expired while a sealer had it, after the wash that's reported. |
 | `wrong-facing wanted=… found=…` | The coating faces the wrong way for the order. |
 | `wrong-coating wanted=… found=…` | The pane is coated and shouldn't be, or the reverse. |
 | `unknown-order`, `wrong-size` | The plant doesn't list that order, or that size for it. |
@@ -111,14 +111,26 @@ of, and `CLAIM` again if it was waiting for `READY`.
 
 **Reporting a pane again** can shorten its dwell but not restart it, even if the pane was refused,
 contradicted or respecified in between. To wash it again before its dwell ends, `PULL` it first,
-which works for those panes too. The server believes a report's age, with nothing to check it
-against, wherever it doesn't know the pane's dwell:
+which works for those panes too. Short of `needs-wash`, the server believes a report's age wherever
+it doesn't know the pane's dwell:
 - The pane was never reported, it was pulled, or its dwell is over.
 - The server has restarted.
 - Its only reports were refused while the dwells of 20,000 panes off the line were still running.
 
 So **a washer must work out the age afresh each time that it sends a report,** even a repeat or a
 correction. `age=0` is only for a pane that's just been washed.
+
+**A pane needs a new wash** once it's pulled, or if its dwell ends while a sealer has it unsealed,
+whether in a pair, set aside or off the line. An expiry by the clock dates from the dwell's end, and
+one by a report from that report. A report whose age puts the wash before the pull or expiry gets
+`ERR needs-wash`. That precedes every other refusal of a washer's well-formed report, and changes
+nothing.
+- A wash at that very instant or later is a new one, so `age=0` always is. The pull or expiry is
+  then forgotten, even if the report is refused for another reason.
+- Otherwise it's remembered for the length of `--dwell`, or until a restart. Beyond 20,000 such
+  panes the oldest is forgotten. They never cause `ERR full`, or affect other kinds of request.
+- The age counts back from when the server reads the report. So a report that's held up on its way
+  for longer than the time from the wash to the pull or expiry passes for a new wash.
 
 **A finding of a wrong facing** can be taken back only by the washer that made it. After a `WASHED`
 gets `wrong-facing`, another washer's report with a different coating gets `ERR disputed`, if it
@@ -260,6 +272,7 @@ and then a kill. One more saves 100,001 units, and takes about a minute, so run 
 
 ## The code
 In src/, **glass** has the vocabulary, **orders** the plant's specifications, and **line** the rules.
-**ledger** has what's been made, **tally** counts by order and size, and **saving** keeps the ledger
-on disk. **protocol** reads and words messages, **sessions** has each station's outbox, and **hub**
-runs requests against the line. **talk** handles a connection, and **main** starts the server.
+**dirty** remembers the panes that need a new wash. **ledger** has what's been made, **tally** counts
+by order and size, and **saving** keeps the ledger on disk. **protocol** reads and words messages,
+**sessions** has each station's outbox, and **hub** runs requests against the line. **talk** handles
+a connection, and **main** starts the server.

@@ -31,6 +31,14 @@ pub fn DirtyPanes.add(edit self, label: Name, time: MonotonicTime) {
   }
 }
 
+pub fn DirtyPanes.add_all(edit self, panes: Map<Name, MonotonicTime>) {
+  proved require every label, _ in panes { not @since.has(label) }
+  claim @keeps_all(old self) and every label, time in panes { @keeps(label, time) }
+  claim every label, time in @since { panes.get(label) == time or (old @since).get(label) == time }
+
+  for label, time in panes { @add(label, time) }
+}
+
 pub fn DirtyPanes.remove(edit self, label: Name) {
   claim not @since.has(label)
   claim every other: Name {

@@ -81,7 +81,7 @@ pub type Line {
   pub readonly panes: Map<Name, Pane> = Map(),
   pub readonly pairs: Map<PairId, Pair> = Map(),
   pub readonly off_line: Map<Name, OffLinePane> = Map(),
-  pub readonly dirty: DirtyPanes,  // Those that were pulled.
+  pub readonly dirty: DirtyPanes,  // Those that were pulled, or that expired with a sealer.
   pub readonly ledger: Ledger,
   paired: Tally = Tally(),  // How many of `pairs` are for each window.
   pub readonly last_pair_id: PairId = 0,
@@ -415,8 +415,13 @@ pub fn Line.report(
   claim (fails Refusal.needs_wash) == is_stale
   claim if is_stale { identical(self, old self) and notices == old notices }
 
-  // Any other report of it counts as a wash, of that pane alone.
-  claim if not is_stale { not @dirty.since.has(label) }
+  // Any other report leaves the pane dirty just if it ends its dwell while a sealer has it.
+  claim if (old self).holder(label) is not none and age >= @settings.dwell {
+    @dirty.keeps(label, @now)
+  } else {
+    is_stale or not @dirty.since.has(label)
+  }
+
   claim every other, since in (old @dirty).since { other == label or @dirty.keeps(other, since) }
 
   // A pane that doesn't fit its order is refused with the reason, and isn't left on the line.
@@ -520,6 +525,7 @@ pub fn Line.report(
   }
 
   @dirty.remove(label)
+  if holder is not none and clean_until <= @now { @dirty.add(label, @now) }
   @admit(label, Pane { glass, washer, clean_until }, holder, may_remember)
   @pair_up(glass.window)
 }
@@ -1433,6 +1439,13 @@ pub fn Line.advance(edit self, now: MonotonicTime, edit notices: List<Notice>) {
     if @may_stand(pair, (old self).deadline(pair)) { @pairs.get(id) == pair }
   }
 
+  // A pane that runs out while a sealer has it is dirty from then, on the line or off it.
+  claim every label: Name {
+    if (old self).holder(label) is not none and (old self).dwell_end(label) is some(end) {
+      now < end or @dirty.keeps(label, end)
+    }
+  }
+
   spec was_settled = @is_settled()
 
   // This runs for every request, so one pass finds both the expired panes and the late ones.
@@ -1443,6 +1456,8 @@ pub fn Line.advance(edit self, now: MonotonicTime, edit notices: List<Notice>) {
 
   var freed = List<Window>()
   expired = due.filter(label => @panes.get(label) is some(pane) and pane.clean_until <= now)
+  expired_off_line = @off_line.filter((_, pane) => pane.clean_until <= now).keys()
+  dirtied = @held_dwell_ends(expired + expired_off_line)
   for index, label in expired {
     invariant @only_lost(old self, expired[..index])
 
@@ -1458,8 +1473,9 @@ pub fn Line.advance(edit self, now: MonotonicTime, edit notices: List<Notice>) {
     if now < (old self).deadline(pair) { @pairs.get(id) == pair } else { not @pairs.has(id) }
   }
 
-  @off_line.retain((_, pane) => now < pane.clean_until)
+  for label in expired_off_line { @off_line.swap_remove(label) }
   @now = max(@now, now)
+  @dirty.add_all(dirtied)
   prove if was_settled {
     every _, pair in @pairs {
       pair.sealer is not none
@@ -1487,6 +1503,16 @@ pub fn Line.advance(edit self, now: MonotonicTime, edit notices: List<Notice>) {
   }
 
   @pair_again(freed)
+}
+
+// When the dwell ends, for each of these panes that a sealer has.
+fn Line.held_dwell_ends(self, labels: [Name]) -> Map<Name, MonotonicTime> {
+  var ends = Map<Name, MonotonicTime>()
+  for label in labels {
+    if @holder(label) is not none and @dwell_end(label) is some(end) { ends[label] = end }
+  }
+
+  ends
 }
 
 spec fn Line.may_stand(self, pair: Pair, deadline: MonotonicTime) -> Bool {

@@ -181,6 +181,23 @@ test "a pane that expires needs a new wash only if a sealer had it" {
   expect floor.report("o2", age: 60s) == "OK o2 waiting ms=540000"
 }
 
+test "a held pane is dirty from when its dwell ends, however late that's noticed or it's released" {
+  var floor = Floor()
+  _ = floor.report("o1", age: 599s)
+  _ = floor.report("i1")
+  expect floor.ask("s1", "CLAIM").starts_with("OK claimed pair=1 ")
+  match each("paired", "set aside", "off the line") {
+    "set aside" => expect floor.ask("s2", "PULL i1") == "OK i1 pulled"
+    "off the line" => expect floor.report("o1", "w2", order: "Z9") == "ERR unknown-order"
+    else => {}
+  }
+
+  _ = tasks.sleep(6s)
+  _ = floor.ask("s1", "RELEASE 1")
+  expect floor.report("o1", order: "R5", age: 5001ms) == "ERR needs-wash"
+  expect floor.report("o1", order: "R5", age: 5s) == "OK o1 waiting ms=595000"
+}
+
 // When a pane was really last washed, and what has happened to it since.
 data History { washed: MonotonicTime, is_pulled: Bool = false, given_to: Name? = none }
 
