@@ -255,3 +255,34 @@ test "whatever is resent or mistyped, no sealer gets glass that another has had 
     }
   })
 }
+
+// ## Moved panes
+
+test "a resent report leaves a moved pane in its pair, and casts no doubt on its unit" {
+  var floor = Floor()
+  expect floor.report("o1") == "OK o1 waiting ms=600000"
+  expect floor.report("i1", order: "R5") == "OK i1 waiting ms=600000"
+  expect floor.ask("s1", "MOVE o1 R5") == "OK o1 paired pair=1 ms=600000"
+  expect floor.ask("s1", "CLAIM").starts_with("OK claimed pair=1 ")
+  expect floor.report("o1", age: 30s) == "OK o1 paired pair=1 ms=570000"
+  expect floor.receive("s1") == ""
+  expect floor.ask("s1", "SEALED 1") == "OK sealed pair=1"
+  expect floor.ask("s1", "ORDER R5 1200x800").contains(" sealed=1 ")
+  for order in ["A17", "R5"] { expect floor.report("o1", order: order) == "ERR sealed" }
+  for name in washers + sealers { expect floor.receive(name) == "" }
+  expect floor.report("o1", order: "S9") == "ERR sealed suspect=1"
+  expect floor.receive("s1") == "SUSPECT pair=1 pane=o1"
+}
+
+test "a pane's first order needn't be listed, and is forgotten when it leaves the line" {
+  var floor = Floor()
+  expect floor.report("o1") == "OK o1 waiting ms=600000"
+  expect floor.report("i1", order: "S9") == "OK i1 waiting ms=600000"
+  expect floor.ask("w1", "MOVE o1 R5") == "OK o1 waiting ms=600000"
+  expect floor.ask("w1", "MOVE o1 S9") == "OK o1 paired pair=1 ms=600000"
+  floor.hub.set_orders(orders_of(rows[1..]))
+  expect floor.report("o1") == "OK o1 paired pair=1 ms=600000"
+  removed = "REMOVED o1 reason=contradicted"
+  expect floor.report("o1", order: "R5") == "{removed}\nOK o1 waiting ms=600000"
+  expect floor.report("o1") == "{removed}\nERR unknown-order"
+}
