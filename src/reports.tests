@@ -286,3 +286,23 @@ test "a pane's first order needn't be listed, and is forgotten when it leaves th
   expect floor.report("o1", order: "R5") == "{removed}\nOK o1 waiting ms=600000"
   expect floor.report("o1") == "{removed}\nERR unknown-order"
 }
+
+test "however a pane is moved, claimed or sealed, its first report is only ever a repeat" {
+  simulate(only: [], () => {
+    var floor = Floor()
+    names = ["A17", "R5", "S9"]
+    reports = ["o1", "o2", "o3", "i1", "i2", "i3"].map(label => (label, pick(names)))
+    for (label, order) in reports { _ = floor.report(label, order: order) }
+    for _ in 0..40 {
+      (label, order) = pick(reports)
+      _ = floor.ask("s1", pick(["MOVE {label} {pick(names)}", "CLAIM", "SEALED {Sim.below(5)}"]))
+      place = floor.ask("w1", "PANE {label}")
+      counts = names.map(name => floor.ask("w1", "ORDER {name} 1200x800"))
+
+      expect floor.report(label, pick(washers), order)
+        == if place.contains(" sealed ") { "ERR sealed" } else { place }
+      for name in washers + sealers { expect floor.receive(name) == "" }
+      expect names.map(name => floor.ask("w1", "ORDER {name} 1200x800")) == counts
+    }
+  })
+}
