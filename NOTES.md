@@ -33,6 +33,7 @@ None.
     the line with a different coating.
 15. While a pull, or an expiry in a sealer's hands, is remembered, only a wash since then puts that
     pane back on the line.
+16. Repeating the report that put a pane on the line never undoes its move, or makes its unit suspect.
 
 ## Other rules
 - A dwell is over at the very instant that it ends. It's measured on the steady clock, so setting

@@ -140,7 +140,8 @@ a dispute. A finding stops counting once a report of the pane is accepted, the p
 the server doesn't know its dwell, as listed above.
 
 **A sealed unit is suspect** if a report of one of its panes differs from what the pane was sealed
-as, in order, size, side or coating. The age plays no part, and nor do the orders as they now stand.
+as, in order, size, side or coating. If the pane was moved, the order in the report that put it on
+the line agrees too. The age plays no part, and nor do the orders as they now stand.
 The unit stays sealed, and its panes keep their descriptions and dwells. The server knows a pane as
 sealed **only until that pane's dwell ends,** so a later report warns no one, and counts as a new
 pane. Only the reply and the notice tell of the doubt, so if the sealer is away, only the washer
@@ -172,9 +173,14 @@ and is paired at once if there's a partner, room and time to seal. The reply say
 If it was in an unclaimed pair, that pair is undone, and its partner waits again in the old order
 with its own deadline. If both orders can then make a pair, the old order's is numbered first.
 
-`ORDER` and `NEXT` count the pane under its new order. **A later `WASHED` has to name that order,**
-even if it's a repeat, or it contradicts the pane. Moving an unsealed pane to the order that it's
+`ORDER` and `NEXT` count the pane under its new order. Moving an unsealed pane to the order that it's
 already in changes nothing, and is answered as for `PANE`.
+
+**A resent report doesn't undo a move.** A report agrees with a pane if its size, side and coating
+match, and it names either the pane's present order or the one in the report that put it on the line,
+which needn't still be listed. It's then an ordinary repeat, and the pane keeps its present order.
+Any other order contradicts it, even one that it was in between. Moves are forgotten when the pane
+leaves the line.
 
 **A refused move changes nothing.** It gets the first of these that applies: `unknown-pane`,
 `sealed`, `unknown-order`, `wrong-size`, `wrong-facing` or `wrong-coating`, and `claimed`.

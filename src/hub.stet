@@ -163,7 +163,7 @@ pub fn Hub.respond(edit self, id: SessionId, request: Request) {
       and (old @sessions).is_open(id)
       and (old @line).panes.get(label) is some(pane)
       and pane.place is :sealed(pair, name)
-      and pane.glass != glass
+      and not pane.agrees_with(glass)
       and @line.now < pane.clean_until {
     @sessions.has_told(id.station, "ERR sealed suspect={pair}")
       and @sessions.has_told(Station { role: :sealer, name }, "SUSPECT pair={pair} pane={label}")
@@ -214,7 +214,7 @@ fn Hub.carry_out(edit self, station: Station, request: Request, edit notices: Li
   claim if request is :washed(label, glass, _)
       and (old @line).panes.get(label) is some(pane)
       and pane.place is :sealed(pair, name)
-      and pane.glass != glass {
+      and not pane.agrees_with(glass) {
     fails Refusal.suspect(pair) and notices.has(Notice.suspect(name, pair, label))
   }
 

@@ -170,10 +170,12 @@ test "a shift in which spare and paired panes are moved to a rush order and back
   expect hub.ask(w1, "PANE o4") == "OK o4 paired pair=5 ms=600000"
   expect hub.counts(w1, "R5") == "sealed=0 paired=2 quantity=2 wash-outer=0 wash-inner=0"
 
-  // A later report agrees only if it names the new order.
-  expect hub.wash(w1, "o2", "R5", age: 100s) == "OK o2 paired pair=6 ms=500000"
-  expect hub.wash(w1, "o2", "A17", age: 100s)
-    == "REMOVED o2 reason=contradicted\nOK o2 waiting ms=500000"
+  // A later report agrees if it names either order, so it takes a move to put the pane back.
+  for order in ["R5", "A17"] {
+    expect hub.wash(w1, "o2", order, age: 100s) == "OK o2 paired pair=6 ms=500000"
+  }
+
+  expect hub.ask(w1, "MOVE o2 A17") == "OK o2 waiting ms=500000"
   expect hub.ask(w1, "PANE i4") == "OK i4 waiting ms=600000"
 
   // A late pane isn't paired, and its notice goes to its washer, whoever moved it.

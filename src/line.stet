@@ -25,7 +25,20 @@ pub type Place =
 
 pub type Age = Duration where it >= 0s  // How long ago a pane was washed.
 
-pub data Pane { glass: Glass, washer: Name, clean_until: MonotonicTime, place: Place = :waiting }
+pub data Pane {
+  glass: Glass,
+  first_order: Name,  // The order in the report that put it on the line, before any move.
+  washer: Name,
+  clean_until: MonotonicTime,
+  place: Place = :waiting,
+}
+
+pub spec fn Pane.agrees_with(self, reported: Glass) -> Bool {
+  reported.window.size == @glass.window.size
+    and reported.side == @glass.side
+    and reported.coating == @glass.coating
+    and (reported.window.order == @glass.window.order or reported.window.order == @first_order)
+}
 
 // `outer` and `inner` are the panes' labels, and `sealer` is the station that has claimed the pair.
 pub data Pair { window: Window, outer: Name, inner: Name, sealer: Name? = none }
@@ -398,12 +411,18 @@ fn Line.leaves_time_to_seal(self, deadline: MonotonicTime) -> Bool {
 pub fn Line.report(
   edit self,
   label: Name,
-  glass: Glass,
+  reported: Glass,
   age: Age,
   washer: Name,
   edit notices: List<Notice>,
 ) fails Refusal {
   spec is_sealed = (old @panes).get(label)?.place is some(:sealed(_, _))
+  spec meant = if (old @panes).get(label) is some(known) and known.agrees_with(reported) {
+    known.glass
+  } else {
+    reported
+  }
+
   spec is_new = (old self).dwell_end(label) is none
   spec reported_end = (old @now) + ((old @settings).dwell - age)
   spec end = min(reported_end, (old self).dwell_end(label) else reported_end)
@@ -425,14 +444,23 @@ pub fn Line.report(
   claim every other, since in (old @dirty).since { other == label or @dirty.keeps(other, since) }
 
   // A pane that doesn't fit its order is refused with the reason, and isn't left on the line.
-  claim if not is_sealed and not is_stale and @orders.misfit(glass) is some(misfit) {
+  claim if not is_sealed and not is_stale and @orders.misfit(meant) is some(misfit) {
     fails Refusal.misfit(misfit) and not @panes.has(label)
   }
 
-  // A pane that's taken in is recorded as described. Its dwell ends when this report says, or when
-  // an earlier one did, if that's sooner.
+  // A pane that's taken in is recorded as described, but a repeat leaves it in its present order.
+  // Its dwell ends when this report says, or when an earlier one did, if that's sooner.
   claim if succeeds {
-    @panes.get(label) is some(pane) and pane.glass == glass and pane.clean_until == end
+    @panes.get(label) is some(pane) and pane.glass == meant and pane.clean_until == end
+  }
+
+  // Its first order is this report's, unless this is a repeat.
+  claim if succeeds and @panes.get(label) is some(pane) {
+    if (old @panes).get(label) is some(known) and known.agrees_with(reported) {
+      pane.first_order == known.first_order
+    } else {
+      pane.first_order == reported.window.order
+    }
   }
 
   // So it never has more time than the washer's own figure leaves it, whatever was known before.
@@ -443,11 +471,11 @@ pub fn Line.report(
   // The latest finding of a wrong facing is kept, and no other washer can overrule it.
   spec finding = (old @off_line).get(label)?.finding
   spec is_disputed =
-    finding is some(found) and found.washer != washer and found.coating != glass.coating
+    finding is some(found) and found.washer != washer and found.coating != reported.coating
   claim if is_disputed { not @panes.has(label) }
   claim if @off_line.get(label) is some(pane) {
-    if @orders.wants_turned(glass) {
-      pane.finding == Finding { washer, coating: glass.coating }
+    if @orders.wants_turned(meant) {
+      pane.finding == Finding { washer, coating: reported.coating }
     } else {
       pane.finding == finding
     }
@@ -460,7 +488,7 @@ pub fn Line.report(
   spec has_room = free_places > 0 and (not is_new or free_places > overflow)
   claim if not is_sealed
       and not is_stale
-      and @orders.calls_for(glass)
+      and @orders.calls_for(meant)
       and @now < end
       and ((old @panes).has(label) or has_room) {
     if is_disputed and finding is some(found) {
@@ -478,7 +506,7 @@ pub fn Line.report(
   claim if (old @panes).get(label) is some(known) {
     if is_sealed {
       fails and identical(self, old self)
-    } else if known.glass == glass and @now < end and not undoes_pair {
+    } else if known.agrees_with(reported) and @now < end and not undoes_pair {
       @panes.get(label) == Pane { ..known, clean_until: end } and identical(@pairs, old @pairs)
     } else {
       known.place is not :paired(id) or not @pairs.has(id)
@@ -487,7 +515,7 @@ pub fn Line.report(
 
   // A report of a sealed pane casts doubt on its unit just if it describes the pane differently.
   claim if (old @panes).get(label) is some(known) and known.place is :sealed(id, sealer) {
-    if known.glass == glass {
+    if known.agrees_with(reported) {
       fails Refusal.sealed and notices == old notices
     } else {
       fails Refusal.suspect(id) and notices == old notices + [Notice.suspect(sealer, id, label)]
@@ -511,6 +539,7 @@ pub fn Line.report(
   if known_end is some(earlier) { clean_until = min(clean_until, earlier) }
   may_remember = known_end is not none or @off_line.size < @settings.max_off_line
   holder = @holder(label)
+  glass = @allow_for_move(label, reported)
 
   if @panes.get(label) is some(known) {
     if known.place is :sealed(id, sealer) {
@@ -526,8 +555,17 @@ pub fn Line.report(
 
   @dirty.remove(label)
   if holder is not none and clean_until <= @now { @dirty.add(label, @now) }
-  @admit(label, Pane { glass, washer, clean_until }, holder, may_remember)
+  pane = Pane { glass, first_order: glass.window.order, washer, clean_until }
+  @admit(label, pane, holder, may_remember)
   @pair_up(glass.window)
+}
+
+// A washer isn't told of a move, so the report that put a pane on the line describes it as it now
+// is.
+fn Line.allow_for_move(self, label: Name, reported: Glass) -> Glass {
+  known = @panes.get(label) else return reported
+  first = Glass { ..known.glass, window: Window { ..known.glass.window, order: known.first_order } }
+  if reported == first { known.glass } else { reported }
 }
 
 fn Line.shorten_dwell(edit self, label: Name, clean_until: MonotonicTime) {

@@ -1052,7 +1052,7 @@ test "a moved pane expires on time, and its washer hears without asking" {
   })
 }
 
-test "a moved pane is sealed under its new order, so a report with the old one casts doubt" {
+test "a moved pane is sealed under its new order, and only a report with a third one casts doubt" {
   with_saving(rush_orders, () => {
     expect [wash("o"), wash("i")] == ["waiting", "paired pair=1"]
     expect ask("w1", "MOVE o R5") == "OK o waiting"
@@ -1060,7 +1060,8 @@ test "a moved pane is sealed under its new order, so a report with the old one c
     expect ask("s1", "CLAIM").starts_with("OK claimed pair=2 order=R5 ")
     expect send("s1", "SEALED 2") == "OK sealed pair=2"
     expect send("w1", "WASHED o R5 1200x800 outer gap age=0") == "ERR sealed"
-    expect wash("o") == "ERR sealed suspect=2"
+    expect wash("o") == "ERR sealed"
+    expect send("w1", "WASHED o C3 1200x800 outer gap age=0") == "ERR sealed suspect=2"
     expect receive("s1") == "SUSPECT pair=2 pane=o"
   })
 }

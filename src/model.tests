@@ -21,6 +21,7 @@ data ModelPane {
   label: Name,
   washer: Name,
   order: Name,
+  first_order: Name,
   side: Side,
   coating: Coating,
   ends: Int,
@@ -161,8 +162,9 @@ fn Model.report(edit self, take reported: ModelPane) -> Text {
   @dirty.retain(((_, label)) => label != reported.label)
   is_new = not (@panes + @off_line).any(pane => pane.label == reported.label)
   if @find(reported.label) is some(known) {
-    is_same =
-      (known.order, known.side, known.coating) == (reported.order, reported.side, reported.coating)
+    is_same = (known.side, known.coating) == (reported.side, reported.coating)
+      and [known.order, known.first_order].has(reported.order)
+    if is_same { reported.order = known.order }
     if known.is_sealed {
       if is_same { return "sealed" }
       (sealer, id) = known.holder else panic("a sealed pane has no sealer")
@@ -294,6 +296,7 @@ fn Both.wash(edit self) {
       label,
       washer,
       order,
+      first_order: order,
       side,
       coating,
       ends: @model.now + dwell - age,
@@ -454,6 +457,7 @@ fn Both.compare(edit self) {
   for expected in @model.panes {
     pane = @line.panes[expected.label]
     expect pane.clean_until == at(expected.ends)
+    expect pane.glass.window.order == expected.order
     expect (pane.place is :sealed(_, _)) == expected.is_sealed
     match pane.place {
       :waiting => expect expected.partner is none and expected.holder is none

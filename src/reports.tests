@@ -287,6 +287,14 @@ test "a pane's first order needn't be listed, and is forgotten when it leaves th
   expect floor.report("o1") == "{removed}\nERR unknown-order"
 }
 
+test "a resent report that ends a moved pane's dwell isn't judged by its first order's row" {
+  var floor = Floor()
+  _ = floor.report("o1")
+  expect floor.ask("s1", "MOVE o1 R5") == "OK o1 waiting ms=600000"
+  floor.hub.set_orders(orders_of([rows[1], each("", "A17,1200x800,away,uncoated,5")]))
+  expect floor.report("o1", age: 10m) == "REMOVED o1 reason=expired\nERR expired"
+}
+
 test "however a pane is moved, claimed or sealed, its first report is only ever a repeat" {
   simulate(only: [], () => {
     var floor = Floor()
