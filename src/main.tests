@@ -766,6 +766,24 @@ test "NEXT goes by the file's order, and skips rows that need nothing or have no
   })
 }
 
+test "a heading of Quantity makes the orders malformed, and one of qty is ignored" {
+  with_server(() => {
+    row = "A,900x600,gap,uncoated,5"
+    counts = "OK order=A size=900x600 sealed=0 paired=0"
+    change_orders(row)
+    since = checkpoint()
+    scenarios.reload_config([("orders.csv", "order,size,outer,inner,Quantity\n{row}\n")])
+    expect send("w", "ORDER A 900x600") == "{counts} quantity=5 wash-outer=5 wash-inner=5"
+    expect since.was_logged("Quantity")
+    second = scenarios.run_command("--listen 127.0.0.1:8091 --orders orders.csv --dwell 10m")
+    expect second.exit_code == 2 and second.stderr.contains("Quantity")
+
+    scenarios.write_file("orders.csv", "order,size,outer,inner,qty\n{row}\n")
+    restart()
+    expect send("w1", "ORDER A 900x600") == counts
+  })
+}
+
 test "a scrapped unit is made again from other glass, and otherwise answers as before" {
   with_server(() => {
     change_orders("A,900x600,gap,uncoated,1")
