@@ -80,3 +80,32 @@ test "any other quantity makes the file malformed" {
 
 // Taken as blank, this would lift the row's limit.
 expect parse("{counted_header}A,9x6,gap,gap\n") fails _
+
+// Each bit of `capitals` is for one letter.
+test "a known heading in any other case is refused by name" (capitals: u8) {
+  headings: List<Text> = ["order", "size", "outer", "inner", "quantity"]
+  for known in headings {
+    var heading = ""
+    for at, letter in known.bytes {
+      heading.push(if (capitals >> at) % 2 == 1 { letter.upper_ascii() } else { letter })
+    }
+
+    if heading == known { continue }
+    others = headings.filter(other => other != known).join(",")
+    for line in [
+      "{others},{heading}",
+      "{others}, {heading}\t",
+      "\u{feff}\"{heading}\",{others}",
+      "\n{others},{known},{heading}",
+    ] {
+      expect complaint("{line}\n").contains(heading)
+    }
+  }
+}
+
+fn complaint(text: Str) -> Text {
+  _ = parse(text) catch e { return "{e}" }
+  ""
+}
+
+expect parse("order,size,outer,inner,qty,Note\nA,9x6,gap,gap,1,rush\n").quantities.is_empty()
