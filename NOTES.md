@@ -63,5 +63,5 @@ None.
   connections) and `shutdown`.
 - A first line that looks like an HTTP request is hung up on with no `BYE`, so a station can't be
   named `HTTP/1.1`.
-- The orders file has to be UTF-8. Columns that the server doesn't know are ignored.
+- The orders file has to be UTF-8.
 - The exit code is 2 for a bad option or a malformed orders file, and 1 for any other failure.

@@ -39,6 +39,10 @@ The orders file is CSV, with a row for each size in each order, as in orders.exa
 toward the `gap`, `away` from it, or `uncoated` if it has none. `quantity` is the units wanted,
 from 0 to 1,000,000. If it's blank, or there's no such column, there's no limit.
 
+A heading that differs from a known one only in case, such as `Quantity`, makes the file
+malformed, and the message names it. Other columns are ignored, so one that's headed `qty` sets no
+limit.
+
 **An order's name mustn't be reused.** The count of sealed units belongs to the order and size, and
 is kept when the row changes, or leaves the file and returns. A new order under an old name would
 start with the old one's count.

@@ -779,7 +779,8 @@ test "a heading of Quantity makes the orders malformed, and one of qty is ignore
     expect second.exit_code == 2 and second.stderr.contains("Quantity")
 
     scenarios.write_file("orders.csv", "order,size,outer,inner,qty\n{row}\n")
-    restart()
+    start([])
+    connect_stations()
     expect send("w1", "ORDER A 900x600") == counts
   })
 }

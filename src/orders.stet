@@ -88,6 +88,7 @@ pub fn load(file: Path) -> Orders {
 }
 
 pub fn parse(text: Str) -> Orders fails settings.Invalid {
+  check_headings(text)
   options = csv.RecordOptions { allow_missing: ["quantity"], trim_cells: true }
   rows = csv.decode<Row>(text, ',', options) catch e { fail settings.invalid("--orders", "{e}") }
 
@@ -107,6 +108,19 @@ pub fn parse(text: Str) -> Orders fails settings.Invalid {
   }
 
   orders
+}
+
+// Taken for an unknown column, a heading such as `Quantity` would lift every limit.
+fn check_headings(text: Str) fails settings.Invalid {
+  var reader = csv.reader(text, ',')
+  _ = reader.next() catch e { fail settings.invalid("--orders", "{e}") }
+  known = csv.column_names<Row>()
+  for cell in reader.row {
+    heading = cell.trim()
+    if not known.has(heading) and known.has(heading.lower_ascii()) {
+      fail settings.invalid("--orders", "the heading {heading} has to be in lowercase")
+    }
+  }
 }
 
 fn parse_quantity(cell: Str) -> Quantity fails settings.Invalid {
