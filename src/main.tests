@@ -1106,6 +1106,40 @@ test "if a pane is moved as two sealers claim, just one of them gets it, and can
   })
 }
 
+// ## Resent reports
+
+test "if a report is resent as another washer finds the pane facing the wrong way, it stays off" {
+  with_order_a17("10m", () => {
+    expect [wash("o"), wash("i")] == ["waiting", "paired pair=1"]
+    (_, found) = simulate(only: [], () => {
+      tasks.all(() => wash("o"), () => send("w2", "WASHED o A17 1200x800 outer away age=0"))
+    })
+
+    expect found == "ERR wrong-facing wanted=gap found=away"
+    expect ask("s1", "PANE o") == "ERR unknown-pane"
+    _ = receive("w1")
+    expect wash("o") == "ERR disputed washer=w2"
+    expect send("s1", "CLAIM") == "OK none"
+  })
+}
+
+test "if a report is resent as its pane is pulled, it stays off, until a restart forgets that" {
+  with_saving(unlimited_a17, () => {
+    report = "WASHED o A17 1200x800 outer gap age=60000"
+    expect ask("w1", report) == "OK o waiting"
+    (_, pulled) =
+      simulate(only: [], () => tasks.all(() => ask("w1", report), () => ask("s1", "PULL o")))
+    expect pulled == "OK o pulled"
+    expect ask("s1", "PANE o") == "ERR unknown-pane"
+
+    close("w1")
+    expect send("w1", "HELLO washer w1") == "OK hello"
+    expect ask("w1", report) == "ERR needs-wash"
+    restart()
+    expect ask("w1", report) == "OK o waiting"
+  })
+}
+
 // ## A whole shift
 
 fn shift_orders(a17_quantity: Int) -> Text {
