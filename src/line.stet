@@ -1494,7 +1494,12 @@ pub fn Line.advance(edit self, now: MonotonicTime, edit notices: List<Notice>) {
 
   var freed = List<Window>()
   expired = due.filter(label => @panes.get(label) is some(pane) and pane.clean_until <= now)
-  expired_off_line = @off_line.filter((_, pane) => pane.clean_until <= now).keys()
+  expired_off_line = @off_line.filter_map((label, pane) => if pane.clean_until <= now {
+    some(copy label)
+  } else {
+    none
+  })
+
   dirtied = @held_dwell_ends(expired + expired_off_line)
   for index, label in expired {
     invariant @only_lost(old self, expired[..index])
