@@ -36,7 +36,15 @@ pub fn DirtyPanes.add_all(edit self, panes: Map<Name, MonotonicTime>) {
   claim @keeps_all(old self) and every label, time in panes { @keeps(label, time) }
   claim every label, time in @since { panes.get(label) == time or (old @since).get(label) == time }
 
-  for label, time in panes { @add(label, time) }
+  for label, time in panes {
+    invariant @keeps_all(old self)
+    invariant every done, since in panes { _rest.has(done) or @keeps(done, since) }
+    invariant every each, since in @since {
+      (old @since).get(each) == since or (panes.get(each) == since and not _rest.has(each))
+    }
+
+    @add(label, time)
+  }
 }
 
 pub fn DirtyPanes.remove(edit self, label: Name) {
@@ -57,4 +65,10 @@ pub spec fn DirtyPanes.keeps(self, label: Name, time: MonotonicTime) -> Bool {
 
 pub spec fn DirtyPanes.keeps_all(self, before: DirtyPanes) -> Bool {
   every label, time in before.since { @keeps(label, time) }
+}
+
+// Whether no other pane has been added, or forgotten except to make room.
+pub spec fn DirtyPanes.keeps_others(self, before: DirtyPanes, label: Name) -> Bool {
+  (every other, time in before.since { other == label or @keeps(other, time) })
+    and (every other, time in @since { other == label or before.since.get(other) == time })
 }

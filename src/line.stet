@@ -128,7 +128,9 @@ pub type Line {
   claim every label, since in @dirty.since {
     since <= @now and not @panes.has(label) and not @off_line.has(label)
   }
+  claim @dirty.max_size == @settings.max_dirty
   claim every pub method except [report] { @dirty.keeps_all(old @dirty) }
+  claim every method except [report, admit, pull, advance] { identical(@dirty, old @dirty) }
 
   // **No waste.** Only `report` adds a pane, and only it and `move` change a pane's details. Those
   // that are listed here say which panes and pairs they take off, and nothing else takes off any.
@@ -441,7 +443,7 @@ pub fn Line.report(
     is_stale or not @dirty.since.has(label)
   }
 
-  claim every other, since in (old @dirty).since { other == label or @dirty.keeps(other, since) }
+  claim @dirty.keeps_others(old @dirty, label)
 
   // A pane that doesn't fit its order is refused with the reason, and isn't left on the line.
   claim if not is_sealed and not is_stale and @orders.misfit(meant) is some(misfit) {
@@ -553,16 +555,20 @@ pub fn Line.report(
     @withdraw(label, if known.glass == glass { :expired } else { :contradicted }, edit notices)
   }
 
-  @dirty.remove(label)
-  if holder is not none and clean_until <= @now { @dirty.add(label, @now) }
   pane = Pane { glass, first_order: glass.window.order, washer, clean_until }
   @admit(label, pane, holder, may_remember)
   @pair_up(glass.window)
 }
 
-// A washer isn't told of a move, so the report that put a pane on the line describes it as it now
-// is.
+// Returns the glass that a report stands for. A washer isn't told of a move, so it may still name
+// the pane's first order.
 fn Line.allow_for_move(self, label: Name, reported: Glass) -> Glass {
+  claim if @panes.get(label) is some(pane) and pane.agrees_with(reported) {
+    result == pane.glass
+  } else {
+    result == reported
+  }
+
   known = @panes.get(label) else return reported
   first = Glass { ..known.glass, window: Window { ..known.glass.window, order: known.first_order } }
   if reported == first { known.glass } else { reported }
@@ -588,7 +594,9 @@ fn Line.shorten_dwell(edit self, label: Name, clean_until: MonotonicTime) {
 
   spec was_settled = @is_settled()
   @panes[label].clean_until = clean_until
+  prove @keeps_others(old self, label)
   freed = @undo_if_late(label)
+  prove every id, pair in old @pairs { pair.has(label) or @pairs.get(id) == pair }
   prove if was_settled { @is_settled() }
   prove @keeps_others(old self, label)
   prove (freed is not none) == undoes_pair
@@ -596,7 +604,7 @@ fn Line.shorten_dwell(edit self, label: Name, clean_until: MonotonicTime) {
 }
 
 // Puts a pane on the line, or refuses it and remembers it if it may. Either way, it stays with its
-// holder.
+// holder, or is dirty from now if its dwell has ended there.
 fn Line.admit(edit self, label: Name, take pane: Pane, holder: Holder?, may_remember: Bool)
     fails Refusal {
   proved require if may_remember {
@@ -624,7 +632,16 @@ fn Line.admit(edit self, label: Name, take pane: Pane, holder: Holder?, may_reme
     other == label or @off_line.get(other) == (old @off_line).get(other)
   }
 
+  claim @dirty.keeps_others(old @dirty, label)
+  claim if holder is not none and (old pane).clean_until <= @now {
+    @dirty.keeps(label, @now)
+  } else {
+    not @dirty.since.has(label)
+  }
+
   var finding = @off_line.swap_remove(label)?.finding
+  @dirty.remove(label)
+  if holder is not none and pane.clean_until <= @now { @dirty.add(label, @now) }
   if @reason_to_refuse(pane, finding) is some(refusal) {
     if refusal is :misfit(misfit) and misfit.is_wrong_facing() {
       finding = Finding { washer: pane.washer, coating: pane.glass.coating }
@@ -652,6 +669,7 @@ fn Line.reason_to_refuse(self, pane: Pane, finding: Finding?) -> Refusal? {
 
 fn Line.keep_off_line(edit self, label: Name, take pane: OffLinePane) {
   proved require not @panes.has(label) and @known_count() < @settings.max_known()
+  proved require pane.clean_until <= @now or not @dirty.since.has(label)
   proved require if pane.holder is some(held) {
     held.pair <= @last_pair_id and not @pairs.has(held.pair)
   }
@@ -1419,7 +1437,10 @@ pub fn Line.pull(edit self, label: Name, edit notices: List<Notice>) fails Refus
     }
 
   claim if succeeds { not @panes.has(label) and not @off_line.has(label) }
-  claim if succeeds { @dirty.keeps(label, @now) }
+  claim if succeeds {
+    @dirty.keeps(label, @now) and @dirty.keeps_others(old @dirty, label)
+  }
+
   claim if fails { identical(self, old self) }
   claim @keeps_others(old self, label)
 
@@ -1484,6 +1505,12 @@ pub fn Line.advance(edit self, now: MonotonicTime, edit notices: List<Notice>) {
     }
   }
 
+  // No other pane becomes dirty.
+  claim every label, since in @dirty.since {
+    (old @dirty).since.get(label) == since
+      or ((old self).holder(label) is not none and (old self).dwell_end(label) == since)
+  }
+
   spec was_settled = @is_settled()
 
   // This runs for every request, so one pass finds both the expired panes and the late ones.
@@ -1494,13 +1521,18 @@ pub fn Line.advance(edit self, now: MonotonicTime, edit notices: List<Notice>) {
 
   var freed = List<Window>()
   expired = due.filter(label => @panes.get(label) is some(pane) and pane.clean_until <= now)
-  expired_off_line = @off_line.filter_map((label, pane) => if pane.clean_until <= now {
-    some(copy label)
-  } else {
-    none
-  })
-
+  expired_off_line = @expired_off_line(now)
   dirtied = @held_dwell_ends(expired + expired_off_line)
+  prove every label, end in dirtied {
+    @dwell_end(label) == end and end <= now and @holder(label) is not none
+  }
+
+  prove every label: Name {
+    if @holder(label) is not none and @dwell_end(label) is some(end) {
+      now < end or dirtied.get(label) == end
+    }
+  }
+
   for index, label in expired {
     invariant @only_lost(old self, expired[..index])
 
@@ -1516,9 +1548,8 @@ pub fn Line.advance(edit self, now: MonotonicTime, edit notices: List<Notice>) {
     if now < (old self).deadline(pair) { @pairs.get(id) == pair } else { not @pairs.has(id) }
   }
 
-  for label in expired_off_line { @off_line.swap_remove(label) }
+  if not expired_off_line.is_empty() { @off_line.retain((_, pane) => now < pane.clean_until) }
   @now = max(@now, now)
-  @dirty.add_all(dirtied)
   prove if was_settled {
     every _, pair in @pairs {
       pair.sealer is not none
@@ -1546,10 +1577,32 @@ pub fn Line.advance(edit self, now: MonotonicTime, edit notices: List<Notice>) {
   }
 
   @pair_again(freed)
+  @dirty.add_all(dirtied)
+}
+
+fn Line.expired_off_line(self, now: MonotonicTime) -> List<Name> {
+  claim every label: Name {
+    result.has(label) == (@off_line.get(label) is some(pane) and pane.clean_until <= now)
+  }
+
+  var labels = List<Name>()
+  for label, pane in @off_line {
+    if pane.clean_until <= now { labels.push(label) }
+  }
+
+  labels
 }
 
 // When the dwell ends, for each of these panes that a sealer has.
 fn Line.held_dwell_ends(self, labels: [Name]) -> Map<Name, MonotonicTime> {
+  claim every label, end in result {
+    labels.has(label) and @holder(label) is not none and @dwell_end(label) == end
+  }
+
+  claim every label in labels {
+    @holder(label) is none or result.get(label) == @dwell_end(label)
+  }
+
   var ends = Map<Name, MonotonicTime>()
   for label in labels {
     if @holder(label) is not none and @dwell_end(label) is some(end) { ends[label] = end }
@@ -1582,14 +1635,49 @@ pub fn Line.set_orders(edit self, take orders: Orders, edit notices: List<Notice
     invariant @only_lost(old self, misfits[..index])
     invariant every each: Name { @dwell_end(each) == (old self).dwell_end(each) }
     invariant every each: Name { @holder(each) == (old self).holder(each) }
+    invariant every each: Name {
+      @off_line.get(each)?.finding == (old @off_line).get(each)?.finding
+    }
 
     @move_off_line(label, edit notices)
   }
 
   prove @only_lost(old self, misfits)
+  prove every label, pane in old @panes {
+    if orders.calls_for(pane.glass) { @panes.has(label) }
+  }
+
+  prove every id, pair in old @pairs {
+    if @panes.has(pair.outer) and @panes.has(pair.inner) { @pairs.get(id) == pair }
+  }
+
+  spec was_settled = (old self).is_settled()
+  prove if was_settled {
+    every _, pair in @pairs { pair.sealer is not none or @has_time_to_seal(pair) }
+  }
+
   @orders = orders
+  prove if was_settled {
+    every _, pair in @pairs { pair.sealer is not none or @has_time_to_seal(pair) }
+  }
+
   @undo_excess()
+  prove if was_settled {
+    every _, pair in @pairs { pair.sealer is not none or @has_time_to_seal(pair) }
+  }
+
+  prove if was_settled { @is_settled() }
+  prove every id, pair in old @pairs {
+    if @panes.has(pair.outer) and @panes.has(pair.inner) {
+      @pairs.get(id) == pair or (pair.sealer is none and @was_surplus(id, pair.window))
+    }
+  }
+
+  spec trimmed = self
   @pair_all()
+  prove every id, pair in old @pairs {
+    if trimmed.was_surplus(id, pair.window) { @was_surplus(id, pair.window) }
+  }
 }
 
 // Takes off a respecified pane as `take_off` does, and remembers it.
@@ -1597,6 +1685,9 @@ fn Line.move_off_line(edit self, label: Name, edit notices: List<Notice>) {
   claim @only_lost(old self, [label])
   claim every each: Name { @dwell_end(each) == (old self).dwell_end(each) }
   claim every each: Name { @holder(each) == (old self).holder(each) }
+  claim every each: Name {
+    @off_line.get(each)?.finding == (old @off_line).get(each)?.finding
+  }
 
   clean_until = @panes.get(label)?.clean_until else return
   pane = OffLinePane { clean_until, holder: @holder(label) }
