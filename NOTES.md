@@ -1,7 +1,11 @@
 # Notes
 
 ## Open questions about the spec
-None.
+The ticket's rules allow each of these, and the program follows them.
+- **Should a finding outlast a mistyped age?** A report with too great an age ends the pane's dwell,
+  and so the finding. Unless a sealer had the pane, any washer's correction is then accepted.
+- **Should a `PULL` of a pane that the server doesn't know be remembered?** It gets `unknown-pane`,
+  so a first report that arrives after it is accepted, even if its wash was before.
 
 ## Rules that must always hold
 1. A pane whose coating faces the wrong way for its order is never paired, and its washer is told
@@ -56,6 +60,7 @@ None.
   `not-sealed`.
 - A quantity is written in digits alone, so `+5`, `5.0` and `1,000` are malformed.
 - Panes of the same age go in order of name, and pairs with the same deadline in order of number.
+  Pulls and expiries at the same instant are forgotten in order of name.
 - Pairs are numbered from 1 in a new `--data` folder, and at each start without one.
 - A second connection with the same kind and name takes over, and the first gets `BYE replaced`.
 - The other reasons for `BYE` are `say-hello`, `unknown-command` (a blank line too), `line-too-long`

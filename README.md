@@ -177,8 +177,8 @@ and is paired at once if there's a partner, room and time to seal. The reply say
 If it was in an unclaimed pair, that pair is undone, and its partner waits again in the old order
 with its own deadline. If both orders can then make a pair, the old order's is numbered first.
 
-`ORDER` and `NEXT` count the pane under its new order. Moving an unsealed pane to the order that it's
-already in changes nothing, and is answered as for `PANE`.
+`ORDER` and `NEXT` count the pane under its new order. Moving an unsealed pane to the order that
+it's already in changes nothing, and is answered as for `PANE`.
 
 **A resent report doesn't undo a move.** A report agrees with a pane if its size, side and coating
 match, and it names either the pane's present order or the one in the report that put it on the line,
@@ -209,11 +209,11 @@ than answer. The request may still have been saved, so send it again after the r
 These hold for the line, which is the server's record of panes, pairs and counts (src/line.stet),
 after any sequence of changes. What stations are told of it is mostly only tested, as listed below.
 The numbers are those of the rules in NOTES.md. A pair is *late* once either pane has no more than
-the sealing time left.
+the sealing time left. A pane is *dirty* while its pull, or its expiry with a sealer, is remembered.
 
 | Rule | What's proved |
 |-|-|
-| 1, 2 | Each pair is one outer and one inner pane of the same order and size, whose coatings face as the loaded orders say. If an unsealed pane is reported and doesn't fit, it's refused with the reason, and isn't left on the line. |
+| 1, 2 | Each pair is one outer and one inner pane of the same order and size, whose coatings face as the loaded orders say. If an unsealed pane is reported and doesn't fit, it's refused with the reason unless it needs a wash, and isn't left on the line. A repeat is judged by the pane's present order. |
 | 3 | No pane is in two pairs. A pair keeps its panes, and its number is never used again. |
 | 3 | A sealer gets a pair only by claiming it, and no change moves it from there to another sealer. |
 | 3 | No one else gets a pane that a sealer has, in a pair, set aside or off the line, until it's released, pulled or expired. Only that sealer can release it, it always can, and that frees no other glass. |
@@ -223,13 +223,16 @@ the sealing time left.
 | 4, 6 | A confirmation from the sealer that holds a pair is always accepted, and both panes are then still clean. No other is accepted, except a repeat of one. |
 | 5 | A pane never gains time while the server knows its dwell, on the line or off it. The dwell is forgotten only when it's over or the pane is pulled. A new pane that's refused is remembered if there's room. |
 | 5 | A report leaves an unsealed pane no more time than the dwell less the age that it gives. Only a report puts a pane on the line. |
-| 6 | A clean, unsealed pane that fits is taken in if there's room, and reporting it the same way again leaves it where it is, unless that makes its unclaimed pair late. `CLAIM` finds none only if no unclaimed pair leaves time to seal. |
+| 6 | A clean, unsealed pane that fits is taken in if there's room, unless it's disputed or needs a wash. Reporting it the same way again leaves it where it is, unless that makes its unclaimed pair late. `CLAIM` finds none only if no unclaimed pair leaves time to seal. |
 | 6 | A report or a pull leaves every other pane on the line with its deadline, and cancels no other pair. New orders do the same for all the panes that still fit, but undo a row's highest unclaimed pairs if it has no room for them. Claiming, sealing, releasing and scrapping take no pane off, and change no deadline. |
-| 7, 8 | A report of a sealed pane is refused, and changes nothing on the line. If it differs from what was sealed, the refusal names the unit, and there's one notice, for the sealer that confirmed it. If it agrees, there's none. |
+| 7, 8 | A report of a sealed pane is refused, and changes nothing on the line. If it doesn't agree with what was sealed, the refusal names the unit, and there's one notice, for the sealer that confirmed it. If it agrees, there's none. |
 | 9 | A pair is made or newly handed out only if its row's sealed and paired counts are together within its quantity. No unclaimed pair is left standing that's late, or whose row is over its quantity. |
 | 10 | A first confirmation adds one to its own row's count, and the first scrapping of that unit takes one off. Nothing else changes a count, and none goes below 0. Just the latest units can be scrapped. |
 | 12 | A move leaves every pane on the line with its deadline. It gives the pane the order that was asked for, and changes no other detail of any pane. If that's a different order, the pane's pair ends. No other pair does, and never a claimed one. If a move makes two pairs, the new order's is numbered last. |
 | 13 | A move is refused just for the reasons under "Moving a pane", in that order. A refused move changes nothing, and nor does one to the order that the pane is already in. |
+| 14 | A pane that's remembered off the line keeps the latest report that was refused for its facing, and nothing else makes such a finding. Another washer's report with a different coating doesn't put it on the line, and is refused with the finder's name if it would otherwise be taken in. |
+| 15 | A pane becomes dirty just when it's pulled or its dwell ends while a sealer has it, and is then off the line. A report is refused as needing a wash just if it puts the wash before that, and it changes nothing. The pane stays dirty for one dwell, unless a wash since then is reported, or all the room is taken by panes that were dirtied no earlier. |
+| 16 | A pane keeps the order of the report that put it on the line, beside its present one. A report that agrees under either leaves it in its present order, unless it ends the dwell, and casts no doubt on its unit. |
 | | A row's counts, and what's left to wash, are as "Quantities" defines them. The row found for `NEXT` needs a pane washed, and none is found only if no row does. |
 
 These hold for the code that runs requests (src/hub.stet):
@@ -255,8 +258,8 @@ No index or sum in src/ can crash the server, short of a 64-bit counter running 
 
 **Where the proofs stop.** They're about panes as the stations name and describe them, with the
 ages that they give, and about one run of the server. Once a pane's dwell is forgotten, as listed
-under "Reporting a pane again", a report of that name is a new pane, even if the old one was sealed
-or a sealer had it.
+under "Reporting a pane again", a report of that name is a new pane unless it gets `needs-wash`,
+even if the old one was sealed or a sealer had it.
 
 **The rest is only tested:**
 - **Input:** reading the options, the orders and the rest of a request, and noticing new orders.
@@ -275,8 +278,9 @@ or a sealer had it.
   disk.
 
 The line is also compared with a plain model. The scripts in test/ run the built server with a full
-line, with a flood of warnings for a sealer that isn't reading, and with 10,000 pairs made at once
-and then a kill. One more saves 100,001 units, and takes about a minute, so run it by hand:
+line, with a flood of warnings for a sealer that isn't reading, with 20,001 pulled panes, and with
+10,000 pairs made at once and then a kill. One more saves 100,001 units, and takes about a minute, so
+run it by hand:
 
     stet build && PROGRAM=tmp/main PORT=7001 stet run slow/units.stet
 
