@@ -1657,15 +1657,7 @@ pub fn Line.set_orders(edit self, take orders: Orders, edit notices: List<Notice
   }
 
   @orders = orders
-  prove if was_settled {
-    every _, pair in @pairs { pair.sealer is not none or @has_time_to_seal(pair) }
-  }
-
   @undo_excess()
-  prove if was_settled {
-    every _, pair in @pairs { pair.sealer is not none or @has_time_to_seal(pair) }
-  }
-
   prove if was_settled { @is_settled() }
   prove every id, pair in old @pairs {
     if @panes.has(pair.outer) and @panes.has(pair.inner) {
