@@ -17,9 +17,8 @@ The ticket's rules allow each of these, and the program follows them.
 5. Only a wash gives a pane more time. Being paired again, put back or reported twice never does,
    even if it was refused or removed in between. A report counts as a wash only if the pane is new,
    was pulled or has run out its dwell, or if a restart or README.md's limit has lost that dwell,
-   and then only as rule 15 allows.
-   No pane gets on the line without an age, or ever has more time than the dwell less the age in the
-   report that put it there.
+   and then only as rule 15 allows. No pane gets on the line without an age, or ever has more time
+   than the dwell less the age in the report that put it there.
 6. Clean glass isn't wasted: a pane stays on the line until its dwell ends unless someone takes it
    off, and a pair that's confirmed in time counts as sealed.
 7. A report that contradicts a pane known to be sealed is always answered with its unit's number,
@@ -37,7 +36,8 @@ The ticket's rules allow each of these, and the program follows them.
     the line with a different coating.
 15. While a pull, or an expiry in a sealer's hands, is remembered, only a wash since then puts that
     pane back on the line.
-16. Repeating the report that put a pane on the line never undoes its move, or makes its unit suspect.
+16. Repeating the report that put a pane on the line never undoes its move, or makes its unit
+    suspect.
 
 ## Other rules
 - A dwell is over at the very instant that it ends. It's measured on the steady clock, so setting

@@ -139,17 +139,16 @@ nothing.
 **A finding of a wrong facing** can be taken back only by the washer that made it. After a `WASHED`
 gets `wrong-facing`, another washer's report with a different coating gets `ERR disputed`, if it
 would otherwise be accepted. Like other refused reports, it can shorten the dwell. The latest
-`wrong-facing` report is the one that counts, and neither `wrong-coating` nor a refused `MOVE` starts
-a dispute. A finding stops counting once a report of the pane is accepted, the pane is pulled, or
-the server doesn't know its dwell, as listed above.
+`wrong-facing` report is the one that counts, and neither `wrong-coating` nor a refused `MOVE`
+starts a dispute. A finding stops counting once a report of the pane is accepted, the pane is
+pulled, or the server doesn't know its dwell, as listed above.
 
 **A sealed unit is suspect** if a report of one of its panes differs from what the pane was sealed
 as, in order, size, side or coating. If the pane was moved, the order in the report that put it on
-the line agrees too. The age plays no part, and nor do the orders as they now stand.
-The unit stays sealed, and its panes keep their descriptions and dwells. The server knows a pane as
-sealed **only until that pane's dwell ends,** so a later report warns no one, and counts as a new
-pane. Only the reply and the notice tell of the doubt, so if the sealer is away, only the washer
-hears.
+the line agrees too. The age plays no part, and nor do the orders as they now stand. The unit stays
+sealed, and its panes keep their descriptions and dwells. The server knows a pane as sealed **only
+until that pane's dwell ends,** so a later report warns no one, and counts as a new pane. Only the
+reply and the notice tell of the doubt, so if the sealer is away, only the washer hears.
 
 ## Quantities
 A row's `sealed` is its confirmed units that aren't scrapped, and `paired` is its present pairs,
@@ -181,10 +180,10 @@ with its own deadline. If both orders can then make a pair, the old order's is n
 it's already in changes nothing, and is answered as for `PANE`.
 
 **A resent report doesn't undo a move.** A report agrees with a pane if its size, side and coating
-match, and it names either the pane's present order or the one in the report that put it on the line,
-which needn't still be listed. It's then an ordinary repeat, and the pane keeps its present order.
-Any other order contradicts it, even one that it was in between. Moves are forgotten when the pane
-leaves the line.
+match, and it names either the pane's present order or the one in the report that put it on the
+line, which needn't still be listed. It's then an ordinary repeat, and the pane keeps its present
+order. Any other order contradicts it, even one that it was in between. Moves are forgotten when the
+pane leaves the line.
 
 **A refused move changes nothing.** It gets the first of these that applies: `unknown-pane`,
 `sealed`, `unknown-order`, `wrong-size`, `wrong-facing` or `wrong-coating`, and `claimed`.
@@ -279,8 +278,8 @@ even if the old one was sealed or a sealer had it.
 
 The line is also compared with a plain model. The scripts in test/ run the built server with a full
 line, with a flood of warnings for a sealer that isn't reading, with 20,001 pulled panes, and with
-10,000 pairs made at once and then a kill. One more saves 100,001 units, and takes about a minute, so
-run it by hand:
+10,000 pairs made at once and then a kill. One more saves 100,001 units, and takes about a minute,
+so run it by hand:
 
     stet build && PROGRAM=tmp/main PORT=7001 stet run slow/units.stet
 
