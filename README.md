@@ -31,8 +31,6 @@ Here a washer and a sealer each connect, as with `nc 127.0.0.1 7000`. `>` marks 
     > SEALED 1
     OK sealed pair=1
 
-There's no sign-in, so listen only on the line's own network.
-
 ## Orders
 The orders file is CSV, with a row for each size in each order, as in orders.example.csv. A size is
 `WIDTHxHEIGHT` in millimeters. `outer` and `inner` say which way that pane's coating has to face:
@@ -204,6 +202,21 @@ meanwhile, so keep the folder on a local disk. If the folder can't be used, or a
 using it, the server exits with 1 before listening. If saving fails later, it exits with 1 rather
 than answer. The request may still have been saved, so send it again after the restart.
 
+## Limits
+- There's no sign-in, so listen only on the line's own network.
+- `NEXT` doesn't know of panes that are still in a washer, so a washer has to subtract its own.
+- Time counts from when the server reads a request, so leave a margin in `--dwell`.
+- A pane that's set aside with a sealer that's gone can stall its row until it's pulled or expires.
+- Without `--data`, pairs are numbered from 1 at each start, so a number from before a restart can
+  scrap a new unit.
+- Correcting an order's facing leaves its sealed units counted, and warns no one.
+- An orders file that's written in place can be loaded half-written, so rename a new one over it.
+- A lone `"` in the orders file opens a quoted cell, so ditto marks can hide a row.
+- A mistyped age that ends a pane's dwell also ends a finding that it faces the wrong way. Any
+  washer's correction is then accepted, though if a sealer had the pane, it needs a new wash first.
+- A `PULL` of a pane that the server doesn't know gets `ERR unknown-pane`, and isn't remembered. So
+  a first report that arrives after it is accepted, even if the wash was before the pull.
+
 ## What's proved
 These hold for the line, which is the server's record of panes, pairs and counts (src/line.stet),
 after any sequence of changes. What stations are told of it is mostly only tested, as listed below.
@@ -216,7 +229,7 @@ the sealing time left. A pane is *dirty* while its pull, or its expiry with a se
 | 3 | No pane is in two pairs. A pair keeps its panes, and its number is never used again. |
 | 3 | A sealer gets a pair only by claiming it, and no change moves it from there to another sealer. |
 | 3 | No one else gets a pane that a sealer has, in a pair, set aside or off the line, until it's released, pulled or expired. Only that sealer can release it, it always can, and that frees no other glass. |
-| 3, 8 | Only a confirmation seals a pane. It then stays sealed, and in no other pair, until its dwell ends. |
+| 3, 7 | Only a confirmation seals a pane. It then stays sealed, and in no other pair, until its dwell ends. |
 | 4 | When time moves on, exactly the panes whose dwell is over leave, and their pairs are canceled, claimed or not. The only other pairs to end are unclaimed ones that are late. |
 | 4 | A pair is made or newly handed out only if both panes have more than the sealing time left. |
 | 4, 6 | A confirmation from the sealer that holds a pair is always accepted, and both panes are then still clean. No other is accepted, except a repeat of one. |
@@ -224,14 +237,14 @@ the sealing time left. A pane is *dirty* while its pull, or its expiry with a se
 | 5 | A report leaves an unsealed pane no more time than the dwell less the age that it gives. Only a report puts a pane on the line. |
 | 6 | A clean, unsealed pane that fits is taken in if there's room, unless it's disputed or needs a wash. Reporting it the same way again leaves it where it is, unless that makes its unclaimed pair late. `CLAIM` finds none only if no unclaimed pair leaves time to seal. |
 | 6 | A report or a pull leaves every other pane on the line with its deadline, and cancels no other pair. New orders do the same for all the panes that still fit, but undo a row's highest unclaimed pairs if it has no room for them. Claiming, sealing, releasing and scrapping take no pane off, and change no deadline. |
-| 7, 8 | A report of a sealed pane is refused, and changes nothing on the line. If it doesn't agree with what was sealed, the refusal names the unit, and there's one notice, for the sealer that confirmed it. If it agrees, there's none. |
-| 9 | A pair is made or newly handed out only if its row's sealed and paired counts are together within its quantity. No unclaimed pair is left standing that's late, or whose row is over its quantity. |
-| 10 | A first confirmation adds one to its own row's count, and the first scrapping of that unit takes one off. Nothing else changes a count, and none goes below 0. Just the latest units can be scrapped. |
-| 12 | A move leaves every pane on the line with its deadline. It gives the pane the order that was asked for, and changes no other detail of any pane. If that's a different order, the pane's pair ends. No other pair does, and never a claimed one. If a move makes two pairs, the new order's is numbered last. |
-| 13 | A move is refused just for the reasons under "Moving a pane", in that order. A refused move changes nothing, and nor does one to the order that the pane is already in. |
-| 14 | A pane that's remembered off the line keeps the latest report that was refused for its facing, and nothing else makes such a finding. Another washer's report with a different coating doesn't put it on the line, and is refused with the finder's name if it would otherwise be taken in. |
-| 15 | A pane becomes dirty just when it's pulled or its dwell ends while a sealer has it, and is then off the line. A report is refused as needing a wash just if it puts the wash before that, and it changes nothing. The pane stays dirty for one dwell, unless a wash since then is reported, or all the room is taken by panes that were dirtied no earlier. |
-| 16 | A pane keeps the order of the report that put it on the line, beside its present one. A report that agrees under either leaves it in its present order, unless it ends the dwell, and casts no doubt on its unit. |
+| 7 | A report of a sealed pane is refused, and changes nothing on the line. If it doesn't agree with what was sealed, the refusal names the unit, and there's one notice, for the sealer that confirmed it. If it agrees, there's none. |
+| 8 | A pair is made or newly handed out only if its row's sealed and paired counts are together within its quantity. No unclaimed pair is left standing that's late, or whose row is over its quantity. |
+| 9 | A first confirmation adds one to its own row's count, and the first scrapping of that unit takes one off. Nothing else changes a count, and none goes below 0. Just the latest units can be scrapped. |
+| 11 | A move leaves every pane on the line with its deadline. It gives the pane the order that was asked for, and changes no other detail of any pane. If that's a different order, the pane's pair ends. No other pair does, and never a claimed one. If a move makes two pairs, the new order's is numbered last. |
+| 11 | A move is refused just for the reasons under "Moving a pane", in that order. A refused move changes nothing, and nor does one to the order that the pane is already in. |
+| 12 | A pane that's remembered off the line keeps the latest report that was refused for its facing, and nothing else makes such a finding. Another washer's report with a different coating doesn't put it on the line, and is refused with the finder's name if it would otherwise be taken in. |
+| 5 | A pane becomes dirty just when it's pulled or its dwell ends while a sealer has it, and is then off the line. A report is refused as needing a wash just if it puts the wash before that, and it changes nothing. The pane stays dirty for one dwell, unless a wash since then is reported, or all the room is taken by panes that were dirtied no earlier. |
+| 13 | A pane keeps the order of the report that put it on the line, beside its present one. A report that agrees under either leaves it in its present order, unless it ends the dwell, and casts no doubt on its unit. |
 | | A row's counts, and what's left to wash, are as "Quantities" defines them. The row found for `NEXT` needs a pane washed, and none is found only if no row does. |
 
 These hold for the code that runs requests (src/hub.stet):
@@ -272,7 +285,7 @@ even if the old one was sealed or a sealer had it.
   and that `NEXT` takes the first row.
 - **Reconnecting:** what `HELLO` says, and that a repeated confirmation is accepted.
 - **Limits:** the values of those on panes, units and connections.
-- **Restarts** (rules 10 and 11): that the counts and pair numbers come back, opening and locking the
+- **Restarts** (rules 9 and 10): that the counts and pair numbers come back, opening and locking the
   folder, and rewriting its log as it grows. Those tests kill the server, cut the power and fail the
   disk.
 
