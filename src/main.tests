@@ -97,6 +97,8 @@ fn expect_no_notices() {
   for name in washers + sealers { expect receive(name) == "" }
 }
 
+// ## Reporting and pairing
+
 test "a washer is told why a pane doesn't fit its order" {
   with_server(() => {
     for (pane, reason) in [
@@ -153,6 +155,8 @@ test "of the washers that report a partner at once, only one gets the waiting pa
   })
 }
 
+// ## Claiming and sealing
+
 test "a sealer claims the most urgent pair and confirms it, and may repeat either request" {
   with_server(() => {
     expect send("s1", "CLAIM") == "OK none"
@@ -196,16 +200,18 @@ test "of the sealers that ask at once, only one gets the pair" {
   })
 }
 
-test "a claim outlasts its connection, since the sealer still has the glass" {
+test "a sealer that found no pair is told once when there is one" {
   with_server(() => {
-    wash_pair("o", "i")
+    wash_pair("o1", "i1")
     expect ask("s1", "CLAIM").starts_with("OK claimed pair=1 ")
-    close("s1")
     expect send("s2", "CLAIM") == "OK none"
-    expect send("s1", "HELLO sealer s1") == "OK hello pair=1"
-    expect send("s1", "SEALED 1") == "OK sealed pair=1"
+    expect send("s1", "RELEASE 1") == "OK released pair=1"
+    wash_pair("o2", "i2")
+    expect receive("s2") == "READY"
   })
 }
+
+// ## The dwell and the sealing time
 
 test "a claimed pair can't be sealed after its dwell, and the partner waits to be released" {
   with_server(() => {
@@ -256,54 +262,42 @@ test "a sealed pane needs no washing, and a quiet station stays connected" {
   })
 }
 
-test "a sealer that found no pair is told once when there is one" {
+test "--seal-time is just the time that glass needs more than" {
   with_server(() => {
-    wash_pair("o1", "i1")
-    expect ask("s1", "CLAIM").starts_with("OK claimed pair=1 ")
-    expect send("s2", "CLAIM") == "OK none"
-    expect send("s1", "RELEASE 1") == "OK released pair=1"
-    wash_pair("o2", "i2")
-    expect receive("s2") == "READY"
+    expect ask("w2", "WASHED i A17 1200x800 inner uncoated age=0") == "OK i waiting"
+    expect send("w1", "WASHED o1 A17 1200x800 outer gap age=55000") == "OK o1 waiting ms=5000"
+    expect send("w1", "WASHED o2 A17 1200x800 outer gap age=54999") == "OK o2 paired pair=1 ms=5001"
+    expect send("s1", "CLAIM") == "OK none"
   })
 }
 
-test "a sealer that was away when its pair was canceled finds out" {
+// Pair 2 lasts for two seconds, in which nothing is sent and nothing expires.
+test "a late pair is undone without anyone asking" {
   with_server(() => {
-    wash_pair("o", "i")
-    expect ask("s1", "CLAIM").starts_with("OK claimed pair=1 ")
-    close("s1")
-    wait(60s)
-    expect send("s1", "HELLO sealer s1") == "OK hello"
-    expect send("s1", "SEALED 1") == "ERR canceled pair=1 pane=o reason=expired"
+    expect ask("w1", "WASHED o1 A17 1200x800 outer gap age=50000") == "OK o1 waiting"
+    expect ask("w2", "WASHED i A17 1200x800 inner uncoated age=0") == "OK i paired pair=1"
+    expect ask("w1", "WASHED o2 A17 1200x800 outer gap age=48000") == "OK o2 waiting"
+    expect ask("w1", "WASHED o3 A17 1200x800 outer gap age=0") == "OK o3 waiting"
+    wait(8s)
+    expect ask("s1", "CLAIM") == "OK claimed pair=3 order=A17 size=1200x800 outer=o3 inner=i"
   })
 }
 
-test "a sealer that missed both its claim's reply and the cancellation learns what to release" {
+test "setting the date back or forward doesn't change a dwell" {
   with_server(() => {
     wash_pair("o", "i")
-    _ = send("s1", "CLAIM")
-    close("s1")
-    expect send("s2", "PULL o") == "OK o pulled"
-    expect ask("w1", "WASHED o2 A17 1200x800 outer gap age=0")
-      == "REMOVED o reason=pulled\nOK o2 waiting"
-    expect send("s1", "HELLO sealer s1") == "OK hello set-aside=1"
-    expect send("s1", "RELEASE 1") == "OK released pair=1"
-    expect ask("s1", "CLAIM") == "OK claimed pair=2 order=A17 size=1200x800 outer=o2 inner=i"
+    move_clock(each(-1h, 1h))
+    wait(50s)
+    expect ask("s1", "PANE o") == "OK o paired pair=1"
+    wait(10s)
+    expect ask("s1", "PANE o") == "ERR unknown-pane"
   })
 }
 
-test "a station's new connection takes over from its old one" {
-  with_server(() => {
-    wash_pair("o", "i")
-    expect ask("s1", "CLAIM").starts_with("OK claimed pair=1 ")
-    expect send("again", "HELLO sealer s1") == "OK hello pair=1"
-    old_connection = write_bytes("s1", "RELEASE 1\n", 1s)
-    expect old_connection.bytes() == "BYE replaced\n"
-    expect old_connection.is_closed()
-    wait(60s)
-    expect receive("again") == "CANCELED pair=1 pane=o reason=expired"
-  })
-}
+// ## A report's age
+
+const washed_usage =
+  "ERR bad-request WASHED pane order WIDTHxHEIGHT outer|inner gap|away|uncoated age=MS"
 
 test "a pane that's reported late has only the rest of its dwell" {
   with_server(() => {
@@ -319,9 +313,6 @@ test "a pane that's reported late has only the rest of its dwell" {
     }
   })
 }
-
-const washed_usage =
-  "ERR bad-request WASHED pane order WIDTHxHEIGHT outer|inner gap|away|uncoated age=MS"
 
 test "a refused pane that's corrected after its dwell has to be washed again" {
   with_server(flags: "--dwell 2s", () => {
@@ -358,6 +349,134 @@ test "a report without an age changes nothing for a pane that's paired or sealed
     expect ask("w1", "PANE p1") == "OK p1 sealed pair=1"
   })
 }
+
+test "a resent report that leaves no time to seal undoes its pair" {
+  with_server(() => {
+    wash_pair("o", "i")
+    expect ask("w1", "WASHED o2 A17 1200x800 outer gap age=0") == "OK o2 waiting"
+    expect send("w1", "WASHED o A17 1200x800 outer gap age=55000") == "OK o waiting ms=5000"
+    expect ask("w2", "PANE i") == "OK i paired pair=2"
+  })
+}
+
+test "a resent report can shorten a dwell, but not restart it or make a second pane" {
+  with_server(() => {
+    wash_pair("o", "i")
+    expect send("w1", "WASHED o A17 1200x800 outer gap age=30000") == "OK o paired pair=1 ms=30000"
+    wait(20s)
+    expect ask("w1", "WASHED o A17 1200x800 outer gap age=0") == "OK o paired pair=1"
+    wait(10s)
+    expect receive("w1") == "REMOVED o reason=expired"
+    expect send("w2", "WASHED i A17 1200x800 inner uncoated age=60000")
+      == "REMOVED i reason=expired\nERR expired"
+
+    wash_pair("o", "i")
+    expect ask("s1", "CLAIM").starts_with("OK claimed pair=2 ")
+    expect send("s1", "SEALED 2") == "OK sealed pair=2"
+    expect send("w1", "WASHED o A17 1200x800 outer gap age=0") == "ERR sealed"
+    expect send("w1", "PULL o") == "ERR sealed"
+  })
+}
+
+// ## Corrected and pulled panes
+
+test "a paired pane that turns out to face the wrong way loses its pair" {
+  with_server(() => {
+    wash_pair("o", "i")
+    expect ask("s1", "CLAIM").starts_with("OK claimed pair=1 ")
+    expect send("w1", "WASHED o A17 1200x800 outer away age=0")
+      == "REMOVED o reason=contradicted\nERR wrong-facing wanted=gap found=away"
+    expect receive("s1") == "CANCELED pair=1 pane=o reason=contradicted"
+    expect send("s1", "SEALED 1") == "ERR canceled pair=1 pane=o reason=contradicted"
+  })
+}
+
+test "a pane that a sealer has stays with it, even if it's corrected to another order" {
+  with_server(() => {
+    wash_pair("o", "i")
+    expect ask("s1", "CLAIM").starts_with("OK claimed pair=1 ")
+    expect ask("w1", "WASHED o C3 1200x800 outer away age=0")
+      == "REMOVED o reason=contradicted\nOK o set-aside pair=1"
+    expect ask("w2", "WASHED i C3 1200x800 inner gap age=0")
+      == "REMOVED i reason=contradicted\nOK i set-aside pair=1"
+    expect send("s2", "CLAIM") == "OK none"
+
+    expect send("s1", "RELEASE 1")
+      == "CANCELED pair=1 pane=o reason=contradicted\nOK released pair=1"
+    expect ask("s2", "CLAIM") == "READY\nOK claimed pair=2 order=C3 size=1200x800 outer=o inner=i"
+    expect send("s1", "RELEASE 1") == "ERR not-held"
+  })
+}
+
+test "a pane that a sealer has stays with it, even if a correction is refused in between" {
+  with_server(() => {
+    wash_pair("o", "i")
+    expect ask("s1", "CLAIM").starts_with("OK claimed pair=1 ")
+    expect ask("w2", "WASHED i2 A17 1200x800 inner uncoated age=0") == "OK i2 waiting"
+    expect send("w1", "WASHED o A17 1200x800 outer away age=0")
+      == "REMOVED o reason=contradicted\nERR wrong-facing wanted=gap found=away"
+    expect ask("w1", "WASHED o A17 1200x800 outer gap age=0") == "OK o set-aside pair=1"
+    expect send("s2", "CLAIM") == "OK none"
+
+    expect send("s1", "RELEASE 1")
+      == "CANCELED pair=1 pane=o reason=contradicted\nOK released pair=1"
+    expect ask("s2", "CLAIM") == "READY\nOK claimed pair=2 order=A17 size=1200x800 outer=o inner=i"
+  })
+}
+
+test "if a pane is corrected as its pair is released and claimed, no two sealers have it" {
+  with_server(() => {
+    wash_pair("o", "i")
+    expect ask("w2", "WASHED b C3 1200x800 inner gap age=0") == "OK b waiting"
+    expect ask("s1", "CLAIM").starts_with("OK claimed pair=1 ")
+    (corrected, released, claimed) = simulate(only: [], () => {
+      tasks.all(
+        () => ask("w1", "WASHED o C3 1200x800 outer away age=0"),
+        () => ask("s1", "RELEASE 1"),
+        () => ask("s2", "CLAIM"),
+      )
+    })
+
+    // If s2 got the first pair before the correction, the pane is now set aside with s2.
+    expect released.ends_with("OK released pair=1")
+    if claimed.starts_with("OK claimed pair=1 ") {
+      expect corrected == "REMOVED o reason=contradicted\nOK o set-aside pair=1"
+      expect send("s1", "CLAIM") == "OK none"
+      expect send("s1", "RELEASE 1") == "ERR not-held"
+    } else {
+      expect ask("s2", "CLAIM") == "OK claimed pair=2 order=C3 size=1200x800 outer=o inner=b"
+      expect send("s1", "CLAIM") == "OK none"
+    }
+  })
+}
+
+test "a broken pane is pulled, and its partner gets another" {
+  with_server(() => {
+    wash_pair("o1", "i")
+    expect ask("w1", "WASHED o2 A17 1200x800 outer gap age=0") == "OK o2 waiting"
+    expect send("s1", "PULL o1") == "OK o1 pulled"
+    expect receive("w1") == "REMOVED o1 reason=pulled"
+    expect send("s1", "PULL o1") == "ERR unknown-pane"
+    expect ask("s1", "CLAIM") == "OK claimed pair=2 order=A17 size=1200x800 outer=o2 inner=i"
+  })
+}
+
+test "if a pane is pulled as its pair is confirmed, exactly one of the two takes effect" {
+  with_server(() => {
+    wash_pair("o", "i")
+    expect ask("s1", "CLAIM").starts_with("OK claimed pair=1 ")
+    (pulled, sealed) =
+      simulate(only: [], () => tasks.all(() => send("s2", "PULL o"), () => send("s1", "SEALED 1")))
+    if pulled == "OK o pulled" {
+      expect sealed
+        == "CANCELED pair=1 pane=o reason=pulled\nERR canceled pair=1 pane=o reason=pulled"
+    } else {
+      expect pulled == "ERR sealed" and sealed == "OK sealed pair=1"
+    }
+  })
+}
+
+// ## Suspect units
 
 test "each report that contradicts a sealed pane warns the washer and the unit's sealer" {
   with_server(flags: "--dwell 10m", () => {
@@ -428,96 +547,19 @@ test "if a pane is contradicted as its pair is confirmed, the sealer hears of it
   })
 }
 
-test "--seal-time is just the time that glass needs more than" {
-  with_server(() => {
-    expect ask("w2", "WASHED i A17 1200x800 inner uncoated age=0") == "OK i waiting"
-    expect send("w1", "WASHED o1 A17 1200x800 outer gap age=55000") == "OK o1 waiting ms=5000"
-    expect send("w1", "WASHED o2 A17 1200x800 outer gap age=54999") == "OK o2 paired pair=1 ms=5001"
-    expect send("s1", "CLAIM") == "OK none"
-  })
-}
+// ## New orders
 
-// Pair 2 lasts for two seconds, in which nothing is sent and nothing expires.
-test "a late pair is undone without anyone asking" {
-  with_server(() => {
-    expect ask("w1", "WASHED o1 A17 1200x800 outer gap age=50000") == "OK o1 waiting"
-    expect ask("w2", "WASHED i A17 1200x800 inner uncoated age=0") == "OK i paired pair=1"
-    expect ask("w1", "WASHED o2 A17 1200x800 outer gap age=48000") == "OK o2 waiting"
-    expect ask("w1", "WASHED o3 A17 1200x800 outer gap age=0") == "OK o3 waiting"
-    wait(8s)
-    expect ask("s1", "CLAIM") == "OK claimed pair=3 order=A17 size=1200x800 outer=o3 inner=i"
-  })
-}
-
-test "a resent report that leaves no time to seal undoes its pair" {
-  with_server(() => {
-    wash_pair("o", "i")
-    expect ask("w1", "WASHED o2 A17 1200x800 outer gap age=0") == "OK o2 waiting"
-    expect send("w1", "WASHED o A17 1200x800 outer gap age=55000") == "OK o waiting ms=5000"
-    expect ask("w2", "PANE i") == "OK i paired pair=2"
-  })
-}
-
-test "a resent report can shorten a dwell, but not restart it or make a second pane" {
-  with_server(() => {
-    wash_pair("o", "i")
-    expect send("w1", "WASHED o A17 1200x800 outer gap age=30000") == "OK o paired pair=1 ms=30000"
-    wait(20s)
-    expect ask("w1", "WASHED o A17 1200x800 outer gap age=0") == "OK o paired pair=1"
-    wait(10s)
-    expect receive("w1") == "REMOVED o reason=expired"
-    expect send("w2", "WASHED i A17 1200x800 inner uncoated age=60000")
-      == "REMOVED i reason=expired\nERR expired"
-
-    wash_pair("o", "i")
-    expect ask("s1", "CLAIM").starts_with("OK claimed pair=2 ")
-    expect send("s1", "SEALED 2") == "OK sealed pair=2"
-    expect send("w1", "WASHED o A17 1200x800 outer gap age=0") == "ERR sealed"
-    expect send("w1", "PULL o") == "ERR sealed"
-  })
-}
-
-test "a paired pane that turns out to face the wrong way loses its pair" {
+test "when the plant changes an order, the panes that no longer fit come off the line" {
   with_server(() => {
     wash_pair("o", "i")
     expect ask("s1", "CLAIM").starts_with("OK claimed pair=1 ")
-    expect send("w1", "WASHED o A17 1200x800 outer away age=0")
-      == "REMOVED o reason=contradicted\nERR wrong-facing wanted=gap found=away"
-    expect receive("s1") == "CANCELED pair=1 pane=o reason=contradicted"
-    expect send("s1", "SEALED 1") == "ERR canceled pair=1 pane=o reason=contradicted"
-  })
-}
-
-test "a pane that a sealer has stays with it, even if it's corrected to another order" {
-  with_server(() => {
-    wash_pair("o", "i")
-    expect ask("s1", "CLAIM").starts_with("OK claimed pair=1 ")
-    expect ask("w1", "WASHED o C3 1200x800 outer away age=0")
-      == "REMOVED o reason=contradicted\nOK o set-aside pair=1"
-    expect ask("w2", "WASHED i C3 1200x800 inner gap age=0")
-      == "REMOVED i reason=contradicted\nOK i set-aside pair=1"
-    expect send("s2", "CLAIM") == "OK none"
-
-    expect send("s1", "RELEASE 1")
-      == "CANCELED pair=1 pane=o reason=contradicted\nOK released pair=1"
-    expect ask("s2", "CLAIM") == "READY\nOK claimed pair=2 order=C3 size=1200x800 outer=o inner=i"
-    expect send("s1", "RELEASE 1") == "ERR not-held"
-  })
-}
-
-test "a pane that a sealer has stays with it, even if a correction is refused in between" {
-  with_server(() => {
-    wash_pair("o", "i")
-    expect ask("s1", "CLAIM").starts_with("OK claimed pair=1 ")
-    expect ask("w2", "WASHED i2 A17 1200x800 inner uncoated age=0") == "OK i2 waiting"
-    expect send("w1", "WASHED o A17 1200x800 outer away age=0")
-      == "REMOVED o reason=contradicted\nERR wrong-facing wanted=gap found=away"
-    expect ask("w1", "WASHED o A17 1200x800 outer gap age=0") == "OK o set-aside pair=1"
-    expect send("s2", "CLAIM") == "OK none"
-
-    expect send("s1", "RELEASE 1")
-      == "CANCELED pair=1 pane=o reason=contradicted\nOK released pair=1"
-    expect ask("s2", "CLAIM") == "READY\nOK claimed pair=2 order=A17 size=1200x800 outer=o inner=i"
+    change_orders("A17,1200x800,away,uncoated,")
+    expect receive("s1") == "CANCELED pair=1 pane=o reason=respecified"
+    expect receive("w1") == "REMOVED o reason=respecified"
+    expect send("w1", "WASHED b C3 1200x800 outer away age=0") == "ERR unknown-order"
+    expect ask("w1", "WASHED o A17 1200x800 outer away age=0") == "OK o set-aside pair=1"
+    expect send("s1", "RELEASE 1") == "OK released pair=1"
+    expect ask("s1", "CLAIM") == "OK claimed pair=2 order=A17 size=1200x800 outer=o inner=i"
   })
 }
 
@@ -543,83 +585,6 @@ test "a sealer keeps the glass of an order that's dropped and restored, unless i
   })
 }
 
-test "a broken pane is pulled, and its partner gets another" {
-  with_server(() => {
-    wash_pair("o1", "i")
-    expect ask("w1", "WASHED o2 A17 1200x800 outer gap age=0") == "OK o2 waiting"
-    expect send("s1", "PULL o1") == "OK o1 pulled"
-    expect receive("w1") == "REMOVED o1 reason=pulled"
-    expect send("s1", "PULL o1") == "ERR unknown-pane"
-    expect ask("s1", "CLAIM") == "OK claimed pair=2 order=A17 size=1200x800 outer=o2 inner=i"
-  })
-}
-
-test "if a pane is pulled as its pair is confirmed, exactly one of the two takes effect" {
-  with_server(() => {
-    wash_pair("o", "i")
-    expect ask("s1", "CLAIM").starts_with("OK claimed pair=1 ")
-    (pulled, sealed) =
-      simulate(only: [], () => tasks.all(() => send("s2", "PULL o"), () => send("s1", "SEALED 1")))
-    if pulled == "OK o pulled" {
-      expect sealed
-        == "CANCELED pair=1 pane=o reason=pulled\nERR canceled pair=1 pane=o reason=pulled"
-    } else {
-      expect pulled == "ERR sealed" and sealed == "OK sealed pair=1"
-    }
-  })
-}
-
-test "if a pane is corrected as its pair is released and claimed, no two sealers have it" {
-  with_server(() => {
-    wash_pair("o", "i")
-    expect ask("w2", "WASHED b C3 1200x800 inner gap age=0") == "OK b waiting"
-    expect ask("s1", "CLAIM").starts_with("OK claimed pair=1 ")
-    (corrected, released, claimed) = simulate(only: [], () => {
-      tasks.all(
-        () => ask("w1", "WASHED o C3 1200x800 outer away age=0"),
-        () => ask("s1", "RELEASE 1"),
-        () => ask("s2", "CLAIM"),
-      )
-    })
-
-    // If s2 got the first pair before the correction, the pane is now set aside with s2.
-    expect released.ends_with("OK released pair=1")
-    if claimed.starts_with("OK claimed pair=1 ") {
-      expect corrected == "REMOVED o reason=contradicted\nOK o set-aside pair=1"
-      expect send("s1", "CLAIM") == "OK none"
-      expect send("s1", "RELEASE 1") == "ERR not-held"
-    } else {
-      expect ask("s2", "CLAIM") == "OK claimed pair=2 order=C3 size=1200x800 outer=o inner=b"
-      expect send("s1", "CLAIM") == "OK none"
-    }
-  })
-}
-
-test "a washer with a sealer's name can't use its claim, and doesn't hear its notices" {
-  with_server(() => {
-    wash_pair("o", "i")
-    expect ask("s1", "CLAIM").starts_with("OK claimed pair=1 ")
-    expect send("namesake", "HELLO washer s1") == "OK hello"
-    expect send("namesake", "RELEASE 1") == "ERR not-allowed"
-    expect send("namesake", "PULL o") == "OK o pulled"
-    expect receive("s1") == "CANCELED pair=1 pane=o reason=pulled"
-  })
-}
-
-test "when the plant changes an order, the panes that no longer fit come off the line" {
-  with_server(() => {
-    wash_pair("o", "i")
-    expect ask("s1", "CLAIM").starts_with("OK claimed pair=1 ")
-    change_orders("A17,1200x800,away,uncoated,")
-    expect receive("s1") == "CANCELED pair=1 pane=o reason=respecified"
-    expect receive("w1") == "REMOVED o reason=respecified"
-    expect send("w1", "WASHED b C3 1200x800 outer away age=0") == "ERR unknown-order"
-    expect ask("w1", "WASHED o A17 1200x800 outer away age=0") == "OK o set-aside pair=1"
-    expect send("s1", "RELEASE 1") == "OK released pair=1"
-    expect ask("s1", "CLAIM") == "OK claimed pair=2 order=A17 size=1200x800 outer=o inner=i"
-  })
-}
-
 test "a new order is noticed without a signal, and a bad file changes nothing" {
   with_server(() => {
     wash_pair("o", "i")
@@ -636,16 +601,58 @@ test "a new order is noticed without a signal, and a bad file changes nothing" {
   })
 }
 
-test "setting the date back or forward doesn't change a dwell" {
+// ## Reconnecting
+
+test "a claim outlasts its connection, since the sealer still has the glass" {
   with_server(() => {
     wash_pair("o", "i")
-    move_clock(each(-1h, 1h))
-    wait(50s)
-    expect ask("s1", "PANE o") == "OK o paired pair=1"
-    wait(10s)
-    expect ask("s1", "PANE o") == "ERR unknown-pane"
+    expect ask("s1", "CLAIM").starts_with("OK claimed pair=1 ")
+    close("s1")
+    expect send("s2", "CLAIM") == "OK none"
+    expect send("s1", "HELLO sealer s1") == "OK hello pair=1"
+    expect send("s1", "SEALED 1") == "OK sealed pair=1"
   })
 }
+
+test "a sealer that was away when its pair was canceled finds out" {
+  with_server(() => {
+    wash_pair("o", "i")
+    expect ask("s1", "CLAIM").starts_with("OK claimed pair=1 ")
+    close("s1")
+    wait(60s)
+    expect send("s1", "HELLO sealer s1") == "OK hello"
+    expect send("s1", "SEALED 1") == "ERR canceled pair=1 pane=o reason=expired"
+  })
+}
+
+test "a sealer that missed both its claim's reply and the cancellation learns what to release" {
+  with_server(() => {
+    wash_pair("o", "i")
+    _ = send("s1", "CLAIM")
+    close("s1")
+    expect send("s2", "PULL o") == "OK o pulled"
+    expect ask("w1", "WASHED o2 A17 1200x800 outer gap age=0")
+      == "REMOVED o reason=pulled\nOK o2 waiting"
+    expect send("s1", "HELLO sealer s1") == "OK hello set-aside=1"
+    expect send("s1", "RELEASE 1") == "OK released pair=1"
+    expect ask("s1", "CLAIM") == "OK claimed pair=2 order=A17 size=1200x800 outer=o2 inner=i"
+  })
+}
+
+test "a station's new connection takes over from its old one" {
+  with_server(() => {
+    wash_pair("o", "i")
+    expect ask("s1", "CLAIM").starts_with("OK claimed pair=1 ")
+    expect send("again", "HELLO sealer s1") == "OK hello pair=1"
+    old_connection = write_bytes("s1", "RELEASE 1\n", 1s)
+    expect old_connection.bytes() == "BYE replaced\n"
+    expect old_connection.is_closed()
+    wait(60s)
+    expect receive("again") == "CANCELED pair=1 pane=o reason=expired"
+  })
+}
+
+// ## Connections and bad requests
 
 test "a station has to say what it is, and keep to that job" {
   with_server(() => {
@@ -655,6 +662,17 @@ test "a station has to say what it is, and keep to that job" {
 
     expect send("s1", "WASHED p A17 1200x800 outer gap age=0") == "ERR not-allowed"
     for line in ["CLAIM", "SEALED 1", "RELEASE 1"] { expect send("w1", line) == "ERR not-allowed" }
+  })
+}
+
+test "a washer with a sealer's name can't use its claim, and doesn't hear its notices" {
+  with_server(() => {
+    wash_pair("o", "i")
+    expect ask("s1", "CLAIM").starts_with("OK claimed pair=1 ")
+    expect send("namesake", "HELLO washer s1") == "OK hello"
+    expect send("namesake", "RELEASE 1") == "ERR not-allowed"
+    expect send("namesake", "PULL o") == "OK o pulled"
+    expect receive("s1") == "CANCELED pair=1 pane=o reason=pulled"
   })
 }
 
@@ -694,6 +712,8 @@ test "a thousand stations can connect, and the next is told that the server is f
     expect send("s1", "CLAIM") == "OK none"
   })
 }
+
+// ## Starting and stopping
 
 test "a shutdown tells the stations, and doesn't wait for them" {
   with_server(() => {
@@ -992,6 +1012,21 @@ test "a pair's number is saved before any station hears it" {
   })
 }
 
+test "a second server can't use the folder, and one with a bad quantity doesn't start" {
+  with_server(flags: saving_flags, rows: shift_orders(2), () => {
+    second = scenarios.run_command("--listen 127.0.0.1:8091 --orders orders.csv {saving_flags}")
+    expect second.exit_code == 1 and second.stdout == ""
+    expect claim_new_pair("1") == 1
+    expect send("s1", "SEALED 1") == "OK sealed pair=1"
+
+    for quantity in ["-1", "2.5", "1000001"] {
+      scenarios.write_file("bad.csv", orders_csv("{unlimited_a17}{quantity}"))
+      command = "--listen 127.0.0.1:8091 --orders bad.csv --dwell 10m --data own"
+      expect scenarios.run_command(command).exit_code == 2
+    }
+  })
+}
+
 // ## Moving
 
 // R5 wants the same glass as A17.
@@ -1205,20 +1240,5 @@ test "a shift with spare, pulled, scrapped and late glass, new quantities and a 
     expect send("w1", "SCRAP 3") == "OK scrapped pair=3"
     expect a17_counts() == "sealed=0 paired=0 quantity=3 wash-outer=3 wash-inner=3"
     expect claim_new_pair("7") > 7
-  })
-}
-
-test "a second server can't use the folder, and one with a bad quantity doesn't start" {
-  with_server(flags: saving_flags, rows: shift_orders(2), () => {
-    second = scenarios.run_command("--listen 127.0.0.1:8091 --orders orders.csv {saving_flags}")
-    expect second.exit_code == 1 and second.stdout == ""
-    expect claim_new_pair("1") == 1
-    expect send("s1", "SEALED 1") == "OK sealed pair=1"
-
-    for quantity in ["-1", "2.5", "1000001"] {
-      scenarios.write_file("bad.csv", orders_csv("{unlimited_a17}{quantity}"))
-      command = "--listen 127.0.0.1:8091 --orders bad.csv --dwell 10m --data own"
-      expect scenarios.run_command(command).exit_code == 2
-    }
   })
 }
