@@ -1,5 +1,5 @@
 // Compares the Line with a slow, plain model of README.md's rules, which shares none of its code.
-import sim
+import sim { one_of }
 import ./glass { Coating, Dimensions, Glass, Name, Side, Window }
 import ./ledger { Ledger }
 import ./line { Line, Notice, Settings }
@@ -263,8 +263,6 @@ fn Model.orders(self) -> Orders {
   orders
 }
 
-fn pick<T: Copy>(choices: [T]) -> T { choices[Sim.below(choices.size)] }
-
 // The line's answer, in the model's words.
 fn answer(request: fn() fails line.Refusal) -> Text {
   request() catch refusal {
@@ -286,9 +284,9 @@ fn describe(cancellation: line.Cancellation) -> Text {
 }
 
 fn Both.wash(edit self) {
-  (label, side, washer) = (pick(labels), pick(Side.all), pick(washers))
+  (label, side, washer) = (one_of(labels), one_of(Side.all), one_of(washers))
   order = order_names[if Sim.below(4) == 0 { 1 } else { 0 }]
-  coating = if Sim.below(8) == 0 { pick(Coating.all) } else { @model.wanted(order, side) }
+  coating = if Sim.below(8) == 0 { one_of(Coating.all) } else { @model.wanted(order, side) }
   age = if Sim.below(3) == 0 { Sim.below(dwell + 2) } else { 0 }
   glass = Glass { window: window_of(order), side, coating }
   expect answer(() => @line.report(label, glass, 1s * age, washer, edit @notices))
@@ -304,7 +302,7 @@ fn Both.wash(edit self) {
 }
 
 fn Both.claim_pair(edit self) {
-  sealer = pick(sealers)
+  sealer = one_of(sealers)
   claimed = @line.claim_pair(sealer)
   live = @model.panes.filter(pane => pane.partner is not none and not pane.is_sealed)
   if live.first_where(pane => pane.holder?.0 == sealer) is some(held) {
@@ -332,8 +330,8 @@ fn Both.claim_pair(edit self) {
 // A recent claim, which may have ended, and is sometimes sent by the wrong sealer.
 fn Both.pick_claim(self) -> (Name, Int) {
   if @claims.is_empty() { return ("s", 1) }
-  (sealer, id) = pick(@claims.last_items(2))
-  (if Sim.below(5) == 0 { pick(sealers) } else { sealer }, id)
+  (sealer, id) = one_of(@claims.last_items(2))
+  (if Sim.below(5) == 0 { one_of(sealers) } else { sealer }, id)
 }
 
 fn Both.seal(edit self) {
@@ -354,7 +352,7 @@ fn Both.seal(edit self) {
 
 // The number is a unit's, which may be too old, or else that of a recent claim.
 fn Both.scrap(edit self) {
-  id = pick(@model.units.last_items(max_units + 1).map(unit => unit.id) + [@pick_claim().1])
+  id = one_of(@model.units.last_items(max_units + 1).map(unit => unit.id) + [@pick_claim().1])
   is_recent = @model.units.last_items(max_units).any(unit => unit.id == id)
   expect answer(() => @line.scrap(id)) == if is_recent { "ok" } else { "not_sealed" }
   for edit unit in @model.units {
@@ -386,7 +384,7 @@ fn Both.release(edit self) {
 }
 
 fn Both.pull(edit self) {
-  label = pick(labels)
+  label = one_of(labels)
   was_off_line = @model.forget_dwell(label) is not none
   expected = match @model.find(label) {
     some(pane) => if pane.is_sealed { "sealed" } else { "ok" }
@@ -399,7 +397,7 @@ fn Both.pull(edit self) {
 }
 
 fn Both.move(edit self) {
-  (label, order) = (pick(labels), pick(order_names))
+  (label, order) = (one_of(labels), one_of(order_names))
   expect answer(() => @line.move(label, order)) == @model.move(label, order)
 }
 
@@ -419,7 +417,7 @@ fn Both.pass_time(edit self) {
 }
 
 fn Both.change_orders(edit self) {
-  coating = pick(Coating.all)
+  coating = one_of(Coating.all)
   @model.outer_coating_of_a = coating
   @line.set_orders(@model.orders(), edit @notices)
   misfits = @model.panes.filter(pane => {
@@ -432,7 +430,7 @@ fn Both.change_orders(edit self) {
 
 // The new quantity is near what's been sealed, so that it matters.
 fn Both.change_quantity(edit self) {
-  order = pick(order_names)
+  order = one_of(order_names)
   if Quantity.of(@model.sealed_count(order) + 2 - Sim.below(5)) is some(quantity) {
     @model.quantities[order] = quantity
   } else {

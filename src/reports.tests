@@ -1,71 +1,23 @@
-// Reports that arrive after something newer is known of their pane, as the stations see them. No
-// time passes unless a test sleeps, so each `ms=` is exact.
-import sim
+// Reports that arrive after something newer is known of their pane, as the stations see them.
+import sim { one_of }
 import tasks
+import ./fixtures { sealers, washers }
+import ./floor { Floor }
 import ./glass { Name }
-import ./hub { Hub }
-import ./line { Line, Settings }
-import ./orders { Orders }
-import ./protocol { Station }
-import ./sessions { SessionId }
+import ./line { Settings }
 
-const washers: List<Name> = ["w1", "w2"]
-const sealers: List<Name> = ["s1", "s2"]
-
-const rows: List<Text> = [
-  "A17,1200x800,gap,uncoated,5", "R5,1200x800,gap,uncoated,5", "S9,1200x800,gap,uncoated,5",
-]
-
-fn orders_of(lines: [Text]) -> Orders {
-  orders.parse("order,size,outer,inner,quantity\n{lines.join("\n")}")
-}
-
-// A hub with its stations connected.
-type Floor { hub: Hub, connected: Map<Text, SessionId> = Map() }
-
-fn Floor.new(settings: Settings = Settings { dwell: 10m }) -> Floor {
-  var floor = Floor { hub: Hub(Line(settings, orders_of(rows), Clock.monotonic())) }
-  for name in washers + sealers {
-    role: protocol.Role = if washers.has(name) { :washer } else { :sealer }
-    floor.connected[name] = floor.hub.join(Station { role, name })
-    expect floor.receive(name) == "OK hello"
-  }
-
-  floor
-}
-
-// Returns all that the station has been sent since it last looked.
-fn Floor.receive(edit self, name: Str) -> Text {
-  (@hub.take_output(@connected[name]) else panic("the session was replaced")).trim_end()
-}
-
-// Returns the reply, after any notices that the request causes for its own station.
-fn Floor.ask(edit self, name: Str, request: Str) -> Text {
-  @hub.catch_up()
-  _ = @receive(name)
-  @hub.respond(@connected[name], protocol.parse(request))
-  @receive(name)
-}
-
-// Reports a pane, which is an outer one if its name begins with "o".
-fn Floor.report(
-  edit self,
-  label: Str,
-  washer: Str = "w1",
-  order: Str = "A17",
-  coating: Str? = none,
-  age: Duration = 0s,
-) -> Text {
-  (side, wanted) = if label.starts_with("o") { ("outer", "gap") } else { ("inner", "uncoated") }
-  @ask(washer, "WASHED {label} {order} 1200x800 {side} {coating else wanted} age={age.ms()}")
-}
+// These orders all want the same glass.
+const a17 = "A17,1200x800,gap,uncoated,5"
+const r5 = "R5,1200x800,gap,uncoated,5"
+const s9 = "S9,1200x800,gap,uncoated,5"
+const three_orders = "{a17}\n{r5}\n{s9}"
 
 // ## Disputes
 
 const wrong_facing = "ERR wrong-facing wanted=gap found=away"
 
 test "a resent report doesn't overrule another washer's finding, but can shorten the dwell" {
-  var floor = Floor()
+  var floor = Floor(rows: three_orders)
   expect floor.report("o1") == "OK o1 waiting ms=600000"
   expect floor.report("i1") == "OK i1 paired pair=1 ms=600000"
   expect floor.report("o1", "w2", coating: "away") == wrong_facing
@@ -75,7 +27,7 @@ test "a resent report doesn't overrule another washer's finding, but can shorten
 }
 
 test "the latest finding counts, through other refusals, until the pane is pulled" {
-  var floor = Floor()
+  var floor = Floor(rows: three_orders)
   for washer in ["w2", "w1"] {
     expect floor.report("o1", washer, coating: "away") == wrong_facing
   }
@@ -87,15 +39,14 @@ test "the latest finding counts, through other refusals, until the pane is pulle
 }
 
 test "any washer may give a pane to an order that wants it as it was found, which ends the dispute" {
-  var floor = Floor()
-  floor.hub.set_orders(orders_of(rows + ["C3,1200x800,away,uncoated,5"]))
+  var floor = Floor(rows: "{three_orders}\nC3,1200x800,away,uncoated,5")
   expect floor.report("o1", "w2", coating: "away") == wrong_facing
   expect floor.report("o1", order: "C3", coating: "away") == "OK o1 waiting ms=600000"
   expect floor.report("o1") == "REMOVED o1 reason=contradicted\nOK o1 waiting ms=600000"
 }
 
 test "a finding counts until the pane's dwell ends, by the clock or by a report" {
-  var floor = Floor()
+  var floor = Floor(rows: three_orders)
   expect floor.report("o1", "w2", coating: "away") == wrong_facing
   _ = tasks.sleep(10m - 1ms)
   expect floor.report("o1") == "ERR disputed washer=w2"
@@ -109,8 +60,7 @@ test "a finding counts until the pane's dwell ends, by the clock or by a report"
 }
 
 test "neither a wrong coating nor a refused move starts a dispute" {
-  var floor = Floor()
-  floor.hub.set_orders(orders_of(rows + ["C3,1200x800,away,uncoated,5"]))
+  var floor = Floor(rows: "{three_orders}\nC3,1200x800,away,uncoated,5")
   expect floor.report("o1", "w2", coating: "uncoated")
     == "ERR wrong-coating wanted=gap found=uncoated"
   expect floor.report("o1") == "OK o1 waiting ms=600000"
@@ -122,7 +72,7 @@ test "neither a wrong coating nor a refused move starts a dispute" {
 // ## Glass that needs washing
 
 test "a pulled pane comes back only with a new wash" {
-  var floor = Floor()
+  var floor = Floor(rows: three_orders)
   expect floor.report("o1", age: 60s) == "OK o1 waiting ms=540000"
   expect floor.report("i1") == "OK i1 paired pair=1 ms=600000"
   expect floor.ask("s1", "CLAIM").starts_with("OK claimed pair=1 ")
@@ -137,7 +87,7 @@ test "a pulled pane comes back only with a new wash" {
 }
 
 test "a wash at the instant of a pull is a new one, and ends the matter even if it's refused" {
-  var floor = Floor()
+  var floor = Floor(rows: three_orders)
   _ = floor.report("o1", order: each("A17", "Z9"))
   expect floor.ask("s1", "PULL o1") == "OK o1 pulled"
   _ = tasks.sleep(5s)
@@ -147,18 +97,18 @@ test "a wash at the instant of a pull is a new one, and ends the matter even if 
 }
 
 test "a pull is remembered for just the length of the dwell, and takes no room on the line" {
-  var floor = Floor(Settings { dwell: 10m, max_panes: 1, max_off_line: 0 })
+  var floor = Floor(Settings { dwell: 10m, max_panes: 1, max_off_line: 0 }, three_orders)
   expect floor.report("o1", age: 9m) == "OK o1 waiting ms=60000"
   expect floor.ask("s1", "PULL o1") == "OK o1 pulled"
   expect floor.report("o2") == "OK o2 waiting ms=600000"
   _ = tasks.sleep(10m - 1ms)
   expect floor.report("o1", age: 19m) == "ERR needs-wash"
   _ = tasks.sleep(1ms)
-  expect floor.report("o1", age: 19m) == "ERR expired"
+  expect floor.report("o1", age: 19m) == "REMOVED o2 reason=expired\nERR expired"
 }
 
 test "a mistyped age doesn't free a pane that a sealer has" {
-  var floor = Floor()
+  var floor = Floor(rows: three_orders)
   expect floor.report("o1", age: 500s) == "OK o1 waiting ms=100000"
   expect floor.report("i1") == "OK i1 paired pair=1 ms=600000"
   expect floor.report("i2") == "OK i2 waiting ms=600000"
@@ -171,18 +121,19 @@ test "a mistyped age doesn't free a pane that a sealer has" {
 }
 
 test "a pane that expires needs a new wash only if a sealer had it" {
-  var floor = Floor()
+  var floor = Floor(rows: three_orders)
   expect floor.report("o1", age: 599s) == "OK o1 waiting ms=1000"
   expect floor.report("i1") == "OK i1 paired pair=1 ms=600000"
   expect floor.report("o2", age: 599s) == "OK o2 waiting ms=1000"
   expect floor.ask("s1", "CLAIM").starts_with("OK claimed pair=1 ")
   _ = tasks.sleep(2s)
+  floor.hub.catch_up()
   expect floor.report("o1", age: 60s) == "ERR needs-wash"
   expect floor.report("o2", age: 60s) == "OK o2 waiting ms=540000"
 }
 
 test "a held pane is dirty from when its dwell ends, however late that's noticed or it's released" {
-  var floor = Floor()
+  var floor = Floor(rows: three_orders)
   _ = floor.report("o1", age: 599s)
   _ = floor.report("i1")
   expect floor.ask("s1", "CLAIM").starts_with("OK claimed pair=1 ")
@@ -205,27 +156,25 @@ data History { washed: MonotonicTime, is_pulled: Bool = false, given_to: Name? =
 // fresher than it is, but may mistype the rest.
 type Shift { floor: Floor, panes: Map<Text, History> = Map() }
 
-fn pick<T: Copy>(choices: [T]) -> T { choices[Sim.below(choices.size)] }
-
 fn Shift.report(edit self, label: Str) {
   now = Clock.monotonic()
   if not @panes.has(label) or Sim.below(3) == 0 { @panes[label] = History { washed: now } }
-  age = (now - @panes[label].washed) * pick([1, 1, 1, 10])
-  _ = @floor.report(label, pick(washers), pick(["A17", "A17", "A17", "Z9"]), age: age)
+  age = (now - @panes[label].washed) * one_of([1, 1, 1, 10])
+  _ = @floor.report(label, one_of(washers), one_of(["A17", "A17", "A17", "Z9"]), age: age)
 }
 
 fn Shift.pull(edit self, label: Str) {
-  if @floor.ask(pick(washers + sealers), "PULL {label}").ends_with("OK {label} pulled") {
+  if @floor.ask(one_of(washers + sealers), "PULL {label}").ends_with("OK {label} pulled") {
     @panes[label].is_pulled = true
   }
 }
 
 test "whatever is resent, no pane is on the line that hasn't been washed since it was pulled" {
   simulate(only: [], () => {
-    var shift = Shift { floor: Floor(Settings { dwell: 10s }) }
+    var shift = Shift { floor: Floor(Settings { dwell: 10s }, three_orders) }
     for _ in 0..100 {
-      _ = tasks.sleep(pick([1ms, 1s]))
-      label = pick(["o1", "o2", "i1", "i2"])
+      _ = tasks.sleep(one_of([1ms, 1s]))
+      label = one_of(["o1", "o2", "i1", "i2"])
       if Sim.below(4) == 0 { shift.pull(label) } else { shift.report(label) }
       for name, pane in shift.panes {
         if pane.is_pulled {
@@ -247,11 +196,11 @@ fn Shift.claim_pair(edit self, sealer: Name) {
 
 test "whatever is resent or mistyped, no sealer gets glass that another has had since its wash" {
   simulate(only: [], () => {
-    var shift = Shift { floor: Floor(Settings { dwell: 10s }) }
+    var shift = Shift { floor: Floor(Settings { dwell: 10s }, three_orders) }
     for _ in 0..100 {
-      _ = tasks.sleep(pick([1ms, 1s]))
-      shift.report(pick(["o1", "o2", "i1", "i2"]))
-      shift.claim_pair(pick(sealers))
+      _ = tasks.sleep(one_of([1ms, 1s]))
+      shift.report(one_of(["o1", "o2", "i1", "i2"]))
+      shift.claim_pair(one_of(sealers))
     }
   })
 }
@@ -259,7 +208,7 @@ test "whatever is resent or mistyped, no sealer gets glass that another has had 
 // ## Moved panes
 
 test "a resent report leaves a moved pane in its pair, and casts no doubt on its unit" {
-  var floor = Floor()
+  var floor = Floor(rows: three_orders)
   expect floor.report("o1") == "OK o1 waiting ms=600000"
   expect floor.report("i1", order: "R5") == "OK i1 waiting ms=600000"
   expect floor.ask("s1", "MOVE o1 R5") == "OK o1 paired pair=1 ms=600000"
@@ -275,12 +224,12 @@ test "a resent report leaves a moved pane in its pair, and casts no doubt on its
 }
 
 test "a pane's first order needn't be listed, and is forgotten when it leaves the line" {
-  var floor = Floor()
+  var floor = Floor(rows: three_orders)
   expect floor.report("o1") == "OK o1 waiting ms=600000"
   expect floor.report("i1", order: "S9") == "OK i1 waiting ms=600000"
   expect floor.ask("w1", "MOVE o1 R5") == "OK o1 waiting ms=600000"
   expect floor.ask("w1", "MOVE o1 S9") == "OK o1 paired pair=1 ms=600000"
-  floor.hub.set_orders(orders_of(rows[1..]))
+  floor.change_orders("{r5}\n{s9}")
   expect floor.report("o1") == "OK o1 paired pair=1 ms=600000"
   removed = "REMOVED o1 reason=contradicted"
   expect floor.report("o1", order: "R5") == "{removed}\nOK o1 waiting ms=600000"
@@ -288,26 +237,30 @@ test "a pane's first order needn't be listed, and is forgotten when it leaves th
 }
 
 test "a resent report that ends a moved pane's dwell isn't judged by its first order's row" {
-  var floor = Floor()
+  var floor = Floor(rows: three_orders)
   _ = floor.report("o1")
   expect floor.ask("s1", "MOVE o1 R5") == "OK o1 waiting ms=600000"
-  floor.hub.set_orders(orders_of([rows[1], each("", "A17,1200x800,away,uncoated,5")]))
+  floor.change_orders(r5 + each("", "\nA17,1200x800,away,uncoated,5"))
   expect floor.report("o1", age: 10m) == "REMOVED o1 reason=expired\nERR expired"
 }
 
 test "however a pane is moved, claimed or sealed, its first report is only ever a repeat" {
   simulate(only: [], () => {
-    var floor = Floor()
+    var floor = Floor(rows: three_orders)
     names = ["A17", "R5", "S9"]
-    reports = ["o1", "o2", "o3", "i1", "i2", "i3"].map(label => (label, pick(names)))
+    reports = ["o1", "o2", "o3", "i1", "i2", "i3"].map(label => (label, one_of(names)))
     for (label, order) in reports { _ = floor.report(label, order: order) }
     for _ in 0..40 {
-      (label, order) = pick(reports)
-      _ = floor.ask("s1", pick(["MOVE {label} {pick(names)}", "CLAIM", "SEALED {Sim.below(5)}"]))
+      (label, order) = one_of(reports)
+      _ = floor.ask("s1", one_of([
+        "MOVE {label} {one_of(names)}",
+        "CLAIM",
+        "SEALED {Sim.below(5)}",
+      ]))
       place = floor.ask("w1", "PANE {label}")
       counts = names.map(name => floor.ask("w1", "ORDER {name} 1200x800"))
 
-      expect floor.report(label, pick(washers), order)
+      expect floor.report(label, one_of(washers), order)
         == if place.contains(" sealed ") { "ERR sealed" } else { place }
       for name in washers + sealers { expect floor.receive(name) == "" }
       expect names.map(name => floor.ask("w1", "ORDER {name} 1200x800")) == counts
