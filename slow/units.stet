@@ -1,36 +1,23 @@
 // Seals more units than can be scrapped, each for its own row and with the longest names, so that
 // the log is rewritten at its largest. Then it kills the server, and checks what's remembered.
 // Each unit waits for the disk, so this can take minutes. README.md says how to run it.
-import exec
 import io
-import settings
-import /test/stations { Client, kill_server, label, start_server, stop_server }
+import /test/stations { Client, kill_server, label, server_command, start_server, stop_server }
 
 const max_units = 100_000
 const max_endings = 10_000
 const unit_count = max_units + 1
 
 fn main() {
-  program = Env.get("PROGRAM") else panic("PROGRAM isn't set")
-  port = settings.port("PORT") else panic("PORT isn't set")
   rows = List.filled_by(unit_count, n => "{label(n + 1)},9x6,gap,gap,1\n")
   io.make_folders("tmp")
   io.save("tmp/units.csv", "order,size,outer,inner,quantity\n{rows.join("")}")
   io.remove_tree("tmp/units")
 
   // The dwell is short, since sealed panes take room on the line until it ends.
-  command = exec.any_program(program, [
-    "--listen",
-    "127.0.0.1:{port}",
-    "--orders",
-    "tmp/units.csv",
-    "--dwell",
-    "1s",
-    "--data",
-    "tmp/units",
-  ])
+  command = server_command("--orders tmp/units.csv --dwell 1s --data tmp/units")
   first_server = start_server(command)
-  var washer = Client(port, "washer w"), sealer = Client(port, "sealer {label(0)}")
+  var washer = Client("washer w"), sealer = Client("sealer {label(0)}")
   for id in 1..=unit_count {
     for side in ["outer", "inner"] {
       _ = washer.ask("WASHED {side}{id} {label(id)} 9x6 {side} gap age=0", "OK {side}{id} ")
@@ -42,7 +29,7 @@ fn main() {
 
   kill_server(first_server)
   server = start_server(command)
-  sealer = Client(port, "sealer {label(0)}")
+  sealer = Client("sealer {label(0)}")
   _ = sealer.ask("NEXT", "OK none")
   _ = sealer.ask("SEALED {unit_count - max_endings}", "ERR not-held")
   _ = sealer.ask("SEALED {unit_count - max_endings + 1}", "OK sealed ")

@@ -1,9 +1,7 @@
 // Runs the built server with one more pulled pane than it remembers, with the longest names, and
 // then fills the line beside them.
-import exec
 import io
-import settings
-import ./stations { Client, label, start_server, stop_server }
+import ./stations { Client, label, server_command, start_server, stop_server }
 
 const max_dirty = 20_000
 const max_panes = 20_000
@@ -12,12 +10,9 @@ const max_panes = 20_000
 fn old_report(n: Int) -> Text { "WASHED {label(n)} A 9x6 outer gap age=1800000" }
 
 fn main() {
-  program = Env.get("PROGRAM") else panic("PROGRAM isn't set")
-  port = settings.port("PORT") else panic("PORT isn't set")
   io.save("orders.csv", "order,size,outer,inner\nA,9x6,gap,gap\n")
-  flags: List<Text> = ["--listen", "127.0.0.1:{port}", "--orders", "orders.csv", "--dwell", "1h"]
-  server = start_server(exec.any_program(program, flags))
-  var washer = Client(port, "washer w"), sealer = Client(port, "sealer s")
+  server = start_server(server_command("--orders orders.csv --dwell 1h"))
+  var washer = Client("washer w"), sealer = Client("sealer s")
   for n in 0..=max_dirty {
     _ = washer.ask(old_report(n), "OK {label(n)} waiting ")
     _ = sealer.ask("PULL {label(n)}", "OK {label(n)} pulled")

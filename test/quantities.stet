@@ -1,9 +1,7 @@
 // Runs the built server with --data and a full line of spare panes with the longest names. One
 // change of quantity pairs them all, and after a kill no unit is lost and no number is reused.
-import exec
 import io
-import settings
-import ./stations { Client, kill_server, label, start_server, stop_server }
+import ./stations { Client, kill_server, label, server_command, start_server, stop_server }
 
 const pair_count = 10_000
 const batch_size = 100
@@ -28,24 +26,13 @@ fn fill_with_spares(edit washer: Client, window: Str) {
 }
 
 fn main() {
-  program = Env.get("PROGRAM") else panic("PROGRAM isn't set")
-  port = settings.port("PORT") else panic("PORT isn't set")
   window = "{label(0)} 900x600"
   row = "OK order={label(0)} size=900x600"
   set_quantity(window, 0)
-  command = exec.any_program(program, [
-    "--listen",
-    "127.0.0.1:{port}",
-    "--orders",
-    "orders.csv",
-    "--dwell",
-    "1h",
-    "--data",
-    "data",
-  ])
+  command = server_command("--orders orders.csv --dwell 1h --data data")
   first_server = start_server(command)
-  var washer = Client(port, "washer w")
-  var sealers = List.filled_by(sealer_count, n => Client(port, "sealer s{n}"))
+  var washer = Client("washer w")
+  var sealers = List.filled_by(sealer_count, n => Client("sealer s{n}"))
   fill_with_spares(edit washer, window)
   for edit sealer in sealers { _ = sealer.ask("CLAIM", "OK none") }
 
@@ -64,7 +51,7 @@ fn main() {
   kill_server(first_server)
 
   server = start_server(command)
-  washer = Client(port, "washer w")
+  washer = Client("washer w")
   _ = washer.ask("ORDER {window}", "{row} sealed={sealer_count - 1} paired=0 ")
   _ = washer.ask("WASHED o {window} outer gap age=0", "OK o waiting")
   reply = washer.ask("WASHED i {window} inner gap age=0", "OK i paired pair=")

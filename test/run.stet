@@ -4,9 +4,7 @@
 // with warnings.
 import exec
 import io
-import net
-import settings
-import ./stations { Client, label, start_server, stop_server }
+import ./stations { Client, label, server_command, start_server, stop_server }
 
 const max_panes = 20_000
 const max_off_line = 20_000
@@ -78,8 +76,8 @@ fn fill_off_line(edit washer: Client, order: Str, remembered: Int) {
 }
 
 // A washer keeps contradicting a sealed pane, and its sealer reads nothing until that's over.
-fn flood_stalled_sealer(port: net.Port, order: Str) {
-  var washer = Client(port, "washer w"), sealer = Client(port, "sealer s")
+fn flood_stalled_sealer(order: Str) {
+  var washer = Client("washer w"), sealer = Client("sealer s")
   for n, side in ["outer", "inner"] {
     washer.send("WASHED {label(n)} {order} 900x600 {side} gap age=0")
     _ = washer.read("OK {label(n)} ")
@@ -98,28 +96,19 @@ fn flood_stalled_sealer(port: net.Port, order: Str) {
 }
 
 fn main() {
-  program = Env.get("PROGRAM") else panic("PROGRAM isn't set")
-  port = settings.port("PORT") else panic("PORT isn't set")
   (order, rush_order) = ("A".repeat(64), "R".repeat(64))
   io.save("orders.csv", "{header}{order},900x600,gap,gap\n{rush_order},900x600,gap,gap\n")
-  command = exec.any_program(program, [
-    "--listen",
-    "127.0.0.1:{port}",
-    "--orders",
-    "orders.csv",
-    "--dwell",
-    "1h",
-  ])
+  command = server_command("--orders orders.csv --dwell 1h")
   first_server = start_server(command)
-  flood_stalled_sealer(port, order)
+  flood_stalled_sealer(order)
   stop_server(first_server)
 
   server = start_server(command)
   :started(rival) = exec.start(command, exec.Start {}) else panic("a second server didn't start")
   if Exec.wait(rival) is not :exited(1) { panic("a port that's in use should give exit code 1") }
 
-  var washer = Client(port, "washer w"), sealers = List<Client>(), claimed_panes = Set<Text>()
-  for n in 0..sealer_count { sealers.push(Client(port, "sealer s{n}")) }
+  var washer = Client("washer w"), sealers = List<Client>(), claimed_panes = Set<Text>()
+  for n in 0..sealer_count { sealers.push(Client("sealer s{n}")) }
   fill_line(edit washer, order)
   move_pairs(edit washer, rush_order)
 

@@ -1,11 +1,14 @@
 // What the scripts use to run the built server, and to act as its stations.
 import exec
 import net
+import settings
+
+fn server_port() -> net.Port { settings.port("PORT") else panic("PORT isn't set") }
 
 pub type Client { socket: net.Conn, received: List<u8> = [] }
 
-pub fn Client.new(port: net.Port, station: Str) -> Client {
-  var client = Client { socket: net.connect("127.0.0.1", port) }
+pub fn Client.new(station: Str) -> Client {
+  var client = Client { socket: net.connect("127.0.0.1", server_port()) }
   client.send("HELLO {station}")
   _ = client.read("OK hello")
   client
@@ -32,6 +35,13 @@ pub fn Client.ask(edit self, request: Str, prefix: Str) -> Text {
 }
 
 pub fn label(n: Int) -> Text { n.zero_pad(64) }
+
+// The command that runs the built server, with these flags after its address.
+pub fn server_command(flags: Str) -> exec.Command {
+  program = Env.get("PROGRAM") else panic("PROGRAM isn't set")
+  arguments = "--listen 127.0.0.1:{server_port()} {flags}"
+  exec.any_program(program, arguments.words().map(word => "{word}"))
+}
 
 pub fn start_server(command: exec.Command) -> exec.Child {
   :started(server) = exec.start(command, exec.Start { output: :pipe, error: :inherit })
