@@ -171,6 +171,82 @@ test "a shift in which spare and paired panes are moved to a rush order and back
   expect floor.counts("A17") == "sealed=0 paired=1 quantity=1 wash-outer=0 wash-inner=0"
 }
 
+// ## New orders
+
+const one_a17 = "A17,1200x800,gap,uncoated,1"
+const unlimited_r5 = "R5,1200x800,gap,uncoated,"
+const both_orders = "{one_a17}\n{unlimited_r5}"
+const a17_unstarted = "OK order=A17 size=1200x800 sealed=0 paired=0 quantity=1"
+
+test "a moved pane leaves with its new order, and can be reported for its first one again" {
+  var floor = Floor(rows: both_orders)
+  _ = floor.report("o1", age: 60s)
+  expect floor.ask("s1", "MOVE o1 R5") == "OK o1 waiting ms=540000"
+  floor.change_orders(one_a17)
+  expect floor.receive("w1") == "REMOVED o1 reason=respecified"
+  expect floor.report("o1") == "OK o1 waiting ms=540000"
+  expect floor.ask("w1", "NEXT") == "{a17_unstarted} wash-outer=0 wash-inner=1"
+}
+
+// Has s1 claim o1 and i1 as pair 1.
+fn floor_with_claim() -> Floor {
+  var floor = Floor(rows: both_orders)
+  for label in ["o1", "i1"] { _ = floor.report(label) }
+  expect floor.ask("s1", "CLAIM").starts_with("OK claimed pair=1 ")
+  floor
+}
+
+test "a unit can be scrapped while its row is out of the orders" {
+  var floor = floor_with_claim()
+  expect floor.ask("s1", "SEALED 1") == "OK sealed pair=1"
+  floor.change_orders(unlimited_r5)
+  expect floor.ask("w1", "SCRAP 1") == "OK scrapped pair=1"
+  floor.change_orders(both_orders)
+  expect floor.ask("w1", "NEXT") == "{a17_unstarted} wash-outer=1 wash-inner=1"
+}
+
+// ## Stations that are away
+
+test "a finding outlasts its washer's connection, and a correction leaves the pane set aside" {
+  var floor = floor_with_claim()
+  expect floor.report("o1", "w2", coating: "away") == "ERR wrong-facing wanted=gap found=away"
+  floor.disconnect("w2")
+  expect floor.report("o1") == "ERR disputed washer=w2"
+  floor.connect("w2")
+  expect floor.report("o1", "w2") == "OK o1 set-aside pair=1 ms=600000"
+  expect floor.ask("s2", "CLAIM") == "OK none"
+}
+
+// ## Limits that README.md gives
+
+test "a pane that's set aside with a sealer that's gone stalls its row until it's pulled" {
+  var floor = floor_with_claim()
+  floor.disconnect("s1")
+  expect floor.ask("w1", "PULL o1") == "REMOVED o1 reason=pulled\nOK o1 pulled"
+  expect floor.report("o2") == "OK o2 waiting ms=600000"
+  expect floor.ask("w1", "NEXT") == "OK none"
+  expect floor.ask("s2", "CLAIM") == "OK none"
+  expect floor.ask("w1", "PULL i1") == "REMOVED i1 reason=pulled\nOK i1 pulled"
+  expect floor.ask("w1", "NEXT") == "{a17_unstarted} wash-outer=0 wash-inner=1"
+}
+
+test "a pull of an unknown pane isn't remembered" {
+  var floor = Floor(rows: both_orders)
+  expect floor.ask("s1", "PULL o1") == "ERR unknown-pane"
+  expect floor.report("o1", age: 60s) == "OK o1 waiting ms=540000"
+}
+
+test "a mistyped age ends a finding, but a pane that a sealer had needs a new wash" {
+  var floor = floor_with_claim()
+  expect floor.report("o1", "w2", coating: "away") == "ERR wrong-facing wanted=gap found=away"
+  expect floor.report("o1", age: 5000s) == "ERR expired"
+  for washer in washers {
+    expect floor.report("o1", washer, age: 60s) == "ERR needs-wash"
+  }
+
+  expect floor.report("o1") == "OK o1 waiting ms=600000"
+}
+
 // ## Random shifts
 
 // The numbers in a line such as "OK hello pair=3 set-aside=1,2".

@@ -690,6 +690,15 @@ test "bad arguments get the usage, and a line that isn't a command ends the conn
   })
 }
 
+test "a request may end in CR LF, and a browser is hung up on" {
+  with_server(() => {
+    expect write_bytes("w9", "HELLO washer w9\r\n", 1s).bytes() == "OK hello\n"
+    expect write_bytes("w9", "PANE o1\r\n", 1s).bytes() == "ERR unknown-pane\n"
+    reply = write_bytes("browser", "GET / HTTP/1.1\r\n", 1s)
+    expect reply.bytes() == "" and reply.is_closed()
+  })
+}
+
 test "a request that's cut off by a dropped connection isn't carried out" {
   with_server(() => {
     _ = write_bytes("w1", "WASHED p A17 1200x800 outer gap age=0", 1s)
