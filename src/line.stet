@@ -267,7 +267,7 @@ pub type Line {
       if pane.place is :sealed(_, _) { (old @panes).get(label) == pane }
     }
   }
-  claim every method except [seal, remember] { @records_no_seal(old self) }
+  claim every method except [seal, record_ending] { @records_no_seal(old self) }
 
   // A sealed pane stays as it is until its dwell ends, so it's never put back or paired again.
   claim every pub method {
@@ -539,7 +539,7 @@ pub fn Line.report(
   var clean_until = @now + (@settings.dwell - age)
   known_end = @dwell_end(label)
   if known_end is some(earlier) { clean_until = min(clean_until, earlier) }
-  may_remember = known_end is not none or @off_line.size < @settings.max_off_line
+  may_keep_dwell = known_end is not none or @off_line.size < @settings.max_off_line
   holder = @holder(label)
   glass = @allow_for_move(label, reported)
 
@@ -556,7 +556,7 @@ pub fn Line.report(
   }
 
   pane = Pane { glass, first_order: glass.window.order, washer, clean_until }
-  @admit(label, pane, holder, may_remember)
+  @admit(label, pane, holder, may_keep_dwell)
   @pair_up(glass.window)
 }
 
@@ -605,9 +605,9 @@ fn Line.shorten_dwell(edit self, label: Name, clean_until: MonotonicTime) {
 
 // Puts a pane on the line, or refuses it and remembers it if it may. Either way, it stays with its
 // holder, or is dirty from now if its dwell has ended there.
-fn Line.admit(edit self, label: Name, take pane: Pane, holder: Holder?, may_remember: Bool)
+fn Line.admit(edit self, label: Name, take pane: Pane, holder: Holder?, may_keep_dwell: Bool)
     fails Refusal {
-  proved require if may_remember {
+  proved require if may_keep_dwell {
     @off_line.has(label) or @known_count() < @settings.max_known()
   }
 
@@ -647,7 +647,7 @@ fn Line.admit(edit self, label: Name, take pane: Pane, holder: Holder?, may_reme
       finding = Finding { washer: pane.washer, coating: pane.glass.coating }
     }
 
-    if may_remember {
+    if may_keep_dwell {
       @keep_off_line(label, OffLinePane { clean_until: pane.clean_until, holder, finding })
     }
 
@@ -1070,7 +1070,7 @@ pub fn Line.seal(edit self, id: PairId, sealer: Name) -> ignorable Entry? fails 
   @ledger.record(id, pair.window, sealer)
   @panes[pair.outer].place = :sealed(id, sealer)
   @panes[pair.inner].place = :sealed(id, sealer)
-  @remember(Ending { pair: id, sealer, outcome: :sealed })
+  @record_ending(Ending { pair: id, sealer, outcome: :sealed })
   :sealed(id, pair.window, sealer)
 }
 
@@ -1171,7 +1171,7 @@ fn Line.outcome(self, id: PairId, sealer: Name) -> Outcome? {
   none
 }
 
-fn Line.remember(edit self, ending: Ending) {
+fn Line.record_ending(edit self, ending: Ending) {
   @endings.push_back(ending)
   if @endings.size > @settings.max_endings { _ = @endings.pop_front() }
 }
@@ -1355,11 +1355,11 @@ pub fn Line.progress(self, window: Window) -> Progress fails Refusal {
 // The first row in the orders file that needs a pane washed.
 pub fn Line.next_to_wash(self) -> Window? {
   claim if result is some(window) {
-    @orders.quantities.get(window) is some(quantity) and @needs_washing(window, quantity)
+    @orders.quantities.get(window) is some(quantity) and @is_short_of_panes(window, quantity)
   }
 
   claim if result is none {
-    every window, quantity in @orders.quantities { not @needs_washing(window, quantity) }
+    every window, quantity in @orders.quantities { not @is_short_of_panes(window, quantity) }
   }
 
   spares = @spares()
@@ -1371,7 +1371,7 @@ pub fn Line.next_to_wash(self) -> Window? {
   none
 }
 
-spec fn Line.needs_washing(self, window: Window, quantity: Int) -> Bool {
+spec fn Line.is_short_of_panes(self, window: Window, quantity: Int) -> Bool {
   @to_wash(window, quantity, :outer) > 0 or @to_wash(window, quantity, :inner) > 0
 }
 
@@ -1639,7 +1639,7 @@ pub fn Line.set_orders(edit self, take orders: Orders, edit notices: List<Notice
       @off_line.get(each)?.finding == (old @off_line).get(each)?.finding
     }
 
-    @move_off_line(label, edit notices)
+    @take_off_misfit(label, edit notices)
   }
 
   prove @only_lost(old self, misfits)
@@ -1673,7 +1673,7 @@ pub fn Line.set_orders(edit self, take orders: Orders, edit notices: List<Notice
 }
 
 // Takes off a respecified pane as `take_off` does, and remembers it.
-fn Line.move_off_line(edit self, label: Name, edit notices: List<Notice>) {
+fn Line.take_off_misfit(edit self, label: Name, edit notices: List<Notice>) {
   claim @only_lost(old self, [label])
   claim every each: Name { @dwell_end(each) == (old self).dwell_end(each) }
   claim every each: Name { @holder(each) == (old self).holder(each) }
@@ -1708,7 +1708,8 @@ fn Line.oldest_first(self, matches: fn(Pane) -> Bool) -> List<Name> {
   found.sorted().map(each => each.1)
 }
 
-// Whether this is the same pane, which may have moved unless it was sealed.
+// Whether this is `earlier` with the same order, deadline and other details. Only its place may
+// differ, and not if it was sealed.
 spec fn Pane.continues(self, earlier: Pane) -> Bool {
   self == Pane { ..earlier, place: @place }
     and (earlier.place is not :sealed(_, _) or self == earlier)
@@ -1759,7 +1760,7 @@ fn Line.take_off(edit self, label: Name, reason: Reason, edit notices: List<Noti
   // The sealer may be pressing the partner right now, so no one else can have it yet.
   @panes[partner].place = :set_aside(id, sealer)
   cancellation = Cancellation { pair: id, pane: label, reason }
-  @remember(Ending { pair: id, sealer, outcome: :canceled(cancellation) })
+  @record_ending(Ending { pair: id, sealer, outcome: :canceled(cancellation) })
   notices.push(:canceled(sealer, cancellation))
   pane.glass.window
 }
