@@ -1,4 +1,4 @@
-// The words that orders, panes and messages are described in.
+// The words that orders, panes, pairs and messages are described in.
 
 // What an order, a pane or a station is called. It's one word, so a message can always hold it.
 pub type Name = Text where is_name(it)
@@ -7,6 +7,8 @@ fn is_name(text: Str) -> Bool {
   1 <= text.size <= 64
     and text.bytes.all(c => c is 'a'..='z' | 'A'..='Z' | '0'..='9' | '-' | '_' | '.' | '/')
 }
+
+pub type PairId = Int  // These count from 1.
 
 pub type Millimeters = Int where it >= 1
 

@@ -1,7 +1,6 @@
 // What the line has made, and the entries that bring it back after a restart.
 import bytes { Bytes }
-import ./glass { Name, Window }
-import ./line { PairId }
+import ./glass { Name, PairId, Window }
 import ./tally { Tally }
 
 // A pair that `sealer` has confirmed.

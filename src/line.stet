@@ -1,7 +1,7 @@
 // The panes and pairs on the line, and the rules for changing them. Nothing here waits or reads a
 // clock, and other modules can't write a Line's fields.
 import ./dirty { DirtyPanes }
-import ./glass { Coating, Glass, Name, Side, Window }
+import ./glass { Coating, Glass, Name, PairId, Side, Window }
 import ./ledger { Entry, Ledger }
 import ./orders { Misfit, Orders, Quantity }
 import ./tally { Tally }
@@ -14,8 +14,6 @@ pub data Settings {
   max_dirty: Size = 20_000,
   max_endings: Size = 10_000,
 } where seal_time >= 0s
-
-pub type PairId = Int  // These count from 1.
 
 pub type Place =
   | waiting

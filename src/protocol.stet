@@ -1,6 +1,6 @@
 // Reads requests from lines, and words the answers. README.md describes the protocol.
-import ./glass { Coating, Dimensions, Glass, Name, Side, Window }
-import ./line { Age, Cancellation, Line, Notice, PairId, Progress, Refusal }
+import ./glass { Coating, Dimensions, Glass, Name, PairId, Side, Window }
+import ./line { Age, Cancellation, Line, Notice, Progress, Refusal }
 import ./orders { Misfit }
 
 pub type Role = washer | sealer

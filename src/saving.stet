@@ -3,8 +3,8 @@ import bytes
 import error
 import tasks
 import server/wal
+import ./glass { PairId }
 import ./ledger { Entry, Ledger }
-import ./line { PairId }
 
 // Numbers are saved in blocks, so that making a pair seldom has to wait for the disk.
 const block_size = 1_000
