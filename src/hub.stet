@@ -1,6 +1,7 @@
 // The state that all connections share. Each method is one step, which no other task interrupts.
 import tasks
-import ./line { Line, Notice, Refusal }
+import ./answers { Notice, Refusal }
+import ./line { Line }
 import ./orders { Orders }
 import ./protocol { Request, Station }
 import ./saving { Saver }

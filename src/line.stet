@@ -1,9 +1,11 @@
 // The panes and pairs on the line, and the rules for changing them. Nothing here waits or reads a
 // clock, and other modules can't write a Line's fields.
+import ./answers { Cancellation, Notice, Reason, Refusal }
 import ./dirty { DirtyPanes }
-import ./glass { Coating, Glass, Name, PairId, Side, Window }
+import ./glass { Glass, Name, PairId, Side, Window }
 import ./ledger { Entry, Ledger }
-import ./orders { Misfit, Orders, Quantity }
+import ./orders { Orders, Quantity }
+import ./panes { Age, Finding, Holder, OffLinePane, Pair, Pane }
 import ./tally { Tally }
 
 pub data Settings {
@@ -15,75 +17,9 @@ pub data Settings {
   max_endings: Size = 10_000,
 } where seal_time >= 0s
 
-pub type Place =
-  | waiting
-  | paired(PairId)
-  | set_aside(pair: PairId, sealer: Name)  // Its pair was canceled, and that sealer still has it.
-  | sealed(pair: PairId, sealer: Name)     // That sealer confirmed its unit.
-
-pub type Age = Duration where it >= 0s  // How long ago a pane was washed.
-
-pub data Pane {
-  glass: Glass,
-  first_order: Name,  // The order in the report that put it on the line, before any move.
-  washer: Name,
-  clean_until: MonotonicTime,
-  place: Place = :waiting,
-}
-
-pub spec fn Pane.agrees_with(self, reported: Glass) -> Bool {
-  reported.window.size == @glass.window.size
-    and reported.side == @glass.side
-    and reported.coating == @glass.coating
-    and (reported.window.order == @glass.window.order or reported.window.order == @first_order)
-}
-
-// `outer` and `inner` are the panes' labels, and `sealer` is the station that has claimed the pair.
-pub data Pair { window: Window, outer: Name, inner: Name, sealer: Name? = none }
-
-// The sealer that has a pane, and the pair that it was given it in.
-pub data Holder { pair: PairId, sealer: Name }
-
-// A washer's report that a coating faces the wrong way. Only that washer can take it back.
-pub data Finding { washer: Name, coating: Coating }
-
-// What's remembered of a pane that was refused, contradicted or respecified. Nothing says that such
-// a pane is washed again, or taken from its sealer, before its next report.
-pub data OffLinePane { clean_until: MonotonicTime, holder: Holder?, finding: Finding? = none }
-
-// Why a pane left the line unsealed.
-pub type Reason =
-  | expired
-  | pulled        // A station took it off, perhaps because it broke or was touched.
-  | contradicted  // It was reported again, as a different pane.
-  | respecified   // The plant changed or dropped its order.
-
-// Why a pair was canceled: one of its panes left the line.
-pub data Cancellation { pair: PairId, pane: Name, reason: Reason }
-
-// What a station has to hear without asking.
-pub type Notice =
-  | taken_off(washer: Name, pane: Name, reason: Reason)
-  | canceled(sealer: Name, cancellation: Cancellation)
-  | suspect(sealer: Name, pair: PairId, pane: Name)
-
 // How a claimed pair ended. The latest are remembered, for a sealer that missed the news.
 data Ending { pair: PairId, sealer: Name, outcome: Outcome }
 type Outcome = sealed | canceled(Cancellation)
-
-pub type Refusal =
-  | misfit(Misfit)
-  | unknown_pane
-  | sealed           // The pane is part of a sealed unit.
-  | suspect(PairId)  // It is, and was sealed as something other than what's now reported.
-  | claimed(PairId)  // The pane is in a pair that a sealer holds.
-  | expired          // The dwell ran out before the pane was reported.
-  | needs_wash       // The pane has been dirtied since the wash that's reported.
-  | full
-  | disputed(washer: Name)  // That washer found the pane's coating to be different.
-  | not_held                // The sealer doesn't hold that pair.
-  | not_sealed              // That isn't one of the latest units.
-  | canceled(Cancellation)
 
 pub type Line {
   pub readonly settings: Settings,
@@ -393,8 +329,6 @@ pub spec fn Line.is_settled(self) -> Bool {
     pair.sealer is not none or (@has_time_to_seal(pair) and @is_within_quantity(pair.window))
   }
 }
-
-fn Pair.has(self, label: Name) -> Bool { @outer == label or @inner == label }
 
 fn Line.leaves_time_to_seal(self, deadline: MonotonicTime) -> Bool {
   deadline - @now > @settings.seal_time
@@ -1704,13 +1638,6 @@ fn Line.oldest_first(self, matches: fn(Pane) -> Bool) -> List<Name> {
   }
 
   found.sorted().map(each => each.1)
-}
-
-// Whether this is `earlier` with the same order, deadline and other details. Only its place may
-// differ, and not if it was sealed.
-spec fn Pane.continues(self, earlier: Pane) -> Bool {
-  self == Pane { ..earlier, place: @place }
-    and (earlier.place is not :sealed(_, _) or self == earlier)
 }
 
 // Whether this is what's left of `before` once the panes in `gone` and their pairs are taken off.

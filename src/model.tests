@@ -1,8 +1,9 @@
 // Compares the Line with a slow, plain model of README.md's rules, which shares none of its code.
 import sim { one_of }
+import ./answers { Cancellation, Notice, Refusal }
 import ./glass { Coating, Dimensions, Glass, Name, Side, Window }
 import ./ledger { Ledger }
-import ./line { Line, Notice, Settings }
+import ./line { Line, Settings }
 import ./orders { Coatings, Orders, Quantity }
 
 // Times here are whole seconds, and small, so that ties and exact deadlines are common.
@@ -264,7 +265,7 @@ fn Model.orders(self) -> Orders {
 }
 
 // The line's answer, in the model's words.
-fn answer(request: fn() fails line.Refusal) -> Text {
+fn answer(request: fn() fails Refusal) -> Text {
   request() catch refusal {
     return match refusal {
       :misfit(:wrong_coating(wanted, found)) => "{found.name} for {wanted.name}"
@@ -279,7 +280,7 @@ fn answer(request: fn() fails line.Refusal) -> Text {
   "ok"
 }
 
-fn describe(cancellation: line.Cancellation) -> Text {
+fn describe(cancellation: Cancellation) -> Text {
   "canceled {cancellation.pair} {cancellation.pane} {cancellation.reason.name}"
 }
 

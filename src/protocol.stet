@@ -1,7 +1,9 @@
 // Reads requests from lines, and words the answers. README.md describes the protocol.
+import ./answers { Cancellation, Notice, Refusal }
 import ./glass { Coating, Dimensions, Glass, Name, PairId, Side, Window }
-import ./line { Age, Cancellation, Line, Notice, Progress, Refusal }
+import ./line { Line, Progress }
 import ./orders { Misfit }
+import ./panes { Age }
 
 pub type Role = washer | sealer
 
