@@ -8,7 +8,7 @@ import ./orders { Orders, Quantity }
 import ./panes { Age, Finding, Holder, OffLinePane, Pair, Pane }
 import ./tally { Tally }
 
-part line/pairing, line/progress
+part line/pairing, line/removing, line/timing, line/progress
 
 pub data Settings {
   dwell: Duration,           // How long washed glass stays clean.
@@ -334,6 +334,27 @@ pub spec fn Line.is_settled(self) -> Bool {
 
 fn Line.leaves_time_to_seal(self, deadline: MonotonicTime) -> Bool {
   deadline - @now > @settings.seal_time
+}
+
+// Returns the labels of the panes that match.
+fn Line.oldest_first(self, matches: fn(Pane) -> Bool) -> List<Name> {
+  claim every label in result { @panes.get(label) is some(pane) and matches(pane) }
+  claim every label, pane in @panes {
+    if matches(pane) { result.has(label) }
+  }
+
+  var found = List<(MonotonicTime, Name)>()
+  for label, pane in @panes {
+    invariant every each in found { @panes.get(each.1) is some(earlier) and matches(earlier) }
+
+    invariant every done, earlier in @panes {
+      _rest.has(done) or not matches(earlier) or found.has((earlier.clean_until, done))
+    }
+
+    if matches(pane) { found.push((pane.clean_until, label)) }
+  }
+
+  found.sorted().map(each => each.1)
 }
 
 // ## Washing
@@ -1025,337 +1046,4 @@ fn Line.outcome(self, id: PairId, sealer: Name) -> Outcome? {
 fn Line.record_ending(edit self, ending: Ending) {
   @endings.push_back(ending)
   if @endings.size > @settings.max_endings { _ = @endings.pop_front() }
-}
-
-// ## Leaving the line
-
-// Takes off a pane that can't be used, and forgets its dwell. It then has to be washed again.
-pub fn Line.pull(edit self, label: Name, edit notices: List<Notice>) fails Refusal {
-  claim succeeds
-    == if (old @panes).get(label) is some(pane) {
-      pane.place is not :sealed(_, _)
-    } else {
-      (old @off_line).has(label)
-    }
-
-  claim if succeeds { not @panes.has(label) and not @off_line.has(label) }
-  claim if succeeds {
-    @dirty.keeps(label, @now) and @dirty.keeps_others(old @dirty, label)
-  }
-
-  claim if fails { identical(self, old self) }
-  claim @keeps_others(old self, label)
-
-  if @off_line.swap_remove(label) is none {
-    pane = @panes.get(label) else fail Refusal.unknown_pane
-    if pane.place is :sealed(_, _) { fail Refusal.sealed }
-    @withdraw(label, :pulled, edit notices)
-  }
-
-  @dirty.add(label, @now)
-}
-
-fn Line.withdraw(edit self, label: Name, reason: Reason, edit notices: List<Notice>) {
-  claim not @panes.has(label)
-  claim if (old @panes).has(label) { @panes.size < (old @panes).size }
-  claim identical(@off_line, old @off_line)
-  claim @keeps_others(old self, label)
-
-  if @take_off(label, reason, edit notices) is some(window) { @pair_up(window) }
-}
-
-// When `advance` may next have a pane to take off, or a pair to undo. It allows for any waiting
-// pane being paired by then, so only a report can bring it forward.
-pub fn Line.next_due(self) -> MonotonicTime {
-  claim every _, pane in @panes { result <= pane.clean_until }
-  claim result == MonotonicTime.distant_future() or any _, pane in @panes { result == @due(pane) }
-
-  var next = MonotonicTime.distant_future()
-  for _, pane in @panes { next = min(next, @due(pane)) }
-  next
-}
-
-fn Line.due(self, pane: Pane) -> MonotonicTime {
-  if pane.place is :sealed(_, _) or not @leaves_time_to_seal(pane.clean_until) {
-    pane.clean_until
-  } else {
-    pane.clean_until - @settings.seal_time
-  }
-}
-
-// Moves time forward, takes off the panes whose dwell has run out, and undoes the pairs that are
-// now late. Sealed panes are remembered for as long as the others, and then forgotten.
-pub fn Line.advance(edit self, now: MonotonicTime, edit notices: List<Notice>) {
-  claim @now == max(old @now, now)
-
-  // Exactly the panes that are still clean remain.
-  claim every label: Name {
-    @panes.has(label) == ((old @panes).get(label) is some(pane) and now < pane.clean_until)
-  }
-
-  // A pair is canceled if either pane has run out, claimed or not. Otherwise it's untouched, unless
-  // it's unclaimed and late.
-  claim every id, pair in old @pairs { now < (old self).deadline(pair) or not @pairs.has(id) }
-  claim every id, pair in old @pairs {
-    if @may_stand(pair, (old self).deadline(pair)) { @pairs.get(id) == pair }
-  }
-
-  // A pane that runs out while a sealer has it is dirty from then, on the line or off it.
-  claim every label: Name {
-    if (old self).holder(label) is not none and (old self).dwell_end(label) is some(end) {
-      now < end or @dirty.keeps(label, end)
-    }
-  }
-
-  // No other pane becomes dirty.
-  claim every label, since in @dirty.since {
-    (old @dirty).since.get(label) == since
-      or ((old self).holder(label) is not none and (old self).dwell_end(label) == since)
-  }
-
-  spec was_settled = @is_settled()
-
-  // This runs for every request, so one pass finds both the expired panes and the late ones.
-  due = @oldest_first(pane => {
-    pane.clean_until <= now
-      or (pane.clean_until - now <= @settings.seal_time and pane.place is :paired(_))
-  })
-
-  var freed = List<Window>()
-  expired = due.filter(label => @panes.get(label) is some(pane) and pane.clean_until <= now)
-  expired_off_line = @expired_off_line(now)
-  dirtied = @held_dwell_ends(expired + expired_off_line)
-  prove every label, end in dirtied {
-    @dwell_end(label) == end and end <= now and @holder(label) is not none
-  }
-
-  prove every label: Name {
-    if @holder(label) is not none and @dwell_end(label) is some(end) {
-      now < end or dirtied.get(label) == end
-    }
-  }
-
-  for index, label in expired {
-    invariant @only_lost(old self, expired[..index])
-
-    if @take_off(label, :expired, edit notices) is some(window) { freed.push(window) }
-  }
-
-  prove @only_lost(old self, expired)
-  prove every label: Name {
-    @panes.has(label) == ((old @panes).get(label) is some(pane) and now < pane.clean_until)
-  }
-
-  prove every id, pair in old @pairs {
-    if now < (old self).deadline(pair) { @pairs.get(id) == pair } else { not @pairs.has(id) }
-  }
-
-  if not expired_off_line.is_empty() { @off_line.retain((_, pane) => now < pane.clean_until) }
-  @now = max(@now, now)
-  prove if was_settled {
-    every _, pair in @pairs {
-      pair.sealer is not none
-        or (@is_within_quantity(pair.window)
-          and (due.has(pair.outer) or @leaves_time_to_seal(@panes[pair.outer].clean_until))
-          and (due.has(pair.inner) or @leaves_time_to_seal(@panes[pair.inner].clean_until)))
-    }
-  }
-
-  prove every id, pair in old @pairs {
-    if @may_stand(pair, (old self).deadline(pair)) {
-      @pairs.get(id) == pair and (pair.sealer is not none or @has_time_to_seal(pair))
-    }
-  }
-
-  freed.append(@undo_late(due))
-  prove every id, pair in old @pairs { now < (old self).deadline(pair) or not @pairs.has(id) }
-  prove every id, pair in old @pairs {
-    if @may_stand(pair, (old self).deadline(pair)) { @pairs.get(id) == pair }
-  }
-
-  prove if was_settled { @is_settled() }
-  prove every label: Name {
-    @panes.has(label) == ((old @panes).get(label) is some(pane) and now < pane.clean_until)
-  }
-
-  @pair_again(freed)
-  @dirty.add_all(dirtied)
-}
-
-fn Line.expired_off_line(self, now: MonotonicTime) -> List<Name> {
-  claim every label: Name {
-    result.has(label) == (@off_line.get(label) is some(pane) and pane.clean_until <= now)
-  }
-
-  var labels = List<Name>()
-  for label, pane in @off_line {
-    if pane.clean_until <= now { labels.push(label) }
-  }
-
-  labels
-}
-
-// When the dwell ends, for each of these panes that a sealer has.
-fn Line.held_dwell_ends(self, labels: [Name]) -> Map<Name, MonotonicTime> {
-  claim every label, end in result {
-    labels.has(label) and @holder(label) is not none and @dwell_end(label) == end
-  }
-
-  claim every label in labels {
-    @holder(label) is none or result.get(label) == @dwell_end(label)
-  }
-
-  var ends = Map<Name, MonotonicTime>()
-  for label in labels {
-    if @holder(label) is not none and @dwell_end(label) is some(end) { ends[label] = end }
-  }
-
-  ends
-}
-
-spec fn Line.may_stand(self, pair: Pair, deadline: MonotonicTime) -> Bool {
-  if pair.sealer is none { deadline - @now > @settings.seal_time } else { @now < deadline }
-}
-
-// Takes up the plant's new orders. It takes off the unsealed panes that no longer fit, and undoes
-// or makes pairs to suit the new quantities.
-pub fn Line.set_orders(edit self, take orders: Orders, edit notices: List<Notice>) {
-  claim identical(@orders, old orders)
-  claim every label, pane in old @panes {
-    if @orders.calls_for(pane.glass) { @panes.has(label) }
-  }
-
-  claim every id, pair in old @pairs {
-    if @panes.has(pair.outer) and @panes.has(pair.inner) {
-      @pairs.get(id) == pair or (pair.sealer is none and @was_surplus(id, pair.window))
-    }
-  }
-
-  misfits =
-    @oldest_first(pane => pane.place is not :sealed(_, _) and orders.misfit(pane.glass) is not none)
-  for index, label in misfits {
-    invariant @only_lost(old self, misfits[..index])
-    invariant every each: Name { @dwell_end(each) == (old self).dwell_end(each) }
-    invariant every each: Name { @holder(each) == (old self).holder(each) }
-    invariant every each: Name {
-      @off_line.get(each)?.finding == (old @off_line).get(each)?.finding
-    }
-
-    @take_off_misfit(label, edit notices)
-  }
-
-  prove @only_lost(old self, misfits)
-  prove every label, pane in old @panes {
-    if orders.calls_for(pane.glass) { @panes.has(label) }
-  }
-
-  prove every id, pair in old @pairs {
-    if @panes.has(pair.outer) and @panes.has(pair.inner) { @pairs.get(id) == pair }
-  }
-
-  spec was_settled = (old self).is_settled()
-  prove if was_settled {
-    every _, pair in @pairs { pair.sealer is not none or @has_time_to_seal(pair) }
-  }
-
-  @orders = orders
-  @undo_excess()
-  prove if was_settled { @is_settled() }
-  prove every id, pair in old @pairs {
-    if @panes.has(pair.outer) and @panes.has(pair.inner) {
-      @pairs.get(id) == pair or (pair.sealer is none and @was_surplus(id, pair.window))
-    }
-  }
-
-  spec trimmed = self
-  @pair_all()
-  prove every id, pair in old @pairs {
-    if trimmed.was_surplus(id, pair.window) { @was_surplus(id, pair.window) }
-  }
-}
-
-// Takes off a respecified pane as `take_off` does, and remembers it.
-fn Line.take_off_misfit(edit self, label: Name, edit notices: List<Notice>) {
-  claim @only_lost(old self, [label])
-  claim every each: Name { @dwell_end(each) == (old self).dwell_end(each) }
-  claim every each: Name { @holder(each) == (old self).holder(each) }
-  claim every each: Name {
-    @off_line.get(each)?.finding == (old @off_line).get(each)?.finding
-  }
-
-  clean_until = @panes.get(label)?.clean_until else return
-  pane = OffLinePane { clean_until, holder: @holder(label) }
-  _ = @take_off(label, :respecified, edit notices)
-  @keep_off_line(label, pane)
-}
-
-// Returns the labels of the panes that match.
-fn Line.oldest_first(self, matches: fn(Pane) -> Bool) -> List<Name> {
-  claim every label in result { @panes.get(label) is some(pane) and matches(pane) }
-  claim every label, pane in @panes {
-    if matches(pane) { result.has(label) }
-  }
-
-  var found = List<(MonotonicTime, Name)>()
-  for label, pane in @panes {
-    invariant every each in found { @panes.get(each.1) is some(earlier) and matches(earlier) }
-
-    invariant every done, earlier in @panes {
-      _rest.has(done) or not matches(earlier) or found.has((earlier.clean_until, done))
-    }
-
-    if matches(pane) { found.push((pane.clean_until, label)) }
-  }
-
-  found.sorted().map(each => each.1)
-}
-
-// Whether this is what's left of `before` once the panes in `gone` and their pairs are taken off.
-spec fn Line.only_lost(self, before: Line, gone: [Name]) -> Bool {
-  @now == before.now
-    and (every label, pane in @panes {
-      not gone.has(label)
-        and before.panes.get(label) is some(earlier)
-        and pane.continues(earlier)
-        and @holder(label) == before.holder(label)
-    })
-    and (every label, _ in before.panes { gone.has(label) or @panes.has(label) })
-    and (every id, pair in before.pairs {
-      if gone.has(pair.outer) or gone.has(pair.inner) {
-        not @pairs.has(id)
-      } else {
-        @pairs.get(id) == pair
-      }
-    })
-    and (every id, _ in @pairs { before.pairs.has(id) })
-    and @last_pair_id == before.last_pair_id
-    and @records_no_seal(before)
-    and (every window: Window { @paired.count(window) <= before.paired.count(window) })
-}
-
-// Removes a pane and cancels its pair. Returns the window if so, since it has room for another.
-fn Line.take_off(edit self, label: Name, reason: Reason, edit notices: List<Notice>) -> Window? {
-  claim @only_lost(old self, [label])
-  claim identical(@off_line, old @off_line)
-  claim @panes.size == (old @panes).size - if (old @panes).has(label) { 1 } else { 0 }
-
-  pane = try @panes.swap_remove(label)
-  if pane.place is :sealed(_, _) { return none }
-  notices.push(:taken_off(pane.washer, label, reason))
-  :paired(id) = pane.place else return none
-  pair = copy @pairs[id]
-  @pairs.swap_remove(id)
-  @paired.decrement(pair.window)
-  partner = if pair.outer == label { pair.inner } else { pair.outer }
-  sealer = pair.sealer else {
-    @panes[partner].place = :waiting
-    return pane.glass.window
-  }
-
-  // The sealer may be pressing the partner right now, so no one else can have it yet.
-  @panes[partner].place = :set_aside(id, sealer)
-  cancellation = Cancellation { pair: id, pane: label, reason }
-  @record_ending(Ending { pair: id, sealer, outcome: :canceled(cancellation) })
-  notices.push(:canceled(sealer, cancellation))
-  pane.glass.window
 }
