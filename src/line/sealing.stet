@@ -1,0 +1,287 @@
+// What sealers do with pairs: claim them, and then seal or release them. A unit can be scrapped.
+part of line
+
+// ## Claiming
+
+// Gives the sealer a pair. One that already holds a pair gets that again, so it's safe to ask
+// twice.
+pub fn Line.claim_pair(edit self, sealer: Name) -> PairId? {
+  claim if result is some(id) { @pairs.get(id) is some(pair) and pair.sealer == sealer }
+
+  // A pair that's newly handed out leaves time to seal it.
+  claim if result is some(id) {
+    (old @pairs).get(id)?.sealer == sealer or @has_time_to_seal(@pairs[id])
+  }
+
+  // And its row is within its quantity.
+  claim if (old self).is_settled() and result is some(id) {
+    (old @pairs).get(id)?.sealer == sealer or @is_within_quantity(@pairs[id].window)
+  }
+
+  // A sealer is turned away only if it holds no pair, and no unclaimed one leaves that time.
+  claim if result is none {
+    every _, pair in @pairs {
+      pair.sealer != sealer and (pair.sealer is not none or not @has_time_to_seal(pair))
+    }
+  }
+
+  // A pair is never taken from the sealer that holds it.
+  claim every id, pair in old @pairs { pair.sealer is none or @pairs.get(id) == pair }
+
+  // No other pair changes hands, and no pane moves.
+  claim every id: PairId { result == id or @pairs.get(id) == (old @pairs).get(id) }
+  claim identical(@panes, old @panes)
+
+  if @held_by(sealer) is some(held) { return held }
+  id = try @most_urgent_pair()
+  @pairs[id].sealer = sealer
+  id
+}
+
+pub fn Line.held_by(self, sealer: Name) -> PairId? {
+  claim if result is some(id) { @pairs.get(id) is some(pair) and pair.sealer == sealer }
+  claim if result is none {
+    every _, pair in @pairs { pair.sealer != sealer }
+  }
+
+  for id, pair in @pairs {
+    if pair.sealer == sealer { return id }
+  }
+
+  none
+}
+
+// The unclaimed pair that's closest to its deadline, of those that there's time to seal. Ids break
+// ties.
+pub fn Line.most_urgent_pair(self) -> PairId? {
+  claim if result is some(id) {
+    @pairs.get(id) is some(pair) and pair.sealer is none and @has_time_to_seal(pair)
+  }
+
+  claim if result is none {
+    every _, pair in @pairs { pair.sealer is not none or not @has_time_to_seal(pair) }
+  }
+
+  var most_urgent: (MonotonicTime, PairId)? = none
+  for id, pair in @pairs {
+    if pair.sealer is not none or not @leaves_time_to_seal(@deadline(pair)) { continue }
+    rank = (@deadline(pair), id)
+    if most_urgent is some(best) and best < rank { continue }
+    most_urgent = rank
+  }
+
+  most_urgent.map(best => best.1)
+}
+
+// ## Sealing and scrapping
+
+// Records that the sealer has sealed its pair. It's safe to confirm twice. Returns what to save,
+// unless it's a repeat.
+pub fn Line.seal(edit self, id: PairId, sealer: Name) -> ignorable Entry? fails Refusal {
+  spec holds_pair = (old @pairs).get(id)?.sealer == sealer
+  spec record = Ending { pair: id, sealer, outcome: :sealed }
+
+  // Panes become sealed only as a pair that this sealer holds, while both are clean.
+  claim every label, pane in @panes {
+    if pane.place is :sealed(_, _) and (old @panes).get(label) != pane {
+      (old @pairs).get(id) is some(pair)
+        and pair.has(label)
+        and pair.sealer == sealer
+        and @now < (old self).deadline(pair)
+    }
+  }
+
+  // Only a repeat is confirmed without that, and only such a confirmation leaves a record to
+  // repeat.
+  claim if succeeds { holds_pair or (old @endings).items().has(record) }
+  claim every ending in @endings {
+    (old @endings).items().has(ending) or (holds_pair and ending == record)
+  }
+
+  claim if not holds_pair { identical(self, old self) }
+
+  // No other pane or pair is touched.
+  claim every label, pane in old @panes { pane.place == :paired(id) or @panes.get(label) == pane }
+  claim every other: PairId { other == id or @pairs.get(other) == (old @pairs).get(other) }
+  claim identical(@off_line, old @off_line)
+
+  // A pair that the sealer holds is always accepted.
+  claim if (old @pairs).get(id) is some(pair) and pair.sealer == sealer {
+    succeeds
+      and @panes[pair.outer].place == :sealed(id, sealer)
+      and @panes[pair.inner].place == :sealed(id, sealer)
+  }
+
+  // It then counts once, as it's no longer a pair, and there's an entry to save that says so.
+  claim if (old @pairs).get(id) is some(pair) and pair.sealer == sealer {
+    succeeds
+      and result == Entry.sealed(id, pair.window, sealer)
+      and @ledger.has_recorded(old @ledger, id, pair.window, sealer)
+      and not @pairs.has(id)
+  }
+
+  claim if succeeds and not holds_pair { result is none }
+
+  pair = copy @pairs.get(id) else {
+    outcome = @outcome(id, sealer) else fail Refusal.not_held
+    match outcome {
+      :sealed => return none
+      :canceled(cancellation) => fail Refusal.canceled(cancellation)
+    }
+  }
+
+  if pair.sealer != sealer { fail Refusal.not_held }
+  @pairs.swap_remove(id)
+  @paired.decrement(pair.window)
+  @ledger.record(id, pair.window, sealer)
+  @panes[pair.outer].place = :sealed(id, sealer)
+  @panes[pair.inner].place = :sealed(id, sealer)
+  @record_ending(Ending { pair: id, sealer, outcome: :sealed })
+  :sealed(id, pair.window, sealer)
+}
+
+// Stops counting a sealed unit, which makes room for another. Its panes stay sealed. It's safe to
+// scrap a unit twice. Returns what to save, unless it's a repeat.
+pub fn Line.scrap(edit self, id: PairId) -> ignorable Entry? fails Refusal {
+  claim if (old @ledger).units.get(id) is some(unit) {
+    succeeds
+      and @ledger.has_scrapped(old @ledger, id)
+      and if unit.is_scrapped {
+        result is none and identical(self, old self)
+      } else {
+        result == Entry.scrapped(id)
+      }
+  } else {
+    fails Refusal.not_sealed and identical(self, old self)
+  }
+
+  if not @ledger.units.has(id) { fail Refusal.not_sealed }
+  if not @ledger.scrap(id) { return none }
+  @pair_up(@ledger.units[id].window)
+  :scrapped(id)
+}
+
+// ## Releasing
+
+// Takes back what the sealer has of an unsealed pair. That's the whole pair, for any sealer to
+// claim if it needn't be undone, or what's left of a canceled one, which waits to be paired again.
+pub fn Line.release(edit self, id: PairId, sealer: Name) fails Refusal {
+  spec asker = Holder { pair: id, sealer }
+
+  // Only a sealer that has glass from the pair can give it back, and it always can.
+  claim succeeds == any label: Name { (old self).holder(label) == asker }
+  claim if fails { fails Refusal.not_held and identical(self, old self) }
+
+  // It gives back all of that glass, and no other.
+  claim every label: Name {
+    if (old self).holder(label) == asker {
+      @holder(label) is none
+    } else {
+      @holder(label) == (old self).holder(label)
+    }
+  }
+
+  // No other pair ends, and this one does only if it's late or its row is over its quantity.
+  claim every each, pair in old @pairs {
+    @pairs.has(each)
+      or (each == id
+        and not ((old self).has_time_to_seal(pair) and (old self).is_within_quantity(pair.window)))
+  }
+
+  if edit @pairs.get(id) is some(pair) {
+    if pair.sealer != sealer { fail Refusal.not_held }
+    pair.sealer = none
+    if not @leaves_time_to_seal(@deadline(@pairs[id])) or @is_over(@pairs[id].window) {
+      window = @undo(id)
+      prove if (old self).is_settled() { @is_settled() }
+      @pair_up(window)
+    }
+
+    return
+  }
+
+  held = Holder { pair: id, sealer }
+  labels = @oldest_first(pane => pane.place == :set_aside(id, sealer))
+  if labels.is_empty() and not @off_line.any((_, pane) => pane.holder == held) {
+    fail Refusal.not_held
+  }
+
+  freed = labels.map(label => @panes[label].glass.window)
+  for index, label in labels {
+    invariant @only_freed(old self, labels[..index])
+
+    @panes[label].place = :waiting
+  }
+
+  prove @only_freed(old self, labels)
+  @pair_again(freed)
+  for _, edit pane in @off_line {
+    if pane.holder == held { pane.holder = none }
+  }
+}
+
+// The canceled pairs whose glass the sealer still has to release.
+pub fn Line.set_aside_with(self, sealer: Name) -> Set<PairId> {
+  claim every label: Name {
+    if @holder(label) is some(held) and held.sealer == sealer {
+      @pairs.has(held.pair) or result.has(held.pair)
+    }
+  }
+
+  var ids = Set<PairId>()
+  for _, pane in @panes {
+    invariant every done, earlier in @panes {
+      if earlier.place is :set_aside(id, name) and name == sealer { _rest.has(done) or ids.has(id) }
+    }
+
+    if pane.place is :set_aside(id, name) and name == sealer { ids.add(id) }
+  }
+
+  for _, pane in @off_line {
+    invariant every _, on_line in @panes {
+      if on_line.place is :set_aside(id, name) and name == sealer { ids.has(id) }
+    }
+
+    invariant every done, earlier in @off_line {
+      if earlier.holder is some(held) and held.sealer == sealer {
+        _rest.has(done) or ids.has(held.pair)
+      }
+    }
+
+    if pane.holder is some(held) and held.sealer == sealer { ids.add(held.pair) }
+  }
+
+  ids
+}
+
+// ## How claimed pairs ended
+
+// How a claimed pair ended. The latest are remembered, for a sealer that missed the news.
+data Ending { pair: PairId, sealer: Name, outcome: Outcome }
+type Outcome = sealed | canceled(Cancellation)
+
+fn Line.outcome(self, id: PairId, sealer: Name) -> Outcome? {
+  claim if result is some(outcome) { @endings.items().has(Ending { pair: id, sealer, outcome }) }
+
+  for ending in @endings {
+    if ending.pair == id and ending.sealer == sealer { return ending.outcome }
+  }
+
+  none
+}
+
+fn Line.record_ending(edit self, ending: Ending) {
+  @endings.push_back(ending)
+  if @endings.size > @settings.max_endings { _ = @endings.pop_front() }
+}
+
+// ## Terms for the claims
+
+// Whether this is `before` with the panes in `freed` waiting.
+spec fn Line.only_freed(self, before: Line, freed: [Name]) -> Bool {
+  identical(self, Line { ..before, panes: @panes })
+    and (every label, _ in @panes { before.panes.has(label) })
+    and (every label, pane in before.panes {
+      @panes.get(label) == if freed.has(label) { Pane { ..pane, place: :waiting } } else { pane }
+    })
+}
