@@ -1,5 +1,5 @@
-// The panes and pairs on the line, and the rules for changing them. Nothing here waits or reads a
-// clock, and other modules can't write a Line's fields.
+// The panes and pairs on the line, and what holds of them after every change. The changes are in
+// the parts. None of them waits or reads a clock, and other modules can't write a Line's fields.
 import ./answers { Cancellation, Notice, Reason, Refusal }
 import ./dirty { DirtyPanes }
 import ./glass { Glass, Name, PairId, Side, Window }
@@ -8,7 +8,8 @@ import ./orders { Orders, Quantity }
 import ./panes { Age, Finding, Holder, OffLinePane, Pair, Pane }
 import ./tally { Tally }
 
-part line/pairing, line/sealing, line/removing, line/timing, line/progress
+part line/reporting, line/pairing, line/moving, line/sealing, line/removing, line/timing
+part line/progress
 
 pub data Settings {
   dwell: Duration,           // How long washed glass stays clean.
@@ -259,6 +260,8 @@ pub proof fn no_unclaimed_pair_is_surplus(line: Line) {
   }
 }
 
+// ## Lookups that the parts share
+
 // When a pane's dwell ends, if that's known, whether or not it's on the line.
 pub fn Line.dwell_end(self, label: Name) -> MonotonicTime? {
   claim if @panes.get(label) is some(pane) {
@@ -270,10 +273,72 @@ pub fn Line.dwell_end(self, label: Name) -> MonotonicTime? {
   @panes.get(label)?.clean_until else @off_line.get(label)?.clean_until
 }
 
+// Who has an unsealed pane, whether it's in a pair, set aside or off the line.
+pub fn Line.holder(self, label: Name) -> Holder? {
+  claim every id, pair in @pairs {
+    if pair.has(label) {
+      result?.sealer == pair.sealer and (result is none or result?.pair == id)
+    }
+  }
+
+  claim if @panes.get(label)?.place is some(:set_aside(id, sealer)) {
+    result == Holder { pair: id, sealer }
+  }
+
+  claim if @panes.get(label) is some(pane) {
+    result is none or pane.place is :paired(_) | :set_aside(_, _)
+  } else {
+    result == @off_line.get(label)?.holder
+  }
+
+  pane = @panes.get(label) else return @off_line.get(label)?.holder
+  match pane.place {
+    :paired(id) => Holder { pair: id, sealer: try @pairs[id].sealer }
+    :set_aside(id, sealer) => Holder { pair: id, sealer }
+    :waiting | :sealed(_, _) => none
+  }
+}
+
+// When the first of a pair's panes stops being clean.
+pub fn Line.deadline(self, pair: Pair) -> MonotonicTime {
+  require @panes.has(pair.outer) and @panes.has(pair.inner)
+  claim result <= @panes[pair.outer].clean_until and result <= @panes[pair.inner].clean_until
+  claim result == @panes[pair.outer].clean_until or result == @panes[pair.inner].clean_until
+
+  min(@panes[pair.outer].clean_until, @panes[pair.inner].clean_until)
+}
+
+fn Line.leaves_time_to_seal(self, deadline: MonotonicTime) -> Bool {
+  deadline - @now > @settings.seal_time
+}
+
 // A pane that leaves the line takes its room with it, so there's always room for its dwell.
 fn Line.known_count(self) -> Int { @panes.size + @off_line.size }
 
 fn Settings.max_known(self) -> Int { @max_panes + @max_off_line }
+
+// Returns the labels of the panes that match.
+fn Line.oldest_first(self, matches: fn(Pane) -> Bool) -> List<Name> {
+  claim every label in result { @panes.get(label) is some(pane) and matches(pane) }
+  claim every label, pane in @panes {
+    if matches(pane) { result.has(label) }
+  }
+
+  var found = List<(MonotonicTime, Name)>()
+  for label, pane in @panes {
+    invariant every each in found { @panes.get(each.1) is some(earlier) and matches(earlier) }
+
+    invariant every done, earlier in @panes {
+      _rest.has(done) or not matches(earlier) or found.has((earlier.clean_until, done))
+    }
+
+    if matches(pane) { found.push((pane.clean_until, label)) }
+  }
+
+  found.sorted().map(each => each.1)
+}
+
+// ## Terms for the claims
 
 // Whether a dwell is still known, if it was before and isn't over.
 spec fn Line.keeps_dwell(self, before: Line, label: Name) -> Bool {
@@ -326,447 +391,4 @@ pub spec fn Line.is_settled(self) -> Bool {
   every _, pair in @pairs {
     pair.sealer is not none or (@has_time_to_seal(pair) and @is_within_quantity(pair.window))
   }
-}
-
-fn Line.leaves_time_to_seal(self, deadline: MonotonicTime) -> Bool {
-  deadline - @now > @settings.seal_time
-}
-
-// Returns the labels of the panes that match.
-fn Line.oldest_first(self, matches: fn(Pane) -> Bool) -> List<Name> {
-  claim every label in result { @panes.get(label) is some(pane) and matches(pane) }
-  claim every label, pane in @panes {
-    if matches(pane) { result.has(label) }
-  }
-
-  var found = List<(MonotonicTime, Name)>()
-  for label, pane in @panes {
-    invariant every each in found { @panes.get(each.1) is some(earlier) and matches(earlier) }
-
-    invariant every done, earlier in @panes {
-      _rest.has(done) or not matches(earlier) or found.has((earlier.clean_until, done))
-    }
-
-    if matches(pane) { found.push((pane.clean_until, label)) }
-  }
-
-  found.sorted().map(each => each.1)
-}
-
-// When the first of a pair's panes stops being clean.
-pub fn Line.deadline(self, pair: Pair) -> MonotonicTime {
-  require @panes.has(pair.outer) and @panes.has(pair.inner)
-  claim result <= @panes[pair.outer].clean_until and result <= @panes[pair.inner].clean_until
-  claim result == @panes[pair.outer].clean_until or result == @panes[pair.inner].clean_until
-
-  min(@panes[pair.outer].clean_until, @panes[pair.inner].clean_until)
-}
-
-// Who has an unsealed pane, whether it's in a pair, set aside or off the line.
-pub fn Line.holder(self, label: Name) -> Holder? {
-  claim every id, pair in @pairs {
-    if pair.has(label) {
-      result?.sealer == pair.sealer and (result is none or result?.pair == id)
-    }
-  }
-
-  claim if @panes.get(label)?.place is some(:set_aside(id, sealer)) {
-    result == Holder { pair: id, sealer }
-  }
-
-  claim if @panes.get(label) is some(pane) {
-    result is none or pane.place is :paired(_) | :set_aside(_, _)
-  } else {
-    result == @off_line.get(label)?.holder
-  }
-
-  pane = @panes.get(label) else return @off_line.get(label)?.holder
-  match pane.place {
-    :paired(id) => Holder { pair: id, sealer: try @pairs[id].sealer }
-    :set_aside(id, sealer) => Holder { pair: id, sealer }
-    :waiting | :sealed(_, _) => none
-  }
-}
-
-// ## Washing
-
-// Takes in a pane that has been washed, and pairs it if a partner is waiting.
-//
-// A second report of a pane may be a resent or a corrected one, so it can shorten the dwell but
-// never restart it, even if the first was refused. If it describes the pane differently, the first
-// can't be trusted, even if this one is refused. But it's the same glass, so if a sealer has it,
-// it's set aside. If it's already sealed, all that can be done is to warn the unit's sealer.
-pub fn Line.report(
-  edit self,
-  label: Name,
-  reported: Glass,
-  age: Age,
-  washer: Name,
-  edit notices: List<Notice>,
-) fails Refusal {
-  spec is_sealed = (old @panes).get(label)?.place is some(:sealed(_, _))
-  spec meant = if (old @panes).get(label) is some(known) and known.agrees_with(reported) {
-    known.glass
-  } else {
-    reported
-  }
-
-  spec is_new = (old self).dwell_end(label) is none
-  spec reported_end = (old @now) + ((old @settings).dwell - age)
-  spec end = min(reported_end, (old self).dwell_end(label) else reported_end)
-
-  // For one dwell after a pane is dirtied, a report of an earlier wash is refused before all else.
-  spec is_stale = (old @dirty).since.get(label) is some(since)
-    and (old @now) - since < (old @settings).dwell
-    and (old @now) - since < age
-  claim (fails Refusal.needs_wash) == is_stale
-  claim if is_stale { identical(self, old self) and notices == old notices }
-
-  // Any other report leaves the pane dirty just if it ends its dwell while a sealer has it.
-  claim if (old self).holder(label) is not none and age >= @settings.dwell {
-    @dirty.keeps(label, @now)
-  } else {
-    is_stale or not @dirty.since.has(label)
-  }
-
-  claim @dirty.keeps_others(old @dirty, label)
-
-  // A pane that doesn't fit its order is refused with the reason, and isn't left on the line.
-  claim if not is_sealed and not is_stale and @orders.misfit(meant) is some(misfit) {
-    fails Refusal.misfit(misfit) and not @panes.has(label)
-  }
-
-  // A pane that's taken in is recorded as described, but a repeat leaves it in its present order.
-  // Its dwell ends when this report says, or when an earlier one did, if that's sooner.
-  claim if succeeds {
-    @panes.get(label) is some(pane) and pane.glass == meant and pane.clean_until == end
-  }
-
-  // Its first order is this report's, unless this is a repeat.
-  claim if succeeds and @panes.get(label) is some(pane) {
-    if (old @panes).get(label) is some(known) and known.agrees_with(reported) {
-      pane.first_order == known.first_order
-    } else {
-      pane.first_order == reported.window.order
-    }
-  }
-
-  // So it never has more time than the washer's own figure leaves it, whatever was known before.
-  claim if not is_sealed and @panes.get(label) is some(pane) {
-    pane.clean_until - @now <= @settings.dwell - age
-  }
-
-  // The latest finding of a wrong facing is kept, and no other washer can overrule it.
-  spec finding = (old @off_line).get(label)?.finding
-  spec is_disputed =
-    finding is some(found) and found.washer != washer and found.coating != reported.coating
-  claim if is_disputed { not @panes.has(label) }
-  claim if @off_line.get(label) is some(pane) {
-    if @orders.wants_turned(meant) {
-      pane.finding == Finding { washer, coating: reported.coating }
-    } else {
-      pane.finding == finding
-    }
-  }
-
-  // Short of that, a pane that fits and is clean is taken in if there's room, or if it was here
-  // already.
-  spec free_places = (old @settings).max_panes - (old @panes).size
-  spec overflow = (old @off_line).size - (old @settings).max_off_line
-  spec has_room = free_places > 0 and (not is_new or free_places > overflow)
-  claim if not is_sealed
-      and not is_stale
-      and @orders.calls_for(meant)
-      and @now < end
-      and ((old @panes).has(label) or has_room) {
-    if is_disputed and finding is some(found) {
-      fails Refusal.disputed(found.washer)
-    } else {
-      succeeds
-    }
-  }
-
-  // A report that agrees with the last leaves the pane where it is, unless it makes an unclaimed
-  // pair late. One that doesn't agree ends its pair.
-  spec undoes_pair = (old @panes).get(label)?.place is some(:paired(_))
-    and (old self).holder(label) is none
-    and end - (old @now) <= (old @settings).seal_time
-  claim if (old @panes).get(label) is some(known) {
-    if is_sealed {
-      fails and identical(self, old self)
-    } else if known.agrees_with(reported) and @now < end and not undoes_pair {
-      @panes.get(label) == Pane { ..known, clean_until: end } and identical(@pairs, old @pairs)
-    } else {
-      known.place is not :paired(id) or not @pairs.has(id)
-    }
-  }
-
-  // A report of a sealed pane casts doubt on its unit just if it describes the pane differently.
-  claim if (old @panes).get(label) is some(known) and known.place is :sealed(id, sealer) {
-    if known.agrees_with(reported) {
-      fails Refusal.sealed and notices == old notices
-    } else {
-      fails Refusal.suspect(id) and notices == old notices + [Notice.suspect(sealer, id, label)]
-    }
-  }
-
-  // A refusal never loses a dwell that was known. A new one is remembered if there's room.
-  claim if not is_sealed and @dwell_end(label) is some(known_end) { known_end == end }
-  claim if fails and not is_sealed and not is_stale and @now < end {
-    @dwell_end(label) == end or (is_new and (old @off_line).size >= @settings.max_off_line)
-  }
-
-  claim @keeps_others(old self, label)
-
-  if @dirty.since.get(label) is some(since) and @now - since < min(age, @settings.dwell) {
-    fail Refusal.needs_wash
-  }
-
-  var clean_until = @now + (@settings.dwell - age)
-  known_end = @dwell_end(label)
-  if known_end is some(earlier) { clean_until = min(clean_until, earlier) }
-  may_keep_dwell = known_end is not none or @off_line.size < @settings.max_off_line
-  holder = @holder(label)
-  glass = @allow_for_move(label, reported)
-
-  if @panes.get(label) is some(known) {
-    if known.place is :sealed(id, sealer) {
-      if known.glass == glass { fail Refusal.sealed }
-      notices.push(:suspect(sealer, id, label))
-      fail Refusal.suspect(id)
-    }
-
-    if known.glass == glass and clean_until > @now { return @shorten_dwell(label, clean_until) }
-
-    @withdraw(label, if known.glass == glass { :expired } else { :contradicted }, edit notices)
-  }
-
-  pane = Pane { glass, first_order: glass.window.order, washer, clean_until }
-  @admit(label, pane, holder, may_keep_dwell)
-  @pair_up(glass.window)
-}
-
-// Returns the glass that a report stands for. A washer isn't told of a move, so it may still name
-// the pane's first order.
-fn Line.allow_for_move(self, label: Name, reported: Glass) -> Glass {
-  claim if @panes.get(label) is some(pane) and pane.agrees_with(reported) {
-    result == pane.glass
-  } else {
-    result == reported
-  }
-
-  known = @panes.get(label) else return reported
-  first = Glass { ..known.glass, window: Window { ..known.glass.window, order: known.first_order } }
-  if reported == first { known.glass } else { reported }
-}
-
-fn Line.shorten_dwell(edit self, label: Name, clean_until: MonotonicTime) {
-  require @panes.has(label)
-  proved require @panes[label].place is not :sealed(_, _)
-  proved require @now < clean_until <= @panes[label].clean_until
-
-  spec known = (old @panes)[label]
-  spec shortened = Pane { ..known, clean_until }
-  claim @panes.get(label) is some(pane) and pane.continues(shortened)
-  claim @keeps_others(old self, label) and identical(@off_line, old @off_line)
-  spec undoes_pair = known.place is :paired(_)
-    and (old self).holder(label) is none
-    and not (old self).leaves_time_to_seal(clean_until)
-  claim if undoes_pair {
-    known.place is :paired(id) and not @pairs.has(id)
-  } else {
-    @panes.get(label) == shortened and identical(@pairs, old @pairs)
-  }
-
-  spec was_settled = @is_settled()
-  @panes[label].clean_until = clean_until
-  prove @keeps_others(old self, label)
-  freed = @undo_if_late(label)
-  prove every id, pair in old @pairs { pair.has(label) or @pairs.get(id) == pair }
-  prove if was_settled { @is_settled() }
-  prove @keeps_others(old self, label)
-  prove (freed is not none) == undoes_pair
-  if freed is some(window) { @pair_up(window) }
-}
-
-// Puts a pane on the line, or refuses it and remembers it if it may. Either way, it stays with its
-// holder, or is dirty from now if its dwell has ended there.
-fn Line.admit(edit self, label: Name, take pane: Pane, holder: Holder?, may_keep_dwell: Bool)
-    fails Refusal {
-  proved require if may_keep_dwell {
-    @off_line.has(label) or @known_count() < @settings.max_known()
-  }
-
-  proved require not @panes.has(label) and pane.place is :waiting
-  proved require @holder(label) is none or @holder(label) == holder
-  proved require if holder is some(held) {
-    held.pair <= @last_pair_id and not @pairs.has(held.pair)
-  }
-
-  claim if succeeds {
-    @panes.get(label) is some(admitted) and admitted.continues(old pane)
-  } else {
-    not @panes.has(label)
-  }
-
-  claim @dwell_end(label) is none or @holder(label) == holder
-  claim every other: Name {
-    other == label or @panes.get(other) == (old @panes).get(other)
-  }
-
-  claim every other: Name {
-    other == label or @off_line.get(other) == (old @off_line).get(other)
-  }
-
-  claim @dirty.keeps_others(old @dirty, label)
-  claim if holder is not none and (old pane).clean_until <= @now {
-    @dirty.keeps(label, @now)
-  } else {
-    not @dirty.since.has(label)
-  }
-
-  var finding = @off_line.swap_remove(label)?.finding
-  @dirty.remove(label)
-  if holder is not none and pane.clean_until <= @now { @dirty.add(label, @now) }
-  if @reason_to_refuse(pane, finding) is some(refusal) {
-    if refusal is :misfit(misfit) and misfit.is_wrong_facing() {
-      finding = Finding { washer: pane.washer, coating: pane.glass.coating }
-    }
-
-    if may_keep_dwell {
-      @keep_off_line(label, OffLinePane { clean_until: pane.clean_until, holder, finding })
-    }
-
-    fail refusal
-  }
-
-  if holder is some(held) { pane.place = :set_aside(held.pair, held.sealer) }
-  @panes[label] = pane
-}
-
-fn Line.reason_to_refuse(self, pane: Pane, finding: Finding?) -> Refusal? {
-  if @orders.misfit(pane.glass) is some(misfit) { return :misfit(misfit) }
-  if pane.clean_until <= @now { return :expired }
-  if @panes.size >= @settings.max_panes or @known_count() >= @settings.max_known() { return :full }
-  found = try finding
-  if found.washer == pane.washer or found.coating == pane.glass.coating { return none }
-  :disputed(found.washer)
-}
-
-fn Line.keep_off_line(edit self, label: Name, take pane: OffLinePane) {
-  proved require not @panes.has(label) and @known_count() < @settings.max_known()
-  proved require pane.clean_until <= @now or not @dirty.since.has(label)
-  proved require if pane.holder is some(held) {
-    held.pair <= @last_pair_id and not @pairs.has(held.pair)
-  }
-
-  if @now < pane.clean_until { @off_line[label] = pane }
-}
-
-// ## Moving
-
-// Gives a pane to another order, and undoes its pair. It's safe to move a pane twice.
-//
-// A sealer may be pressing the glass that it has. So a claimed pair is left to be sealed, and a
-// pane that's set aside stays so in its new order.
-pub fn Line.move(edit self, label: Name, order: Name) fails Refusal {
-  // Every pane stays on the line with its deadline, and no claimed pair ends.
-  claim every each, earlier in old @panes { @panes.get(each)?.clean_until == earlier.clean_until }
-  claim every id, pair in old @pairs { pair.sealer is none or @pairs.get(id) == pair }
-
-  // A refusal changes nothing, and nor does a repeat.
-  claim if fails or (old @panes).get(label)?.glass.window.order == order {
-    identical(self, old self)
-  }
-
-  // A move is refused for the first of these reasons that applies, and for no other.
-  claim if (old @panes).get(label) is some(known) {
-    if known.place is :sealed(_, _) {
-      fails Refusal.sealed
-    } else if known.glass.window.order == order {
-      succeeds
-    } else if @orders.misfit(known.glass.with_order(order)) is some(misfit) {
-      fails Refusal.misfit(misfit)
-    } else if known.place is :paired(id) and (old self).holder(label) is not none {
-      fails Refusal.claimed(id)
-    } else {
-      succeeds
-    }
-  } else {
-    fails Refusal.unknown_pane
-  }
-
-  // Of the pane's details, only its order changes. If that's a new one, its pair ends.
-  claim if succeeds and (old @panes).get(label) is some(known) {
-    @panes.get(label) is some(moved)
-      and moved.continues(Pane { ..known, glass: known.glass.with_order(order) })
-      and (known.glass.window.order == order
-        or known.place is not :paired(id)
-        or not @pairs.has(id))
-  }
-
-  // If it makes two pairs, the new order's is numbered last.
-  claim every id, pair in @pairs {
-    (old @pairs).has(id) or pair.window.order != order or id == @last_pair_id
-  }
-
-  claim @keeps_others(old self, label)
-
-  pane = copy @panes.get(label) else fail Refusal.unknown_pane
-  if pane.place is :sealed(_, _) { fail Refusal.sealed }
-  if pane.glass.window.order == order { return }
-  window = Window { ..pane.glass.window, order }
-  if @orders.misfit(Glass { ..pane.glass, window }) is some(misfit) { fail Refusal.misfit(misfit) }
-  if pane.place is :paired(id) and @pairs[id].sealer is not none { fail Refusal.claimed(id) }
-  @transfer(label, window)
-}
-
-// Carries out a move that's allowed.
-fn Line.transfer(edit self, label: Name, window: Window) {
-  require @panes.has(label)
-  proved require @may_move(label, window)
-  claim @has_moved(old self, label, window)
-  claim every id, pair in @pairs {
-    (old @pairs).has(id) or pair.window == (old @panes)[label].glass.window or id == @last_pair_id
-  }
-
-  if @change_window(label, window) is some(freed) { @pair_up(freed) }
-  prove @has_moved(old self, label, window)
-  prove every id, pair in @pairs {
-    (old @pairs).has(id) or pair.window == (old @panes)[label].glass.window
-  }
-
-  @pair_up(window)
-}
-
-// Gives a pane another window, and undoes its pair. Returns the old window if so, since it has room
-// for another.
-fn Line.change_window(edit self, label: Name, window: Window) -> Window? {
-  require @panes.has(label)
-  proved require @may_move(label, window)
-  claim @has_moved(old self, label, window)
-  claim every id, pair in @pairs { (old @pairs).get(id) == pair }
-  claim result is none or result == (old @panes)[label].glass.window
-
-  freed: Window? = if @panes[label].place is :paired(id) { @undo(id) } else { none }
-  @panes[label].glass.window = window
-  freed
-}
-
-spec fn Line.may_move(self, label: Name, window: Window) -> Bool {
-  @panes.get(label) is some(pane)
-    and pane.glass.window != window
-    and @orders.calls_for(Glass { ..pane.glass, window })
-    and pane.place is not :sealed(_, _)
-    and (pane.place is not :paired(id) or @pairs.get(id)?.sealer is none)
-}
-
-// Whether this is `before` with one pane in a new window, and out of any pair that it was in.
-spec fn Line.has_moved(self, before: Line, label: Name, window: Window) -> Bool {
-  before.panes.get(label) is some(known)
-    and @panes.get(label) is some(moved)
-    and moved.continues(Pane { ..known, glass: Glass { ..known.glass, window } })
-    and (known.place is not :paired(id) or not @pairs.has(id))
-    and @keeps_others(before, label)
-    and identical(@off_line, before.off_line)
 }
