@@ -54,7 +54,13 @@ pub type Line {
   claim every label, pane in @off_line { @now < pane.clean_until and not @panes.has(label) }
   claim @panes.size + @off_line.size <= @settings.max_panes + @settings.max_off_line
   claim every pub method except [report, pull] {
-    every label: Name { @keeps_dwell(old self, label) }
+    every label: Name {
+      if (old self).dwell_end(label) is some(end) and @now < end {
+        @dwell_end(label) == end
+      } else {
+        @dwell_end(label) is none
+      }
+    }
   }
 
   // **Dirty glass.** It's off the line, with no dwell. Only `report` can say that it's been washed.
@@ -339,15 +345,6 @@ fn Line.oldest_first(self, matches: fn(Pane) -> Bool) -> List<Name> {
 }
 
 // ## Terms for the claims
-
-// Whether a dwell is still known, if it was before and isn't over.
-spec fn Line.keeps_dwell(self, before: Line, label: Name) -> Bool {
-  if before.dwell_end(label) is some(end) and @now < end {
-    @dwell_end(label) == end
-  } else {
-    @dwell_end(label) is none
-  }
-}
 
 // Whether each of a pair's panes has more time left than a sealer needs. The code works this out
 // another way, so that a slip there can't hide in the claims.
