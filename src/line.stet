@@ -108,10 +108,10 @@ pub type Line {
   claim every window: Window { @paired.count(window) == @pair_count(window) }
   claim every id, _ in @pairs { id <= @last_pair_id }
   claim every _, pane in @panes {
-    if pane.place is :set_aside(id, _) { id <= @last_pair_id and not @pairs.has(id) }
+    if pane.place is :set_aside(held) { @has_ended(held.pair) }
   }
   claim every _, pane in @off_line {
-    if pane.holder is some(held) { held.pair <= @last_pair_id and not @pairs.has(held.pair) }
+    if pane.holder is some(held) { @has_ended(held.pair) }
   }
 
   // A pair keeps its panes, and its id is never used again, so one that has ended can't come back.
@@ -287,12 +287,10 @@ pub fn Line.holder(self, label: Name) -> Holder? {
     }
   }
 
-  claim if @panes.get(label)?.place is some(:set_aside(id, sealer)) {
-    result == Holder { pair: id, sealer }
-  }
+  claim if @panes.get(label)?.place is some(:set_aside(held)) { result == held }
 
   claim if @panes.get(label) is some(pane) {
-    result is none or pane.place is :paired(_) | :set_aside(_, _)
+    result is none or pane.place is :paired(_) | :set_aside(_)
   } else {
     result == @off_line.get(label)?.holder
   }
@@ -300,7 +298,7 @@ pub fn Line.holder(self, label: Name) -> Holder? {
   pane = @panes.get(label) else return @off_line.get(label)?.holder
   match pane.place {
     :paired(id) => Holder { pair: id, sealer: try @pairs[id].sealer }
-    :set_aside(id, sealer) => Holder { pair: id, sealer }
+    :set_aside(held) => held
     :waiting | :sealed(_, _) => none
   }
 }
@@ -366,6 +364,9 @@ spec fn Line.keeps_others(self, before: Line, label: Name) -> Bool {
     })
     and (every id, pair in before.pairs { pair.has(label) or @pairs.get(id) == pair })
 }
+
+// Whether this number has been used up, and isn't that of a present pair.
+spec fn Line.has_ended(self, id: PairId) -> Bool { id <= @last_pair_id and not @pairs.has(id) }
 
 spec fn Line.records_no_seal(self, before: Line) -> Bool {
   every ending in @endings {

@@ -460,7 +460,8 @@ fn Both.compare(edit self) {
     expect (pane.place is :sealed(_, _)) == expected.is_sealed
     match pane.place {
       :waiting => expect expected.partner is none and expected.holder is none
-      :set_aside(id, sealer) => expect expected.partner is none and expected.holder == (sealer, id)
+      :set_aside(held) =>
+        expect expected.partner is none and expected.holder == (held.sealer, held.pair)
       :sealed(id, sealer) => expect expected.holder == (sealer, id)
       :paired(id) => {
         pair = @line.pairs[id]

@@ -14,8 +14,8 @@ pub data Pane {
 pub type Place =
   | waiting
   | paired(PairId)
-  | set_aside(pair: PairId, sealer: Name)  // Its pair was canceled, and that sealer still has it.
-  | sealed(pair: PairId, sealer: Name)     // That sealer confirmed its unit.
+  | set_aside(Holder)                   // Its pair was canceled, and that sealer still has it.
+  | sealed(pair: PairId, sealer: Name)  // That sealer confirmed its unit.
 
 pub spec fn Pane.agrees_with(self, reported: Glass) -> Bool {
   reported.window.size == @glass.window.size
@@ -38,6 +38,11 @@ pub fn Pair.has(self, label: Name) -> Bool { @outer == label or @inner == label 
 
 // The sealer that has a pane, and the pair that it was given it in.
 pub data Holder { pair: PairId, sealer: Name }
+
+// Returns the pair, if the holder is that sealer.
+pub fn Holder.pair_with(self, sealer: Name) -> PairId? {
+  if @sealer == sealer { @pair } else { none }
+}
 
 // What's remembered of a pane that was refused, contradicted or respecified. Nothing says that such
 // a pane is washed again, or taken from its sealer, before its next report.

@@ -116,7 +116,7 @@ pub fn pane_reply(line: Line, label: Name) -> Text {
   place: Text = match pane.place {
     :waiting => "waiting"
     :paired(id) => "paired pair={id}"
-    :set_aside(id, _) => "set-aside pair={id}"
+    :set_aside(held) => "set-aside pair={held.pair}"
     :sealed(id, _) => "sealed pair={id}"
   }
 

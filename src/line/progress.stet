@@ -79,7 +79,7 @@ fn Line.spares(self) -> Spares {
     }
 
     pane = @panes.value_at(at)
-    if pane.place is :waiting | :set_aside(_, _) and @leaves_time_to_seal(pane.clean_until) {
+    if pane.place is :waiting | :set_aside(_) and @leaves_time_to_seal(pane.clean_until) {
       match pane.glass.side {
         :outer => spares.outer.increment(pane.glass.window)
         :inner => spares.inner.increment(pane.glass.window)
@@ -104,6 +104,6 @@ spec fn Line.to_wash(self, window: Window, quantity: Int, side: Side) -> Int {
 spec fn Line.is_spare(self, pane: Pane, window: Window, side: Side) -> Bool {
   pane.glass.window == window
     and pane.glass.side == side
-    and pane.place is :waiting | :set_aside(_, _)
+    and pane.place is :waiting | :set_aside(_)
     and pane.clean_until - @now > @settings.seal_time
 }

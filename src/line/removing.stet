@@ -107,7 +107,7 @@ fn Line.take_off(edit self, label: Name, reason: Reason, edit notices: List<Noti
   }
 
   // The sealer may be pressing the partner right now, so no one else can have it yet.
-  @panes[partner].place = :set_aside(id, sealer)
+  @panes[partner].place = :set_aside(Holder { pair: id, sealer })
   cancellation = Cancellation { pair: id, pane: label, reason }
   @record_ending(Ending { pair: id, sealer, outcome: :canceled(cancellation) })
   notices.push(:canceled(sealer, cancellation))

@@ -210,9 +210,7 @@ fn Line.admit(edit self, label: Name, take pane: Pane, holder: Holder?, may_keep
 
   proved require not @panes.has(label) and pane.place is :waiting
   proved require @holder(label) is none or @holder(label) == holder
-  proved require if holder is some(held) {
-    held.pair <= @last_pair_id and not @pairs.has(held.pair)
-  }
+  proved require if holder is some(held) { @has_ended(held.pair) }
 
   claim if succeeds {
     @panes.get(label) is some(admitted) and admitted.continues(old pane)
@@ -251,7 +249,7 @@ fn Line.admit(edit self, label: Name, take pane: Pane, holder: Holder?, may_keep
     fail refusal
   }
 
-  if holder is some(held) { pane.place = :set_aside(held.pair, held.sealer) }
+  if holder is some(held) { pane.place = :set_aside(held) }
   @panes[label] = pane
 }
 
@@ -267,9 +265,7 @@ fn Line.reason_to_refuse(self, pane: Pane, finding: Finding?) -> Refusal? {
 fn Line.keep_off_line(edit self, label: Name, take pane: OffLinePane) {
   proved require not @panes.has(label) and @known_count() < @settings.max_known()
   proved require pane.clean_until <= @now or not @dirty.since.has(label)
-  proved require if pane.holder is some(held) {
-    held.pair <= @last_pair_id and not @pairs.has(held.pair)
-  }
+  proved require if pane.holder is some(held) { @has_ended(held.pair) }
 
   if @now < pane.clean_until { @off_line[label] = pane }
 }

@@ -201,7 +201,7 @@ pub fn Line.release(edit self, id: PairId, sealer: Name) fails Refusal {
   }
 
   held = Holder { pair: id, sealer }
-  labels = @oldest_first(pane => pane.place == :set_aside(id, sealer))
+  labels = @oldest_first(pane => pane.place is :set_aside(holder) and holder == held)
   if labels.is_empty() and not @off_line.any((_, pane) => pane.holder == held) {
     fail Refusal.not_held
   }
@@ -228,30 +228,11 @@ pub fn Line.set_aside_with(self, sealer: Name) -> Set<PairId> {
     }
   }
 
-  var ids = Set<PairId>()
-  for _, pane in @panes {
-    invariant every done, earlier in @panes {
-      if earlier.place is :set_aside(id, name) and name == sealer { _rest.has(done) or ids.has(id) }
-    }
+  on_line = @panes.filter_map((_, pane) => {
+    if pane.place is :set_aside(held) { held.pair_with(sealer) } else { none }
+  })
 
-    if pane.place is :set_aside(id, name) and name == sealer { ids.add(id) }
-  }
-
-  for _, pane in @off_line {
-    invariant every _, on_line in @panes {
-      if on_line.place is :set_aside(id, name) and name == sealer { ids.has(id) }
-    }
-
-    invariant every done, earlier in @off_line {
-      if earlier.holder is some(held) and held.sealer == sealer {
-        _rest.has(done) or ids.has(held.pair)
-      }
-    }
-
-    if pane.holder is some(held) and held.sealer == sealer { ids.add(held.pair) }
-  }
-
-  ids
+  Set.of(on_line + @off_line.filter_map((_, pane) => pane.holder?.pair_with(sealer)))
 }
 
 // ## How claimed pairs ended
