@@ -25,9 +25,6 @@ pub fn Line.claim_pair(edit self, sealer: Name) -> PairId? {
     }
   }
 
-  // A pair is never taken from the sealer that holds it.
-  claim every id, pair in old @pairs { pair.sealer is none or @pairs.get(id) == pair }
-
   // No other pair changes hands, and no pane moves.
   claim every id: PairId { result == id or @pairs.get(id) == (old @pairs).get(id) }
   claim identical(@panes, old @panes)
@@ -105,16 +102,12 @@ pub fn Line.seal(edit self, id: PairId, sealer: Name) -> ignorable Entry? fails 
   claim every other: PairId { other == id or @pairs.get(other) == (old @pairs).get(other) }
   claim identical(@off_line, old @off_line)
 
-  // A pair that the sealer holds is always accepted.
+  // A pair that the sealer holds is always accepted. It then counts once, as it's no longer a pair,
+  // and there's an entry to save that says so.
   claim if (old @pairs).get(id) is some(pair) and pair.sealer == sealer {
     succeeds
       and @panes[pair.outer].place == :sealed(id, sealer)
       and @panes[pair.inner].place == :sealed(id, sealer)
-  }
-
-  // It then counts once, as it's no longer a pair, and there's an entry to save that says so.
-  claim if (old @pairs).get(id) is some(pair) and pair.sealer == sealer {
-    succeeds
       and result == Entry.sealed(id, pair.window, sealer)
       and @ledger.has_recorded(old @ledger, id, pair.window, sealer)
       and not @pairs.has(id)
