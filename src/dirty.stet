@@ -1,4 +1,8 @@
 // The latest panes to need washing again, and since when.
+//
+// No entry leaves because of its age. It stays until it's removed or its room is needed, though the
+// line ignores it after one dwell (see `Line.needs_wash`). The oldest go first, so an entry that's
+// ignored never keeps out one that counts.
 import sorted { SortedMap }
 import ./glass { Name }
 

@@ -129,10 +129,7 @@ pub fn Line.report(
 
   claim @keeps_others(old self, label)
 
-  if @dirty.since.get(label) is some(since) and @now - since < min(age, @settings.dwell) {
-    fail Refusal.needs_wash
-  }
-
+  if @needs_wash(label, age) { fail Refusal.needs_wash }
   var clean_until = @now + (@settings.dwell - age)
   known_end = @dwell_end(label)
   if known_end is some(earlier) { clean_until = min(clean_until, earlier) }
@@ -155,6 +152,15 @@ pub fn Line.report(
   pane = Pane { glass, first_order: glass.window.order, washer, clean_until }
   @admit(label, pane, holder, may_keep_dwell)
   @pair_up(glass.window)
+}
+
+// Whether a pane has been dirtied since a wash of this age. That's remembered for one dwell, after
+// which any earlier wash has run out anyway. `dirty` keeps its entry for longer, so it's this that
+// forgets it.
+fn Line.needs_wash(self, label: Name, age: Age) -> Bool {
+  dirty_for = @now - (@dirty.since.get(label) else return false)
+  is_remembered = dirty_for < @settings.dwell
+  is_remembered and dirty_for < age
 }
 
 // Returns the glass that a report stands for. A washer isn't told of a move, so it may still name
