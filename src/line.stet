@@ -69,7 +69,7 @@ pub type Line {
   }
   claim @dirty.max_size == @settings.max_dirty
   claim every pub method except [report] { @dirty.keeps_all(old @dirty) }
-  claim every method except [report, admit, pull, advance] { identical(@dirty, old @dirty) }
+  claim every method except [report, end_dwell, pull, advance] { identical(@dirty, old @dirty) }
 
   // **No waste.** Only `report` adds a pane, and only it and `move` change a pane's details. Those
   // that are listed here say which panes and pairs they take off, and nothing else takes off any.
@@ -167,7 +167,7 @@ pub type Line {
 
   // The same goes for each pane, in a pair or set aside. While it's on the line, it stays with its
   // sealer until it's released or sealed.
-  claim every method except [claim_pair, admit] {
+  claim every method except [claim_pair] {
     every label, _ in @panes {
       @holder(label) is none or @holder(label) == (old self).holder(label)
     }
@@ -316,7 +316,7 @@ fn Line.leaves_time_to_seal(self, deadline: MonotonicTime) -> Bool {
   deadline - @now > @settings.seal_time
 }
 
-// A pane that leaves the line takes its room with it, so there's always room for its dwell.
+// How many dwells are known, on the line and off it.
 fn Line.known_count(self) -> Int { @panes.size + @off_line.size }
 
 fn Settings.max_known(self) -> Int { @max_panes + @max_off_line }

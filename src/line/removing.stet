@@ -22,7 +22,7 @@ pub fn Line.pull(edit self, label: Name, edit notices: List<Notice>) fails Refus
   if @off_line.swap_remove(label) is none {
     pane = @panes.get(label) else fail Refusal.unknown_pane
     if pane.place is :sealed(_, _) { fail Refusal.sealed }
-    @withdraw(label, :pulled, edit notices)
+    if @take_off(label, :pulled, edit notices) is some(window) { @pair_up(window) }
   }
 
   @dirty.add(label, @now)
@@ -46,13 +46,9 @@ pub fn Line.set_orders(edit self, take orders: Orders, edit notices: List<Notice
     @oldest_first(pane => pane.place is not :sealed(_, _) and orders.misfit(pane.glass) is not none)
   for index, label in misfits {
     invariant @only_lost(old self, misfits[..index])
-    invariant every each: Name { @dwell_end(each) == (old self).dwell_end(each) }
-    invariant every each: Name { @holder(each) == (old self).holder(each) }
-    invariant every each: Name {
-      @off_line.get(each)?.finding == (old @off_line).get(each)?.finding
-    }
+    invariant @remembers_all(old self)
 
-    @take_off_misfit(label, edit notices)
+    _ = @take_off_and_remember(label, :respecified, edit notices)
   }
 
   prove @only_lost(old self, misfits)
@@ -114,28 +110,20 @@ fn Line.take_off(edit self, label: Name, reason: Reason, edit notices: List<Noti
   pane.glass.window
 }
 
-fn Line.withdraw(edit self, label: Name, reason: Reason, edit notices: List<Notice>) {
-  claim not @panes.has(label)
-  claim if (old @panes).has(label) { @panes.size < (old @panes).size }
-  claim identical(@off_line, old @off_line)
+// Does what `take_off` does, but keeps the pane's dwell and its holder off the line.
+fn Line.take_off_and_remember(
+  edit self,
+  label: Name,
+  reason: Reason,
+  edit notices: List<Notice>,
+) -> Window? {
+  claim @only_lost(old self, [label]) and @remembers_all(old self)
   claim @keeps_others(old self, label)
 
-  if @take_off(label, reason, edit notices) is some(window) { @pair_up(window) }
-}
-
-// Takes off a respecified pane as `take_off` does, and remembers it.
-fn Line.take_off_misfit(edit self, label: Name, edit notices: List<Notice>) {
-  claim @only_lost(old self, [label])
-  claim every each: Name { @dwell_end(each) == (old self).dwell_end(each) }
-  claim every each: Name { @holder(each) == (old self).holder(each) }
-  claim every each: Name {
-    @off_line.get(each)?.finding == (old @off_line).get(each)?.finding
-  }
-
-  clean_until = @panes.get(label)?.clean_until else return
-  pane = OffLinePane { clean_until, holder: @holder(label) }
-  _ = @take_off(label, :respecified, edit notices)
-  @keep_off_line(label, pane)
+  pane = OffLinePane { clean_until: try @panes.get(label)?.clean_until, holder: @holder(label) }
+  freed = @take_off(label, reason, edit notices)
+  @off_line[label] = pane
+  freed
 }
 
 // ## Terms for the claims
@@ -161,4 +149,13 @@ spec fn Line.only_lost(self, before: Line, gone: [Name]) -> Bool {
     and @last_pair_id == before.last_pair_id
     and @records_no_seal(before)
     and (every window: Window { @paired.count(window) <= before.paired.count(window) })
+}
+
+// Whether every pane has the dwell, holder and finding that it had, on the line or off it.
+spec fn Line.remembers_all(self, before: Line) -> Bool {
+  every label: Name {
+    @dwell_end(label) == before.dwell_end(label)
+      and @holder(label) == before.holder(label)
+      and @off_line.get(label)?.finding == before.off_line.get(label)?.finding
+  }
 }

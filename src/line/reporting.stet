@@ -130,13 +130,8 @@ pub fn Line.report(
   claim @keeps_others(old self, label)
 
   if @needs_wash(label, age) { fail Refusal.needs_wash }
-  var clean_until = @now + (@settings.dwell - age)
-  known_end = @dwell_end(label)
-  if known_end is some(earlier) { clean_until = min(clean_until, earlier) }
-  may_keep_dwell = known_end is not none or @off_line.size < @settings.max_off_line
-  holder = @holder(label)
   glass = @allow_for_move(label, reported)
-
+  clean_until = @shortest_dwell(label, age)
   if @panes.get(label) is some(known) {
     if known.place is :sealed(id, sealer) {
       if known.glass == glass { fail Refusal.sealed }
@@ -146,13 +141,23 @@ pub fn Line.report(
 
     if known.glass == glass and clean_until > @now { return @shorten_dwell(label, clean_until) }
 
-    @withdraw(label, if known.glass == glass { :expired } else { :contradicted }, edit notices)
+    reason: Reason = if known.glass == glass { :expired } else { :contradicted }
+    if @take_off_and_remember(label, reason, edit notices) is some(window) { @pair_up(window) }
   }
 
+  // The pane is now off the line, or unknown. It's been washed since any dirt that still counts.
+  @dirty.remove(label)
   pane = Pane { glass, first_order: glass.window.order, washer, clean_until }
-  @admit(label, pane, holder, may_keep_dwell)
+  if @reason_to_refuse(label, pane) is some(refusal) {
+    if @now < clean_until { @remember_refused(label, pane, refusal) } else { @end_dwell(label) }
+    fail refusal
+  }
+
+  @admit(label, pane)
   @pair_up(glass.window)
 }
+
+// ## Judging a report
 
 // Whether a pane has been dirtied since a wash of this age. That's remembered for one dwell, after
 // which any earlier wash has run out anyway. `dirty` keeps its entry for longer, so it's this that
@@ -177,6 +182,32 @@ fn Line.allow_for_move(self, label: Name, reported: Glass) -> Glass {
   if reported == first { known.glass } else { reported }
 }
 
+// When the dwell ends by this age, or by an earlier report if that's sooner.
+fn Line.shortest_dwell(self, label: Name, age: Age) -> MonotonicTime {
+  reported = @now + (@settings.dwell - age)
+  min(reported, @dwell_end(label) else reported)
+}
+
+// The first reason that a pane which isn't on the line can't be put there.
+fn Line.reason_to_refuse(self, label: Name, pane: Pane) -> Refusal? {
+  if @orders.misfit(pane.glass) is some(misfit) { return :misfit(misfit) }
+  if pane.clean_until <= @now { return :expired }
+  if not @has_place_for(label) { return :full }
+  found = try @off_line.get(label)?.finding
+  if found.washer == pane.washer or found.coating == pane.glass.coating { return none }
+  :disputed(found.washer)
+}
+
+// A pane that leaves the line takes its room with it, so there's always room for its dwell. So
+// panes can be off the line beyond `max_off_line`, and they then leave less room for new ones.
+fn Line.has_place_for(self, label: Name) -> Bool {
+  @panes.size < @settings.max_panes
+    and (@off_line.has(label) or @known_count() < @settings.max_known())
+}
+
+// ## Acting on a report
+
+// Takes a repeat's dwell, which may make the pane's pair late.
 fn Line.shorten_dwell(edit self, label: Name, clean_until: MonotonicTime) {
   require @panes.has(label)
   proved require @panes[label].place is not :sealed(_, _)
@@ -206,72 +237,37 @@ fn Line.shorten_dwell(edit self, label: Name, clean_until: MonotonicTime) {
   if freed is some(window) { @pair_up(window) }
 }
 
-// Puts a pane on the line, or refuses it and remembers it if it may. Either way, it stays with its
-// holder, or is dirty from now if its dwell has ended there.
-fn Line.admit(edit self, label: Name, take pane: Pane, holder: Holder?, may_keep_dwell: Bool)
-    fails Refusal {
-  proved require if may_keep_dwell {
-    @off_line.has(label) or @known_count() < @settings.max_known()
-  }
+// Puts a pane on the line. If a sealer has it, it's set aside until that sealer releases it.
+fn Line.admit(edit self, label: Name, take pane: Pane) {
+  proved require not @panes.has(label) and not @dirty.since.has(label) and @has_place_for(label)
+  proved require pane.place is :waiting and @orders.calls_for(pane.glass)
+  proved require @now < pane.clean_until
+  claim @panes.get(label) is some(admitted) and admitted.continues(old pane)
+  claim @holder(label) == (old self).holder(label)
+  claim @keeps_others(old self, label)
 
-  proved require not @panes.has(label) and pane.place is :waiting
-  proved require @holder(label) is none or @holder(label) == holder
-  proved require if holder is some(held) { @has_ended(held.pair) }
-
-  claim if succeeds {
-    @panes.get(label) is some(admitted) and admitted.continues(old pane)
-  } else {
-    not @panes.has(label)
-  }
-
-  claim @dwell_end(label) is none or @holder(label) == holder
-  claim every other: Name {
-    other == label or @panes.get(other) == (old @panes).get(other)
-  }
-
-  claim every other: Name {
-    other == label or @off_line.get(other) == (old @off_line).get(other)
-  }
-
-  claim @dirty.keeps_others(old @dirty, label)
-  claim if holder is not none and (old pane).clean_until <= @now {
-    @dirty.keeps(label, @now)
-  } else {
-    not @dirty.since.has(label)
-  }
-
-  var finding = @off_line.swap_remove(label)?.finding
-  @dirty.remove(label)
-  if holder is not none and pane.clean_until <= @now { @dirty.add(label, @now) }
-  if @reason_to_refuse(pane, finding) is some(refusal) {
-    if refusal is :misfit(misfit) and misfit.is_wrong_facing() {
-      finding = Finding { washer: pane.washer, coating: pane.glass.coating }
-    }
-
-    if may_keep_dwell {
-      @keep_off_line(label, OffLinePane { clean_until: pane.clean_until, holder, finding })
-    }
-
-    fail refusal
-  }
-
-  if holder is some(held) { pane.place = :set_aside(held) }
+  if @off_line.swap_remove(label)?.holder is some(held) { pane.place = :set_aside(held) }
   @panes[label] = pane
 }
 
-fn Line.reason_to_refuse(self, pane: Pane, finding: Finding?) -> Refusal? {
-  if @orders.misfit(pane.glass) is some(misfit) { return :misfit(misfit) }
-  if pane.clean_until <= @now { return :expired }
-  if @panes.size >= @settings.max_panes or @known_count() >= @settings.max_known() { return :full }
-  found = try finding
-  if found.washer == pane.washer or found.coating == pane.glass.coating { return none }
-  :disputed(found.washer)
+// Keeps a refused pane's dwell, and any finding that it faces the wrong way. A new pane is
+// remembered only if there's room.
+fn Line.remember_refused(edit self, label: Name, pane: Pane, refusal: Refusal) {
+  proved require not @panes.has(label) and not @dirty.since.has(label)
+  proved require @now < pane.clean_until
+
+  if not @off_line.has(label) and @off_line.size >= @settings.max_off_line { return }
+  edit kept =
+    @off_line.get_or_insert(label, OffLinePane { clean_until: pane.clean_until, holder: none })
+  kept.clean_until = pane.clean_until
+  if refusal is :misfit(misfit) and misfit.is_wrong_facing() {
+    kept.finding = Finding { washer: pane.washer, coating: pane.glass.coating }
+  }
 }
 
-fn Line.keep_off_line(edit self, label: Name, take pane: OffLinePane) {
-  proved require not @panes.has(label) and @known_count() < @settings.max_known()
-  proved require pane.clean_until <= @now or not @dirty.since.has(label)
-  proved require if pane.holder is some(held) { @has_ended(held.pair) }
+// Forgets a pane whose report says that its dwell is over. If a sealer has it, it's dirty from now.
+fn Line.end_dwell(edit self, label: Name) {
+  proved require not @panes.has(label) and not @dirty.since.has(label)
 
-  if @now < pane.clean_until { @off_line[label] = pane }
+  if @off_line.swap_remove(label)?.holder is not none { @dirty.add(label, @now) }
 }
