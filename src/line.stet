@@ -2,7 +2,7 @@
 // the parts. None of them waits or reads a clock, and other modules can't write a Line's fields.
 import ./answers { Cancellation, Notice, Reason, Refusal }
 import ./dirty { DirtyPanes }
-import ./glass { Glass, Name, PairId, Side, Window }
+import ./glass { Coating, Glass, Name, PairId, Side, Window }
 import ./ledger { Entry, Ledger }
 import ./orders { Orders, Quantity }
 import ./panes { Age, Finding, Holder, OffLinePane, Pair, Pane }

@@ -15,102 +15,15 @@ pub fn Line.report(
   washer: Name,
   edit notices: List<Notice>,
 ) fails Refusal {
+  spec is_stale = (old self).is_stale(label, age)
   spec is_sealed = (old @panes).get(label)?.place is some(:sealed(_, _))
-  spec meant = if (old @panes).get(label) is some(known) and known.agrees_with(reported) {
-    known.glass
-  } else {
-    reported
-  }
+  spec meant = (old self).meant_glass(label, reported)
+  spec end = (old self).end_if_reported(label, age)
+  spec disputer = (old self).disputer(label, washer, reported.coating)
 
-  spec is_new = (old self).dwell_end(label) is none
-  spec reported_end = (old @now) + ((old @settings).dwell - age)
-  spec end = min(reported_end, (old self).dwell_end(label) else reported_end)
-
-  // For one dwell after a pane is dirtied, a report of an earlier wash is refused before all else.
-  spec is_stale = (old @dirty).since.get(label) is some(since)
-    and (old @now) - since < (old @settings).dwell
-    and (old @now) - since < age
+  // **The answer.** A report of a wash before the pane was dirtied is refused before all else.
   claim (fails Refusal.needs_wash) == is_stale
-  claim if is_stale { identical(self, old self) and notices == old notices }
-
-  // Any other report leaves the pane dirty just if it ends its dwell while a sealer has it.
-  claim if (old self).holder(label) is not none and age >= @settings.dwell {
-    @dirty.keeps(label, @now)
-  } else {
-    is_stale or not @dirty.since.has(label)
-  }
-
-  claim @dirty.keeps_others(old @dirty, label)
-
-  // A pane that doesn't fit its order is refused with the reason, and isn't left on the line.
-  claim if not is_sealed and not is_stale and @orders.misfit(meant) is some(misfit) {
-    fails Refusal.misfit(misfit) and not @panes.has(label)
-  }
-
-  // A pane that's taken in is recorded as described, but a repeat leaves it in its present order.
-  // Its dwell ends when this report says, or when an earlier one did, if that's sooner.
-  claim if succeeds {
-    @panes.get(label) is some(pane) and pane.glass == meant and pane.clean_until == end
-  }
-
-  // Its first order is this report's, unless this is a repeat.
-  claim if succeeds and @panes.get(label) is some(pane) {
-    if (old @panes).get(label) is some(known) and known.agrees_with(reported) {
-      pane.first_order == known.first_order
-    } else {
-      pane.first_order == reported.window.order
-    }
-  }
-
-  // So it never has more time than the washer's own figure leaves it, whatever was known before.
-  claim if not is_sealed and @panes.get(label) is some(pane) {
-    pane.clean_until - @now <= @settings.dwell - age
-  }
-
-  // The latest finding of a wrong facing is kept, and no other washer can overrule it.
-  spec finding = (old @off_line).get(label)?.finding
-  spec is_disputed =
-    finding is some(found) and found.washer != washer and found.coating != reported.coating
-  claim if is_disputed { not @panes.has(label) }
-  claim if @off_line.get(label) is some(pane) {
-    if @orders.wants_turned(meant) {
-      pane.finding == Finding { washer, coating: reported.coating }
-    } else {
-      pane.finding == finding
-    }
-  }
-
-  // Short of that, a pane that fits and is clean is taken in if there's room, or if it was here
-  // already.
-  spec free_places = (old @settings).max_panes - (old @panes).size
-  spec overflow = (old @off_line).size - (old @settings).max_off_line
-  spec has_room = free_places > 0 and (not is_new or free_places > overflow)
-  claim if not is_sealed
-      and not is_stale
-      and @orders.calls_for(meant)
-      and @now < end
-      and ((old @panes).has(label) or has_room) {
-    if is_disputed and finding is some(found) {
-      fails Refusal.disputed(found.washer)
-    } else {
-      succeeds
-    }
-  }
-
-  // A report that agrees with the last leaves the pane where it is, unless it makes an unclaimed
-  // pair late. One that doesn't agree ends its pair.
-  spec undoes_pair = (old @panes).get(label)?.place is some(:paired(_))
-    and (old self).holder(label) is none
-    and end - (old @now) <= (old @settings).seal_time
-  claim if (old @panes).get(label) is some(known) {
-    if is_sealed {
-      fails and identical(self, old self)
-    } else if known.agrees_with(reported) and @now < end and not undoes_pair {
-      @panes.get(label) == Pane { ..known, clean_until: end } and identical(@pairs, old @pairs)
-    } else {
-      known.place is not :paired(id) or not @pairs.has(id)
-    }
-  }
+  claim if is_stale { notices == old notices }
 
   // A report of a sealed pane casts doubt on its unit just if it describes the pane differently.
   claim if (old @panes).get(label) is some(known) and known.place is :sealed(id, sealer) {
@@ -121,13 +34,32 @@ pub fn Line.report(
     }
   }
 
-  // A refusal never loses a dwell that was known. A new one is remembered if there's room.
-  claim if not is_sealed and @dwell_end(label) is some(known_end) { known_end == end }
-  claim if fails and not is_sealed and not is_stale and @now < end {
-    @dwell_end(label) == end or (is_new and (old @off_line).size >= @settings.max_off_line)
+  // Otherwise a pane that doesn't fit its order is refused with the reason, and isn't left on the
+  // line. One that fits and is clean is taken in if there's room, unless it's disputed.
+  claim if not is_stale and not is_sealed {
+    if @orders.misfit(meant) is some(misfit) {
+      fails Refusal.misfit(misfit) and not @panes.has(label)
+    } else if @now < end and (old self).can_take(label) {
+      if disputer is some(finder) { fails Refusal.disputed(finder) } else { succeeds }
+    }
   }
 
-  claim @keeps_others(old self, label)
+  // **What's recorded.** The terms at the end of this file give each of these rules in full.
+  claim if is_stale or is_sealed { identical(self, old self) }
+  claim if succeeds { @has_taken_in(old self, label, reported, end) }
+  claim if not is_sealed { @keeps_place_or_ends_pair(old self, label, reported, end) }
+  claim if not is_sealed and @dwell_end(label) is some(known_end) { known_end == end }
+  claim if fails and not is_stale and not is_sealed { @keeps_refused_dwell(old self, label, end) }
+  claim @keeps_latest_finding(old self, label, reported, washer)
+  claim @marks_dirt(old self, label, age)
+  claim @keeps_others(old self, label) and @dirty.keeps_others(old @dirty, label)
+
+  // **Harms.** Whatever was known before, no washer overrules another's finding, and no pane has
+  // more time than the washer's own figure leaves it.
+  claim if disputer is not none { not @panes.has(label) }
+  claim if not is_sealed and @panes.get(label) is some(pane) {
+    pane.clean_until - @now <= @settings.dwell - age
+  }
 
   if @needs_wash(label, age) { fail Refusal.needs_wash }
   glass = @allow_for_move(label, reported)
@@ -270,4 +202,115 @@ fn Line.end_dwell(edit self, label: Name) {
   proved require not @panes.has(label) and not @dirty.since.has(label)
 
   if @off_line.swap_remove(label)?.holder is not none { @dirty.add(label, @now) }
+}
+
+// ## Terms for the claims, about the line before a report
+//
+// The code above works these out for itself, so that a slip there can't hide in the claims.
+
+// For one dwell after a pane is dirtied, a report of an earlier wash is stale.
+spec fn Line.is_stale(self, label: Name, age: Age) -> Bool {
+  @dirty.since.get(label) is some(since) and @now - since < @settings.dwell and @now - since < age
+}
+
+// A repeat stands for the pane in its present order.
+spec fn Line.meant_glass(self, label: Name, reported: Glass) -> Glass {
+  if @panes.get(label) is some(known) and known.agrees_with(reported) {
+    known.glass
+  } else {
+    reported
+  }
+}
+
+// A dwell ends when the report says, or when an earlier one did, if that's sooner.
+spec fn Line.end_if_reported(self, label: Name, age: Age) -> MonotonicTime {
+  end = @now + (@settings.dwell - age)
+  min(end, @dwell_end(label) else end)
+}
+
+// The other washer whose finding this report would overrule.
+spec fn Line.disputer(self, label: Name, washer: Name, coating: Coating) -> Name? {
+  found = try @off_line.get(label)?.finding
+  if found.washer != washer and found.coating != coating { found.washer } else { none }
+}
+
+// Whether the pane is on the line already, or there's room for it.
+spec fn Line.can_take(self, label: Name) -> Bool {
+  free_places = @settings.max_panes - @panes.size
+  overflow = @off_line.size - @settings.max_off_line
+  @panes.has(label)
+    or (free_places > 0 and (@dwell_end(label) is not none or free_places > overflow))
+}
+
+// ## Terms for the claims, about the line after a report
+
+// The pane is recorded as it was meant. Its first order is this report's, unless this is a repeat.
+spec fn Line.has_taken_in(
+  self,
+  before: Line,
+  label: Name,
+  reported: Glass,
+  end: MonotonicTime,
+) -> Bool {
+  @panes.get(label) is some(pane)
+    and pane.glass == before.meant_glass(label, reported)
+    and pane.clean_until == end
+    and if before.panes.get(label) is some(known) and known.agrees_with(reported) {
+      pane.first_order == known.first_order
+    } else {
+      pane.first_order == reported.window.order
+    }
+}
+
+// A report that agrees with the last leaves the pane where it is, unless it ends the dwell or makes
+// an unclaimed pair late. Any other ends its pair.
+spec fn Line.keeps_place_or_ends_pair(
+  self,
+  before: Line,
+  label: Name,
+  reported: Glass,
+  end: MonotonicTime,
+) -> Bool {
+  known = before.panes.get(label) else return true
+  undoes_pair = known.place is :paired(_)
+    and before.holder(label) is none
+    and end - before.now <= before.settings.seal_time
+  if known.agrees_with(reported) and @now < end and not undoes_pair {
+    @panes.get(label) == Pane { ..known, clean_until: end } and identical(@pairs, before.pairs)
+  } else {
+    known.place is not :paired(id) or not @pairs.has(id)
+  }
+}
+
+// A refusal never loses a dwell that was known. A new one is remembered if there's room.
+spec fn Line.keeps_refused_dwell(self, before: Line, label: Name, end: MonotonicTime) -> Bool {
+  if @now < end {
+    @dwell_end(label) == end
+      or (before.dwell_end(label) is none and before.off_line.size >= @settings.max_off_line)
+  }
+}
+
+// A pane that's remembered off the line keeps the latest finding of a wrong facing.
+spec fn Line.keeps_latest_finding(
+  self,
+  before: Line,
+  label: Name,
+  reported: Glass,
+  washer: Name,
+) -> Bool {
+  pane = @off_line.get(label) else return true
+  if @orders.wants_turned(before.meant_glass(label, reported)) {
+    pane.finding == Finding { washer, coating: reported.coating }
+  } else {
+    pane.finding == before.off_line.get(label)?.finding
+  }
+}
+
+// A report that isn't stale leaves the pane dirty just if it ends its dwell while a sealer has it.
+spec fn Line.marks_dirt(self, before: Line, label: Name, age: Age) -> Bool {
+  if before.holder(label) is not none and age >= @settings.dwell {
+    @dirty.keeps(label, @now)
+  } else {
+    before.is_stale(label, age) or not @dirty.since.has(label)
+  }
 }
