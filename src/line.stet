@@ -150,7 +150,7 @@ pub type Line {
   claim every method except [claim_pair] {
     every id, pair in @pairs { pair.sealer is none or (old @pairs).get(id) == pair }
   }
-  claim every method except [release] {
+  claim every method except [release, release_pair] {
     every id, pair in old @pairs {
       pair.sealer is none or not @pairs.has(id) or @pairs.get(id) == pair
     }
@@ -172,7 +172,7 @@ pub type Line {
       @holder(label) is none or @holder(label) == (old self).holder(label)
     }
   }
-  claim every method except [release, seal] {
+  claim every method except [release, release_pair, release_canceled, seal] {
     every label, _ in @panes {
       (old self).holder(label) is none or @holder(label) == (old self).holder(label)
     }

@@ -156,8 +156,7 @@ pub fn Line.scrap(edit self, id: PairId) -> ignorable Entry? fails Refusal {
 
 // ## Releasing
 
-// Takes back what the sealer has of an unsealed pair. That's the whole pair, for any sealer to
-// claim if it needn't be undone, or what's left of a canceled one, which waits to be paired again.
+// Takes back what the sealer has of an unsealed pair, whether that's live or canceled.
 pub fn Line.release(edit self, id: PairId, sealer: Name) fails Refusal {
   spec asker = Holder { pair: id, sealer }
 
@@ -181,19 +180,29 @@ pub fn Line.release(edit self, id: PairId, sealer: Name) fails Refusal {
         and not ((old self).has_time_to_seal(pair) and (old self).is_within_quantity(pair.window)))
   }
 
-  if edit @pairs.get(id) is some(pair) {
-    if pair.sealer != sealer { fail Refusal.not_held }
-    pair.sealer = none
-    if not @leaves_time_to_seal(@deadline(@pairs[id])) or @is_over(@pairs[id].window) {
-      window = @undo(id)
-      prove if (old self).is_settled() { @is_settled() }
-      @pair_up(window)
-    }
-
-    return
+  if @pairs.has(id) {
+    @release_pair(id, sealer)
+  } else {
+    @release_canceled(Holder { pair: id, sealer })
   }
+}
 
-  held = Holder { pair: id, sealer }
+// Frees a live pair for any sealer to claim, or undoes it if it's late or its row is over its
+// quantity.
+fn Line.release_pair(edit self, id: PairId, sealer: Name) fails Refusal {
+  require @pairs.has(id)
+
+  if @pairs[id].sealer != sealer { fail Refusal.not_held }
+  @pairs[id].sealer = none
+  if not @leaves_time_to_seal(@deadline(@pairs[id])) or @is_over(@pairs[id].window) {
+    window = @undo(id)
+    prove if (old self).is_settled() { @is_settled() }
+    @pair_up(window)
+  }
+}
+
+// Frees what's left of a canceled pair, on the line or off it. What's on it waits to be paired.
+fn Line.release_canceled(edit self, held: Holder) fails Refusal {
   labels = @oldest_first(pane => pane.place is :set_aside(holder) and holder == held)
   if labels.is_empty() and not @off_line.any((_, pane) => pane.holder == held) {
     fail Refusal.not_held
