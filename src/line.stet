@@ -88,7 +88,7 @@ pub type Line {
 
   // What the other claims are measured against doesn't shift under them.
   claim every method { @settings == old @settings }
-  claim every method except [advance] { @now == old @now }
+  claim every method except [advance, set_time] { @now == old @now }
   claim every method except [set_orders] { identical(@orders, old @orders) }
 
   // **Pairs.** A pair is an outer and an inner pane for the same window, and both are in that pair.

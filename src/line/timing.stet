@@ -1,25 +1,6 @@
 // What the passing of time does to the line.
 part of line
 
-// When `advance` may next have a pane to take off, or a pair to undo. It allows for any waiting
-// pane being paired by then, so only a report can bring it forward.
-pub fn Line.next_due(self) -> MonotonicTime {
-  claim every _, pane in @panes { result <= pane.clean_until }
-  claim result == MonotonicTime.distant_future() or any _, pane in @panes { result == @due(pane) }
-
-  var next = MonotonicTime.distant_future()
-  for _, pane in @panes { next = min(next, @due(pane)) }
-  next
-}
-
-fn Line.due(self, pane: Pane) -> MonotonicTime {
-  if pane.place is :sealed(_, _) or not @leaves_time_to_seal(pane.clean_until) {
-    pane.clean_until
-  } else {
-    pane.clean_until - @settings.seal_time
-  }
-}
-
 // Moves time forward, takes off the panes whose dwell has run out, and undoes the pairs that are
 // now late. Sealed panes are remembered for as long as the others, and then forgotten.
 pub fn Line.advance(edit self, now: MonotonicTime, edit notices: List<Notice>) {
@@ -50,81 +31,57 @@ pub fn Line.advance(edit self, now: MonotonicTime, edit notices: List<Notice>) {
       or ((old self).holder(label) is not none and (old self).dwell_end(label) == since)
   }
 
-  spec was_settled = @is_settled()
-
-  // This runs for every request, so one pass finds both the expired panes and the late ones.
-  due = @oldest_first(pane => {
-    pane.clean_until <= now
-      or (pane.clean_until - now <= @settings.seal_time and pane.place is :paired(_))
-  })
-
-  var freed = List<Window>()
-  expired = due.filter(label => @panes.get(label) is some(pane) and pane.clean_until <= now)
-  expired_off_line = @expired_off_line(now)
-  dirtied = @held_dwell_ends(expired + expired_off_line)
-  prove every label, end in dirtied {
-    @dwell_end(label) == end and end <= now and @holder(label) is not none
-  }
-
-  prove every label: Name {
-    if @holder(label) is not none and @dwell_end(label) is some(end) {
-      now < end or dirtied.get(label) == end
-    }
-  }
-
-  for index, label in expired {
-    invariant @only_lost(old self, expired[..index])
-
-    if @take_off(label, :expired, edit notices) is some(window) { freed.push(window) }
-  }
-
-  prove @only_lost(old self, expired)
-  prove every label: Name {
-    @panes.has(label) == ((old @panes).get(label) is some(pane) and now < pane.clean_until)
-  }
-
-  prove every id, pair in old @pairs {
-    if now < (old self).deadline(pair) { @pairs.get(id) == pair } else { not @pairs.has(id) }
-  }
-
-  if not expired_off_line.is_empty() { @off_line.retain((_, pane) => now < pane.clean_until) }
-  @now = max(@now, now)
-  prove if was_settled {
-    every _, pair in @pairs {
-      pair.sealer is not none
-        or (@is_within_quantity(pair.window)
-          and (due.has(pair.outer) or @leaves_time_to_seal(@panes[pair.outer].clean_until))
-          and (due.has(pair.inner) or @leaves_time_to_seal(@panes[pair.inner].clean_until)))
-    }
-  }
-
-  prove every id, pair in old @pairs {
-    if @may_stand(pair, (old self).deadline(pair)) {
-      @pairs.get(id) == pair and (pair.sealer is not none or @has_time_to_seal(pair))
-    }
-  }
-
-  freed.append(@undo_late(due))
-  prove every id, pair in old @pairs { now < (old self).deadline(pair) or not @pairs.has(id) }
-  prove every id, pair in old @pairs {
-    if @may_stand(pair, (old self).deadline(pair)) { @pairs.get(id) == pair }
-  }
-
-  prove if was_settled { @is_settled() }
-  prove every label: Name {
-    @panes.has(label) == ((old @panes).get(label) is some(pane) and now < pane.clean_until)
-  }
-
+  // Who has a pane is lost as it leaves, and it can't be dirty from a time that hasn't come. So the
+  // dirty panes are found first, and marked last.
+  due = @due_by(now)
+  expired = @expired_by(now, due)
+  dirtied = @held_dwell_ends(expired)
+  var freed = @expire(expired, edit notices)
+  freed.append(@set_time(now, due))
   @pair_again(freed)
   @dirty.add_all(dirtied)
 }
 
-fn Line.expired_off_line(self, now: MonotonicTime) -> List<Name> {
+// When `advance` may next have a pane to take off, or a pair to undo. It allows for any waiting
+// pane being paired by then, so only a report can bring it forward.
+pub fn Line.next_due(self) -> MonotonicTime {
+  claim every _, pane in @panes { result <= pane.clean_until }
+  claim result == MonotonicTime.distant_future() or any _, pane in @panes { result == @due(pane) }
+
+  var next = MonotonicTime.distant_future()
+  for _, pane in @panes { next = min(next, @due(pane)) }
+  next
+}
+
+fn Line.due(self, pane: Pane) -> MonotonicTime {
+  if pane.place is :sealed(_, _) or not @leaves_time_to_seal(pane.clean_until) {
+    pane.clean_until
+  } else {
+    pane.clean_until - @settings.seal_time
+  }
+}
+
+// ## The steps of `advance`
+
+// The panes on the line that have run out by `now`, or that make their pair late. This runs for
+// every request, so one pass finds both.
+fn Line.due_by(self, now: MonotonicTime) -> List<Name> {
+  claim @lists_all_due(result, now)
+
+  @oldest_first(pane => {
+    pane.clean_until <= now
+      or (pane.clean_until - now <= @settings.seal_time and pane.place is :paired(_))
+  })
+}
+
+// The panes whose dwell is over by `now`: those on the line, oldest first, and then those off it.
+fn Line.expired_by(self, now: MonotonicTime, due: [Name]) -> List<Name> {
+  proved require @lists_all_due(due, now)
   claim every label: Name {
-    result.has(label) == (@off_line.get(label) is some(pane) and pane.clean_until <= now)
+    result.has(label) == (@dwell_end(label) is some(end) and end <= now)
   }
 
-  var labels = List<Name>()
+  var labels = due.filter(label => @panes.get(label) is some(pane) and pane.clean_until <= now)
   for label, pane in @off_line {
     if pane.clean_until <= now { labels.push(label) }
   }
@@ -150,8 +107,59 @@ fn Line.held_dwell_ends(self, labels: [Name]) -> Map<Name, MonotonicTime> {
   ends
 }
 
+// Forgets these panes, on the line or off it. Returns the window of each pair that this cancels.
+fn Line.expire(edit self, labels: [Name], edit notices: List<Notice>) -> List<Window> {
+  claim @only_lost(old self, labels) and @only_forgot(old self, labels)
+
+  var freed = List<Window>()
+  for index, label in labels {
+    invariant @only_lost(old self, labels[..index]) and @only_forgot(old self, labels[..index])
+
+    if @off_line.swap_remove(label) is not none { continue }
+    if @take_off(label, :expired, edit notices) is some(window) { freed.push(window) }
+  }
+
+  freed
+}
+
+// Moves the time on, once the expired panes are gone, and undoes the pairs that this makes late.
+// Returns their windows.
+fn Line.set_time(edit self, now: MonotonicTime, due: [Name]) -> List<Window> {
+  proved require every _, pane in @panes { now < pane.clean_until }
+  proved require every _, pane in @off_line { now < pane.clean_until }
+  proved require @lists_all_due(due, now)
+  claim @now == max(old @now, now) and @only_undid(Line { ..old self, now: @now })
+  claim every id, pair in old @pairs {
+    if @may_stand(pair, (old self).deadline(pair)) { @pairs.get(id) == pair }
+  }
+
+  @now = max(@now, now)
+  @undo_late(due)
+}
+
 // ## Terms for the claims
 
+// Whether `due` has each pane that has run out by `now`, and each paired one that's late by then.
+spec fn Line.lists_all_due(self, due: [Name], now: MonotonicTime) -> Bool {
+  every label, pane in @panes {
+    due.has(label)
+      or (now < pane.clean_until
+        and (pane.place is not :paired(_) or pane.clean_until - now > @settings.seal_time))
+  }
+}
+
+// Whether the panes off the line are those of `before`, without the ones in `gone`.
+spec fn Line.only_forgot(self, before: Line, gone: [Name]) -> Bool {
+  every label: Name {
+    if gone.has(label) {
+      not @off_line.has(label)
+    } else {
+      @off_line.get(label) == before.off_line.get(label)
+    }
+  }
+}
+
+// Whether a pair with this deadline is still clean, and isn't late unless it's claimed.
 spec fn Line.may_stand(self, pair: Pair, deadline: MonotonicTime) -> Bool {
   if pair.sealer is none { deadline - @now > @settings.seal_time } else { @now < deadline }
 }
