@@ -34,9 +34,12 @@ pub fn Line.advance(edit self, now: MonotonicTime, edit notices: List<Notice>) {
   // Who has a pane is lost as it leaves, and it can't be dirty from a time that hasn't come. So the
   // dirty panes are found first, and marked last.
   due = @due_by(now)
-  expired = @expired_by(now, due)
-  dirtied = @held_dwell_ends(expired)
-  var freed = @expire(expired, edit notices)
+  on_line = @expired_on_line(now, due)
+  off_line = @expired_off_line(now)
+  dirtied = @held_dwell_ends(on_line + off_line)
+
+  var freed = @take_off_expired(on_line, edit notices)
+  if not off_line.is_empty() { @off_line.retain((_, pane) => now < pane.clean_until) }
   freed.append(@set_time(now, due))
   @pair_again(freed)
   @dirty.add_all(dirtied)
@@ -74,14 +77,22 @@ fn Line.due_by(self, now: MonotonicTime) -> List<Name> {
   })
 }
 
-// The panes whose dwell is over by `now`: those on the line, oldest first, and then those off it.
-fn Line.expired_by(self, now: MonotonicTime, due: [Name]) -> List<Name> {
+// Those of the due panes that have run out, oldest first.
+fn Line.expired_on_line(self, now: MonotonicTime, due: [Name]) -> List<Name> {
   proved require @lists_all_due(due, now)
   claim every label: Name {
-    result.has(label) == (@dwell_end(label) is some(end) and end <= now)
+    result.has(label) == (@panes.get(label) is some(pane) and pane.clean_until <= now)
   }
 
-  var labels = due.filter(label => @panes.get(label) is some(pane) and pane.clean_until <= now)
+  due.filter(label => @panes.get(label) is some(pane) and pane.clean_until <= now)
+}
+
+fn Line.expired_off_line(self, now: MonotonicTime) -> List<Name> {
+  claim every label: Name {
+    result.has(label) == (@off_line.get(label) is some(pane) and pane.clean_until <= now)
+  }
+
+  var labels = List<Name>()
   for label, pane in @off_line {
     if pane.clean_until <= now { labels.push(label) }
   }
@@ -107,15 +118,14 @@ fn Line.held_dwell_ends(self, labels: [Name]) -> Map<Name, MonotonicTime> {
   ends
 }
 
-// Forgets these panes, on the line or off it. Returns the window of each pair that this cancels.
-fn Line.expire(edit self, labels: [Name], edit notices: List<Notice>) -> List<Window> {
-  claim @only_lost(old self, labels) and @only_forgot(old self, labels)
+// Takes these panes off the line, and returns the window of each pair that this cancels.
+fn Line.take_off_expired(edit self, labels: [Name], edit notices: List<Notice>) -> List<Window> {
+  claim @only_lost(old self, labels) and identical(@off_line, old @off_line)
 
   var freed = List<Window>()
   for index, label in labels {
-    invariant @only_lost(old self, labels[..index]) and @only_forgot(old self, labels[..index])
+    invariant @only_lost(old self, labels[..index])
 
-    if @off_line.swap_remove(label) is not none { continue }
     if @take_off(label, :expired, edit notices) is some(window) { freed.push(window) }
   }
 
@@ -145,17 +155,6 @@ spec fn Line.lists_all_due(self, due: [Name], now: MonotonicTime) -> Bool {
     due.has(label)
       or (now < pane.clean_until
         and (pane.place is not :paired(_) or pane.clean_until - now > @settings.seal_time))
-  }
-}
-
-// Whether the panes off the line are those of `before`, without the ones in `gone`.
-spec fn Line.only_forgot(self, before: Line, gone: [Name]) -> Bool {
-  every label: Name {
-    if gone.has(label) {
-      not @off_line.has(label)
-    } else {
-      @off_line.get(label) == before.off_line.get(label)
-    }
   }
 }
 
