@@ -22,7 +22,10 @@ pub fn Line.pull(edit self, label: Name, edit notices: List<Notice>) fails Refus
   if @off_line.swap_remove(label) is none {
     pane = @panes.get(label) else fail Refusal.unknown_pane
     if pane.place is :sealed(_, _) { fail Refusal.sealed }
-    if @take_off(label, :pulled, edit notices) is some(window) { @pair_up(window) }
+    freed = @take_off(label, :pulled, edit notices)
+    prove @keeps_others(old self, label)
+    if freed is some(window) { @pair_up(window) }
+    prove @keeps_others(old self, label)
   }
 
   @dirty.add(label, @now)

@@ -73,8 +73,7 @@ pub fn Line.report(
 
     if known.glass == glass and clean_until > @now { return @shorten_dwell(label, clean_until) }
 
-    reason: Reason = if known.glass == glass { :expired } else { :contradicted }
-    if @take_off_and_remember(label, reason, edit notices) is some(window) { @pair_up(window) }
+    @withdraw(label, if known.glass == glass { :expired } else { :contradicted }, edit notices)
   }
 
   // The pane is now off the line, or unknown. It's been washed since any dirt that still counts.
@@ -85,7 +84,14 @@ pub fn Line.report(
     fail refusal
   }
 
+  prove @keeps_others(old self, label)
   @admit(label, pane)
+  prove if (old self).is_settled() { @is_settled() }
+  prove every id, pair in @pairs {
+    (old @pairs).has(id) or (@has_time_to_seal(pair) and @is_within_quantity(pair.window))
+  }
+
+  prove @keeps_others(old self, label)
   @pair_up(glass.window)
 }
 
@@ -130,8 +136,8 @@ fn Line.reason_to_refuse(self, label: Name, pane: Pane) -> Refusal? {
   :disputed(found.washer)
 }
 
-// A pane that leaves the line takes its room with it, so there's always room for its dwell. So
-// panes can be off the line beyond `max_off_line`, and they then leave less room for new ones.
+// A pane that leaves the line takes its room with it, so there's always room for its dwell. That
+// can put more than `max_off_line` panes off the line, which leaves less room for new ones.
 fn Line.has_place_for(self, label: Name) -> Bool {
   @panes.size < @settings.max_panes
     and (@off_line.has(label) or @known_count() < @settings.max_known())
@@ -169,6 +175,14 @@ fn Line.shorten_dwell(edit self, label: Name, clean_until: MonotonicTime) {
   if freed is some(window) { @pair_up(window) }
 }
 
+// Takes off a pane that a report contradicts or expires, and pairs its partner again if it can.
+fn Line.withdraw(edit self, label: Name, reason: Reason, edit notices: List<Notice>) {
+  claim not @panes.has(label) and @remembers_all(old self) and @keeps_others(old self, label)
+  claim if (old @panes).has(label) { @panes.size < (old @panes).size }
+
+  if @take_off_and_remember(label, reason, edit notices) is some(window) { @pair_up(window) }
+}
+
 // Puts a pane on the line. If a sealer has it, it's set aside until that sealer releases it.
 fn Line.admit(edit self, label: Name, take pane: Pane) {
   proved require not @panes.has(label) and not @dirty.since.has(label) and @has_place_for(label)
@@ -176,6 +190,7 @@ fn Line.admit(edit self, label: Name, take pane: Pane) {
   proved require @now < pane.clean_until
   claim @panes.get(label) is some(admitted) and admitted.continues(old pane)
   claim @holder(label) == (old self).holder(label)
+  claim identical(self, Line { ..old self, panes: @panes, off_line: @off_line })
   claim @keeps_others(old self, label)
 
   if @off_line.swap_remove(label)?.holder is some(held) { pane.place = :set_aside(held) }

@@ -165,22 +165,13 @@ pub fn Line.release(edit self, id: PairId, sealer: Name) fails Refusal {
   claim if fails { fails Refusal.not_held and identical(self, old self) }
 
   // It gives back all of that glass, and no other.
-  claim every label: Name {
-    if (old self).holder(label) == asker {
-      @holder(label) is none
-    } else {
-      @holder(label) == (old self).holder(label)
-    }
-  }
+  claim @has_released(old self, asker)
 
   // No other pair ends, and this one does only if it's late or its row is over its quantity.
-  claim every each, pair in old @pairs {
-    @pairs.has(each)
-      or (each == id
-        and not ((old self).has_time_to_seal(pair) and (old self).is_within_quantity(pair.window)))
-  }
+  claim @keeps_pairs_unless_undone(old self, id)
 
   if @pairs.has(id) {
+    prove (@holder(@pairs[id].outer) == asker) == (@pairs[id].sealer == sealer)
     @release_pair(id, sealer)
   } else {
     @release_canceled(Holder { pair: id, sealer })
@@ -191,18 +182,31 @@ pub fn Line.release(edit self, id: PairId, sealer: Name) fails Refusal {
 // quantity.
 fn Line.release_pair(edit self, id: PairId, sealer: Name) fails Refusal {
   require @pairs.has(id)
+  claim succeeds == ((old @pairs)[id].sealer == sealer)
+  claim if fails { fails Refusal.not_held and identical(self, old self) }
+  claim @has_released(old self, Holder { pair: id, sealer }) and @keeps_panes(old self)
+  claim @keeps_pairs_unless_undone(old self, id)
 
   if @pairs[id].sealer != sealer { fail Refusal.not_held }
   @pairs[id].sealer = none
+  prove @has_released(old self, Holder { pair: id, sealer })
   if not @leaves_time_to_seal(@deadline(@pairs[id])) or @is_over(@pairs[id].window) {
     window = @undo(id)
     prove if (old self).is_settled() { @is_settled() }
+    prove @has_released(old self, Holder { pair: id, sealer })
+    prove @keeps_pairs_unless_undone(old self, id)
     @pair_up(window)
   }
 }
 
 // Frees what's left of a canceled pair, on the line or off it. What's on it waits to be paired.
 fn Line.release_canceled(edit self, held: Holder) fails Refusal {
+  proved require not @pairs.has(held.pair)
+  claim succeeds == any label: Name { (old self).holder(label) == held }
+  claim if fails { fails Refusal.not_held and identical(self, old self) }
+  claim @has_released(old self, held) and @keeps_panes(old self)
+  claim every id, _ in old @pairs { @pairs.has(id) }
+
   labels = @oldest_first(pane => pane.place is :set_aside(holder) and holder == held)
   if labels.is_empty() and not @off_line.any((_, pane) => pane.holder == held) {
     fail Refusal.not_held
@@ -259,6 +263,38 @@ fn Line.record_ending(edit self, ending: Ending) {
 }
 
 // ## Terms for the claims
+
+// Whether the panes that this holder had now have none, and every other pane has the same one.
+spec fn Line.has_released(self, before: Line, held: Holder) -> Bool {
+  every label: Name {
+    if before.holder(label) == held {
+      @holder(label) is none
+    } else {
+      @holder(label) == before.holder(label)
+    }
+  }
+}
+
+// Whether every pair stands, except perhaps this one if it was late or over its row's quantity.
+spec fn Line.keeps_pairs_unless_undone(self, before: Line, id: PairId) -> Bool {
+  every each, pair in before.pairs {
+    @pairs.has(each)
+      or (each == id
+        and not (before.has_time_to_seal(pair) and before.is_within_quantity(pair.window)))
+  }
+}
+
+// Whether the same panes are on the line and off it, and only their places and holders differ.
+spec fn Line.keeps_panes(self, before: Line) -> Bool {
+  (every label, pane in @panes {
+    before.panes.get(label) is some(earlier) and pane.continues(earlier)
+  })
+    and (every label, _ in before.panes { @panes.has(label) })
+    and (every label: Name {
+      @off_line.get(label)?.clean_until == before.off_line.get(label)?.clean_until
+        and @off_line.get(label)?.finding == before.off_line.get(label)?.finding
+    })
+}
 
 // Whether this is `before` with the panes in `freed` waiting.
 spec fn Line.only_freed(self, before: Line, freed: [Name]) -> Bool {
