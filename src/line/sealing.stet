@@ -213,11 +213,7 @@ fn Line.release_canceled(edit self, held: Holder) fails Refusal {
   }
 
   freed = labels.map(label => @panes[label].glass.window)
-  for index, label in labels {
-    invariant @only_freed(old self, labels[..index])
-
-    @panes[label].place = :waiting
-  }
+  for label in labels { @panes[label].place = :waiting }
 
   prove @only_freed(old self, labels)
   @pair_again(freed)

@@ -42,6 +42,9 @@ pub fn Line.advance(edit self, now: MonotonicTime, edit notices: List<Notice>) {
   if not off_line.is_empty() { @off_line.retain((_, pane) => now < pane.clean_until) }
   freed.append(@set_time(now, due))
   @pair_again(freed)
+
+  // Without this step, proving that no dirt dates from the future takes a long search.
+  prove every _, end in dirtied { end <= @now }
   @dirty.add_all(dirtied)
 }
 
