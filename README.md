@@ -1,19 +1,28 @@
 # Insulated pane pairing line
 
-A TCP server that pairs freshly washed panes for insulated windows. Washers report panes, and
-sealers claim pairs and confirm them. It refuses a pane whose coating faces the wrong way, and
-cancels a pair as soon as either pane has been out of the washer too long. It makes only as many
-units as were ordered, and says what's left to wash. A clean pane can be moved to another order.
+An insulated window unit is an outer and an inner pane of glass, sealed together around a gap. This
+program is a TCP server for the factory line that makes them. Washer stations report each pane that
+they've cleaned, and the server pairs the panes to suit the plant's orders. Sealer stations then
+claim a pair, seal it and confirm it.
+
+Washed glass stays clean only for a set time, which is called its *dwell*. The server cancels a pair
+as soon as either pane's dwell runs out, and refuses a pane whose coating faces the wrong way. It
+makes only as many units as were ordered, says what's left to wash, and lets a clean pane be moved
+to another order.
+
+## Running it
+These commands build the server, and start it with the example orders:
 
     stet build
-    tmp/main --listen 127.0.0.1:7000 --orders orders.example.csv --dwell 10m --seal-time 30s --data data
+    tmp/main --listen 127.0.0.1:7000 --orders orders.example.csv --dwell 10m --seal-time 30s
 
-`--dwell` is how long washed glass stays clean. `--seal-time` is how long a sealer needs (0s by
-default): glass with no more than that left is neither paired nor handed out. `--data` is an
-optional folder that keeps the counts across restarts.
+`--dwell` is how long washed glass stays clean. `--seal-time` is how long a sealer needs, which is
+0s by default. Glass with no more than that left is neither paired nor handed out. To keep the
+counts across restarts, add `--data` and the name of a folder.
 
-Here a washer and a sealer each connect, as with `nc 127.0.0.1 7000`. `>` marks what they send.
-`age=` is the milliseconds since the wash, so it's 20000 when the washer corrects p1 20 seconds on.
+To make one unit, connect a washer and then a sealer, each with `nc 127.0.0.1 7000`. Type the lines
+that are marked `>`, without the mark. `age=` is the milliseconds since the wash, so it's 20000 when
+the washer corrects p1 20 seconds on. `ms=` is the time that's left, so yours will differ.
 
     > HELLO washer w1
     OK hello
@@ -30,6 +39,24 @@ Here a washer and a sealer each connect, as with `nc 127.0.0.1 7000`. `>` marks 
     OK claimed pair=1 order=A17 size=1200x800 outer=p1 inner=p2 ms=580000
     > SEALED 1
     OK sealed pair=1
+
+Read [Limits](#limits) before you use it on a real line.
+
+## What you can rely on
+Stet's compiler proves these things of the server's record of panes and pairs, whatever the stations
+send and in whatever order:
+- No pair has a coating that faces the wrong way for its order.
+- No pane is in two pairs, and no pair is taken from one sealer and given to another.
+- No pair is handed out or sealed once either pane's dwell has run out. Until then, a sealer that
+  holds a pair can always confirm it.
+- No pane gains time while the server knows its dwell.
+- No pair is made that would exceed the quantity ordered, and a unit counts once until it's
+  scrapped.
+
+The proofs take the stations' word for each pane's name, description and age. Reading the input,
+wording and delivering the replies, pairing the oldest panes first, and bringing the counts back
+after a restart are mostly only tested. [The proofs in detail](#the-proofs-in-detail) says just
+where the proofs stop.
 
 ## Orders
 The orders file is CSV, with a row for each size in each order, as in orders.example.csv. A size is
@@ -108,8 +135,8 @@ a pane that the sealer has, if it's contradicted or respecified and a report of 
 **A dropped connection** changes nothing on the line, and a claim stays with the sealer's name.
 Notices aren't kept for a station that's away, so it should go by the reply to `HELLO`, and by
 `PANE`. If a reply was lost, send `CLAIM`, `SEALED`, `SCRAP` or `MOVE` again, or `WASHED` with the
-pane's age by then. A sealer should `RELEASE` each pair in `set-aside=`, even one that it never heard
-of, and `CLAIM` again if it was waiting for `READY`.
+pane's age by then. A sealer should `RELEASE` each pair in `set-aside=`, even one that it never
+heard of, and `CLAIM` again if it was waiting for `READY`.
 
 **Reporting a pane again** can shorten its dwell but not restart it, even if the pane was refused,
 contradicted or respecified in between. To wash it again before its dwell ends, `PULL` it first,
@@ -164,15 +191,22 @@ counted beyond a lowered quantity.
 `SEALED`, answer as before.
 
 ## Moving a pane
-`MOVE pane order` gives an unsealed pane to another order. It keeps its name, size, side, coating and
-deadline, its notices still go to its washer, and no one gets `REMOVED`. It waits in its new order,
-and is paired at once if there's a partner, room and time to seal. The reply says where it is then.
+`MOVE pane order` gives an unsealed pane to another order. It keeps its name, size, side, coating
+and deadline, its notices still go to its washer, and no one gets `REMOVED`. It waits in its new
+order, and is paired at once if there's a partner, room and time to seal. The reply says where it is
+then. This goes on from the first example, with a second washer:
 
+    > HELLO washer w2
+    OK hello
+    > WASHED p3 A17 1200x800 outer gap age=100000
+    OK p3 waiting ms=500000
+    > WASHED p4 R5 1200x800 inner uncoated age=0
+    OK p4 waiting ms=600000
     > MOVE p3 R5
     OK p3 paired pair=2 ms=500000
 
-If it was in an unclaimed pair, that pair is undone, and its partner waits again in the old order
-with its own deadline. If both orders can then make a pair, the old order's is numbered first.
+If the pane was in an unclaimed pair, that pair is undone, and its partner waits again in the old
+order with its own deadline. If both orders can then make a pair, the old order's is numbered first.
 
 `ORDER` and `NEXT` count the pane under its new order. Moving an unsealed pane to the order that
 it's already in changes nothing, and is answered as for `PANE`.
@@ -186,16 +220,17 @@ pane leaves the line.
 **A refused move changes nothing.** It gets the first of these that applies: `unknown-pane`,
 `sealed`, `unknown-order`, `wrong-size`, `wrong-facing` or `wrong-coating`, and `claimed`.
 
-**A move takes no glass from a sealer.** A pane in a claimed pair can be moved only once that pair is
-released or canceled. One that's set aside can be moved, but stays set aside until its sealer sends
-`RELEASE`.
+**A move takes no glass from a sealer.** A pane in a claimed pair can be moved only once that pair
+is released or canceled. One that's set aside can be moved, but stays set aside until its sealer
+sends `RELEASE`.
 
 ## Saving
 With `--data DIR`, the counts and the last 100,000 units outlast a restart, a kill or a power cut.
 The folder is made if it's missing. After a restart:
 - `SCRAP` still works, and a sealer can repeat its `SEALED` for any of the last 10,000 units.
 - Pair numbers go on above any that a station was told, and may skip.
-- Panes, pairs and claims are forgotten, so `SEALED` for a pair that was only claimed gets `not-held`.
+- Panes, pairs and claims are forgotten, so `SEALED` for a pair that was only claimed gets
+  `not-held`.
 
 Each new `SEALED` or `SCRAP` is synced to the disk before it's answered, and all the stations wait
 meanwhile, so keep the folder on a local disk. If the folder can't be used, or another server is
@@ -217,9 +252,9 @@ than answer. The request may still have been saved, so send it again after the r
 - A `PULL` of a pane that the server doesn't know gets `ERR unknown-pane`, and isn't remembered. So
   a first report that arrives after it is accepted, even if the wash was before the pull.
 
-## What's proved
-These hold for the line, which is the server's record of panes, pairs and counts (src/line.stet),
-after any sequence of changes. What stations are told of it is mostly only tested, as listed below.
+## The proofs in detail
+These hold for the line, which is the server's record of panes, pairs and counts (src/line.stet and
+src/line/), after any sequence of changes. What stations are told of it is mostly only tested.
 The numbers are those of the rules in NOTES.md. A pair is *late* once either pane has no more than
 the sealing time left. A pane is *dirty* while its pull, or its expiry with a sealer, is remembered.
 
@@ -235,6 +270,7 @@ the sealing time left. A pane is *dirty* while its pull, or its expiry with a se
 | 4, 6 | A confirmation from the sealer that holds a pair is always accepted, and both panes are then still clean. No other is accepted, except a repeat of one. |
 | 5 | A pane never gains time while the server knows its dwell, on the line or off it. The dwell is forgotten only when it's over or the pane is pulled. A new pane that's refused is remembered if there's room. |
 | 5 | A report leaves an unsealed pane no more time than the dwell less the age that it gives. Only a report puts a pane on the line. |
+| 5 | A pane becomes dirty just when it's pulled or its dwell ends while a sealer has it, and is then off the line. A report is refused as needing a wash just if it puts the wash before that, and it changes nothing. The pane stays dirty for one dwell, unless a wash since then is reported, or all the room is taken by panes that were dirtied no earlier. |
 | 6 | A clean, unsealed pane that fits is taken in if there's room, unless it's disputed or needs a wash. Reporting it the same way again leaves it where it is, unless that makes its unclaimed pair late. `CLAIM` finds none only if no unclaimed pair leaves time to seal. |
 | 6 | A report or a pull leaves every other pane on the line with its deadline, and cancels no other pair. New orders do the same for all the panes that still fit, but undo a row's highest unclaimed pairs if it has no room for them. Claiming, sealing, releasing and scrapping take no pane off, and change no deadline. |
 | 7 | A report of a sealed pane is refused, and changes nothing on the line. If it doesn't agree with what was sealed, the refusal names the unit, and there's one notice, for the sealer that confirmed it. If it agrees, there's none. |
@@ -243,7 +279,6 @@ the sealing time left. A pane is *dirty* while its pull, or its expiry with a se
 | 11 | A move leaves every pane on the line with its deadline. It gives the pane the order that was asked for, and changes no other detail of any pane. If that's a different order, the pane's pair ends. No other pair does, and never a claimed one. If a move makes two pairs, the new order's is numbered last. |
 | 11 | A move is refused just for the reasons under "Moving a pane", in that order. A refused move changes nothing, and nor does one to the order that the pane is already in. |
 | 12 | A pane that's remembered off the line keeps the latest report that was refused for its facing, and nothing else makes such a finding. Another washer's report with a different coating doesn't put it on the line, and is refused with the finder's name if it would otherwise be taken in. |
-| 5 | A pane becomes dirty just when it's pulled or its dwell ends while a sealer has it, and is then off the line. A report is refused as needing a wash just if it puts the wash before that, and it changes nothing. The pane stays dirty for one dwell, unless a wash since then is reported, or all the room is taken by panes that were dirtied no earlier. |
 | 13 | A pane keeps the order of the report that put it on the line, beside its present one. A report that agrees under either leaves it in its present order, unless it ends the dwell, and casts no doubt on its unit. |
 | | A row's counts, and what's left to wash, are as "Quantities" defines them. The row found for `NEXT` needs a pane washed, and none is found only if no row does. |
 
@@ -263,8 +298,8 @@ These hold for saving, once the `--data` folder is open (src/saving.stet and src
   same, and replaying it changes the counts as it first did.
 - No queued message is sent until the pair numbers so far are saved as used.
 
-A `WASHED` is read only if it ends in `age=` and a number, which is then its age (src/protocol.stet).
-A request is run only as it was read (src/talk.stet).
+A `WASHED` is read only if it ends in `age=` and a number, which is then its age
+(src/protocol.stet). A request is run only as it was read (src/talk.stet).
 
 No index or sum in src/ can crash the server, short of a 64-bit counter running out.
 
@@ -273,21 +308,26 @@ ages that they give, and about one run of the server. Once a pane's dwell is for
 under "Reporting a pane again", a report of that name is a new pane unless it gets `needs-wash`,
 even if the old one was sealed or a sealer had it.
 
-**The rest is only tested:**
-- **Input:** reading the options, the orders and the rest of a request, and noticing new orders.
-- **Requests:** that each one that a station may send reaches the line. So where the table says that
-  something is always accepted, or refused just for some reasons, that's proved from there on.
-- **Replies:** that each request gets one, and that it says what the line decided, with the right
-  `OK` or `ERR`, reason, panes, counts and `ms=`. Only `ERR sealed suspect=N` is proved.
-- **Notices:** all but `SUSPECT`, and their timing; that no other station gets a `SUSPECT`; and that
-  each queued message reaches its station, as often as it was queued.
-- **Pairing:** that panes which can be paired are, after a move too; which panes and pairs go first;
-  and that `NEXT` takes the first row.
-- **Reconnecting:** what `HELLO` says, and that a repeated confirmation is accepted.
-- **Limits:** the values of those on panes, units and connections.
-- **Restarts** (rules 9 and 10): that the counts and pair numbers come back, opening and locking the
-  folder, and rewriting its log as it grows. Those tests kill the server, cut the power and fail the
-  disk.
+## What's only tested
+- **Input.** Reading the options, the orders and the rest of a request is only tested, and so is
+  noticing new orders.
+- **Requests.** Tests show that each one that a station may send reaches the line. So where the
+  table says that something is always accepted, or refused just for some reasons, that's proved from
+  there on.
+- **Replies.** Tests show that each request gets one, and that it says what the line decided, with
+  the right `OK` or `ERR`, reason, panes, counts and `ms=`. Only `ERR sealed suspect=N` is proved.
+- **Notices.** All but `SUSPECT` are only tested, and so is their timing. Tests show that no other
+  station gets a `SUSPECT`, and that each queued message reaches its station, as often as it was
+  queued.
+- **Pairing.** Tests show that panes which can be paired are, after a move too. They also check
+  which panes and pairs go first, and that `NEXT` takes the first row.
+- **Reconnecting.** Tests check what `HELLO` says, and that a repeated confirmation is accepted.
+- **Limits.** The values of those on panes, units and connections are only tested.
+- **Restarts** (rules 9 and 10). Tests kill the server, cut the power and fail the disk. They show
+  that the counts and pair numbers come back, and cover opening and locking the folder, and
+  rewriting its log as it grows.
+
+`stet prove` checks the proofs, and `stet test --scripts` runs the tests.
 
 The line is also compared with a plain model. The scripts in test/ run the built server with a full
 line, with a flood of warnings for a sealer that isn't reading, with 20,001 pulled panes, and with
@@ -297,8 +337,23 @@ so run it by hand:
     stet build && PROGRAM=tmp/main PORT=7001 stet run slow/units.stet
 
 ## The code
-In src/, **glass** has the vocabulary, **orders** the plant's specifications, and **line** the rules.
-**dirty** remembers the panes that need a new wash. **ledger** has what's been made, **tally** counts
-by order and size, and **saving** keeps the ledger on disk. **protocol** reads and words messages,
-**sessions** has each station's outbox, and **hub** runs requests against the line. **talk** handles
-a connection, and **main** starts the server.
+In src/, **main** starts the server, **talk** handles a connection, and **hub** runs requests
+against the line. **protocol** reads and words messages, and **sessions** has each station's outbox.
+
+**line** has the line's state, and the claims that hold after every change. Its parts are in
+src/line/, and each ends with the terms for its claims:
+- **reporting** takes in or refuses a washer's report.
+- **pairing** makes pairs, and undoes unclaimed ones.
+- **moving** gives a pane to another order.
+- **sealing** claims, seals, releases and scraps.
+- **removing** takes panes off when they're pulled or the orders change.
+- **timing** expires panes as time passes.
+- **progress** works out the answers to `ORDER` and `NEXT`, and changes nothing.
+
+**glass** has the basic vocabulary, **panes** has what the line records, and **answers** has its
+refusals and notices. **orders** reads the plant's specifications, and **dirty** remembers the panes
+that need a new wash. **ledger** has what's been made, **tally** counts by order and size, and
+**saving** keeps the ledger on disk.
+
+src/main.tests runs the real server on a simulated network, and src/floor.tests lets other tests
+drive a hub with none. src/fixtures.tests has the stations and requests that they share.

@@ -97,6 +97,27 @@ fn expect_no_notices() {
   for name in washers + sealers { expect receive(name) == "" }
 }
 
+// ## The examples in README.md
+
+const readme: Str = embed "../README.md"
+const example_orders: Str = embed "../orders.example.csv"
+
+test "each example gets the replies that are shown, apart from the time that's left" {
+  rows = example_orders.cut('\n').1 else panic("the example orders have no rows")
+  with_server("--dwell 10m --seal-time 30s", rows.trim_end(), () => {
+    lines = readme.lines()
+    var connection = ""
+    for at, line in lines {
+      request = line.strip_prefix("    > ") else continue
+      if request.starts_with("HELLO ") { connection = "reader{at}" }
+      expect ask(connection, request) == lines[at + 1].trim().cut_text(" ms=").0
+    }
+
+    // The last example was reached.
+    expect ask(connection, "PANE p3") == "OK p3 paired pair=2"
+  })
+}
+
 // ## Reporting and pairing
 
 test "a washer is told why a pane doesn't fit its order" {
