@@ -5,7 +5,7 @@
    why, unless it's told first that the pane needs washing.
 2. A pair is one outer and one inner pane, of the same order and of a size that the order lists.
 3. No pane is in two pairs at once, and no pair is with two sealers at once. No one else gets a pane
-   that a sealer has until that sealer releases it, or it's washed again.
+   that a sealer has until that sealer releases it, or rule 5 counts a report as a wash.
 4. No pair is handed out or accepted as sealed once either pane's dwell has run out, claimed or not.
 5. Only a wash gives a pane more time. Being paired again, put back or reported twice never does,
    even if it was refused or removed in between.
