@@ -48,7 +48,7 @@ send and in whatever order:
 - No pair has a coating that faces the wrong way for its order.
 - No pane is in two pairs, and no pair is taken from one sealer and given to another.
 - No pair is handed out or sealed once either pane's dwell has run out. Until then, a sealer that
-  holds a pair can always confirm it.
+  still holds a pair can always confirm it.
 - No pane gains time while the server knows its dwell.
 - No pair is made that would exceed the quantity ordered, and a unit counts once until it's
   scrapped.

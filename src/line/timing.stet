@@ -41,10 +41,14 @@ pub fn Line.advance(edit self, now: MonotonicTime, edit notices: List<Notice>) {
   var freed = @take_off_expired(on_line, edit notices)
   if not off_line.is_empty() { @off_line.retain((_, pane) => now < pane.clean_until) }
   freed.append(@set_time(now, due))
-  @pair_again(freed)
 
-  // Without this step, proving that no dirt dates from the future takes a long search.
+  // Without these steps, the proofs about standing pairs and the dates of dirt take a long search.
+  prove every id, pair in old @pairs {
+    if @may_stand(pair, (old self).deadline(pair)) { @pairs.get(id) == pair }
+  }
+
   prove every _, end in dirtied { end <= @now }
+  @pair_again(freed)
   @dirty.add_all(dirtied)
 }
 
